@@ -1,0 +1,24 @@
+# Notes
+
+## Open questions about the spec
+- **Is a change of volume lossless?** Taken as no. "Lossless up to a delay" means that the output is
+  the input, later by a fixed number of samples. A gain of 2 or -1, or `upsample(2)` alone, could be
+  undone, but is reported as damage.
+- **Is multiplying by 1 a multiplication?** Taken as yes. Every weight that isn't 0 counts, since
+  that's the work that running a table does. So a reduced delay costs 1 per output.
+- **How long is the output for a finite list?** Taken as the input's length times the rate, rounded
+  up, however the chain is arranged. The input is silent before its first sample and after its last.
+
+## Rules that must always hold
+1. The reduced form gives exactly the same samples as the chain that it came from.
+2. A system is called lossless only if every input comes back unchanged, after the delay reported.
+3. Any other system comes with a test input that doesn't come back, at any delay.
+4. Branches with different output rates are never added, and branches with the same rate always can be.
+5. Two systems are equal exactly when they give the same output for every input.
+6. No weight or sample is ever rounded, and none overflows.
+7. Running a reduced form never computes a sample that's thrown away, and takes no more
+   multiplications than it reports.
+
+## Other rules
+- Dropping samples keeps the first of each group, and inserting zeros puts them after each sample.
+- Nothing looks ahead, so a delay can't be negative.
