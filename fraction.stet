@@ -1,0 +1,90 @@
+// Exact fractions of any size, for weights, samples and rates.
+
+import big { Integer }
+
+// A fraction is kept in lowest terms with a positive denominator, so `==` compares values.
+pub type Fraction { pub readonly numerator: Integer, pub readonly denominator: Integer }
+
+pub Fraction is Equal
+
+pub Fraction is Shown {
+  fn text(self) -> Text {
+    if is_one(@denominator) { "{@numerator}" } else { "{@numerator}/{@denominator}" }
+  }
+}
+
+pub fn Fraction.new(numerator: Int, denominator: Int = 1) -> Fraction {
+  require denominator != 0
+
+  Fraction.of_big(Integer.from_int(numerator), Integer.from_int(denominator))
+}
+
+pub fn Fraction.of_big(take numerator: Integer, take denominator: Integer) -> Fraction {
+  require not denominator.is_zero()
+
+  if is_one(denominator) { return Fraction { numerator, denominator } }
+  size = gcd(numerator, denominator)
+  common = if denominator.negative { size.neg() } else { size }
+  Fraction {
+    numerator: divide_exactly(numerator, common),
+    denominator: divide_exactly(denominator, common),
+  }
+}
+
+// Reads a number such as "-3", "3/4" or "0.125", and returns none for anything else.
+pub fn Fraction.parse(text: Str) -> Fraction? {
+  if text.cut('/') is (above, some(below)) {
+    denominator = try parse_integer(below)
+    if denominator.is_zero() { return none }
+    return Fraction.of_big(try parse_integer(above), denominator)
+  }
+
+  (before_point, after_point) = text.cut('.')
+  places = after_point else ""
+  if not places.bytes.all(byte => byte.is_digit()) { return none }
+  digits = try parse_integer("{before_point}{places}")
+  Fraction.of_big(digits, Integer.from_int(10).pow(places.size))
+}
+
+fn parse_integer(text: Str) -> Integer? { Integer.parse_decimal(text, max_digits: text.size) }
+
+pub fn Fraction.is_zero(self) -> Bool { @numerator.is_zero() }
+
+pub fn Fraction.neg(self) -> Fraction {
+  Fraction { numerator: @numerator.neg(), denominator: @denominator }
+}
+
+pub fn Fraction.add(self, other: Fraction) -> Fraction {
+  if @denominator == other.denominator {
+    return Fraction.of_big(@numerator.add(other.numerator), @denominator)
+  }
+
+  numerator = @numerator.mul(other.denominator).add(other.numerator.mul(@denominator))
+  Fraction.of_big(numerator, @denominator.mul(other.denominator))
+}
+
+pub fn Fraction.sub(self, other: Fraction) -> Fraction { @add(other.neg()) }
+
+pub fn Fraction.mul(self, other: Fraction) -> Fraction {
+  Fraction.of_big(@numerator.mul(other.numerator), @denominator.mul(other.denominator))
+}
+
+pub fn Fraction.div(self, divisor: Fraction) -> Fraction {
+  require not divisor.is_zero()
+
+  Fraction.of_big(@numerator.mul(divisor.denominator), @denominator.mul(divisor.numerator))
+}
+
+// Returns the nearest float, or none if the fraction is too large for one.
+pub fn Fraction.to_float(self) -> F64? { @numerator.divide_to_float(@denominator) }
+
+pub fn is_one(number: Integer) -> Bool { number.to_int() == 1 }
+
+// The result is never negative.
+pub fn gcd(a: Integer, b: Integer) -> Integer { a.magnitude.gcd(b.magnitude).to_integer() }
+
+pub fn divide_exactly(number: Integer, divisor: Integer) -> Integer {
+  division = number.div_rem_truncated(divisor) else panic("a common divisor is never 0")
+  if not division.remainder.is_zero() { panic("a common divisor leaves no remainder") }
+  division.quotient
+}

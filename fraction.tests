@@ -1,0 +1,36 @@
+expect "{Fraction(6, -4)}" == "-3/2"
+expect "{Fraction(0, -7)}" == "0"
+expect "{Fraction(Int.min_value(), -1)}" == "9223372036854775808"
+expect Fraction(1, 3).add(Fraction(1, 6)) == Fraction(1, 2)
+expect Fraction(1, 4).to_float() == 0.25
+
+expect Fraction.parse("-0.125") == Fraction(-1, 8)
+expect Fraction.parse("-.5") == Fraction(-1, 2)
+expect Fraction.parse("6/8") == Fraction(3, 4)
+
+test "text that isn't a number is refused" {
+  text = each("", ".", "-", "1/0", "1/", "/2", "1/2/3", "1.2.3", ".-5", "0.5/2", "1e3", " 1")
+  expect Fraction.parse(text) is none
+}
+
+type Denominator = i16 where it != 0
+
+test "arithmetic follows the school rules" (a: i16, b: Denominator, c: i16, d: Denominator) {
+  (p, q, r, s) = (Int(a), Int(b), Int(c), Int(d))
+  (left, right) = (Fraction(p, q), Fraction(r, s))
+  expect left.add(right) == Fraction(p * s + r * q, q * s)
+  expect left.sub(right) == Fraction(p * s - r * q, q * s)
+  expect left.mul(right) == Fraction(p * r, q * s)
+  expect (left == right) == (p * s == r * q)
+  if r != 0 { expect left.div(right) == Fraction(p * s, q * r) }
+}
+
+test "large numbers are never rounded, and read back as printed" (a: Int, b: Int) {
+  if b == 0 { return }
+  number = Fraction(a, b)
+  large = Fraction(Int.max_value(), 3).mul(Fraction(b))
+  product = number.mul(large)
+  expect product.div(large) == number
+  expect number.add(large).sub(large) == number
+  expect Fraction.parse("{product}") == product
+}
