@@ -14,7 +14,21 @@ pub type Factor = Size where it >= 1
 // An arrangement of stages, as it was written. Its rate is its outputs per input.
 pub type Chain { stages: List<Stage>, pub readonly rate: Fraction }
 
-type Stage = filter(List<Fraction>) | delay(Size) | downsample(Factor) | upsample(Factor)
+type Stage =
+  | filter(List<Fraction>)
+  | delay(Size)
+  | downsample(Factor)
+  | upsample(Factor)
+  | branches(List<Chain>)  // There's at least one, and they all have the same rate.
+
+// Two branches can't be added if one makes samples faster than the other.
+pub data RateMismatch { left: Fraction, right: Fraction }
+
+pub RateMismatch is Shown {
+  fn text(self) -> Text {
+    "can't add a branch of rate {@left} to a branch of rate {@right}"
+  }
+}
 
 // Returns whole numbers as samples, or as weights.
 pub fn samples(numbers: [Int]) -> List<Fraction> { numbers.map(number => Fraction(number)) }
@@ -58,4 +72,33 @@ pub fn in_series(take chains: List<Chain>) -> Chain {
   var whole = identity()
   for chain in take chains { whole = whole.then(chain) }
   whole
+}
+
+// Feeds the same input to both chains, and adds their outputs.
+pub fn Chain.plus(take self, take other: Chain) -> Chain fails RateMismatch {
+  if @rate != other.rate { fail RateMismatch { left: @rate, right: other.rate } }
+  rate = @rate
+  Chain { stages: [:branches(@into_branches() + other.into_branches())], rate }
+}
+
+// Feeds the same input to both chains, and subtracts the other's output from this one's.
+pub fn Chain.minus(take self, take other: Chain) -> Chain fails RateMismatch {
+  @plus(other.then(filter([-1])))
+}
+
+// Feeds the same input to all the chains, and adds their outputs. With no chains there'd be no
+// rate.
+pub fn in_parallel(take chains: List<Chain>) -> Chain fails RateMismatch {
+  require not chains.is_empty()
+
+  var whole = chains.remove(0)
+  for chain in take chains { whole = whole.plus(chain) }
+  whole
+}
+
+// A sum of sums is kept as one list, so that adding many branches doesn't nest them.
+fn Chain.into_branches(take self) -> List<Chain> {
+  if @stages is not [:branches(_)] { return [self] }
+  :branches(branches) = @stages.remove(0) else panic("the stage was just matched")
+  branches
 }

@@ -36,5 +36,13 @@ fn Stage.run(self, input: [Fraction]) -> List<Fraction> {
     :upsample(factor) => List.filled_by(input.size * factor, n => {
       if n % factor == 0 { input[n / factor] } else { Fraction(0) }
     })
+    :branches(branches) => {
+      var totals = branches[0].run_stage_by_stage(input)
+      for branch in branches[1..] {
+        for n, sample in branch.run_stage_by_stage(input) { totals[n] = totals[n].add(sample) }
+      }
+
+      totals
+    }
   }
 }

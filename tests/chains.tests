@@ -1,5 +1,6 @@
 import multirate {
-  Chain, Fraction, delay, downsample, filter, identity, in_series, samples, upsample,
+  Chain, Fraction, RateMismatch, delay, downsample, filter, identity, in_parallel, in_series,
+  samples, upsample,
 }
 
 fn gives(chain: Chain, input: [Int], output: [Int]) -> Bool {
@@ -24,4 +25,27 @@ test "the output's length depends on the overall rate alone" {
 test "rates multiply exactly, however large they get" {
   expect upsample(4).then(downsample(6)).rate == Fraction(2, 3)
   expect "{upsample(1 << 50).then(upsample(1 << 50)).rate}" == "1267650600228229401496703205376"
+}
+
+expect gives(identity().plus(delay(1)), [1, 2, 3], [1, 3, 5])
+expect gives(identity().minus(delay(1)), [1, 4, 9], [1, 3, 5])
+expect gives(in_parallel([delay(1)]), [1, 2], [0, 1])
+expect gives(in_parallel([identity(), delay(1).plus(delay(2))]), [1, 10, 100], [1, 11, 111])
+
+test "branches with the same rate add up, however they reach it" {
+  evens = downsample(2).then(upsample(2))
+  expect gives(evens.plus(identity()), [1, 2, 3], [2, 2, 6])
+  expect gives(downsample(4).then(upsample(2)).plus(downsample(2)), [1, 2, 3, 4, 5], [2, 3, 10])
+}
+
+test "branches with different rates can't be added" {
+  mismatch = RateMismatch { left: Fraction(1, 2), right: Fraction(1, 3) }
+  expect downsample(2).plus(downsample(3)) fails RateMismatch { .. }
+  expect downsample(2).minus(upsample(2)) fails RateMismatch { .. }
+  expect in_parallel([identity(), delay(1), upsample(2)]) fails RateMismatch { .. }
+  expect filter([]).plus(filter([]).then(upsample(2))) fails RateMismatch { .. }
+  _ = downsample(2).plus(downsample(3)) catch e {
+    expect e == mismatch
+    expect "{e}" == "can't add a branch of rate 1/2 to a branch of rate 1/3"
+  }
 }
