@@ -78,6 +78,31 @@ pub fn Fraction.div(self, divisor: Fraction) -> Fraction {
 // Returns the nearest float, or none if the fraction is too large for one.
 pub fn Fraction.to_float(self) -> F64? { @numerator.divide_to_float(@denominator) }
 
+internal fn Fraction.times(self, factor: Integer) -> Fraction {
+  Fraction.of_big(@numerator.mul(factor), @denominator)
+}
+
+internal fn Fraction.over(self, divisor: Integer) -> Fraction {
+  require not divisor.is_zero()
+
+  Fraction.of_big(@numerator, @denominator.mul(divisor))
+}
+
+// Returns the numerator that this fraction has over a multiple of its denominator.
+internal fn Fraction.numerator_over(self, multiple: Integer) -> Integer {
+  @numerator.mul(divide_exactly(multiple, @denominator))
+}
+
+// Returns the least denominator that all the fractions can be written over.
+pub fn common_denominator(fractions: [Fraction]) -> Integer {
+  var common = Integer.from_int(1)
+  for number in fractions {
+    common = common.mul(divide_exactly(number.denominator, gcd(common, number.denominator)))
+  }
+
+  common
+}
+
 pub fn is_one(number: Integer) -> Bool { number.to_int() == 1 }
 
 // The result is never negative.

@@ -5,11 +5,12 @@ pub module
 part stage_by_stage
 
 import ./fraction
+import ./polyphase
 
 pub type Fraction = fraction.Fraction
-
-// How many times faster or slower a stage makes a stream.
-pub type Factor = Size where it >= 1
+pub type Factor = polyphase.Factor
+pub type Polyphase = polyphase.Polyphase
+pub type TooLarge = polyphase.TooLarge
 
 // An arrangement of stages, as it was written. Its rate is its outputs per input.
 pub type Chain { stages: List<Stage>, pub readonly rate: Fraction }
@@ -101,4 +102,25 @@ fn Chain.into_branches(take self) -> List<Chain> {
   if @stages is not [:branches(_)] { return [self] }
   :branches(branches) = @stages.remove(0) else panic("the stage was just matched")
   branches
+}
+
+// Returns the table of filters that gives the same samples as this chain.
+pub fn Chain.reduce(self) -> Polyphase fails TooLarge {
+  var table = polyphase.of_delay(0)
+  for stage in @stages { table = table.then(stage.reduce()) }
+  table
+}
+
+fn Stage.reduce(self) -> Polyphase fails TooLarge {
+  match self {
+    :filter(weights) => polyphase.of_filter(weights)
+    :delay(count) => polyphase.of_delay(count)
+    :downsample(factor) => polyphase.of_downsample(factor)
+    :upsample(factor) => polyphase.of_upsample(factor)
+    :branches(branches) => {
+      var table = branches[0].reduce()
+      for branch in branches[1..] { table = polyphase.sum(table, branch.reduce()) }
+      table
+    }
+  }
 }

@@ -1,0 +1,72 @@
+// The reduced form: a table with one filter for each phase of a repeating cycle.
+
+part polyphase/algebra, polyphase/running
+
+import big { Integer }
+import ./fraction { Fraction }
+
+// How many times faster or slower a stage makes a stream.
+pub type Factor = Size where it >= 1
+
+// A sample's position, counted from the start of a cycle.
+pub type Offset = Int where -(1 << 56) <= it <= 1 << 56
+
+// Each cycle reads `inputs_per_cycle` samples and writes one for each row. In cycle k, a row's
+// output is the sum of `weight * x[k * inputs_per_cycle + offset]` over its terms, divided by the
+// denominator. A row lists its terms newest first, with no offset twice and no weight of 0.
+pub type Polyphase {
+  pub readonly inputs_per_cycle: Factor,
+  rows: List<List<Term>>,
+  denominator: Integer,
+} where rows.size >= 1
+
+type Term { offset: Offset, weight: Integer }
+
+// A table would reach across more than 2^56 input samples, or have more rows than a list can hold.
+pub data TooLarge {}
+
+pub TooLarge is Shown {
+  fn text(self) -> Text { "a cycle or a delay would span too many samples to count" }
+}
+
+pub fn of_filter(weights: [Fraction]) -> Polyphase {
+  denominator = fraction.common_denominator(weights)
+  terms = List.filled_by(weights.size, lag => {
+    Term { offset: -lag, weight: weights[lag].numerator_over(denominator) }
+  })
+
+  Polyphase { inputs_per_cycle: 1, rows: [without_zeros(terms)], denominator }
+}
+
+pub fn of_delay(count: Size) -> Polyphase {
+  Polyphase { inputs_per_cycle: 1, rows: [copy_of(-count)], denominator: Integer.from_int(1) }
+}
+
+pub fn of_downsample(factor: Factor) -> Polyphase {
+  Polyphase { inputs_per_cycle: factor, rows: [copy_of(0)], denominator: Integer.from_int(1) }
+}
+
+pub fn of_upsample(factor: Factor) -> Polyphase fails TooLarge {
+  if factor > Size.max_items() { fail TooLarge {} }
+  rows = List.filled_by(factor, phase => if phase == 0 { copy_of(0) } else { [] })
+  Polyphase { inputs_per_cycle: 1, rows, denominator: Integer.from_int(1) }
+}
+
+// Returns the row that passes one input sample on unchanged.
+fn copy_of(offset: Offset) -> List<Term> { [Term { offset, weight: Integer.from_int(1) }] }
+
+fn without_zeros(take terms: List<Term>) -> List<Term> {
+  terms.retain(term => not term.weight.is_zero())
+  terms
+}
+
+pub fn Polyphase.outputs_per_cycle(self) -> Factor { @rows.size }
+
+// Returns the outputs per input.
+pub fn Polyphase.rate(self) -> Fraction { Fraction(@rows.size, @inputs_per_cycle) }
+
+// Returns the position that's `offset` samples after the start of a cycle.
+fn position(cycle: Int, cycle_length: Int, offset: Int) -> Offset fails TooLarge {
+  exact = i128(cycle) * i128(cycle_length) + i128(offset)
+  Offset.of(exact) else fail TooLarge {}
+}

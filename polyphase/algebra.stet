@@ -1,0 +1,71 @@
+// Tables in series and in parallel.
+
+part of polyphase
+
+// An output sample, as the weight that it gives to each input position.
+type Weights = Map<Offset, Integer>
+
+// Feeds this table's output to `next`.
+pub fn Polyphase.then(self, next: Polyphase) -> Polyphase fails TooLarge {
+  // The whole repeats once this table has written just as many samples as the next one has read.
+  (own_cycles, next_cycles) = cycles_to_meet(@rows.size, next.inputs_per_cycle)
+  inputs_per_cycle = position(own_cycles, @inputs_per_cycle, 0)
+  rows = List.filled_by(row_count(next_cycles, next), n => @row_through(next, n))
+  Polyphase { inputs_per_cycle, rows, denominator: @denominator.mul(next.denominator) }
+}
+
+// Feeds the same input to two tables of the same rate, and adds their outputs.
+pub fn sum(left: Polyphase, right: Polyphase) -> Polyphase fails TooLarge {
+  require left.rows.size * right.inputs_per_cycle == right.rows.size * left.inputs_per_cycle
+
+  (left_cycles, _) = cycles_to_meet(left.rows.size, right.rows.size)
+  inputs_per_cycle = position(left_cycles, left.inputs_per_cycle, 0)
+  rows = List.filled_by(row_count(left_cycles, left), n => row_of_sum(left, right, n))
+  Polyphase { inputs_per_cycle, rows, denominator: left.denominator.mul(right.denominator) }
+}
+
+fn row_of_sum(left: Polyphase, right: Polyphase, n: Size) -> List<Term> fails TooLarge {
+  var weights = Weights()
+  left.add_output(n, right.denominator, edit weights)
+  right.add_output(n, left.denominator, edit weights)
+  row_of(weights)
+}
+
+// Returns the row for output n of `next`, when this table feeds it.
+fn Polyphase.row_through(self, next: Polyphase, n: Size) -> List<Term> fails TooLarge {
+  var weights = Weights()
+  cycle = n / next.rows.size
+  for term in next.rows[n % next.rows.size] {
+    @add_output(position(cycle, next.inputs_per_cycle, term.offset), term.weight, edit weights)
+  }
+
+  row_of(weights)
+}
+
+// Adds `scale` times the terms of output n to `weights`.
+fn Polyphase.add_output(self, n: Int, scale: Integer, edit weights: Weights) fails TooLarge {
+  cycle = n.floor_div(@rows.size)
+  for term in @rows[n.floor_mod(@rows.size)] {
+    offset = position(cycle, @inputs_per_cycle, term.offset)
+    edit weight = weights.get_or_insert(offset, Integer.from_int(0))
+    weight = weight.add(term.weight.mul(scale))
+  }
+}
+
+fn row_of(weights: Weights) -> List<Term> {
+  var terms = without_zeros(weights.map((offset, weight) => Term { offset, weight }))
+  terms.sort_by_int(term => -term.offset)
+  terms
+}
+
+// Returns how many cycles of each length it takes for the two to end together.
+fn cycles_to_meet(first: Factor, second: Factor) -> (Factor, Factor) {
+  common = first.gcd(second)
+  (second / common, first / common)
+}
+
+fn row_count(cycles: Factor, table: Polyphase) -> Factor fails TooLarge {
+  count = position(cycles, table.rows.size, 0)
+  if count > Size.max_items() { fail TooLarge {} }
+  count
+}

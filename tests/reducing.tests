@@ -1,0 +1,33 @@
+import multirate { Fraction, TooLarge, delay, downsample, filter, in_series, samples, upsample }
+import random
+import ./recipes { random_recipe, random_samples }
+
+test "the reduced form, the chain and the model give the same samples" (seed: u64) {
+  var rng = random.new(seed)
+  recipe = random_recipe(edit rng)
+  input = random_samples(edit rng)
+  (chain, expected) = (recipe.chain(), recipe.expected(input))
+  table = chain.reduce()
+  expect chain.run_stage_by_stage(input) == expected
+  expect table.run(input) == expected
+  expect table.rate() == chain.rate
+}
+
+test "weights that outgrow 64 bits stay exact" {
+  large = filter([Int.max_value(), Int.min_value()], over: 3)
+  chain = in_series([large, upsample(2), large, downsample(3), large])
+  input = samples([Int.min_value(), Int.max_value(), 1, -1, 5])
+  expect chain.reduce().run(input) == chain.run_stage_by_stage(input)
+}
+
+test "a long delay or a sparse stream needs no large table" {
+  expect delay(1 << 56).reduce().run(samples([1, 2])) == samples([0, 0])
+  expect downsample(1 << 56).reduce().run(samples([7, 8])) == [Fraction(7)]
+}
+
+test "a table that can't be counted is refused" {
+  expect delay(1 << 56).then(delay(1)).reduce() fails TooLarge {}
+  expect downsample(1 << 40).then(downsample(1 << 40)).reduce() fails TooLarge {}
+  expect downsample(1 << 40).then(delay(1 << 40)).reduce() fails TooLarge {}
+  expect upsample(1 << 56).reduce() fails TooLarge {}
+}
