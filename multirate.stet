@@ -111,6 +111,9 @@ pub fn Chain.reduce(self) -> Polyphase fails TooLarge {
   table
 }
 
+// Whether the two chains have the same rate, and give the same output for every input.
+pub fn Chain.equals(self, other: Chain) -> Bool fails TooLarge { @reduce() == other.reduce() }
+
 fn Stage.reduce(self) -> Polyphase fails TooLarge {
   match self {
     :filter(weights) => polyphase.of_filter(weights)

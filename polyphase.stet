@@ -1,6 +1,6 @@
 // The reduced form: a table with one filter for each phase of a repeating cycle.
 
-part polyphase/algebra, polyphase/running
+part polyphase/algebra, polyphase/running, polyphase/simplest
 
 import big { Integer }
 import ./fraction { Fraction }
@@ -20,7 +20,10 @@ pub type Polyphase {
   denominator: Integer,
 } where rows.size >= 1
 
-type Term { offset: Offset, weight: Integer }
+// Two tables are `==` exactly when they give the same output for every input.
+pub Polyphase is Equal
+
+data Term { offset: Offset, weight: Integer }
 
 // A table would reach across more than 2^56 input samples, or have more rows than a list can hold.
 pub data TooLarge {}

@@ -11,7 +11,7 @@ pub fn Polyphase.then(self, next: Polyphase) -> Polyphase fails TooLarge {
   (own_cycles, next_cycles) = cycles_to_meet(@rows.size, next.inputs_per_cycle)
   inputs_per_cycle = position(own_cycles, @inputs_per_cycle, 0)
   rows = List.filled_by(row_count(next_cycles, next), n => @row_through(next, n))
-  Polyphase { inputs_per_cycle, rows, denominator: @denominator.mul(next.denominator) }
+  Polyphase { inputs_per_cycle, rows, denominator: @denominator.mul(next.denominator) }.simplest()
 }
 
 // Feeds the same input to two tables of the same rate, and adds their outputs.
@@ -21,7 +21,11 @@ pub fn sum(left: Polyphase, right: Polyphase) -> Polyphase fails TooLarge {
   (left_cycles, _) = cycles_to_meet(left.rows.size, right.rows.size)
   inputs_per_cycle = position(left_cycles, left.inputs_per_cycle, 0)
   rows = List.filled_by(row_count(left_cycles, left), n => row_of_sum(left, right, n))
-  Polyphase { inputs_per_cycle, rows, denominator: left.denominator.mul(right.denominator) }
+  Polyphase {
+    inputs_per_cycle,
+    rows,
+    denominator: left.denominator.mul(right.denominator),
+  }.simplest()
 }
 
 fn row_of_sum(left: Polyphase, right: Polyphase, n: Size) -> List<Term> fails TooLarge {

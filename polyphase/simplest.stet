@@ -1,0 +1,65 @@
+// Brings a table to the one form that all tables with its behavior share, so `==` decides equality.
+// An impulse can single out any one weight, so such tables can differ only by repeating their cycle
+// or by a factor common to the weights and the denominator.
+
+part of polyphase
+
+fn Polyphase.simplest(take self) -> Polyphase { @with_shortest_cycle().in_lowest_terms() }
+
+fn Polyphase.with_shortest_cycle(take self) -> Polyphase {
+  most = @rows.size.gcd(@inputs_per_cycle)
+  for repeats in reverse 2..=most {
+    if most % repeats != 0 { continue }
+    (outputs, inputs) = (@rows.size / repeats, @inputs_per_cycle / repeats)
+    if @repeats_every(outputs, inputs) {
+      @rows.truncate(outputs)
+      @inputs_per_cycle = inputs
+      break
+    }
+  }
+
+  self
+}
+
+fn Polyphase.repeats_every(self, outputs: Factor, inputs: Factor) -> Bool {
+  for n in outputs..@rows.size {
+    if not is_shifted(@rows[n], @rows[n - outputs], inputs) { return false }
+  }
+
+  true
+}
+
+// Whether `later` is the same filter as `row`, applied `distance` samples further on.
+fn is_shifted(later: [Term], row: [Term], distance: Factor) -> Bool {
+  if later.size != row.size { return false }
+  for at, term in row {
+    if later[at].offset != term.offset + distance or later[at].weight != term.weight {
+      return false
+    }
+  }
+
+  true
+}
+
+fn Polyphase.in_lowest_terms(take self) -> Polyphase {
+  var common = copy @denominator
+  for row in @rows {
+    for term in row {
+      if fraction.is_one(common) { return self }
+      common = fraction.gcd(common, term.weight)
+    }
+  }
+
+  Polyphase {
+    inputs_per_cycle: @inputs_per_cycle,
+    rows: @rows.map(row => divided(row, common)),
+    denominator: fraction.divide_exactly(@denominator, common),
+  }
+}
+
+fn divided(row: [Term], divisor: Integer) -> List<Term> {
+  row.map(term => Term {
+    offset: term.offset,
+    weight: fraction.divide_exactly(term.weight, divisor),
+  })
+}
