@@ -10,6 +10,7 @@ import ./polyphase
 pub type Fraction = fraction.Fraction
 pub type Factor = polyphase.Factor
 pub type Polyphase = polyphase.Polyphase
+pub type Tap = polyphase.Tap
 pub type TooLarge = polyphase.TooLarge
 
 // An arrangement of stages, as it was written. Its rate is its outputs per input.

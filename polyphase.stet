@@ -1,6 +1,6 @@
 // The reduced form: a table with one filter for each phase of a repeating cycle.
 
-part polyphase/algebra, polyphase/running, polyphase/simplest
+part polyphase/algebra, polyphase/reading, polyphase/running, polyphase/simplest
 
 import big { Integer }
 import ./fraction { Fraction }

@@ -24,7 +24,7 @@ fn Stage.run(self, input: [Fraction]) -> List<Fraction> {
     :filter(weights) => List.filled_by(input.size, n => {
       var total = Fraction(0)
       for lag, weight in weights.first_items(n + 1) {
-        total = total.add(weight.mul(input[n - lag]))
+        if not weight.is_zero() { total = total.add(weight.mul(input[n - lag])) }
       }
 
       total
@@ -43,6 +43,29 @@ fn Stage.run(self, input: [Fraction]) -> List<Fraction> {
       }
 
       totals
+    }
+  }
+}
+
+// Returns what the chain costs as it's written, where a filter computes even the samples that are
+// then dropped, and multiplies even the zeros that were inserted. Weights of 0 don't count.
+pub fn Chain.multiplications_per_output(self) -> Fraction {
+  var cost = Fraction(0)
+  for stage in @stages { cost = stage.cost_after(cost) }
+  cost
+}
+
+// Returns the multiplications behind each of a stage's outputs, given those behind each input.
+fn Stage.cost_after(self, cost: Fraction) -> Fraction {
+  match self {
+    :filter(weights) => cost.add(Fraction(weights.count(weight => not weight.is_zero())))
+    :delay(_) => cost
+    :downsample(factor) => cost.mul(Fraction(factor))
+    :upsample(factor) => cost.div(Fraction(factor))
+    :branches(branches) => {
+      var total = cost.div(branches[0].rate)
+      for branch in branches { total = total.add(branch.multiplications_per_output()) }
+      total
     }
   }
 }
