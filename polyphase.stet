@@ -25,7 +25,7 @@ pub Polyphase is Equal
 
 data Term { offset: Offset, weight: Integer }
 
-// A table would reach across more than 2^56 input samples, or have more rows than a list can hold.
+// A table would reach across more than 2^56 samples, or a list would need more than 2^48 items.
 pub data TooLarge {}
 
 pub TooLarge is Shown {

@@ -7,6 +7,20 @@ pub fn Polyphase.run(self, input: [Fraction]) -> List<Fraction> {
   @outputs(input, @output_size(input.size))
 }
 
+// Like `run`, but goes on until the input has left every filter, so all that would follow is 0.
+pub fn Polyphase.run_with_tail(self, input: [Fraction]) -> List<Fraction> fails TooLarge {
+  if input.is_empty() { return [] }
+  var count = @output_size(input.size)
+  for phase, row in @rows {
+    oldest = row.last() else continue
+    last_cycle = (input.size - 1 - oldest.offset).floor_div(@inputs_per_cycle)
+    count = max(count, position(last_cycle, @rows.size, phase + 1))
+  }
+
+  if count > Size.max_items() { fail TooLarge {} }
+  @outputs(input, count)
+}
+
 fn Polyphase.output_size(self, input_size: Size) -> Size {
   size = input_size.mul_div(@rows.size, @inputs_per_cycle, :ceiling)
   size else panic("the output is too long for a list")
