@@ -10,6 +10,9 @@ import ./polyphase
 pub type Fraction = fraction.Fraction
 pub type Factor = polyphase.Factor
 pub type Polyphase = polyphase.Polyphase
+pub type RoundTrip = polyphase.RoundTrip
+pub type Damage = polyphase.Damage
+pub type Sample = polyphase.Sample
 pub type Tap = polyphase.Tap
 pub type TooLarge = polyphase.TooLarge
 
@@ -114,6 +117,10 @@ pub fn Chain.reduce(self) -> Polyphase fails TooLarge {
 
 // Whether the two chains have the same rate, and give the same output for every input.
 pub fn Chain.equals(self, other: Chain) -> Bool fails TooLarge { @reduce() == other.reduce() }
+
+// Says whether the chain gives back every input after some delay, or else shows one that it
+// damages.
+pub fn Chain.round_trip(self) -> RoundTrip fails TooLarge { @reduce().round_trip() }
 
 fn Stage.reduce(self) -> Polyphase fails TooLarge {
   match self {

@@ -1,6 +1,10 @@
 // The reduced form: a table with one filter for each phase of a repeating cycle.
 
-part polyphase/algebra, polyphase/reading, polyphase/running, polyphase/simplest
+part polyphase/algebra
+part polyphase/reading
+part polyphase/round_trip
+part polyphase/running
+part polyphase/simplest
 
 import big { Integer }
 import ./fraction { Fraction }

@@ -1,0 +1,98 @@
+// Decides whether a table gives its input back, and if it doesn't, finds an input that shows it.
+
+part of polyphase
+
+// A lossless system gives back every input unchanged, this many samples late.
+pub type RoundTrip = lossless(Size) | damaged(Damage)
+
+// A test input whose output isn't a copy of it at any delay. The output lists, in order, all the
+// samples that aren't 0, since a delay may put them too far out for a plain list.
+pub data Damage { input: List<Fraction>, output: List<Sample> }
+
+pub data Sample { at: Size, value: Fraction }
+
+pub RoundTrip is Shown {
+  fn text(self) -> Text {
+    match self {
+      :lossless(delay) => "lossless, with a delay of {delay}"
+      :damaged(damage) => "damaged: {damage}"
+    }
+  }
+}
+
+pub Damage is Shown {
+  fn text(self) -> Text {
+    input = @input.map(sample => "{sample}").join(", ")
+    output = @output.map(sample => "y[{sample.at}] = {sample.value}").join(", ")
+    "the input [{input}] gives {if output.is_empty() { "silence" } else { output }}"
+  }
+}
+
+pub fn Polyphase.round_trip(self) -> RoundTrip fails TooLarge {
+  if @pure_delay() is some(delay) { :lossless(delay) } else { :damaged(@damage()) }
+}
+
+fn Polyphase.pure_delay(self) -> Size? {
+  if @inputs_per_cycle != 1 or not fraction.is_one(@denominator) { return none }
+  [row] = @rows else return none
+  [term] = row else return none
+  if fraction.is_one(term.weight) { Size.of(-term.offset) } else { none }
+}
+
+// Tries an impulse at each position in turn. Unless the table is a pure delay, one of them either
+// doesn't come out whole, or is moved by a different distance than the first. The last one starts
+// the second cycle, which is what exposes a change of rate.
+fn Polyphase.damage(self) -> Damage fails TooLarge {
+  responses = @impulse_responses()
+  var delay = 0
+  for at in 0..=@inputs_per_cycle {
+    output = responses.get(at) else []
+    arrival = arrival_of(output) else return Damage { input: impulse(at), output }
+    if at == 0 { delay = arrival }
+    if arrival != at + delay { return uneven_delay(at, delay, arrival) }
+  }
+
+  panic("the simplest table that delays every impulse alike is a pure delay")
+}
+
+// Returns the output for an impulse at each position from 0 to `inputs_per_cycle`, both included.
+// It leaves out the positions that give silence, as there may be far more of those than terms.
+fn Polyphase.impulse_responses(self) -> Map<Int, List<Sample>> fails TooLarge {
+  var responses = Map<Int, List<Sample>>()
+  for phase, row in @rows {
+    for term in row {
+      var at = term.offset.floor_mod(@inputs_per_cycle)
+      while at <= @inputs_per_cycle {
+        cycle = (at - term.offset) / @inputs_per_cycle
+        sample = Sample { at: position(cycle, @rows.size, phase), value: @weight_of(term) }
+        responses.get_or_insert(at, []).push(sample)
+        at += @inputs_per_cycle
+      }
+    }
+  }
+
+  for _, edit output in responses { output.sort_by_int(sample => sample.at) }
+  responses
+}
+
+// Returns where an impulse came out, if it came out whole and alone.
+fn arrival_of(output: [Sample]) -> Size? {
+  [sample] = output else return none
+  if sample.value == Fraction(1) { sample.at } else { none }
+}
+
+fn impulse(at: Size) -> List<Fraction> { List.filled(at, Fraction(0)) + [Fraction(1)] }
+
+// Two impulses that each come out whole show damage only together. They differ in height, so that
+// it also shows when they trade places.
+fn uneven_delay(second_at: Size, first_arrival: Size, second_arrival: Size) -> Damage {
+  var input = impulse(second_at)
+  input[0] = Fraction(2)
+  if first_arrival == second_arrival {
+    return Damage { input, output: [Sample { at: first_arrival, value: Fraction(3) }] }
+  }
+
+  first = Sample { at: first_arrival, value: Fraction(2) }
+  second = Sample { at: second_arrival, value: Fraction(1) }
+  Damage { input, output: if first.at < second.at { [first, second] } else { [second, first] } }
+}
