@@ -56,7 +56,7 @@ pub fn Fraction.neg(self) -> Fraction {
 
 pub fn Fraction.add(self, other: Fraction) -> Fraction {
   if @denominator == other.denominator {
-    return Fraction.of_big(@numerator.add(other.numerator), @denominator)
+    return Fraction.of_big(@numerator.add(other.numerator), copy @denominator)
   }
 
   numerator = @numerator.mul(other.denominator).add(other.numerator.mul(@denominator))

@@ -1,7 +1,7 @@
 // The reduced form: a table with one filter for each phase of a repeating cycle.
 
 part polyphase/algebra
-part polyphase/reading
+part polyphase/narrow, polyphase/reading
 part polyphase/round_trip
 part polyphase/running
 part polyphase/simplest

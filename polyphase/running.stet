@@ -27,10 +27,13 @@ fn Polyphase.output_size(self, input_size: Size) -> Size {
 }
 
 fn Polyphase.outputs(self, input: [Fraction], count: Size) -> List<Fraction> {
-  List.filled_by(count, n => {
-    start = n / @rows.size * @inputs_per_cycle
-    weighted_sum(@rows[n % @rows.size], input, start).over(@denominator)
-  })
+  if @narrow_outputs(input, count) is some(outputs) { return outputs }
+  List.filled_by(count, n => @output(input, n))
+}
+
+fn Polyphase.output(self, input: [Fraction], n: Size) -> Fraction {
+  start = n / @rows.size * @inputs_per_cycle
+  weighted_sum(@rows[n % @rows.size], input, start).over(@denominator)
 }
 
 fn weighted_sum(row: [Term], input: [Fraction], start: Int) -> Fraction {

@@ -47,3 +47,30 @@ test "the tail is what silence would bring out, and nothing comes after it" (see
   expect output == padded[..output.size]
   expect padded[output.size..].all(sample => sample.is_zero())
 }
+
+type Denominator = Int where it != 0
+
+test "numbers of any size give the chain's samples" (
+  weights: List<Int>,
+  input: List<(Int, Denominator)>,
+) {
+  chain = in_series([upsample(2), filter(weights), downsample(3)])
+  table = chain.reduce()
+  fractions = input.map(((above, below)) => Fraction(above, below))
+  wholes = input.map(((above, _)) => Fraction(above))
+  expect table.run(fractions) == chain.run_stage_by_stage(fractions)
+  expect table.run(wholes) == chain.run_stage_by_stage(wholes)
+}
+
+test "each way of outgrowing machine integers stays exact" {
+  (least, most) = (Int.min_value(), Int.max_value())
+  chain = each(filter([least; 4]), filter([most]).then(filter([2, 1])), filter([1, 1]))
+  input = each(
+    samples([least; 4]),
+    [Fraction(most), Fraction(1, 2)],
+    [Fraction(1, most), Fraction(1, most - 1)],
+    [Fraction(least, -1), Fraction(1, least)],
+  )
+
+  expect chain.reduce().run(input) == chain.run_stage_by_stage(input)
+}

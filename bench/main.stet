@@ -1,0 +1,53 @@
+// Times the package at the sizes of real audio work.
+
+import multirate { Chain, Fraction, delay, downsample, filter, in_parallel, in_series, upsample }
+import random
+
+fn random_filter(edit rng: random.Rng, size: Size) -> Chain {
+  filter(List.filled_by(size, _ => rng.below(65536) - 32768), over: 32768)
+}
+
+fn timed(name: Str, work: fn() -> Text fails multirate.TooLarge) {
+  start = Clock.monotonic()
+  answer = work()
+  Console.print("{name}: {answer}, in {Clock.monotonic() - start}")
+}
+
+fn main() {
+  var rng = random.new(1)
+  sound = List.filled_by(1_000_000, _ => Fraction(rng.below(65536) - 32768, 32768))
+
+  resampler = in_series([upsample(160), random_filter(edit rng, 10_240), downsample(147)])
+  timed("reduce 44.1 to 48 kHz", () => "{resampler.reduce().outputs_per_cycle()} phases")
+  table = resampler.reduce()
+  timed("resample a million samples", () => "{table.run(sound).size} outputs")
+
+  wide = resampler.then(filter([Int.max_value()])).reduce()
+  timed(
+    "the same with 80-bit weights, on a tenth",
+    () => "{wide.run(sound[..100_000]).size} outputs",
+  )
+
+  bank = in_parallel(List.filled_by(32, _ => {
+    in_series([
+      random_filter(edit rng, 512),
+      downsample(32),
+      upsample(32),
+      random_filter(edit rng, 512),
+    ])
+  }))
+
+  timed(
+    "reduce 32 bands of 512 taps",
+    () => "{bank.reduce().multiplications_per_output()} per output",
+  )
+
+  blocks = in_parallel(List.filled_by(1024, n => {
+    in_series([delay(n), downsample(1024), upsample(1024), delay(1023 - n)])
+  }))
+
+  timed("judge 1,024 bands", () => "{blocks.round_trip()}")
+
+  long = in_series(List.filled_by(100_000, _ => delay(1)))
+  timed("judge 100,000 stages", () => "{long.round_trip()}")
+}

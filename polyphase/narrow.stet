@@ -1,0 +1,68 @@
+// The fast way to run a table, in machine integers. It gives up if any number doesn't fit, and
+// leaves the work to big integers, so it never changes an answer.
+
+part of polyphase
+
+type NarrowTerm { offset: Offset, weight: Int }
+
+// Samples that are written over one denominator.
+type NarrowInput { numerators: List<Int>, denominator: Int } where denominator >= 1
+
+fn Polyphase.narrow_outputs(self, input: [Fraction], count: Size) -> List<Fraction>? {
+  var rows = List<List<NarrowTerm>>()
+  for row in @rows { rows.push(try narrow_row(row)) }
+  narrow = try narrow_input(input)
+  denominator = @denominator.mul_int(narrow.denominator)
+
+  var outputs = List<Fraction>()
+  for n in 0..count {
+    start = n / rows.size * @inputs_per_cycle
+    total = try narrow_sum(rows[n % rows.size], narrow.numerators, start)
+    outputs.push(Fraction.of_big(Integer.from_i128(total), denominator))
+  }
+
+  outputs
+}
+
+fn narrow_sum(row: [NarrowTerm], input: [Int], start: Int) -> i128? {
+  var total: i128 = 0
+  for term in row {
+    if input.get(start + term.offset) is some(sample) {
+      total = try total.checked_add(i128(term.weight) * i128(sample))
+    }
+  }
+
+  total
+}
+
+fn narrow_row(row: [Term]) -> List<NarrowTerm>? {
+  var terms = List<NarrowTerm>()
+  for term in row {
+    terms.push(NarrowTerm { offset: term.offset, weight: try term.weight.to_int() })
+  }
+
+  terms
+}
+
+fn narrow_input(input: [Fraction]) -> NarrowInput? {
+  denominator = try narrow_denominator(input)
+  var numerators = List<Int>()
+  for sample in input { numerators.push(try narrow_numerator(sample, denominator)) }
+  NarrowInput { numerators, denominator }
+}
+
+fn narrow_denominator(input: [Fraction]) -> Int? {
+  var common = 1
+  for sample in input {
+    own = try sample.denominator.to_int()
+    if common % own != 0 { common = try common.checked_mul(own / common.gcd(own)) }
+  }
+
+  common
+}
+
+fn narrow_numerator(sample: Fraction, denominator: Int) -> Int? {
+  own = try sample.denominator.to_int()
+  if denominator % own != 0 { panic("a common denominator is a multiple of each") }
+  (try sample.numerator.to_int()).checked_mul(denominator / own)
+}
