@@ -4,6 +4,12 @@ import big { Integer }
 
 // A fraction is kept in lowest terms with a positive denominator, so `==` compares values.
 pub type Fraction { pub readonly numerator: Integer, pub readonly denominator: Integer }
+  claim @denominator.value() > 0
+
+// Whether this fraction is `numerator / denominator`.
+pub spec fn Fraction.stands_for(self, numerator: Int, denominator: Int) -> Bool {
+  @numerator.value() * denominator == numerator * @denominator.value()
+}
 
 pub Fraction is Equal
 
@@ -16,11 +22,15 @@ pub Fraction is Shown {
 pub fn Fraction.new(numerator: Int, denominator: Int = 1) -> Fraction {
   require denominator != 0
 
+  claim result.stands_for(numerator, denominator)
+
   Fraction.of_big(Integer.from_int(numerator), Integer.from_int(denominator))
 }
 
 pub fn Fraction.of_big(take numerator: Integer, take denominator: Integer) -> Fraction {
   require not denominator.is_zero()
+
+  claim result.stands_for((old numerator).value(), (old denominator).value())
 
   if is_one(denominator) { return Fraction { numerator, denominator } }
   size = gcd(numerator, denominator)
@@ -51,10 +61,18 @@ fn parse_integer(text: Str) -> Integer? { Integer.parse_decimal(text, max_digits
 pub fn Fraction.is_zero(self) -> Bool { @numerator.is_zero() }
 
 pub fn Fraction.neg(self) -> Fraction {
+  claim result.stands_for(-@numerator.value(), @denominator.value())
+
   Fraction { numerator: @numerator.neg(), denominator: @denominator }
 }
 
 pub fn Fraction.add(self, other: Fraction) -> Fraction {
+  spec below = @denominator.value() * other.denominator.value()
+  spec left = @numerator.value() * other.denominator.value()
+  spec right = other.numerator.value() * @denominator.value()
+
+  claim result.stands_for(left + right, below)
+
   if @denominator == other.denominator {
     return Fraction.of_big(@numerator.add(other.numerator), copy @denominator)
   }
@@ -66,6 +84,10 @@ pub fn Fraction.add(self, other: Fraction) -> Fraction {
 pub fn Fraction.sub(self, other: Fraction) -> Fraction { @add(other.neg()) }
 
 pub fn Fraction.mul(self, other: Fraction) -> Fraction {
+  spec above = @numerator.value() * other.numerator.value()
+
+  claim result.stands_for(above, @denominator.value() * other.denominator.value())
+
   Fraction.of_big(@numerator.mul(other.numerator), @denominator.mul(other.denominator))
 }
 
@@ -79,36 +101,55 @@ pub fn Fraction.div(self, divisor: Fraction) -> Fraction {
 pub fn Fraction.to_float(self) -> F64? { @numerator.divide_to_float(@denominator) }
 
 internal fn Fraction.times(self, factor: Integer) -> Fraction {
+  claim result.stands_for(@numerator.value() * factor.value(), @denominator.value())
+
   Fraction.of_big(@numerator.mul(factor), @denominator)
 }
 
 internal fn Fraction.over(self, divisor: Integer) -> Fraction {
   require not divisor.is_zero()
 
+  claim result.stands_for(@numerator.value(), @denominator.value() * divisor.value())
+
   Fraction.of_big(@numerator, @denominator.mul(divisor))
 }
 
 // Returns the numerator that this fraction has over a multiple of its denominator.
 internal fn Fraction.numerator_over(self, multiple: Integer) -> Integer {
+  claim @stands_for(result.value(), multiple.value())
+
   @numerator.mul(divide_exactly(multiple, @denominator))
 }
 
 // Returns the least denominator that all the fractions can be written over.
 pub fn common_denominator(fractions: [Fraction]) -> Integer {
+  claim result.value() > 0
+
   var common = Integer.from_int(1)
   for number in fractions {
+    invariant common.value() > 0
+
     common = common.mul(divide_exactly(number.denominator, gcd(common, number.denominator)))
   }
 
   common
 }
 
-pub fn is_one(number: Integer) -> Bool { number.to_int() == 1 }
+pub fn is_one(number: Integer) -> Bool {
+  claim result == (number.value() == 1)
 
-// The result is never negative.
-pub fn gcd(a: Integer, b: Integer) -> Integer { a.magnitude.gcd(b.magnitude).to_integer() }
+  number.to_int() == 1
+}
+
+pub fn gcd(a: Integer, b: Integer) -> Integer {
+  claim result.value() >= 0
+
+  a.magnitude.gcd(b.magnitude).to_integer()
+}
 
 pub fn divide_exactly(number: Integer, divisor: Integer) -> Integer {
+  claim divisor.value() != 0 and result.value() * divisor.value() == number.value()
+
   division = number.div_rem_truncated(divisor) else panic("a common divisor is never 0")
   if not division.remainder.is_zero() { panic("a common divisor leaves no remainder") }
   division.quotient
