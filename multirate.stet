@@ -6,6 +6,9 @@ part stage_by_stage
 
 import ./fraction
 import ./polyphase
+import ./signal
+
+pub type Signal = signal.Signal
 
 pub type Fraction = fraction.Fraction
 pub type Factor = polyphase.Factor

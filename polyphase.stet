@@ -1,13 +1,14 @@
 // The reduced form: a table with one filter for each phase of a repeating cycle.
 
 part polyphase/algebra
-part polyphase/narrow, polyphase/reading
+part polyphase/meaning, polyphase/narrow, polyphase/reading
 part polyphase/round_trip
 part polyphase/running
-part polyphase/simplest
+part polyphase/simplest, proofs/cycles
 
 import big { Integer }
 import ./fraction { Fraction }
+import ./signal { Position, Signal, item }
 
 // How many times faster or slower a stage makes a stream.
 pub type Factor = Size where it >= 1
@@ -23,6 +24,7 @@ pub type Polyphase {
   rows: List<List<Term>>,
   denominator: Integer,
 } where rows.size >= 1
+  claim @denominator.value() > 0
 
 // Two tables are `==` exactly when they give the same output for every input.
 pub Polyphase is Equal
@@ -63,6 +65,10 @@ pub fn of_upsample(factor: Factor) -> Polyphase fails TooLarge {
 fn copy_of(offset: Offset) -> List<Term> { [Term { offset, weight: Integer.from_int(1) }] }
 
 fn without_zeros(take terms: List<Term>) -> List<Term> {
+  claim every w: Window {
+    dot(result, w.input, w.start) == dot(old terms, w.input, w.start)
+  }
+
   terms.retain(term => not term.weight.is_zero())
   terms
 }
@@ -74,6 +80,8 @@ pub fn Polyphase.rate(self) -> Fraction { Fraction(@rows.size, @inputs_per_cycle
 
 // Returns the position that's `offset` samples after the start of a cycle.
 fn position(cycle: Int, cycle_length: Int, offset: Int) -> Offset fails TooLarge {
+  claim if succeeds { result == cycle * cycle_length + offset }
+
   exact = i128(cycle) * i128(cycle_length) + i128(offset)
   Offset.of(exact) else fail TooLarge {}
 }

@@ -4,9 +4,15 @@
 
 part of polyphase
 
-fn Polyphase.simplest(take self) -> Polyphase { @with_shortest_cycle().in_lowest_terms() }
+fn Polyphase.simplest(take self) -> Polyphase {
+  claim stands_in(result, old self)
+
+  @with_shortest_cycle().in_lowest_terms()
+}
 
 fn Polyphase.with_shortest_cycle(take self) -> Polyphase {
+  claim stands_in(result, old self)
+
   most = @rows.size.gcd(@inputs_per_cycle)
   for repeats in reverse 2..=most {
     if most % repeats != 0 { continue }
@@ -14,7 +20,8 @@ fn Polyphase.with_shortest_cycle(take self) -> Polyphase {
     if @repeats_every(outputs, inputs) {
       @rows.truncate(outputs)
       @inputs_per_cycle = inputs
-      break
+      proof unrolled_stands_in(old self, self, repeats)
+      return self
     }
   }
 
@@ -22,6 +29,8 @@ fn Polyphase.with_shortest_cycle(take self) -> Polyphase {
 }
 
 fn Polyphase.repeats_every(self, outputs: Factor, inputs: Factor) -> Bool {
+  claim result == every n in outputs..@rows.size { shifts(@rows[n], @rows[n - outputs], inputs) }
+
   for n in outputs..@rows.size {
     if not is_shifted(@rows[n], @rows[n - outputs], inputs) { return false }
   }
@@ -31,6 +40,8 @@ fn Polyphase.repeats_every(self, outputs: Factor, inputs: Factor) -> Bool {
 
 // Whether `later` is the same filter as `row`, applied `distance` samples further on.
 fn is_shifted(later: [Term], row: [Term], distance: Factor) -> Bool {
+  claim result == shifts(later, row, distance)
+
   if later.size != row.size { return false }
   for at, term in row {
     if later[at].offset != term.offset + distance or later[at].weight != term.weight {
@@ -42,6 +53,8 @@ fn is_shifted(later: [Term], row: [Term], distance: Factor) -> Bool {
 }
 
 fn Polyphase.in_lowest_terms(take self) -> Polyphase {
+  claim stands_in(result, old self)
+
   var common = copy @denominator
   for row in @rows {
     for term in row {
@@ -50,14 +63,19 @@ fn Polyphase.in_lowest_terms(take self) -> Polyphase {
     }
   }
 
-  Polyphase {
+  smaller = Polyphase {
     inputs_per_cycle: @inputs_per_cycle,
     rows: @rows.map(row => divided(row, common)),
     denominator: fraction.divide_exactly(@denominator, common),
   }
+
+  proof divided_stands_in(old self, smaller, common.value())
+  smaller
 }
 
 fn divided(row: [Term], divisor: Integer) -> List<Term> {
+  claim scales(row, result, divisor.value())
+
   row.map(term => Term {
     offset: term.offset,
     weight: fraction.divide_exactly(term.weight, divisor),

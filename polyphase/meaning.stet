@@ -1,0 +1,34 @@
+// What a table means, for claims.
+
+part of polyphase
+
+// Whether the table gives `output` for `input`, at every position.
+pub spec fn Polyphase.turns(self, input: Signal, output: Signal) -> Bool {
+  input.denominator > 0
+    and output.denominator > 0
+    and every at: Position { @gives(input, output, at.n) }
+}
+
+pub spec fn Polyphase.has_rate(self, outputs: Int, inputs: Int) -> Bool {
+  @rows.size * inputs == outputs * @inputs_per_cycle
+}
+
+spec fn Polyphase.gives(self, input: Signal, output: Signal, n: Int) -> Bool {
+  @total(input.numerators, 0, n) * output.denominator
+    == output.at(n) * @denominator.value() * input.denominator
+}
+
+// Returns output n before it's divided by the denominator, if cycle 0 begins at `start`.
+spec fn Polyphase.total(self, input: [Int], start: Int, n: Int) -> Int {
+  opaque
+
+  row = @rows[n.floor_mod(@rows.size)]
+  dot(row, input, start + n.floor_div(@rows.size) * @inputs_per_cycle)
+}
+
+spec fn dot(row: [Term], input: [Int], start: Int) -> Int {
+  row.sum(term => term.weight.value() * item(input, start + term.offset))
+}
+
+// Any input, with a cycle that begins at any position in it.
+spec data Window { input: [Int], start: Int }
