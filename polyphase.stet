@@ -4,11 +4,11 @@ part polyphase/algebra
 part polyphase/meaning, polyphase/narrow, polyphase/reading
 part polyphase/round_trip
 part polyphase/running
-part polyphase/simplest, proofs/cycles
+part polyphase/simplest, proofs/algebra, proofs/cycles
 
 import big { Integer }
 import ./fraction { Fraction }
-import ./signal { Position, Signal, item }
+import ./signal { Position, Signal, added, item }
 
 // How many times faster or slower a stage makes a stream.
 pub type Factor = Size where it >= 1

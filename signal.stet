@@ -14,3 +14,18 @@ pub spec fn item(numbers: [Int], n: Int) -> Int {
 
 // Returns the numerator of sample n.
 pub spec fn Signal.at(self, n: Int) -> Int { item(@numerators, n) }
+
+// y[n] = left[n] + right[n]
+pub spec fn added(left: Signal, right: Signal) -> Signal {
+  claim result.denominator == left.denominator * right.denominator
+  claim every at: Position {
+    result.at(at.n) == left.at(at.n) * right.denominator + right.at(at.n) * left.denominator
+  }
+
+  size = max(left.numerators.size, right.numerators.size)
+  Signal {
+    numerators: range_list(0, size)
+      .map(n => left.at(n) * right.denominator + right.at(n) * left.denominator),
+    denominator: left.denominator * right.denominator,
+  }
+}

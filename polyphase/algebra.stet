@@ -7,28 +7,34 @@ type Weights = Map<Offset, Integer>
 
 // Feeds this table's output to `next`.
 pub fn Polyphase.then(self, next: Polyphase) -> Polyphase fails TooLarge {
+  claim if succeeds { acts_in_series(result, self, next) }
+
   // The whole repeats once this table has written just as many samples as the next one has read.
   (own_cycles, next_cycles) = cycles_to_meet(@rows.size, next.inputs_per_cycle)
   inputs_per_cycle = position(own_cycles, @inputs_per_cycle, 0)
   rows = List.filled_by(row_count(next_cycles, next), n => @row_through(next, n))
-  Polyphase { inputs_per_cycle, rows, denominator: @denominator.mul(next.denominator) }.simplest()
+  whole = Polyphase { inputs_per_cycle, rows, denominator: @denominator.mul(next.denominator) }
+  proof series_turns(whole, self, next, own_cycles, next_cycles)
+  whole.simplest()
 }
 
 // Feeds the same input to two tables of the same rate, and adds their outputs.
 pub fn sum(left: Polyphase, right: Polyphase) -> Polyphase fails TooLarge {
   require left.rows.size * right.inputs_per_cycle == right.rows.size * left.inputs_per_cycle
 
-  (left_cycles, _) = cycles_to_meet(left.rows.size, right.rows.size)
+  claim if succeeds { acts_in_parallel(result, left, right) }
+
+  (left_cycles, right_cycles) = cycles_to_meet(left.rows.size, right.rows.size)
   inputs_per_cycle = position(left_cycles, left.inputs_per_cycle, 0)
   rows = List.filled_by(row_count(left_cycles, left), n => row_of_sum(left, right, n))
-  Polyphase {
-    inputs_per_cycle,
-    rows,
-    denominator: left.denominator.mul(right.denominator),
-  }.simplest()
+  whole = Polyphase { inputs_per_cycle, rows, denominator: left.denominator.mul(right.denominator) }
+  proof sum_turns(whole, left, right, left_cycles, right_cycles)
+  whole.simplest()
 }
 
 fn row_of_sum(left: Polyphase, right: Polyphase, n: Size) -> List<Term> fails TooLarge {
+  claim if succeeds { is_row_of_sum(result, left, right, n) }
+
   var weights = Weights()
   left.add_output(n, right.denominator, edit weights)
   right.add_output(n, left.denominator, edit weights)
@@ -37,9 +43,17 @@ fn row_of_sum(left: Polyphase, right: Polyphase, n: Size) -> List<Term> fails To
 
 // Returns the row for output n of `next`, when this table feeds it.
 fn Polyphase.row_through(self, next: Polyphase, n: Size) -> List<Term> fails TooLarge {
+  claim if succeeds { is_row_through(result, self, next, n) }
+
   var weights = Weights()
   cycle = n / next.rows.size
-  for term in next.rows[n % next.rows.size] {
+  row = next.rows[n % next.rows.size]
+  for at, term in row {
+    invariant every w: Window {
+      weighed(weights, w.input, w.start)
+        == fed(self, row[..at], w.input, w.start, cycle * next.inputs_per_cycle)
+    }
+
     @add_output(position(cycle, next.inputs_per_cycle, term.offset), term.weight, edit weights)
   }
 
@@ -48,15 +62,42 @@ fn Polyphase.row_through(self, next: Polyphase, n: Size) -> List<Term> fails Too
 
 // Adds `scale` times the terms of output n to `weights`.
 fn Polyphase.add_output(self, n: Int, scale: Integer, edit weights: Weights) fails TooLarge {
+  claim if succeeds {
+    every w: Window {
+      weighed(weights, w.input, w.start)
+        == weighed(old weights, w.input, w.start) + scale.value() * @total(w.input, w.start, n)
+    }
+  }
+
   cycle = n.floor_div(@rows.size)
-  for term in @rows[n.floor_mod(@rows.size)] {
+  row = @rows[n.floor_mod(@rows.size)]
+  for at, term in row {
+    invariant every w: Window {
+      weighed(weights, w.input, w.start)
+        == weighed(old weights, w.input, w.start)
+          + scale.value() * dot(row[..at], w.input, w.start + cycle * @inputs_per_cycle)
+    }
+
     offset = position(cycle, @inputs_per_cycle, term.offset)
-    edit weight = weights.get_or_insert(offset, Integer.from_int(0))
-    weight = weight.add(term.weight.mul(scale))
+    add_weight(edit weights, offset, term.weight.mul(scale))
   }
 }
 
+fn add_weight(edit weights: Weights, offset: Offset, amount: Integer) {
+  claim every w: Window {
+    weighed(weights, w.input, w.start)
+      == weighed(old weights, w.input, w.start) + amount.value() * item(w.input, w.start + offset)
+  }
+
+  edit weight = weights.get_or_insert(offset, Integer.from_int(0))
+  weight = weight.add(amount)
+}
+
 fn row_of(weights: Weights) -> List<Term> {
+  claim every w: Window {
+    dot(result, w.input, w.start) == weighed(weights, w.input, w.start)
+  }
+
   var terms = without_zeros(weights.map((offset, weight) => Term { offset, weight }))
   terms.sort_by_int(term => -term.offset)
   terms
@@ -64,11 +105,15 @@ fn row_of(weights: Weights) -> List<Term> {
 
 // Returns how many cycles of each length it takes for the two to end together.
 fn cycles_to_meet(first: Factor, second: Factor) -> (Factor, Factor) {
+  claim result.0 * first == result.1 * second
+
   common = first.gcd(second)
   (second / common, first / common)
 }
 
 fn row_count(cycles: Factor, table: Polyphase) -> Factor fails TooLarge {
+  claim if succeeds { result == cycles * table.rows.size }
+
   count = position(cycles, table.rows.size, 0)
   if count > Size.max_items() { fail TooLarge {} }
   count

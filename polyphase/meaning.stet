@@ -13,6 +13,27 @@ pub spec fn Polyphase.has_rate(self, outputs: Int, inputs: Int) -> Bool {
   @rows.size * inputs == outputs * @inputs_per_cycle
 }
 
+pub spec fn acts_in_series(whole: Polyphase, first: Polyphase, next: Polyphase) -> Bool {
+  whole.has_rate(first.rows.size * next.rows.size, first.inputs_per_cycle * next.inputs_per_cycle)
+    and every x: Signal {
+      every y: Signal {
+        every z: Signal {
+          if first.turns(x, y) and next.turns(y, z) { whole.turns(x, z) }
+        }
+      }
+    }
+}
+
+pub spec fn acts_in_parallel(whole: Polyphase, left: Polyphase, right: Polyphase) -> Bool {
+  whole.has_rate(left.rows.size, left.inputs_per_cycle) and every x: Signal {
+    every y: Signal {
+      every z: Signal {
+        if left.turns(x, y) and right.turns(x, z) { whole.turns(x, added(y, z)) }
+      }
+    }
+  }
+}
+
 spec fn Polyphase.gives(self, input: Signal, output: Signal, n: Int) -> Bool {
   @total(input.numerators, 0, n) * output.denominator
     == output.at(n) * @denominator.value() * input.denominator
