@@ -4,11 +4,11 @@ part polyphase/algebra
 part polyphase/meaning, polyphase/narrow, polyphase/reading
 part polyphase/round_trip
 part polyphase/running
-part polyphase/simplest, proofs/algebra, proofs/cycles
+part polyphase/simplest, proofs/algebra, proofs/cycles, proofs/stages
 
 import big { Integer }
 import ./fraction { Fraction }
-import ./signal { Position, Signal, added, item }
+import ./signal { Position, Signal, added, delayed, downsampled, filtered, item, scaled, upsampled }
 
 // How many times faster or slower a stage makes a stream.
 pub type Factor = Size where it >= 1
@@ -39,23 +39,47 @@ pub TooLarge is Shown {
 }
 
 pub fn of_filter(weights: [Fraction]) -> Polyphase {
+  claim result.has_rate(1, 1)
+  claim every x: Signal { result.turns(x, filtered(x, weights)) }
+
   denominator = fraction.common_denominator(weights)
   terms = List.filled_by(weights.size, lag => {
     Term { offset: -lag, weight: weights[lag].numerator_over(denominator) }
   })
 
-  Polyphase { inputs_per_cycle: 1, rows: [without_zeros(terms)], denominator }
+  spec all_terms = terms
+  table = Polyphase { inputs_per_cycle: 1, rows: [without_zeros(terms)], denominator }
+  prove every x: Signal { table.turns(x, filtered(x, weights)) } by {
+    filter_turns(table, all_terms, weights, x)
+  }
+
+  table
 }
 
 pub fn of_delay(count: Size) -> Polyphase {
+  claim result.has_rate(1, 1)
+  claim every x: Signal { result.turns(x, delayed(x, count)) } by { delay_turns(result, count, x) }
+
   Polyphase { inputs_per_cycle: 1, rows: [copy_of(-count)], denominator: Integer.from_int(1) }
 }
 
 pub fn of_downsample(factor: Factor) -> Polyphase {
+  claim result.has_rate(1, factor)
+  claim every x: Signal { result.turns(x, downsampled(x, factor)) } by {
+    downsample_turns(result, x)
+  }
+
   Polyphase { inputs_per_cycle: factor, rows: [copy_of(0)], denominator: Integer.from_int(1) }
 }
 
 pub fn of_upsample(factor: Factor) -> Polyphase fails TooLarge {
+  claim if succeeds { result.has_rate(factor, 1) }
+  claim every x: Signal {
+    if succeeds { result.turns(x, upsampled(x, factor)) }
+  } by {
+    upsample_turns(result, x)
+  }
+
   if factor > Size.max_items() { fail TooLarge {} }
   rows = List.filled_by(factor, phase => if phase == 0 { copy_of(0) } else { [] })
   Polyphase { inputs_per_cycle: 1, rows, denominator: Integer.from_int(1) }

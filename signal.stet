@@ -1,9 +1,11 @@
 // What each operation does to a stream, in the textbook's terms. The claims are stated in these
 // words. None of this is compiled, and its arithmetic is exact.
 
+import ./fraction { Fraction }
+
 // A stream of fractions, over one denominator. It's silent before its first sample and after its
 // last, and the operations below keep all of their output, however long.
-pub spec data Signal { numerators: [Int], denominator: Int }
+pub spec data Signal { numerators: [Int], denominator: Int } where denominator > 0
 
 // A place in a stream, which may be any whole number.
 pub spec data Position { n: Int }
@@ -29,3 +31,60 @@ pub spec fn added(left: Signal, right: Signal) -> Signal {
     denominator: left.denominator * right.denominator,
   }
 }
+
+// y[n] = x[n - count]
+pub spec fn delayed(x: Signal, count: Int) -> Signal {
+  claim result.denominator == x.denominator
+  claim if count >= 0 {
+    every at: Position { result.at(at.n) == x.at(at.n - count) }
+  }
+
+  numerators = range_list(0, x.numerators.size + count).map(n => x.at(n - count))
+  Signal { numerators, denominator: x.denominator }
+}
+
+// y[n] = x[n * factor]
+pub spec fn downsampled(x: Signal, factor: Int) -> Signal {
+  claim result.denominator == x.denominator
+  claim if factor >= 1 {
+    every at: Position { result.at(at.n) == x.at(at.n * factor) }
+  }
+
+  numerators = range_list(0, x.numerators.size).map(n => x.at(n * factor))
+  Signal { numerators, denominator: x.denominator }
+}
+
+// y[n] = x[n / factor] if factor divides n, or else 0
+pub spec fn upsampled(x: Signal, factor: Int) -> Signal {
+  claim result.denominator == x.denominator
+  claim if factor >= 1 {
+    every at: Position { result.at(at.n) == spread(x, factor, at.n) }
+  }
+
+  numerators = range_list(0, x.numerators.size * factor).map(n => spread(x, factor, n))
+  Signal { numerators, denominator: x.denominator }
+}
+
+pub spec fn spread(x: Signal, factor: Int, n: Int) -> Int {
+  if factor >= 1 and n.floor_mod(factor) == 0 { x.at(n.floor_div(factor)) } else { 0 }
+}
+
+// y[n] = weight * x[n]
+pub spec fn scaled(x: Signal, weight: Fraction) -> Signal {
+  claim result.denominator == weight.denominator.value() * x.denominator
+  claim every at: Position { result.at(at.n) == weight.numerator.value() * x.at(at.n) }
+
+  Signal {
+    numerators: x.numerators.map(numerator => weight.numerator.value() * numerator),
+    denominator: weight.denominator.value() * x.denominator,
+  }
+}
+
+// y[n] = weights[0] x[n] + weights[1] x[n-1] + …
+pub spec fn filtered(x: Signal, weights: [Fraction]) -> Signal {
+  last = weights.last() else return silence()
+  lag = weights.size - 1
+  added(filtered(x, weights[..lag]), scaled(delayed(x, lag), last))
+}
+
+pub spec fn silence() -> Signal { Signal { numerators: [], denominator: 1 } }

@@ -4,9 +4,7 @@ part of polyphase
 
 // Whether the table gives `output` for `input`, at every position.
 pub spec fn Polyphase.turns(self, input: Signal, output: Signal) -> Bool {
-  input.denominator > 0
-    and output.denominator > 0
-    and every at: Position { @gives(input, output, at.n) }
+  every at: Position { @gives(input, output, at.n) }
 }
 
 pub spec fn Polyphase.has_rate(self, outputs: Int, inputs: Int) -> Bool {

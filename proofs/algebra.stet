@@ -45,6 +45,12 @@ proof fn fed_is_dot(first: Polyphase, row: [Term], x: Signal, y: Signal, middle:
   }
 }
 
+proof fn cancels(a: Int, b: Int, factor: Int) {
+  require factor > 0, a * factor == b * factor
+
+  claim a == b
+}
+
 proof fn gives_at(table: Polyphase, x: Signal, y: Signal, at: Position) {
   require table.turns(x, y)
 
@@ -112,6 +118,13 @@ proof fn series_gives(
   total_in_cycle(next, y.numerators, 0, next_cycle, inner_phase)
   fed_is_dot(first, row, x, y, middle)
   gives_at(next, y, z, Position { n })
+
+  // This spares the prover a long search for the factor to cancel.
+  cancels(
+    whole.total(x.numerators, 0, n) * z.denominator,
+    z.at(n) * whole.denominator.value() * x.denominator,
+    y.denominator,
+  )
 }
 
 proof fn series_turns(
