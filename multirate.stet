@@ -2,7 +2,7 @@
 
 pub module
 
-part stage_by_stage
+part meaning, proofs/chains, stage_by_stage
 
 import ./fraction
 import ./polyphase
@@ -21,13 +21,16 @@ pub type TooLarge = polyphase.TooLarge
 
 // An arrangement of stages, as it was written. Its rate is its outputs per input.
 pub type Chain { stages: List<Stage>, pub readonly rate: Fraction }
+  claim @rate.numerator.value() > 0
+  claim @rate.stands_for(rate_of(@stages).outputs, rate_of(@stages).inputs)
+  claim every stage in @stages { stage.has_one_rate() }
 
 type Stage =
   | filter(List<Fraction>)
   | delay(Size)
   | downsample(Factor)
   | upsample(Factor)
-  | branches(List<Chain>)  // There's at least one, and they all have the same rate.
+  | branches(List<Chain>)
 
 // Two branches can't be added if one makes samples faster than the other.
 pub data RateMismatch { left: Fraction, right: Fraction }
@@ -72,6 +75,7 @@ pub fn upsample(factor: Factor) -> Chain {
 // Feeds this chain's output to `next`.
 pub fn Chain.then(take self, take next: Chain) -> Chain {
   rate = @rate.mul(next.rate)
+  proof product_of_rates(rate, self, next)
   Chain { stages: take @stages + take next.stages, rate }
 }
 
@@ -84,9 +88,13 @@ pub fn in_series(take chains: List<Chain>) -> Chain {
 
 // Feeds the same input to both chains, and adds their outputs.
 pub fn Chain.plus(take self, take other: Chain) -> Chain fails RateMismatch {
+  claim if succeeds { (old self).has_rate_of(old other) }
+
   if @rate != other.rate { fail RateMismatch { left: @rate, right: other.rate } }
   rate = @rate
-  Chain { stages: [:branches(@into_branches() + other.into_branches())], rate }
+  branches = @into_branches() + other.into_branches()
+  proof sum_has_one_rate(branches, old self)
+  Chain { stages: [:branches(branches)], rate }
 }
 
 // Feeds the same input to both chains, and subtracts the other's output from this one's.
@@ -106,6 +114,9 @@ pub fn in_parallel(take chains: List<Chain>) -> Chain fails RateMismatch {
 
 // A sum of sums is kept as one list, so that adding many branches doesn't nest them.
 fn Chain.into_branches(take self) -> List<Chain> {
+  claim share_rate(result, old self)
+
+  proof branches_share_rate(self)
   if @stages is not [:branches(_)] { return [self] }
   :branches(branches) = @stages.remove(0) else panic("the stage was just matched")
   branches
@@ -113,8 +124,25 @@ fn Chain.into_branches(take self) -> List<Chain> {
 
 // Returns the table of filters that gives the same samples as this chain.
 pub fn Chain.reduce(self) -> Polyphase fails TooLarge {
+  claim if succeeds {
+    every x: Signal { result.turns(x, @output(x)) }
+  }
+
+  claim if succeeds {
+    result.has_rate(@rate.numerator.value(), @rate.denominator.value())
+  }
+
   var table = polyphase.of_delay(0)
-  for stage in @stages { table = table.then(stage.reduce()) }
+  for at, stage in @stages {
+    invariant every x: Signal { table.turns(x, through(@stages[..at], x)) }
+    invariant table.has_rate(rate_of(@stages[..at]).outputs, rate_of(@stages[..at]).inputs)
+
+    next = stage.reduce()
+    whole = table.then(next)
+    proof rate_in_series(whole, table, next, rate_of(@stages[..at]), stage.rate())
+    table = whole
+  }
+
   table
 }
 
@@ -126,6 +154,14 @@ pub fn Chain.equals(self, other: Chain) -> Bool fails TooLarge { @reduce() == ot
 pub fn Chain.round_trip(self) -> RoundTrip fails TooLarge { @reduce().round_trip() }
 
 fn Stage.reduce(self) -> Polyphase fails TooLarge {
+  proved require @has_one_rate()
+
+  claim if succeeds {
+    every x: Signal { result.turns(x, @output(x)) }
+  }
+
+  claim if succeeds { result.has_rate(@rate().outputs, @rate().inputs) }
+
   match self {
     :filter(weights) => polyphase.of_filter(weights)
     :delay(count) => polyphase.of_delay(count)
@@ -133,7 +169,13 @@ fn Stage.reduce(self) -> Polyphase fails TooLarge {
     :upsample(factor) => polyphase.of_upsample(factor)
     :branches(branches) => {
       var table = branches[0].reduce()
-      for branch in branches[1..] { table = polyphase.sum(table, branch.reduce()) }
+      for at in 1..branches.size {
+        invariant every x: Signal { table.turns(x, sum_of(branches[..at], x)) }
+        invariant table.has_rate(@rate().outputs, @rate().inputs)
+
+        table = polyphase.sum(table, branches[at].reduce())
+      }
+
       table
     }
   }

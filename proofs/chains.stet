@@ -1,0 +1,127 @@
+// Why joining lists of stages or of branches composes or adds what they do.
+
+part of multirate
+
+proof fn rates_multiply(first: [Stage], next: [Stage]) {
+  claim rate_of(first + next).outputs == rate_of(first).outputs * rate_of(next).outputs
+  claim rate_of(first + next).inputs == rate_of(first).inputs * rate_of(next).inputs
+
+  if next.size > 0 {
+    prove (first + next)[..first.size + next.size - 1] == first + next[..next.size - 1]
+    rates_multiply(first, next[..next.size - 1])
+  }
+}
+
+// A ratio that's equal to a / b is equal to whatever a / b is.
+proof fn ratios_chain(p: Int, q: Int, a: Int, b: Int, c: Int, d: Int) {
+  require b > 0, p * b == a * q, a * d == c * b
+
+  claim p * d == c * q
+}
+
+proof fn ratios_multiply(
+  a: Int,
+  b: Int,
+  same_a: Int,
+  same_b: Int,
+  c: Int,
+  d: Int,
+  same_c: Int,
+  same_d: Int,
+) {
+  require a * same_b == same_a * b, c * same_d == same_c * d
+
+  claim a * c * (same_b * same_d) == same_a * same_c * (b * d)
+}
+
+proof fn product_of_rates(product: Fraction, first: Chain, next: Chain) {
+  require product.stands_for(
+    first.rate.numerator.value() * next.rate.numerator.value(),
+    first.rate.denominator.value() * next.rate.denominator.value(),
+  )
+
+  claim product.stands_for(
+    rate_of(first.stages + next.stages).outputs,
+    rate_of(first.stages + next.stages).inputs,
+  )
+
+  (a, b) = (first.rate.numerator.value(), first.rate.denominator.value())
+  (c, d) = (next.rate.numerator.value(), next.rate.denominator.value())
+  (left, right) = (rate_of(first.stages), rate_of(next.stages))
+  rates_multiply(first.stages, next.stages)
+  ratios_multiply(a, b, left.outputs, left.inputs, c, d, right.outputs, right.inputs)
+  ratios_chain(
+    product.numerator.value(),
+    product.denominator.value(),
+    a * c,
+    b * d,
+    left.outputs * right.outputs,
+    left.inputs * right.inputs,
+  )
+}
+
+proof fn rate_in_series(
+  whole: Polyphase,
+  first: Polyphase,
+  next: Polyphase,
+  left: Rate,
+  right: Rate,
+) {
+  require polyphase.acts_in_series(whole, first, next)
+  require first.has_rate(left.outputs, left.inputs), next.has_rate(right.outputs, right.inputs)
+
+  claim whole.has_rate(left.outputs * right.outputs, left.inputs * right.inputs)
+
+  (a, b) = (first.outputs_per_cycle(), first.inputs_per_cycle)
+  (c, d) = (next.outputs_per_cycle(), next.inputs_per_cycle)
+  ratios_multiply(a, b, left.outputs, left.inputs, c, d, right.outputs, right.inputs)
+  ratios_chain(
+    whole.outputs_per_cycle(),
+    whole.inputs_per_cycle,
+    a * c,
+    b * d,
+    left.outputs * right.outputs,
+    left.inputs * right.inputs,
+  )
+}
+
+proof fn rates_chain(a: Chain, b: Chain, c: Chain) {
+  require a.has_rate_of(b), c.has_rate_of(b)
+
+  claim a.has_rate_of(c)
+
+  ratios_chain(
+    a.rate.numerator.value(),
+    a.rate.denominator.value(),
+    b.rate.numerator.value(),
+    b.rate.denominator.value(),
+    c.rate.numerator.value(),
+    c.rate.denominator.value(),
+  )
+}
+
+spec fn share_rate(branches: [Chain], chain: Chain) -> Bool {
+  branches.size > 0 and every branch in branches { branch.has_rate_of(chain) }
+}
+
+proof fn branches_share_rate(chain: Chain) {
+  claim if chain.stages is [:branches(branches)] { share_rate(branches, chain) }
+
+  if chain.stages is [:branches(branches)] {
+    prove chain.stages[0].has_one_rate()
+    prove chain.has_rate_of(branches[0])
+    prove every branch in branches { branch.has_rate_of(chain) } by {
+      rates_chain(branch, branches[0], chain)
+    }
+  }
+}
+
+proof fn sum_has_one_rate(branches: List<Chain>, chain: Chain) {
+  require share_rate(branches, chain)
+
+  claim Stage.branches(branches).has_one_rate()
+
+  prove every branch in branches { branch.has_rate_of(branches[0]) } by {
+    rates_chain(branch, chain, branches[0])
+  }
+}
