@@ -64,3 +64,9 @@ spec fn Stage.has_one_rate(self) -> Bool {
     true
   }
 }
+
+// Returns the stream that comes out of the last chain, when each feeds the next.
+pub spec fn series_of(chains: [Chain], input: Signal) -> Signal {
+  if chains.size == 0 { return input }
+  chains[chains.size - 1].output(series_of(chains[..chains.size - 1], input))
+}

@@ -45,35 +45,57 @@ pub RateMismatch is Shown {
 pub fn samples(numbers: [Int]) -> List<Fraction> { numbers.map(number => Fraction(number)) }
 
 // Passes its input through unchanged.
-pub fn identity() -> Chain { Chain { stages: [], rate: Fraction(1) } }
+pub fn identity() -> Chain {
+  claim every x: Signal { result.output(x) == x }
+
+  Chain { stages: [], rate: Fraction(1) }
+}
 
 // y[n] = (weights[0] x[n] + weights[1] x[n-1] + …) / over
 pub fn filter(weights: [Int], over: Int = 1) -> Chain {
   require over != 0
+
+  claim result.stages is [:filter(exact)]
+    and exact.size == weights.size
+    and every lag, weight in weights { exact[lag].stands_for(weight, over) }
 
   fraction_filter(weights.map(weight => Fraction(weight, over)))
 }
 
 // y[n] = weights[0] x[n] + weights[1] x[n-1] + …
 pub fn fraction_filter(take weights: List<Fraction>) -> Chain {
+  claim every x: Signal { result.output(x) == signal.filtered(x, old weights) }
+
   Chain { stages: [:filter(weights)], rate: Fraction(1) }
 }
 
 // y[n] = x[n - count]
-pub fn delay(count: Size) -> Chain { Chain { stages: [:delay(count)], rate: Fraction(1) } }
+pub fn delay(count: Size) -> Chain {
+  claim every x: Signal { result.output(x) == signal.delayed(x, count) }
+
+  Chain { stages: [:delay(count)], rate: Fraction(1) }
+}
 
 // Keeps the first of every `factor` samples.
 pub fn downsample(factor: Factor) -> Chain {
+  claim every x: Signal { result.output(x) == signal.downsampled(x, factor) }
+
   Chain { stages: [:downsample(factor)], rate: Fraction(1, factor) }
 }
 
 // Puts `factor - 1` zeros after every sample.
 pub fn upsample(factor: Factor) -> Chain {
+  claim every x: Signal { result.output(x) == signal.upsampled(x, factor) }
+
   Chain { stages: [:upsample(factor)], rate: Fraction(factor) }
 }
 
 // Feeds this chain's output to `next`.
 pub fn Chain.then(take self, take next: Chain) -> Chain {
+  claim every x: Signal { result.output(x) == (old next).output((old self).output(x)) } by {
+    stages_join(old @stages, old next.stages, x)
+  }
+
   rate = @rate.mul(next.rate)
   proof product_of_rates(rate, self, next)
   Chain { stages: take @stages + take next.stages, rate }
@@ -81,18 +103,39 @@ pub fn Chain.then(take self, take next: Chain) -> Chain {
 
 // Feeds each chain's output to the one after it.
 pub fn in_series(take chains: List<Chain>) -> Chain {
+  claim every x: Signal { result.output(x) == series_of(old chains, x) }
+
   var whole = identity()
-  for chain in take chains { whole = whole.then(chain) }
+  for at, chain in take chains {
+    invariant every x: Signal { whole.output(x) == series_of((old chains)[..at], x) }
+
+    whole = whole.then(chain)
+  }
+
   whole
 }
 
 // Feeds the same input to both chains, and adds their outputs.
 pub fn Chain.plus(take self, take other: Chain) -> Chain fails RateMismatch {
   claim if succeeds { (old self).has_rate_of(old other) }
+  claim fails == (old @rate != old other.rate)
+  claim if succeeds { result.rate == old @rate }
+  claim if succeeds {
+    every x: Signal {
+      result.output(x) == signal.added((old self).output(x), (old other).output(x))
+    }
+  }
 
   if @rate != other.rate { fail RateMismatch { left: @rate, right: other.rate } }
   rate = @rate
-  branches = @into_branches() + other.into_branches()
+  (left, right) = (@into_branches(), other.into_branches())
+  prove every x: Signal {
+    sum_of(left + right, x) == signal.added(sum_of(left, x), sum_of(right, x))
+  } by {
+    branches_join(left, right, x)
+  }
+
+  branches = left + right
   proof sum_has_one_rate(branches, old self)
   Chain { stages: [:branches(branches)], rate }
 }
@@ -107,14 +150,27 @@ pub fn Chain.minus(take self, take other: Chain) -> Chain fails RateMismatch {
 pub fn in_parallel(take chains: List<Chain>) -> Chain fails RateMismatch {
   require not chains.is_empty()
 
+  claim fails == (old chains).any(chain => chain.rate != (old chains)[0].rate)
+  claim if succeeds {
+    every x: Signal { result.output(x) == sum_of(old chains, x) }
+  }
+
   var whole = chains.remove(0)
-  for chain in take chains { whole = whole.plus(chain) }
+  for at, chain in take chains {
+    invariant whole.rate == (old chains)[0].rate
+      and every n in 0..=at { (old chains)[n].rate == whole.rate }
+    invariant every x: Signal { whole.output(x) == sum_of((old chains)[..at + 1], x) }
+
+    whole = whole.plus(chain)
+  }
+
   whole
 }
 
 // A sum of sums is kept as one list, so that adding many branches doesn't nest them.
 fn Chain.into_branches(take self) -> List<Chain> {
   claim share_rate(result, old self)
+  claim every x: Signal { sum_of(result, x) == (old self).output(x) }
 
   proof branches_share_rate(self)
   if @stages is not [:branches(_)] { return [self] }

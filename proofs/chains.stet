@@ -125,3 +125,36 @@ proof fn sum_has_one_rate(branches: List<Chain>, chain: Chain) {
     rates_chain(branch, chain, branches[0])
   }
 }
+
+proof fn stages_join(first: [Stage], next: [Stage], x: Signal) {
+  claim through(first + next, x) == through(next, through(first, x))
+
+  if next.size > 0 {
+    prove (first + next)[..first.size + next.size - 1] == first + next[..next.size - 1]
+    stages_join(first, next[..next.size - 1], x)
+  }
+}
+
+proof fn branches_join(left: [Chain], right: [Chain], x: Signal) {
+  require left.size > 0, right.size > 0
+
+  claim sum_of(left + right, x) == signal.added(sum_of(left, x), sum_of(right, x))
+
+  earlier = right[..right.size - 1]
+  prove (left + right)[..left.size + right.size - 1] == left + earlier
+  if right.size > 1 {
+    branches_join(left, earlier, x)
+    adding_regroups(sum_of(left, x), sum_of(earlier, x), right[right.size - 1].output(x))
+  }
+}
+
+proof fn adding_regroups(a: Signal, b: Signal, c: Signal) {
+  claim signal.added(signal.added(a, b), c) == signal.added(a, signal.added(b, c))
+
+  (left, right) = (signal.added(signal.added(a, b), c), signal.added(a, signal.added(b, c)))
+  prove left.numerators.size == right.numerators.size
+  prove every n in 0..left.numerators.size { left.numerators[n] == right.numerators[n] } by {
+    at = signal.Position { n }
+    prove left.at(at.n) == right.at(at.n)
+  }
+}
