@@ -4,7 +4,7 @@ part polyphase/algebra
 part polyphase/meaning, polyphase/narrow, polyphase/reading
 part polyphase/round_trip
 part polyphase/running
-part polyphase/simplest, proofs/algebra, proofs/cycles, proofs/stages
+part polyphase/simplest, proofs/algebra, proofs/cycles, proofs/running, proofs/stages
 
 import big { Integer }
 import ./fraction { Fraction }

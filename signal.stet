@@ -88,3 +88,13 @@ pub spec fn filtered(x: Signal, weights: [Fraction]) -> Signal {
 }
 
 pub spec fn silence() -> Signal { Signal { numerators: [], denominator: 1 } }
+
+// Whether a list holds the first samples of a stream.
+pub spec fn Signal.starts_with(self, samples: [Fraction]) -> Bool {
+  every n, sample in samples { sample.stands_for(@at(n), @denominator) }
+}
+
+// Whether a stream is just these samples, with silence around them.
+pub spec fn Signal.is_list(self, samples: [Fraction]) -> Bool {
+  @numerators.size == samples.size and @starts_with(samples)
+}

@@ -7,6 +7,15 @@ pub spec fn Polyphase.turns(self, input: Signal, output: Signal) -> Bool {
   every at: Position { @gives(input, output, at.n) }
 }
 
+// Whether the samples are the first that the table gives for this list.
+pub spec fn Polyphase.starts_to_give(self, input: [Fraction], samples: [Fraction]) -> Bool {
+  every x: Signal {
+    every y: Signal {
+      if x.is_list(input) and @turns(x, y) { y.starts_with(samples) }
+    }
+  }
+}
+
 pub spec fn Polyphase.has_rate(self, outputs: Int, inputs: Int) -> Bool {
   @rows.size * inputs == outputs * @inputs_per_cycle
 }

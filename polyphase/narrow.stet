@@ -9,22 +9,37 @@ type NarrowTerm { offset: Offset, weight: Int }
 type NarrowInput { numerators: List<Int>, denominator: Int } where denominator >= 1
 
 fn Polyphase.narrow_outputs(self, input: [Fraction], count: Size) -> List<Fraction>? {
+  claim if result is some(samples) {
+    samples.size == count and every n, sample in samples { @is_output(sample, input, n) }
+  }
+
   var rows = List<List<NarrowTerm>>()
-  for row in @rows { rows.push(try narrow_row(row)) }
+  for phase, row in @rows {
+    invariant rows.size == phase and every done in 0..phase { narrows(rows[done], @rows[done]) }
+
+    rows.push(try narrow_row(row))
+  }
+
   narrow = try narrow_input(input)
   denominator = @denominator.mul_int(narrow.denominator)
 
   var outputs = List<Fraction>()
   for n in 0..count {
+    invariant outputs.size == n
+      and every done, sample in outputs { @is_output(sample, input, done) }
+
     start = n / rows.size * @inputs_per_cycle
     total = try narrow_sum(rows[n % rows.size], narrow.numerators, start)
     outputs.push(Fraction.of_big(Integer.from_i128(total), denominator))
+    proof narrow_output(self, outputs[n], rows[n % rows.size], narrow, input, n)
   }
 
   outputs
 }
 
 fn narrow_sum(row: [NarrowTerm], input: [Int], start: Int) -> i128? {
+  claim if result is some(sum) { sum == narrow_dot(row, input, start) }
+
   var total: i128 = 0
   for term in row {
     if input.get(start + term.offset) is some(sample) {
@@ -36,6 +51,8 @@ fn narrow_sum(row: [NarrowTerm], input: [Int], start: Int) -> i128? {
 }
 
 fn narrow_row(row: [Term]) -> List<NarrowTerm>? {
+  claim if result is some(narrow) { narrows(narrow, row) }
+
   var terms = List<NarrowTerm>()
   for term in row {
     terms.push(NarrowTerm { offset: term.offset, weight: try term.weight.to_int() })
@@ -45,6 +62,8 @@ fn narrow_row(row: [Term]) -> List<NarrowTerm>? {
 }
 
 fn narrow_input(input: [Fraction]) -> NarrowInput? {
+  claim if result is some(narrow) { narrow.holds(input) }
+
   denominator = try narrow_denominator(input)
   var numerators = List<Int>()
   for sample in input { numerators.push(try narrow_numerator(sample, denominator)) }
@@ -62,6 +81,8 @@ fn narrow_denominator(input: [Fraction]) -> Int? {
 }
 
 fn narrow_numerator(sample: Fraction, denominator: Int) -> Int? {
+  claim if result is some(numerator) { sample.stands_for(numerator, denominator) }
+
   own = try sample.denominator.to_int()
   if denominator % own != 0 { panic("a common denominator is a multiple of each") }
   (try sample.numerator.to_int()).checked_mul(denominator / own)

@@ -4,11 +4,16 @@ part of polyphase
 
 // Returns `input.size * rate` samples, rounded up.
 pub fn Polyphase.run(self, input: [Fraction]) -> List<Fraction> {
+  claim @starts_to_give(input, result)
+  claim result.size == (input.size * @rows.size).ceil_div(@inputs_per_cycle)
+
   @outputs(input, @output_size(input.size))
 }
 
 // Like `run`, but goes on until the input has left every filter, so all that would follow is 0.
 pub fn Polyphase.run_with_tail(self, input: [Fraction]) -> List<Fraction> fails TooLarge {
+  claim if succeeds { @starts_to_give(input, result) }
+
   if input.is_empty() { return [] }
   var count = @output_size(input.size)
   for phase, row in @rows {
@@ -27,20 +32,71 @@ fn Polyphase.output_size(self, input_size: Size) -> Size {
 }
 
 fn Polyphase.outputs(self, input: [Fraction], count: Size) -> List<Fraction> {
-  if @narrow_outputs(input, count) is some(outputs) { return outputs }
-  List.filled_by(count, n => @output(input, n))
+  claim result.size == count and @starts_to_give(input, result)
+
+  outputs = @narrow_outputs(input, count) else List.filled_by(count, n => @output(input, n))
+  prove every x: Signal {
+    every y: Signal {
+      if x.is_list(input) and @turns(x, y) { y.starts_with(outputs) }
+    }
+  } by {
+    outputs_start(self, input, outputs, x, y)
+  }
+
+  outputs
 }
 
 fn Polyphase.output(self, input: [Fraction], n: Size) -> Fraction {
+  claim @is_output(result, input, n)
+
   start = n / @rows.size * @inputs_per_cycle
-  weighted_sum(@rows[n % @rows.size], input, start).over(@denominator)
+  total = weighted_sum(@rows[n % @rows.size], input, start)
+  sample = total.over(@denominator)
+  prove every x: Signal {
+    if x.is_list(input) {
+      sample.stands_for(@total(x.numerators, 0, n), @denominator.value() * x.denominator)
+    }
+  } by {
+    wide_output(self, sample, total, x, n)
+  }
+
+  sample
 }
 
 fn weighted_sum(row: [Term], input: [Fraction], start: Int) -> Fraction {
+  claim every x: Signal {
+    if x.is_list(input) {
+      result.stands_for(dot(row, x.numerators, start), x.denominator)
+    }
+  }
+
   var total = Fraction(0)
-  for term in row {
-    if input.get(start + term.offset) is some(sample) {
-      total = total.add(sample.times(term.weight))
+  for at, term in row {
+    invariant every x: Signal {
+      if x.is_list(input) {
+        total.stands_for(dot(row[..at], x.numerators, start), x.denominator)
+      }
+    }
+
+    sample = input.get(start + term.offset) else continue
+    product = sample.times(term.weight)
+    spec before = total
+    total = total.add(product)
+    prove every x: Signal {
+      if x.is_list(input) {
+        total.stands_for(dot(row[..at + 1], x.numerators, start), x.denominator)
+      }
+    } by {
+      adds_product(
+        total,
+        before,
+        product,
+        sample,
+        term.weight.value(),
+        dot(row[..at], x.numerators, start),
+        x.at(start + term.offset),
+        x.denominator,
+      )
     }
   }
 

@@ -1,0 +1,192 @@
+// Why running a table computes the outputs that the table stands for.
+
+part of polyphase
+
+// Whether a sample is output n of the table, for this input.
+spec fn Polyphase.is_output(self, sample: Fraction, input: [Fraction], n: Int) -> Bool {
+  every x: Signal {
+    if x.is_list(input) {
+      sample.stands_for(@total(x.numerators, 0, n), @denominator.value() * x.denominator)
+    }
+  }
+}
+
+// A fraction that stands for a / b also stands for whatever equals a / b.
+proof fn stands_for_equal(number: Fraction, a: Int, b: Int, c: Int, d: Int) {
+  require b > 0, number.stands_for(a, b), a * d == c * b
+
+  claim number.stands_for(c, d)
+
+  cancels(number.numerator.value() * d, c * number.denominator.value(), b)
+}
+
+proof fn outputs_start(
+  table: Polyphase,
+  input: [Fraction],
+  outputs: [Fraction],
+  x: Signal,
+  y: Signal,
+) {
+  require every n, sample in outputs { table.is_output(sample, input, n) }
+  require x.is_list(input), table.turns(x, y)
+
+  claim y.starts_with(outputs)
+
+  prove every n, sample in outputs { sample.stands_for(y.at(n), y.denominator) } by {
+    gives_at(table, x, y, Position { n })
+    prove table.is_output(sample, input, n)
+    stands_for_equal(
+      sample,
+      table.total(x.numerators, 0, n),
+      table.denominator.value() * x.denominator,
+      y.at(n),
+      y.denominator,
+    )
+  }
+}
+
+proof fn adds_product(
+  sum: Fraction,
+  total: Fraction,
+  product: Fraction,
+  sample: Fraction,
+  weight: Int,
+  so_far: Int,
+  value: Int,
+  denominator: Int,
+) {
+  require total.stands_for(so_far, denominator), sample.stands_for(value, denominator)
+  require product.stands_for(sample.numerator.value() * weight, sample.denominator.value())
+  require sum.stands_for(
+    total.numerator.value() * product.denominator.value()
+      + product.numerator.value() * total.denominator.value(),
+    total.denominator.value() * product.denominator.value(),
+  )
+
+  claim sum.stands_for(so_far + weight * value, denominator)
+
+  stands_for_equal(
+    product,
+    sample.numerator.value() * weight,
+    sample.denominator.value(),
+    weight * value,
+    denominator,
+  )
+  stands_for_equal(
+    sum,
+    total.numerator.value() * product.denominator.value()
+      + product.numerator.value() * total.denominator.value(),
+    total.denominator.value() * product.denominator.value(),
+    so_far + weight * value,
+    denominator,
+  )
+}
+
+proof fn wide_output(table: Polyphase, sample: Fraction, total: Fraction, x: Signal, n: Int) {
+  require n >= 0,
+    total.stands_for(
+      dot(
+        table.rows[n % table.rows.size],
+        x.numerators,
+        n / table.rows.size * table.inputs_per_cycle,
+      ),
+      x.denominator,
+    )
+  require sample.stands_for(
+    total.numerator.value(),
+    total.denominator.value() * table.denominator.value(),
+  )
+
+  claim sample.stands_for(
+    table.total(x.numerators, 0, n),
+    table.denominator.value() * x.denominator,
+  )
+
+  total_in_cycle(table, x.numerators, 0, n / table.rows.size, n % table.rows.size)
+  stands_for_equal(
+    sample,
+    total.numerator.value(),
+    total.denominator.value() * table.denominator.value(),
+    table.total(x.numerators, 0, n),
+    table.denominator.value() * x.denominator,
+  )
+}
+
+spec fn narrows(narrow: [NarrowTerm], row: [Term]) -> Bool {
+  narrow.size == row.size and every at in 0..row.size {
+    narrow[at].offset == row[at].offset and narrow[at].weight == row[at].weight.value()
+  }
+}
+
+spec fn narrow_dot(row: [NarrowTerm], input: [Int], start: Int) -> Int {
+  row.sum(term => term.weight * item(input, start + term.offset))
+}
+
+spec fn NarrowInput.holds(self, input: [Fraction]) -> Bool {
+  @numerators.size == input.size
+    and every n, sample in input { sample.stands_for(@numerators[n], @denominator) }
+}
+
+proof fn narrow_dot_is_dot(
+  terms: [NarrowTerm],
+  row: [Term],
+  narrow: NarrowInput,
+  input: [Fraction],
+  x: Signal,
+  start: Int,
+) {
+  require narrows(terms, row), narrow.holds(input), x.is_list(input)
+
+  claim narrow_dot(terms, narrow.numerators, start) * x.denominator
+    == dot(row, x.numerators, start) * narrow.denominator
+
+  if row.last() is some(term) {
+    narrow_dot_is_dot(terms[..row.size - 1], row[..row.size - 1], narrow, input, x, start)
+    n = start + term.offset
+    if 0 <= n < input.size {
+      prove input[n].stands_for(narrow.numerators[n], narrow.denominator)
+        and input[n].stands_for(x.at(n), x.denominator)
+      cancels(
+        narrow.numerators[n] * x.denominator,
+        x.at(n) * narrow.denominator,
+        input[n].denominator.value(),
+      )
+    }
+
+    prove item(narrow.numerators, n) * x.denominator == x.at(n) * narrow.denominator
+  }
+}
+
+proof fn narrow_output(
+  table: Polyphase,
+  sample: Fraction,
+  terms: [NarrowTerm],
+  narrow: NarrowInput,
+  input: [Fraction],
+  n: Int,
+) {
+  require n >= 0, narrows(terms, table.rows[n % table.rows.size]), narrow.holds(input)
+  require sample.stands_for(
+    narrow_dot(terms, narrow.numerators, n / table.rows.size * table.inputs_per_cycle),
+    table.denominator.value() * narrow.denominator,
+  )
+
+  claim table.is_output(sample, input, n)
+
+  start = n / table.rows.size * table.inputs_per_cycle
+  prove every x: Signal {
+    if x.is_list(input) {
+      sample.stands_for(table.total(x.numerators, 0, n), table.denominator.value() * x.denominator)
+    }
+  } by {
+    total_in_cycle(table, x.numerators, 0, n / table.rows.size, n % table.rows.size)
+    narrow_dot_is_dot(terms, table.rows[n % table.rows.size], narrow, input, x, start)
+    stands_for_equal(
+      sample,
+      narrow_dot(terms, narrow.numerators, start),
+      table.denominator.value() * narrow.denominator,
+      table.total(x.numerators, 0, n),
+      table.denominator.value() * x.denominator,
+    )
+  }
+}
