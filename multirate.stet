@@ -203,11 +203,39 @@ pub fn Chain.reduce(self) -> Polyphase fails TooLarge {
 }
 
 // Whether the two chains have the same rate, and give the same output for every input.
-pub fn Chain.equals(self, other: Chain) -> Bool fails TooLarge { @reduce() == other.reduce() }
+pub fn Chain.equals(self, other: Chain) -> Bool fails TooLarge {
+  claim if succeeds and result {
+    @has_rate_of(other) and every x: Signal { signal.same_samples(@output(x), other.output(x)) }
+  }
+
+  (table, other_table) = (@reduce(), other.reduce())
+  prove every x: Signal {
+    if table == other_table { signal.same_samples(@output(x), other.output(x)) }
+  } by {
+    polyphase.has_one_output(table, x, @output(x), other.output(x))
+  }
+
+  table == other_table
+}
 
 // Says whether the chain gives back every input after some delay, or else shows one that it
 // damages.
-pub fn Chain.round_trip(self) -> RoundTrip fails TooLarge { @reduce().round_trip() }
+pub fn Chain.round_trip(self) -> RoundTrip fails TooLarge {
+  claim if succeeds and result is :lossless(late) {
+    @rate.stands_for(1, 1)
+      and every x: Signal { signal.same_samples(@output(x), signal.delayed(x, late)) }
+  }
+
+  table = @reduce()
+  verdict = table.round_trip()
+  if verdict is :lossless(late) {
+    prove every x: Signal { signal.same_samples(@output(x), signal.delayed(x, late)) } by {
+      polyphase.has_one_output(table, x, @output(x), signal.delayed(x, late))
+    }
+  }
+
+  verdict
+}
 
 fn Stage.reduce(self) -> Polyphase fails TooLarge {
   proved require @has_one_rate()

@@ -8,7 +8,9 @@ part polyphase/simplest, proofs/algebra, proofs/cycles, proofs/running, proofs/s
 
 import big { Integer }
 import ./fraction { Fraction }
-import ./signal { Position, Signal, added, delayed, downsampled, filtered, item, scaled, upsampled }
+import ./signal {
+  Position, Signal, added, delayed, downsampled, filtered, item, same_samples, scaled, upsampled,
+}
 
 // How many times faster or slower a stage makes a stream.
 pub type Factor = Size where it >= 1

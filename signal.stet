@@ -98,3 +98,8 @@ pub spec fn Signal.starts_with(self, samples: [Fraction]) -> Bool {
 pub spec fn Signal.is_list(self, samples: [Fraction]) -> Bool {
   @numerators.size == samples.size and @starts_with(samples)
 }
+
+// Whether two streams have the same value at every position.
+pub spec fn same_samples(a: Signal, b: Signal) -> Bool {
+  every at: Position { a.at(at.n) * b.denominator == b.at(at.n) * a.denominator }
+}

@@ -20,6 +20,10 @@ pub spec fn Polyphase.has_rate(self, outputs: Int, inputs: Int) -> Bool {
   @rows.size * inputs == outputs * @inputs_per_cycle
 }
 
+pub spec fn Polyphase.delays_by(self, delay: Int) -> Bool {
+  @has_rate(1, 1) and every x: Signal { @turns(x, delayed(x, delay)) }
+}
+
 pub spec fn acts_in_series(whole: Polyphase, first: Polyphase, next: Polyphase) -> Bool {
   whole.has_rate(first.rows.size * next.rows.size, first.inputs_per_cycle * next.inputs_per_cycle)
     and every x: Signal {

@@ -29,10 +29,16 @@ pub Damage is Shown {
 }
 
 pub fn Polyphase.round_trip(self) -> RoundTrip fails TooLarge {
+  claim if succeeds and result is :lossless(delay) { @delays_by(delay) }
+
   if @pure_delay() is some(delay) { :lossless(delay) } else { :damaged(@damage()) }
 }
 
 fn Polyphase.pure_delay(self) -> Size? {
+  claim if result is some(delay) { @delays_by(delay) } by {
+    if result is some(count) { is_pure_delay(self, count) }
+  }
+
   if @inputs_per_cycle != 1 or not fraction.is_one(@denominator) { return none }
   [row] = @rows else return none
   [term] = row else return none

@@ -190,3 +190,20 @@ proof fn narrow_output(
     )
   }
 }
+
+// A table gives just one stream for each input.
+pub proof fn has_one_output(table: Polyphase, x: Signal, y: Signal, z: Signal) {
+  require table.turns(x, y), table.turns(x, z)
+
+  claim same_samples(y, z)
+
+  prove every at: Position { y.at(at.n) * z.denominator == z.at(at.n) * y.denominator } by {
+    gives_at(table, x, y, at)
+    gives_at(table, x, z, at)
+    cancels(
+      y.at(at.n) * z.denominator,
+      z.at(at.n) * y.denominator,
+      table.denominator.value() * x.denominator,
+    )
+  }
+}

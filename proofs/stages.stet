@@ -84,6 +84,14 @@ proof fn delay_turns(table: Polyphase, count: Int, x: Signal) {
   }
 }
 
+proof fn is_pure_delay(table: Polyphase, count: Int) {
+  require table.only_copies(-count), table.rows.size == 1, table.inputs_per_cycle == 1, count >= 0
+
+  claim table.delays_by(count)
+
+  prove every x: Signal { table.turns(x, delayed(x, count)) } by { delay_turns(table, count, x) }
+}
+
 proof fn downsample_turns(table: Polyphase, x: Signal) {
   require table.only_copies(0), table.rows.size == 1
 
