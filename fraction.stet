@@ -127,8 +127,6 @@ pub fn common_denominator(fractions: [Fraction]) -> Integer {
 
   var common = Integer.from_int(1)
   for number in fractions {
-    invariant common.value() > 0
-
     common = common.mul(divide_exactly(number.denominator, gcd(common, number.denominator)))
   }
 

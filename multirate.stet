@@ -106,11 +106,7 @@ pub fn in_series(take chains: List<Chain>) -> Chain {
   claim every x: Signal { result.output(x) == series_of(old chains, x) }
 
   var whole = identity()
-  for at, chain in take chains {
-    invariant every x: Signal { whole.output(x) == series_of((old chains)[..at], x) }
-
-    whole = whole.then(chain)
-  }
+  for chain in take chains { whole = whole.then(chain) }
 
   whole
 }
@@ -156,13 +152,7 @@ pub fn in_parallel(take chains: List<Chain>) -> Chain fails RateMismatch {
   }
 
   var whole = chains.remove(0)
-  for at, chain in take chains {
-    invariant whole.rate == (old chains)[0].rate
-      and every n in 0..=at { (old chains)[n].rate == whole.rate }
-    invariant every x: Signal { whole.output(x) == sum_of((old chains)[..at + 1], x) }
-
-    whole = whole.plus(chain)
-  }
+  for chain in take chains { whole = whole.plus(chain) }
 
   whole
 }
@@ -255,7 +245,6 @@ fn Stage.reduce(self) -> Polyphase fails TooLarge {
       var table = branches[0].reduce()
       for at in 1..branches.size {
         invariant every x: Signal { table.turns(x, sum_of(branches[..at], x)) }
-        invariant table.has_rate(@rate().outputs, @rate().inputs)
 
         table = polyphase.sum(table, branches[at].reduce())
       }

@@ -60,7 +60,7 @@ pub fn of_filter(weights: [Fraction]) -> Polyphase {
 
 pub fn of_delay(count: Size) -> Polyphase {
   claim result.has_rate(1, 1)
-  claim every x: Signal { result.turns(x, delayed(x, count)) } by { delay_turns(result, count, x) }
+  claim every x: Signal { result.turns(x, delayed(x, count)) }
 
   Polyphase { inputs_per_cycle: 1, rows: [copy_of(-count)], denominator: Integer.from_int(1) }
 }

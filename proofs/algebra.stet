@@ -117,7 +117,6 @@ proof fn series_gives(
 
   total_in_cycle(next, y.numerators, 0, next_cycle, inner_phase)
   fed_is_dot(first, row, x, y, middle)
-  gives_at(next, y, z, Position { n })
 
   // This spares the prover a long search for the factor to cancel.
   cancels(

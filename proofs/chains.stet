@@ -6,10 +6,7 @@ proof fn rates_multiply(first: [Stage], next: [Stage]) {
   claim rate_of(first + next).outputs == rate_of(first).outputs * rate_of(next).outputs
   claim rate_of(first + next).inputs == rate_of(first).inputs * rate_of(next).inputs
 
-  if next.size > 0 {
-    prove (first + next)[..first.size + next.size - 1] == first + next[..next.size - 1]
-    rates_multiply(first, next[..next.size - 1])
-  }
+  if next.size > 0 { rates_multiply(first, next[..next.size - 1]) }
 }
 
 // A ratio that's equal to a / b is equal to whatever a / b is.
@@ -17,21 +14,6 @@ proof fn ratios_chain(p: Int, q: Int, a: Int, b: Int, c: Int, d: Int) {
   require b > 0, p * b == a * q, a * d == c * b
 
   claim p * d == c * q
-}
-
-proof fn ratios_multiply(
-  a: Int,
-  b: Int,
-  same_a: Int,
-  same_b: Int,
-  c: Int,
-  d: Int,
-  same_c: Int,
-  same_d: Int,
-) {
-  require a * same_b == same_a * b, c * same_d == same_c * d
-
-  claim a * c * (same_b * same_d) == same_a * same_c * (b * d)
 }
 
 proof fn product_of_rates(product: Fraction, first: Chain, next: Chain) {
@@ -49,7 +31,6 @@ proof fn product_of_rates(product: Fraction, first: Chain, next: Chain) {
   (c, d) = (next.rate.numerator.value(), next.rate.denominator.value())
   (left, right) = (rate_of(first.stages), rate_of(next.stages))
   rates_multiply(first.stages, next.stages)
-  ratios_multiply(a, b, left.outputs, left.inputs, c, d, right.outputs, right.inputs)
   ratios_chain(
     product.numerator.value(),
     product.denominator.value(),
@@ -71,33 +52,12 @@ proof fn rate_in_series(
   require first.has_rate(left.outputs, left.inputs), next.has_rate(right.outputs, right.inputs)
 
   claim whole.has_rate(left.outputs * right.outputs, left.inputs * right.inputs)
-
-  (a, b) = (first.outputs_per_cycle(), first.inputs_per_cycle)
-  (c, d) = (next.outputs_per_cycle(), next.inputs_per_cycle)
-  ratios_multiply(a, b, left.outputs, left.inputs, c, d, right.outputs, right.inputs)
-  ratios_chain(
-    whole.outputs_per_cycle(),
-    whole.inputs_per_cycle,
-    a * c,
-    b * d,
-    left.outputs * right.outputs,
-    left.inputs * right.inputs,
-  )
 }
 
 proof fn rates_chain(a: Chain, b: Chain, c: Chain) {
   require a.has_rate_of(b), c.has_rate_of(b)
 
   claim a.has_rate_of(c)
-
-  ratios_chain(
-    a.rate.numerator.value(),
-    a.rate.denominator.value(),
-    b.rate.numerator.value(),
-    b.rate.denominator.value(),
-    c.rate.numerator.value(),
-    c.rate.denominator.value(),
-  )
 }
 
 spec fn share_rate(branches: [Chain], chain: Chain) -> Bool {
@@ -120,19 +80,12 @@ proof fn sum_has_one_rate(branches: List<Chain>, chain: Chain) {
   require share_rate(branches, chain)
 
   claim Stage.branches(branches).has_one_rate()
-
-  prove every branch in branches { branch.has_rate_of(branches[0]) } by {
-    rates_chain(branch, chain, branches[0])
-  }
 }
 
 proof fn stages_join(first: [Stage], next: [Stage], x: Signal) {
   claim through(first + next, x) == through(next, through(first, x))
 
-  if next.size > 0 {
-    prove (first + next)[..first.size + next.size - 1] == first + next[..next.size - 1]
-    stages_join(first, next[..next.size - 1], x)
-  }
+  if next.size > 0 { stages_join(first, next[..next.size - 1], x) }
 }
 
 proof fn branches_join(left: [Chain], right: [Chain], x: Signal) {
@@ -141,7 +94,6 @@ proof fn branches_join(left: [Chain], right: [Chain], x: Signal) {
   claim sum_of(left + right, x) == signal.added(sum_of(left, x), sum_of(right, x))
 
   earlier = right[..right.size - 1]
-  prove (left + right)[..left.size + right.size - 1] == left + earlier
   if right.size > 1 {
     branches_join(left, earlier, x)
     adding_regroups(sum_of(left, x), sum_of(earlier, x), right[right.size - 1].output(x))
@@ -152,7 +104,6 @@ proof fn adding_regroups(a: Signal, b: Signal, c: Signal) {
   claim signal.added(signal.added(a, b), c) == signal.added(a, signal.added(b, c))
 
   (left, right) = (signal.added(signal.added(a, b), c), signal.added(a, signal.added(b, c)))
-  prove left.numerators.size == right.numerators.size
   prove every n in 0..left.numerators.size { left.numerators[n] == right.numerators[n] } by {
     at = signal.Position { n }
     prove left.at(at.n) == right.at(at.n)

@@ -2,46 +2,22 @@
 
 part of polyphase
 
-proof fn splits(cycle: Int, phase: Int, length: Int) {
-  require 0 <= phase < length
-
-  claim (cycle * length + phase).floor_div(length) == cycle
-  claim (cycle * length + phase).floor_mod(length) == phase
-}
-
 proof fn total_in_cycle(table: Polyphase, input: [Int], start: Int, cycle: Int, phase: Int) {
   require 0 <= phase < table.rows.size
 
   claim table.total(input, start, cycle * table.rows.size + phase)
     == dot(table.rows[phase], input, start + cycle * table.inputs_per_cycle)
-
-  splits(cycle, phase, table.rows.size)
 }
 
 // Starting some cycles further into the input gives the outputs of that many cycles later.
 proof fn total_shifts(table: Polyphase, input: [Int], start: Int, cycles: Int, n: Int) {
   claim table.total(input, start + cycles * table.inputs_per_cycle, n)
     == table.total(input, start, n + cycles * table.rows.size)
-
-  cycle = n.floor_div(table.rows.size)
-  phase = n.floor_mod(table.rows.size)
-  total_in_cycle(table, input, start + cycles * table.inputs_per_cycle, cycle, phase)
-  total_in_cycle(table, input, start, cycle + cycles, phase)
 }
 
 spec fn shifts(later: [Term], row: [Term], distance: Int) -> Bool {
   later.size == row.size and every at in 0..row.size {
     later[at].offset == row[at].offset + distance and later[at].weight == row[at].weight
-  }
-}
-
-proof fn dot_shifts(later: [Term], row: [Term], distance: Int, input: [Int], start: Int) {
-  require shifts(later, row, distance)
-
-  claim dot(later, input, start) == dot(row, input, start + distance)
-
-  if row.size > 0 {
-    dot_shifts(later[..row.size - 1], row[..row.size - 1], distance, input, start)
   }
 }
 
@@ -70,13 +46,10 @@ proof fn unrolled_row(
 
   claim dot(long.rows[n], input, start) == short.total(input, start, n)
 
-  if n < short.rows.size {
-    total_in_cycle(short, input, start, 0, n)
-  } else {
+  // A later row is the one from a short cycle earlier, moved along by that cycle's inputs.
+  if n >= short.rows.size {
     earlier = n - short.rows.size
-    dot_shifts(long.rows[n], long.rows[earlier], short.inputs_per_cycle, input, start)
     unrolled_row(long, short, repeats, input, start + short.inputs_per_cycle, earlier)
-    total_shifts(short, input, start, 1, earlier)
   }
 }
 

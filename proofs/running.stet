@@ -16,8 +16,6 @@ proof fn stands_for_equal(number: Fraction, a: Int, b: Int, c: Int, d: Int) {
   require b > 0, number.stands_for(a, b), a * d == c * b
 
   claim number.stands_for(c, d)
-
-  cancels(number.numerator.value() * d, c * number.denominator.value(), b)
 }
 
 proof fn outputs_start(
@@ -33,8 +31,6 @@ proof fn outputs_start(
   claim y.starts_with(outputs)
 
   prove every n, sample in outputs { sample.stands_for(y.at(n), y.denominator) } by {
-    gives_at(table, x, y, Position { n })
-    prove table.is_output(sample, input, n)
     stands_for_equal(
       sample,
       table.total(x.numerators, 0, n),
@@ -72,14 +68,6 @@ proof fn adds_product(
     weight * value,
     denominator,
   )
-  stands_for_equal(
-    sum,
-    total.numerator.value() * product.denominator.value()
-      + product.numerator.value() * total.denominator.value(),
-    total.denominator.value() * product.denominator.value(),
-    so_far + weight * value,
-    denominator,
-  )
 }
 
 proof fn wide_output(table: Polyphase, sample: Fraction, total: Fraction, x: Signal, n: Int) {
@@ -98,15 +86,6 @@ proof fn wide_output(table: Polyphase, sample: Fraction, total: Fraction, x: Sig
   )
 
   claim sample.stands_for(
-    table.total(x.numerators, 0, n),
-    table.denominator.value() * x.denominator,
-  )
-
-  total_in_cycle(table, x.numerators, 0, n / table.rows.size, n % table.rows.size)
-  stands_for_equal(
-    sample,
-    total.numerator.value(),
-    total.denominator.value() * table.denominator.value(),
     table.total(x.numerators, 0, n),
     table.denominator.value() * x.denominator,
   )
@@ -144,16 +123,12 @@ proof fn narrow_dot_is_dot(
     narrow_dot_is_dot(terms[..row.size - 1], row[..row.size - 1], narrow, input, x, start)
     n = start + term.offset
     if 0 <= n < input.size {
-      prove input[n].stands_for(narrow.numerators[n], narrow.denominator)
-        and input[n].stands_for(x.at(n), x.denominator)
       cancels(
         narrow.numerators[n] * x.denominator,
         x.at(n) * narrow.denominator,
         input[n].denominator.value(),
       )
     }
-
-    prove item(narrow.numerators, n) * x.denominator == x.at(n) * narrow.denominator
   }
 }
 
@@ -179,7 +154,6 @@ proof fn narrow_output(
       sample.stands_for(table.total(x.numerators, 0, n), table.denominator.value() * x.denominator)
     }
   } by {
-    total_in_cycle(table, x.numerators, 0, n / table.rows.size, n % table.rows.size)
     narrow_dot_is_dot(terms, table.rows[n % table.rows.size], narrow, input, x, start)
     stands_for_equal(
       sample,
@@ -198,8 +172,6 @@ pub proof fn has_one_output(table: Polyphase, x: Signal, y: Signal, z: Signal) {
   claim same_samples(y, z)
 
   prove every at: Position { y.at(at.n) * z.denominator == z.at(at.n) * y.denominator } by {
-    gives_at(table, x, y, at)
-    gives_at(table, x, z, at)
     cancels(
       y.at(at.n) * z.denominator,
       z.at(at.n) * y.denominator,

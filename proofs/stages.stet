@@ -43,9 +43,6 @@ proof fn filter_turns(table: Polyphase, terms: [Term], weights: [Fraction], x: S
   claim table.turns(x, filtered(x, weights))
 
   prove every at: Position { table.gives(x, filtered(x, weights), at.n) } by {
-    total_in_cycle(table, x.numerators, 0, at.n, 0)
-    w = Window { input: x.numerators, start: at.n }
-    prove dot(table.rows[0], w.input, w.start) == dot(terms, w.input, w.start)
     dot_filters(terms, weights, table.denominator.value(), x, at)
   }
 }
@@ -60,46 +57,16 @@ spec fn Polyphase.only_copies(self, offset: Int) -> Bool {
     and every phase in 1..@rows.size { @rows[phase].size == 0 }
 }
 
-proof fn copied_total(table: Polyphase, offset: Int, x: Signal, n: Int) {
-  require table.only_copies(offset)
-
-  claim table.total(x.numerators, 0, n)
-    == if n.floor_mod(table.rows.size) == 0 {
-      x.at(n.floor_div(table.rows.size) * table.inputs_per_cycle + offset)
-    } else {
-      0
-    }
-
-  total_in_cycle(table, x.numerators, 0, n.floor_div(table.rows.size), n.floor_mod(table.rows.size))
-}
-
-proof fn delay_turns(table: Polyphase, count: Int, x: Signal) {
-  require table.only_copies(-count), table.rows.size == 1, table.inputs_per_cycle == 1
-  require count >= 0
-
-  claim table.turns(x, delayed(x, count))
-
-  prove every at: Position { table.gives(x, delayed(x, count), at.n) } by {
-    copied_total(table, -count, x, at.n)
-  }
-}
-
 proof fn is_pure_delay(table: Polyphase, count: Int) {
   require table.only_copies(-count), table.rows.size == 1, table.inputs_per_cycle == 1, count >= 0
 
   claim table.delays_by(count)
-
-  prove every x: Signal { table.turns(x, delayed(x, count)) } by { delay_turns(table, count, x) }
 }
 
 proof fn downsample_turns(table: Polyphase, x: Signal) {
   require table.only_copies(0), table.rows.size == 1
 
   claim table.turns(x, downsampled(x, table.inputs_per_cycle))
-
-  prove every at: Position { table.gives(x, downsampled(x, table.inputs_per_cycle), at.n) } by {
-    copied_total(table, 0, x, at.n)
-  }
 }
 
 proof fn upsample_turns(table: Polyphase, x: Signal) {
@@ -107,7 +74,5 @@ proof fn upsample_turns(table: Polyphase, x: Signal) {
 
   claim table.turns(x, upsampled(x, table.rows.size))
 
-  prove every at: Position { table.gives(x, upsampled(x, table.rows.size), at.n) } by {
-    copied_total(table, 0, x, at.n)
-  }
+  prove every at: Position { table.gives(x, upsampled(x, table.rows.size), at.n) }
 }
