@@ -1,4 +1,6 @@
-import multirate { Chain, Fraction, delay, downsample, filter, identity, in_series, upsample }
+import multirate {
+  Chain, Fraction, delay, downsample, filter, identity, in_parallel, in_series, upsample,
+}
 import random
 import ./recipes { Recipe, at_rate_of, random_recipe }
 
@@ -22,6 +24,18 @@ test "a cycle is as short as it can be" {
   // This keeps the rate, but treats even and odd samples differently.
   evens = downsample(2).then(upsample(2)).reduce()
   expect (evens.outputs_per_cycle(), evens.inputs_per_cycle) == (2, 2)
+}
+
+test "a cycle shrinks all the way in one step" {
+  length = each(4, 6, 12)
+  expect in_series([downsample(length), filter([]), upsample(length)]).equals(filter([]))
+
+  var bands = List<Chain>()
+  for n in 0..length {
+    bands.push(in_series([delay(n), downsample(length), upsample(length), delay(length - n)]))
+  }
+
+  expect in_parallel(bands).equals(delay(length))
 }
 
 test "the way that weights are written doesn't matter" {
