@@ -74,3 +74,26 @@ test "each way of outgrowing machine integers stays exact" {
 
   expect chain.reduce().run(input) == chain.run_stage_by_stage(input)
 }
+
+type Leap = delay(Size) | down(multirate.Factor) | double | smooth
+
+test "delays and factors of any size give the chain's samples, or are refused" (leaps: [Leap; 5]) {
+  chain = in_series(leaps.map(leap => match leap {
+    :delay(count) => delay(count)
+    :down(factor) => downsample(factor)
+    :double => upsample(2)
+    :smooth => filter([1, 1])
+  }))
+
+  table = chain.reduce() catch TooLarge(_) {
+    // Five stages can only reach 2^56 if one of them is far from small.
+    expect leaps.any(
+      leap => leap is :delay(count) and count > 1000 or leap is :down(factor) and factor > 1000
+    )
+    return
+  }
+
+  input = samples([3, 1, 4, 1, 5])
+  expect table.run(input) == chain.run_stage_by_stage(input)
+  _ = table.round_trip() catch TooLarge(_) {}
+}
