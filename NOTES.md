@@ -22,3 +22,6 @@
 ## Other rules
 - Dropping samples keeps the first of each group, and inserting zeros puts them after each sample.
 - Nothing looks ahead, so a delay can't be negative.
+- A filter with no weights gives silence.
+- A system that changes the rate is never lossless.
+- A test input for damage is one impulse, or two of heights 2 and 1 if each comes out whole alone.

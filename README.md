@@ -48,7 +48,22 @@ A chain has a `rate`, in outputs per input, and `reduce()` turns it into a `Poly
 Make samples with `samples([1, 2])`, `Fraction(3, 4)` or `Fraction.parse("0.75")`. A `Fraction` has `add`, `sub`, `mul`, `div`, `neg` and `to_float`.
 
 ## Sizes
-A table has a row for each phase, so `upsample(n)` needs memory for n rows while it's reduced. Long delays and large `downsample` factors cost nothing, but a call fails with `TooLarge` if a position passes 2^56. In bench/main.stet, converting a million 16-bit samples from 44.1 to 48 kHz, at 64 weights per output, takes about 0.25 s. It's some 60 times slower once the weights or the samples, over a common denominator, outgrow 64 bits.
+A table has a row for each phase, so `upsample(n)` needs memory for n rows while it's reduced. Sums of branches need a row for each phase of their common cycle. Long delays and large `downsample` factors cost nothing, but a call fails with `TooLarge` if a position passes 2^56. In bench/main.stet, converting a million 16-bit samples from 44.1 to 48 kHz, at 64 weights per output, takes about 0.25 s. It's some 60 times slower once the weights or the samples, over a common denominator, outgrow 64 bits.
 
 ## What's proved, and what's tested
-Nothing is proved yet. Random chains are tested against a separate model, and verdicts against the chain as written.
+The proofs measure a chain by the textbook definitions in signal.stet and meaning.stet. They cover every chain and input, in calls that return.
+
+**Proved**
+- Reducing a chain and running the table gives exactly the chain's samples, with nothing rounded, and `run` gives as many as the rate calls for (proved.stet).
+- `then`, `plus`, `in_series` and `in_parallel` compose and add what their parts do.
+- A chain that's called lossless gives back every input unchanged, after the delay that's reported.
+- Chains that are called equal have the same rate, and the same output for every input.
+- Branches with different rates are never added.
+
+**Only tested,** on random chains and worked examples
+- The other direction of those last three: that every lossless chain is called lossless, that chains which behave alike are called equal, and that branches of the same rate are accepted. These rest on tables and fractions being in their simplest form.
+- That a test input for damage gives the output that's reported, and that this isn't a delayed copy of it.
+- The counts of multiplications, the length of the tail, `run_stage_by_stage`, `minus`, `phases`, printing and parsing.
+- That `TooLarge` is kept for huge delays and factors, and that valid calls don't panic.
+
+**Checked on every call:** cancelling a common factor leaves no remainder. A factor below 1, a negative delay, a denominator of 0 or `in_parallel([])` is the caller's mistake, and panics. For a factor that comes from outside, `Factor.of(n)` returns none instead.

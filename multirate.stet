@@ -8,8 +8,6 @@ import ./fraction
 import ./polyphase
 import ./signal
 
-pub type Signal = signal.Signal
-
 pub type Fraction = fraction.Fraction
 pub type Factor = polyphase.Factor
 pub type Polyphase = polyphase.Polyphase
@@ -18,6 +16,9 @@ pub type Damage = polyphase.Damage
 pub type Sample = polyphase.Sample
 pub type Tap = polyphase.Tap
 pub type TooLarge = polyphase.TooLarge
+
+// A stream as claims see it. Code uses lists of fractions.
+pub type Signal = signal.Signal
 
 // An arrangement of stages, as it was written. Its rate is its outputs per input.
 pub type Chain { stages: List<Stage>, pub readonly rate: Fraction }

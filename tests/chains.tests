@@ -49,3 +49,5 @@ test "branches with different rates can't be added" {
     expect "{e}" == "can't add a branch of rate 1/2 to a branch of rate 1/3"
   }
 }
+
+expect multirate.Factor.of(0) is none
