@@ -34,3 +34,31 @@ test "large numbers are never rounded, and read back as printed" (a: Int, b: Int
   expect number.add(large).sub(large) == number
   expect Fraction.parse("{product}") == product
 }
+
+// Euclid's algorithm, with none of the shortcuts that the library takes on large numbers.
+fn plain_gcd(a: Integer, b: Integer) -> Integer {
+  var left = a.abs(), right = b.abs()
+  while left.div_rem_truncated(right) is some(division) {
+    left = right
+    right = division.remainder
+  }
+
+  left
+}
+
+fn product_of(factors: [Int]) -> Integer {
+  var product = Integer.from_int(1)
+  for factor in factors { product = product.mul_int(factor) }
+  product
+}
+
+type Factors = List<Int> where it.size <= 8
+
+test "a common factor of any size cancels" (above: Factors, below: Factors, common: Factors) {
+  (numerator, denominator) = (product_of(above + common), product_of(below + common))
+  expect gcd(numerator, denominator) == plain_gcd(numerator, denominator)
+  if denominator.is_zero() { return }
+  number = Fraction.of_big(numerator, denominator)
+  expect number == Fraction.of_big(product_of(above), product_of(below))
+  expect is_one(plain_gcd(number.numerator, number.denominator))
+}

@@ -1,5 +1,7 @@
+import big { Integer }
 import multirate {
-  Chain, Fraction, delay, downsample, filter, identity, in_parallel, in_series, upsample,
+  Chain, Fraction, delay, downsample, filter, fraction_filter, identity, in_parallel, in_series,
+  upsample,
 }
 import random
 import ./recipes { Recipe, at_rate_of, random_recipe }
@@ -36,6 +38,55 @@ test "a cycle shrinks all the way in one step" {
   }
 
   expect in_parallel(bands).equals(delay(length))
+}
+
+// Keeps one sample in every `length`, and leaves it where it was.
+fn comb(length: multirate.Factor) -> Chain { downsample(length).then(upsample(length)) }
+
+test "a cycle shrinks however many times it repeats" {
+  repeats = each(13, 49, 64, 210, 1009, 65_537)
+  expect in_series([downsample(repeats), filter([]), upsample(repeats)]).equals(filter([]))
+
+  // The two parts have a long cycle, which cancels when they're added.
+  whole = comb(repeats).plus(identity().minus(comb(repeats)))
+  expect whole.round_trip() == :lossless(0)
+  expect whole.then(filter([2])).round_trip() == filter([2]).round_trip()
+}
+
+test "a long cycle shrinks no further than it should" {
+  (short, repeats) = (each(2, 3, 14), each(13, 16, 35))
+  long = comb(short * repeats)
+  expect comb(short).plus(long).reduce().outputs_per_cycle() == short * repeats
+  expect comb(short).plus(long).minus(long).equals(comb(short))
+}
+
+test "a detour through a long cycle leaves any chain as it was" (seed: u64) {
+  var rng = random.new(seed)
+  chain = random_recipe(edit rng, 2).chain()
+  detour = comb(2 + rng.below(200)).then(chain)
+  expect chain.plus(detour).minus(detour).equals(chain)
+}
+
+fn gain(factor: Fraction) -> Chain { fraction_filter([factor]) }
+
+test "a common factor cancels however large it is" {
+  power = Integer.from_int(each(2, 3, -10)).pow(each(31, 63, 64, 65, 128, 1001))
+  large = Fraction.of_big(power, Integer.from_int(1))
+  (louder, softer) = (gain(large), gain(Fraction(1).div(large)))
+  expect softer.then(louder).equals(identity())
+  expect louder.then(softer).round_trip() == :lossless(0)
+  expect softer.minus(softer).equals(filter([]))
+  expect not softer.then(gain(large.add(Fraction(1)))).equals(identity())
+}
+
+test "a detour through large weights leaves any chain as it was" (seed: u64) {
+  var rng = random.new(seed)
+  chain = random_recipe(edit rng, 2).chain()
+  var large = Fraction(1)
+  for _ in 0..=rng.below(6) { large = large.mul(Fraction(1 + rng.below(1 << 62))) }
+  softer = gain(Fraction(1).div(large))
+  expect in_series([softer, chain, gain(large)]).equals(chain)
+  expect chain.plus(softer.then(chain)).minus(chain.then(softer)).equals(chain)
 }
 
 test "the way that weights are written doesn't matter" {
