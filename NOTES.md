@@ -8,6 +8,8 @@
   that's the work that running a table does. So a reduced delay costs 1 per output.
 - **How long is the output for a finite list?** Taken as the input's length times the rate, rounded
   up, however the chain is arranged. The input is silent before its first sample and after its last.
+- **Where does `run_with_tail` stop?** Taken as rule 8. The length depends on the input's length and
+  not on its values, so the output may end with zeros.
 
 ## Rules that must always hold
 1. The reduced form gives exactly the same samples as the chain that it came from.
@@ -18,6 +20,8 @@
 6. No weight or sample is ever rounded, and none overflows.
 7. Running a reduced form never computes a sample that's thrown away, and takes no more
    multiplications than it reports.
+8. `run_with_tail` ends with the last output that any input of that length could make other than 0,
+   or where `run` ends if that's later.
 
 ## Other rules
 - Dropping samples keeps the first of each group, and inserting zeros puts them after each sample.

@@ -38,7 +38,7 @@ A chain has a `rate`, in outputs per input, and `reduce()` turns it into a `Poly
 | On a `Polyphase` | What it gives |
 |-|-|
 | `run(input)` | The output, which has `input.size * rate` samples, rounded up. |
-| `run_with_tail(input)` | The same, continued until the input has left every filter. |
+| `run_with_tail(input)` | The same, continued to the last output that reads one of the input's samples. All that would follow is 0. |
 | `a == b` | Whether the two have the same rate, and the same output for every input. |
 | `round_trip()` | `:lossless(delay)`, or `:damaged(damage)` with a test `input` and the samples of its `output` that aren't 0. |
 | `multiplications_per_output()` | The weights that aren't 0, averaged over the phases. A cascade of filters can cost less as written. |

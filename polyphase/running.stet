@@ -10,20 +10,30 @@ pub fn Polyphase.run(self, input: [Fraction]) -> List<Fraction> {
   @outputs(input, @output_size(input.size))
 }
 
-// Like `run`, but goes on until the input has left every filter, so all that would follow is 0.
+// Like `run`, but goes on to the last output that reads one of the input's samples, so all that
+// would follow is 0.
 pub fn Polyphase.run_with_tail(self, input: [Fraction]) -> List<Fraction> fails TooLarge {
   claim if succeeds { @starts_to_give(input, result) }
 
-  if input.is_empty() { return [] }
-  var count = @output_size(input.size)
-  for phase, row in @rows {
-    oldest = row.last() else continue
-    last_cycle = (input.size - 1 - oldest.offset).floor_div(@inputs_per_cycle)
-    count = max(count, position(last_cycle, @rows.size, phase + 1))
-  }
-
+  count = max(@output_size(input.size), @reach(input.size))
   if count > Size.max_items() { fail TooLarge {} }
   @outputs(input, count)
+}
+
+// Returns how many outputs there are, up to the last that reads a sample of the input.
+fn Polyphase.reach(self, input_size: Size) -> Size fails TooLarge {
+  var count: Size = 0
+  for phase, row in @rows {
+    for term in row {
+      // A term moves on by a whole cycle at a time, so it may step right over a short input.
+      last_cycle = (input_size - 1 - term.offset).floor_div(@inputs_per_cycle)
+      if last_cycle * @inputs_per_cycle + term.offset >= 0 {
+        count = max(count, position(last_cycle, @rows.size, phase + 1))
+      }
+    }
+  }
+
+  count
 }
 
 fn Polyphase.output_size(self, input_size: Size) -> Size {

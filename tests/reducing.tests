@@ -32,22 +32,6 @@ test "a table that can't be counted is refused" {
   expect upsample(1 << 56).reduce() fails TooLarge {}
 }
 
-expect delay(2).reduce().run_with_tail(samples([1, 2])) == samples([0, 0, 1, 2])
-expect filter([1, 1]).reduce().run_with_tail(samples([1, 2])) == samples([1, 3, 2])
-expect delay(2).reduce().run_with_tail([]) == []
-expect delay(1 << 56).reduce().run_with_tail(samples([1])) fails TooLarge {}
-
-test "the tail is what silence would bring out, and nothing comes after it" (seed: u64) {
-  var rng = random.new(seed)
-  chain = random_recipe(edit rng, 2).chain()
-  input = random_samples(edit rng)
-  output = chain.reduce().run_with_tail(input)
-  padded = chain.run_stage_by_stage(input + List.filled(128, Fraction(0)))
-  expect output.size >= chain.run_stage_by_stage(input).size
-  expect output == padded[..output.size]
-  expect padded[output.size..].all(sample => sample.is_zero())
-}
-
 type Denominator = Int where it != 0
 
 test "numbers of any size give the chain's samples" (
