@@ -1,5 +1,5 @@
-// The fast way to run a table, in machine integers. It gives up if any number doesn't fit, and
-// leaves the work to big integers, so it never changes an answer.
+// The fast way to run a table, in machine integers. If a weight or a sample doesn't fit, it gives
+// up before it has computed any output, and leaves the work to big integers.
 
 part of polyphase
 
@@ -29,26 +29,48 @@ fn Polyphase.narrow_outputs(self, input: [Fraction], count: Size) -> List<Fracti
       and every done, sample in outputs { @is_output(sample, input, done) }
 
     start = n / rows.size * @inputs_per_cycle
-    total = try narrow_sum(rows[n % rows.size], narrow.numerators, start)
-    outputs.push(Fraction.of_big(Integer.from_i128(total), denominator))
+    total = narrow_sum(rows[n % rows.size], narrow.numerators, start)
+    outputs.push(Fraction.of_big(total, denominator))
     proof narrow_output(self, outputs[n], rows[n % rows.size], narrow, input, n)
   }
 
   outputs
 }
 
-fn narrow_sum(row: [NarrowTerm], input: [Int], start: Int) -> i128? {
-  claim if result is some(sum) { sum == narrow_dot(row, input, start) }
+fn narrow_sum(row: [NarrowTerm], input: [Int], start: Int) -> Integer {
+  claim result.value() == narrow_dot(row, input, start)
 
   var total: i128 = 0
-  for term in row {
-    if input.get(start + term.offset) is some(sample) {
-      total = try total.checked_add(i128(term.weight) * i128(sample))
+  for at, term in row {
+    invariant total == narrow_dot(row[..at], input, start)
+
+    sample = input.get(start + term.offset) else continue
+    product = narrow_product(term.weight, sample)
+    total = total.checked_add(product) else {
+      so_far = Integer.from_i128(total).add(Integer.from_i128(product))
+      return so_far.add(large_sum(row[at + 1..], input, start))
     }
+  }
+
+  Integer.from_i128(total)
+}
+
+// Adds up the rest of a row, once the total has outgrown 128 bits.
+fn large_sum(row: [NarrowTerm], input: [Int], start: Int) -> Integer {
+  claim result.value() == narrow_dot(row, input, start)
+
+  var total = Integer.from_int(0)
+  for at, term in row {
+    invariant total.value() == narrow_dot(row[..at], input, start)
+
+    sample = input.get(start + term.offset) else continue
+    total = total.add(Integer.from_i128(narrow_product(term.weight, sample)))
   }
 
   total
 }
+
+fn narrow_product(weight: Int, sample: Int) -> i128 { i128(weight) * i128(sample) }
 
 fn narrow_row(row: [Term]) -> List<NarrowTerm>? {
   claim if result is some(narrow) { narrows(narrow, row) }

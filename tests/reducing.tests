@@ -59,6 +59,15 @@ test "each way of outgrowing machine integers stays exact" {
   expect chain.reduce().run(input) == chain.run_stage_by_stage(input)
 }
 
+test "a sum stays exact if it outgrows 128 bits and then comes back" {
+  (least, most) = (Int.min_value(), Int.max_value())
+  chain = filter([least; 5]).minus(delay(5).then(filter([most; 5])))
+  input = samples([each(least, most); 12])
+  expect chain.reduce().run(input) == chain.run_stage_by_stage(input)
+  cancelling = filter([most, most, most, -most, -most, -most])
+  expect cancelling.reduce().run(input)[5..] == samples([0; 7])
+}
+
 type Leap = delay(Size) | down(multirate.Factor) | double | smooth
 
 test "delays and factors of any size give the chain's samples, or are refused" (leaps: [Leap; 5]) {
