@@ -1,8 +1,8 @@
 // The reduced form: a table with one filter for each phase of a repeating cycle.
 
 part polyphase/algebra, polyphase/meaning, polyphase/narrow, polyphase/reading
-part polyphase/round_trip, polyphase/running, polyphase/simplest
-part proofs/algebra, proofs/cycles, proofs/running, proofs/stages
+part polyphase/round_trip, polyphase/running, polyphase/simplest, polyphase/work
+part proofs/algebra, proofs/cycles, proofs/running, proofs/stages, proofs/work
 
 import big { Integer }
 import ./fraction { Fraction }

@@ -13,6 +13,8 @@ fn Polyphase.narrow_outputs(self, input: [Fraction], count: Size) -> List<Fracti
     samples.size == count and every n, sample in samples { @is_output(sample, input, n) }
   }
 
+  claim @has_worked_for(if result is none { 0 } else { count })
+
   var rows = List<List<NarrowTerm>>()
   for phase, row in @rows {
     invariant rows.size == phase and every done in 0..phase { narrows(rows[done], @rows[done]) }
@@ -27,6 +29,7 @@ fn Polyphase.narrow_outputs(self, input: [Fraction], count: Size) -> List<Fracti
   for n in 0..count {
     invariant outputs.size == n
       and every done, sample in outputs { @is_output(sample, input, done) }
+    invariant @has_worked_for(n)
 
     start = n / rows.size * @inputs_per_cycle
     total = narrow_sum(rows[n % rows.size], narrow.numerators, start)
@@ -39,9 +42,11 @@ fn Polyphase.narrow_outputs(self, input: [Fraction], count: Size) -> List<Fracti
 
 fn narrow_sum(row: [NarrowTerm], input: [Int], start: Int) -> Integer {
   claim result.value() == narrow_dot(row, input, start)
+  claim products_computed() <= row.size
 
   var total: i128 = 0
   for at, term in row {
+    invariant products_computed() <= at
     invariant total == narrow_dot(row[..at], input, start)
 
     sample = input.get(start + term.offset) else continue
@@ -58,9 +63,11 @@ fn narrow_sum(row: [NarrowTerm], input: [Int], start: Int) -> Integer {
 // Adds up the rest of a row, once the total has outgrown 128 bits.
 fn large_sum(row: [NarrowTerm], input: [Int], start: Int) -> Integer {
   claim result.value() == narrow_dot(row, input, start)
+  claim products_computed() <= row.size
 
   var total = Integer.from_int(0)
   for at, term in row {
+    invariant products_computed() <= at
     invariant total.value() == narrow_dot(row[..at], input, start)
 
     sample = input.get(start + term.offset) else continue

@@ -14,6 +14,13 @@ fn Polyphase.weight_of(self, term: Term) -> Fraction { Fraction.of_big(term.weig
 
 // Returns the average over a cycle. Every weight that isn't 0 counts as one multiplication.
 pub fn Polyphase.multiplications_per_output(self) -> Fraction {
+  // This is the limit on what `run` multiplies, for any number of whole cycles.
+  claim every cycles: Size {
+    result.stands_for(@weights_for(cycles * @rows.size), cycles * @rows.size)
+  } by {
+    weights_of_cycles(self, cycles)
+  }
+
   Fraction(@rows.sum(row => row.size), @rows.size)
 }
 

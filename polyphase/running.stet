@@ -6,6 +6,7 @@ part of polyphase
 pub fn Polyphase.run(self, input: [Fraction]) -> List<Fraction> {
   claim @starts_to_give(input, result)
   claim result.size == (input.size * @rows.size).ceil_div(@inputs_per_cycle)
+  claim @has_worked_for(result.size)
 
   @outputs(input, @output_size(input.size))
 }
@@ -14,6 +15,7 @@ pub fn Polyphase.run(self, input: [Fraction]) -> List<Fraction> {
 // would follow is 0.
 pub fn Polyphase.run_with_tail(self, input: [Fraction]) -> List<Fraction> fails TooLarge {
   claim if succeeds { @starts_to_give(input, result) }
+  claim if succeeds { @has_worked_for(result.size) }
 
   count = max(@output_size(input.size), @reach(input.size))
   if count > Size.max_items() { fail TooLarge {} }
@@ -43,14 +45,32 @@ fn Polyphase.output_size(self, input_size: Size) -> Size {
 
 fn Polyphase.outputs(self, input: [Fraction], count: Size) -> List<Fraction> {
   claim result.size == count and @starts_to_give(input, result)
+  claim @has_worked_for(count)
 
-  outputs = @narrow_outputs(input, count) else List.filled_by(count, n => @output(input, n))
+  outputs = @narrow_outputs(input, count) else @wide_outputs(input, count)
   prove every x: Signal {
     every y: Signal {
       if x.is_list(input) and @turns(x, y) { y.starts_with(outputs) }
     }
   } by {
     outputs_start(self, input, outputs, x, y)
+  }
+
+  outputs
+}
+
+fn Polyphase.wide_outputs(self, input: [Fraction], count: Size) -> List<Fraction> {
+  claim result.size == count and every n, sample in result { @is_output(sample, input, n) }
+  claim @has_worked_for(count)
+
+  var outputs = List<Fraction>()
+  outputs.reserve(count)
+  for n in 0..count {
+    invariant outputs.size == n
+      and every done, sample in outputs { @is_output(sample, input, done) }
+    invariant @has_worked_for(n)
+
+    outputs.push(@output(input, n))
   }
 
   outputs
@@ -80,8 +100,11 @@ fn weighted_sum(row: [Term], input: [Fraction], start: Int) -> Fraction {
     }
   }
 
+  claim products_computed() <= row.size
+
   var total = Fraction(0)
   for at, term in row {
+    invariant products_computed() <= at
     invariant every x: Signal {
       if x.is_list(input) {
         total.stands_for(dot(row[..at], x.numerators, start), x.denominator)

@@ -1,0 +1,20 @@
+// The work that running a table does, for claims.
+
+part of polyphase
+
+// Returns how many outputs have been computed, in either kind of integer.
+spec fn outputs_computed() -> Int { narrow_sum.calls.size + weighted_sum.calls.size }
+
+// Returns how many times a weight has been multiplied by a sample.
+spec fn products_computed() -> Int { narrow_product.calls.size + Fraction.times.calls.size }
+
+// Returns the number of weights in the phases that make the first `count` outputs.
+spec fn Polyphase.weights_for(self, count: Int) -> Int {
+  if count <= 0 { return 0 }
+  @weights_for(count - 1) + @rows[(count - 1) % @rows.size].size
+}
+
+// Whether just `count` outputs have been computed, with at most one product for each weight.
+spec fn Polyphase.has_worked_for(self, count: Int) -> Bool {
+  outputs_computed() == count and products_computed() <= @weights_for(count)
+}
