@@ -1,10 +1,23 @@
 // Exact fractions of any size, for weights, samples and rates.
 
-import big { Integer }
+part proofs/fractions
+
+import big { Integer, Nat }
+import ./divisors { gcd_of }
 
 // A fraction is kept in lowest terms with a positive denominator, so `==` compares values.
 pub type Fraction { pub readonly numerator: Integer, pub readonly denominator: Integer }
   claim @denominator.value() > 0
+  claim if is_big_gcd_right() { gcd_of(@numerator.value(), @denominator.value()) == 1 }
+
+// The library's gcd is tested but not proved, so the claims that need it to be right say so.
+pub spec fn is_big_gcd_right() -> Bool {
+  opaque
+
+  every a: Nat {
+    every b: Nat { a.gcd(b).value() == gcd_of(a.value(), b.value()) }
+  }
+}
 
 // Whether this fraction is `numerator / denominator`.
 pub spec fn Fraction.stands_for(self, numerator: Int, denominator: Int) -> Bool {
@@ -35,10 +48,22 @@ pub fn Fraction.of_big(take numerator: Integer, take denominator: Integer) -> Fr
   if is_one(denominator) { return Fraction { numerator, denominator } }
   size = gcd(numerator, denominator)
   common = if denominator.negative { size.neg() } else { size }
-  Fraction {
-    numerator: divide_exactly(numerator, common),
-    denominator: divide_exactly(denominator, common),
+  (above, below) = (divide_exactly(numerator, common), divide_exactly(denominator, common))
+  prove below.value() > 0 by {
+    keeps_sign(denominator.value(), common.value(), below.value())
   }
+
+  prove if is_big_gcd_right() { gcd_of(above.value(), below.value()) == 1 } by {
+    divisors.cancelling_leaves_coprime(
+      numerator.value(),
+      denominator.value(),
+      common.value(),
+      above.value(),
+      below.value(),
+    )
+  }
+
+  Fraction { numerator: above, denominator: below }
 }
 
 // Reads a number such as "-3", "3/4" or "0.125", and returns none for anything else.
@@ -63,6 +88,8 @@ pub fn Fraction.is_zero(self) -> Bool { @numerator.is_zero() }
 pub fn Fraction.neg(self) -> Fraction {
   claim result.stands_for(-@numerator.value(), @denominator.value())
 
+  spec (above, below) = (@numerator.value(), @denominator.value())
+  proof divisors.gcd_ignores_signs(above, below, -above, below)
   Fraction { numerator: @numerator.neg(), denominator: @denominator }
 }
 
@@ -81,7 +108,15 @@ pub fn Fraction.add(self, other: Fraction) -> Fraction {
   Fraction.of_big(numerator, @denominator.mul(other.denominator))
 }
 
-pub fn Fraction.sub(self, other: Fraction) -> Fraction { @add(other.neg()) }
+pub fn Fraction.sub(self, other: Fraction) -> Fraction {
+  spec below = @denominator.value() * other.denominator.value()
+  spec left = @numerator.value() * other.denominator.value()
+  spec right = other.numerator.value() * @denominator.value()
+
+  claim result.stands_for(left - right, below)
+
+  @add(other.neg())
+}
 
 pub fn Fraction.mul(self, other: Fraction) -> Fraction {
   spec above = @numerator.value() * other.numerator.value()
@@ -93,6 +128,10 @@ pub fn Fraction.mul(self, other: Fraction) -> Fraction {
 
 pub fn Fraction.div(self, divisor: Fraction) -> Fraction {
   require not divisor.is_zero()
+
+  spec above = @numerator.value() * divisor.denominator.value()
+
+  claim result.stands_for(above, @denominator.value() * divisor.numerator.value())
 
   Fraction.of_big(@numerator.mul(divisor.denominator), @denominator.mul(divisor.numerator))
 }
@@ -141,6 +180,9 @@ pub fn is_one(number: Integer) -> Bool {
 
 pub fn gcd(a: Integer, b: Integer) -> Integer {
   claim result.value() >= 0
+  claim if is_big_gcd_right() { result.value() == gcd_of(a.value(), b.value()) } by {
+    divisors.gcd_ignores_signs(a.value(), b.value(), a.magnitude.value(), b.magnitude.value())
+  }
 
   a.magnitude.gcd(b.magnitude).to_integer()
 }

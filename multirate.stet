@@ -4,7 +4,7 @@ pub module
 
 part meaning, proofs/chains, stage_by_stage
 
-import ./fraction
+import ./fraction { is_big_gcd_right }
 import ./polyphase
 import ./signal
 
@@ -116,6 +116,10 @@ pub fn in_series(take chains: List<Chain>) -> Chain {
 pub fn Chain.plus(take self, take other: Chain) -> Chain fails RateMismatch {
   claim if succeeds { (old self).has_rate_of(old other) }
   claim fails == (old @rate != old other.rate)
+  claim if is_big_gcd_right() and (old self).has_rate_of(old other) { succeeds } by {
+    fraction.equals_by_value(old @rate, old other.rate)
+  }
+
   claim if succeeds { result.rate == old @rate }
   claim if succeeds {
     every x: Signal {
@@ -139,7 +143,25 @@ pub fn Chain.plus(take self, take other: Chain) -> Chain fails RateMismatch {
 
 // Feeds the same input to both chains, and subtracts the other's output from this one's.
 pub fn Chain.minus(take self, take other: Chain) -> Chain fails RateMismatch {
-  @plus(other.then(filter([-1])))
+  claim if succeeds { (old self).has_rate_of(old other) }
+  claim if is_big_gcd_right() and (old self).has_rate_of(old other) { succeeds }
+  claim if succeeds {
+    every x: Signal {
+      signal.is_difference(result.output(x), (old self).output(x), (old other).output(x))
+    }
+  }
+
+  @plus(other.negated())
+}
+
+fn Chain.negated(take self) -> Chain {
+  claim result.has_rate_of(old self)
+  claim every x: Signal { signal.is_opposite(result.output(x), (old self).output(x)) }
+
+  negation = filter([-1])
+  prove negation.rate.stands_for(1, 1)
+  prove every x: Signal { signal.is_opposite(negation.output(x), x) } by { negates(negation, x) }
+  @then(negation)
 }
 
 // Feeds the same input to all the chains, and adds their outputs. With no chains there'd be no
@@ -148,6 +170,12 @@ pub fn in_parallel(take chains: List<Chain>) -> Chain fails RateMismatch {
   require not chains.is_empty()
 
   claim fails == (old chains).any(chain => chain.rate != (old chains)[0].rate)
+  claim if is_big_gcd_right() and share_rate(old chains, (old chains)[0]) { succeeds } by {
+    prove every chain in old chains { chain.rate == (old chains)[0].rate } by {
+      fraction.equals_by_value(chain.rate, (old chains)[0].rate)
+    }
+  }
+
   claim if succeeds {
     every x: Signal { result.output(x) == sum_of(old chains, x) }
   }

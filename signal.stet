@@ -103,3 +103,16 @@ pub spec fn Signal.is_list(self, samples: [Fraction]) -> Bool {
 pub spec fn same_samples(a: Signal, b: Signal) -> Bool {
   every at: Position { a.at(at.n) * b.denominator == b.at(at.n) * a.denominator }
 }
+
+// y[n] = -x[n]
+pub spec fn is_opposite(y: Signal, x: Signal) -> Bool {
+  every at: Position { y.at(at.n) * x.denominator == -x.at(at.n) * y.denominator }
+}
+
+// y[n] = left[n] - right[n]
+pub spec fn is_difference(y: Signal, left: Signal, right: Signal) -> Bool {
+  every at: Position {
+    y.at(at.n) * left.denominator * right.denominator
+      == (left.at(at.n) * right.denominator - right.at(at.n) * left.denominator) * y.denominator
+  }
+}

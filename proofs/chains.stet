@@ -109,3 +109,17 @@ proof fn adding_regroups(a: Signal, b: Signal, c: Signal) {
     prove left.at(at.n) == right.at(at.n)
   }
 }
+
+proof fn negates(negation: Chain, x: Signal) {
+  require negation.stages is [:filter(weights)]
+    and weights.size == 1
+    and weights[0].stands_for(-1, 1)
+
+  claim signal.is_opposite(negation.output(x), x)
+
+  if negation.stages is [:filter(weights)] {
+    prove negation.output(x) == signal.filtered(x, weights)
+    prove signal.filtered(x, weights)
+      == signal.added(signal.silence(), signal.scaled(signal.delayed(x, 0), weights[0]))
+  }
+}

@@ -1,0 +1,122 @@
+// The facts about divisors that the simplest form rests on.
+
+part of divisors
+
+// Returns numbers to multiply a and b by, so that the products add up to their gcd.
+spec fn bezout(a: Int, b: Int) -> (Int, Int) {
+  opaque
+
+  decreases max(b, -b)
+
+  claim result.0 * a + result.1 * b == gcd_of(a, b)
+
+  if b == 0 {
+    return (if a < 0 { -1 } else { 1 }, 0)
+  }
+
+  (s, t) = bezout(b, a % b)
+  (t, s - a / b * t)
+}
+
+pub proof fn divides_product(divisor: Int, times: Int, number: Int) {
+  require number == times * divisor
+
+  claim divides(divisor, number)
+}
+
+pub proof fn divides_evenly(divisor: Int, number: Int) {
+  require divides(divisor, number)
+
+  claim number == quotient(number, divisor) * divisor
+}
+
+pub proof fn divides_in_turn(a: Int, b: Int, c: Int) {
+  require divides(a, b), divides(b, c)
+
+  claim divides(a, c)
+
+  divides_evenly(a, b)
+  divides_evenly(b, c)
+  divides_product(a, quotient(c, b) * quotient(b, a), c)
+}
+
+pub proof fn divisor_is_smaller(divisor: Int, number: Int) {
+  require divides(divisor, number), number > 0
+
+  claim divisor <= number
+
+  divides_evenly(divisor, number)
+}
+
+pub proof fn gcd_divides(a: Int, b: Int) {
+  decreases max(b, -b)
+
+  claim divides(gcd_of(a, b), a) and divides(gcd_of(a, b), b)
+
+  common = gcd_of(a, b)
+  if b == 0 {
+    divides_product(common, if a < 0 { -1 } else { 1 }, a)
+    divides_product(common, 0, b)
+  } else {
+    gcd_divides(b, a % b)
+    prove common == gcd_of(b, a % b)
+    divides_evenly(common, b)
+    divides_evenly(common, a % b)
+    divides_product(common, a / b * quotient(b, common) + quotient(a % b, common), a)
+  }
+}
+
+// Whatever divides the same multiple of two numbers divides that multiple of their gcd.
+pub proof fn divides_gcd(divisor: Int, a: Int, b: Int, times: Int) {
+  require divides(divisor, times * a), divides(divisor, times * b)
+
+  claim divides(divisor, times * gcd_of(a, b))
+
+  (s, t) = bezout(a, b)
+  divides_evenly(divisor, times * a)
+  divides_evenly(divisor, times * b)
+  divides_product(
+    divisor,
+    s * quotient(times * a, divisor) + t * quotient(times * b, divisor),
+    times * gcd_of(a, b),
+  )
+}
+
+// Dividing two numbers by their gcd, with either sign, leaves them with no common factor.
+pub proof fn cancelling_leaves_coprime(a: Int, b: Int, common: Int, small_a: Int, small_b: Int) {
+  require common != 0, max(common, -common) == gcd_of(a, b)
+  require a == small_a * common, b == small_b * common
+
+  claim gcd_of(small_a, small_b) == 1
+
+  rest = gcd_of(small_a, small_b)
+  (s, t) = bezout(a, b)
+  gcd_divides(small_a, small_b)
+  divides_evenly(rest, small_a)
+  divides_evenly(rest, small_b)
+  unit = s * small_a + t * small_b
+  prove unit * common == gcd_of(a, b)
+  prove unit == 1 or unit == -1
+  divides_product(rest, (s * quotient(small_a, rest) + t * quotient(small_b, rest)) * unit, 1)
+  divisor_is_smaller(rest, 1)
+}
+
+// If a / b is in lowest terms, any other way to write it has a multiple of b below.
+pub proof fn least_denominator(a: Int, b: Int, c: Int, d: Int) {
+  require gcd_of(a, b) == 1, a * d == c * b
+
+  claim divides(b, d)
+
+  divides_product(b, c, d * a)
+  divides_product(b, d, d * b)
+  divides_gcd(b, a, b, d)
+}
+
+pub proof fn gcd_ignores_signs(a: Int, b: Int, other_a: Int, other_b: Int) {
+  require a == other_a or a == -other_a, b == other_b or b == -other_b
+  decreases max(b, -b)
+
+  claim gcd_of(a, b) == gcd_of(other_a, other_b)
+
+  if b != 0 { gcd_ignores_signs(b, a % b, other_b, other_a % other_b) }
+}
