@@ -5,6 +5,7 @@ part polyphase/round_trip, polyphase/running, polyphase/simplest, polyphase/work
 part proofs/algebra, proofs/cycles, proofs/running, proofs/stages, proofs/work
 
 import big { Integer }
+import ./divisors { divides, gcd_of, quotient }
 import ./fraction { Fraction }
 import ./signal {
   Position, Signal, added, delayed, downsampled, filtered, item, same_samples, scaled, upsampled,

@@ -14,6 +14,7 @@ fn Polyphase.narrow_outputs(self, input: [Fraction], count: Size) -> List<Fracti
   }
 
   claim @has_worked_for(if result is none { 0 } else { count })
+  claim if @is_narrow_for(input) { result is not none }
 
   var rows = List<List<NarrowTerm>>()
   for phase, row in @rows {
@@ -81,6 +82,7 @@ fn narrow_product(weight: Int, sample: Int) -> i128 { i128(weight) * i128(sample
 
 fn narrow_row(row: [Term]) -> List<NarrowTerm>? {
   claim if result is some(narrow) { narrows(narrow, row) }
+  claim if row.all(term => fits(term.weight.value())) { result is not none }
 
   var terms = List<NarrowTerm>()
   for term in row {
@@ -92,17 +94,53 @@ fn narrow_row(row: [Term]) -> List<NarrowTerm>? {
 
 fn narrow_input(input: [Fraction]) -> NarrowInput? {
   claim if result is some(narrow) { narrow.holds(input) }
+  claim every multiple: Int {
+    if fit_over(input, multiple) { result is not none }
+  }
 
   denominator = try narrow_denominator(input)
+  prove every multiple: Int {
+    every sample in input {
+      if fit_over(input, multiple) {
+        fits(sample.numerator.value() * (denominator / sample.denominator.value()))
+      }
+    }
+  } by {
+    fits_over_divisor(sample.numerator.value(), sample.denominator.value(), denominator, multiple)
+  }
+
   var numerators = List<Int>()
   for sample in input { numerators.push(try narrow_numerator(sample, denominator)) }
   NarrowInput { numerators, denominator }
 }
 
 fn narrow_denominator(input: [Fraction]) -> Int? {
+  claim if result is some(common) {
+    every sample in input { sample.denominator.value() <= common }
+  }
+
+  claim every multiple: Int {
+    if fit_over(input, multiple) { result is some(common) and 1 <= common <= multiple }
+  }
+
   var common = 1
   for sample in input {
+    invariant common >= 1 and every multiple: Int {
+      if fit_over(input, multiple) { divides(common, multiple) }
+    }
+
+    prove every multiple: Int {
+      if fit_over(input, multiple) { sample.denominator.value() <= multiple }
+    }
+
     own = try sample.denominator.to_int()
+    prove every multiple: Int {
+      if fit_over(input, multiple) { divides(common * (own / common.gcd(own)), multiple) }
+    } by {
+      divisors.machine_gcd_agrees(common, own)
+      divisors.least_common_multiple(common, own, multiple)
+    }
+
     if common % own != 0 { common = try common.checked_mul(own / common.gcd(own)) }
   }
 
@@ -111,6 +149,11 @@ fn narrow_denominator(input: [Fraction]) -> Int? {
 
 fn narrow_numerator(sample: Fraction, denominator: Int) -> Int? {
   claim if result is some(numerator) { sample.stands_for(numerator, denominator) }
+  claim if denominator >= 1
+      and sample.denominator.value() <= denominator
+      and fits(sample.numerator.value() * (denominator / sample.denominator.value())) {
+    result is not none
+  }
 
   own = try sample.denominator.to_int()
   if denominator % own != 0 { panic("a common denominator is a multiple of each") }

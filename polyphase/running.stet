@@ -7,6 +7,7 @@ pub fn Polyphase.run(self, input: [Fraction]) -> List<Fraction> {
   claim @starts_to_give(input, result)
   claim result.size == (input.size * @rows.size).ceil_div(@inputs_per_cycle)
   claim @has_worked_for(result.size)
+  claim if @is_narrow_for(input) { weighted_sum never called }
 
   @outputs(input, @output_size(input.size))
 }
@@ -16,6 +17,7 @@ pub fn Polyphase.run(self, input: [Fraction]) -> List<Fraction> {
 pub fn Polyphase.run_with_tail(self, input: [Fraction]) -> List<Fraction> fails TooLarge {
   claim if succeeds { @starts_to_give(input, result) }
   claim if succeeds { @has_worked_for(result.size) }
+  claim if @is_narrow_for(input) { weighted_sum never called }
 
   count = max(@output_size(input.size), @reach(input.size))
   if count > Size.max_items() { fail TooLarge {} }
@@ -46,6 +48,7 @@ fn Polyphase.output_size(self, input_size: Size) -> Size {
 fn Polyphase.outputs(self, input: [Fraction], count: Size) -> List<Fraction> {
   claim result.size == count and @starts_to_give(input, result)
   claim @has_worked_for(count)
+  claim if @is_narrow_for(input) { weighted_sum never called }
 
   outputs = @narrow_outputs(input, count) else @wide_outputs(input, count)
   prove every x: Signal {

@@ -18,3 +18,23 @@ spec fn Polyphase.weights_for(self, count: Int) -> Int {
 spec fn Polyphase.has_worked_for(self, count: Int) -> Bool {
   outputs_computed() == count and products_computed() <= @weights_for(count)
 }
+
+// Whether the weights fit in 64 bits, and so do the samples over some common denominator.
+spec fn Polyphase.is_narrow_for(self, input: [Fraction]) -> Bool {
+  @has_narrow_weights() and any denominator: Int { fit_over(input, denominator) }
+}
+
+spec fn Polyphase.has_narrow_weights(self) -> Bool {
+  every row in @rows {
+    every term in row { fits(term.weight.value()) }
+  }
+}
+
+spec fn fit_over(input: [Fraction], denominator: Int) -> Bool {
+  denominator >= 1 and every sample in input {
+    divides(sample.denominator.value(), denominator)
+      and fits(sample.numerator.value() * quotient(denominator, sample.denominator.value()))
+  }
+}
+
+spec fn fits(number: Int) -> Bool { Int.min_value() <= number <= Int.max_value() }

@@ -43,6 +43,8 @@ pub proof fn divides_in_turn(a: Int, b: Int, c: Int) {
 pub proof fn divisor_is_smaller(divisor: Int, number: Int) {
   require divides(divisor, number), number > 0
 
+  about divides(divisor, number)
+
   claim divisor <= number
 
   divides_evenly(divisor, number)
@@ -119,4 +121,47 @@ pub proof fn gcd_ignores_signs(a: Int, b: Int, other_a: Int, other_b: Int) {
   claim gcd_of(a, b) == gcd_of(other_a, other_b)
 
   if b != 0 { gcd_ignores_signs(b, a % b, other_b, other_a % other_b) }
+}
+
+pub proof fn divides_by_remainder(divisor: Int, number: Int) {
+  require divisor > 0
+
+  claim divides(divisor, number) == (number % divisor == 0)
+  claim quotient(number, divisor) == number / divisor
+}
+
+pub proof fn machine_gcd_agrees(a: Int, b: Int) {
+  require 0 < a <= Int.max_value(), 0 < b <= Int.max_value()
+
+  claim a.gcd(b) == gcd_of(a, b)
+
+  (machine, exact) = (a.gcd(b), gcd_of(a, b))
+  gcd_divides(a, b)
+  divisor_is_smaller(exact, a)
+  divides_by_remainder(exact, a)
+  divides_by_remainder(exact, b)
+  prove machine % exact == 0
+  divides_by_remainder(machine, a)
+  divides_by_remainder(machine, b)
+  divides_gcd(machine, a, b, 1)
+  divisor_is_smaller(machine, exact)
+}
+
+// The least common multiple divides every other.
+pub proof fn least_common_multiple(a: Int, b: Int, multiple: Int) {
+  require a > 0, b > 0, divides(a, multiple), divides(b, multiple)
+
+  claim divides(a * (b / gcd_of(a, b)), multiple)
+
+  common = gcd_of(a, b)
+  gcd_divides(a, b)
+  divides_evenly(common, b)
+  divides_by_remainder(common, b)
+  divides_evenly(a, multiple)
+  divides_evenly(b, multiple)
+  divides_product(a * b, quotient(multiple, b), multiple * a)
+  divides_product(a * b, quotient(multiple, a), multiple * b)
+  divides_gcd(a * b, a, b, multiple)
+  divides_evenly(a * b, multiple * common)
+  divides_product(a * (b / common), quotient(multiple * common, a * b), multiple)
 }

@@ -24,3 +24,13 @@ proof fn weights_of_cycles(table: Polyphase, cycles: Int) {
     weights_in_cycle(table, cycles - 1, table.rows.size)
   }
 }
+
+// A numerator that fits over one denominator fits over any smaller one.
+proof fn fits_over_divisor(numerator: Int, own: Int, smaller: Int, larger: Int) {
+  require own > 0, 0 < smaller <= larger, fits(numerator * quotient(larger, own))
+
+  claim fits(numerator * (smaller / own))
+
+  divisors.divides_by_remainder(own, larger)
+  prove 0 <= smaller / own <= larger / own
+}
