@@ -2,13 +2,15 @@
 
 part polyphase/algebra, polyphase/meaning, polyphase/narrow, polyphase/reading
 part polyphase/round_trip, polyphase/running, polyphase/simplest, polyphase/work
-part proofs/algebra, proofs/cycles, proofs/running, proofs/stages, proofs/work
+part proofs/algebra, proofs/cycles, proofs/running, proofs/stages
+part proofs/tails, proofs/weights, proofs/work
 
 import big { Integer }
 import ./divisors { divides, gcd_of, quotient }
 import ./fraction { Fraction }
 import ./signal {
-  Position, Signal, added, delayed, downsampled, filtered, item, same_samples, scaled, upsampled,
+  Position, Signal, added, delayed, downsampled, filtered, impulse_at, item, same_samples, scaled,
+  upsampled,
 }
 
 // How many times faster or slower a stage makes a stream.
@@ -26,6 +28,7 @@ pub type Polyphase {
   denominator: Integer,
 } where rows.size >= 1
   claim @denominator.value() > 0
+  claim every row in @rows { is_newest_first(row) and has_no_zeros(row) }
 
 // Two tables are `==` exactly when they give the same output for every input.
 pub Polyphase is Equal
@@ -93,6 +96,10 @@ fn without_zeros(take terms: List<Term>) -> List<Term> {
   claim every w: Window {
     dot(result, w.input, w.start) == dot(old terms, w.input, w.start)
   }
+
+  claim has_no_zeros(result)
+  claim if is_newest_first(old terms) { is_newest_first(result) }
+  claim if has_no_repeats(old terms) { has_no_repeats(result) }
 
   terms.retain(term => not term.weight.is_zero())
   terms

@@ -1,7 +1,7 @@
-// The package's main promise, from the list that a user passes in to the list that they get back.
+// The package's main promises, from the list that a user passes in to the list that they get back.
 
 import ./multirate { Chain, Fraction }
-import ./signal { Signal }
+import ./signal { Signal, impulse_at }
 
 // The reduced form gives exactly the chain's samples, and as many as the chain's rate calls for.
 pub fn reduce_and_run(chain: Chain, input: [Fraction]) -> List<Fraction> {
@@ -19,4 +19,26 @@ pub fn reduce_and_run(chain: Chain, input: [Fraction]) -> List<Fraction> {
   }
 
   chain.reduce().run(input)
+}
+
+// With its tail, the output is all that the chain gives. It's no shorter than the rate calls for,
+// and it's only longer if an input of this size could make its last sample other than 0.
+pub fn reduce_and_run_with_tail(chain: Chain, input: [Fraction]) -> List<Fraction> {
+  spec outputs = chain.rate.numerator.value()
+  spec inputs = chain.rate.denominator.value()
+
+  claim if succeeds {
+    every x: Signal {
+      if x.is_list(input) {
+        chain.output(x).starts_with(result) and chain.output(x).is_silent_from(result.size)
+      }
+    }
+  }
+
+  claim if succeeds { input.size * outputs <= result.size * inputs }
+  claim if succeeds and (result.size - 1) * inputs >= input.size * outputs {
+    any m in 0..input.size { chain.output(impulse_at(m)).at(result.size - 1) != 0 }
+  }
+
+  chain.reduce().run_with_tail(input)
 }

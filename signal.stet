@@ -116,3 +116,25 @@ pub spec fn is_difference(y: Signal, left: Signal, right: Signal) -> Bool {
       == (left.at(at.n) * right.denominator - right.at(at.n) * left.denominator) * y.denominator
   }
 }
+
+// x[position] = 1, and every other sample is 0
+pub spec fn impulse_at(position: Int) -> Signal {
+  opaque
+
+  claim result.denominator == 1
+  claim if position >= 0 {
+    every at: Position {
+      result.at(at.n) == if at.n == position { 1 } else { 0 }
+    }
+  }
+
+  numerators = range_list(0, position + 1).map(n => if n == position { 1 } else { 0 })
+  Signal { numerators, denominator: 1 }
+}
+
+// Whether every sample from `position` on is 0.
+pub spec fn Signal.is_silent_from(self, position: Int) -> Bool {
+  every at: Position {
+    if at.n >= position { @at(at.n) == 0 }
+  }
+}

@@ -34,6 +34,7 @@ pub fn sum(left: Polyphase, right: Polyphase) -> Polyphase fails TooLarge {
 
 fn row_of_sum(left: Polyphase, right: Polyphase, n: Size) -> List<Term> fails TooLarge {
   claim if succeeds { is_row_of_sum(result, left, right, n) }
+  claim if succeeds { is_newest_first(result) and has_no_zeros(result) }
 
   var weights = Weights()
   left.add_output(n, right.denominator, edit weights)
@@ -44,6 +45,7 @@ fn row_of_sum(left: Polyphase, right: Polyphase, n: Size) -> List<Term> fails To
 // Returns the row for output n of `next`, when this table feeds it.
 fn Polyphase.row_through(self, next: Polyphase, n: Size) -> List<Term> fails TooLarge {
   claim if succeeds { is_row_through(result, self, next, n) }
+  claim if succeeds { is_newest_first(result) and has_no_zeros(result) }
 
   var weights = Weights()
   cycle = n / next.rows.size
@@ -97,6 +99,8 @@ fn row_of(weights: Weights) -> List<Term> {
   claim every w: Window {
     dot(result, w.input, w.start) == weighed(weights, w.input, w.start)
   }
+
+  claim is_newest_first(result) and has_no_zeros(result)
 
   var terms = without_zeros(weights.map((offset, weight) => Term { offset, weight }))
   terms.sort_by_int(term => -term.offset)

@@ -16,6 +16,24 @@ pub spec fn Polyphase.starts_to_give(self, input: [Fraction], samples: [Fraction
   }
 }
 
+// Whether the table gives only silence for this list, after its first `count` outputs.
+pub spec fn Polyphase.is_done_after(self, input: [Fraction], count: Int) -> Bool {
+  every x: Signal {
+    every y: Signal {
+      if x.is_list(input) and @turns(x, y) { y.is_silent_from(count) }
+    }
+  }
+}
+
+// Whether an impulse at one of the first `input_size` positions shows in output n.
+pub spec fn Polyphase.can_sound_at(self, input_size: Int, n: Int) -> Bool {
+  any m in 0..input_size {
+    every y: Signal {
+      if @turns(impulse_at(m), y) { y.at(n) != 0 }
+    }
+  }
+}
+
 pub spec fn Polyphase.has_rate(self, outputs: Int, inputs: Int) -> Bool {
   @rows.size * inputs == outputs * @inputs_per_cycle
 }
@@ -64,3 +82,24 @@ spec fn dot(row: [Term], input: [Int], start: Int) -> Int {
 
 // Any input, with a cycle that begins at any position in it.
 spec data Window { input: [Int], start: Int }
+
+spec fn is_newest_first(row: [Term]) -> Bool {
+  every later in 0..row.size {
+    every at in 0..later { row[at].offset > row[later].offset }
+  }
+}
+
+spec fn has_no_zeros(row: [Term]) -> Bool {
+  every term in row { term.weight.value() != 0 }
+}
+
+// Returns the weight that output n gives to input m, before it's divided by the denominator.
+spec fn Polyphase.weight(self, n: Int, m: Int) -> Int {
+  opaque
+
+  weight_at(@rows[n.floor_mod(@rows.size)], m - n.floor_div(@rows.size) * @inputs_per_cycle)
+}
+
+spec fn weight_at(row: [Term], offset: Int) -> Int {
+  row.sum(term => if term.offset == offset { term.weight.value() } else { 0 })
+}

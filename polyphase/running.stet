@@ -15,23 +15,48 @@ pub fn Polyphase.run(self, input: [Fraction]) -> List<Fraction> {
 // Like `run`, but goes on to the last output that reads one of the input's samples, so all that
 // would follow is 0.
 pub fn Polyphase.run_with_tail(self, input: [Fraction]) -> List<Fraction> fails TooLarge {
+  spec usual_size = (input.size * @rows.size).ceil_div(@inputs_per_cycle)
+
   claim if succeeds { @starts_to_give(input, result) }
+  claim if succeeds {
+    result.size >= usual_size and @is_done_after(input, result.size)
+  }
+
+  claim if succeeds {
+    result.size == usual_size or @can_sound_at(input.size, result.size - 1)
+  }
+
   claim if succeeds { @has_worked_for(result.size) }
   claim if @is_narrow_for(input) { weighted_sum never called }
 
   count = max(@output_size(input.size), @reach(input.size))
   if count > Size.max_items() { fail TooLarge {} }
+  proof done_after_reads(self, input, count)
   @outputs(input, count)
 }
 
 // Returns how many outputs there are, up to the last that reads a sample of the input.
 fn Polyphase.reach(self, input_size: Size) -> Size fails TooLarge {
+  claim if succeeds {
+    every phase, row in @rows { @ends_by(phase, row, input_size, result) }
+  }
+
+  claim if succeeds { result == 0 or @can_sound_at(input_size, result - 1) }
+
   var count: Size = 0
   for phase, row in @rows {
-    for term in row {
+    invariant count == 0 or @can_sound_at(input_size, count - 1)
+    invariant every done in 0..phase { @ends_by(done, @rows[done], input_size, count) }
+
+    spec before = count
+    for at, term in row {
+      invariant count == 0 or @can_sound_at(input_size, count - 1)
+      invariant count >= before and @ends_by(phase, row[..at], input_size, count)
+
       // A term moves on by a whole cycle at a time, so it may step right over a short input.
       last_cycle = (input_size - 1 - term.offset).floor_div(@inputs_per_cycle)
       if last_cycle * @inputs_per_cycle + term.offset >= 0 {
+        proof term_sounds(self, input_size, last_cycle, phase, at)
         count = max(count, position(last_cycle, @rows.size, phase + 1))
       }
     }
