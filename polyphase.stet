@@ -3,7 +3,7 @@
 part polyphase/algebra, polyphase/meaning, polyphase/narrow, polyphase/reading
 part polyphase/round_trip, polyphase/running, polyphase/simplest, polyphase/work
 part proofs/algebra, proofs/cycles, proofs/running, proofs/stages
-part proofs/tails, proofs/weights, proofs/work
+part proofs/shortest, proofs/tails, proofs/weights, proofs/work
 
 import big { Integer }
 import ./divisors { divides, gcd_of, quotient }

@@ -103,3 +103,23 @@ spec fn Polyphase.weight(self, n: Int, m: Int) -> Int {
 spec fn weight_at(row: [Term], offset: Int) -> Int {
   row.sum(term => if term.offset == offset { term.weight.value() } else { 0 })
 }
+
+// A move of so many outputs and so many inputs. It also names one weight, as a move from the start.
+spec data Move { outputs: Int, inputs: Int }
+
+// Whether no move that's shorter than a cycle, at the table's rate, leaves every weight as it was.
+spec fn Polyphase.has_shortest_cycle(self) -> Bool {
+  every move: Move {
+    if 0 < move.outputs < @rows.size and @has_rate(move.outputs, move.inputs) {
+      not @repeats_after(move)
+    }
+  }
+}
+
+spec fn Polyphase.repeats_after(self, move: Move) -> Bool {
+  opaque
+
+  every at: Move {
+    @weight(at.outputs + move.outputs, at.inputs + move.inputs) == @weight(at.outputs, at.inputs)
+  }
+}

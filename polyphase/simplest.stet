@@ -6,25 +6,32 @@ part of polyphase
 
 fn Polyphase.simplest(take self) -> Polyphase {
   claim stands_in(result, old self)
+  claim result.has_shortest_cycle()
 
   @with_shortest_cycle().in_lowest_terms()
 }
 
 fn Polyphase.with_shortest_cycle(take self) -> Polyphase {
   claim stands_in(result, old self)
+  claim result.has_shortest_cycle()
 
   most = @rows.size.gcd(@inputs_per_cycle)
-  for repeats in reverse 2..=most {
+  for repeats in reverse 2..most + 1 {
+    invariant identical(self, old self)
+    invariant every more in repeats..most + 1 { not @repeats_times(more) }
+
     if most % repeats != 0 { continue }
     (outputs, inputs) = (@rows.size / repeats, @inputs_per_cycle / repeats)
     if @repeats_every(outputs, inputs) {
       @rows.truncate(outputs)
       @inputs_per_cycle = inputs
       proof unrolled_stands_in(old self, self, repeats)
+      proof most_repeats_are_shortest(old self, self, repeats)
       return self
     }
   }
 
+  proof most_repeats_are_shortest(self, self, 1)
   self
 }
 
@@ -54,6 +61,7 @@ fn is_shifted(later: [Term], row: [Term], distance: Factor) -> Bool {
 
 fn Polyphase.in_lowest_terms(take self) -> Polyphase {
   claim stands_in(result, old self)
+  claim if (old self).has_shortest_cycle() { result.has_shortest_cycle() }
 
   var common = copy @denominator
   for row in @rows {
@@ -70,6 +78,7 @@ fn Polyphase.in_lowest_terms(take self) -> Polyphase {
   }
 
   proof divided_stands_in(old self, smaller, common.value())
+  proof divided_keeps_cycle(old self, smaller, common.value())
   smaller
 }
 

@@ -3,7 +3,7 @@
 part of divisors
 
 // Returns numbers to multiply a and b by, so that the products add up to their gcd.
-spec fn bezout(a: Int, b: Int) -> (Int, Int) {
+pub spec fn bezout(a: Int, b: Int) -> (Int, Int) {
   opaque
 
   decreases max(b, -b)

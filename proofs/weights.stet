@@ -58,3 +58,91 @@ proof fn impulse_gives_weight(table: Polyphase, y: Signal, n: Int, m: Int) {
   dot_of_impulse(table.rows[phase], m, start)
   gives_at(table, impulse_at(m), y, Position { n })
 }
+
+proof fn weight_repeats(table: Polyphase, cycles: Int, n: Int, m: Int) {
+  claim table.weight(n + cycles * table.rows.size, m + cycles * table.inputs_per_cycle)
+    == table.weight(n, m)
+
+  (cycle, phase) = (n.floor_div(table.rows.size), n.floor_mod(table.rows.size))
+  offset = m - cycle * table.inputs_per_cycle
+  weight_in_cycle(table, cycle, phase, offset)
+  weight_in_cycle(table, cycle + cycles, phase, offset)
+}
+
+// Whether each term of one row has a match in the other, this far along.
+spec fn covers(row: [Term], other: [Term], distance: Int) -> Bool {
+  every term in row {
+    any twin in other {
+      twin.offset == term.offset + distance and twin.weight.value() == term.weight.value()
+    }
+  }
+}
+
+spec fn has_weights_of(later: [Term], row: [Term], distance: Int) -> Bool {
+  every at: Position { weight_at(later, at.n + distance) == weight_at(row, at.n) }
+}
+
+proof fn term_has_twin(row: [Term], other: [Term], distance: Int, at: Int) {
+  require is_newest_first(row), has_no_zeros(row), is_newest_first(other), 0 <= at < row.size
+  require weight_at(other, row[at].offset + distance) == weight_at(row, row[at].offset)
+
+  claim any twin in other {
+    twin.offset == row[at].offset + distance and twin.weight.value() == row[at].weight.value()
+  }
+
+  offset = row[at].offset + distance
+  weight_of_term(row, at)
+  if other.find_where(twin => twin.offset == offset) is some(found) {
+    weight_of_term(other, found)
+  } else {
+    weight_of_absent(other, offset)
+  }
+}
+
+proof fn covering_rows_shift(later: [Term], row: [Term], distance: Int) {
+  require is_newest_first(later), is_newest_first(row)
+  require covers(row, later, distance), covers(later, row, -distance)
+
+  claim shifts(later, row, distance)
+
+  if later.size > 0 {
+    prove any twin in row { twin.offset == later[later.size - 1].offset - distance }
+  }
+
+  if row.last() is some(oldest) {
+    prove any twin in later { twin.offset == oldest.offset + distance }
+    prove later[later.size - 1].offset == oldest.offset + distance
+    oldest.weight.equals_by_value(later[later.size - 1].weight)
+    covering_rows_shift(later[..later.size - 1], row[..row.size - 1], distance)
+  }
+}
+
+// A filter can be written as a row in just one way.
+proof fn same_weights_shift(later: [Term], row: [Term], distance: Int) {
+  require is_newest_first(later), has_no_zeros(later), is_newest_first(row), has_no_zeros(row)
+  require has_weights_of(later, row, distance)
+
+  claim shifts(later, row, distance)
+
+  prove every at, term in row {
+    any twin in later {
+      twin.offset == term.offset + distance and twin.weight.value() == term.weight.value()
+    }
+  } by {
+    place = Position { n: term.offset }
+    prove weight_at(later, place.n + distance) == weight_at(row, place.n)
+    term_has_twin(row, later, distance, at)
+  }
+
+  prove every at, term in later {
+    any twin in row {
+      twin.offset == term.offset - distance and twin.weight.value() == term.weight.value()
+    }
+  } by {
+    place = Position { n: term.offset - distance }
+    prove weight_at(later, place.n + distance) == weight_at(row, place.n)
+    term_has_twin(later, row, -distance, at)
+  }
+
+  covering_rows_shift(later, row, distance)
+}

@@ -1,0 +1,232 @@
+// Why no cycle is shorter than the one that's found.
+
+part of polyphase
+
+// Whether the table's cycle is a shorter one, written out this many times.
+spec fn Polyphase.repeats_times(self, repeats: Int) -> Bool {
+  repeats >= 1
+    and @rows.size % repeats == 0
+    and @inputs_per_cycle % repeats == 0
+    and every n in @rows.size / repeats..@rows.size {
+      shifts(@rows[n], @rows[n - @rows.size / repeats], @inputs_per_cycle / repeats)
+    }
+}
+
+// Whether the two tables have the same weights, once each is divided by its denominator.
+spec fn Polyphase.weighs_like(self, other: Polyphase) -> Bool {
+  every at: Move {
+    @weight(at.outputs, at.inputs) * other.denominator.value()
+      == other.weight(at.outputs, at.inputs) * @denominator.value()
+  }
+}
+
+proof fn weighs_like_at(table: Polyphase, other: Polyphase, at: Move) {
+  require table.weighs_like(other)
+
+  claim table.weight(at.outputs, at.inputs) * other.denominator.value()
+    == other.weight(at.outputs, at.inputs) * table.denominator.value()
+}
+
+proof fn repeats_at(table: Polyphase, move: Move, at: Move) {
+  require table.repeats_after(move)
+
+  claim table.weight(at.outputs + move.outputs, at.inputs + move.inputs)
+    == table.weight(at.outputs, at.inputs)
+}
+
+proof fn repeats_alike(table: Polyphase, other: Polyphase, move: Move) {
+  require table.weighs_like(other), other.repeats_after(move)
+
+  claim table.repeats_after(move)
+
+  prove every at: Move {
+    table.weight(at.outputs + move.outputs, at.inputs + move.inputs)
+      == table.weight(at.outputs, at.inputs)
+  } by {
+    moved = Move { outputs: at.outputs + move.outputs, inputs: at.inputs + move.inputs }
+    weighs_like_at(table, other, at)
+    weighs_like_at(table, other, moved)
+    repeats_at(other, move, at)
+    cancels(
+      table.weight(moved.outputs, moved.inputs),
+      table.weight(at.outputs, at.inputs),
+      other.denominator.value(),
+    )
+  }
+}
+
+proof fn repeats_again(table: Polyphase, move: Move, times: Int, n: Int, m: Int) {
+  require table.repeats_after(move)
+  decreases max(times, -times)
+
+  claim table.weight(n + times * move.outputs, m + times * move.inputs) == table.weight(n, m)
+
+  if times > 0 {
+    repeats_at(table, move, Move { outputs: n, inputs: m })
+    repeats_again(table, move, times - 1, n + move.outputs, m + move.inputs)
+  } else if times < 0 {
+    repeats_at(table, move, Move { outputs: n - move.outputs, inputs: m - move.inputs })
+    repeats_again(table, move, times + 1, n - move.outputs, m - move.inputs)
+  }
+}
+
+proof fn repeats_after_mix(table: Polyphase, move: Move, cycles: Int, times: Int, mix: Move) {
+  require table.repeats_after(move)
+  require mix.outputs == cycles * table.rows.size + times * move.outputs
+  require mix.inputs == cycles * table.inputs_per_cycle + times * move.inputs
+
+  claim table.repeats_after(mix)
+
+  prove every at: Move {
+    table.weight(at.outputs + mix.outputs, at.inputs + mix.inputs)
+      == table.weight(at.outputs, at.inputs)
+  } by {
+    repeats_again(table, move, times, at.outputs, at.inputs)
+    weight_repeats(
+      table,
+      cycles,
+      at.outputs + times * move.outputs,
+      at.inputs + times * move.inputs,
+    )
+  }
+}
+
+proof fn repeats_show_in_rows(table: Polyphase, move: Move, repeats: Int) {
+  require table.repeats_after(move), repeats >= 1
+  require table.rows.size == repeats * move.outputs, table.inputs_per_cycle == repeats * move.inputs
+
+  claim table.repeats_times(repeats)
+
+  prove table.rows.size / repeats == move.outputs and table.rows.size % repeats == 0
+  prove table.inputs_per_cycle / repeats == move.inputs and table.inputs_per_cycle % repeats == 0
+  prove every n in move.outputs..table.rows.size {
+    shifts(table.rows[n], table.rows[n - move.outputs], move.inputs)
+  } by {
+    (later, row) = (table.rows[n], table.rows[n - move.outputs])
+    prove every at: Position { weight_at(later, at.n + move.inputs) == weight_at(row, at.n) } by {
+      repeats_at(table, move, Move { outputs: n - move.outputs, inputs: at.n })
+      weight_in_cycle(table, 0, n, at.n + move.inputs)
+      weight_in_cycle(table, 0, n - move.outputs, at.n)
+    }
+
+    same_weights_shift(later, row, move.inputs)
+  }
+}
+
+// A table that repeats after a move also repeats after the gcd of that move and its cycle. That
+// goes into the cycle evenly, so it's one of those that the search tries.
+proof fn search_covers(table: Polyphase, move: Move, repeats: Int) {
+  require table.repeats_after(move), move.outputs > 0, table.has_rate(move.outputs, move.inputs)
+  require repeats >= 1,
+    every more in repeats + 1..table.rows.size.gcd(table.inputs_per_cycle) + 1 {
+      not table.repeats_times(more)
+    }
+
+  claim move.outputs * repeats >= table.rows.size
+
+  (cycles, times) = divisors.bezout(table.rows.size, move.outputs)
+  common = Move {
+    outputs: gcd_of(table.rows.size, move.outputs),
+    inputs: cycles * table.inputs_per_cycle + times * move.inputs,
+  }
+
+  repeats_after_mix(table, move, cycles, times, common)
+  divisors.gcd_divides(table.rows.size, move.outputs)
+  divisors.divides_evenly(common.outputs, table.rows.size)
+  divisors.divisor_is_smaller(common.outputs, move.outputs)
+  found = quotient(table.rows.size, common.outputs)
+  prove table.has_rate(common.outputs, common.inputs)
+  cancels(table.inputs_per_cycle, found * common.inputs, common.outputs)
+  prove 1 <= found <= table.rows.size
+  repeats_show_in_rows(table, common, found)
+  prove table.rows.size.gcd(table.inputs_per_cycle) % found == 0
+  prove found <= repeats
+}
+
+proof fn shifted_weight(later: [Term], row: [Term], distance: Int, offset: Int) {
+  require shifts(later, row, distance)
+
+  claim weight_at(later, offset) == weight_at(row, offset - distance)
+
+  if row.size > 0 {
+    shifted_weight(later[..row.size - 1], row[..row.size - 1], distance, offset)
+  }
+}
+
+proof fn unrolled_weight(long: Polyphase, short: Polyphase, repeats: Int, n: Int, m: Int) {
+  require unrolls(long, short, repeats), 0 <= n < long.rows.size
+  decreases n
+
+  claim weight_at(long.rows[n], m) == short.weight(n, m)
+
+  if n >= short.rows.size {
+    (earlier, distance) = (n - short.rows.size, short.inputs_per_cycle)
+    shifted_weight(long.rows[n], long.rows[earlier], distance, m)
+    unrolled_weight(long, short, repeats, earlier, m - distance)
+    weight_repeats(short, 1, earlier, m - distance)
+  } else {
+    weight_in_cycle(short, 0, n, m)
+  }
+}
+
+proof fn most_repeats_are_shortest(long: Polyphase, short: Polyphase, repeats: Int) {
+  require unrolls(long, short, repeats), repeats >= 1
+  require every more in repeats + 1..long.rows.size.gcd(long.inputs_per_cycle) + 1 {
+    not long.repeats_times(more)
+  }
+
+  claim short.has_shortest_cycle()
+
+  prove every at: Move {
+    long.weight(at.outputs, at.inputs) == short.weight(at.outputs, at.inputs)
+  } by {
+    (cycle, phase) = (at.outputs.floor_div(long.rows.size), at.outputs.floor_mod(long.rows.size))
+    offset = at.inputs - cycle * long.inputs_per_cycle
+    weight_in_cycle(long, cycle, phase, offset)
+    unrolled_weight(long, short, repeats, phase, offset)
+    weight_repeats(short, cycle * repeats, phase, offset)
+  }
+
+  prove every move: Move {
+    if move.outputs > 0
+        and short.has_rate(move.outputs, move.inputs)
+        and short.repeats_after(move) {
+      move.outputs >= short.rows.size
+    }
+  } by {
+    repeats_alike(long, short, move)
+    search_covers(long, move, repeats)
+  }
+}
+
+proof fn scaled_weight(row: [Term], smaller: [Term], factor: Int, offset: Int) {
+  require scales(row, smaller, factor)
+
+  claim weight_at(row, offset) == factor * weight_at(smaller, offset)
+
+  if row.size > 0 {
+    scaled_weight(row[..row.size - 1], smaller[..row.size - 1], factor, offset)
+  }
+}
+
+proof fn divided_keeps_cycle(table: Polyphase, smaller: Polyphase, factor: Int) {
+  require multiplies(table, smaller, factor)
+
+  claim if table.has_shortest_cycle() { smaller.has_shortest_cycle() }
+
+  prove every at: Move {
+    table.weight(at.outputs, at.inputs) == factor * smaller.weight(at.outputs, at.inputs)
+  } by {
+    (cycle, phase) = (at.outputs.floor_div(table.rows.size), at.outputs.floor_mod(table.rows.size))
+    offset = at.inputs - cycle * table.inputs_per_cycle
+    weight_in_cycle(table, cycle, phase, offset)
+    weight_in_cycle(smaller, cycle, phase, offset)
+    scaled_weight(table.rows[phase], smaller.rows[phase], factor, offset)
+  }
+
+  prove every move: Move {
+    if smaller.repeats_after(move) { table.repeats_after(move) }
+  } by {
+    repeats_alike(table, smaller, move)
+  }
+}
