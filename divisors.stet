@@ -2,6 +2,9 @@
 
 part proofs/divisors
 
+// Any whole number, where `every n: Int` would cover only 64 bits.
+pub spec data Whole { value: Int }
+
 pub spec fn divides(divisor: Int, number: Int) -> Bool {
   opaque
 

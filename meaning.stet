@@ -70,3 +70,8 @@ pub spec fn series_of(chains: [Chain], input: Signal) -> Signal {
   if chains.size == 0 { return input }
   chains[chains.size - 1].output(series_of(chains[..chains.size - 1], input))
 }
+
+// Whether the two chains have the same rate, and the same output for every input.
+pub spec fn Chain.behaves_like(self, other: Chain) -> Bool {
+  @has_rate_of(other) and every x: Signal { signal.same_samples(@output(x), other.output(x)) }
+}

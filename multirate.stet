@@ -207,10 +207,13 @@ pub fn Chain.reduce(self) -> Polyphase fails TooLarge {
     result.has_rate(@rate.numerator.value(), @rate.denominator.value())
   }
 
+  claim if succeeds and is_big_gcd_right() { result.is_simplest() }
+
   var table = polyphase.of_delay(0)
   for at, stage in @stages {
     invariant every x: Signal { table.turns(x, through(@stages[..at], x)) }
     invariant table.has_rate(rate_of(@stages[..at]).outputs, rate_of(@stages[..at]).inputs)
+    invariant if is_big_gcd_right() { table.is_simplest() }
 
     next = stage.reduce()
     whole = table.then(next)
@@ -223,15 +226,18 @@ pub fn Chain.reduce(self) -> Polyphase fails TooLarge {
 
 // Whether the two chains have the same rate, and give the same output for every input.
 pub fn Chain.equals(self, other: Chain) -> Bool fails TooLarge {
-  claim if succeeds and result {
-    @has_rate_of(other) and every x: Signal { signal.same_samples(@output(x), other.output(x)) }
-  }
+  claim if succeeds and result { @behaves_like(other) }
+  claim if succeeds and is_big_gcd_right() and @behaves_like(other) { result }
 
   (table, other_table) = (@reduce(), other.reduce())
   prove every x: Signal {
     if table == other_table { signal.same_samples(@output(x), other.output(x)) }
   } by {
     polyphase.has_one_output(table, x, @output(x), other.output(x))
+  }
+
+  prove if is_big_gcd_right() and @behaves_like(other) { table == other_table } by {
+    alike_chains_reduce_alike(self, other, table, other_table)
   }
 
   table == other_table

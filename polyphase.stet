@@ -3,11 +3,11 @@
 part polyphase/algebra, polyphase/meaning, polyphase/narrow, polyphase/reading
 part polyphase/round_trip, polyphase/running, polyphase/simplest, polyphase/work
 part proofs/algebra, proofs/cycles, proofs/running, proofs/stages
-part proofs/shortest, proofs/tails, proofs/weights, proofs/work
+part proofs/shortest, proofs/tails, proofs/unique, proofs/weights, proofs/work
 
 import big { Integer }
-import ./divisors { divides, gcd_of, quotient }
-import ./fraction { Fraction }
+import ./divisors { Whole, divides, gcd_of, quotient }
+import ./fraction { Fraction, is_big_gcd_right }
 import ./signal {
   Position, Signal, added, delayed, downsampled, filtered, impulse_at, item, same_samples, scaled,
   upsampled,
@@ -63,6 +63,7 @@ pub fn of_filter(weights: [Fraction]) -> Polyphase {
 pub fn of_delay(count: Size) -> Polyphase {
   claim result.has_rate(1, 1)
   claim every x: Signal { result.turns(x, delayed(x, count)) }
+  claim result.is_simplest()
 
   Polyphase { inputs_per_cycle: 1, rows: [copy_of(-count)], denominator: Integer.from_int(1) }
 }

@@ -8,6 +8,7 @@ type Weights = Map<Offset, Integer>
 // Feeds this table's output to `next`.
 pub fn Polyphase.then(self, next: Polyphase) -> Polyphase fails TooLarge {
   claim if succeeds { acts_in_series(result, self, next) }
+  claim if succeeds and is_big_gcd_right() { result.is_simplest() }
 
   // The whole repeats once this table has written just as many samples as the next one has read.
   (own_cycles, next_cycles) = cycles_to_meet(@rows.size, next.inputs_per_cycle)
@@ -23,6 +24,7 @@ pub fn sum(left: Polyphase, right: Polyphase) -> Polyphase fails TooLarge {
   require left.rows.size * right.inputs_per_cycle == right.rows.size * left.inputs_per_cycle
 
   claim if succeeds { acts_in_parallel(result, left, right) }
+  claim if succeeds and is_big_gcd_right() { result.is_simplest() }
 
   (left_cycles, right_cycles) = cycles_to_meet(left.rows.size, right.rows.size)
   inputs_per_cycle = position(left_cycles, left.inputs_per_cycle, 0)

@@ -107,6 +107,20 @@ spec fn weight_at(row: [Term], offset: Int) -> Int {
 // A move of so many outputs and so many inputs. It also names one weight, as a move from the start.
 spec data Move { outputs: Int, inputs: Int }
 
+pub spec fn Polyphase.is_simplest(self) -> Bool { @has_shortest_cycle() and @is_in_lowest_terms() }
+
+spec fn Polyphase.is_in_lowest_terms(self) -> Bool {
+  every factor: Whole {
+    if @has_common_factor(factor.value) { factor.value <= 1 }
+  }
+}
+
+spec fn Polyphase.has_common_factor(self, factor: Int) -> Bool {
+  divides(factor, @denominator.value()) and every row in @rows {
+    every term in row { divides(factor, term.weight.value()) }
+  }
+}
+
 // Whether no move that's shorter than a cycle, at the table's rate, leaves every weight as it was.
 spec fn Polyphase.has_shortest_cycle(self) -> Bool {
   every move: Move {

@@ -6,7 +6,7 @@ part of polyphase
 
 fn Polyphase.simplest(take self) -> Polyphase {
   claim stands_in(result, old self)
-  claim result.has_shortest_cycle()
+  claim if is_big_gcd_right() { result.is_simplest() }
 
   @with_shortest_cycle().in_lowest_terms()
 }
@@ -62,11 +62,17 @@ fn is_shifted(later: [Term], row: [Term], distance: Factor) -> Bool {
 fn Polyphase.in_lowest_terms(take self) -> Polyphase {
   claim stands_in(result, old self)
   claim if (old self).has_shortest_cycle() { result.has_shortest_cycle() }
+  claim if is_big_gcd_right() { result.is_in_lowest_terms() }
 
   var common = copy @denominator
   for row in @rows {
+    invariant holds_common_factors(common.value(), self)
+
     for term in row {
+      invariant holds_common_factors(common.value(), self)
+
       if fraction.is_one(common) { return self }
+      proof gcd_holds_common_factors(common.value(), term.weight.value(), self)
       common = fraction.gcd(common, term.weight)
     }
   }
@@ -78,6 +84,7 @@ fn Polyphase.in_lowest_terms(take self) -> Polyphase {
   }
 
   proof divided_stands_in(old self, smaller, common.value())
+  proof divided_is_lowest(old self, smaller, common.value())
   proof divided_keeps_cycle(old self, smaller, common.value())
   smaller
 }

@@ -123,3 +123,24 @@ proof fn negates(negation: Chain, x: Signal) {
       == signal.added(signal.silence(), signal.scaled(signal.delayed(x, 0), weights[0]))
   }
 }
+
+spec fn Chain.reduces_to(self, table: Polyphase) -> Bool {
+  table.is_simplest()
+    and table.has_rate(@rate.numerator.value(), @rate.denominator.value())
+    and every x: Signal { table.turns(x, @output(x)) }
+}
+
+proof fn alike_chains_reduce_alike(a: Chain, b: Chain, a_table: Polyphase, b_table: Polyphase) {
+  require a.behaves_like(b), a.reduces_to(a_table), b.reduces_to(b_table)
+
+  claim a_table == b_table
+
+  prove every m: signal.Position {
+    if m.n >= 0 { a_table.responds_like(b_table, m.n) }
+  } by {
+    x = signal.impulse_at(m.n)
+    polyphase.responds_alike(a_table, b_table, m.n, a.output(x), b.output(x))
+  }
+
+  polyphase.simplest_is_unique(a_table, b_table)
+}

@@ -165,3 +165,9 @@ pub proof fn least_common_multiple(a: Int, b: Int, multiple: Int) {
   divides_evenly(a * b, multiple * common)
   divides_product(a * (b / common), quotient(multiple * common, a * b), multiple)
 }
+
+pub proof fn gcd_commutes(a: Int, b: Int) {
+  require a > 0, b > 0
+
+  claim gcd_of(a, b) == gcd_of(b, a)
+}
