@@ -75,3 +75,9 @@ pub spec fn series_of(chains: [Chain], input: Signal) -> Signal {
 pub spec fn Chain.behaves_like(self, other: Chain) -> Bool {
   @has_rate_of(other) and every x: Signal { signal.same_samples(@output(x), other.output(x)) }
 }
+
+// Whether the chain gives back every input unchanged, this many samples late.
+pub spec fn Chain.only_delays(self, late: Int) -> Bool {
+  @rate.stands_for(1, 1)
+    and every x: Signal { signal.same_samples(@output(x), signal.delayed(x, late)) }
+}

@@ -246,12 +246,18 @@ pub fn Chain.equals(self, other: Chain) -> Bool fails TooLarge {
 // Says whether the chain gives back every input after some delay, or else shows one that it
 // damages.
 pub fn Chain.round_trip(self) -> RoundTrip fails TooLarge {
-  claim if succeeds and result is :lossless(late) {
-    @rate.stands_for(1, 1)
-      and every x: Signal { signal.same_samples(@output(x), signal.delayed(x, late)) }
+  claim if succeeds and result is :lossless(late) { @only_delays(late) }
+  claim every late: Size {
+    if succeeds and is_big_gcd_right() and @only_delays(late) { result == :lossless(late) }
   }
 
   table = @reduce()
+  prove every late: Size {
+    if is_big_gcd_right() and @only_delays(late) { table == polyphase.of_delay(late) }
+  } by {
+    lossless_chain_reduces_to_delay(self, table, late, polyphase.of_delay(late))
+  }
+
   verdict = table.round_trip()
   if verdict is :lossless(late) {
     prove every x: Signal { signal.same_samples(@output(x), signal.delayed(x, late)) } by {

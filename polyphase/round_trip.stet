@@ -30,6 +30,9 @@ pub Damage is Shown {
 
 pub fn Polyphase.round_trip(self) -> RoundTrip fails TooLarge {
   claim if succeeds and result is :lossless(delay) { @delays_by(delay) }
+  claim every late: Size {
+    if self == of_delay(late) { succeeds and result == :lossless(late) }
+  }
 
   if @pure_delay() is some(delay) { :lossless(delay) } else { :damaged(@damage()) }
 }

@@ -144,3 +144,26 @@ proof fn alike_chains_reduce_alike(a: Chain, b: Chain, a_table: Polyphase, b_tab
 
   polyphase.simplest_is_unique(a_table, b_table)
 }
+
+proof fn lossless_chain_reduces_to_delay(
+  chain: Chain,
+  table: Polyphase,
+  late: Int,
+  plain: Polyphase,
+) {
+  require chain.only_delays(late),
+    chain.reduces_to(table),
+    plain.delays_by(late),
+    plain.is_simplest()
+
+  claim table == plain
+
+  prove every m: signal.Position {
+    if m.n >= 0 { table.responds_like(plain, m.n) }
+  } by {
+    x = signal.impulse_at(m.n)
+    polyphase.responds_alike(table, plain, m.n, chain.output(x), signal.delayed(x, late))
+  }
+
+  polyphase.simplest_is_unique(table, plain)
+}
