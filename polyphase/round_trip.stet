@@ -11,6 +11,9 @@ pub data Damage { input: List<Fraction>, output: List<Sample> }
 
 pub data Sample { at: Size, value: Fraction }
 
+// The output for an impulse at each position.
+type Responses = Map<Int, List<Sample>>
+
 pub RoundTrip is Shown {
   fn text(self) -> Text {
     match self {
@@ -66,22 +69,57 @@ fn Polyphase.damage(self) -> Damage fails TooLarge {
 
 // Returns the output for an impulse at each position from 0 to `inputs_per_cycle`, both included.
 // It leaves out the positions that give silence, as there may be far more of those than terms.
-fn Polyphase.impulse_responses(self) -> Map<Int, List<Sample>> fails TooLarge {
-  var responses = Map<Int, List<Sample>>()
+fn Polyphase.impulse_responses(self) -> Responses fails TooLarge {
+  claim if succeeds {
+    every m in 0..=@inputs_per_cycle { @is_response(result.get(m) else [], m) }
+  }
+
+  var responses = Responses()
   for phase, row in @rows {
-    for term in row {
-      var at = term.offset.floor_mod(@inputs_per_cycle)
-      while at <= @inputs_per_cycle {
-        cycle = (at - term.offset) / @inputs_per_cycle
-        sample = Sample { at: position(cycle, @rows.size, phase), value: @weight_of(term) }
-        responses.get_or_insert(at, []).push(sample)
-        at += @inputs_per_cycle
-      }
+    invariant @are_weights(responses) and @lists_phases(responses, phase)
+
+    spec before = responses
+    for index, term in row {
+      invariant @are_weights(responses) and @adds_terms(responses, before, phase, row[..index])
+
+      proof weight_of_term(row, index)
+      @add_responses(phase, term, edit responses)
     }
   }
 
+  spec unsorted = responses
   for _, edit output in responses { output.sort_by_int(sample => sample.at) }
+  prove every m in 0..=@inputs_per_cycle { @is_response(responses.get(m) else [], m) } by {
+    responses_are_complete(self, unsorted, responses.get(m) else [], m)
+  }
+
   responses
+}
+
+// Adds the samples that one term makes of the impulses.
+fn Polyphase.add_responses(self, phase: Size, term: Term, edit responses: Responses)
+    fails TooLarge {
+  proved require phase < @rows.size and weight_at(@rows[phase], term.offset) == term.weight.value()
+  proved require term.weight.value() != 0 and @are_weights(responses)
+
+  claim @are_weights(responses)
+  claim if succeeds {
+    @adds_term(responses, old responses, phase, term, @inputs_per_cycle + 1)
+  }
+
+  var at = term.offset.floor_mod(@inputs_per_cycle)
+  while at <= @inputs_per_cycle {
+    invariant at >= 0 and (at - term.offset) % @inputs_per_cycle == 0
+    invariant @are_weights(responses) and @adds_term(responses, old responses, phase, term, at)
+
+    cycle = (at - term.offset) / @inputs_per_cycle
+    sample = Sample { at: position(cycle, @rows.size, phase), value: @weight_of(term) }
+    proof weight_in_cycle(self, cycle, phase, term.offset)
+    prove @is_weight(sample, at)
+    proof one_cell_per_cycle(self, phase, term, cycle, at)
+    responses.get_or_insert(at, []).push(sample)
+    at += @inputs_per_cycle
+  }
 }
 
 // Returns where an impulse came out, if it came out whole and alone.
