@@ -251,6 +251,12 @@ pub fn Chain.round_trip(self) -> RoundTrip fails TooLarge {
     if succeeds and is_big_gcd_right() and @only_delays(late) { result == :lossless(late) }
   }
 
+  claim if succeeds and is_big_gcd_right() and result is :damaged(damage) {
+    every x: Signal {
+      if x.is_list(damage.input) { damage.shows(x, @output(x)) }
+    }
+  }
+
   table = @reduce()
   prove every late: Size {
     if is_big_gcd_right() and @only_delays(late) { table == polyphase.of_delay(late) }

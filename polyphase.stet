@@ -2,7 +2,7 @@
 
 part polyphase/algebra, polyphase/meaning, polyphase/narrow, polyphase/reading
 part polyphase/round_trip, polyphase/running, polyphase/simplest, polyphase/work
-part proofs/algebra, proofs/cycles, proofs/responses, proofs/running
+part proofs/algebra, proofs/cycles, proofs/damage, proofs/responses, proofs/running
 part proofs/stages, proofs/shortest, proofs/tails, proofs/unique, proofs/weights, proofs/work
 
 import big { Integer }

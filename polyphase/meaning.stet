@@ -42,6 +42,29 @@ pub spec fn Polyphase.delays_by(self, delay: Int) -> Bool {
   @has_rate(1, 1) and every x: Signal { @turns(x, delayed(x, delay)) }
 }
 
+pub spec fn Polyphase.causes(self, damage: Damage) -> Bool {
+  every x: Signal {
+    every y: Signal {
+      if x.is_list(damage.input) and @turns(x, y) { damage.shows(x, y) }
+    }
+  }
+}
+
+// Whether the damage reports the output y, which isn't a copy of the input x at any delay.
+pub spec fn Damage.shows(self, x: Signal, y: Signal) -> Bool {
+  lists_all(@output, y) and every late: Position {
+    if late.n >= 0 { not same_samples(y, delayed(x, late.n)) }
+  }
+}
+
+// Whether these are just the stream's samples that aren't 0.
+spec fn lists_all(samples: [Sample], y: Signal) -> Bool {
+  samples.all(sample => sample.value.stands_for(y.at(sample.at), y.denominator))
+    and every at: Position {
+      samples.count(sample => sample.at == at.n) == Int(y.at(at.n) != 0)
+    }
+}
+
 pub spec fn acts_in_series(whole: Polyphase, first: Polyphase, next: Polyphase) -> Bool {
   whole.has_rate(first.rows.size * next.rows.size, first.inputs_per_cycle * next.inputs_per_cycle)
     and every x: Signal {

@@ -33,6 +33,7 @@ pub Damage is Shown {
 
 pub fn Polyphase.round_trip(self) -> RoundTrip fails TooLarge {
   claim if succeeds and result is :lossless(delay) { @delays_by(delay) }
+  claim if succeeds and is_big_gcd_right() and result is :damaged(damage) { @causes(damage) }
   claim every late: Size {
     if self == of_delay(late) { succeeds and result == :lossless(late) }
   }
@@ -55,13 +56,27 @@ fn Polyphase.pure_delay(self) -> Size? {
 // doesn't come out whole, or is moved by a different distance than the first. The last one starts
 // the second cycle, which is what exposes a change of rate.
 fn Polyphase.damage(self) -> Damage fails TooLarge {
+  claim if succeeds and is_big_gcd_right() { @causes(result) }
+
   responses = @impulse_responses()
   var delay = 0
   for at in 0..=@inputs_per_cycle {
+    invariant at == 0 or @passes_whole(0, delay)
+
     output = responses.get(at) else []
-    arrival = arrival_of(output) else return Damage { input: impulse(at), output }
+    arrival = arrival_of(output) else {
+      damage = Damage { input: impulse(at), output }
+      prove if is_big_gcd_right() { @causes(damage) } by { one_impulse_shows(self, damage, at) }
+      return damage
+    }
+
+    proof comes_out_whole(self, output, at)
     if at == 0 { delay = arrival }
-    if arrival != at + delay { return uneven_delay(at, delay, arrival) }
+    if arrival != at + delay {
+      damage = uneven_delay(at, delay, arrival)
+      proof two_impulses_show(self, damage, at, delay, arrival)
+      return damage
+    }
   }
 
   panic("the simplest table that delays every impulse alike is a pure delay")
@@ -124,15 +139,32 @@ fn Polyphase.add_responses(self, phase: Size, term: Term, edit responses: Respon
 
 // Returns where an impulse came out, if it came out whole and alone.
 fn arrival_of(output: [Sample]) -> Size? {
+  claim if result is some(at) { is_one_whole(output) and output[0].at == at }
+  claim if is_big_gcd_right() and is_one_whole(output) { result is not none }
+
   [sample] = output else return none
-  if sample.value == Fraction(1) { sample.at } else { none }
+  one = Fraction(1)
+  prove if is_big_gcd_right() and is_one_whole(output) { sample.value == one } by {
+    fraction.equals_by_value(sample.value, one)
+  }
+
+  if sample.value == one { sample.at } else { none }
 }
 
-fn impulse(at: Size) -> List<Fraction> { List.filled(at, Fraction(0)) + [Fraction(1)] }
+fn impulse(at: Size) -> List<Fraction> {
+  claim is_probe(result, 0, at)
+
+  List.filled(at, Fraction(0)) + [Fraction(1)]
+}
 
 // Two impulses that each come out whole show damage only together. They differ in height, so that
 // it also shows when they trade places.
 fn uneven_delay(second_at: Size, first_arrival: Size, second_arrival: Size) -> Damage {
+  proved require second_at > 0
+
+  claim is_probe(result.input, 2, second_at)
+  claim lists_pair(result.output, first_arrival, second_arrival)
+
   var input = impulse(second_at)
   input[0] = Fraction(2)
   if first_arrival == second_arrival {
