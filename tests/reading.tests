@@ -1,6 +1,6 @@
 import multirate { Chain, Fraction, Tap, delay, downsample, filter, in_series, upsample }
 import random
-import ./recipes { random_recipe }
+import ./recipes { random_recipe, random_samples }
 
 fn resampler() -> Chain {
   in_series([upsample(2), filter([1, 2, 1], over: 2), downsample(3)])
@@ -16,6 +16,24 @@ test "each phase lists its taps, newest first" {
     [Tap { offset: 0, weight: half }, Tap { offset: -1, weight: half }],
     [Tap { offset: 1, weight: Fraction(1) }],
   ]
+}
+
+test "applying the phases by hand gives the chain's samples" (seed: u64) {
+  var rng = random.new(seed)
+  recipe = random_recipe(edit rng, 2)
+  input = random_samples(edit rng)
+  table = recipe.chain().reduce()
+  phases = table.phases()
+  expect phases.size == table.outputs_per_cycle()
+  for n, expected in recipe.expected(input) {
+    var total = Fraction(0)
+    for tap in phases[n % phases.size] {
+      sample = input.get(n / phases.size * table.inputs_per_cycle + tap.offset) else continue
+      total = total.add(tap.weight.mul(sample))
+    }
+
+    expect total == expected
+  }
 }
 
 // Returns the multiplications per output, as written and as reduced.

@@ -25,6 +25,15 @@ test "a long delay or a sparse stream needs no large table" {
   expect downsample(1 << 56).reduce().run(samples([7, 8])) == [Fraction(7)]
 }
 
+test "a table is refused only once a position passes 2^56" {
+  half = 1 << 28
+  expect delay(1 << 55).then(delay(1 << 55)).equals(delay(1 << 56))
+  expect downsample(half).then(downsample(half)).equals(downsample(1 << 56))
+  expect downsample(half).then(delay(half)).equals(delay(1 << 56).then(downsample(half)))
+  expect downsample(half).then(downsample(half + 1)).reduce() fails TooLarge {}
+  expect downsample(half).then(delay(half + 1)).reduce() fails TooLarge {}
+}
+
 test "a table that can't be counted is refused" {
   expect delay(1 << 56).then(delay(1)).reduce() fails TooLarge {}
   expect downsample(1 << 40).then(downsample(1 << 40)).reduce() fails TooLarge {}
