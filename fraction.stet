@@ -189,6 +189,7 @@ pub fn gcd(a: Integer, b: Integer) -> Integer {
 
 pub fn divide_exactly(number: Integer, divisor: Integer) -> Integer {
   claim divisor.value() != 0 and result.value() * divisor.value() == number.value()
+  claim if number.value() > 0 and divisor.value() > 0 { result.value() > 0 }
 
   division = number.div_rem_truncated(divisor) else panic("a common divisor is never 0")
   if not division.remainder.is_zero() { panic("a common divisor leaves no remainder") }

@@ -66,10 +66,10 @@ fn Polyphase.in_lowest_terms(take self) -> Polyphase {
 
   var common = copy @denominator
   for row in @rows {
-    invariant holds_common_factors(common.value(), self)
+    invariant common.value() >= 0 and holds_common_factors(common.value(), self)
 
     for term in row {
-      invariant holds_common_factors(common.value(), self)
+      invariant common.value() >= 0 and holds_common_factors(common.value(), self)
 
       if fraction.is_one(common) { return self }
       proof gcd_holds_common_factors(common.value(), term.weight.value(), self)
