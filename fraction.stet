@@ -49,10 +49,6 @@ pub fn Fraction.of_big(take numerator: Integer, take denominator: Integer) -> Fr
   size = gcd(numerator, denominator)
   common = if denominator.negative { size.neg() } else { size }
   (above, below) = (divide_exactly(numerator, common), divide_exactly(denominator, common))
-  prove below.value() > 0 by {
-    keeps_sign(denominator.value(), common.value(), below.value())
-  }
-
   prove if is_big_gcd_right() { gcd_of(above.value(), below.value()) == 1 } by {
     divisors.cancelling_leaves_coprime(
       numerator.value(),

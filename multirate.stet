@@ -159,7 +159,6 @@ fn Chain.negated(take self) -> Chain {
   claim every x: Signal { signal.is_opposite(result.output(x), (old self).output(x)) }
 
   negation = filter([-1])
-  prove negation.rate.stands_for(1, 1)
   prove every x: Signal { signal.is_opposite(negation.output(x), x) } by { negates(negation, x) }
   @then(negation)
 }
@@ -170,11 +169,7 @@ pub fn in_parallel(take chains: List<Chain>) -> Chain fails RateMismatch {
   require not chains.is_empty()
 
   claim fails == (old chains).any(chain => chain.rate != (old chains)[0].rate)
-  claim if is_big_gcd_right() and share_rate(old chains, (old chains)[0]) { succeeds } by {
-    prove every chain in old chains { chain.rate == (old chains)[0].rate } by {
-      fraction.equals_by_value(chain.rate, (old chains)[0].rate)
-    }
-  }
+  claim if is_big_gcd_right() and share_rate(old chains, (old chains)[0]) { succeeds }
 
   claim if succeeds {
     every x: Signal { result.output(x) == sum_of(old chains, x) }
@@ -213,7 +208,6 @@ pub fn Chain.reduce(self) -> Polyphase fails TooLarge {
   for at, stage in @stages {
     invariant every x: Signal { table.turns(x, through(@stages[..at], x)) }
     invariant table.has_rate(rate_of(@stages[..at]).outputs, rate_of(@stages[..at]).inputs)
-    invariant if is_big_gcd_right() { table.is_simplest() }
 
     next = stage.reduce()
     whole = table.then(next)

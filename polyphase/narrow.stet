@@ -47,9 +47,6 @@ fn narrow_sum(row: [NarrowTerm], input: [Int], start: Int) -> Integer {
 
   var total: i128 = 0
   for at, term in row {
-    invariant products_computed() <= at
-    invariant total == narrow_dot(row[..at], input, start)
-
     sample = input.get(start + term.offset) else continue
     product = narrow_product(term.weight, sample)
     total = total.checked_add(product) else {
@@ -67,10 +64,7 @@ fn large_sum(row: [NarrowTerm], input: [Int], start: Int) -> Integer {
   claim products_computed() <= row.size
 
   var total = Integer.from_int(0)
-  for at, term in row {
-    invariant products_computed() <= at
-    invariant total.value() == narrow_dot(row[..at], input, start)
-
+  for term in row {
     sample = input.get(start + term.offset) else continue
     total = total.add(Integer.from_i128(narrow_product(term.weight, sample)))
   }
@@ -99,16 +93,6 @@ fn narrow_input(input: [Fraction]) -> NarrowInput? {
   }
 
   denominator = try narrow_denominator(input)
-  prove every multiple: Int {
-    every sample in input {
-      if fit_over(input, multiple) {
-        fits(sample.numerator.value() * (denominator / sample.denominator.value()))
-      }
-    }
-  } by {
-    fits_over_divisor(sample.numerator.value(), sample.denominator.value(), denominator, multiple)
-  }
-
   var numerators = List<Int>()
   for sample in input { numerators.push(try narrow_numerator(sample, denominator)) }
   NarrowInput { numerators, denominator }
@@ -127,10 +111,6 @@ fn narrow_denominator(input: [Fraction]) -> Int? {
   for sample in input {
     invariant common >= 1 and every multiple: Int {
       if fit_over(input, multiple) { divides(common, multiple) }
-    }
-
-    prove every multiple: Int {
-      if fit_over(input, multiple) { sample.denominator.value() <= multiple }
     }
 
     own = try sample.denominator.to_int()

@@ -61,6 +61,7 @@ fn Polyphase.damage(self) -> Damage fails TooLarge {
   responses = @impulse_responses()
   var delay = 0
   for at in 0..=@inputs_per_cycle {
+    // The first impulse sets the delay that the others have to match.
     invariant at == 0 or @passes_whole(0, delay)
 
     output = responses.get(at) else []
@@ -91,13 +92,13 @@ fn Polyphase.impulse_responses(self) -> Responses fails TooLarge {
 
   var responses = Responses()
   for phase, row in @rows {
+    // Each weight of the earlier phases has been listed once.
     invariant @are_weights(responses) and @lists_phases(responses, phase)
 
     spec before = responses
     for index, term in row {
       invariant @are_weights(responses) and @adds_terms(responses, before, phase, row[..index])
 
-      proof weight_of_term(row, index)
       @add_responses(phase, term, edit responses)
     }
   }

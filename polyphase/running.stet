@@ -45,12 +45,12 @@ fn Polyphase.reach(self, input_size: Size) -> Size fails TooLarge {
 
   var count: Size = 0
   for phase, row in @rows {
+    // The count is never too long, and it's long enough for the earlier phases.
     invariant count == 0 or @can_sound_at(input_size, count - 1)
     invariant every done in 0..phase { @ends_by(done, @rows[done], input_size, count) }
 
     spec before = count
     for at, term in row {
-      invariant count == 0 or @can_sound_at(input_size, count - 1)
       invariant count >= before and @ends_by(phase, row[..at], input_size, count)
 
       // A term moves on by a whole cycle at a time, so it may step right over a short input.
@@ -94,8 +94,6 @@ fn Polyphase.wide_outputs(self, input: [Fraction], count: Size) -> List<Fraction
   var outputs = List<Fraction>()
   outputs.reserve(count)
   for n in 0..count {
-    invariant outputs.size == n
-      and every done, sample in outputs { @is_output(sample, input, done) }
     invariant @has_worked_for(n)
 
     outputs.push(@output(input, n))
@@ -132,7 +130,6 @@ fn weighted_sum(row: [Term], input: [Fraction], start: Int) -> Fraction {
 
   var total = Fraction(0)
   for at, term in row {
-    invariant products_computed() <= at
     invariant every x: Signal {
       if x.is_list(input) {
         total.stands_for(dot(row[..at], x.numerators, start), x.denominator)

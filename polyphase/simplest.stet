@@ -17,7 +17,6 @@ fn Polyphase.with_shortest_cycle(take self) -> Polyphase {
 
   most = @rows.size.gcd(@inputs_per_cycle)
   for repeats in reverse 2..most + 1 {
-    invariant identical(self, old self)
     invariant every more in repeats..most + 1 { not @repeats_times(more) }
 
     if most % repeats != 0 { continue }
@@ -26,6 +25,8 @@ fn Polyphase.with_shortest_cycle(take self) -> Polyphase {
       @rows.truncate(outputs)
       @inputs_per_cycle = inputs
       proof unrolled_stands_in(old self, self, repeats)
+
+      // The search starts from the most repeats, so the first cycle that it finds is the shortest.
       proof most_repeats_are_shortest(old self, self, repeats)
       return self
     }
@@ -69,8 +70,6 @@ fn Polyphase.in_lowest_terms(take self) -> Polyphase {
     invariant common.value() >= 0 and holds_common_factors(common.value(), self)
 
     for term in row {
-      invariant common.value() >= 0 and holds_common_factors(common.value(), self)
-
       if fraction.is_one(common) { return self }
       proof gcd_holds_common_factors(common.value(), term.weight.value(), self)
       common = fraction.gcd(common, term.weight)

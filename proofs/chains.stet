@@ -54,12 +54,6 @@ proof fn rate_in_series(
   claim whole.has_rate(left.outputs * right.outputs, left.inputs * right.inputs)
 }
 
-proof fn rates_chain(a: Chain, b: Chain, c: Chain) {
-  require a.has_rate_of(b), c.has_rate_of(b)
-
-  claim a.has_rate_of(c)
-}
-
 spec fn share_rate(branches: [Chain], chain: Chain) -> Bool {
   branches.size > 0 and every branch in branches { branch.has_rate_of(chain) }
 }
@@ -70,9 +64,6 @@ proof fn branches_share_rate(chain: Chain) {
   if chain.stages is [:branches(branches)] {
     prove chain.stages[0].has_one_rate()
     prove chain.has_rate_of(branches[0])
-    prove every branch in branches { branch.has_rate_of(chain) } by {
-      rates_chain(branch, branches[0], chain)
-    }
   }
 }
 

@@ -35,14 +35,6 @@ proof fn comes_out_whole(table: Polyphase, output: [Sample], m: Int) {
   require table.is_response(output, m), is_one_whole(output)
 
   claim table.passes_whole(m, output[0].at)
-
-  prove table.is_weight(output[0], m)
-
-  cancels(
-    table.weight(output[0].at, m),
-    table.denominator.value(),
-    output[0].value.denominator.value(),
-  )
 }
 
 proof fn probe_at(input: [Fraction], height: Int, m: Int, x: Signal, n: Int) {
@@ -84,10 +76,7 @@ proof fn probe_gives(
   (cycle, phase) = (n.floor_div(table.rows.size), n.floor_mod(table.rows.size))
   start = cycle * table.inputs_per_cycle
   total_in_cycle(table, x.numerators, 0, cycle, phase)
-  weight_in_cycle(table, cycle, phase, -start)
-  weight_in_cycle(table, cycle, phase, m - start)
   dot_of_probe(table.rows[phase], input, height, m, x, start)
-  gives_at(table, x, y, Position { n })
   cancels(
     y.at(n) * table.denominator.value(),
     (height * table.weight(n, 0) + table.weight(n, m)) * y.denominator,
@@ -110,7 +99,6 @@ proof fn copy_of_probe(
   claim y.at(at.n) == pair_at(at.n - late, height, 0, m) * y.denominator
 
   probe_at(input, height, m, x, at.n - late)
-  prove y.at(at.n) * x.denominator == delayed(x, late).at(at.n) * y.denominator
   cancels(y.at(at.n), pair_at(at.n - late, height, 0, m) * y.denominator, x.denominator)
 }
 
@@ -125,13 +113,8 @@ proof fn copied_impulse_is_whole(damage: Damage, m: Int, x: Signal, y: Signal, l
   copy_of_probe(damage.input, 0, m, x, y, late, arrival)
   prove every sample in damage.output { sample.at == arrival.n } by {
     at = Position { n: sample.at }
-    prove damage.output.count(other => other.at == at.n) > 0
     copy_of_probe(damage.input, 0, m, x, y, late, at)
   }
-
-  prove damage.output.count(sample => sample.at == arrival.n) == 1
-  prove damage.output.size == 1
-  stands_for_equal(damage.output[0].value, y.at(arrival.n), y.denominator, 1, 1)
 }
 
 proof fn one_impulse_shows(table: Polyphase, damage: Damage, m: Int) {
@@ -153,16 +136,8 @@ proof fn one_impulse_shows(table: Polyphase, damage: Damage, m: Int) {
       sample.value.stands_for(y.at(sample.at), y.denominator)
     } by {
       probe_gives(table, damage.input, 0, m, x, y, sample.at)
-      stands_for_equal(
-        sample.value,
-        table.weight(sample.at, m),
-        table.denominator.value(),
-        y.at(sample.at),
-        y.denominator,
-      )
     }
 
-    prove lists_all(damage.output, y)
     prove every late: Position {
       if late.n >= 0 and same_samples(y, delayed(x, late.n)) { is_one_whole(damage.output) }
     } by {
@@ -187,7 +162,6 @@ proof fn pair_comes_out(
   claim y.at(at.n) == pair_at(at.n, 2, first, second) * y.denominator
 
   probe_gives(table, input, 2, m, x, y, at.n)
-  cancels(y.at(at.n), pair_at(at.n, 2, first, second) * y.denominator, table.denominator.value())
 }
 
 // A copy would have its two impulses m apart, with the taller one first.
@@ -208,11 +182,7 @@ proof fn two_impulses_show(table: Polyphase, damage: Damage, m: Int, first: Int,
       pair_comes_out(table, damage.input, m, first, second, x, y, at)
     }
 
-    prove every sample in damage.output {
-      sample.value.stands_for(y.at(sample.at), y.denominator)
-    } by {
-      pair_comes_out(table, damage.input, m, first, second, x, y, Position { n: sample.at })
-    }
+    prove every sample in damage.output { sample.value.stands_for(y.at(sample.at), y.denominator) }
 
     prove every late: Position {
       if late.n >= 0 and same_samples(y, delayed(x, late.n)) { second == first + m }

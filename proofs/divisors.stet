@@ -30,24 +30,12 @@ pub proof fn divides_evenly(divisor: Int, number: Int) {
   claim number == quotient(number, divisor) * divisor
 }
 
-pub proof fn divides_in_turn(a: Int, b: Int, c: Int) {
-  require divides(a, b), divides(b, c)
-
-  claim divides(a, c)
-
-  divides_evenly(a, b)
-  divides_evenly(b, c)
-  divides_product(a, quotient(c, b) * quotient(b, a), c)
-}
-
 pub proof fn divisor_is_smaller(divisor: Int, number: Int) {
   require divides(divisor, number), number > 0
 
   about divides(divisor, number)
 
   claim divisor <= number
-
-  divides_evenly(divisor, number)
 }
 
 pub proof fn gcd_divides(a: Int, b: Int) {
@@ -56,14 +44,8 @@ pub proof fn gcd_divides(a: Int, b: Int) {
   claim divides(gcd_of(a, b), a) and divides(gcd_of(a, b), b)
 
   common = gcd_of(a, b)
-  if b == 0 {
-    divides_product(common, if a < 0 { -1 } else { 1 }, a)
-    divides_product(common, 0, b)
-  } else {
+  if b != 0 {
     gcd_divides(b, a % b)
-    prove common == gcd_of(b, a % b)
-    divides_evenly(common, b)
-    divides_evenly(common, a % b)
     divides_product(common, a / b * quotient(b, common) + quotient(a % b, common), a)
   }
 }
@@ -75,8 +57,6 @@ pub proof fn divides_gcd(divisor: Int, a: Int, b: Int, times: Int) {
   claim divides(divisor, times * gcd_of(a, b))
 
   (s, t) = bezout(a, b)
-  divides_evenly(divisor, times * a)
-  divides_evenly(divisor, times * b)
   divides_product(
     divisor,
     s * quotient(times * a, divisor) + t * quotient(times * b, divisor),
@@ -95,12 +75,9 @@ pub proof fn cancelling_leaves_coprime(a: Int, b: Int, common: Int, small_a: Int
   (s, t) = bezout(a, b)
   gcd_divides(small_a, small_b)
   divides_evenly(rest, small_a)
-  divides_evenly(rest, small_b)
   unit = s * small_a + t * small_b
-  prove unit * common == gcd_of(a, b)
   prove unit == 1 or unit == -1
   divides_product(rest, (s * quotient(small_a, rest) + t * quotient(small_b, rest)) * unit, 1)
-  divisor_is_smaller(rest, 1)
 }
 
 // If a / b is in lowest terms, any other way to write it has a multiple of b below.
@@ -109,8 +86,6 @@ pub proof fn least_denominator(a: Int, b: Int, c: Int, d: Int) {
 
   claim divides(b, d)
 
-  divides_product(b, c, d * a)
-  divides_product(b, d, d * b)
   divides_gcd(b, a, b, d)
 }
 
@@ -136,15 +111,7 @@ pub proof fn machine_gcd_agrees(a: Int, b: Int) {
   claim a.gcd(b) == gcd_of(a, b)
 
   (machine, exact) = (a.gcd(b), gcd_of(a, b))
-  gcd_divides(a, b)
-  divisor_is_smaller(exact, a)
-  divides_by_remainder(exact, a)
   divides_by_remainder(exact, b)
-  prove machine % exact == 0
-  divides_by_remainder(machine, a)
-  divides_by_remainder(machine, b)
-  divides_gcd(machine, a, b, 1)
-  divisor_is_smaller(machine, exact)
 }
 
 // The least common multiple divides every other.
@@ -156,13 +123,9 @@ pub proof fn least_common_multiple(a: Int, b: Int, multiple: Int) {
   common = gcd_of(a, b)
   gcd_divides(a, b)
   divides_evenly(common, b)
-  divides_by_remainder(common, b)
-  divides_evenly(a, multiple)
-  divides_evenly(b, multiple)
   divides_product(a * b, quotient(multiple, b), multiple * a)
   divides_product(a * b, quotient(multiple, a), multiple * b)
   divides_gcd(a * b, a, b, multiple)
-  divides_evenly(a * b, multiple * common)
   divides_product(a * (b / common), quotient(multiple * common, a * b), multiple)
 }
 

@@ -95,10 +95,7 @@ proof fn one_term_per_weight(row: [Term], offset: Int) {
 
   claim row.count(term => term.offset == offset) == Int(weight_at(row, offset) != 0)
 
-  if row.last() is some(oldest) {
-    one_term_per_weight(row[..row.size - 1], offset)
-    if oldest.offset == offset { weight_of_absent(row[..row.size - 1], offset) }
-  }
+  if row.last() is some(oldest) { one_term_per_weight(row[..row.size - 1], offset) }
 }
 
 proof fn responses_are_complete(table: Polyphase, responses: Responses, sorted: [Sample], m: Int) {
@@ -113,7 +110,6 @@ proof fn responses_are_complete(table: Polyphase, responses: Responses, sorted: 
     cell = Move { outputs: at.n, inputs: m }
     (cycle, phase) = (at.n.floor_div(table.rows.size), at.n.floor_mod(table.rows.size))
     prove sorted.count(sample => sample.at == at.n) == times_listed(responses, cell)
-    weight_in_cycle(table, cycle, phase, table.offset_of(cell))
     one_term_per_weight(table.rows[phase], table.offset_of(cell))
   }
 }

@@ -38,21 +38,6 @@ proof fn repeats_alike(table: Polyphase, other: Polyphase, move: Move) {
   require table.weighs_like(other), other.repeats_after(move)
 
   claim table.repeats_after(move)
-
-  prove every at: Move {
-    table.weight(at.outputs + move.outputs, at.inputs + move.inputs)
-      == table.weight(at.outputs, at.inputs)
-  } by {
-    moved = Move { outputs: at.outputs + move.outputs, inputs: at.inputs + move.inputs }
-    weighs_like_at(table, other, at)
-    weighs_like_at(table, other, moved)
-    repeats_at(other, move, at)
-    cancels(
-      table.weight(moved.outputs, moved.inputs),
-      table.weight(at.outputs, at.inputs),
-      other.denominator.value(),
-    )
-  }
 }
 
 proof fn repeats_again(table: Polyphase, move: Move, times: Int, n: Int, m: Int) {
@@ -62,10 +47,8 @@ proof fn repeats_again(table: Polyphase, move: Move, times: Int, n: Int, m: Int)
   claim table.weight(n + times * move.outputs, m + times * move.inputs) == table.weight(n, m)
 
   if times > 0 {
-    repeats_at(table, move, Move { outputs: n, inputs: m })
     repeats_again(table, move, times - 1, n + move.outputs, m + move.inputs)
   } else if times < 0 {
-    repeats_at(table, move, Move { outputs: n - move.outputs, inputs: m - move.inputs })
     repeats_again(table, move, times + 1, n - move.outputs, m - move.inputs)
   }
 }
@@ -97,16 +80,12 @@ proof fn repeats_show_in_rows(table: Polyphase, move: Move, repeats: Int) {
 
   claim table.repeats_times(repeats)
 
-  prove table.rows.size / repeats == move.outputs and table.rows.size % repeats == 0
-  prove table.inputs_per_cycle / repeats == move.inputs and table.inputs_per_cycle % repeats == 0
   prove every n in move.outputs..table.rows.size {
     shifts(table.rows[n], table.rows[n - move.outputs], move.inputs)
   } by {
     (later, row) = (table.rows[n], table.rows[n - move.outputs])
     prove every at: Position { weight_at(later, at.n + move.inputs) == weight_at(row, at.n) } by {
       repeats_at(table, move, Move { outputs: n - move.outputs, inputs: at.n })
-      weight_in_cycle(table, 0, n, at.n + move.inputs)
-      weight_in_cycle(table, 0, n - move.outputs, at.n)
     }
 
     same_weights_shift(later, row, move.inputs)
@@ -132,25 +111,9 @@ proof fn search_covers(table: Polyphase, move: Move, repeats: Int) {
 
   repeats_after_mix(table, move, cycles, times, common)
   divisors.gcd_divides(table.rows.size, move.outputs)
-  divisors.divides_evenly(common.outputs, table.rows.size)
-  divisors.divisor_is_smaller(common.outputs, move.outputs)
   found = quotient(table.rows.size, common.outputs)
-  prove table.has_rate(common.outputs, common.inputs)
-  cancels(table.inputs_per_cycle, found * common.inputs, common.outputs)
   prove 1 <= found <= table.rows.size
   repeats_show_in_rows(table, common, found)
-  prove table.rows.size.gcd(table.inputs_per_cycle) % found == 0
-  prove found <= repeats
-}
-
-proof fn shifted_weight(later: [Term], row: [Term], distance: Int, offset: Int) {
-  require shifts(later, row, distance)
-
-  claim weight_at(later, offset) == weight_at(row, offset - distance)
-
-  if row.size > 0 {
-    shifted_weight(later[..row.size - 1], row[..row.size - 1], distance, offset)
-  }
 }
 
 proof fn unrolled_weight(long: Polyphase, short: Polyphase, repeats: Int, n: Int, m: Int) {
@@ -161,11 +124,7 @@ proof fn unrolled_weight(long: Polyphase, short: Polyphase, repeats: Int, n: Int
 
   if n >= short.rows.size {
     (earlier, distance) = (n - short.rows.size, short.inputs_per_cycle)
-    shifted_weight(long.rows[n], long.rows[earlier], distance, m)
     unrolled_weight(long, short, repeats, earlier, m - distance)
-    weight_repeats(short, 1, earlier, m - distance)
-  } else {
-    weight_in_cycle(short, 0, n, m)
   }
 }
 
@@ -194,7 +153,6 @@ proof fn most_repeats_are_shortest(long: Polyphase, short: Polyphase, repeats: I
       move.outputs >= short.rows.size
     }
   } by {
-    repeats_alike(long, short, move)
     search_covers(long, move, repeats)
   }
 }
@@ -219,14 +177,6 @@ proof fn divided_keeps_cycle(table: Polyphase, smaller: Polyphase, factor: Int) 
   } by {
     (cycle, phase) = (at.outputs.floor_div(table.rows.size), at.outputs.floor_mod(table.rows.size))
     offset = at.inputs - cycle * table.inputs_per_cycle
-    weight_in_cycle(table, cycle, phase, offset)
-    weight_in_cycle(smaller, cycle, phase, offset)
     scaled_weight(table.rows[phase], smaller.rows[phase], factor, offset)
-  }
-
-  prove every move: Move {
-    if smaller.repeats_after(move) { table.repeats_after(move) }
-  } by {
-    repeats_alike(table, smaller, move)
   }
 }

@@ -19,7 +19,6 @@ proof fn term_sounds(table: Polyphase, input_size: Int, cycle: Int, phase: Int, 
   offset = table.rows[phase][at].offset
   (n, m) = (cycle * table.rows.size + phase, cycle * table.inputs_per_cycle + offset)
   weight_in_cycle(table, cycle, phase, offset)
-  weight_of_term(table.rows[phase], at)
   prove every y: Signal {
     if table.turns(impulse_at(m), y) { y.at(n) != 0 }
   } by {
@@ -41,15 +40,8 @@ proof fn silent_after_reads(table: Polyphase, x: Signal, y: Signal, count: Int, 
 
   (cycle, phase) = (at.n.floor_div(table.rows.size), at.n.floor_mod(table.rows.size))
   start = cycle * table.inputs_per_cycle
-  prove table.ends_by(phase, table.rows[phase], x.numerators.size, count)
-  prove every term in table.rows[phase] { not (0 <= start + term.offset < x.numerators.size) } by {
-    last_cycle = (x.numerators.size - 1 - term.offset).floor_div(table.inputs_per_cycle)
-    prove if start + term.offset < x.numerators.size { cycle <= last_cycle }
-  }
 
   dot_of_silence(table.rows[phase], x.numerators, start)
-  total_in_cycle(table, x.numerators, 0, cycle, phase)
-  gives_at(table, x, y, at)
 }
 
 proof fn done_after_reads(table: Polyphase, input: [Fraction], count: Int) {

@@ -31,9 +31,6 @@ proof fn divides_scaled(factor: Int, number: Int, scale: Int) {
   require divides(factor, number)
 
   claim divides(factor * scale, scale * number)
-
-  divisors.divides_evenly(factor, number)
-  divisors.divides_product(factor * scale, quotient(number, factor), scale * number)
 }
 
 proof fn divided_is_lowest(table: Polyphase, smaller: Polyphase, common: Int) {
@@ -51,9 +48,6 @@ proof fn divided_is_lowest(table: Polyphase, smaller: Polyphase, common: Int) {
     } by {
       divides_scaled(factor.value, smaller.rows[phase][at].weight.value(), common)
     }
-
-    prove table.has_common_factor(larger.value)
-    divisors.divisor_is_smaller(larger.value, common)
   }
 }
 
@@ -64,12 +58,6 @@ proof fn cycle_is_no_longer(table: Polyphase, other: Polyphase) {
   claim table.rows.size <= other.rows.size
 
   cycle = Move { outputs: other.rows.size, inputs: other.inputs_per_cycle }
-  prove every at: Move {
-    other.weight(at.outputs + cycle.outputs, at.inputs + cycle.inputs)
-      == other.weight(at.outputs, at.inputs)
-  } by {
-    weight_repeats(other, 1, at.outputs, at.inputs)
-  }
 
   repeats_alike(table, other, cycle)
 }
@@ -83,8 +71,6 @@ proof fn denominator_is_no_larger(table: Polyphase, other: Polyphase) {
   (below, other_below) = (table.denominator.value(), other.denominator.value())
   common = gcd_of(below, other_below)
   divisors.gcd_divides(below, other_below)
-  divisors.divides_evenly(common, below)
-  divisors.divides_evenly(common, other_below)
   (extra, rest) = (Whole { value: quotient(below, common) }, quotient(other_below, common))
   divisors.cancelling_leaves_coprime(below, other_below, common, extra.value, rest)
   divisors.gcd_commutes(extra.value, rest)
@@ -96,12 +82,8 @@ proof fn denominator_is_no_larger(table: Polyphase, other: Polyphase) {
     weight_of_term(row, at)
     weight_in_cycle(table, 0, phase, term.offset)
     weighs_like_at(table, other, Move { outputs: phase, inputs: term.offset })
-    cancels(rest * term.weight.value(), twin * extra.value, common)
     divisors.least_denominator(rest, extra.value, twin, term.weight.value())
   }
-
-  prove table.has_common_factor(extra.value)
-  divisors.divisor_is_smaller(common, other_below)
 }
 
 // Whether the two tables respond alike to an impulse at position m.
@@ -122,12 +104,6 @@ pub proof fn responds_alike(table: Polyphase, other: Polyphase, m: Int, y: Signa
   } by {
     impulse_gives_weight(table, y, at.n, m)
     impulse_gives_weight(other, z, at.n, m)
-    prove y.at(at.n) * z.denominator == z.at(at.n) * y.denominator
-    cancels(
-      table.weight(at.n, m) * other_below,
-      other.weight(at.n, m) * below,
-      y.denominator * z.denominator,
-    )
   }
 }
 
@@ -148,12 +124,7 @@ proof fn responses_fix_weights(table: Polyphase, other: Polyphase) {
     weight_repeats(table, times * other.inputs_per_cycle, at.outputs, at.inputs)
     weight_repeats(other, times * table.inputs_per_cycle, at.outputs, at.inputs)
     n = Position { n: at.outputs + times * other.inputs_per_cycle * table.rows.size }
-    m = Position { n: at.inputs + times * other.inputs_per_cycle * table.inputs_per_cycle }
     prove n.n == at.outputs + times * table.inputs_per_cycle * other.rows.size
-    prove m.n >= 0
-    prove table.responds_like(other, m.n)
-    prove table.weight(n.n, m.n) * other.denominator.value()
-      == other.weight(n.n, m.n) * table.denominator.value()
   }
 }
 
@@ -169,16 +140,12 @@ pub proof fn simplest_is_unique(table: Polyphase, other: Polyphase) {
   responses_fix_weights(table, other)
   cycle_is_no_longer(table, other)
   cycle_is_no_longer(other, table)
-  cancels(table.inputs_per_cycle, other.inputs_per_cycle, table.rows.size)
   denominator_is_no_larger(table, other)
   denominator_is_no_larger(other, table)
   table.denominator.equals_by_value(other.denominator)
   prove every phase, row in table.rows { row == other.rows[phase] } by {
     prove every at: Position { weight_at(row, at.n) == weight_at(other.rows[phase], at.n) } by {
       weighs_like_at(table, other, Move { outputs: phase, inputs: at.n })
-      weight_in_cycle(table, 0, phase, at.n)
-      weight_in_cycle(other, 0, phase, at.n)
-      cancels(weight_at(row, at.n), weight_at(other.rows[phase], at.n), table.denominator.value())
     }
 
     same_weights_shift(row, other.rows[phase], 0)

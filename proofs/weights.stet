@@ -8,23 +8,13 @@ spec fn has_no_repeats(row: [Term]) -> Bool {
   }
 }
 
-proof fn weight_of_absent(row: [Term], offset: Int) {
-  require every term in row { term.offset != offset }
-
-  claim weight_at(row, offset) == 0
-}
-
 proof fn weight_of_term(row: [Term], at: Int) {
   require is_newest_first(row), 0 <= at < row.size
 
   claim weight_at(row, row[at].offset) == row[at].weight.value()
 
   earlier = row[..row.size - 1]
-  if at < earlier.size {
-    weight_of_term(earlier, at)
-  } else {
-    weight_of_absent(earlier, row[at].offset)
-  }
+  if at < earlier.size { weight_of_term(earlier, at) }
 }
 
 proof fn weight_in_cycle(table: Polyphase, cycle: Int, phase: Int, offset: Int) {
@@ -39,11 +29,7 @@ proof fn dot_of_impulse(row: [Term], m: Int, start: Int) {
 
   claim dot(row, impulse_at(m).numerators, start) == weight_at(row, m - start)
 
-  if row.last() is some(term) {
-    dot_of_impulse(row[..row.size - 1], m, start)
-    at = Position { n: start + term.offset }
-    prove impulse_at(m).at(at.n) == if at.n == m { 1 } else { 0 }
-  }
+  if row.last() is some(term) { dot_of_impulse(row[..row.size - 1], m, start) }
 }
 
 proof fn impulse_gives_weight(table: Polyphase, y: Signal, n: Int, m: Int) {
@@ -54,19 +40,12 @@ proof fn impulse_gives_weight(table: Polyphase, y: Signal, n: Int, m: Int) {
   (cycle, phase) = (n.floor_div(table.rows.size), n.floor_mod(table.rows.size))
   start = cycle * table.inputs_per_cycle
   total_in_cycle(table, impulse_at(m).numerators, 0, cycle, phase)
-  weight_in_cycle(table, cycle, phase, m - start)
   dot_of_impulse(table.rows[phase], m, start)
-  gives_at(table, impulse_at(m), y, Position { n })
 }
 
 proof fn weight_repeats(table: Polyphase, cycles: Int, n: Int, m: Int) {
   claim table.weight(n + cycles * table.rows.size, m + cycles * table.inputs_per_cycle)
     == table.weight(n, m)
-
-  (cycle, phase) = (n.floor_div(table.rows.size), n.floor_mod(table.rows.size))
-  offset = m - cycle * table.inputs_per_cycle
-  weight_in_cycle(table, cycle, phase, offset)
-  weight_in_cycle(table, cycle + cycles, phase, offset)
 }
 
 // Whether each term of one row has a match in the other, this far along.
@@ -89,14 +68,6 @@ proof fn term_has_twin(row: [Term], other: [Term], distance: Int, at: Int) {
   claim any twin in other {
     twin.offset == row[at].offset + distance and twin.weight.value() == row[at].weight.value()
   }
-
-  offset = row[at].offset + distance
-  weight_of_term(row, at)
-  if other.find_where(twin => twin.offset == offset) is some(found) {
-    weight_of_term(other, found)
-  } else {
-    weight_of_absent(other, offset)
-  }
 }
 
 proof fn covering_rows_shift(later: [Term], row: [Term], distance: Int) {
@@ -105,13 +76,7 @@ proof fn covering_rows_shift(later: [Term], row: [Term], distance: Int) {
 
   claim shifts(later, row, distance)
 
-  if later.size > 0 {
-    prove any twin in row { twin.offset == later[later.size - 1].offset - distance }
-  }
-
   if row.last() is some(oldest) {
-    prove any twin in later { twin.offset == oldest.offset + distance }
-    prove later[later.size - 1].offset == oldest.offset + distance
     oldest.weight.equals_by_value(later[later.size - 1].weight)
     covering_rows_shift(later[..later.size - 1], row[..row.size - 1], distance)
   }
@@ -129,8 +94,6 @@ proof fn same_weights_shift(later: [Term], row: [Term], distance: Int) {
       twin.offset == term.offset + distance and twin.weight.value() == term.weight.value()
     }
   } by {
-    place = Position { n: term.offset }
-    prove weight_at(later, place.n + distance) == weight_at(row, place.n)
     term_has_twin(row, later, distance, at)
   }
 

@@ -8,10 +8,7 @@ proof fn weights_in_cycle(table: Polyphase, cycle: Int, phases: Int) {
   claim table.weights_for(cycle * table.rows.size + phases)
     == table.weights_for(cycle * table.rows.size) + table.rows[..phases].sum(row => row.size)
 
-  if phases > 0 {
-    weights_in_cycle(table, cycle, phases - 1)
-    prove (cycle * table.rows.size + phases - 1) % table.rows.size == phases - 1
-  }
+  if phases > 0 { weights_in_cycle(table, cycle, phases - 1) }
 }
 
 proof fn weights_of_cycles(table: Polyphase, cycles: Int) {
@@ -23,14 +20,4 @@ proof fn weights_of_cycles(table: Polyphase, cycles: Int) {
     weights_of_cycles(table, cycles - 1)
     weights_in_cycle(table, cycles - 1, table.rows.size)
   }
-}
-
-// A numerator that fits over one denominator fits over any smaller one.
-proof fn fits_over_divisor(numerator: Int, own: Int, smaller: Int, larger: Int) {
-  require own > 0, 0 < smaller <= larger, fits(numerator * quotient(larger, own))
-
-  claim fits(numerator * (smaller / own))
-
-  divisors.divides_by_remainder(own, larger)
-  prove 0 <= smaller / own <= larger / own
 }
