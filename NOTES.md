@@ -6,6 +6,9 @@
   undone, but is reported as damage.
 - **Is multiplying by 1 a multiplication?** Taken as yes. Every weight that isn't 0 counts, since
   that's the work that running a table does. So a reduced delay costs 1 per output.
+- **Which multiplications does rule 7 count?** Taken as those of a weight by a sample, over whole
+  cycles. The count is an average, so a list that ends partway through a cycle can take more for each
+  output. Putting the input over one denominator, and each output in lowest terms, isn't counted.
 - **How long is the output for a finite list?** Taken as the input's length times the rate, rounded
   up, however the chain is arranged. The input is silent before its first sample and after its last.
 - **Where does `run_with_tail` stop?** Taken as rule 8. The length depends on the input's length and

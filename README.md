@@ -48,22 +48,36 @@ A chain has a `rate`, in outputs per input, and `reduce()` turns it into a `Poly
 Make samples with `samples([1, 2])`, `Fraction(3, 4)` or `Fraction.parse("0.75")`. A `Fraction` has `add`, `sub`, `mul`, `div`, `neg` and `to_float`.
 
 ## Sizes
-A table has a row for each phase, so `upsample(n)` needs memory for n rows while it's reduced. Sums of branches need a row for each phase of their common cycle. Long delays and large `downsample` factors cost nothing, but a call fails with `TooLarge` if a position passes 2^56. In bench/main.stet, converting a million 16-bit samples from 44.1 to 48 kHz, at 64 weights per output, takes about 0.25 s. It's some 60 times slower once the weights or the samples, over a common denominator, outgrow 64 bits.
+A table has a row for each phase, so `upsample(n)` needs memory for n rows while it's reduced. Sums of branches need a row for each phase of their common cycle. Long delays and large `downsample` factors cost nothing, but a call fails with `TooLarge` if a position passes 2^56. In bench/main.stet, converting a million 16-bit samples from 44.1 to 48 kHz, at 64 weights per output, takes about 0.25 s. It's some 60 times slower once the weights or the samples, over a common denominator, outgrow 64 bits. A sum that outgrows 128 bits slows just that one output.
 
 ## What's proved, and what's tested
-The proofs measure a chain by the textbook definitions in signal.stet and meaning.stet. They cover every chain and input, in calls that return.
+The proofs measure a chain by the textbook definitions in signal.stet and meaning.stet. They cover every chain and input, in calls that return without `TooLarge`.
 
 **Proved**
 - Reducing a chain and running the table gives exactly the chain's samples, with nothing rounded, and `run` gives as many as the rate calls for (proved.stet).
-- `then`, `plus`, `in_series` and `in_parallel` compose and add what their parts do.
+- `run_with_tail` leaves out only zeros, and is never shorter than `run`. If it's longer, some input of the same length makes its last sample other than 0 (proved.stet).
+- `then`, `plus`, `minus`, `in_series` and `in_parallel` compose, add and subtract what their parts do. Fractions add, subtract, multiply and divide exactly.
 - A chain that's called lossless gives back every input unchanged, after the delay that's reported.
 - Chains that are called equal have the same rate, and the same output for every input.
 - Branches with different rates are never added.
+- `run` and `run_with_tail` compute just as many outputs as they return. Over whole cycles, they multiply a weight by a sample no more often than the table's `multiplications_per_output()` says.
+- They multiply in machine integers whenever the weights fit in 64 bits over their least common denominator, and the samples do too, along with theirs.
+
+Those last two count calls of the functions that add up an output and that multiply a weight by a sample (polyphase/work.stet). They say nothing of time, or of work that's done some other way.
+
+**Proved, if the `big` library's gcd is right.** That function has no proof, so fraction.tests compares it with Euclid's algorithm, on numbers of up to some 1,000 bits.
+- Chains with the same rate, and the same output for every input, are called equal, however long their cycles or large their weights.
+- Every lossless chain is called lossless.
+- A test input for damage gives the output that's reported, and that isn't a copy of it at any delay.
+- Branches with the same rate can always be added or subtracted.
+- Fractions are in lowest terms, so those with the same value are `==`.
 
 **Only tested,** on random chains and worked examples
-- The other direction of those last three: that every lossless chain is called lossless, that chains which behave alike are called equal, and that branches of the same rate are accepted. These rest on tables and fractions being in their simplest form.
-- That a test input for damage gives the output that's reported, and that this isn't a delayed copy of it.
-- The counts of multiplications, the length of the tail, `run_stage_by_stage`, `minus`, `phases`, printing and parsing.
-- That `TooLarge` is kept for huge delays and factors, and that valid calls don't panic.
+- That `TooLarge` is kept for huge delays and factors, and that valid calls end and don't panic. That includes the search for a test input, which panics if it finds none.
+- That the output for a test input is listed in order.
+- That running allocates little more than its outputs need, when the numbers fit in machine integers (tests/work.tests).
+- `run_stage_by_stage`, a chain's count of multiplications as written, a table's `phases` and `rate`, `to_float`, printing and parsing.
+
+The times under Sizes are measured by hand, and no test checks them.
 
 **Checked on every call:** cancelling a common factor leaves no remainder. A factor below 1, a negative delay, a denominator of 0 or `in_parallel([])` is the caller's mistake, and panics. For a factor that comes from outside, `Factor.of(n)` returns none instead.
