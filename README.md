@@ -61,7 +61,7 @@ The proofs measure a chain by the textbook definitions in signal.stet and meanin
 - Chains that are called equal have the same rate, and the same output for every input.
 - Branches with different rates are never added.
 - `run` and `run_with_tail` compute just as many outputs as they return. Over whole cycles, they multiply a weight by a sample no more often than the table's `multiplications_per_output()` says.
-- They multiply in machine integers whenever the weights fit in 64 bits over their least common denominator, and the samples do too, along with theirs.
+- They multiply in machine integers whenever the table's weights fit in 64 bits, as it stores them over one denominator, and the samples have a common denominator that fits, over which their numerators fit too.
 
 Those last two count calls of the functions that add up an output and that multiply a weight by a sample (polyphase/work.stet). They say nothing of time, or of work that's done some other way.
 
