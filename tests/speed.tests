@@ -1,7 +1,9 @@
 // Stepping over silence changes no answer and allocates nothing, so these tests rely on the limit
 // on a test's steps. At these sizes, work that grows with the square of the size is far over it.
 
-import multirate { Fraction, Tap, downsample, filter, in_series, upsample }
+import multirate { Fraction, Tap, delay, downsample, filter, in_parallel, in_series, upsample }
+import random
+import ./recipes { random_samples }
 
 test "a converter from 44,100 to 44,101 Hz reduces in about as many steps as it has weights" {
   ramp = filter(List.filled_by(2 * 44_101, lag => lag + 1))
@@ -9,4 +11,24 @@ test "a converter from 44,100 to 44,101 Hz reduces in about as many steps as it 
   expect table.multiplications_per_output() == Fraction(2)
   expect table.phases()[2]
     == [Tap { offset: 1, weight: Fraction(44_100) }, Tap { offset: 0, weight: Fraction(88_201) }]
+}
+
+test "a long filter does no work for inserted zeros, wherever they fall" (seed: u64) {
+  var rng = random.new(seed)
+  (up, down) = (50_000 + rng.below(5000), 50_000 + rng.below(5000))
+  echoes = List.filled_by(1 + rng.below(2), _ => rng.below(2 * up))
+  weights = List.filled_by(2 * up, _ => rng.below(19) - 9)
+  sparse = upsample(up).then(in_parallel(echoes.map(late => delay(late))))
+  table = in_series([sparse, filter(weights), downsample(down)]).reduce()
+
+  input = random_samples(edit rng)
+  for n, output in table.run(input) {
+    var expected = Fraction(0)
+    for m, sample in input {
+      weight = echoes.sum(late => weights.get(n * down - m * up - late) else 0)
+      expected = expected.add(sample.mul(Fraction(weight)))
+    }
+
+    expect output == expected
+  }
 }
