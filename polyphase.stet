@@ -106,6 +106,15 @@ fn without_zeros(take terms: List<Term>) -> List<Term> {
   terms
 }
 
+// Returns how many terms are at `offset` or newer. They're the first ones in the row.
+fn count_from(row: [Term], offset: Int) -> Size {
+  proved require is_newest_first(row)
+
+  claim result <= row.size and every at, term in row { (at < result) == (term.offset >= offset) }
+
+  row.partition_point(term => term.offset >= offset)
+}
+
 pub fn Polyphase.outputs_per_cycle(self) -> Factor { @rows.size }
 
 // Returns the outputs per input.

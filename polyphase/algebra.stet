@@ -13,7 +13,8 @@ pub fn Polyphase.then(self, next: Polyphase) -> Polyphase fails TooLarge {
   // The whole repeats once this table has written just as many samples as the next one has read.
   (own_cycles, next_cycles) = cycles_to_meet(@rows.size, next.inputs_per_cycle)
   inputs_per_cycle = position(own_cycles, @inputs_per_cycle, 0)
-  rows = List.filled_by(row_count(next_cycles, next), n => @row_through(next, n))
+  silences = @silences()
+  rows = List.filled_by(row_count(next_cycles, next), n => @row_through(next, n, silences))
   whole = Polyphase { inputs_per_cycle, rows, denominator: @denominator.mul(next.denominator) }
   proof series_turns(whole, self, next, own_cycles, next_cycles)
   whole.simplest()
@@ -44,21 +45,58 @@ fn row_of_sum(left: Polyphase, right: Polyphase, n: Size) -> List<Term> fails To
   row_of(weights)
 }
 
+// Returns, for each phase, the length of the run of silent phases that ends with it.
+fn Polyphase.silences(self) -> List<Size> {
+  claim @has_silences(result)
+
+  var silences = List<Size>()
+  for row in @rows {
+    silences.push(if row.is_empty() { (silences.last() else 0) + 1 } else { 0 })
+  }
+
+  silences
+}
+
 // Returns the row for output n of `next`, when this table feeds it.
-fn Polyphase.row_through(self, next: Polyphase, n: Size) -> List<Term> fails TooLarge {
+fn Polyphase.row_through(self, next: Polyphase, n: Size, silences: [Size]) -> List<Term>
+    fails TooLarge {
+  proved require @has_silences(silences)
+
   claim if succeeds { is_row_through(result, self, next, n) }
   claim if succeeds { is_newest_first(result) and has_no_zeros(result) }
 
   var weights = Weights()
   cycle = n / next.rows.size
   row = next.rows[n % next.rows.size]
-  for at, term in row {
-    invariant every w: Window {
+  var at = 0
+  while at < row.size {
+    invariant 0 <= at <= row.size and every w: Window {
       weighed(weights, w.input, w.start)
         == fed(self, row[..at], w.input, w.start, cycle * next.inputs_per_cycle)
     }
 
-    @add_output(position(cycle, next.inputs_per_cycle, term.offset), term.weight, edit weights)
+    decreases row.size - at
+
+    term = row[at]
+    output = position(cycle, next.inputs_per_cycle, term.offset)
+    silence = silences[output.floor_mod(@rows.size)]
+    if silence == 0 {
+      @add_output(output, term.weight, edit weights)
+      at += 1
+    } else {
+      // After zeros are inserted, nearly all of a long filter's terms meet one, so they're skipped
+      // a whole run at a time.
+      skipped = count_from(row[at..].first_items(silence), term.offset - silence + 1)
+      proof silence_feeds_nothing(
+        self,
+        row,
+        cycle * next.inputs_per_cycle,
+        at,
+        at + skipped,
+        silence,
+      )
+      at += skipped
+    }
   }
 
   row_of(weights)

@@ -23,6 +23,44 @@ spec fn is_row_through(row: [Term], first: Polyphase, next: Polyphase, n: Int) -
   }
 }
 
+// Whether each phase ends a run of at least so many silent ones, within the cycle.
+spec fn Polyphase.has_silences(self, silences: [Size]) -> Bool {
+  silences.size == @rows.size and every phase, length in silences { @ends_silence(phase, length) }
+}
+
+spec fn Polyphase.ends_silence(self, phase: Int, length: Int) -> Bool {
+  length <= phase + 1 <= @rows.size
+    and every earlier in phase + 1 - length..phase + 1 { @rows[earlier].size == 0 }
+}
+
+// The terms from `from` up to `to` all fall in one run of silent phases.
+proof fn silence_feeds_nothing(
+  first: Polyphase,
+  row: [Term],
+  middle: Int,
+  from: Int,
+  to: Int,
+  length: Int,
+) {
+  require is_newest_first(row), 0 <= from <= to <= row.size, from < row.size
+  require first.ends_silence((middle + row[from].offset).floor_mod(first.rows.size), length)
+  require every at in from..to { row[at].offset > row[from].offset - length }
+
+  claim every w: Window {
+    fed(first, row[..to], w.input, w.start, middle)
+      == fed(first, row[..from], w.input, w.start, middle)
+  }
+
+  if to > from {
+    silence_feeds_nothing(first, row, middle, from, to - 1, length)
+    cycle = (middle + row[from].offset).floor_div(first.rows.size)
+    n = middle + row[to - 1].offset
+    prove every w: Window { first.total(w.input, w.start, n) == 0 } by {
+      total_in_cycle(first, w.input, w.start, cycle, n - cycle * first.rows.size)
+    }
+  }
+}
+
 proof fn fed_shifts(first: Polyphase, row: [Term], input: [Int], cycles: Int, middle: Int) {
   claim fed(first, row, input, cycles * first.inputs_per_cycle, middle)
     == fed(first, row, input, 0, middle + cycles * first.rows.size)
