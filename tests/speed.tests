@@ -1,7 +1,9 @@
 // Stepping over silence changes no answer and allocates nothing, so these tests rely on the limit
 // on a test's steps. At these sizes, work that grows with the square of the size is far over it.
 
-import multirate { Fraction, Tap, delay, downsample, filter, in_parallel, in_series, upsample }
+import multirate {
+  Fraction, Tap, delay, downsample, filter, in_parallel, in_series, samples, upsample,
+}
 import random
 import ./recipes { random_samples }
 
@@ -31,4 +33,9 @@ test "a long filter does no work for inserted zeros, wherever they fall" (seed: 
 
     expect output == expected
   }
+}
+
+test "the impulse response of a long filter takes about as many steps as it has weights" {
+  weights = List.filled_by(100_000, lag => lag + 1)
+  expect filter(weights).reduce().run_with_tail(samples([1])) == samples(weights)
 }
