@@ -39,3 +39,21 @@ test "the impulse response of a long filter takes about as many steps as it has 
   weights = List.filled_by(100_000, lag => lag + 1)
   expect filter(weights).reduce().run_with_tail(samples([1])) == samples(weights)
 }
+
+test "a long filter does no work for the silence on either side of its input" (seed: u64) {
+  var rng = random.new(seed)
+  (up, late) = (1 + rng.below(2), rng.below(1000))
+  weights = List.filled_by(150_000, _ => 1 + rng.below(9))
+  table = in_series([upsample(up), delay(late), filter(weights)]).reduce()
+
+  // The second of these doesn't fit in a machine integer.
+  height = each(Fraction(3), Fraction(Int.min_value(), -1))
+  at = rng.below(3)
+  output = table.run_with_tail(List.filled(at, Fraction(0)) + [height])
+  first = at * up + late
+  expect output.size == first + weights.size
+  for _ in 0..100 {
+    n = rng.below(output.size)
+    expect output[n] == height.mul(Fraction(weights.get(n - first) else 0))
+  }
+}
