@@ -32,10 +32,11 @@ fn Polyphase.narrow_outputs(self, input: [Fraction], count: Size) -> List<Fracti
       and every done, sample in outputs { @is_output(sample, input, done) }
     invariant @has_worked_for(n)
 
-    start = n / rows.size * @inputs_per_cycle
-    total = narrow_sum(rows[n % rows.size], narrow.numerators, start)
+    (phase, start) = (n % rows.size, n / rows.size * @inputs_per_cycle)
+    (from, to) = terms_on_input(@rows[phase], start, input.size)
+    total = narrow_sum(rows[phase][from..to], narrow.numerators, start)
     outputs.push(Fraction.of_big(total, denominator))
-    proof narrow_output(self, outputs[n], rows[n % rows.size], narrow, input, n)
+    proof narrow_output(self, outputs[n], rows[phase], from, to, narrow, input, n)
   }
 
   outputs
@@ -47,8 +48,7 @@ fn narrow_sum(row: [NarrowTerm], input: [Int], start: Int) -> Integer {
 
   var total: i128 = 0
   for at, term in row {
-    sample = input.get(start + term.offset) else continue
-    product = narrow_product(term.weight, sample)
+    product = narrow_product(term.weight, input[start + term.offset])
     total = total.checked_add(product) else {
       so_far = Integer.from_i128(total).add(Integer.from_i128(product))
       return so_far.add(large_sum(row[at + 1..], input, start))
@@ -65,8 +65,7 @@ fn large_sum(row: [NarrowTerm], input: [Int], start: Int) -> Integer {
 
   var total = Integer.from_int(0)
   for term in row {
-    sample = input.get(start + term.offset) else continue
-    total = total.add(Integer.from_i128(narrow_product(term.weight, sample)))
+    total = total.add(Integer.from_i128(narrow_product(term.weight, input[start + term.offset])))
   }
 
   total

@@ -105,18 +105,37 @@ fn Polyphase.wide_outputs(self, input: [Fraction], count: Size) -> List<Fraction
 fn Polyphase.output(self, input: [Fraction], n: Size) -> Fraction {
   claim @is_output(result, input, n)
 
-  start = n / @rows.size * @inputs_per_cycle
-  total = weighted_sum(@rows[n % @rows.size], input, start)
+  (row, start) = (@rows[n % @rows.size], n / @rows.size * @inputs_per_cycle)
+  (from, to) = terms_on_input(row, start, input.size)
+  total = weighted_sum(row[from..to], input, start)
   sample = total.over(@denominator)
   prove every x: Signal {
     if x.is_list(input) {
       sample.stands_for(@total(x.numerators, 0, n), @denominator.value() * x.denominator)
     }
   } by {
+    dot_on_input(row, from, to, x.numerators, start)
     wide_output(self, sample, total, x, n)
   }
 
   sample
+}
+
+// Returns the range of a row's terms that read a sample of the input. The others meet the silence
+// around it, and on a short input they may be nearly all of a long filter.
+fn terms_on_input(row: [Term], start: Int, input_size: Size) -> (Size, Size) {
+  proved require is_newest_first(row)
+
+  claim are_on_input(row, result.0, result.1, start, input_size)
+
+  // Most outputs are far from both ends of the input, and need no search.
+  if row is [newest, .., oldest]
+      and start + newest.offset < input_size
+      and start + oldest.offset >= 0 {
+    return (0, row.size)
+  }
+
+  (count_from(row, input_size - start), count_from(row, -start))
 }
 
 fn weighted_sum(row: [Term], input: [Fraction], start: Int) -> Fraction {
@@ -136,7 +155,7 @@ fn weighted_sum(row: [Term], input: [Fraction], start: Int) -> Fraction {
       }
     }
 
-    sample = input.get(start + term.offset) else continue
+    sample = input[start + term.offset]
     product = sample.times(term.weight)
     spec before = total
     total = total.add(product)

@@ -70,6 +70,21 @@ proof fn adds_product(
   )
 }
 
+// Whether just the terms from `from` up to `to` read a sample of the input.
+spec fn are_on_input(row: [Term], from: Int, to: Int, start: Int, input_size: Int) -> Bool {
+  0 <= from <= to <= row.size
+    and every at, term in row { (from <= at < to) == (0 <= start + term.offset < input_size) }
+}
+
+proof fn dot_on_input(row: [Term], from: Int, to: Int, input: [Int], start: Int) {
+  require are_on_input(row, from, to, start, input.size)
+
+  claim dot(row[from..to], input, start) == dot(row, input, start)
+
+  dot_of_silence(row[..from], input, start)
+  dot_of_silence(row[to..], input, start)
+}
+
 proof fn wide_output(table: Polyphase, sample: Fraction, total: Fraction, x: Signal, n: Int) {
   require n >= 0,
     total.stands_for(
@@ -136,28 +151,34 @@ proof fn narrow_output(
   table: Polyphase,
   sample: Fraction,
   terms: [NarrowTerm],
+  from: Int,
+  to: Int,
   narrow: NarrowInput,
   input: [Fraction],
   n: Int,
 ) {
-  require n >= 0, narrows(terms, table.rows[n % table.rows.size]), narrow.holds(input)
+  spec row = table.rows[n % table.rows.size]
+  spec start = n / table.rows.size * table.inputs_per_cycle
+
+  require n >= 0, narrows(terms, row), narrow.holds(input)
+  require are_on_input(row, from, to, start, input.size)
   require sample.stands_for(
-    narrow_dot(terms, narrow.numerators, n / table.rows.size * table.inputs_per_cycle),
+    narrow_dot(terms[from..to], narrow.numerators, start),
     table.denominator.value() * narrow.denominator,
   )
 
   claim table.is_output(sample, input, n)
 
-  start = n / table.rows.size * table.inputs_per_cycle
   prove every x: Signal {
     if x.is_list(input) {
       sample.stands_for(table.total(x.numerators, 0, n), table.denominator.value() * x.denominator)
     }
   } by {
-    narrow_dot_is_dot(terms, table.rows[n % table.rows.size], narrow, input, x, start)
+    dot_on_input(row, from, to, x.numerators, start)
+    narrow_dot_is_dot(terms[from..to], row[from..to], narrow, input, x, start)
     stands_for_equal(
       sample,
-      narrow_dot(terms, narrow.numerators, start),
+      narrow_dot(terms[from..to], narrow.numerators, start),
       table.denominator.value() * narrow.denominator,
       table.total(x.numerators, 0, n),
       table.denominator.value() * x.denominator,

@@ -7,6 +7,9 @@ import multirate {
 import random
 import ./recipes { random_samples }
 
+// Each run is large, so there are only a few.
+type Seed = u64 where it < 16
+
 test "a converter from 44,100 to 44,101 Hz reduces in about as many steps as it has weights" {
   ramp = filter(List.filled_by(2 * 44_101, lag => lag + 1))
   table = in_series([upsample(44_101), ramp, downsample(44_100)]).reduce()
@@ -15,7 +18,7 @@ test "a converter from 44,100 to 44,101 Hz reduces in about as many steps as it 
     == [Tap { offset: 1, weight: Fraction(44_100) }, Tap { offset: 0, weight: Fraction(88_201) }]
 }
 
-test "a long filter does no work for inserted zeros, wherever they fall" (seed: u64) {
+test "a long filter does no work for inserted zeros, wherever they fall" (seed: Seed) {
   var rng = random.new(seed)
   (up, down) = (50_000 + rng.below(5000), 50_000 + rng.below(5000))
   echoes = List.filled_by(1 + rng.below(2), _ => rng.below(2 * up))
@@ -40,7 +43,7 @@ test "the impulse response of a long filter takes about as many steps as it has 
   expect filter(weights).reduce().run_with_tail(samples([1])) == samples(weights)
 }
 
-test "a long filter does no work for the silence on either side of its input" (seed: u64) {
+test "a long filter does no work for the silence on either side of its input" (seed: Seed) {
   var rng = random.new(seed)
   (up, late) = (1 + rng.below(2), rng.below(1000))
   weights = List.filled_by(150_000, _ => 1 + rng.below(9))
