@@ -43,7 +43,12 @@ pub RateMismatch is Shown {
 }
 
 // Returns whole numbers as samples, or as weights.
-pub fn samples(numbers: [Int]) -> List<Fraction> { numbers.map(number => Fraction(number)) }
+pub fn samples(numbers: [Int]) -> List<Fraction> {
+  claim result.size == numbers.size
+    and every n, number in numbers { result[n].stands_for(number, 1) }
+
+  List.filled_by(numbers.size, n => Fraction(numbers[n]))
+}
 
 // Passes its input through unchanged.
 pub fn identity() -> Chain {

@@ -118,7 +118,11 @@ fn count_from(row: [Term], offset: Int) -> Size {
 pub fn Polyphase.outputs_per_cycle(self) -> Factor { @rows.size }
 
 // Returns the outputs per input.
-pub fn Polyphase.rate(self) -> Fraction { Fraction(@rows.size, @inputs_per_cycle) }
+pub fn Polyphase.rate(self) -> Fraction {
+  claim @has_rate(result.numerator.value(), result.denominator.value())
+
+  Fraction(@rows.size, @inputs_per_cycle)
+}
 
 // Returns the position that's `offset` samples after the start of a cycle.
 fn position(cycle: Int, cycle_length: Int, offset: Int) -> Offset fails TooLarge {

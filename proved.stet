@@ -21,6 +21,15 @@ pub fn reduce_and_run(chain: Chain, input: [Fraction]) -> List<Fraction> {
   chain.reduce().run(input)
 }
 
+// The reduced form reports the chain's rate.
+pub fn reduced_rate(chain: Chain) -> Fraction {
+  claim if succeeds {
+    result.stands_for(chain.rate.numerator.value(), chain.rate.denominator.value())
+  }
+
+  chain.reduce().rate()
+}
+
 // With its tail, the output is all that the chain gives. It's no shorter than the rate calls for,
 // and it's only longer if an input of this size could make its last sample other than 0.
 pub fn reduce_and_run_with_tail(chain: Chain, input: [Fraction]) -> List<Fraction> {

@@ -103,6 +103,14 @@ spec fn dot(row: [Term], input: [Int], start: Int) -> Int {
   row.sum(term => term.weight.value() * item(input, start + term.offset))
 }
 
+// Whether the taps are the same filter as the row, in the same order.
+spec fn Polyphase.are_taps_of(self, taps: [Tap], row: [Term]) -> Bool {
+  taps.size == row.size and every at, term in row {
+    taps[at].offset == term.offset
+      and taps[at].weight.stands_for(term.weight.value(), @denominator.value())
+  }
+}
+
 // Any input, with a cycle that begins at any position in it.
 spec data Window { input: [Int], start: Int }
 

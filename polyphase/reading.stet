@@ -7,7 +7,21 @@ pub data Tap { offset: Int, weight: Fraction }
 
 // Returns the filter for each output of a cycle, as its taps that aren't 0, newest first.
 pub fn Polyphase.phases(self) -> List<List<Tap>> {
-  @rows.map(row => row.map(term => Tap { offset: term.offset, weight: @weight_of(term) }))
+  claim result.size == @outputs_per_cycle()
+    and every phase, row in @rows { @are_taps_of(result[phase], row) }
+
+  List.filled_by(@rows.size, phase => @taps_of(@rows[phase]))
+}
+
+fn Polyphase.taps_of(self, row: [Term]) -> List<Tap> {
+  claim @are_taps_of(result, row)
+
+  var taps = List<Tap>()
+  for term in row {
+    taps.push(Tap { offset: term.offset, weight: @weight_of(term) })
+  }
+
+  taps
 }
 
 fn Polyphase.weight_of(self, term: Term) -> Fraction { Fraction.of_big(term.weight, @denominator) }
