@@ -78,6 +78,7 @@ pub fn of_downsample(factor: Factor) -> Polyphase {
 }
 
 pub fn of_upsample(factor: Factor) -> Polyphase fails TooLarge {
+  claim fails == (factor > 1 << 48)
   claim if succeeds { result.has_rate(factor, 1) }
   claim every x: Signal {
     if succeeds { result.turns(x, upsampled(x, factor)) }
@@ -126,6 +127,7 @@ pub fn Polyphase.rate(self) -> Fraction {
 
 // Returns the position that's `offset` samples after the start of a cycle.
 fn position(cycle: Int, cycle_length: Int, offset: Int) -> Offset fails TooLarge {
+  claim succeeds == (-(1 << 56) <= cycle * cycle_length + offset <= 1 << 56)
   claim if succeeds { result == cycle * cycle_length + offset }
 
   exact = i128(cycle) * i128(cycle_length) + i128(offset)

@@ -7,6 +7,7 @@ type Weights = Map<Offset, Integer>
 
 // Feeds this table's output to `next`.
 pub fn Polyphase.then(self, next: Polyphase) -> Polyphase fails TooLarge {
+  claim if @is_modest() and next.is_modest() { succeeds }
   claim if succeeds { acts_in_series(result, self, next) }
   claim if succeeds and is_big_gcd_right() { result.is_simplest() }
 
@@ -24,6 +25,7 @@ pub fn Polyphase.then(self, next: Polyphase) -> Polyphase fails TooLarge {
 pub fn sum(left: Polyphase, right: Polyphase) -> Polyphase fails TooLarge {
   require left.rows.size * right.inputs_per_cycle == right.rows.size * left.inputs_per_cycle
 
+  claim if left.is_modest() and right.is_modest() { succeeds }
   claim if succeeds { acts_in_parallel(result, left, right) }
   claim if succeeds and is_big_gcd_right() { result.is_simplest() }
 
@@ -36,6 +38,12 @@ pub fn sum(left: Polyphase, right: Polyphase) -> Polyphase fails TooLarge {
 }
 
 fn row_of_sum(left: Polyphase, right: Polyphase, n: Size) -> List<Term> fails TooLarge {
+  claim if left.is_modest()
+      and right.is_modest()
+      and n < min(left.rows.size, right.rows.size) * (1 << 24) {
+    succeeds
+  }
+
   claim if succeeds { is_row_of_sum(result, left, right, n) }
   claim if succeeds { is_newest_first(result) and has_no_zeros(result) }
 
@@ -62,6 +70,7 @@ fn Polyphase.row_through(self, next: Polyphase, n: Size, silences: [Size]) -> Li
     fails TooLarge {
   proved require @has_silences(silences)
 
+  claim if @is_modest() and next.is_modest() and n < @rows.size * next.rows.size { succeeds }
   claim if succeeds { is_row_through(result, self, next, n) }
   claim if succeeds { is_newest_first(result) and has_no_zeros(result) }
 
@@ -104,6 +113,7 @@ fn Polyphase.row_through(self, next: Polyphase, n: Size, silences: [Size]) -> Li
 
 // Adds `scale` times the terms of output n to `weights`.
 fn Polyphase.add_output(self, n: Int, scale: Integer, edit weights: Weights) fails TooLarge {
+  claim if @is_modest() and -(1 << 24) <= n <= @rows.size * (1 << 24) { succeeds }
   claim if succeeds {
     every w: Window {
       weighed(weights, w.input, w.start)
@@ -150,12 +160,14 @@ fn row_of(weights: Weights) -> List<Term> {
 // Returns how many cycles of each length it takes for the two to end together.
 fn cycles_to_meet(first: Factor, second: Factor) -> (Factor, Factor) {
   claim result.0 * first == result.1 * second
+  claim result.0 <= second and result.1 <= first
 
   common = first.gcd(second)
   (second / common, first / common)
 }
 
 fn row_count(cycles: Factor, table: Polyphase) -> Factor fails TooLarge {
+  claim fails == (cycles * table.rows.size > 1 << 48)
   claim if succeeds { result == cycles * table.rows.size }
 
   count = position(cycles, table.rows.size, 0)

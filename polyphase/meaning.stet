@@ -34,6 +34,13 @@ pub spec fn Polyphase.can_sound_at(self, input_size: Int, n: Int) -> Bool {
   }
 }
 
+// Whether such an impulse shows in an output that's at least this far from the start.
+pub spec fn Polyphase.can_sound_beyond(self, input_size: Int, distance: Int) -> Bool {
+  any at: Position {
+    max(at.n, -at.n) >= distance and @can_sound_at(input_size, at.n)
+  }
+}
+
 pub spec fn Polyphase.has_rate(self, outputs: Int, inputs: Int) -> Bool {
   @rows.size * inputs == outputs * @inputs_per_cycle
 }
@@ -113,6 +120,13 @@ spec fn Polyphase.are_taps_of(self, taps: [Tap], row: [Term]) -> Bool {
 
 // Any input, with a cycle that begins at any position in it.
 spec data Window { input: [Int], start: Int }
+
+// Whether the cycle is at most 2^24 samples long on either side, and no term reaches further.
+pub spec fn Polyphase.is_modest(self) -> Bool {
+  @rows.size <= 1 << 24 and @inputs_per_cycle <= 1 << 24 and every row in @rows {
+    every term in row { -(1 << 24) <= term.offset <= 1 << 24 }
+  }
+}
 
 spec fn is_newest_first(row: [Term]) -> Bool {
   every later in 0..row.size {

@@ -32,6 +32,7 @@ pub Damage is Shown {
 }
 
 pub fn Polyphase.round_trip(self) -> RoundTrip fails TooLarge {
+  claim if fails { @can_sound_beyond(@inputs_per_cycle + 1, (1 << 56) + 1) }
   claim if succeeds and result is :lossless(delay) { @delays_by(delay) }
   claim if succeeds and is_big_gcd_right() and result is :damaged(damage) { @causes(damage) }
   claim every late: Size {
@@ -57,6 +58,7 @@ fn Polyphase.pure_delay(self) -> Size? {
 // the second cycle, which is what exposes a change of rate.
 fn Polyphase.damage(self) -> Damage fails TooLarge {
   claim if succeeds and is_big_gcd_right() { @causes(result) }
+  claim if fails { @can_sound_beyond(@inputs_per_cycle + 1, (1 << 56) + 1) }
 
   responses = @impulse_responses()
   var delay = 0
@@ -90,6 +92,8 @@ fn Polyphase.impulse_responses(self) -> Responses fails TooLarge {
     every m in 0..=@inputs_per_cycle { @is_response(result.get(m) else [], m) }
   }
 
+  claim if fails { @can_sound_beyond(@inputs_per_cycle + 1, (1 << 56) + 1) }
+
   var responses = Responses()
   for phase, row in @rows {
     // Each weight of the earlier phases has been listed once.
@@ -119,6 +123,7 @@ fn Polyphase.add_responses(self, phase: Size, term: Term, edit responses: Respon
   proved require term.weight.value() != 0 and @are_weights(responses)
 
   claim @are_weights(responses)
+  claim if fails { @can_sound_beyond(@inputs_per_cycle + 1, (1 << 56) + 1) }
   claim if succeeds {
     @adds_term(responses, old responses, phase, term, @inputs_per_cycle + 1)
   }
@@ -129,8 +134,9 @@ fn Polyphase.add_responses(self, phase: Size, term: Term, edit responses: Respon
     invariant @are_weights(responses) and @adds_term(responses, old responses, phase, term, at)
 
     cycle = (at - term.offset) / @inputs_per_cycle
-    sample = Sample { at: position(cycle, @rows.size, phase), value: @weight_of(term) }
     proof weight_in_cycle(self, cycle, phase, term.offset)
+    proof weight_sounds(self, @inputs_per_cycle + 1, Position { n: cycle * @rows.size + phase }, at)
+    sample = Sample { at: position(cycle, @rows.size, phase), value: @weight_of(term) }
     prove @is_weight(sample, at)
     proof one_cell_per_cycle(self, phase, term, cycle, at)
     responses.get_or_insert(at, []).push(sample)

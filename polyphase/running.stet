@@ -17,6 +17,10 @@ pub fn Polyphase.run(self, input: [Fraction]) -> List<Fraction> {
 pub fn Polyphase.run_with_tail(self, input: [Fraction]) -> List<Fraction> fails TooLarge {
   spec usual_size = (input.size * @rows.size).ceil_div(@inputs_per_cycle)
 
+  claim if fails {
+    usual_size > 1 << 48 or @can_sound_beyond(input.size, 1 << 48)
+  }
+
   claim if succeeds { @starts_to_give(input, result) }
   claim if succeeds {
     result.size >= usual_size and @is_done_after(input, result.size)
@@ -30,6 +34,7 @@ pub fn Polyphase.run_with_tail(self, input: [Fraction]) -> List<Fraction> fails 
   claim if @is_narrow_for(input) { weighted_sum never called }
 
   count = max(@output_size(input.size), @reach(input.size))
+  prove count == usual_size or @can_sound_at(input.size, Position { n: count - 1 }.n)
   if count > Size.max_items() { fail TooLarge {} }
   proof done_after_reads(self, input, count)
   @outputs(input, count)
@@ -42,6 +47,7 @@ fn Polyphase.reach(self, input_size: Size) -> Size fails TooLarge {
   }
 
   claim if succeeds { result == 0 or @can_sound_at(input_size, result - 1) }
+  claim if fails { @can_sound_beyond(input_size, 1 << 56) }
 
   var count: Size = 0
   for phase, row in @rows {
@@ -57,6 +63,7 @@ fn Polyphase.reach(self, input_size: Size) -> Size fails TooLarge {
       last_cycle = (input_size - 1 - term.offset).floor_div(@inputs_per_cycle)
       if last_cycle * @inputs_per_cycle + term.offset >= 0 {
         proof term_sounds(self, input_size, last_cycle, phase, at)
+        prove @can_sound_at(input_size, Position { n: last_cycle * @rows.size + phase }.n)
         count = max(count, position(last_cycle, @rows.size, phase + 1))
       }
     }

@@ -19,10 +19,18 @@ proof fn term_sounds(table: Polyphase, input_size: Int, cycle: Int, phase: Int, 
   offset = table.rows[phase][at].offset
   (n, m) = (cycle * table.rows.size + phase, cycle * table.inputs_per_cycle + offset)
   weight_in_cycle(table, cycle, phase, offset)
+  weight_sounds(table, input_size, Position { n }, m)
+}
+
+proof fn weight_sounds(table: Polyphase, input_size: Int, at: Position, m: Int) {
+  require 0 <= m < input_size, table.weight(at.n, m) != 0
+
+  claim table.can_sound_at(input_size, at.n)
+
   prove every y: Signal {
-    if table.turns(impulse_at(m), y) { y.at(n) != 0 }
+    if table.turns(impulse_at(m), y) { y.at(at.n) != 0 }
   } by {
-    impulse_gives_weight(table, y, n, m)
+    impulse_gives_weight(table, y, at.n, m)
   }
 }
 
