@@ -1,3 +1,5 @@
+import random
+
 expect "{Fraction(6, -4)}" == "-3/2"
 expect "{Fraction(0, -7)}" == "0"
 expect "{Fraction(Int.min_value(), -1)}" == "9223372036854775808"
@@ -61,4 +63,22 @@ test "a common factor of any size cancels" (above: Factors, below: Factors, comm
   number = Fraction.of_big(numerator, denominator)
   expect number == Fraction.of_big(product_of(above), product_of(below))
   expect is_one(plain_gcd(number.numerator, number.denominator))
+}
+
+// Digits that are all zeros or all ones are the likeliest to upset a guess at a quotient.
+fn random_integer(edit rng: random.Rng, most_digits: Int) -> Integer {
+  digits = List.filled_by(rng.below(most_digits + 1), _ => match rng.below(4) {
+    0 => u64(0)
+    1 => u64.max_value()
+    else => u64(rng.below(1 << 32)) << 32 | u64(rng.below(1 << 32))
+  })
+
+  Nat.from_limbs(digits).to_integer()
+}
+
+test "the gcd of numbers with thousands of bits is Euclid's" (seed: u64) {
+  var rng = random.new(seed)
+  common = random_integer(edit rng, 80)
+  (a, b) = (random_integer(edit rng, 80).mul(common), random_integer(edit rng, 80).mul(common))
+  expect gcd(a, b) == plain_gcd(a, b)
 }
