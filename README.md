@@ -48,10 +48,15 @@ A chain has a `rate`, in outputs per input, and `reduce()` turns it into a `Poly
 Make samples with `samples([1, 2])`, `Fraction(3, 4)` or `Fraction.parse("0.75")`. A `Fraction` has `add`, `sub`, `mul`, `div`, `neg` and `to_float`.
 
 ## Sizes
-A table has a row for each phase, so `upsample(n)` needs memory for n rows while it's reduced. Sums of branches need a row for each phase of their common cycle. Long delays and large `downsample` factors cost nothing, but a call fails with `TooLarge` if a position passes 2^56. In bench/main.stet, converting a million 16-bit samples from 44.1 to 48 kHz, at 64 weights per output, takes about 0.25 s. It's some 60 times slower once the weights or the samples, over a common denominator, outgrow 64 bits. A sum that outgrows 128 bits slows just that one output.
+In bench/main.stet, converting a million 16-bit samples from 44.1 to 48 kHz, at 64 weights per output, takes about 0.25 s. It's some 60 times slower once the weights or the samples, over a common denominator, outgrow 64 bits. A sum that outgrows 128 bits slows just that one output. Reducing a converter from 44,100 to 44,101 Hz, which has 2.8 million weights, takes about 1.5 s.
+
+- **Memory.** A table has a row for each phase, so `upsample(n)` needs memory for n rows while it's reduced. Sums of branches need a row for each phase of their common cycle. Long delays and large `downsample` factors cost nothing in a table, but `run_with_tail` lists every sample of a delay. Running out of memory stops the program, so set your own limit on a factor or a delay that comes from outside.
+- **`TooLarge`.** A call fails with it if a position passes 2^56, or a list would pass 2^48 items. That includes positions between stages, and in `round_trip` the response to any impulse of the first cycle or at the start of the next, even if the answer itself would fit.
+- **Many stages or branches.** Each one rebuilds the table so far. A filter that's written as 10,000 branches takes seconds to reduce, and `filter` is far quicker. Branches that are nested more than some 100,000 deep overflow the stack, which panics.
+- **Lattices.** A chain that's used twice is copied. So a lattice whose every step uses both of the last step's chains doubles in size each time, and 21 steps take 2 GB. Write each step as a chain that splits one stream and interleaves it again, and put those in series.
 
 ## What's proved, and what's tested
-The proofs measure a chain by the textbook definitions in signal.stet and meaning.stet. They cover every chain and input, in calls that return without `TooLarge`.
+The proofs measure a chain by the textbook definitions in signal.stet and meaning.stet. They cover every chain and input, in calls that return. All but the line on `TooLarge` suppose that the call doesn't fail with it.
 
 **Proved**
 - Reducing a chain and running the table gives exactly the chain's samples, with nothing rounded, and `run` gives as many as the rate calls for (proved.stet).
@@ -60,12 +65,14 @@ The proofs measure a chain by the textbook definitions in signal.stet and meanin
 - A chain that's called lossless gives back every input unchanged, after the delay that's reported.
 - Chains that are called equal have the same rate, and the same output for every input.
 - Branches with different rates are never added.
+- `phases` lists the weights that the table runs with, a reduced chain's `rate()` is the chain's, and `samples` keeps each number as it is.
+- Putting two tables in series, or adding them, never fails with `TooLarge` if their cycles and delays are within 2^24 samples. On a table, `run_with_tail` fails only if its output would pass 2^48 samples, and `round_trip` only if one of the impulses named under Sizes shows past position 2^56.
 - `run` and `run_with_tail` compute just as many outputs as they return. Over whole cycles, they multiply a weight by a sample no more often than the table's `multiplications_per_output()` says.
 - They multiply in machine integers whenever the table's weights fit in 64 bits, as it stores them over one denominator, and the samples have a common denominator that fits, over which their numerators fit too.
 
 Those last two count calls of the functions that add up an output and that multiply a weight by a sample (polyphase/work.stet). They say nothing of time, or of work that's done some other way.
 
-**Proved, if the `big` library's gcd is right.** That function has no proof, so fraction.tests compares it with Euclid's algorithm, on numbers of up to some 1,000 bits.
+**Proved, if the `big` library's gcd is right.** That function has no proof, so fraction.tests compares it with Euclid's algorithm, on numbers of up to some 10,000 bits.
 - Chains with the same rate, and the same output for every input, are called equal, however long their cycles or large their weights.
 - Every lossless chain is called lossless.
 - A test input for damage gives the output that's reported, and that isn't a copy of it at any delay.
@@ -73,10 +80,11 @@ Those last two count calls of the functions that add up an output and that multi
 - Fractions are in lowest terms, so those with the same value are `==`.
 
 **Only tested,** on random chains and worked examples
-- That `TooLarge` is kept for huge delays and factors, and that valid calls end and don't panic. That includes the search for a test input, which panics if it finds none.
+- That a whole chain is refused with `TooLarge` only for huge delays and factors, and that valid calls end and don't panic. That includes the search for a test input, which panics if it finds none.
 - That the output for a test input is listed in order.
 - That running allocates little more than its outputs need, when the numbers fit in machine integers (tests/work.tests).
-- `run_stage_by_stage`, a chain's count of multiplications as written, a table's `phases` and `rate`, `to_float`, printing and parsing.
+- That a long filter takes no time for inserted zeros, or for the silence around its input (tests/speed.tests).
+- `run_stage_by_stage`, a chain's count of multiplications as written, `to_float`, printing and parsing.
 
 The times under Sizes are measured by hand, and no test checks them.
 

@@ -28,6 +28,9 @@ fn main() {
     () => "{wide.run(sound[..100_000]).size} outputs",
   )
 
+  drift = in_series([upsample(44_101), random_filter(edit rng, 64 * 44_101), downsample(44_100)])
+  timed("reduce 44,100 to 44,101 Hz", () => "{drift.reduce().outputs_per_cycle()} phases")
+
   bank = in_parallel(List.filled_by(32, _ => {
     in_series([
       random_filter(edit rng, 512),
