@@ -48,7 +48,7 @@ A chain has a `rate`, in outputs per input, and `reduce()` turns it into a `Poly
 Make samples with `samples([1, 2])`, `Fraction(3, 4)` or `Fraction.parse("0.75")`. A `Fraction` has `add`, `sub`, `mul`, `div`, `neg` and `to_float`.
 
 ## Sizes
-In bench/main.stet, converting a million 16-bit samples from 44.1 to 48 kHz, at 64 weights per output, takes about 0.25 s. It's some 60 times slower once the weights or the samples, over a common denominator, outgrow 64 bits. A sum that outgrows 128 bits slows just that one output. Reducing a converter from 44,100 to 44,101 Hz, which has 2.8 million weights, takes about 1.5 s.
+In bench/main.stet, converting a million 16-bit samples from 44.1 to 48 kHz, at 64 weights per output, takes about 0.25 s. It's some 60 times slower once the weights or the samples, over a common denominator, outgrow 64 bits. A sum that outgrows 128 bits slows just that one output. Reducing a converter from 44,100 to 44,101 Hz, which has 2.8 million weights, takes a few seconds.
 
 - **Memory.** A table has a row for each phase, so `upsample(n)` needs memory for n rows while it's reduced. Sums of branches need a row for each phase of their common cycle. Long delays and large `downsample` factors cost nothing in a table, but `run_with_tail` lists every sample of a delay. Running out of memory stops the program, so set your own limit on a factor or a delay that comes from outside.
 - **`TooLarge`.** A call fails with it if a position passes 2^56, or a list would pass 2^48 items. That includes positions between stages, and in `round_trip` the response to any impulse of the first cycle or at the start of the next, even if the answer itself would fit.

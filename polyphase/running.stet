@@ -34,7 +34,6 @@ pub fn Polyphase.run_with_tail(self, input: [Fraction]) -> List<Fraction> fails 
   claim if @is_narrow_for(input) { weighted_sum never called }
 
   count = max(@output_size(input.size), @reach(input.size))
-  prove count == usual_size or @can_sound_at(input.size, Position { n: count - 1 }.n)
   if count > Size.max_items() { fail TooLarge {} }
   proof done_after_reads(self, input, count)
   @outputs(input, count)
@@ -51,19 +50,17 @@ fn Polyphase.reach(self, input_size: Size) -> Size fails TooLarge {
 
   var count: Size = 0
   for phase, row in @rows {
-    // The count is never too long, and it's long enough for the earlier phases.
+    // The count is never too long.
     invariant count == 0 or @can_sound_at(input_size, count - 1)
+
+    // It's long enough for the earlier phases.
     invariant every done in 0..phase { @ends_by(done, @rows[done], input_size, count) }
 
-    spec before = count
     for at, term in row {
-      invariant count >= before and @ends_by(phase, row[..at], input_size, count)
-
       // A term moves on by a whole cycle at a time, so it may step right over a short input.
       last_cycle = (input_size - 1 - term.offset).floor_div(@inputs_per_cycle)
       if last_cycle * @inputs_per_cycle + term.offset >= 0 {
         proof term_sounds(self, input_size, last_cycle, phase, at)
-        prove @can_sound_at(input_size, Position { n: last_cycle * @rows.size + phase }.n)
         count = max(count, position(last_cycle, @rows.size, phase + 1))
       }
     }

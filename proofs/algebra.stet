@@ -53,11 +53,8 @@ proof fn silence_feeds_nothing(
 
   if to > from {
     silence_feeds_nothing(first, row, middle, from, to - 1, length)
-    cycle = (middle + row[from].offset).floor_div(first.rows.size)
     n = middle + row[to - 1].offset
-    prove every w: Window { first.total(w.input, w.start, n) == 0 } by {
-      total_in_cycle(first, w.input, w.start, cycle, n - cycle * first.rows.size)
-    }
+    prove every w: Window { first.total(w.input, w.start, n) == 0 }
   }
 }
 

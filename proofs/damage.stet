@@ -99,7 +99,6 @@ proof fn copy_of_probe(
   claim y.at(at.n) == pair_at(at.n - late, height, 0, m) * y.denominator
 
   probe_at(input, height, m, x, at.n - late)
-  cancels(y.at(at.n), pair_at(at.n - late, height, 0, m) * y.denominator, x.denominator)
 }
 
 // If the impulse had come back, its response would be one whole sample.

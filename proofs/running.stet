@@ -81,7 +81,10 @@ proof fn dot_on_input(row: [Term], from: Int, to: Int, input: [Int], start: Int)
 
   claim dot(row[from..to], input, start) == dot(row, input, start)
 
+  // The newest terms read past the input's end.
   dot_of_silence(row[..from], input, start)
+
+  // The oldest read before its start.
   dot_of_silence(row[to..], input, start)
 }
 

@@ -18,7 +18,6 @@ proof fn term_sounds(table: Polyphase, input_size: Int, cycle: Int, phase: Int, 
 
   offset = table.rows[phase][at].offset
   (n, m) = (cycle * table.rows.size + phase, cycle * table.inputs_per_cycle + offset)
-  weight_in_cycle(table, cycle, phase, offset)
   weight_sounds(table, input_size, Position { n }, m)
 }
 

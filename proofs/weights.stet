@@ -39,7 +39,6 @@ proof fn impulse_gives_weight(table: Polyphase, y: Signal, n: Int, m: Int) {
 
   (cycle, phase) = (n.floor_div(table.rows.size), n.floor_mod(table.rows.size))
   start = cycle * table.inputs_per_cycle
-  total_in_cycle(table, impulse_at(m).numerators, 0, cycle, phase)
   dot_of_impulse(table.rows[phase], m, start)
 }
 
@@ -102,8 +101,6 @@ proof fn same_weights_shift(later: [Term], row: [Term], distance: Int) {
       twin.offset == term.offset - distance and twin.weight.value() == term.weight.value()
     }
   } by {
-    place = Position { n: term.offset - distance }
-    prove weight_at(later, place.n + distance) == weight_at(row, place.n)
     term_has_twin(later, row, -distance, at)
   }
 
