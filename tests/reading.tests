@@ -1,4 +1,4 @@
-import multirate { Chain, Fraction, Tap, delay, downsample, filter, in_series, upsample }
+import multirate { Chain, Fraction, Tap, delay, downsample, filter, identity, in_series, upsample }
 import random
 import ./recipes { random_recipe, random_samples }
 
@@ -45,12 +45,23 @@ expect costs(resampler()) == "9, 3/2"
 expect costs(filter([1; 12]).then(downsample(4))) == "48, 12"
 expect costs(upsample(4).then(filter([1; 12]))) == "12, 3"
 expect costs(filter([2, 0, 0, 2])) == "2, 2"
-expect costs(filter([1, 2]).minus(filter([1, 2]))) == "5, 0"
+expect costs(filter([1, 2]).minus(filter([1, 2]))) == "4, 0"
 expect costs(delay(3)) == "0, 1"
 expect costs(filter([1, 2]).then(downsample(2).plus(filter([3]).then(downsample(2))))) == "6, 2"
 
 // A cascade shares work between its outputs, which one table can't do.
 expect costs(in_series([filter([1, 1, 1]), filter([1, 0, 0, 1, 0, 0, 1])])) == "6, 9"
+
+test "subtracting isn't a multiplication" {
+  change = identity().minus(delay(1))
+  expect costs(change) == "0, 2"
+  expect costs(in_series(List.filled(4, change))) == "0, 5"
+  expect costs(filter([1, 2]).minus(filter([3])).then(downsample(2))) == "6, 2"
+}
+
+// A weight of -1 that the user writes is a multiplication like any other.
+expect costs(identity().plus(delay(1).then(filter([-1])))) == "1, 2"
+expect costs(identity().minus(delay(1).then(filter([-1])))) == "1, 2"
 
 test "the count is of the pairs of an output and an input that affects it" (seed: u64) {
   var rng = random.new(seed)
