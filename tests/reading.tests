@@ -63,6 +63,13 @@ test "subtracting isn't a multiplication" {
 expect costs(identity().plus(delay(1).then(filter([-1])))) == "1, 2"
 expect costs(identity().minus(delay(1).then(filter([-1])))) == "1, 2"
 
+test "as written, a chain costs just what the user's filters multiply" (seed: u64) {
+  var rng = random.new(seed)
+  recipe = random_recipe(edit rng, 4)
+  chain = recipe.chain()
+  expect chain.multiplications_per_output().mul(chain.rate) == recipe.multiplications_per_input()
+}
+
 test "the count is of the pairs of an output and an input that affects it" (seed: u64) {
   var rng = random.new(seed)
   chain = random_recipe(edit rng, 2).chain()

@@ -11,6 +11,7 @@ pub type Recipe =
   | up(Int)
   | series(Recipe, Recipe)
   | branches(Recipe, Recipe)
+  | difference(Recipe, Recipe)
 
 pub fn random_recipe(edit rng: random.Rng, depth: Int = 3) -> Recipe {
   match rng.below(if depth == 0 { 4 } else { 12 }) {
@@ -21,7 +22,8 @@ pub fn random_recipe(edit rng: random.Rng, depth: Int = 3) -> Recipe {
     4..=8 => :series(random_recipe(edit rng, depth - 1), random_recipe(edit rng, depth - 1))
     else => {
       left = random_recipe(edit rng, depth - 1)
-      :branches(left, at_rate_of(left, random_recipe(edit rng, depth - 1)))
+      right = at_rate_of(left, random_recipe(edit rng, depth - 1))
+      if rng.below(2) == 0 { :branches(left, right) } else { :difference(left, right) }
     }
   }
 }
@@ -48,6 +50,7 @@ pub fn Recipe.chain(self) -> Chain {
     :up(factor) => upsample(factor)
     :series(first, second) => first.chain().then(second.chain())
     :branches(left, right) => in_parallel([left.chain(), right.chain()])
+    :difference(left, right) => left.chain().minus(right.chain())
   }
 }
 
@@ -61,7 +64,22 @@ pub fn Recipe.rate(self) -> (Int, Int) {
       ((a, b), (c, d)) = (first.rate(), second.rate())
       lowest_terms(a * c, b * d)
     }
-    :branches(left, _) => left.rate()
+    :branches(left, _) | :difference(left, _) => left.rate()
+  }
+}
+
+// Only the filters in a recipe multiply, once for each weight that isn't 0.
+pub fn Recipe.multiplications_per_input(self) -> Fraction {
+  match self {
+    :filter(weights, _) => Fraction(weights.count(weight => weight != 0))
+    :delay(_) | :down(_) | :up(_) => Fraction(0)
+    :series(first, second) => {
+      (outputs, inputs) = first.rate()
+      later = second.multiplications_per_input().mul(Fraction(outputs, inputs))
+      first.multiplications_per_input().add(later)
+    }
+    :branches(left, right) | :difference(left, right) =>
+      left.multiplications_per_input().add(right.multiplications_per_input())
   }
 }
 
@@ -89,5 +107,7 @@ fn sample(recipes: List<Recipe>, input: [Fraction], n: Int) -> Fraction {
     :series(first, second) => sample(before + [first, second], input, n)
     :branches(left, right) =>
       sample(before + [left], input, n).add(sample(before + [right], input, n))
+    :difference(left, right) =>
+      sample(before + [left], input, n).sub(sample(before + [right], input, n))
   }
 }
