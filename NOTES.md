@@ -1,8 +1,6 @@
 # Notes
 
 ## Open questions about the spec
-- **Is subtracting a branch a multiplication?** Taken as yes, in the count for a chain as written,
-  since `minus` scales the branch by -1. So `identity().minus(delay(1))` costs 1, and `plus` costs 0.
 - **May a lattice double in size with each step?** It does if it reuses its chains. A `plus` on
   tables would avoid that.
 
@@ -19,6 +17,7 @@
    so a list that ends partway through a cycle can take more for each output.
 8. `run_with_tail` ends with the last output that any input of that length could make other than 0,
    or where `run` ends if that's later. So the output may end with zeros.
+9. As written, a difference costs the same as the sum of the same branches.
 
 ## Other rules
 - Dropping samples keeps the first of each group, and inserting zeros puts them after each sample.

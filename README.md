@@ -33,7 +33,7 @@ demo/main.stet has more. Build it with `stet build demo/main.stet -o tmp/demo`.
 | `a.then(b)`, `in_series(chains)` | Feeds each chain to the next. |
 | `a.plus(b)`, `a.minus(b)`, `in_parallel(chains)` | Combines branches that share an input. Fails with `RateMismatch` if their rates differ. |
 
-A chain has a `rate`, in outputs per input, and `reduce()` turns it into a `Polyphase`. It also has `equals(other)` and `round_trip()`, which reduce it for you, and `run_stage_by_stage(input)` and `multiplications_per_output()`, which take it as written.
+A chain has a `rate`, in outputs per input, and `reduce()` turns it into a `Polyphase`. It also has `equals(other)` and `round_trip()`, which reduce it for you, and `run_stage_by_stage(input)` and `multiplications_per_output()`, which take it as written. That count is of the filters' weights that aren't 0, so `minus` costs what `plus` does, and a `filter([-1])` costs 1.
 
 | On a `Polyphase` | What it gives |
 |-|-|
@@ -84,7 +84,8 @@ Those last two count calls of the functions that add up an output and that multi
 - That the output for a test input is listed in order.
 - That running allocates little more than its outputs need, when the numbers fit in machine integers (tests/work.tests).
 - That a long filter takes no time for inserted zeros, or for the silence around its input (tests/speed.tests).
-- `run_stage_by_stage`, a chain's count of multiplications as written, `to_float`, printing and parsing.
+- A chain's count of multiplications as written, and so that a difference costs the same as a sum.
+- `run_stage_by_stage`, `to_float`, printing and parsing.
 
 The times under Sizes are measured by hand, and no test checks them.
 

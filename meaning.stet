@@ -16,6 +16,7 @@ spec fn Stage.output(self, input: Signal) -> Signal {
     :delay(count) => signal.delayed(input, count)
     :downsample(factor) => signal.downsampled(input, factor)
     :upsample(factor) => signal.upsampled(input, factor)
+    :negation => signal.negated(input)
     :branches(branches) => sum_of(branches, input)
   }
 }

@@ -31,6 +31,7 @@ type Stage =
   | delay(Size)
   | downsample(Factor)
   | upsample(Factor)
+  | negation  // Flips the sign of a branch that's subtracted, which takes no multiplication.
   | branches(List<Chain>)
 
 // Two branches can't be added if one makes samples faster than the other.
@@ -161,11 +162,9 @@ pub fn Chain.minus(take self, take other: Chain) -> Chain fails RateMismatch {
 
 fn Chain.negated(take self) -> Chain {
   claim result.has_rate_of(old self)
-  claim every x: Signal { signal.is_opposite(result.output(x), (old self).output(x)) }
+  claim every x: Signal { result.output(x) == signal.negated((old self).output(x)) }
 
-  negation = filter([-1])
-  prove every x: Signal { signal.is_opposite(negation.output(x), x) } by { negates(negation, x) }
-  @then(negation)
+  @then(Chain { stages: [:negation], rate: Fraction(1) })
 }
 
 // Feeds the same input to all the chains, and adds their outputs. With no chains there'd be no
@@ -287,6 +286,7 @@ fn Stage.reduce(self) -> Polyphase fails TooLarge {
     :delay(count) => polyphase.of_delay(count)
     :downsample(factor) => polyphase.of_downsample(factor)
     :upsample(factor) => polyphase.of_upsample(factor)
+    :negation => polyphase.of_delay(0).negated()
     :branches(branches) => {
       var table = branches[0].reduce()
       for at in 1..branches.size {

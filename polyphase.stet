@@ -9,8 +9,8 @@ import big { Integer }
 import ./divisors { Whole, divides, gcd_of, quotient }
 import ./fraction { Fraction, is_big_gcd_right }
 import ./signal {
-  Position, Signal, added, delayed, downsampled, filtered, impulse_at, item, same_samples, scaled,
-  upsampled,
+  Position, Signal, added, delayed, downsampled, filtered, impulse_at, item, negated, same_samples,
+  scaled, upsampled,
 }
 
 // How many times faster or slower a stage makes a stream.

@@ -105,8 +105,11 @@ pub spec fn same_samples(a: Signal, b: Signal) -> Bool {
 }
 
 // y[n] = -x[n]
-pub spec fn is_opposite(y: Signal, x: Signal) -> Bool {
-  every at: Position { y.at(at.n) * x.denominator == -x.at(at.n) * y.denominator }
+pub spec fn negated(x: Signal) -> Signal {
+  claim result.denominator == x.denominator
+  claim every at: Position { result.at(at.n) == -x.at(at.n) }
+
+  Signal { numerators: x.numerators.map(numerator => -numerator), denominator: x.denominator }
 }
 
 // y[n] = left[n] - right[n]

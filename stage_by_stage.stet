@@ -36,6 +36,7 @@ fn Stage.run(self, input: [Fraction]) -> List<Fraction> {
     :upsample(factor) => List.filled_by(input.size * factor, n => {
       if n % factor == 0 { input[n / factor] } else { Fraction(0) }
     })
+    :negation => input.map(sample => sample.neg())
     :branches(branches) => {
       var totals = branches[0].run_stage_by_stage(input)
       for branch in branches[1..] {
@@ -59,7 +60,7 @@ pub fn Chain.multiplications_per_output(self) -> Fraction {
 fn Stage.cost_after(self, cost: Fraction) -> Fraction {
   match self {
     :filter(weights) => cost.add(Fraction(weights.count(weight => not weight.is_zero())))
-    :delay(_) => cost
+    :delay(_) | :negation => cost
     :downsample(factor) => cost.mul(Fraction(factor))
     :upsample(factor) => cost.div(Fraction(factor))
     :branches(branches) => {

@@ -53,6 +53,28 @@ fn row_of_sum(left: Polyphase, right: Polyphase, n: Size) -> List<Term> fails To
   row_of(weights)
 }
 
+// Returns the table whose every output has the opposite sign.
+internal fn Polyphase.negated(self) -> Polyphase {
+  claim result.outputs_per_cycle() == @outputs_per_cycle()
+    and result.inputs_per_cycle == @inputs_per_cycle
+
+  claim every x: Signal {
+    every y: Signal {
+      if @turns(x, y) { result.turns(x, negated(y)) }
+    }
+  }
+
+  opposite = Polyphase { ..self, rows: @rows.map(negated_row) }
+  proof opposite_turns(opposite, self)
+  opposite
+}
+
+fn negated_row(row: [Term]) -> List<Term> {
+  claim scales(result, row, -1)
+
+  row.map(term => Term { offset: term.offset, weight: term.weight.neg() })
+}
+
 // Returns, for each phase, the length of the run of silent phases that ends with it.
 fn Polyphase.silences(self) -> List<Size> {
   claim @has_silences(result)

@@ -274,3 +274,26 @@ proof fn sum_turns(
     sum_gives(whole, left, right, left_cycles, right_cycles, x, y, z, at)
   }
 }
+
+proof fn opposite_turns(opposite: Polyphase, table: Polyphase) {
+  require spans(opposite, table, 1), opposite.denominator == table.denominator
+  require every phase, row in table.rows { scales(opposite.rows[phase], row, -1) }
+
+  claim every x: Signal {
+    every y: Signal {
+      if table.turns(x, y) { opposite.turns(x, negated(y)) }
+    }
+  }
+
+  prove every x: Signal {
+    every at: Position {
+      opposite.total(x.numerators, 0, at.n) == -table.total(x.numerators, 0, at.n)
+    }
+  } by {
+    (cycle, phase) = (at.n.floor_div(table.rows.size), at.n.floor_mod(table.rows.size))
+    start = cycle * table.inputs_per_cycle
+    total_in_cycle(table, x.numerators, 0, cycle, phase)
+    total_in_cycle(opposite, x.numerators, 0, cycle, phase)
+    dot_scales(opposite.rows[phase], table.rows[phase], -1, x.numerators, start)
+  }
+}

@@ -101,20 +101,6 @@ proof fn adding_regroups(a: Signal, b: Signal, c: Signal) {
   }
 }
 
-proof fn negates(negation: Chain, x: Signal) {
-  require negation.stages is [:filter(weights)]
-    and weights.size == 1
-    and weights[0].stands_for(-1, 1)
-
-  claim signal.is_opposite(negation.output(x), x)
-
-  if negation.stages is [:filter(weights)] {
-    prove negation.output(x) == signal.filtered(x, weights)
-    prove signal.filtered(x, weights)
-      == signal.added(signal.silence(), signal.scaled(signal.delayed(x, 0), weights[0]))
-  }
-}
-
 spec fn Chain.reduces_to(self, table: Polyphase) -> Bool {
   table.is_simplest()
     and table.has_rate(@rate.numerator.value(), @rate.denominator.value())
