@@ -2,6 +2,8 @@
 // These are built on tables, which stay as small as the filters that they stand for.
 
 import multirate { Fraction, Polyphase, delay, filter, fraction_filter, identity, samples }
+import random
+import ./recipes { random_samples }
 
 // Returns the upper and the lower band.
 fn lattice(gains: [Fraction]) -> (Polyphase, Polyphase) {
@@ -34,4 +36,24 @@ test "a lattice of 32 steps is a pair of filters with 64 weights" {
   expect above.size == 64 and not above.any(weight => weight.is_zero())
   expect (above[0], above[1], above[63]) == (Fraction(1), Fraction(-1, 2), Fraction(-1, 33))
   expect (below.size, below[0], below[63]) == (64, Fraction(1, 33), Fraction(1))
+}
+
+fn later(input: [Fraction], count: Size) -> List<Fraction> {
+  List.filled_by(input.size, n => input.get(n - count) else Fraction(0))
+}
+
+test "a long lattice gives the samples that working through its steps does" (seed: u64) {
+  var rng = random.new(seed)
+  gains = List.filled_by(24 + rng.below(17), _ => Fraction(rng.below(19) - 9, 1 + rng.below(9)))
+  input = random_samples(edit rng) + List.filled(2 * gains.size, Fraction(0))
+  var above = input, below = later(input, 1)
+  for step, gain in gains {
+    late = later(below, if step == 0 { 0 } else { 2 })
+    below = List.filled_by(input.size, n => late[n].add(above[n].mul(gain)))
+    above = List.filled_by(input.size, n => above[n].sub(late[n].mul(gain)))
+  }
+
+  (upper, lower) = lattice(gains)
+  expect upper.run(input) == above
+  expect lower.run(input) == below
 }
