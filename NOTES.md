@@ -1,14 +1,14 @@
 # Notes
 
 ## Open questions about the spec
-- **May a lattice double in size with each step?** It does if it reuses its chains. A `plus` on
-  tables would avoid that.
+None.
 
 ## Rules that must always hold
 1. The reduced form gives exactly the same samples as the chain that it came from.
 2. A system is called lossless only if every input comes back unchanged, after the delay reported.
 3. Any other system comes with a test input that doesn't come back, at any delay.
-4. Branches with different output rates are never added, and branches with the same rate always can be.
+4. Branches or tables with different output rates are never added or subtracted, and those with the
+   same rate are never refused for their rates.
 5. Two systems are equal exactly when they give the same output for every input.
 6. No weight or sample is ever rounded, and none overflows.
 7. Running a reduced form never computes a sample that's thrown away, and over whole cycles takes no
@@ -18,6 +18,8 @@
 8. `run_with_tail` ends with the last output that any input of that length could make other than 0,
    or where `run` ends if that's later. So the output may end with zeros.
 9. As written, a difference costs the same as the sum of the same branches.
+10. Adding or subtracting two tables gives exactly the sum or difference of their outputs, for every
+    input. The result is `==` to the table of the same sum or difference of chains.
 
 ## Other rules
 - Dropping samples keeps the first of each group, and inserting zeros puts them after each sample.

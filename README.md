@@ -44,6 +44,7 @@ A chain has a `rate`, in outputs per input, and `reduce()` turns it into a `Poly
 | `multiplications_per_output()` | The weights that aren't 0, averaged over the phases. A cascade of filters can cost less as written. |
 | `phases()`, `outputs_per_cycle()`, `inputs_per_cycle`, `rate()` | The table itself. Printing it gives an equation for each phase. |
 | `a.then(b)` | Two tables in series. |
+| `a.plus(b)`, `a.minus(b)` | The sum or difference of two tables, whatever their cycles. It's `==` to the table of the same sum or difference of chains, and fails with `RateMismatch` or `TooLarge` as that does. |
 
 Make samples with `samples([1, 2])`, `Fraction(3, 4)` or `Fraction.parse("0.75")`. A `Fraction` has `add`, `sub`, `mul`, `div`, `neg` and `to_float`.
 
@@ -53,7 +54,22 @@ In bench/main.stet, converting a million 16-bit samples from 44.1 to 48 kHz, at 
 - **Memory.** A table has a row for each phase, so `upsample(n)` needs memory for n rows while it's reduced. Sums of branches need a row for each phase of their common cycle. Long delays and large `downsample` factors cost nothing in a table, but `run_with_tail` lists every sample of a delay. Running out of memory stops the program, so set your own limit on a factor or a delay that comes from outside.
 - **`TooLarge`.** A call fails with it if a position passes 2^56, or a list would pass 2^48 items. That includes positions between stages, and in `round_trip` the response to any impulse of the first cycle or at the start of the next, even if the answer itself would fit.
 - **Many stages or branches.** Each one rebuilds the table so far. A filter that's written as 10,000 branches takes seconds to reduce, and `filter` is far quicker. Branches that are nested more than some 100,000 deep overflow the stack, which panics.
-- **Lattices.** A chain that's used twice is copied. So a lattice whose every step uses both of the last step's chains doubles in size each time, and 21 steps take 2 GB. Write each step as a chain that splits one stream and interleaves it again, and put those in series.
+- **Lattices.** A chain that's used twice is copied, so a lattice of chains doubles in size with each step. Write it on tables, which stay as small as the filters that they stand for:
+
+```stet
+import dsp/multirate { delay, filter, identity }
+
+fn main() {
+  var upper = identity().reduce(), lower = delay(1).reduce()
+  for i in 1..=32 {
+    k = filter([1], over: i + 1).reduce()
+    late = if i == 1 { lower } else { lower.then(delay(2).reduce()) }
+    (upper, lower) = (upper.minus(late.then(k)), late.plus(upper.then(k)))
+  }
+
+  Console.print("{upper.multiplications_per_output()}")  // 64
+}
+```
 
 ## What's proved, and what's tested
 The proofs measure a chain by the textbook definitions in signal.stet and meaning.stet. They cover every chain and input, in calls that return. All but the line on `TooLarge` suppose that the call doesn't fail with it.

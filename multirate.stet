@@ -15,6 +15,7 @@ pub type RoundTrip = polyphase.RoundTrip
 pub type Damage = polyphase.Damage
 pub type Sample = polyphase.Sample
 pub type Tap = polyphase.Tap
+pub type RateMismatch = polyphase.RateMismatch
 pub type TooLarge = polyphase.TooLarge
 
 // A stream as claims see it. Code uses lists of fractions.
@@ -33,15 +34,6 @@ type Stage =
   | upsample(Factor)
   | negation  // Flips the sign of a branch that's subtracted, which takes no multiplication.
   | branches(List<Chain>)
-
-// Two branches can't be added if one makes samples faster than the other.
-pub data RateMismatch { left: Fraction, right: Fraction }
-
-pub RateMismatch is Shown {
-  fn text(self) -> Text {
-    "can't add a branch of rate {@left} to a branch of rate {@right}"
-  }
-}
 
 // Returns whole numbers as samples, or as weights.
 pub fn samples(numbers: [Int]) -> List<Fraction> {

@@ -42,6 +42,15 @@ pub TooLarge is Shown {
   fn text(self) -> Text { "a cycle or a delay would span too many samples to count" }
 }
 
+// Two branches can't be added if one makes samples faster than the other.
+pub data RateMismatch { left: Fraction, right: Fraction }
+
+pub RateMismatch is Shown {
+  fn text(self) -> Text {
+    "can't add a branch of rate {@left} to a branch of rate {@right}"
+  }
+}
+
 pub fn of_filter(weights: [Fraction]) -> Polyphase {
   claim result.has_rate(1, 1)
   claim every x: Signal { result.turns(x, filtered(x, weights)) }

@@ -1,13 +1,27 @@
 // Times the package at the sizes of real audio work.
 
-import multirate { Chain, Fraction, delay, downsample, filter, in_parallel, in_series, upsample }
+import multirate {
+  Chain, Fraction, delay, downsample, filter, identity, in_parallel, in_series, upsample,
+}
 import random
 
 fn random_filter(edit rng: random.Rng, size: Size) -> Chain {
   filter(List.filled_by(size, _ => rng.below(65536) - 32768), over: 32768)
 }
 
-fn timed(name: Str, work: fn() -> Text fails multirate.TooLarge) {
+// Returns the upper band of a two-band lattice.
+fn lattice(steps: Size) -> multirate.Polyphase {
+  var upper = identity().reduce(), lower = delay(1).reduce()
+  for i in 1..=steps {
+    k = filter([1], over: i + 1).reduce()
+    late = if i == 1 { lower } else { lower.then(delay(2).reduce()) }
+    (upper, lower) = (upper.minus(late.then(k)), late.plus(upper.then(k)))
+  }
+
+  upper
+}
+
+fn timed(name: Str, work: fn() -> Text fails multirate.RateMismatch | multirate.TooLarge) {
   start = Clock.monotonic()
   answer = work()
   Console.print("{name}: {answer}, in {Clock.monotonic() - start}")
@@ -53,4 +67,11 @@ fn main() {
 
   long = in_series(List.filled_by(100_000, _ => delay(1)))
   timed("judge 100,000 stages", () => "{long.round_trip()}")
+
+  for steps in [32, 256] {
+    timed(
+      "build a lattice of {steps} steps",
+      () => "{lattice(steps).multiplications_per_output()} weights",
+    )
+  }
 }

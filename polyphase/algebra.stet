@@ -21,6 +21,20 @@ pub fn Polyphase.then(self, next: Polyphase) -> Polyphase fails TooLarge {
   whole.simplest()
 }
 
+// Feeds the same input to both tables, and adds their outputs.
+pub fn Polyphase.plus(self, other: Polyphase) -> Polyphase fails RateMismatch | TooLarge {
+  if i128(@rows.size) * other.inputs_per_cycle != i128(other.rows.size) * @inputs_per_cycle {
+    fail RateMismatch { left: @rate(), right: other.rate() }
+  }
+
+  sum(self, other)
+}
+
+// Feeds the same input to both tables, and subtracts the other's output from this one's.
+pub fn Polyphase.minus(self, other: Polyphase) -> Polyphase fails RateMismatch | TooLarge {
+  @plus(other.negated())
+}
+
 // Feeds the same input to two tables of the same rate, and adds their outputs.
 pub fn sum(left: Polyphase, right: Polyphase) -> Polyphase fails TooLarge {
   require left.rows.size * right.inputs_per_cycle == right.rows.size * left.inputs_per_cycle
