@@ -1,7 +1,7 @@
 // The package's main promises, from the list that a user passes in to the list that they get back.
 
-import ./multirate { Chain, Fraction }
-import ./signal { Signal, impulse_at }
+import ./multirate { Chain, Fraction, RateMismatch }
+import ./signal { Signal, added, impulse_at, negated }
 
 // The reduced form gives exactly the chain's samples, and as many as the chain's rate calls for.
 pub fn reduce_and_run(chain: Chain, input: [Fraction]) -> List<Fraction> {
@@ -50,4 +50,30 @@ pub fn reduce_and_run_with_tail(chain: Chain, input: [Fraction]) -> List<Fractio
   }
 
   chain.reduce().run_with_tail(input)
+}
+
+// The sum of two tables gives exactly the sum of their chains' samples, if they have the same rate.
+pub fn add_tables_and_run(a: Chain, b: Chain, input: [Fraction]) -> List<Fraction> {
+  claim if succeeds { a.has_rate_of(b) }
+  claim if fails RateMismatch(_) { not a.has_rate_of(b) }
+  claim if succeeds {
+    every x: Signal {
+      if x.is_list(input) { added(a.output(x), b.output(x)).starts_with(result) }
+    }
+  }
+
+  a.reduce().plus(b.reduce()).run(input)
+}
+
+// Their difference gives exactly the difference.
+pub fn subtract_tables_and_run(a: Chain, b: Chain, input: [Fraction]) -> List<Fraction> {
+  claim if succeeds { a.has_rate_of(b) }
+  claim if fails RateMismatch(_) { not a.has_rate_of(b) }
+  claim if succeeds {
+    every x: Signal {
+      if x.is_list(input) { added(a.output(x), negated(b.output(x))).starts_with(result) }
+    }
+  }
+
+  a.reduce().minus(b.reduce()).run(input)
 }

@@ -23,6 +23,12 @@ pub fn Polyphase.then(self, next: Polyphase) -> Polyphase fails TooLarge {
 
 // Feeds the same input to both tables, and adds their outputs.
 pub fn Polyphase.plus(self, other: Polyphase) -> Polyphase fails RateMismatch | TooLarge {
+  claim (fails RateMismatch(_)) == not @has_rate_of(other)
+  claim if fails RateMismatch(mismatch) { mismatch.names(self, other) }
+  claim if @has_rate_of(other) and @is_modest() and other.is_modest() { succeeds }
+  claim if succeeds { acts_in_parallel(result, self, other) }
+  claim if succeeds and is_big_gcd_right() { result.is_simplest() }
+
   if i128(@rows.size) * other.inputs_per_cycle != i128(other.rows.size) * @inputs_per_cycle {
     fail RateMismatch { left: @rate(), right: other.rate() }
   }
@@ -32,6 +38,12 @@ pub fn Polyphase.plus(self, other: Polyphase) -> Polyphase fails RateMismatch | 
 
 // Feeds the same input to both tables, and subtracts the other's output from this one's.
 pub fn Polyphase.minus(self, other: Polyphase) -> Polyphase fails RateMismatch | TooLarge {
+  claim (fails RateMismatch(_)) == not @has_rate_of(other)
+  claim if fails RateMismatch(mismatch) { mismatch.names(self, other) }
+  claim if @has_rate_of(other) and @is_modest() and other.is_modest() { succeeds }
+  claim if succeeds { acts_as_difference(result, self, other) }
+  claim if succeeds and is_big_gcd_right() { result.is_simplest() }
+
   @plus(other.negated())
 }
 
@@ -72,6 +84,7 @@ internal fn Polyphase.negated(self) -> Polyphase {
   claim result.outputs_per_cycle() == @outputs_per_cycle()
     and result.inputs_per_cycle == @inputs_per_cycle
 
+  claim if @is_modest() { result.is_modest() }
   claim every x: Signal {
     every y: Signal {
       if @turns(x, y) { result.turns(x, negated(y)) }

@@ -45,6 +45,16 @@ pub spec fn Polyphase.has_rate(self, outputs: Int, inputs: Int) -> Bool {
   @rows.size * inputs == outputs * @inputs_per_cycle
 }
 
+pub spec fn Polyphase.has_rate_of(self, other: Polyphase) -> Bool {
+  @has_rate(other.rows.size, other.inputs_per_cycle)
+}
+
+// Whether the failure gives the rates of these two tables, in this order.
+pub spec fn RateMismatch.names(self, left: Polyphase, right: Polyphase) -> Bool {
+  left.has_rate(@left.numerator.value(), @left.denominator.value())
+    and right.has_rate(@right.numerator.value(), @right.denominator.value())
+}
+
 pub spec fn Polyphase.delays_by(self, delay: Int) -> Bool {
   @has_rate(1, 1) and every x: Signal { @turns(x, delayed(x, delay)) }
 }
@@ -88,6 +98,16 @@ pub spec fn acts_in_parallel(whole: Polyphase, left: Polyphase, right: Polyphase
     every y: Signal {
       every z: Signal {
         if left.turns(x, y) and right.turns(x, z) { whole.turns(x, added(y, z)) }
+      }
+    }
+  }
+}
+
+pub spec fn acts_as_difference(whole: Polyphase, left: Polyphase, right: Polyphase) -> Bool {
+  whole.has_rate_of(left) and every x: Signal {
+    every y: Signal {
+      every z: Signal {
+        if left.turns(x, y) and right.turns(x, z) { whole.turns(x, added(y, negated(z))) }
       }
     }
   }
