@@ -44,12 +44,12 @@ A chain has a `rate`, in outputs per input, and `reduce()` turns it into a `Poly
 | `multiplications_per_output()` | The weights that aren't 0, averaged over the phases. A cascade of filters can cost less as written. |
 | `phases()`, `outputs_per_cycle()`, `inputs_per_cycle`, `rate()` | The table itself. Printing it gives an equation for each phase. |
 | `a.then(b)` | Two tables in series. |
-| `a.plus(b)`, `a.minus(b)` | The sum or difference of two tables, whatever their cycles. It's `==` to the table of the same sum or difference of chains, and fails with `RateMismatch` or `TooLarge` as that does. |
+| `a.plus(b)`, `a.minus(b)` | The sum or difference of two tables, whatever their cycles. It's `==` to the table of the same sum or difference of chains, and fails with `RateMismatch` or `TooLarge` by the same rules. |
 
 Make samples with `samples([1, 2])`, `Fraction(3, 4)` or `Fraction.parse("0.75")`. A `Fraction` has `add`, `sub`, `mul`, `div`, `neg` and `to_float`.
 
 ## Sizes
-In bench/main.stet, converting a million 16-bit samples from 44.1 to 48 kHz, at 64 weights per output, takes about 0.25 s. It's some 60 times slower once the weights or the samples, over a common denominator, outgrow 64 bits. A sum that outgrows 128 bits slows just that one output. Reducing a converter from 44,100 to 44,101 Hz, which has 2.8 million weights, takes a few seconds.
+In bench/main.stet, converting a million 16-bit samples from 44.1 to 48 kHz, at 64 weights per output, takes about 0.25 s. It's some 60 times slower once the weights or the samples, over a common denominator, outgrow 64 bits. A sum that outgrows 128 bits slows just that one output. Reducing a converter from 44,100 to 44,101 Hz, which has 2.8 million weights, takes a few seconds. The lattice below takes about a millisecond.
 
 - **Memory.** A table has a row for each phase, so `upsample(n)` needs memory for n rows while it's reduced. Sums of branches need a row for each phase of their common cycle. Long delays and large `downsample` factors cost nothing in a table, but `run_with_tail` lists every sample of a delay. Running out of memory stops the program, so set your own limit on a factor or a delay that comes from outside.
 - **`TooLarge`.** A call fails with it if a position passes 2^56, or a list would pass 2^48 items. That includes positions between stages, and in `round_trip` the response to any impulse of the first cycle or at the start of the next, even if the answer itself would fit.
@@ -81,8 +81,9 @@ The proofs measure a chain by the textbook definitions in signal.stet and meanin
 - A chain that's called lossless gives back every input unchanged, after the delay that's reported.
 - Chains that are called equal have the same rate, and the same output for every input.
 - Branches with different rates are never added.
+- Adding or subtracting two tables gives exactly the sum or difference of their outputs. It fails with `RateMismatch` just when their rates differ, and that gives the two rates in order.
 - `phases` lists the weights that the table runs with, a reduced chain's `rate()` is the chain's, and `samples` keeps each number as it is.
-- Putting two tables in series, or adding them, never fails with `TooLarge` if their cycles and delays are within 2^24 samples. On a table, `run_with_tail` fails only if its output would pass 2^48 samples, and `round_trip` only if one of the impulses named under Sizes shows past position 2^56.
+- Putting two tables in series, or adding or subtracting them, never fails with `TooLarge` if their cycles and delays are within 2^24 samples. On a table, `run_with_tail` fails only if its output would pass 2^48 samples, and `round_trip` only if one of the impulses named under Sizes shows past position 2^56.
 - `run` and `run_with_tail` compute just as many outputs as they return. Over whole cycles, they multiply a weight by a sample no more often than the table's `multiplications_per_output()` says.
 - They multiply in machine integers whenever the table's weights fit in 64 bits, as it stores them over one denominator, and the samples have a common denominator that fits, over which their numerators fit too.
 
@@ -93,10 +94,13 @@ Those last two count calls of the functions that add up an output and that multi
 - Every lossless chain is called lossless.
 - A test input for damage gives the output that's reported, and that isn't a copy of it at any delay.
 - Branches with the same rate can always be added or subtracted.
+- The sum or difference of two chains' tables is `==` to the table of the chains' sum or difference (proved.stet).
 - Fractions are in lowest terms, so those with the same value are `==`.
 
 **Only tested,** on random chains and worked examples
 - That a whole chain is refused with `TooLarge` only for huge delays and factors, and that valid calls end and don't panic. That includes the search for a test input, which panics if it finds none.
+- That a sum of larger tables is `TooLarge` by the same rule as a sum of chains (tests/sums.tests).
+- That a long lattice can be built on tables (tests/lattices.tests).
 - That the output for a test input is listed in order.
 - That running allocates little more than its outputs need, when the numbers fit in machine integers (tests/work.tests).
 - That a long filter takes no time for inserted zeros, or for the silence around its input (tests/speed.tests).

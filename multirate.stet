@@ -143,6 +143,13 @@ pub fn Chain.plus(take self, take other: Chain) -> Chain fails RateMismatch {
 pub fn Chain.minus(take self, take other: Chain) -> Chain fails RateMismatch {
   claim if succeeds { (old self).has_rate_of(old other) }
   claim if is_big_gcd_right() and (old self).has_rate_of(old other) { succeeds }
+  claim if succeeds { result.rate == old @rate }
+  claim if succeeds {
+    every x: Signal {
+      result.output(x) == signal.added((old self).output(x), signal.negated((old other).output(x)))
+    }
+  }
+
   claim if succeeds {
     every x: Signal {
       signal.is_difference(result.output(x), (old self).output(x), (old other).output(x))

@@ -1,6 +1,7 @@
 // The package's main promises, from the list that a user passes in to the list that they get back.
 
-import ./multirate { Chain, Fraction, RateMismatch }
+import ./fraction { is_big_gcd_right }
+import ./multirate { Chain, Fraction, RateMismatch, alike_chains_reduce_alike }
 import ./signal { Signal, added, impulse_at, negated }
 
 // The reduced form gives exactly the chain's samples, and as many as the chain's rate calls for.
@@ -76,4 +77,30 @@ pub fn subtract_tables_and_run(a: Chain, b: Chain, input: [Fraction]) -> List<Fr
   }
 
   a.reduce().minus(b.reduce()).run(input)
+}
+
+// Adding two chains' tables gives the table of their sum.
+pub fn sums_agree(a: Chain, b: Chain) -> Bool {
+  claim if succeeds and is_big_gcd_right() { result }
+
+  chain = a.plus(b)
+  (of_chains, of_tables) = (chain.reduce(), a.reduce().plus(b.reduce()))
+  prove if is_big_gcd_right() { of_chains == of_tables } by {
+    alike_chains_reduce_alike(chain, chain, of_chains, of_tables)
+  }
+
+  of_chains == of_tables
+}
+
+// Subtracting them gives the table of their difference.
+pub fn differences_agree(a: Chain, b: Chain) -> Bool {
+  claim if succeeds and is_big_gcd_right() { result }
+
+  chain = a.minus(b)
+  (of_chains, of_tables) = (chain.reduce(), a.reduce().minus(b.reduce()))
+  prove if is_big_gcd_right() { of_chains == of_tables } by {
+    alike_chains_reduce_alike(chain, chain, of_chains, of_tables)
+  }
+
+  of_chains == of_tables
 }

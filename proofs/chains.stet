@@ -101,13 +101,18 @@ proof fn adding_regroups(a: Signal, b: Signal, c: Signal) {
   }
 }
 
-spec fn Chain.reduces_to(self, table: Polyphase) -> Bool {
+internal spec fn Chain.reduces_to(self, table: Polyphase) -> Bool {
   table.is_simplest()
     and table.has_rate(@rate.numerator.value(), @rate.denominator.value())
     and every x: Signal { table.turns(x, @output(x)) }
 }
 
-proof fn alike_chains_reduce_alike(a: Chain, b: Chain, a_table: Polyphase, b_table: Polyphase) {
+internal proof fn alike_chains_reduce_alike(
+  a: Chain,
+  b: Chain,
+  a_table: Polyphase,
+  b_table: Polyphase,
+) {
   require a.behaves_like(b), a.reduces_to(a_table), b.reduces_to(b_table)
 
   claim a_table == b_table
