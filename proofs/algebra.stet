@@ -291,9 +291,10 @@ proof fn opposite_turns(opposite: Polyphase, table: Polyphase) {
     }
   } by {
     (cycle, phase) = (at.n.floor_div(table.rows.size), at.n.floor_mod(table.rows.size))
-    start = cycle * table.inputs_per_cycle
-    total_in_cycle(table, x.numerators, 0, cycle, phase)
     total_in_cycle(opposite, x.numerators, 0, cycle, phase)
+
+    // Negating each weight of a row negates its total.
+    start = cycle * table.inputs_per_cycle
     dot_scales(opposite.rows[phase], table.rows[phase], -1, x.numerators, start)
   }
 }
