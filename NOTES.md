@@ -10,7 +10,8 @@ None.
 4. Branches or tables with different output rates are never added or subtracted, and those with the
    same rate are never refused for their rates.
 5. Two systems are equal exactly when they give the same output for every input.
-6. No weight or sample is ever rounded, and none overflows.
+6. No weight, sample or measure is ever rounded, and none overflows. Only a damage report's printing
+   rounds.
 7. Running a reduced form never computes a sample that's thrown away, and over whole cycles takes no
    more multiplications than it reports. That counts products of a weight and a sample, and not
    putting the input over one denominator, or each output in lowest terms. The count is an average,
@@ -20,6 +21,12 @@ None.
 9. As written, a difference costs the same as the sum of the same branches.
 10. Adding or subtracting two tables gives exactly the sum or difference of their outputs, for every
     input. The result is `==` to the table of the same sum or difference of chains.
+11. No input between -1 and 1 gives an output beyond the peak, or an error beyond the worst error,
+    and each test input reaches its value exactly.
+12. The worst error is 0 exactly when the system is lossless, and then the two delays agree.
+13. The steady part plus the aliasing part equals the system. The aliasing is 0 exactly when
+    delaying any input by one sample only delays its output by one.
+14. A printed worst error, distortion or aliasing is never smaller than the exact one.
 
 ## Other rules
 - Dropping samples keeps the first of each group, and inserting zeros puts them after each sample.
@@ -33,4 +40,8 @@ None.
   the tail follows rule 8. The input is silent before its first sample and after its last.
 - The limits on memory, nesting and positions are those that README.md gives under Sizes. There's no
   limit for the caller to set, and there are no wider positions.
-- A test input for damage is one impulse, or two of heights 2 and 1 if each comes out whole alone.
+- The test input in a verdict of damage is one impulse, or two of heights 2 and 1 if each comes out
+  whole alone.
+- A chain whose rate isn't 1 is refused a split or a report for its rate, even if it's also too
+  large to reduce.
+- An exponent's leading zeros count toward its four digits, so "1e00001" isn't a number.
