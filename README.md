@@ -46,7 +46,7 @@ A chain has a `rate`, in outputs per input, and `reduce()` turns it into a `Poly
 | `a.then(b)` | Two tables in series. |
 | `a.plus(b)`, `a.minus(b)` | The sum or difference of two tables, whatever their cycles. It's `==` to the table of the same sum or difference of chains, and fails with `RateMismatch` or `TooLarge` by the same rules. |
 
-Make samples with `samples([1, 2])`, `Fraction(3, 4)` or `Fraction.parse("0.75")`. A `Fraction` has `add`, `sub`, `mul`, `div`, `neg` and `to_float`.
+Make samples with `samples([1, 2])`, `Fraction(3, 4)` or `Fraction.parse("0.75")`, which also reads "3/4" and "7.5e-1" exactly. An exponent has an `e` or `E`, an optional sign and one to four digits, and can't follow a number with a slash. A `Fraction` has `add`, `sub`, `mul`, `div`, `neg` and `to_float`.
 
 ## Sizes
 In bench/main.stet, converting a million 16-bit samples from 44.1 to 48 kHz, at 64 weights per output, takes about 0.25 s. It's some 60 times slower once the weights or the samples, over a common denominator, outgrow 64 bits. A sum that outgrows 128 bits slows just that one output. Reducing a converter from 44,100 to 44,101 Hz, which has 2.8 million weights, takes a few seconds. The lattice below takes about a millisecond.

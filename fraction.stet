@@ -62,7 +62,7 @@ pub fn Fraction.of_big(take numerator: Integer, take denominator: Integer) -> Fr
   Fraction { numerator: above, denominator: below }
 }
 
-// Reads a number such as "-3", "3/4" or "0.125", and returns none for anything else.
+// Reads a number such as "-3", "3/4", "0.125" or "1.25e-1", and returns none for anything else.
 pub fn Fraction.parse(text: Str) -> Fraction? {
   if text.cut('/') is (above, some(below)) {
     denominator = try parse_integer(below)
@@ -70,11 +70,25 @@ pub fn Fraction.parse(text: Str) -> Fraction? {
     return Fraction.of_big(try parse_integer(above), denominator)
   }
 
-  (before_point, after_point) = text.cut('.')
+  (decimal, exponent_text) = if text.has('e') { text.cut('e') } else { text.cut('E') }
+  exponent = try parse_exponent(exponent_text else "0")
+  (before_point, after_point) = decimal.cut('.')
   places = after_point else ""
   if not places.bytes.all(byte => byte.is_digit()) { return none }
   digits = try parse_integer("{before_point}{places}")
-  Fraction.of_big(digits, Integer.from_int(10).pow(places.size))
+  (above, below) = times_power_of_ten(digits, Integer.from_int(1), exponent - places.size)
+  Fraction.of_big(above, below)
+}
+
+// Reads an optional sign, and one to four digits.
+fn parse_exponent(text: Str) -> Int? {
+  if text.bytes.count(byte => byte.is_digit()) > 4 { none } else { text.to_int() }
+}
+
+// Returns the numerator and denominator of `above / below * 10^exponent`, with nothing cancelled.
+fn times_power_of_ten(above: Integer, below: Integer, exponent: Int) -> (Integer, Integer) {
+  power = Integer.from_int(10).pow(exponent.abs())
+  if exponent >= 0 { (above.mul(power), below) } else { (above, below.mul(power)) }
 }
 
 fn parse_integer(text: Str) -> Integer? { Integer.parse_decimal(text, max_digits: text.size) }
