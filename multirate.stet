@@ -13,6 +13,7 @@ pub type Factor = polyphase.Factor
 pub type Polyphase = polyphase.Polyphase
 pub type RoundTrip = polyphase.RoundTrip
 pub type Damage = polyphase.Damage
+pub type Peak = polyphase.Peak
 pub type Sample = polyphase.Sample
 pub type Tap = polyphase.Tap
 pub type RateMismatch = polyphase.RateMismatch
@@ -270,6 +271,9 @@ pub fn Chain.round_trip(self) -> RoundTrip fails TooLarge {
 
   verdict
 }
+
+// Returns the largest output for inputs between -1 and 1, and an input that reaches it.
+pub fn Chain.peak(self) -> Peak fails TooLarge { @reduce().peak() }
 
 fn Stage.reduce(self) -> Polyphase fails TooLarge {
   proved require @has_one_rate()

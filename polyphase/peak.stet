@@ -1,0 +1,54 @@
+// Finds the largest output that a table can give, when every input sample is between -1 and 1.
+
+part of polyphase
+
+// No output is larger than `size`, and the one at position `at` is the earliest that can reach it.
+// The test input makes it exactly `size`. It lists, in order, the samples that this output reads,
+// each 1 or -1, and all others are 0.
+pub data Peak { size: Fraction, at: Size, input: List<Sample> }
+
+// An output is largest when each sample that it reads has the sign of its weight.
+pub fn Polyphase.peak(self) -> Peak fails TooLarge {
+  phase = @peak_phase()
+  (row, cycle) = (@rows[phase], @first_full_cycle(phase))
+  input = List.filled_by(row.size, n => {
+    term = row[row.size - 1 - n]
+    Sample {
+      at: position(cycle, @inputs_per_cycle, term.offset),
+      value: Fraction(term.weight.sign()),
+    }
+  })
+
+  Peak {
+    size: Fraction.of_big(size_of(row), @denominator),
+    at: position(cycle, @rows.size, phase),
+    input,
+  }
+}
+
+// Returns the phase whose weights are largest in all, and on a tie the one that's full soonest.
+fn Polyphase.peak_phase(self) -> Size {
+  var best: Size = 0, largest = size_of(@rows[0])
+  for phase in 1..@rows.size {
+    size = size_of(@rows[phase])
+    order = size.compare(largest)
+    if order > 0 or order == 0 and @first_full_cycle(phase) < @first_full_cycle(best) {
+      (best, largest) = (phase, size)
+    }
+  }
+
+  best
+}
+
+// Returns the first cycle in which a phase reads none of the silence before the input.
+fn Polyphase.first_full_cycle(self, phase: Size) -> Int {
+  oldest = @rows[phase].last() else return 0
+  (-oldest.offset).ceil_div(@inputs_per_cycle)
+}
+
+// Adds up the sizes of a row's weights.
+fn size_of(row: [Term]) -> Integer {
+  var size = Integer.from_int(0)
+  for term in row { size = size.add(term.weight.abs()) }
+  size
+}
