@@ -14,9 +14,11 @@ pub type Polyphase = polyphase.Polyphase
 pub type RoundTrip = polyphase.RoundTrip
 pub type Damage = polyphase.Damage
 pub type Peak = polyphase.Peak
+pub type Split = polyphase.Split
 pub type Sample = polyphase.Sample
 pub type Tap = polyphase.Tap
 pub type RateMismatch = polyphase.RateMismatch
+pub type NotRateOne = polyphase.NotRateOne
 pub type TooLarge = polyphase.TooLarge
 
 // A stream as claims see it. Code uses lists of fractions.
@@ -274,6 +276,15 @@ pub fn Chain.round_trip(self) -> RoundTrip fails TooLarge {
 
 // Returns the largest output for inputs between -1 and 1, and an input that reaches it.
 pub fn Chain.peak(self) -> Peak fails TooLarge { @reduce().peak() }
+
+// Returns the filter that a chain of rate 1 applies on average, and the rest of what it does.
+pub fn Chain.split(self) -> Split fails NotRateOne | TooLarge { @reduce_round_trip().split() }
+
+// The rate is checked first, since a chain with the wrong one may be too large to reduce.
+fn Chain.reduce_round_trip(self) -> Polyphase fails NotRateOne | TooLarge {
+  if @rate.numerator != @rate.denominator { fail NotRateOne { rate: @rate } }
+  @reduce()
+}
 
 fn Stage.reduce(self) -> Polyphase fails TooLarge {
   proved require @has_one_rate()

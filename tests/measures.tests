@@ -1,7 +1,11 @@
-// A slow model of the peak. It never sees a table, and finds each weight by sending an impulse
-// through the chain as it was written.
+// A slow model of the peak and the split. It never sees a table, and finds each weight by sending
+// an impulse through the chain as it was written.
 
-import multirate { Chain, Fraction, Peak, Sample }
+import multirate {
+  Chain, Factor, Fraction, Peak, Sample, delay, downsample, filter, in_parallel, in_series,
+  upsample,
+}
+import random
 
 // This many inputs are enough for any random recipe of depth 2 to fill up, and then run a cycle.
 pub const window = 48
@@ -41,6 +45,42 @@ pub fn peak_of(weights: [List<Fraction>]) -> Peak {
   }
 
   peak
+}
+
+// Every cycle of `random_round_trip` goes into this one evenly, and no lag is as long as the rest
+// of the window.
+const common_cycle = 12
+
+// Returns a chain of rate 1. Its small weights often tie or cancel.
+pub fn random_round_trip(edit rng: random.Rng) -> Chain {
+  in_parallel(List.filled_by(1 + rng.below(3), _ => {
+    band(random_filter(edit rng), 1 + rng.below(4), random_filter(edit rng))
+  }))
+}
+
+fn random_filter(edit rng: random.Rng) -> Chain {
+  weights = List.filled_by(1 + rng.below(3), _ => rng.below(5) - 2)
+  delay(rng.below(3)).then(filter(weights, over: 1 + rng.below(2)))
+}
+
+pub fn band(analysis: Chain, factor: Factor, synthesis: Chain) -> Chain {
+  in_series([analysis, downsample(factor), upsample(factor), synthesis])
+}
+
+// Returns the average weight at each lag, over the last outputs in the window.
+pub fn steady_of(weights: [List<Fraction>]) -> List<Fraction> {
+  List.filled_by(window - common_cycle, lag => {
+    var total = Fraction(0)
+    for n in window - common_cycle..window { total = total.add(weights[n][n - lag]) }
+    total.div(Fraction(common_cycle))
+  })
+}
+
+// Returns the weights of the system minus a plain filter.
+pub fn without(weights: [List<Fraction>], plain: [Fraction]) -> List<List<Fraction>> {
+  List.filled_by(window, n => {
+    List.filled_by(window, m => weights[n][m].sub(plain.get(n - m) else Fraction(0)))
+  })
 }
 
 // Writes out a test input, with its zeros.
