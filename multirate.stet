@@ -13,6 +13,7 @@ pub type Factor = polyphase.Factor
 pub type Polyphase = polyphase.Polyphase
 pub type RoundTrip = polyphase.RoundTrip
 pub type Damage = polyphase.Damage
+pub type DamageReport = polyphase.DamageReport
 pub type Peak = polyphase.Peak
 pub type Split = polyphase.Split
 pub type Sample = polyphase.Sample
@@ -279,6 +280,11 @@ pub fn Chain.peak(self) -> Peak fails TooLarge { @reduce().peak() }
 
 // Returns the filter that a chain of rate 1 applies on average, and the rest of what it does.
 pub fn Chain.split(self) -> Split fails NotRateOne | TooLarge { @reduce_round_trip().split() }
+
+// Measures how far a chain of rate 1 is from lossless.
+pub fn Chain.damage_report(self) -> DamageReport fails NotRateOne | TooLarge {
+  @reduce_round_trip().damage_report()
+}
 
 // The rate is checked first, since a chain with the wrong one may be too large to reduce.
 fn Chain.reduce_round_trip(self) -> Polyphase fails NotRateOne | TooLarge {

@@ -1,9 +1,9 @@
-// A slow model of the peak and the split. It never sees a table, and finds each weight by sending
-// an impulse through the chain as it was written.
+// A slow model of the peak, the split and the damage report. It never sees a table, and finds each
+// weight by sending an impulse through the chain as it was written.
 
 import multirate {
-  Chain, Factor, Fraction, Peak, Sample, delay, downsample, filter, in_parallel, in_series,
-  upsample,
+  Chain, DamageReport, Factor, Fraction, Peak, Sample, delay, downsample, filter, in_parallel,
+  in_series, upsample,
 }
 import random
 
@@ -81,6 +81,20 @@ pub fn without(weights: [List<Fraction>], plain: [Fraction]) -> List<List<Fracti
   List.filled_by(window, n => {
     List.filled_by(window, m => weights[n][m].sub(plain.get(n - m) else Fraction(0)))
   })
+}
+
+pub fn report_of(weights: [List<Fraction>]) -> DamageReport {
+  steady = steady_of(weights)
+  late = steady.find_where(
+    weight => steady.all(other => not exceeds(size_of(other), size_of(weight)))
+  ) else panic("some weight is largest")
+  DamageReport {
+    delay: late,
+    gain: steady[late],
+    worst_error: peak_of(without(weights, List.filled(late, Fraction(0)) + [Fraction(1)])),
+    distortion: total_size(steady[..late] + steady[late + 1..]),
+    aliasing: peak_of(without(weights, steady)).size,
+  }
 }
 
 // Writes out a test input, with its zeros.

@@ -60,3 +60,9 @@ test "a long filter does no work for the silence on either side of its input" (s
     expect output[n] == height.mul(Fraction(weights.get(n - first) else 0))
   }
 }
+
+test "a report takes about as many steps as the table has weights, however large its aliasing" {
+  hold = in_series([downsample(44_100), upsample(44_100), filter(List.filled(44_100, 1))])
+  expect "{hold.damage_report()}"
+    == "delay 0, gain 2.27e-5, worst error 2.00e0, distortion 1.00e0, aliasing 2.00e0"
+}

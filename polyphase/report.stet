@@ -1,0 +1,83 @@
+// Measures how far a round trip is from lossless, and in what way.
+
+part of polyphase
+
+// The delay and the gain are the lag and the value of the steady part's largest weight, and the
+// distortion adds up the sizes of its others. The worst error is the peak of the system minus that
+// delay, and the aliasing is the size of the aliasing part's peak.
+pub data DamageReport {
+  delay: Size,
+  gain: Fraction,
+  worst_error: Peak,
+  distortion: Fraction,
+  aliasing: Fraction,
+}
+
+// Damage is rounded up, so that it never reads smaller than it is.
+pub DamageReport is Shown {
+  fn text(self) -> Text {
+    "delay {@delay}, gain {@gain.scientific(:half_up)}, "
+      + "worst error {@worst_error.size.scientific(:up)}, "
+      + "distortion {@distortion.scientific(:up)}, aliasing {@aliasing.scientific(:up)}"
+  }
+}
+
+pub fn Polyphase.damage_report(self) -> DamageReport fails NotRateOne | TooLarge {
+  steady = @averaged()
+  totals = steady.rows[0]
+  largest = largest_term(totals)
+  delay = Size.of(-largest.offset) else panic("nothing looks ahead")
+  DamageReport {
+    delay,
+    gain: steady.weight_of(largest),
+    worst_error: sum(self, of_delay(delay).negated()).peak(),
+    distortion: Fraction.of_big(size_of(totals).sub(largest.weight.abs()), steady.denominator),
+    aliasing: Fraction.of_big(@aliasing_size(totals), steady.denominator),
+  }
+}
+
+// Returns the newest of the terms whose weights are largest, or a weight of 0 with no lag.
+fn largest_term(row: [Term]) -> Term {
+  var largest = Term { offset: 0, weight: Integer.from_int(0) }
+  for term in row {
+    if term.weight.abs().compare(largest.weight.abs()) > 0 { largest = term }
+  }
+
+  largest
+}
+
+// Returns the aliasing part's peak, over the denominator of the steady part's `totals`. That table
+// isn't built, since each of its phases has every lag of the steady part. Holding each sample for n
+// outputs takes n weights, and its aliasing part would take n^2.
+fn Polyphase.aliasing_size(self, totals: [Term]) -> Integer {
+  steady_size = size_of(totals)
+  var largest = Integer.from_int(0)
+  for phase in 0..@rows.size {
+    size = steady_size.add(@size_beyond_steady(phase, totals))
+    if size.compare(largest) > 0 { largest = size }
+  }
+
+  largest
+}
+
+// Returns how much larger a phase of the aliasing part is than the steady part. Their weights are
+// the same size, except at the lags where this table's phase has a term.
+fn Polyphase.size_beyond_steady(self, phase: Size, totals: [Term]) -> Integer {
+  var extra = Integer.from_int(0)
+  for term in @rows[phase] {
+    total = weight_in(totals, term.offset - phase)
+    extra = extra.add(term.weight.mul_int(@rows.size).sub(total).abs()).sub(total.abs())
+  }
+
+  extra
+}
+
+fn weight_in(row: [Term], offset: Int) -> Integer {
+  proved require is_newest_first(row)
+
+  if row.get(count_from(row, offset + 1)) is some(term) and term.offset == offset {
+    term.weight
+  } else {
+    Integer.from_int(0)
+  }
+}
