@@ -1,5 +1,5 @@
 # multirate
-A Stet package for filters that change rate. Compose finite filters, delays, sample dropping and zero insertion, in series or in parallel. The package reduces the arrangement to a table with one filter for each phase of its cycle. The table decides equality, counts multiplications, runs without computing dropped samples, and says whether a round trip is lossless. Weights and samples are exact fractions of any size.
+A Stet package for filters that change rate. Compose finite filters, delays, sample dropping and zero insertion, in series or in parallel. The package reduces the arrangement to a table with one filter for each phase of its cycle. The table decides equality, counts multiplications, runs without computing dropped samples, and says whether a round trip is lossless, or how far it is from that. Weights and samples are exact fractions of any size.
 
 Add it with `stet add DIR dsp/multirate`, where DIR is this folder. Then:
 
@@ -33,7 +33,7 @@ demo/main.stet has more. Build it with `stet build demo/main.stet -o tmp/demo`.
 | `a.then(b)`, `in_series(chains)` | Feeds each chain to the next. |
 | `a.plus(b)`, `a.minus(b)`, `in_parallel(chains)` | Combines branches that share an input. Fails with `RateMismatch` if their rates differ. |
 
-A chain has a `rate`, in outputs per input, and `reduce()` turns it into a `Polyphase`. It also has `equals(other)` and `round_trip()`, which reduce it for you, and `run_stage_by_stage(input)` and `multiplications_per_output()`, which take it as written. That count is of the filters' weights that aren't 0, so `minus` costs what `plus` does, and a `filter([-1])` costs 1.
+A chain has a `rate`, in outputs per input, and `reduce()` turns it into a `Polyphase`. It also has `equals(other)`, `round_trip()`, `peak()`, `split()` and `damage_report()`, which reduce it for you, and `run_stage_by_stage(input)` and `multiplications_per_output()`, which take it as written. That count is of the filters' weights that aren't 0, so `minus` costs what `plus` does, and a `filter([-1])` costs 1.
 
 | On a `Polyphase` | What it gives |
 |-|-|
@@ -41,6 +41,7 @@ A chain has a `rate`, in outputs per input, and `reduce()` turns it into a `Poly
 | `run_with_tail(input)` | The same, continued to the last output that reads one of the input's samples. All that would follow is 0. |
 | `a == b` | Whether the two have the same rate, and the same output for every input. |
 | `round_trip()` | `:lossless(delay)`, or `:damaged(damage)` with a test `input` and the samples of its `output` that aren't 0. |
+| `peak()`, `split()`, `damage_report()` | See Measuring damage, below. |
 | `multiplications_per_output()` | The weights that aren't 0, averaged over the phases. A cascade of filters can cost less as written. |
 | `phases()`, `outputs_per_cycle()`, `inputs_per_cycle`, `rate()` | The table itself. Printing it gives an equation for each phase. |
 | `a.then(b)` | Two tables in series. |
@@ -48,11 +49,59 @@ A chain has a `rate`, in outputs per input, and `reduce()` turns it into a `Poly
 
 Make samples with `samples([1, 2])`, `Fraction(3, 4)` or `Fraction.parse("0.75")`, which also reads "3/4" and "7.5e-1" exactly. An exponent has an `e` or `E`, an optional sign and one to four digits, and can't follow a number with a slash. A `Fraction` has `add`, `sub`, `mul`, `div`, `neg` and `to_float`.
 
-## Sizes
-In bench/main.stet, converting a million 16-bit samples from 44.1 to 48 kHz, at 64 weights per output, takes about 0.25 s. It's some 60 times slower once the weights or the samples, over a common denominator, outgrow 64 bits. A sum that outgrows 128 bits slows just that one output. Reducing a converter from 44,100 to 44,101 Hz, which has 2.8 million weights, takes a few seconds. The lattice below takes about a millisecond.
+## Measuring damage
+A bank whose weights were rounded for print is called damaged, since the verdict has no tolerance. Its report says how large the damage is, and of what kind. To compare any two systems of the same rate, take the peak of their difference.
 
-- **Memory.** A table has a row for each phase, so `upsample(n)` needs memory for n rows while it's reduced. Sums of branches need a row for each phase of their common cycle. Long delays and large `downsample` factors cost nothing in a table, but `run_with_tail` lists every sample of a delay. Running out of memory stops the program, so set your own limit on a factor or a delay that comes from outside.
-- **`TooLarge`.** A call fails with it if a position passes 2^56, or a list would pass 2^48 items. That includes positions between stages, and in `round_trip` the response to any impulse of the first cycle or at the start of the next, even if the answer itself would fit.
+```stet
+import dsp/multirate { Chain, Fraction, downsample, filter, fraction_filter, in_series, upsample }
+
+fn published(weights: [Str]) -> List<Fraction> {
+  weights.map(weight => Fraction.parse(weight) else panic("not a number"))
+}
+
+fn band(weights: [Fraction]) -> Chain {
+  (analysis, synthesis) = (fraction_filter(weights), fraction_filter(weights.reversed()))
+  in_series([analysis, downsample(2), upsample(2), synthesis])
+}
+
+fn main() {
+  // Judge the Daubechies 4 bank, as it's published.
+  low = published([
+    "4.829629131445341e-1", "8.365163037378079e-1", "2.241438680420134e-1", "-1.294095225512604e-1",
+  ])
+
+  high = [low[3], low[2].neg(), low[1], low[0].neg()]
+  Console.print("{band(low).plus(band(high)).damage_report()}")
+  // delay 3, gain 1.00e0, worst error 6.91e-17, distortion 3.12e-17, aliasing 0
+
+  // Find the most that shortening a converter's weights can change its output.
+  before = in_series([upsample(3), filter([1, 2, 3, 2, 1], over: 3), downsample(2)])
+  after = in_series([upsample(3), filter([33, 67, 100, 67, 33], over: 100), downsample(2)])
+  change = before.minus(after).peak()
+  Console.print("{change.size} at output {change.at}")  // 1/150 at output 2
+}
+```
+
+- **`peak()`** gives a `Peak`, at any rate. Its `size` is the largest that an output can reach when every input sample is between -1 and 1, and `at` is the earliest output that can. Its test `input` makes that output exactly `size`. It lists, by rising position, the samples that the output reads, each 1 or -1, and all others are 0. A silent system has size 0, position 0 and an empty list.
+- **`split()`** gives a `Split` of two tables. `steady` is a plain filter, whose weight at each lag is the average over the phases of the cycle. `aliasing` is the system minus that.
+- **`damage_report()`** gives a `DamageReport`:
+
+| Field | What it is |
+|-|-|
+| `delay`, `gain` | The lag and the signed value of the steady part's weight of largest size, or on a tie the one with the smallest lag. Both are 0 if the steady part is silent. |
+| `worst_error` | The `Peak` of the system minus a pure delay of that length. The gain isn't divided out. |
+| `distortion` | The sum of the sizes of the steady part's other weights. |
+| `aliasing` | The size of the aliasing part's peak. |
+
+Every value is exact, and only printing a report rounds, to three digits. The gain goes to the nearest, with halves away from 0, and the last three go up, so that damage never reads smaller than it is. Only an exact 0 prints as `0`.
+
+At any rate but 1, `split` and `damage_report` fail with `NotRateOne`, which holds the `rate`.
+
+## Sizes
+In bench/main.stet, converting a million 16-bit samples from 44.1 to 48 kHz, at 64 weights per output, takes about 0.25 s. It's some 60 times slower once the weights or the samples, over a common denominator, outgrow 64 bits. A sum that outgrows 128 bits slows just that one output. Reducing a converter from 44,100 to 44,101 Hz, which has 2.8 million weights, takes a few seconds. The lattice below takes about a millisecond. A report on a table of 3 million weights takes about 2 s, and its peak 0.25 s.
+
+- **Memory.** A table has a row for each phase, so `upsample(n)` needs memory for n rows while it's reduced. Sums of branches need a row for each phase of their common cycle. The aliasing part of a `split` can have a weight for each phase at each of the system's lags, which is n² for holding a sample n times. A report doesn't build it. Long delays and large `downsample` factors cost nothing in a table, but `run_with_tail` lists every sample of a delay. Running out of memory stops the program, so set your own limit on a factor or a delay that comes from outside.
+- **`TooLarge`.** A call fails with it if a position passes 2^56, or a list would pass 2^48 items. That includes positions between stages, and in `round_trip` the response to any impulse of the first cycle or at the start of the next, even if the answer itself would fit. It also includes the positions of a peak's output and test input, and in `split` and `damage_report` the lag of any weight.
 - **Many stages or branches.** Each one rebuilds the table so far. A filter that's written as 10,000 branches takes seconds to reduce, and `filter` is far quicker. Branches that are nested more than some 100,000 deep overflow the stack, which panics.
 - **Lattices.** A chain that's used twice is copied, so a lattice of chains doubles in size with each step. Write it on tables, which stay as small as the filters that they stand for:
 
