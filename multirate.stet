@@ -276,7 +276,13 @@ pub fn Chain.round_trip(self) -> RoundTrip fails TooLarge {
 }
 
 // Returns the largest output for inputs between -1 and 1, and an input that reaches it.
-pub fn Chain.peak(self) -> Peak fails TooLarge { @reduce().peak() }
+pub fn Chain.peak(self) -> Peak fails TooLarge {
+  claim if succeeds {
+    result.has_test_input() and every x: Signal { result.holds_for(x, @output(x)) }
+  }
+
+  @reduce().peak()
+}
 
 // Returns the filter that a chain of rate 1 applies on average, and the rest of what it does.
 pub fn Chain.split(self) -> Split fails NotRateOne | TooLarge { @reduce_round_trip().split() }

@@ -3,15 +3,15 @@
 part polyphase/algebra, polyphase/meaning, polyphase/narrow, polyphase/peak, polyphase/reading
 part polyphase/report, polyphase/round_trip, polyphase/running, polyphase/simplest, polyphase/split
 part polyphase/work
-part proofs/algebra, proofs/cycles, proofs/damage, proofs/responses, proofs/running
+part proofs/algebra, proofs/cycles, proofs/damage, proofs/peaks, proofs/responses, proofs/running
 part proofs/stages, proofs/shortest, proofs/tails, proofs/unique, proofs/weights, proofs/work
 
 import big { Integer }
 import ./divisors { Whole, divides, gcd_of, quotient }
 import ./fraction { Fraction, is_big_gcd_right }
 import ./signal {
-  Position, Signal, added, delayed, downsampled, filtered, impulse_at, item, negated, same_samples,
-  scaled, upsampled,
+  Position, Signal, added, delayed, downsampled, filtered, impulse_at, item, magnitude, negated,
+  same_samples, scaled, upsampled,
 }
 
 // How many times faster or slower a stage makes a stream.

@@ -141,3 +141,15 @@ pub spec fn Signal.is_silent_from(self, position: Int) -> Bool {
     if at.n >= position { @at(at.n) == 0 }
   }
 }
+
+pub spec fn magnitude(number: Int) -> Int { max(number, -number) }
+
+// Whether every sample is between -1 and 1.
+pub spec fn Signal.is_in_range(self) -> Bool {
+  every at: Position { magnitude(@at(at.n)) <= @denominator }
+}
+
+// Returns a number with the sign of |sample n| - limit.
+pub spec fn Signal.excess(self, n: Int, limit: Fraction) -> Int {
+  magnitude(@at(n)) * limit.denominator.value() - limit.numerator.value() * @denominator
+}

@@ -82,6 +82,38 @@ spec fn lists_all(samples: [Sample], y: Signal) -> Bool {
     }
 }
 
+pub spec fn Polyphase.has_peak(self, peak: Peak) -> Bool {
+  peak.has_test_input() and every x: Signal {
+    every y: Signal {
+      if @turns(x, y) { peak.holds_for(x, y) }
+    }
+  }
+}
+
+// Whether the test input is a list of 1s and -1s, by rising position.
+pub spec fn Peak.has_test_input(self) -> Bool {
+  (every sample in @input {
+    sample.value.stands_for(1, 1) or sample.value.stands_for(-1, 1)
+  }) and every n in 1..@input.size { @input[n - 1].at < @input[n].at }
+}
+
+// Whether the peak is right about an input x that gives the output y.
+pub spec fn Peak.holds_for(self, x: Signal, y: Signal) -> Bool {
+  (if x.is_in_range() { @bounds(y) })
+    and (if has_samples(x, @input) { @size.stands_for(y.at(@at), y.denominator) })
+}
+
+// Whether no sample is beyond the peak, and none reaches it before its position.
+spec fn Peak.bounds(self, y: Signal) -> Bool {
+  every at: Position {
+    if 0 <= at.n < @at { y.excess(at.n, @size) < 0 } else { y.excess(at.n, @size) <= 0 }
+  }
+}
+
+spec fn has_samples(x: Signal, samples: [Sample]) -> Bool {
+  every sample in samples { sample.value.stands_for(x.at(sample.at), x.denominator) }
+}
+
 pub spec fn acts_in_series(whole: Polyphase, first: Polyphase, next: Polyphase) -> Bool {
   whole.has_rate(first.rows.size * next.rows.size, first.inputs_per_cycle * next.inputs_per_cycle)
     and every x: Signal {

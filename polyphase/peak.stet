@@ -7,29 +7,37 @@ part of polyphase
 // each 1 or -1, and all others are 0.
 pub data Peak { size: Fraction, at: Size, input: List<Sample> }
 
-// An output is largest when each sample that it reads has the sign of its weight.
 pub fn Polyphase.peak(self) -> Peak fails TooLarge {
+  claim if succeeds { @has_peak(result) }
+  claim if succeeds { @has_largest_row(result.size) }
+
   phase = @peak_phase()
   (row, cycle) = (@rows[phase], @first_full_cycle(phase))
-  input = List.filled_by(row.size, n => {
-    term = row[row.size - 1 - n]
-    Sample {
-      at: position(cycle, @inputs_per_cycle, term.offset),
-      value: Fraction(term.weight.sign()),
-    }
-  })
+  input = List.filled_by(row.size, n => @test_sample(cycle, row[row.size - 1 - n]))
+  size = Fraction.of_big(size_of(row), @denominator)
+  peak = Peak { size, at: position(cycle, @rows.size, phase), input }
+  proof peak_holds(self, peak, phase)
+  peak
+}
 
-  Peak {
-    size: Fraction.of_big(size_of(row), @denominator),
-    at: position(cycle, @rows.size, phase),
-    input,
+// An output is largest when each sample that it reads has the sign of its weight.
+fn Polyphase.test_sample(self, cycle: Int, term: Term) -> Sample fails TooLarge {
+  claim if succeeds { follows_sign(result, term, cycle * @inputs_per_cycle) }
+
+  Sample {
+    at: position(cycle, @inputs_per_cycle, term.offset),
+    value: Fraction(if term.weight.negative { -1 } else { 1 }),
   }
 }
 
 // Returns the phase whose weights are largest in all, and on a tie the one that's full soonest.
 fn Polyphase.peak_phase(self) -> Size {
+  claim @leads(result, @rows.size)
+
   var best: Size = 0, largest = size_of(@rows[0])
   for phase in 1..@rows.size {
+    invariant @leads(best, phase) and largest.value() == row_size(@rows[best])
+
     size = size_of(@rows[phase])
     order = size.compare(largest)
     if order > 0 or order == 0 and @first_full_cycle(phase) < @first_full_cycle(best) {
@@ -42,12 +50,16 @@ fn Polyphase.peak_phase(self) -> Size {
 
 // Returns the first cycle in which a phase reads none of the silence before the input.
 fn Polyphase.first_full_cycle(self, phase: Size) -> Int {
+  claim result == @full_from(phase)
+
   oldest = @rows[phase].last() else return 0
   (-oldest.offset).ceil_div(@inputs_per_cycle)
 }
 
 // Adds up the sizes of a row's weights.
 fn size_of(row: [Term]) -> Integer {
+  claim result.value() == row_size(row)
+
   var size = Integer.from_int(0)
   for term in row { size = size.add(term.weight.abs()) }
   size

@@ -50,6 +50,8 @@ fn largest_term(row: [Term]) -> Term {
 // isn't built, since each of its phases has every lag of the steady part. Holding each sample for n
 // outputs takes n weights, and its aliasing part would take n^2.
 fn Polyphase.aliasing_size(self, totals: [Term]) -> Integer {
+  proved require is_newest_first(totals)
+
   steady_size = size_of(totals)
   var largest = Integer.from_int(0)
   for phase in 0..@rows.size {
@@ -63,6 +65,8 @@ fn Polyphase.aliasing_size(self, totals: [Term]) -> Integer {
 // Returns how much larger a phase of the aliasing part is than the steady part. Their weights are
 // the same size, except at the lags where this table's phase has a term.
 fn Polyphase.size_beyond_steady(self, phase: Size, totals: [Term]) -> Integer {
+  proved require is_newest_first(totals)
+
   var extra = Integer.from_int(0)
   for term in @rows[phase] {
     total = weight_in(totals, term.offset - phase)
