@@ -285,7 +285,12 @@ pub fn Chain.peak(self) -> Peak fails TooLarge {
 }
 
 // Returns the filter that a chain of rate 1 applies on average, and the rest of what it does.
-pub fn Chain.split(self) -> Split fails NotRateOne | TooLarge { @reduce_round_trip().split() }
+pub fn Chain.split(self) -> Split fails NotRateOne | TooLarge {
+  claim (fails NotRateOne(_)) == not @rate.stands_for(1, 1)
+  claim if fails NotRateOne(refusal) { refusal.rate == @rate }
+
+  @reduce_round_trip().split()
+}
 
 // Measures how far a chain of rate 1 is from lossless.
 pub fn Chain.damage_report(self) -> DamageReport fails NotRateOne | TooLarge {
@@ -294,6 +299,15 @@ pub fn Chain.damage_report(self) -> DamageReport fails NotRateOne | TooLarge {
 
 // The rate is checked first, since a chain with the wrong one may be too large to reduce.
 fn Chain.reduce_round_trip(self) -> Polyphase fails NotRateOne | TooLarge {
+  claim (fails NotRateOne(_)) == not @rate.stands_for(1, 1)
+  claim if fails NotRateOne(refusal) { refusal.rate == @rate }
+  claim if succeeds {
+    result.has_rate(1, 1) and every x: Signal { result.turns(x, @output(x)) }
+  }
+
+  claim if succeeds and is_big_gcd_right() { @reduces_to(result) }
+
+  proof @rate.numerator.equals_by_value(@rate.denominator)
   if @rate.numerator != @rate.denominator { fail NotRateOne { rate: @rate } }
   @reduce()
 }

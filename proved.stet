@@ -2,6 +2,7 @@
 
 import ./fraction { is_big_gcd_right }
 import ./multirate { Chain, Fraction, RateMismatch, alike_chains_reduce_alike }
+import ./polyphase
 import ./signal { Signal, added, impulse_at, negated }
 
 // The reduced form gives exactly the chain's samples, and as many as the chain's rate calls for.
@@ -103,4 +104,19 @@ pub fn differences_agree(a: Chain, b: Chain) -> Bool {
   }
 
   of_chains == of_tables
+}
+
+// The steady part plus the aliasing part is the system.
+pub fn parts_add_up(chain: Chain) -> Bool {
+  claim never (fails RateMismatch(_))
+  claim if succeeds and is_big_gcd_right() { result }
+
+  table = chain.reduce()
+  split = table.split()
+  whole = split.steady.plus(split.aliasing)
+  prove if is_big_gcd_right() { whole == table } by {
+    polyphase.parts_make_whole(table, split, whole)
+  }
+
+  whole == table
 }

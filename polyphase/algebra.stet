@@ -27,6 +27,7 @@ pub fn Polyphase.plus(self, other: Polyphase) -> Polyphase fails RateMismatch | 
   claim if fails RateMismatch(mismatch) { mismatch.names(self, other) }
   claim if @has_rate_of(other) and @is_modest() and other.is_modest() { succeeds }
   claim if succeeds { acts_in_parallel(result, self, other) }
+  claim if succeeds { weighs_as_sum(result, self, other, 1) }
   claim if succeeds and is_big_gcd_right() { result.is_simplest() }
 
   if i128(@rows.size) * other.inputs_per_cycle != i128(other.rows.size) * @inputs_per_cycle {
@@ -53,6 +54,7 @@ pub fn sum(left: Polyphase, right: Polyphase) -> Polyphase fails TooLarge {
 
   claim if left.is_modest() and right.is_modest() { succeeds }
   claim if succeeds { acts_in_parallel(result, left, right) }
+  claim if succeeds { weighs_as_sum(result, left, right, 1) }
   claim if succeeds and is_big_gcd_right() { result.is_simplest() }
 
   (left_cycles, right_cycles) = cycles_to_meet(left.rows.size, right.rows.size)
@@ -60,7 +62,18 @@ pub fn sum(left: Polyphase, right: Polyphase) -> Polyphase fails TooLarge {
   rows = List.filled_by(row_count(left_cycles, left), n => row_of_sum(left, right, n))
   whole = Polyphase { inputs_per_cycle, rows, denominator: left.denominator.mul(right.denominator) }
   proof sum_turns(whole, left, right, left_cycles, right_cycles)
+  proof sum_weighs(whole, left, right, left_cycles, right_cycles)
   whole.simplest()
+}
+
+// Like `minus`, for two tables that are known to have the same rate.
+fn difference(left: Polyphase, right: Polyphase) -> Polyphase fails TooLarge {
+  claim if left.is_modest() and right.is_modest() { succeeds }
+  claim if succeeds { acts_as_difference(result, left, right) }
+  claim if succeeds { weighs_as_sum(result, left, right, -1) }
+  claim if succeeds and is_big_gcd_right() { result.is_simplest() }
+
+  sum(left, right.negated())
 }
 
 fn row_of_sum(left: Polyphase, right: Polyphase, n: Size) -> List<Term> fails TooLarge {
@@ -85,6 +98,7 @@ internal fn Polyphase.negated(self) -> Polyphase {
     and result.inputs_per_cycle == @inputs_per_cycle
 
   claim if @is_modest() { result.is_modest() }
+  claim result.weighs_opposite_to(self)
   claim every x: Signal {
     every y: Signal {
       if @turns(x, y) { result.turns(x, negated(y)) }
@@ -93,6 +107,7 @@ internal fn Polyphase.negated(self) -> Polyphase {
 
   opposite = Polyphase { ..self, rows: @rows.map(negated_row) }
   proof opposite_turns(opposite, self)
+  proof opposite_weighs(opposite, self)
   opposite
 }
 

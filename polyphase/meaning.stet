@@ -55,6 +55,10 @@ pub spec fn RateMismatch.names(self, left: Polyphase, right: Polyphase) -> Bool 
     and right.has_rate(@right.numerator.value(), @right.denominator.value())
 }
 
+pub spec fn NotRateOne.names(self, table: Polyphase) -> Bool {
+  table.has_rate(@rate.numerator.value(), @rate.denominator.value())
+}
+
 pub spec fn Polyphase.delays_by(self, delay: Int) -> Bool {
   @has_rate(1, 1) and every x: Signal { @turns(x, delayed(x, delay)) }
 }
@@ -199,6 +203,42 @@ spec fn Polyphase.weight(self, n: Int, m: Int) -> Int {
 
 spec fn weight_at(row: [Term], offset: Int) -> Int {
   row.sum(term => if term.offset == offset { term.weight.value() } else { 0 })
+}
+
+// Whether each weight of the whole is the left table's, plus `sign` times the right one's.
+spec fn weighs_as_sum(whole: Polyphase, left: Polyphase, right: Polyphase, sign: Int) -> Bool {
+  (below, other_below) = (left.denominator.value(), right.denominator.value())
+  every at: Move {
+    whole.weight(at.outputs, at.inputs) * below * other_below
+      == (
+        left.weight(at.outputs, at.inputs) * other_below
+          + sign * right.weight(at.outputs, at.inputs) * below
+      ) * whole.denominator.value()
+  }
+}
+
+// Adds up the weights that the first so many phases give to the input `lag` samples before them.
+spec fn Polyphase.lag_total(self, phases: Int, lag: Int) -> Int {
+  if phases <= 0 {
+    0
+  } else {
+    @lag_total(phases - 1, lag) + @weight(phases - 1, phases - 1 - lag)
+  }
+}
+
+// Whether this is a plain filter, whose weight at each lag is the average over the table's phases.
+spec fn Polyphase.is_average_of(self, table: Polyphase) -> Bool {
+  @rows.size == 1 and @inputs_per_cycle == 1 and every lag: Position {
+    @weight(0, -lag.n) * table.denominator.value() * table.rows.size
+      == table.lag_total(table.rows.size, lag.n) * @denominator.value()
+  }
+}
+
+pub spec fn Polyphase.splits_into(self, split: Split) -> Bool {
+  @has_rate(1, 1)
+    and split.steady.is_average_of(self)
+    and split.aliasing.has_rate(1, 1)
+    and weighs_as_sum(split.aliasing, self, split.steady, -1)
 }
 
 // A move of so many outputs and so many inputs. It also names one weight, as a move from the start.

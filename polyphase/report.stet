@@ -30,7 +30,7 @@ pub fn Polyphase.damage_report(self) -> DamageReport fails NotRateOne | TooLarge
   DamageReport {
     delay,
     gain: steady.weight_of(largest),
-    worst_error: sum(self, of_delay(delay).negated()).peak(),
+    worst_error: difference(self, of_delay(delay)).peak(),
     distortion: Fraction.of_big(size_of(totals).sub(largest.weight.abs()), steady.denominator),
     aliasing: Fraction.of_big(@aliasing_size(totals), steady.denominator),
   }

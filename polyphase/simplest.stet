@@ -6,6 +6,7 @@ part of polyphase
 
 fn Polyphase.simplest(take self) -> Polyphase {
   claim stands_in(result, old self)
+  claim result.weighs_like(old self) and result.rows.size <= old @rows.size
   claim if is_big_gcd_right() { result.is_simplest() }
 
   @with_shortest_cycle().in_lowest_terms()
@@ -13,6 +14,8 @@ fn Polyphase.simplest(take self) -> Polyphase {
 
 fn Polyphase.with_shortest_cycle(take self) -> Polyphase {
   claim stands_in(result, old self)
+  claim result.weighs_like(old self) and result.rows.size <= old @rows.size
+  claim result.denominator == old @denominator
   claim result.has_shortest_cycle()
 
   most = @rows.size.gcd(@inputs_per_cycle)
@@ -62,6 +65,7 @@ fn is_shifted(later: [Term], row: [Term], distance: Factor) -> Bool {
 
 fn Polyphase.in_lowest_terms(take self) -> Polyphase {
   claim stands_in(result, old self)
+  claim result.weighs_like(old self) and result.rows.size == old @rows.size
   claim if (old self).has_shortest_cycle() { result.has_shortest_cycle() }
   claim if is_big_gcd_right() { result.is_in_lowest_terms() }
 

@@ -135,6 +135,7 @@ proof fn most_repeats_are_shortest(long: Polyphase, short: Polyphase, repeats: I
   }
 
   claim short.has_shortest_cycle()
+  claim short.weighs_like(long)
 
   prove every at: Move {
     long.weight(at.outputs, at.inputs) == short.weight(at.outputs, at.inputs)
@@ -171,6 +172,7 @@ proof fn divided_keeps_cycle(table: Polyphase, smaller: Polyphase, factor: Int) 
   require multiplies(table, smaller, factor)
 
   claim if table.has_shortest_cycle() { smaller.has_shortest_cycle() }
+  claim smaller.weighs_like(table)
 
   prove every at: Move {
     table.weight(at.outputs, at.inputs) == factor * smaller.weight(at.outputs, at.inputs)
