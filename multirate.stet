@@ -294,7 +294,27 @@ pub fn Chain.split(self) -> Split fails NotRateOne | TooLarge {
 
 // Measures how far a chain of rate 1 is from lossless.
 pub fn Chain.damage_report(self) -> DamageReport fails NotRateOne | TooLarge {
-  @reduce_round_trip().damage_report()
+  claim (fails NotRateOne(_)) == not @rate.stands_for(1, 1)
+  claim if fails NotRateOne(refusal) { refusal.rate == @rate }
+  claim if succeeds {
+    every x: Signal { result.holds_for(x, @output(x)) }
+  }
+
+  claim if succeeds and result.worst_error.size.is_zero() { @only_delays(result.delay) }
+  claim every late: Size {
+    if succeeds and is_big_gcd_right() and @only_delays(late) {
+      result.worst_error.size.is_zero() and result.delay == late
+    }
+  }
+
+  table = @reduce_round_trip()
+  prove every late: Size {
+    if is_big_gcd_right() and @only_delays(late) { table == polyphase.of_delay(late) }
+  } by {
+    lossless_chain_reduces_to_delay(self, table, late, polyphase.of_delay(late))
+  }
+
+  table.damage_report()
 }
 
 // The rate is checked first, since a chain with the wrong one may be too large to reduce.

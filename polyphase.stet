@@ -4,7 +4,7 @@ part polyphase/algebra, polyphase/meaning, polyphase/narrow, polyphase/peak, pol
 part polyphase/report, polyphase/round_trip, polyphase/running, polyphase/simplest, polyphase/split
 part polyphase/work
 part proofs/algebra, proofs/cycles, proofs/damage, proofs/peaks, proofs/responses, proofs/running
-part proofs/splits
+part proofs/reports, proofs/splits
 part proofs/stages, proofs/shortest, proofs/tails, proofs/unique, proofs/weights, proofs/work
 
 import big { Integer }

@@ -118,6 +118,14 @@ spec fn has_samples(x: Signal, samples: [Sample]) -> Bool {
   every sample in samples { sample.value.stands_for(x.at(sample.at), x.denominator) }
 }
 
+// Whether the report's worst error is right about an input x that gives the output y. If it's 0,
+// that holds however large x is.
+pub spec fn DamageReport.holds_for(self, x: Signal, y: Signal) -> Bool {
+  @worst_error.has_test_input()
+    and @worst_error.holds_for(x, added(y, negated(delayed(x, @delay))))
+    and (if @worst_error.size.is_zero() { same_samples(y, delayed(x, @delay)) })
+}
+
 pub spec fn acts_in_series(whole: Polyphase, first: Polyphase, next: Polyphase) -> Bool {
   whole.has_rate(first.rows.size * next.rows.size, first.inputs_per_cycle * next.inputs_per_cycle)
     and every x: Signal {
@@ -231,6 +239,15 @@ spec fn Polyphase.is_average_of(self, table: Polyphase) -> Bool {
   @rows.size == 1 and @inputs_per_cycle == 1 and every lag: Position {
     @weight(0, -lag.n) * table.denominator.value() * table.rows.size
       == table.lag_total(table.rows.size, lag.n) * @denominator.value()
+  }
+}
+
+// Whether the gain is the average weight at this delay, none is larger, and none as large is
+// sooner.
+spec fn Polyphase.has_gain(self, gain: Fraction, delay: Int) -> Bool {
+  largest = @lag_total(@rows.size, delay)
+  gain.stands_for(largest, @denominator.value() * @rows.size) and every lag: Position {
+    magnitude(@lag_total(@rows.size, lag.n)) + Int(0 <= lag.n < delay) <= magnitude(largest)
   }
 }
 

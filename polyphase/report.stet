@@ -23,23 +23,65 @@ pub DamageReport is Shown {
 }
 
 pub fn Polyphase.damage_report(self) -> DamageReport fails NotRateOne | TooLarge {
+  claim (fails NotRateOne(_)) == not @has_rate(1, 1)
+  claim if fails NotRateOne(refusal) { refusal.names(self) }
+  claim if succeeds { @has_gain(result.gain, result.delay) }
+  claim if succeeds {
+    every x: Signal {
+      every y: Signal {
+        if @turns(x, y) { result.holds_for(x, y) }
+      }
+    }
+  }
+
+  claim every late: Size {
+    if succeeds and self == of_delay(late) {
+      result.delay == late and result.worst_error.size.is_zero()
+    }
+  }
+
   steady = @averaged()
   totals = steady.rows[0]
   largest = largest_term(totals)
   delay = Size.of(-largest.offset) else panic("nothing looks ahead")
-  DamageReport {
+  plain = of_delay(delay)
+  error = difference(self, plain)
+  report = DamageReport {
     delay,
     gain: steady.weight_of(largest),
-    worst_error: difference(self, of_delay(delay)).peak(),
+    worst_error: error.peak(),
     distortion: Fraction.of_big(size_of(totals).sub(largest.weight.abs()), steady.denominator),
     aliasing: Fraction.of_big(@aliasing_size(totals), steady.denominator),
   }
+
+  proof largest_is_gain(self, totals, largest, report.gain)
+  prove every x: Signal {
+    every y: Signal {
+      if @turns(x, y) { report.holds_for(x, y) }
+    }
+  } by {
+    error_holds(error, report, x, y)
+  }
+
+  prove every late: Size {
+    if self == of_delay(late) { delay == late and report.worst_error.size.is_zero() }
+  } by {
+    delay_has_no_error(self, late, plain, error, report)
+  }
+
+  report
 }
 
 // Returns the newest of the terms whose weights are largest, or a weight of 0 with no lag.
 fn largest_term(row: [Term]) -> Term {
+  proved require is_newest_first(row) and has_no_zeros(row)
+
+  claim is_largest(result, row)
+
   var largest = Term { offset: 0, weight: Integer.from_int(0) }
-  for term in row {
+  for at, term in row {
+    invariant is_largest(largest, row[..at])
+
     if term.weight.abs().compare(largest.weight.abs()) > 0 { largest = term }
   }
 
