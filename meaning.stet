@@ -82,3 +82,10 @@ pub spec fn Chain.only_delays(self, late: Int) -> Bool {
   @rate.stands_for(1, 1)
     and every x: Signal { signal.same_samples(@output(x), signal.delayed(x, late)) }
 }
+
+// Whether delaying any input by one sample only delays its output by one.
+pub spec fn Chain.is_time_invariant(self) -> Bool {
+  every x: Signal {
+    signal.same_samples(@output(signal.delayed(x, 1)), signal.delayed(@output(x), 1))
+  }
+}

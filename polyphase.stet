@@ -3,8 +3,8 @@
 part polyphase/algebra, polyphase/meaning, polyphase/narrow, polyphase/peak, polyphase/reading
 part polyphase/report, polyphase/round_trip, polyphase/running, polyphase/simplest, polyphase/split
 part polyphase/work
-part proofs/algebra, proofs/cycles, proofs/damage, proofs/peaks, proofs/responses, proofs/running
-part proofs/reports, proofs/splits
+part proofs/algebra, proofs/aliasing, proofs/cycles, proofs/damage, proofs/invariance, proofs/peaks
+part proofs/reports, proofs/responses, proofs/running, proofs/splits
 part proofs/stages, proofs/shortest, proofs/tails, proofs/unique, proofs/weights, proofs/work
 
 import big { Integer }

@@ -1,7 +1,9 @@
 // The package's main promises, from the list that a user passes in to the list that they get back.
 
 import ./fraction { is_big_gcd_right }
-import ./multirate { Chain, Fraction, RateMismatch, alike_chains_reduce_alike }
+import ./multirate {
+  Chain, Fraction, RateMismatch, alike_chains_reduce_alike, time_invariant_has_one_phase,
+}
 import ./polyphase
 import ./signal { Signal, added, impulse_at, negated }
 
@@ -112,11 +114,39 @@ pub fn parts_add_up(chain: Chain) -> Bool {
   claim if succeeds and is_big_gcd_right() { result }
 
   table = chain.reduce()
-  split = table.split()
+  split = chain.split()
   whole = split.steady.plus(split.aliasing)
   prove if is_big_gcd_right() { whole == table } by {
     polyphase.parts_make_whole(table, split, whole)
   }
 
   whole == table
+}
+
+// A report's aliasing is the peak of the aliasing part, though it's found without that table.
+pub fn aliasing_agrees(chain: Chain) -> Bool {
+  claim if succeeds and is_big_gcd_right() { result }
+
+  aliasing = chain.split().aliasing
+  (reported, peak) = (chain.damage_report().aliasing, aliasing.peak().size)
+  prove if is_big_gcd_right() { reported == peak } by {
+    polyphase.has_one_peak(aliasing, reported, peak)
+  }
+
+  reported == peak
+}
+
+// That peak is 0 exactly when delaying any input by one sample only delays its output by one.
+pub fn has_no_aliasing(chain: Chain) -> Bool {
+  claim if succeeds and is_big_gcd_right() { result == chain.is_time_invariant() }
+
+  table = chain.reduce()
+  split = chain.split()
+  size = split.aliasing.peak().size
+  prove if is_big_gcd_right() { size.is_zero() == chain.is_time_invariant() } by {
+    polyphase.only_one_phase_has_no_aliasing(table, split, size)
+    time_invariant_has_one_phase(chain, table)
+  }
+
+  size.is_zero()
 }

@@ -34,6 +34,10 @@ pub fn Polyphase.damage_report(self) -> DamageReport fails NotRateOne | TooLarge
     }
   }
 
+  claim every split: Split {
+    if succeeds and @splits_into(split) { split.aliasing.has_largest_row(result.aliasing) }
+  }
+
   claim every late: Size {
     if succeeds and self == of_delay(late) {
       result.delay == late and result.worst_error.size.is_zero()
@@ -46,12 +50,14 @@ pub fn Polyphase.damage_report(self) -> DamageReport fails NotRateOne | TooLarge
   delay = Size.of(-largest.offset) else panic("nothing looks ahead")
   plain = of_delay(delay)
   error = difference(self, plain)
+  aliasing = @aliasing_size(totals)
+  spec most = aliasing.value()
   report = DamageReport {
     delay,
     gain: steady.weight_of(largest),
     worst_error: error.peak(),
     distortion: Fraction.of_big(size_of(totals).sub(largest.weight.abs()), steady.denominator),
-    aliasing: Fraction.of_big(@aliasing_size(totals), steady.denominator),
+    aliasing: Fraction.of_big(aliasing, steady.denominator),
   }
 
   proof largest_is_gain(self, totals, largest, report.gain)
@@ -61,6 +67,12 @@ pub fn Polyphase.damage_report(self) -> DamageReport fails NotRateOne | TooLarge
     }
   } by {
     error_holds(error, report, x, y)
+  }
+
+  prove every split: Split {
+    if @splits_into(split) { split.aliasing.has_largest_row(report.aliasing) }
+  } by {
+    aliasing_is_measured(self, split, totals, most, report.aliasing)
   }
 
   prove every late: Size {
@@ -94,9 +106,13 @@ fn largest_term(row: [Term]) -> Term {
 fn Polyphase.aliasing_size(self, totals: [Term]) -> Integer {
   proved require is_newest_first(totals)
 
+  claim @has_aliasing(totals, result.value(), @rows.size)
+
   steady_size = size_of(totals)
   var largest = Integer.from_int(0)
   for phase in 0..@rows.size {
+    invariant @has_aliasing(totals, largest.value(), phase)
+
     size = steady_size.add(@size_beyond_steady(phase, totals))
     if size.compare(largest) > 0 { largest = size }
   }
@@ -109,8 +125,12 @@ fn Polyphase.aliasing_size(self, totals: [Term]) -> Integer {
 fn Polyphase.size_beyond_steady(self, phase: Size, totals: [Term]) -> Integer {
   proved require is_newest_first(totals)
 
+  claim result.value() == @beyond_steady(@rows[phase], phase, totals)
+
   var extra = Integer.from_int(0)
-  for term in @rows[phase] {
+  for at, term in @rows[phase] {
+    invariant extra.value() == @beyond_steady(@rows[phase][..at], phase, totals)
+
     total = weight_in(totals, term.offset - phase)
     extra = extra.add(term.weight.mul_int(@rows.size).sub(total).abs()).sub(total.abs())
   }
@@ -120,6 +140,12 @@ fn Polyphase.size_beyond_steady(self, phase: Size, totals: [Term]) -> Integer {
 
 fn weight_in(row: [Term], offset: Int) -> Integer {
   proved require is_newest_first(row)
+
+  claim result.value() == weight_at(row, offset) by {
+    weight_has_term(row, offset)
+    at = count_from(row, offset + 1)
+    if at < row.size { weight_of_term(row, at) }
+  }
 
   if row.get(count_from(row, offset + 1)) is some(term) and term.offset == offset {
     term.weight

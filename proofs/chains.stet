@@ -149,3 +149,31 @@ proof fn lossless_chain_reduces_to_delay(
 
   polyphase.simplest_is_unique(table, plain)
 }
+
+internal proof fn time_invariant_has_one_phase(chain: Chain, table: Polyphase) {
+  require chain.reduces_to(table), table.has_rate(1, 1)
+
+  claim chain.is_time_invariant() == (table.outputs_per_cycle() == 1)
+
+  if table.outputs_per_cycle() == 1 {
+    prove every x: Signal {
+      signal.same_samples(chain.output(signal.delayed(x, 1)), signal.delayed(chain.output(x), 1))
+    } by {
+      polyphase.one_phase_passes_delay(
+        table,
+        x,
+        chain.output(x),
+        chain.output(signal.delayed(x, 1)),
+      )
+    }
+  } else if chain.is_time_invariant() {
+    prove every m: signal.Position {
+      if m.n >= 0 { table.moves_response(m.n) }
+    } by {
+      x = signal.impulse_at(m.n)
+      polyphase.response_moves(table, m.n, chain.output(x), chain.output(signal.delayed(x, 1)))
+    }
+
+    polyphase.moving_responses_need_one_phase(table)
+  }
+}

@@ -1,0 +1,132 @@
+// Why having no aliasing, having one phase, and letting a delay pass through are all the same.
+
+part of polyphase
+
+proof fn steady_table_has_one_phase(table: Polyphase) {
+  require table.has_shortest_cycle(), table.has_rate(1, 1)
+  require every at: Move {
+    table.weight(at.outputs + 1, at.inputs + 1) == table.weight(at.outputs, at.inputs)
+  }
+
+  claim table.rows.size == 1
+
+  prove table.repeats_after(Move { outputs: 1, inputs: 1 })
+}
+
+pub proof fn only_one_phase_has_no_aliasing(table: Polyphase, split: Split, size: Fraction) {
+  require table.is_simplest(), table.splits_into(split), split.aliasing.has_largest_row(size)
+
+  claim size.is_zero() == (table.outputs_per_cycle() == 1)
+
+  only_silence_has_no_peak(split.aliasing, size)
+  if table.rows.size == 1 {
+    prove every at: Move { split.aliasing.weight(at.outputs, at.inputs) == 0 } by {
+      offset = at.inputs - at.outputs
+      aliasing_weight(table, split, at.outputs, offset)
+      weight_repeats(table, at.outputs, 0, offset)
+      prove table.lag_total(1, -offset) == table.weight(0, offset)
+    }
+  } else if size.is_zero() {
+    prove every at: Move {
+      table.weight(at.outputs + 1, at.inputs + 1) == table.weight(at.outputs, at.inputs)
+    } by {
+      next = Move { outputs: at.outputs + 1, inputs: at.inputs + 1 }
+      prove split.aliasing.weight(next.outputs, next.inputs) == 0
+      aliasing_weight(table, split, at.outputs, at.inputs - at.outputs)
+      aliasing_weight(table, split, next.outputs, at.inputs - at.outputs)
+    }
+
+    steady_table_has_one_phase(table)
+  }
+}
+
+proof fn dot_of_delayed(row: [Term], x: Signal, start: Int) {
+  claim dot(row, delayed(x, 1).numerators, start) == dot(row, x.numerators, start - 1)
+
+  if row.last() is some(term) {
+    dot_of_delayed(row[..row.size - 1], x, start)
+    at = Position { n: start + term.offset }
+    prove delayed(x, 1).at(at.n) == x.at(at.n - 1)
+  }
+}
+
+proof fn total_of_delayed(table: Polyphase, x: Signal, n: Int) {
+  claim table.total(delayed(x, 1).numerators, 0, n) == table.total(x.numerators, -1, n)
+
+  (cycle, phase) = (n.floor_div(table.rows.size), n.floor_mod(table.rows.size))
+  total_in_cycle(table, delayed(x, 1).numerators, 0, cycle, phase)
+  total_in_cycle(table, x.numerators, -1, cycle, phase)
+  dot_of_delayed(table.rows[phase], x, cycle * table.inputs_per_cycle)
+}
+
+pub proof fn one_phase_passes_delay(table: Polyphase, x: Signal, y: Signal, z: Signal) {
+  require table.outputs_per_cycle() == 1, table.has_rate(1, 1)
+  require table.turns(x, y), table.turns(delayed(x, 1), z)
+
+  claim same_samples(z, delayed(y, 1))
+
+  prove every at: Position {
+    z.at(at.n) * y.denominator == delayed(y, 1).at(at.n) * z.denominator
+  } by {
+    total_of_delayed(table, x, at.n)
+    total_shifts(table, x.numerators, 0, -1, at.n)
+    gives_at(table, x, y, Position { n: at.n - 1 })
+    gives_at(table, delayed(x, 1), z, at)
+    cancels(
+      z.at(at.n) * y.denominator,
+      y.at(at.n - 1) * z.denominator,
+      table.denominator.value() * x.denominator,
+    )
+  }
+}
+
+// Whether the response to an impulse just after position m is the same, one sample later.
+pub spec fn Polyphase.moves_response(self, m: Int) -> Bool {
+  every at: Position { @weight(at.n + 1, m + 1) == @weight(at.n, m) }
+}
+
+pub proof fn response_moves(table: Polyphase, m: Int, y: Signal, z: Signal) {
+  require m >= 0, table.turns(impulse_at(m), y), table.turns(delayed(impulse_at(m), 1), z)
+  require same_samples(z, delayed(y, 1))
+
+  claim table.moves_response(m)
+
+  prove every at: Position { table.weight(at.n + 1, m + 1) == table.weight(at.n, m) } by {
+    next = Position { n: at.n + 1 }
+    (cycle, phase) = (next.n.floor_div(table.rows.size), next.n.floor_mod(table.rows.size))
+    start = cycle * table.inputs_per_cycle
+    total_of_delayed(table, impulse_at(m), next.n)
+    total_in_cycle(table, impulse_at(m).numerators, -1, cycle, phase)
+    dot_of_impulse(table.rows[phase], m, start - 1)
+    weight_in_cycle(table, cycle, phase, m + 1 - start)
+    gives_at(table, delayed(impulse_at(m), 1), z, next)
+    prove table.weight(next.n, m + 1) * z.denominator == z.at(next.n) * table.denominator.value()
+    prove z.at(next.n) * y.denominator == y.at(at.n) * z.denominator
+    impulse_gives_weight(table, y, at.n, m)
+    cancels(table.weight(next.n, m + 1), table.weight(at.n, m), y.denominator * z.denominator)
+  }
+}
+
+// A weight for an input before the start is the same as one that's some cycles later.
+pub proof fn moving_responses_need_one_phase(table: Polyphase) {
+  require table.is_simplest(), table.has_rate(1, 1)
+  require every m: Position {
+    if m.n >= 0 { table.moves_response(m.n) }
+  }
+
+  claim table.outputs_per_cycle() == 1
+
+  prove every at: Move {
+    table.weight(at.outputs + 1, at.inputs + 1) == table.weight(at.outputs, at.inputs)
+  } by {
+    cycles = max(0, -at.inputs)
+    n = Position { n: at.outputs + cycles * table.rows.size }
+    m = Position { n: at.inputs + cycles * table.inputs_per_cycle }
+    prove table.moves_response(m.n)
+    prove table.weight(n.n + 1, m.n + 1) == table.weight(n.n, m.n)
+    weight_repeats(table, cycles, at.outputs, at.inputs)
+    weight_repeats(table, cycles, at.outputs + 1, at.inputs + 1)
+  }
+
+  steady_table_has_one_phase(table)
+}
