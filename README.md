@@ -131,6 +131,10 @@ The proofs measure a chain by the textbook definitions in signal.stet and meanin
 - Chains that are called equal have the same rate, and the same output for every input.
 - Branches with different rates are never added.
 - Adding or subtracting two tables gives exactly the sum or difference of their outputs. It fails with `RateMismatch` just when their rates differ, and that gives the two rates in order.
+- No input between -1 and 1 gives an output beyond the peak, or reaches it before its position. The test input is 1s and -1s by rising position, and makes that output exactly the peak. The same holds of the worst error, for the output minus the input at the report's delay.
+- A chain whose worst error is 0 gives back every input unchanged, after the report's delay.
+- A table's steady part is a plain filter of its average weights, and the aliasing part's weights are the table's minus those. Its report's gain is the average weight of largest size, and its delay is the smallest lag that has one.
+- `split` and `damage_report` fail with `NotRateOne` just when the rate isn't 1, and that holds the rate.
 - `phases` lists the weights that the table runs with, a reduced chain's `rate()` is the chain's, and `samples` keeps each number as it is.
 - Putting two tables in series, or adding or subtracting them, never fails with `TooLarge` if their cycles and delays are within 2^24 samples. On a table, `run_with_tail` fails only if its output would pass 2^48 samples, and `round_trip` only if one of the impulses named under Sizes shows past position 2^56.
 - `run` and `run_with_tail` compute just as many outputs as they return. Over whole cycles, they multiply a weight by a sample no more often than the table's `multiplications_per_output()` says.
@@ -144,18 +148,23 @@ Those last two count calls of the functions that add up an output and that multi
 - A test input for damage gives the output that's reported, and that isn't a copy of it at any delay.
 - Branches with the same rate can always be added or subtracted.
 - The sum or difference of two chains' tables is `==` to the table of the chains' sum or difference (proved.stet).
+- Every lossless chain has a worst error of 0, and its report has the same delay.
+- A chain's steady part plus its aliasing part is `==` to its table (proved.stet).
+- A report's aliasing is the size of the aliasing part's peak. That's 0 exactly when delaying any input by one sample only delays its output by one (proved.stet).
 - Fractions are in lowest terms, so those with the same value are `==`.
 
 **Only tested,** on random chains and worked examples
 - That a whole chain is refused with `TooLarge` only for huge delays and factors, and that valid calls end and don't panic. That includes the search for a test input, which panics if it finds none.
 - That a sum of larger tables is `TooLarge` by the same rule as a sum of chains (tests/sums.tests).
 - That a long lattice can be built on tables (tests/lattices.tests).
-- That the output for a test input is listed in order.
+- That the output for a verdict's test input is listed in order.
+- A report's distortion, and that a peak's test input lists no sample that its output doesn't read (tests/measures.tests has the model).
+- That a peak, a split or a report is `TooLarge` only as Sizes says, and that a report takes no time for long delays or a large aliasing part.
 - That running allocates little more than its outputs need, when the numbers fit in machine integers (tests/work.tests).
 - That a long filter takes no time for inserted zeros, or for the silence around its input (tests/speed.tests).
 - A chain's count of multiplications as written, and so that a difference costs the same as a sum.
-- `run_stage_by_stage`, `to_float`, printing and parsing.
+- `run_stage_by_stage`, `to_float`, printing and parsing. That includes how a report is rounded for print, and exponents.
 
 The times under Sizes are measured by hand, and no test checks them.
 
-**Checked on every call:** cancelling a common factor leaves no remainder. A factor below 1, a negative delay, a denominator of 0 or `in_parallel([])` is the caller's mistake, and panics. For a factor that comes from outside, `Factor.of(n)` returns none instead.
+**Checked on every call:** cancelling a common factor leaves no remainder, and a peak's positions and a report's delay aren't negative. A factor below 1, a negative delay, a denominator of 0 or `in_parallel([])` is the caller's mistake, and panics. For a factor that comes from outside, `Factor.of(n)` returns none instead.
