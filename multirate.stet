@@ -288,6 +288,7 @@ pub fn Chain.peak(self) -> Peak fails TooLarge {
 pub fn Chain.split(self) -> Split fails NotRateOne | TooLarge {
   claim (fails NotRateOne(_)) == not @rate.stands_for(1, 1)
   claim if fails NotRateOne(refusal) { refusal.rate == @rate }
+  claim if succeeds { @reduce().splits_into(result) }
 
   @reduce_round_trip().split()
 }
@@ -298,6 +299,10 @@ pub fn Chain.damage_report(self) -> DamageReport fails NotRateOne | TooLarge {
   claim if fails NotRateOne(refusal) { refusal.rate == @rate }
   claim if succeeds {
     every x: Signal { result.holds_for(x, @output(x)) }
+  }
+
+  claim every split: Split {
+    if succeeds and @reduce().splits_into(split) { split.aliasing.has_largest_row(result.aliasing) }
   }
 
   claim if succeeds and result.worst_error.size.is_zero() { @only_delays(result.delay) }

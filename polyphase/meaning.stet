@@ -94,6 +94,20 @@ pub spec fn Polyphase.has_peak(self, peak: Peak) -> Bool {
   }
 }
 
+// Whether this is the most that the sizes of one phase's weights add up to.
+pub spec fn Polyphase.has_largest_row(self, size: Fraction) -> Bool {
+  (any row in @rows { size.stands_for(row_size(row), @denominator.value()) })
+    and every row in @rows {
+      row_size(row) * size.denominator.value() <= size.numerator.value() * @denominator.value()
+    }
+}
+
+spec fn row_size(row: [Term]) -> Int {
+  claim result >= 0
+
+  row.sum(term => magnitude(term.weight.value()))
+}
+
 // Whether the test input is a list of 1s and -1s, by rising position.
 pub spec fn Peak.has_test_input(self) -> Bool {
   (every sample in @input {

@@ -2,19 +2,6 @@
 
 part of polyphase
 
-spec fn row_size(row: [Term]) -> Int {
-  claim result >= 0
-
-  row.sum(term => magnitude(term.weight.value()))
-}
-
-spec fn Polyphase.has_largest_row(self, size: Fraction) -> Bool {
-  (any row in @rows { size.stands_for(row_size(row), @denominator.value()) })
-    and every row in @rows {
-      row_size(row) * size.denominator.value() <= size.numerator.value() * @denominator.value()
-    }
-}
-
 spec fn Polyphase.full_from(self, phase: Int) -> Int {
   row = @rows.get(phase) else return 0
   oldest = row.last() else return 0
