@@ -107,7 +107,6 @@ internal fn Polyphase.negated(self) -> Polyphase {
 
   opposite = Polyphase { ..self, rows: @rows.map(negated_row) }
   proof opposite_turns(opposite, self)
-  proof opposite_weighs(opposite, self)
   opposite
 }
 

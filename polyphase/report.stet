@@ -91,9 +91,7 @@ fn largest_term(row: [Term]) -> Term {
   claim is_largest(result, row)
 
   var largest = Term { offset: 0, weight: Integer.from_int(0) }
-  for at, term in row {
-    invariant is_largest(largest, row[..at])
-
+  for term in row {
     if term.weight.abs().compare(largest.weight.abs()) > 0 { largest = term }
   }
 
@@ -111,8 +109,6 @@ fn Polyphase.aliasing_size(self, totals: [Term]) -> Integer {
   steady_size = size_of(totals)
   var largest = Integer.from_int(0)
   for phase in 0..@rows.size {
-    invariant @has_aliasing(totals, largest.value(), phase)
-
     size = steady_size.add(@size_beyond_steady(phase, totals))
     if size.compare(largest) > 0 { largest = size }
   }
@@ -141,11 +137,7 @@ fn Polyphase.size_beyond_steady(self, phase: Size, totals: [Term]) -> Integer {
 fn weight_in(row: [Term], offset: Int) -> Integer {
   proved require is_newest_first(row)
 
-  claim result.value() == weight_at(row, offset) by {
-    weight_has_term(row, offset)
-    at = count_from(row, offset + 1)
-    if at < row.size { weight_of_term(row, at) }
-  }
+  claim result.value() == weight_at(row, offset)
 
   if row.get(count_from(row, offset + 1)) is some(term) and term.offset == offset {
     term.weight

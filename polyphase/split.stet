@@ -37,6 +37,7 @@ fn Polyphase.averaged(self) -> Polyphase fails NotRateOne | TooLarge {
   if @rows.size != @inputs_per_cycle { fail NotRateOne { rate: @rate() } }
   var totals = Weights()
   for phase, row in @rows {
+    // The totals are the earlier phases, lined up by their lags.
     invariant every w: Window { weighed(totals, w.input, w.start) == @overlaid(phase, w) }
 
     for at, term in row {

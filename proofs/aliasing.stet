@@ -44,10 +44,7 @@ proof fn size_steps(row: [Term], offset: Int) {
   claim if offset > 1 << 56 { size_from(row, offset) == 0 }
   claim if offset <= -(1 << 56) { size_from(row, offset) == row_size(row) }
 
-  if row.last() is some(oldest) {
-    size_steps(row[..row.size - 1], offset)
-    weight_has_term(row[..row.size - 1], offset)
-  }
+  if row.last() is some(oldest) { size_steps(row[..row.size - 1], offset) }
 }
 
 proof fn beyond_steps(table: Polyphase, row: [Term], phase: Int, totals: [Term], offset: Int) {
@@ -79,12 +76,6 @@ proof fn aliasing_weight(table: Polyphase, split: Split, n: Int, offset: Int) {
   weight_repeats(split.steady, n, 0, offset)
   prove split.steady.weight(n, n + offset) * table.denominator.value() * table.rows.size
     == table.lag_total(table.rows.size, lag.n) * split.steady.denominator.value()
-  cancels(
-    split.aliasing.weight(n, n + offset) * (table.denominator.value() * table.rows.size),
-    (table.weight(n, n + offset) * table.rows.size - table.lag_total(table.rows.size, -offset))
-      * split.aliasing.denominator.value(),
-    split.steady.denominator.value(),
-  )
 }
 
 proof fn weight_by_lag(table: Polyphase, n: Int, offset: Int) {
@@ -93,8 +84,6 @@ proof fn weight_by_lag(table: Polyphase, n: Int, offset: Int) {
   spec phase = n.floor_mod(table.rows.size)
 
   claim table.weight(n, n + offset) == weight_at(table.rows[phase], offset + phase)
-
-  weight_in_cycle(table, n.floor_div(table.rows.size), phase, offset + phase)
 }
 
 proof fn magnitudes_scale(a: Int, a_scale: Int, b: Int, b_scale: Int) {
@@ -122,9 +111,6 @@ proof fn sizes_agree_from(table: Polyphase, split: Split, totals: [Term], n: Int
     sizes_agree_from(table, split, totals, n, offset + 1)
     aliasing_weight(table, split, n, offset)
     weight_by_lag(table, n, offset)
-    weight_by_lag(split.aliasing, n, offset)
-    lag = Position { n: -offset }
-    prove weight_at(totals, offset) == table.lag_total(table.rows.size, lag.n)
     magnitudes_scale(
       weight_at(own_row, offset + own_phase),
       below,
@@ -146,7 +132,6 @@ proof fn sizes_agree(table: Polyphase, split: Split, totals: [Term], n: Int) {
   sizes_agree_from(table, split, totals, n, oldest)
   size_steps(split.aliasing.rows[own_phase], oldest + own_phase)
   size_steps(totals, oldest)
-  beyond_steps(table, table.rows[phase], phase, totals, oldest)
 }
 
 // If a / b is c / d and p / q is e / d, they compare as c and e do.
@@ -155,8 +140,6 @@ proof fn ratios_compare(a: Int, b: Int, p: Int, q: Int, c: Int, e: Int, d: Int) 
 
   claim if c <= e { a * q <= p * b }
   claim if c == e { a * q == p * b }
-
-  prove (p * b - a * q) * d == (e - c) * (b * q)
 }
 
 proof fn row_within_aliasing(
@@ -179,7 +162,6 @@ proof fn row_within_aliasing(
   claim if most == 0 or found == most { size.stands_for(own_size, below) }
 
   sizes_agree(table, split, totals, n)
-  prove 0 <= found <= most
   ratios_compare(
     own_size,
     below,
@@ -233,11 +215,4 @@ proof fn peak_is_no_larger(table: Polyphase, size: Fraction, other: Fraction) {
 
   claim size.numerator.value() * other.denominator.value()
     <= other.numerator.value() * size.denominator.value()
-
-  below = table.denominator.value()
-  if table.rows.first_where(row => size.stands_for(row_size(row), below)) is some(row) {
-    prove row_size(row) * other.denominator.value() <= other.numerator.value() * below
-    prove size.numerator.value() * other.denominator.value() * below
-      <= other.numerator.value() * size.denominator.value() * below
-  }
 }

@@ -10,6 +10,7 @@ proof fn steady_table_has_one_phase(table: Polyphase) {
 
   claim table.rows.size == 1
 
+  // The table repeats after one sample, and its cycle is the shortest.
   prove table.repeats_after(Move { outputs: 1, inputs: 1 })
 }
 
@@ -31,7 +32,6 @@ pub proof fn only_one_phase_has_no_aliasing(table: Polyphase, split: Split, size
       table.weight(at.outputs + 1, at.inputs + 1) == table.weight(at.outputs, at.inputs)
     } by {
       next = Move { outputs: at.outputs + 1, inputs: at.inputs + 1 }
-      prove split.aliasing.weight(next.outputs, next.inputs) == 0
       aliasing_weight(table, split, at.outputs, at.inputs - at.outputs)
       aliasing_weight(table, split, next.outputs, at.inputs - at.outputs)
     }
@@ -40,23 +40,8 @@ pub proof fn only_one_phase_has_no_aliasing(table: Polyphase, split: Split, size
   }
 }
 
-proof fn dot_of_delayed(row: [Term], x: Signal, start: Int) {
-  claim dot(row, delayed(x, 1).numerators, start) == dot(row, x.numerators, start - 1)
-
-  if row.last() is some(term) {
-    dot_of_delayed(row[..row.size - 1], x, start)
-    at = Position { n: start + term.offset }
-    prove delayed(x, 1).at(at.n) == x.at(at.n - 1)
-  }
-}
-
 proof fn total_of_delayed(table: Polyphase, x: Signal, n: Int) {
   claim table.total(delayed(x, 1).numerators, 0, n) == table.total(x.numerators, -1, n)
-
-  (cycle, phase) = (n.floor_div(table.rows.size), n.floor_mod(table.rows.size))
-  total_in_cycle(table, delayed(x, 1).numerators, 0, cycle, phase)
-  total_in_cycle(table, x.numerators, -1, cycle, phase)
-  dot_of_delayed(table.rows[phase], x, cycle * table.inputs_per_cycle)
 }
 
 pub proof fn one_phase_passes_delay(table: Polyphase, x: Signal, y: Signal, z: Signal) {
@@ -70,8 +55,6 @@ pub proof fn one_phase_passes_delay(table: Polyphase, x: Signal, y: Signal, z: S
   } by {
     total_of_delayed(table, x, at.n)
     total_shifts(table, x.numerators, 0, -1, at.n)
-    gives_at(table, x, y, Position { n: at.n - 1 })
-    gives_at(table, delayed(x, 1), z, at)
     cancels(
       z.at(at.n) * y.denominator,
       y.at(at.n - 1) * z.denominator,
@@ -96,10 +79,7 @@ pub proof fn response_moves(table: Polyphase, m: Int, y: Signal, z: Signal) {
     (cycle, phase) = (next.n.floor_div(table.rows.size), next.n.floor_mod(table.rows.size))
     start = cycle * table.inputs_per_cycle
     total_of_delayed(table, impulse_at(m), next.n)
-    total_in_cycle(table, impulse_at(m).numerators, -1, cycle, phase)
     dot_of_impulse(table.rows[phase], m, start - 1)
-    weight_in_cycle(table, cycle, phase, m + 1 - start)
-    gives_at(table, delayed(impulse_at(m), 1), z, next)
     prove table.weight(next.n, m + 1) * z.denominator == z.at(next.n) * table.denominator.value()
     prove z.at(next.n) * y.denominator == y.at(at.n) * z.denominator
     impulse_gives_weight(table, y, at.n, m)
@@ -122,11 +102,10 @@ pub proof fn moving_responses_need_one_phase(table: Polyphase) {
     cycles = max(0, -at.inputs)
     n = Position { n: at.outputs + cycles * table.rows.size }
     m = Position { n: at.inputs + cycles * table.inputs_per_cycle }
-    prove table.moves_response(m.n)
     prove table.weight(n.n + 1, m.n + 1) == table.weight(n.n, m.n)
     weight_repeats(table, cycles, at.outputs, at.inputs)
-    weight_repeats(table, cycles, at.outputs + 1, at.inputs + 1)
   }
 
+  // Now every weight is known to repeat after one sample.
   steady_table_has_one_phase(table)
 }

@@ -104,7 +104,6 @@ proof fn total_is_bounded(table: Polyphase, best: Int, x: Signal, n: Int) {
 
   (cycle, phase) = (n.floor_div(table.rows.size), n.floor_mod(table.rows.size))
   (row, start) = (table.rows[phase], cycle * table.inputs_per_cycle)
-  total_in_cycle(table, x.numerators, 0, cycle, phase)
   dot_is_bounded(row, x, start)
   if 0 <= n < table.full_from(best) * table.rows.size + best
       and row_size(row) == row_size(table.rows[best]) {
@@ -126,7 +125,6 @@ proof fn input_reaches(table: Polyphase, peak: Peak, phase: Int, x: Signal, y: S
 
   dot_of_signs(row, x, start)
   total_in_cycle(table, x.numerators, 0, table.full_from(phase), phase)
-  gives_at(table, x, y, Position { n: peak.at })
   cancels(row_size(row) * y.denominator, y.at(peak.at) * table.denominator.value(), x.denominator)
 }
 

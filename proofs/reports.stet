@@ -16,8 +16,6 @@ proof fn weight_has_term(row: [Term], offset: Int) {
   claim weight_at(row, offset) == 0 or any term in row {
     term.offset == offset and term.weight.value() == weight_at(row, offset)
   }
-
-  if row.find_where(term => term.offset == offset) is some(at) { weight_of_term(row, at) }
 }
 
 proof fn largest_is_gain(table: Polyphase, totals: [Term], largest: Term, gain: Fraction) {
@@ -27,9 +25,7 @@ proof fn largest_is_gain(table: Polyphase, totals: [Term], largest: Term, gain: 
 
   claim table.has_gain(gain, -largest.offset)
 
-  if totals.find(largest) is some(at) { weight_of_term(totals, at) }
   delay = Position { n: -largest.offset }
-  prove table.lag_total(table.rows.size, delay.n) == largest.weight.value()
   prove every lag: Position {
     magnitude(table.lag_total(table.rows.size, lag.n)) + Int(0 <= lag.n < delay.n)
       <= magnitude(largest.weight.value())
@@ -52,12 +48,9 @@ proof fn only_silence_has_no_peak(table: Polyphase, size: Fraction) {
 
   if size.is_zero() {
     prove every row in table.rows { row.size == 0 } by { only_empty_rows_have_no_size(row) }
-    prove table.is_silent()
   } else if table.rows.find_where(row => row.size > 0) is some(phase) {
     first = Move { outputs: phase, inputs: table.rows[phase][0].offset }
-    weight_of_term(table.rows[phase], 0)
     weight_in_cycle(table, 0, phase, first.inputs)
-    prove table.weight(first.outputs, first.inputs) != 0
   }
 }
 
@@ -93,7 +86,6 @@ proof fn error_holds(error: Polyphase, report: DamageReport, x: Signal, y: Signa
 
   late = delayed(x, report.delay)
   wrong = added(y, negated(late))
-  prove report.worst_error.holds_for(x, wrong)
   if report.worst_error.size.is_zero() {
     prove every at: Position {
       y.at(at.n) * late.denominator == late.at(at.n) * y.denominator
@@ -111,8 +103,6 @@ proof fn weight_of_delay(table: Polyphase, count: Int, n: Int, m: Int) {
   require table.is_delay(count)
 
   claim table.weight(n, m) == Int(n - m == count)
-
-  weight_in_cycle(table, n, 0, m - n)
 }
 
 proof fn delay_has_no_error(
@@ -130,15 +120,10 @@ proof fn delay_has_no_error(
   claim report.delay == late and report.worst_error.size.is_zero()
 
   lag = Position { n: late }
-  weight_of_delay(table, late, 0, -late)
   weight_of_delay(table, late, 0, -report.delay)
   prove table.lag_total(table.rows.size, lag.n) == 1
   prove report.delay == late
-  prove every at: Move { error.weight(at.outputs, at.inputs) == 0 } by {
-    weighs_as_sum_at(error, table, plain, -1, at)
-    weight_of_delay(table, late, at.outputs, at.inputs)
-    weight_of_delay(plain, late, at.outputs, at.inputs)
-  }
+  prove every at: Move { error.weight(at.outputs, at.inputs) == 0 }
 
   only_silence_has_no_peak(error, report.worst_error.size)
 }

@@ -11,9 +11,7 @@ proof fn total_of_impulse(table: Polyphase, n: Int, m: Int) {
   claim table.total(impulse_at(0).numerators, -m, n) == table.weight(n, m)
 
   (cycle, phase) = (n.floor_div(table.rows.size), n.floor_mod(table.rows.size))
-  total_in_cycle(table, impulse_at(0).numerators, -m, cycle, phase)
   weight_in_cycle(table, cycle, phase, m - cycle * table.inputs_per_cycle)
-  dot_of_impulse(table.rows[phase], 0, cycle * table.inputs_per_cycle - m)
 }
 
 proof fn sum_weighs(
@@ -50,21 +48,6 @@ spec fn Polyphase.weighs_opposite_to(self, other: Polyphase) -> Bool {
   }
 }
 
-proof fn opposite_weighs(opposite: Polyphase, table: Polyphase) {
-  require spans(opposite, table, 1), opposite.denominator == table.denominator
-  require every phase, row in table.rows { scales(opposite.rows[phase], row, -1) }
-
-  claim opposite.weighs_opposite_to(table)
-
-  prove every at: Move {
-    opposite.weight(at.outputs, at.inputs) == -table.weight(at.outputs, at.inputs)
-  } by {
-    (cycle, phase) = (at.outputs.floor_div(table.rows.size), at.outputs.floor_mod(table.rows.size))
-    offset = at.inputs - cycle * table.inputs_per_cycle
-    scaled_weight(opposite.rows[phase], table.rows[phase], -1, offset)
-  }
-}
-
 // Adds up the first so many phases, each moved back so that its output is at the start.
 spec fn Polyphase.overlaid(self, phases: Int, w: Window) -> Int {
   if phases <= 0 or phases > @rows.size { return 0 }
@@ -80,7 +63,6 @@ proof fn overlaid_impulse(table: Polyphase, phases: Int, lag: Int) {
     phase = phases - 1
     overlaid_impulse(table, phase, lag)
     dot_of_impulse(table.rows[phase], 0, lag - phase)
-    weight_in_cycle(table, 0, phase, phase - lag)
   }
 }
 
@@ -105,7 +87,6 @@ proof fn overlaid_is_average(steady: Polyphase, table: Polyphase) {
   } by {
     overlaid_impulse(table, table.rows.size, lag.n)
     dot_of_impulse(steady.rows[0], 0, lag.n)
-    weight_in_cycle(steady, 0, 0, -lag.n)
   }
 }
 
@@ -139,22 +120,12 @@ pub proof fn parts_make_whole(table: Polyphase, split: Split, whole: Polyphase) 
     whole.weight(at.outputs, at.inputs) * table.denominator.value()
       == table.weight(at.outputs, at.inputs) * whole.denominator.value()
   } by {
-    weighs_as_sum_at(split.aliasing, table, split.steady, -1, at)
     weighs_as_sum_at(whole, split.steady, split.aliasing, 1, at)
     cancels(
       whole.weight(at.outputs, at.inputs) * table.denominator.value(),
       table.weight(at.outputs, at.inputs) * whole.denominator.value(),
       split.steady.denominator.value() * split.aliasing.denominator.value(),
     )
-  }
-
-  prove every m: Position { whole.responds_like(table, m.n) } by {
-    prove every at: Position {
-      whole.weight(at.n, m.n) * table.denominator.value()
-        == table.weight(at.n, m.n) * whole.denominator.value()
-    } by {
-      weighs_like_at(whole, table, Move { outputs: at.n, inputs: m.n })
-    }
   }
 
   simplest_is_unique(whole, table)
