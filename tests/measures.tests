@@ -8,7 +8,7 @@ import multirate {
 import random
 
 // This many inputs are enough for any random recipe of depth 2 to fill up, and then run a cycle.
-pub const window = 48
+pub const window = 96
 
 pub fn size_of(number: Fraction) -> Fraction {
   if number.numerator.negative { number.neg() } else { number }

@@ -48,6 +48,11 @@ test "the peak of a random chain is the model's" (seed: u64) {
   expect chain.peak() == peak_of(weights_of(chain))
 }
 
+test "the model's window holds the slowest recipe that can be drawn" {
+  chain = in_series([downsample(3), downsample(3), downsample(3), filter([1, 1, 1, 1])])
+  expect chain.peak() == peak_of(weights_of(chain))
+}
+
 test "the test input reaches the peak, and no other input passes it" (seed: u64) {
   var rng = random.new(seed)
   chain = random_recipe(edit rng, 2).chain()
