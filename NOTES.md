@@ -10,8 +10,8 @@ None.
 4. Branches or tables with different output rates are never added or subtracted, and those with the
    same rate are never refused for their rates.
 5. Two systems are equal exactly when they give the same output for every input.
-6. No weight, sample or measure is ever rounded, and none overflows. Only a damage report's printing
-   rounds.
+6. A weight is rounded only when the caller shortens a table. No sample or measure is ever rounded,
+   except in a damage report's printing, and nothing overflows.
 7. Running a reduced form never computes a sample that's thrown away, and over whole cycles takes no
    more multiplications than it reports. That counts products of a weight and a sample, and not
    putting the input over one denominator, or each output in lowest terms. The count is an average,
@@ -27,6 +27,9 @@ None.
 13. The steady part plus the aliasing part equals the system. The aliasing is 0 exactly when
     delaying any input by one sample only delays its output by one.
 14. A printed worst error, distortion or aliasing is never smaller than the exact one.
+15. Every weight of a table that's shortened to n places is a multiple of 1/2^n, and is within half
+    of 1/2^n of the weight that it came from. Halves go away from 0, and nothing is clipped.
+16. Shortening never changes the rate.
 
 ## Other rules
 - Dropping samples keeps the first of each group, and inserting zeros puts them after each sample.
