@@ -10,6 +10,7 @@ import ./signal
 
 pub type Fraction = fraction.Fraction
 pub type Factor = polyphase.Factor
+pub type Places = polyphase.Places
 pub type Polyphase = polyphase.Polyphase
 pub type RoundTrip = polyphase.RoundTrip
 pub type Damage = polyphase.Damage

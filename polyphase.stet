@@ -1,8 +1,8 @@
 // The reduced form: a table with one filter for each phase of a repeating cycle.
 
 part polyphase/algebra, polyphase/meaning, polyphase/narrow, polyphase/peak, polyphase/reading
-part polyphase/report, polyphase/round_trip, polyphase/running, polyphase/simplest, polyphase/split
-part polyphase/work
+part polyphase/report, polyphase/round_trip, polyphase/running, polyphase/shortening
+part polyphase/simplest, polyphase/split, polyphase/work
 part proofs/algebra, proofs/aliasing, proofs/cycles, proofs/damage, proofs/invariance, proofs/peaks
 part proofs/reports, proofs/responses, proofs/running, proofs/splits
 part proofs/stages, proofs/shortest, proofs/tails, proofs/unique, proofs/weights, proofs/work
