@@ -2,7 +2,11 @@ import multirate {
   Chain, Fraction, Places, Polyphase, Tap, delay, downsample, filter, fraction_filter, identity,
   in_series, samples, upsample,
 }
-import ./measures { band }
+import random
+import sim
+import tasks
+import ./measures { band, exceeds, size_of, weights_of }
+import ./recipes { random_recipe, random_samples }
 
 fn exactly(text: Str) -> Fraction { Fraction.parse(text) else panic("not a number") }
 
@@ -105,3 +109,49 @@ test "weights that already fit stay as they are" {
 
 expect Places.of(-1) is none and Places.of(1001) is none
 expect Places.of(0) == 0 and Places.of(1000) == 1000
+
+test "any other number of places is the caller's mistake" {
+  sim.allow_panics(1)
+  (table, places) = (identity().reduce(), each(-1, 1001))
+  expect tasks.isolated(() => table.shortened(places)) fails tasks.StopReport { .. }
+}
+
+// A slow model, which never divides. It builds the answer from its largest binary digit down,
+// keeping each digit that leaves it no more than half a step beyond the weight.
+fn nearest(weight: Fraction, places: Places) -> Fraction {
+  var digits: List<Fraction> = [Fraction(1)]
+  for _ in 0..places { digits.push(digits[digits.size - 1].mul(Fraction(1, 2))) }
+  limit = size_of(weight).add(digits[places].mul(Fraction(1, 2)))
+  while not exceeds(digits[0], limit) { digits.insert(0, digits[0].add(digits[0])) }
+
+  var size = Fraction(0)
+  for digit in digits {
+    if not exceeds(size.add(digit), limit) { size = size.add(digit) }
+  }
+
+  if weight.numerator.negative { size.neg() } else { size }
+}
+
+test "a random chain's shortened table runs with the model's weights" (seed: u64) {
+  var rng = random.new(seed)
+  (chain, places) = (random_recipe(edit rng, 2).chain(), rng.below(5))
+  short = shortened(chain, places)
+  expect short.rate() == chain.rate
+
+  input = random_samples(edit rng)
+  exact = weights_of(chain)
+  for n, output in short.run(input) {
+    var total = Fraction(0)
+    for m, sample in input { total = total.add(nearest(exact[n][m], places).mul(sample)) }
+    expect output == total
+  }
+}
+
+test "a shortened filter is == to one that's typed in from the model" (
+  pairs: [(Int, u8)],
+  places: Places,
+) {
+  exact = pairs.first_items(3).map(((above, below)) => Fraction(above, Int(below) + 1))
+  typed_in = fraction_filter(exact.map(weight => nearest(weight, places)))
+  expect shortened(fraction_filter(exact), places) == typed_in.reduce()
+}
