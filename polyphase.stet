@@ -4,7 +4,7 @@ part polyphase/algebra, polyphase/meaning, polyphase/narrow, polyphase/peak, pol
 part polyphase/report, polyphase/round_trip, polyphase/running, polyphase/shortening
 part polyphase/simplest, polyphase/split, polyphase/work
 part proofs/algebra, proofs/aliasing, proofs/cycles, proofs/damage, proofs/invariance, proofs/peaks
-part proofs/reports, proofs/responses, proofs/running, proofs/splits
+part proofs/reports, proofs/responses, proofs/running, proofs/shortening, proofs/splits
 part proofs/stages, proofs/shortest, proofs/tails, proofs/unique, proofs/weights, proofs/work
 
 import big { Integer }

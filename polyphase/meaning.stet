@@ -272,6 +272,37 @@ pub spec fn Polyphase.splits_into(self, split: Split) -> Bool {
     and weighs_as_sum(split.aliasing, self, split.steady, -1)
 }
 
+// Whether each weight is the multiple of 1/steps that's nearest to the table's, or on a tie the one
+// that's further from 0.
+pub spec fn Polyphase.is_rounding_of(self, table: Polyphase, steps: Int) -> Bool {
+  every at: Move {
+    is_nearest_step(
+      @weight(at.outputs, at.inputs),
+      @denominator.value(),
+      table.weight(at.outputs, at.inputs),
+      table.denominator.value(),
+      steps,
+    )
+  }
+}
+
+// The same, for the one weight `above / below`, which came from `exact / exact_below`.
+spec fn is_nearest_step(above: Int, below: Int, exact: Int, exact_below: Int, steps: Int) -> Bool {
+  (new, was) = (above * exact_below, exact * below)
+  half_steps = 2 * steps * magnitude(new - was)
+  divides(below, above * steps)
+    and half_steps <= below * exact_below
+    and (if half_steps == below * exact_below { magnitude(new) > magnitude(was) })
+}
+
+// Whether no output reads a sample that the table's doesn't, or reads one with the opposite sign.
+pub spec fn Polyphase.keeps_signs_of(self, table: Polyphase) -> Bool {
+  every at: Move {
+    (new, was) = (@weight(at.outputs, at.inputs), table.weight(at.outputs, at.inputs))
+    (if new > 0 { was > 0 }) and (if new < 0 { was < 0 })
+  }
+}
+
 // A move of so many outputs and so many inputs. It also names one weight, as a move from the start.
 spec data Move { outputs: Int, inputs: Int }
 
