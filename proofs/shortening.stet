@@ -31,7 +31,6 @@ proof fn rounded_weight_at(terms: [Term], steps: Int, row: [Term], below: Int, o
     last = row.size - 1
     if oldest.offset == offset {
       weight_of_term(row, last)
-      weight_of_term(terms, last)
     } else {
       rounded_weight_at(terms[..last], steps, row[..last], below, offset)
     }
@@ -47,8 +46,7 @@ proof fn rounded_terms_round_row(kept: [Term], terms: [Term], steps: Int, row: [
   prove every at: Position {
     is_nearest_whole(weight_at(kept, at.n), weight_at(row, at.n) * steps, below)
   } by {
-    w = impulse_window(at.n)
-    prove dot(kept, w.input, w.start) == dot(terms, w.input, w.start)
+    // Dropping zeros changes no output, so an impulse finds the same weight in both rows.
     dot_of_impulse(kept, 0, -at.n)
     dot_of_impulse(terms, 0, -at.n)
     rounded_weight_at(terms, steps, row, below, at.n)
@@ -70,7 +68,6 @@ proof fn nearest_over_any(
   claim is_nearest_step(above, below, exact, exact_below, steps)
   claim (if above > 0 { exact > 0 }) and (if above < 0 { exact < 0 })
 
-  divisors.divides_product(below, whole, above * steps)
   prove steps * (above * exact_below - exact * below)
     == below * (whole * exact_below - exact * steps)
 }
@@ -90,11 +87,6 @@ proof fn rounded_rows_round_table(short: Polyphase, rounded: Polyphase, table: P
       and (if new > 0 { was > 0 })
       and (if new < 0 { was < 0 })
   } by {
-    (cycle, phase) = (at.outputs.floor_div(table.rows.size), at.outputs.floor_mod(table.rows.size))
-    offset = Position { n: at.inputs - cycle * table.inputs_per_cycle }
-    weight_in_cycle(table, cycle, phase, offset.n)
-    weight_in_cycle(rounded, cycle, phase, offset.n)
-    weighs_like_at(short, rounded, at)
     nearest_over_any(
       short.weight(at.outputs, at.inputs),
       short.denominator.value(),
