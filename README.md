@@ -42,6 +42,7 @@ A chain has a `rate`, in outputs per input, and `reduce()` turns it into a `Poly
 | `a == b` | Whether the two have the same rate, and the same output for every input. |
 | `round_trip()` | `:lossless(delay)`, or `:damaged(damage)` with a test `input` and the samples of its `output` that aren't 0. |
 | `peak()`, `split()`, `damage_report()` | See Measuring damage, below. |
+| `shortened(places)` | A new table with its weights in fixed point. See Shortening weights, below. |
 | `multiplications_per_output()` | The weights that aren't 0, averaged over the phases. A cascade of filters can cost less as written. |
 | `phases()`, `outputs_per_cycle()`, `inputs_per_cycle`, `rate()` | The table itself. Printing it gives an equation for each phase. |
 | `a.then(b)` | Two tables in series. |
@@ -75,10 +76,9 @@ fn main() {
   // delay 3, gain 1.00e0, worst error 6.91e-17, distortion 3.12e-17, aliasing 0
 
   // Find the most that shortening a converter's weights can change its output.
-  before = in_series([upsample(3), filter([1, 2, 3, 2, 1], over: 3), downsample(2)])
-  after = in_series([upsample(3), filter([33, 67, 100, 67, 33], over: 100), downsample(2)])
-  change = before.minus(after).peak()
-  Console.print("{change.size} at output {change.at}")  // 1/150 at output 2
+  converter = in_series([upsample(3), filter([1, 2, 3, 2, 1], over: 3), downsample(2)]).reduce()
+  change = converter.minus(converter.shortened(places: 7)).peak()
+  Console.print("{change.size} at output {change.at}")  // 1/192 at output 2
 }
 ```
 
@@ -97,8 +97,33 @@ Every value is exact, and only printing a report rounds, to three digits. The ga
 
 At any rate but 1, `split` and `damage_report` fail with `NotRateOne`, which holds the `rate`.
 
+## Shortening weights
+`table.shortened(places: n)` gives the table that a chip or integer code would hold. Each weight becomes the nearest multiple of 1/2^n, with halves going away from 0, and nothing is clipped. n is from 0 to 1,000. It's the table's weights that are rounded, and not its stages', so reduce a chain first.
+
+The answer is a table like any other, with the same rate. Running it is exact, and its outputs aren't rounded. It's in reduced form too, so a weight that becomes 0 has no tap, the cycle gets shorter if its phases come to repeat, and `phases()` gives each weight in lowest terms.
+
+A bank ships as separate filters, so shorten each one before you put the bank together and judge it. Shortening the whole bank's table would hide the damage: for Daubechies 4 at 15 places, that gives a pure delay. With `published` and the imports from above:
+
+```stet
+fn shipped_band(weights: [Fraction]) -> multirate.Polyphase {
+  analysis = fraction_filter(weights).then(downsample(2)).reduce()
+  synthesis = upsample(2).then(fraction_filter(weights.reversed())).reduce()
+  analysis.shortened(places: 15).then(synthesis.shortened(places: 15))
+}
+
+fn main() {
+  low = published([
+    "4.829629131445341e-1", "8.365163037378079e-1", "2.241438680420134e-1", "-1.294095225512604e-1",
+  ])
+
+  high = [low[3], low[2].neg(), low[1], low[0].neg()]
+  Console.print("{shipped_band(low).plus(shipped_band(high)).damage_report()}")
+  // delay 3, gain 1.00e0, worst error 4.54e-5, distortion 3.61e-5, aliasing 0
+}
+```
+
 ## Sizes
-In bench/main.stet, converting a million 16-bit samples from 44.1 to 48 kHz, at 64 weights per output, takes about 0.25 s. It's some 60 times slower once the weights or the samples, over a common denominator, outgrow 64 bits. A sum that outgrows 128 bits slows just that one output. Reducing a converter from 44,100 to 44,101 Hz, which has 2.8 million weights, takes a few seconds. The lattice below takes about a millisecond. A report on a table of 3 million weights takes about 2 s, and its peak 0.25 s.
+In bench/main.stet, converting a million 16-bit samples from 44.1 to 48 kHz, at 64 weights per output, takes about 0.25 s. It's some 60 times slower once the weights or the samples, over a common denominator, outgrow 64 bits. A sum that outgrows 128 bits slows just that one output. Reducing a converter from 44,100 to 44,101 Hz, which has 2.8 million weights, takes a few seconds. The lattice below takes about a millisecond. A report on a table of 3 million weights takes about 2 s, and its peak 0.25 s. Shortening it takes about 0.3 s at 15 places, and 1.5 s at 1,000.
 
 - **Memory.** A table has a row for each phase, so `upsample(n)` needs memory for n rows while it's reduced. Sums of branches need a row for each phase of their common cycle. The aliasing part of a `split` can have a weight for each phase at each of the system's lags, which is n² for holding a sample n times. A report doesn't build it. Long delays and large `downsample` factors cost nothing in a table, but `run_with_tail` lists every sample of a delay. Running out of memory stops the program, so set your own limit on a factor or a delay that comes from outside.
 - **`TooLarge`.** A call fails with it if a position passes 2^56, or a list would pass 2^48 items. That includes positions between stages, and in `round_trip` the response to any impulse of the first cycle or at the start of the next, even if the answer itself would fit. It also includes the positions of a peak's output and test input, and in `split` and `damage_report` the lag of any weight.
@@ -135,6 +160,7 @@ The proofs measure a chain by the textbook definitions in signal.stet and meanin
 - A chain whose worst error is 0 gives back every input unchanged, after the report's delay.
 - A table's steady part is a plain filter of its average weights, and the aliasing part's weights are the table's minus those. Its report's gain is the average weight of largest size, and its delay is the smallest lag that has one.
 - `split` and `damage_report` fail with `NotRateOne` just when the rate isn't 1, and that holds the rate.
+- Each weight of a shortened table is a multiple of 1/2^n, within half of 1/2^n of the weight that it came from, and a half goes away from 0. The rate stays the same. No weight changes its sign, though it may become 0, and one that was 0 stays 0.
 - `phases` lists the weights that the table runs with, a reduced chain's `rate()` is the chain's, and `samples` keeps each number as it is.
 - Putting two tables in series, or adding or subtracting them, never fails with `TooLarge` if their cycles and delays are within 2^24 samples. On a table, `run_with_tail` fails only if its output would pass 2^48 samples, and `round_trip` only if one of the impulses named under Sizes shows past position 2^56.
 - `run` and `run_with_tail` compute just as many outputs as they return. Over whole cycles, they multiply a weight by a sample no more often than the table's `multiplications_per_output()` says.
@@ -151,6 +177,7 @@ Those last two count calls of the functions that add up an output and that multi
 - Every lossless chain has a worst error of 0, and its report has the same delay.
 - A chain's steady part plus its aliasing part is `==` to its table (proved.stet).
 - A report's aliasing is the size of the aliasing part's peak. That's 0 exactly when delaying any input by one sample only delays its output by one (proved.stet).
+- A shortened table has the shortest cycle and is in lowest terms, as a reduced chain's is, which is the form that `==` and `round_trip` rely on.
 - Fractions are in lowest terms, so those with the same value are `==`.
 
 **Only tested,** on random chains and worked examples
@@ -160,6 +187,7 @@ Those last two count calls of the functions that add up an output and that multi
 - That the output for a verdict's test input is listed in order.
 - A report's distortion, and that a peak's test input lists no sample that its output doesn't read (tests/measures.tests has the model).
 - That a peak, a split or a report is `TooLarge` only as Sizes says, and that a report takes no time for long delays or a large aliasing part.
+- That shortening takes no time for long delays (tests/shortening.tests).
 - That running allocates little more than its outputs need, when the numbers fit in machine integers (tests/work.tests).
 - That a long filter takes no time for inserted zeros, or for the silence around its input (tests/speed.tests).
 - A chain's count of multiplications as written, and so that a difference costs the same as a sum.
@@ -167,4 +195,4 @@ Those last two count calls of the functions that add up an output and that multi
 
 The times under Sizes are measured by hand, and no test checks them.
 
-**Checked on every call:** cancelling a common factor leaves no remainder, and a peak's positions and a report's delay aren't negative. A factor below 1, a negative delay, a denominator of 0 or `in_parallel([])` is the caller's mistake, and panics. For a factor that comes from outside, `Factor.of(n)` returns none instead.
+**Checked on every call:** cancelling a common factor leaves no remainder, and a peak's positions and a report's delay aren't negative. A factor below 1, a negative delay, a number of places outside 0 to 1,000, a denominator of 0 or `in_parallel([])` is the caller's mistake, and panics. For a factor or a number of places that comes from outside, `Factor.of(n)` or `Places.of(n)` returns none instead.

@@ -44,6 +44,10 @@ fn main() {
 
   drift = in_series([upsample(44_101), random_filter(edit rng, 64 * 44_101), downsample(44_100)])
   timed("reduce 44,100 to 44,101 Hz", () => "{drift.reduce().outputs_per_cycle()} phases")
+  long_table = drift.then(filter([1], over: 3)).reduce()
+  for places in [15, 1000] {
+    timed("shorten it to {places} places", () => "rate {long_table.shortened(places).rate()}")
+  }
 
   bank = in_parallel(List.filled_by(32, _ => {
     in_series([

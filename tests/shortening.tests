@@ -72,6 +72,12 @@ test "Daubechies 4 as it ships is off by 5e-5" {
   expect low.0 == filter([15826, 27411, 7345, -4240], over: 32768).then(downsample(2)).reduce()
   expect "{low.0.then(low.1).plus(high.0.then(high.1)).damage_report()}"
     == "delay 3, gain 1.00e0, worst error 4.54e-5, distortion 3.61e-5, aliasing 0"
+
+  // Shortening the whole bank would hide that.
+  whole = [[a, b, c, d], [d, c.neg(), b, a.neg()]].map(
+    taps => band(fraction_filter(taps), 2, fraction_filter(taps.reversed()))
+  )
+  expect shortened(whole[0].plus(whole[1]), 15).round_trip() == :lossless(3)
 }
 
 test "long delays cost nothing, and fine places aren't lost" {
