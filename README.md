@@ -146,27 +146,28 @@ fn main() {
 ```
 
 ## What's proved, and what's tested
-The proofs measure a chain by the textbook definitions in signal.stet and meaning.stet. They cover every chain and input, in calls that return. All but the line on `TooLarge` suppose that the call doesn't fail with it.
+The proofs measure a chain by the textbook definitions in signal.stet and meaning.stet. They cover every chain and input, but only say that an answer is right if you get one. A call may fail with `TooLarge` instead, except where a line below rules that out. No proof limits time or memory, so even a call that can't fail with `TooLarge` may take very long, or run out of memory.
 
 **Proved**
 - Reducing a chain and running the table gives exactly the chain's samples, with nothing rounded, and `run` gives as many as the rate calls for (proved.stet).
-- `run_with_tail` leaves out only zeros, and is never shorter than `run`. If it's longer, some input of the same length makes its last sample other than 0 (proved.stet).
+- `run_with_tail` leaves out only zeros, and is never shorter than `run`. It goes further than `run` only as far as some input of that length could give a sample other than 0 (proved.stet).
 - `then`, `plus`, `minus`, `in_series` and `in_parallel` compose, add and subtract what their parts do. Fractions add, subtract, multiply and divide exactly.
 - A chain that's called lossless gives back every input unchanged, after the delay that's reported.
 - Chains that are called equal have the same rate, and the same output for every input.
 - Branches with different rates are never added.
-- Adding or subtracting two tables gives exactly the sum or difference of their outputs. It fails with `RateMismatch` just when their rates differ, and that gives the two rates in order.
+- Adding or subtracting two tables gives exactly the sum or difference of their outputs. It fails with `RateMismatch` just when their rates differ, and the failure holds the two rates in order.
 - No input between -1 and 1 gives an output beyond the peak, or reaches it before its position. The test input is 1s and -1s by rising position, and makes that output exactly the peak. The same holds of the worst error, for the output minus the input at the report's delay.
 - A chain whose worst error is 0 gives back every input unchanged, after the report's delay.
 - A table's steady part is a plain filter of its average weights, and the aliasing part's weights are the table's minus those. Its report's gain is the average weight of largest size, and its delay is the smallest lag that has one.
-- `split` and `damage_report` fail with `NotRateOne` just when the rate isn't 1, and that holds the rate.
+- `split` and `damage_report` fail with `NotRateOne` just when the rate isn't 1, and the failure holds the rate.
 - Each weight of a shortened table is a multiple of 1/2^n, within half of 1/2^n of the weight that it came from, and a half goes away from 0. The rate stays the same. No weight changes its sign, though it may become 0, and one that was 0 stays 0.
 - `phases` lists the weights that the table runs with, a reduced chain's `rate()` is the chain's, and `samples` keeps each number as it is.
-- Putting two tables in series, or adding or subtracting them, never fails with `TooLarge` if their cycles and delays are within 2^24 samples. On a table, `run_with_tail` fails only if its output would pass 2^48 samples, and `round_trip` only if one of the impulses named under Sizes shows past position 2^56.
+- Putting two tables in series, or adding or subtracting them, never fails with `TooLarge` if their cycles and delays are within 2^24 samples.
+- On a table, `run_with_tail` fails only if its output would pass 2^48 samples. `round_trip` fails only if an impulse in the first cycle, or at the start of the next, comes out past position 2^56.
 - `run` and `run_with_tail` compute just as many outputs as they return. Over whole cycles, they multiply a weight by a sample no more often than the table's `multiplications_per_output()` says.
-- They multiply in machine integers whenever the table's weights fit in 64 bits, as it stores them over one denominator, and the samples have a common denominator that fits, over which their numerators fit too.
+- They multiply in machine integers whenever the numbers fit in 64 bits. With the weights over one denominator and the samples over another, that means every numerator, and the samples' denominator.
 
-Those last two count calls of the functions that add up an output and that multiply a weight by a sample (polyphase/work.stet). They say nothing of time, or of work that's done some other way.
+Those last two count calls of the functions that add up an output and that multiply a weight by a sample (polyphase/work.stet), and no other work.
 
 **Proved, if the `big` library's gcd is right.** That function has no proof, so fraction.tests compares it with Euclid's algorithm, on numbers of up to some 10,000 bits.
 - Chains with the same rate, and the same output for every input, are called equal, however long their cycles or large their weights.
