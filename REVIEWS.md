@@ -42,3 +42,66 @@ All of it went through a separate program that added the package, as README.md s
 - Delays and `downsample` factors up to 2^56 and a delay just past it, silent tables, tables that shortening makes silent, and weights of 1e9999 beside 1e-9999. Each was answered at once.
 - For time: five-stage CIC filters of 1,024, a ten-level wavelet band, sums of coprime cycles, and thousands of different denominators. The wavelet's 13 million weights took 9 s, and the others under 2 s.
 - README.md's four examples print what it says.
+
+## 2027-01-09, at 715a730
+A second look at the same code, so the bug above is still open. Two more bugs, of time and memory. I found no wrong answer.
+
+### Bug 1: a converter whose phases each have a gain of exactly 1 runs out of memory, or takes minutes
+This is a Lanczos converter, with each phase divided by its own sum. That's the usual way to keep a constant input constant.
+
+```stet
+import math { pi }
+
+fn sinc(x: F64) -> F64 { if x == 0.0 { 1.0 } else { (pi * x).sin() / (pi * x) } }
+
+fn lanczos(up: Int, down: Int, taps: Int, bits: Int) -> Chain {
+  whole = List.filled_by(up * taps, n => {
+    x = F64(n) / F64(up) - F64(taps / 2)
+    (F64(1 << bits) * sinc(x) * sinc(x / F64(taps / 2))).round().to_int() else panic("it fits")
+  })
+
+  sums = List.filled_by(up, phase => List.filled_by(taps, k => whole[phase + k * up]).sum())
+  weights = List.filled_by(up * taps, n => Fraction(whole[n], sums[n % up]))
+  in_series([upsample(up), fraction_filter(weights), downsample(down)])
+}
+
+lanczos(44_101, 44_100, 6, 24).reduce()
+```
+
+**The right answer** is a table of 44,101 phases and 264,557 weights, none with more than 8 digits above or below its line, in seconds at most. SPEC.md says that any arrangement with exact weights reduces to a small table. README.md offers this rate change, with ten times as many weights, as taking a few seconds. Its Sizes warn that wide numbers slow a run, but not that they cost anything in `reduce`.
+
+**What it did:** it passed 8 GB in 23 s, with no answer and no `TooLarge`, and I stopped it. `shortened` is no way around that, since it needs the table first.
+
+Ordinary audio rates suffer too, with weights of about a float's precision. "Unscaled" is the same call with `1 << bits` in place of `sums[n % up]`. Each run is of 44,100 16-bit samples, which is one second of sound.
+
+| Converter | up, down, taps, bits | `reduce` | Unscaled | `run` | Unscaled |
+|-|-|-|-|-|-|
+| 44.1 to 48 kHz | 160, 147, 64, 50 | 0.07 s | 0.005 s | 1 s | 0.02 s |
+| 44.1 to 384 kHz | 1,280, 147, 64, 50 | 11 s, 780 MB | 0.08 s | 44 s | 0.13 s |
+| 4,000 to 4,001 Hz | 4,001, 4,000, 6, 24 | 1.5 s, 180 MB | 0.02 s | 0.75 s | 0.015 s |
+| 44,100 to 44,101 Hz | 44,101, 44,100, 6, 24 | stopped at 8 GB | 0.4 s, 68 MB | | 0.02 s |
+
+The second row's run is 340 times slower, where README.md says some 60. With 16-digit decimal weights scaled the same way, a run from 32 to 44.1 kHz was some 1,900 times slower than with plain 16-bit ones.
+
+### Bug 2: many short runs on a large table take minutes
+```stet
+ramp = filter(List.filled_by(64 * 44_101, n => n + 1))
+table = in_series([upsample(44_101), ramp, downsample(44_100)]).reduce()
+clip = samples(List.filled_by(256, n => n))
+for _ in 0..5000 { _ = table.run(clip) }
+```
+
+**The right answer** takes about a second, as the same 1,280,000 samples do in one list. The table is the size that README.md offers. README.md also says that running allocates little more than its outputs need, when the numbers fit in machine integers, as these do.
+
+**What it did:** the loop took 151 s, for 29 s of sound. Even `table.run([])` takes 33 ms, and `run_with_tail` takes about 60 ms a clip. With one weight changed to 2^63, which should make running slower, the loop took 5 s. With `2 * 44_101` weights, running a single sample allocated 4.4 MB. At 44.1 to 48 kHz the loss is too small to matter.
+
+### For the owner to decide
+- **Branches nested 100,000 deep panic in `run_stage_by_stage`,** which is right at the limit that README.md names. At 50,000 it works, and so does `round_trip`, even inside a task.
+- **Building a chain from its far end is slow,** and README.md doesn't say so. `sum = branch.plus(sum)` 50,000 times took 8 s, where `in_parallel` takes 0.02 s for 100,000. Only generated chains would be that long.
+
+### What I tried
+All of it went through a separate program that added the package. `stet release` of that program passes.
+- 10,000 random chains, against an independent model in Python's exact fractions, for what the first review didn't list: a peak's position and test input, both parts of a split, a report's exact fields and the worst error's test input, and that a verdict's test input gives the listed output, in order, and no copy of itself. They had many tied weights, delays up to 10^12, and banks that are lossless by design or have bands swapped, doubled or late. About 3,300 were lossless, and 1,100 needed two impulses. All agreed.
+- The gcd that README.md says isn't proved: 31,662 pairs of fractions, with numbers of up to some 600,000 bits, against Python. They had Fibonacci pairs, large common factors and long runs of 0 and 1 bits. Parsing, the four operations, `==` and printing all agreed.
+- One table run by 16 tasks at once gave each the same samples.
+- For time: a Hilbert filter of 20,001 weights 1/n, a mean of a million samples, a cycle of 720,720, a million weights at lags that are multiples of 2^32, a filter in Horner's form 3,000 deep, and filters of 48,000 and 1,024 weights in series. Each call took under 3 s.
