@@ -2,7 +2,7 @@
 
 pub module
 
-part meaning, proofs/chains, stage_by_stage
+part meaning, proofs/chains, series, stage_by_stage
 
 import ./fraction { is_big_gcd_right }
 import ./polyphase
@@ -212,15 +212,24 @@ pub fn Chain.reduce(self) -> Polyphase fails TooLarge {
 
   claim if succeeds and is_big_gcd_right() { result.is_simplest() }
 
-  var table = polyphase.of_delay(0)
-  for at, stage in @stages {
-    invariant every x: Signal { table.turns(x, through(@stages[..at], x)) }
-    invariant table.has_rate(rate_of(@stages[..at]).outputs, rate_of(@stages[..at]).inputs)
+  var table = polyphase.of_delay(0), at = 0
+  while at < @stages.size {
+    invariant 0 <= at <= @stages.size and is_table_of(table, @stages[..at])
+    invariant if is_big_gcd_right() { table.is_simplest() }
+    decreases @stages.size - at
 
-    next = stage.reduce()
-    whole = table.then(next)
-    proof rate_in_series(whole, table, next, rate_of(@stages[..at]), stage.rate())
-    table = whole
+    stages = @stages[at..at + converter_size(@stages[at..])]
+    var tables = List<Polyphase>()
+    for stage in stages {
+      invariant are_tables_of(tables, stages[..tables.size])
+
+      tables.push(stage.reduce())
+    }
+
+    spec before = table
+    table = if at == 0 { in_turn(table, stages, tables) } else { as_one(table, stages, tables) }
+    proof table_goes_on(table, before, @stages[..at], stages)
+    at += stages.size
   }
 
   table

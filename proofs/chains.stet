@@ -41,17 +41,51 @@ proof fn product_of_rates(product: Fraction, first: Chain, next: Chain) {
   )
 }
 
-proof fn rate_in_series(
+spec fn is_table_of(table: Polyphase, stages: [Stage]) -> Bool {
+  table.has_rate(rate_of(stages).outputs, rate_of(stages).inputs)
+    and every x: Signal { table.turns(x, through(stages, x)) }
+}
+
+spec fn are_tables_of(tables: [Polyphase], stages: [Stage]) -> Bool {
+  tables.size == stages.size and every at, stage in stages {
+    tables[at].has_rate(stage.rate().outputs, stage.rate().inputs)
+      and every x: Signal { tables[at].turns(x, stage.output(x)) }
+  }
+}
+
+// Whether the whole does what the first table does, and then what the stages do.
+spec fn goes_through(whole: Polyphase, first: Polyphase, stages: [Stage]) -> Bool {
+  whole.has_rate(
+    first.outputs_per_cycle() * rate_of(stages).outputs,
+    first.inputs_per_cycle * rate_of(stages).inputs,
+  )
+    and every x: Signal {
+      every y: Signal {
+        if first.turns(x, y) { whole.turns(x, through(stages, y)) }
+      }
+    }
+}
+
+proof fn converter_goes_through(
   whole: Polyphase,
   first: Polyphase,
-  next: Polyphase,
-  left: Rate,
-  right: Rate,
+  converter: Polyphase,
+  stages: [Stage],
 ) {
-  require polyphase.acts_in_series(whole, first, next)
-  require first.has_rate(left.outputs, left.inputs), next.has_rate(right.outputs, right.inputs)
+  require polyphase.acts_in_series(whole, first, converter), is_table_of(converter, stages)
 
-  claim whole.has_rate(left.outputs * right.outputs, left.inputs * right.inputs)
+  claim goes_through(whole, first, stages)
+}
+
+proof fn table_goes_on(whole: Polyphase, first: Polyphase, done: [Stage], stages: [Stage]) {
+  require is_table_of(first, done), goes_through(whole, first, stages)
+
+  claim is_table_of(whole, done + stages)
+
+  rates_multiply(done, stages)
+  prove every x: Signal { whole.turns(x, through(done + stages, x)) } by {
+    stages_join(done, stages, x)
+  }
 }
 
 spec fn share_rate(branches: [Chain], chain: Chain) -> Bool {

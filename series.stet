@@ -1,0 +1,73 @@
+// The order in which a chain's stages are joined. Any order gives the same table, but upsampling a
+// table multiplies its phases, and a converter's downsampling then drops nearly all of them. So a
+// converter is reduced by itself, and only then joined to what came before it.
+
+part of multirate
+
+// Returns how many of the first stages make one converter: upsamplings, a filter and downsamplings,
+// any of which may be missing. It has only one filter, since two can take far longer to multiply
+// out alone than after a stage that cancels most of the first.
+fn converter_size(stages: [Stage]) -> Size {
+  claim min(1, stages.size) <= result <= stages.size
+
+  var is_past_upsampling = false
+  for at, stage in stages {
+    invariant at > 0 or not is_past_upsampling
+
+    match stage {
+      // Delays and gains may come anywhere.
+      :delay(_) | :negation => {}
+      :filter(weights) if weights.size <= 1 => {}
+      :upsample(_) => if is_past_upsampling { return at }
+      :filter(_) | :branches(_) => {
+        if is_past_upsampling { return at }
+        is_past_upsampling = true
+      }
+      :downsample(_) => is_past_upsampling = true
+    }
+  }
+
+  stages.size
+}
+
+// Feeds a table to a converter's stages, which have each been reduced.
+fn as_one(take table: Polyphase, stages: [Stage], tables: [Polyphase]) -> Polyphase fails TooLarge {
+  proved require are_tables_of(tables, stages)
+
+  claim if succeeds { goes_through(result, old table, stages) }
+  claim if succeeds and is_big_gcd_right() and (old table).is_simplest() { result.is_simplest() }
+
+  // Silence has no phases to multiply, and without a downsampling none would be dropped.
+  is_silent = table.multiplications_per_output().is_zero()
+  if is_silent or not stages.any(stage => stage is :downsample(_)) {
+    return in_turn(table, stages, tables)
+  }
+
+  {
+    converter = in_turn(polyphase.of_delay(0), stages, tables)
+    whole = table.then(converter)
+    proof converter_goes_through(whole, table, converter, stages)
+    whole
+  } catch _ {
+    // The positions between the stages differ in the other order, so they may still fit.
+    in_turn(table, stages, tables)
+  }
+}
+
+// Feeds a table to one stage after another.
+fn in_turn(take table: Polyphase, stages: [Stage], tables: [Polyphase]) -> Polyphase
+    fails TooLarge {
+  proved require are_tables_of(tables, stages)
+
+  claim if succeeds { goes_through(result, old table, stages) }
+  claim if succeeds and is_big_gcd_right() and (old table).is_simplest() { result.is_simplest() }
+
+  for at, next in tables {
+    invariant goes_through(table, old table, stages[..at])
+    invariant if is_big_gcd_right() and (old table).is_simplest() { table.is_simplest() }
+
+    table = table.then(next)
+  }
+
+  table
+}
