@@ -2,7 +2,8 @@
 // speed.tests does.
 
 import multirate {
-  Chain, Fraction, Polyphase, TooLarge, delay, downsample, filter, identity, in_series, upsample,
+  Chain, Fraction, Polyphase, TooLarge, delay, downsample, filter, identity, in_series,
+  upsample,
 }
 import random
 import sim

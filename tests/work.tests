@@ -3,6 +3,7 @@
 
 import multirate { Chain, Fraction, delay, downsample, filter, samples }
 import sim
+import ./converters { converter, ramp }
 
 fn bytes_to_run(chain: Chain, input: [Fraction]) -> Int {
   table = chain.reduce()
@@ -40,4 +41,9 @@ test "a sum that outgrows 128 bits doesn't send the other outputs back to be don
   (loud, quiet) = (filter([Int.max_value(); 64]), steady(Fraction(5)))
   burst = samples([Int.max_value(); 3])
   expect bytes_to_run(loud, quiet + burst) < bytes_to_run(loud, quiet) * 3 / 2
+}
+
+test "one sample through a large converter takes the memory that it does through a small one" {
+  (large, small) = (converter(44_101, ramp(2 * 44_101), 44_100), converter(3, ramp(6), 2))
+  expect bytes_to_run(large, samples([1])) < bytes_to_run(small, samples([1])) * 2
 }
