@@ -28,14 +28,29 @@ pub type Polyphase {
   pub readonly inputs_per_cycle: Factor,
   rows: List<List<Term>>,
   denominator: Integer,
+
+  // These follow from the rows. They're kept so that a run needn't look at the whole table.
+  narrow_rows: List<List<NarrowTerm>?>,
+  last_outputs: LastOutputs,
 } where rows.size >= 1
   claim @denominator.value() > 0
   claim every row in @rows { is_newest_first(row) and has_no_zeros(row) }
+  claim are_narrow_rows(@narrow_rows, @rows)
+  claim are_last_outputs(@last_outputs, @inputs_per_cycle, @rows)
 
 // Two tables are `==` exactly when they give the same output for every input.
-pub Polyphase is Equal
+pub Polyphase is Equal {
+  fn equals(self, other: Self) -> Bool {
+    @inputs_per_cycle == other.inputs_per_cycle
+      and @rows == other.rows
+      and @denominator == other.denominator
+  }
+}
 
 data Term { offset: Offset, weight: Integer }
+
+// For each input of cycle 0 that's ever read, the position of the last output that reads it.
+type LastOutputs = Map<Int, i128>
 
 // A table would reach across more than 2^56 samples, or a list would need more than 2^48 items.
 pub data TooLarge {}
@@ -53,6 +68,22 @@ pub RateMismatch is Shown {
   }
 }
 
+fn of_rows(
+  inputs_per_cycle: Factor,
+  take rows: List<List<Term>>,
+  take denominator: Integer,
+) -> Polyphase {
+  proved require rows.size >= 1, denominator.value() > 0
+  proved require every row in rows { is_newest_first(row) and has_no_zeros(row) }
+
+  claim result.inputs_per_cycle == inputs_per_cycle and result.rows == old rows
+  claim result.denominator == old denominator
+
+  narrow_rows = rows.map(row => narrow_row(row))
+  last_outputs = last_outputs_of(inputs_per_cycle, rows)
+  Polyphase { inputs_per_cycle, rows, denominator, narrow_rows, last_outputs }
+}
+
 pub fn of_filter(weights: [Fraction]) -> Polyphase {
   claim result.has_rate(1, 1)
   claim every x: Signal { result.turns(x, filtered(x, weights)) }
@@ -63,7 +94,7 @@ pub fn of_filter(weights: [Fraction]) -> Polyphase {
   })
 
   spec all_terms = terms
-  table = Polyphase { inputs_per_cycle: 1, rows: [without_zeros(terms)], denominator }
+  table = of_rows(1, [without_zeros(terms)], denominator)
   prove every x: Signal { table.turns(x, filtered(x, weights)) } by {
     filter_turns(table, all_terms, weights, x)
   }
@@ -76,7 +107,7 @@ pub fn of_delay(count: Size) -> Polyphase {
   claim every x: Signal { result.turns(x, delayed(x, count)) }
   claim result.is_simplest()
 
-  Polyphase { inputs_per_cycle: 1, rows: [copy_of(-count)], denominator: Integer.from_int(1) }
+  of_rows(1, [copy_of(-count)], Integer.from_int(1))
 }
 
 pub fn of_downsample(factor: Factor) -> Polyphase {
@@ -85,7 +116,7 @@ pub fn of_downsample(factor: Factor) -> Polyphase {
     downsample_turns(result, x)
   }
 
-  Polyphase { inputs_per_cycle: factor, rows: [copy_of(0)], denominator: Integer.from_int(1) }
+  of_rows(factor, [copy_of(0)], Integer.from_int(1))
 }
 
 pub fn of_upsample(factor: Factor) -> Polyphase fails TooLarge {
@@ -99,7 +130,7 @@ pub fn of_upsample(factor: Factor) -> Polyphase fails TooLarge {
 
   if factor > Size.max_items() { fail TooLarge {} }
   rows = List.filled_by(factor, phase => if phase == 0 { copy_of(0) } else { [] })
-  Polyphase { inputs_per_cycle: 1, rows, denominator: Integer.from_int(1) }
+  of_rows(1, rows, Integer.from_int(1))
 }
 
 // Returns the row that passes one input sample on unchanged.

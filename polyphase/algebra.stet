@@ -16,7 +16,7 @@ pub fn Polyphase.then(self, next: Polyphase) -> Polyphase fails TooLarge {
   inputs_per_cycle = position(own_cycles, @inputs_per_cycle, 0)
   silences = @silences()
   rows = List.filled_by(row_count(next_cycles, next), n => @row_through(next, n, silences))
-  whole = Polyphase { inputs_per_cycle, rows, denominator: @denominator.mul(next.denominator) }
+  whole = of_rows(inputs_per_cycle, rows, @denominator.mul(next.denominator))
   proof series_turns(whole, self, next, own_cycles, next_cycles)
   whole.simplest()
 }
@@ -60,7 +60,7 @@ pub fn sum(left: Polyphase, right: Polyphase) -> Polyphase fails TooLarge {
   (left_cycles, right_cycles) = cycles_to_meet(left.rows.size, right.rows.size)
   inputs_per_cycle = position(left_cycles, left.inputs_per_cycle, 0)
   rows = List.filled_by(row_count(left_cycles, left), n => row_of_sum(left, right, n))
-  whole = Polyphase { inputs_per_cycle, rows, denominator: left.denominator.mul(right.denominator) }
+  whole = of_rows(inputs_per_cycle, rows, left.denominator.mul(right.denominator))
   proof sum_turns(whole, left, right, left_cycles, right_cycles)
   proof sum_weighs(whole, left, right, left_cycles, right_cycles)
   whole.simplest()
@@ -105,7 +105,7 @@ internal fn Polyphase.negated(self) -> Polyphase {
     }
   }
 
-  opposite = Polyphase { ..self, rows: @rows.map(negated_row) }
+  opposite = of_rows(@inputs_per_cycle, @rows.map(negated_row), @denominator)
   proof opposite_turns(opposite, self)
   opposite
 }

@@ -1,5 +1,5 @@
-// The fast way to run a table, in machine integers. If a weight or a sample doesn't fit, it gives
-// up before it has computed any output, and leaves the work to big integers.
+// The fast way to compute an output, in machine integers. It needs the samples to fit, and the
+// weights of the output's phase.
 
 part of polyphase
 
@@ -8,38 +8,24 @@ type NarrowTerm { offset: Offset, weight: Int }
 // Samples that are written over one denominator.
 type NarrowInput { numerators: List<Int>, denominator: Int } where denominator >= 1
 
-fn Polyphase.narrow_outputs(self, input: [Fraction], count: Size) -> List<Fraction>? {
-  claim if result is some(samples) {
-    samples.size == count and every n, sample in samples { @is_output(sample, input, n) }
-  }
+// Returns output n, given its phase's terms and the input in machine integers.
+fn Polyphase.narrow_output(
+  self,
+  terms: [NarrowTerm],
+  narrow: NarrowInput,
+  input: [Fraction],
+  n: Size,
+) -> Fraction {
+  proved require narrows(terms, @rows[n % @rows.size]), narrow.holds(input)
 
-  claim @has_worked_for(if result is none { 0 } else { count })
-  claim if @is_narrow_for(input) { result is not none }
+  claim @is_output(result, input, n)
 
-  var rows = List<List<NarrowTerm>>()
-  for phase, row in @rows {
-    invariant rows.size == phase and every done in 0..phase { narrows(rows[done], @rows[done]) }
-
-    rows.push(try narrow_row(row))
-  }
-
-  narrow = try narrow_input(input)
-  denominator = @denominator.mul_int(narrow.denominator)
-
-  var outputs = List<Fraction>()
-  for n in 0..count {
-    invariant outputs.size == n
-      and every done, sample in outputs { @is_output(sample, input, done) }
-    invariant @has_worked_for(n)
-
-    (phase, start) = (n % rows.size, n / rows.size * @inputs_per_cycle)
-    (from, to) = terms_on_input(@rows[phase], start, input.size)
-    total = narrow_sum(rows[phase][from..to], narrow.numerators, start)
-    outputs.push(Fraction.of_big(total, denominator))
-    proof narrow_output(self, outputs[n], rows[phase], from, to, narrow, input, n)
-  }
-
-  outputs
+  (row, start) = (@rows[n % @rows.size], n / @rows.size * @inputs_per_cycle)
+  (from, to) = terms_on_input(row, start, input.size)
+  total = narrow_sum(terms[from..to], narrow.numerators, start)
+  sample = Fraction.of_big(total, @denominator.mul_int(narrow.denominator))
+  proof narrow_output_holds(self, sample, terms, from, to, narrow, input, n)
+  sample
 }
 
 fn narrow_sum(row: [NarrowTerm], input: [Int], start: Int) -> Integer {
@@ -78,6 +64,7 @@ fn narrow_row(row: [Term]) -> List<NarrowTerm>? {
   claim if row.all(term => fits(term.weight.value())) { result is not none }
 
   var terms = List<NarrowTerm>()
+  terms.reserve(row.size)
   for term in row {
     terms.push(NarrowTerm { offset: term.offset, weight: try term.weight.to_int() })
   }

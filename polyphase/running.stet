@@ -34,39 +34,62 @@ pub fn Polyphase.run_with_tail(self, input: [Fraction]) -> List<Fraction> fails 
   claim if @is_narrow_for(input) { weighted_sum never called }
 
   count = max(@output_size(input.size), @reach(input.size))
-  if count > Size.max_items() { fail TooLarge {} }
   proof done_after_reads(self, input, count)
+  if count > Size.max_items() { fail TooLarge {} }
   @outputs(input, count)
 }
 
 // Returns how many outputs there are, up to the last that reads a sample of the input.
 fn Polyphase.reach(self, input_size: Size) -> Size fails TooLarge {
-  claim if succeeds {
-    every phase, row in @rows { @ends_by(phase, row, input_size, result) }
-  }
-
+  claim if succeeds { @reads_none_after(result, 0, input_size) }
   claim if succeeds { result == 0 or @can_sound_at(input_size, result - 1) }
   claim if fails { @can_sound_beyond(input_size, 1 << 56) }
 
+  // An earlier sample is done with before the one that's a cycle after it.
+  first = max(0, input_size - @inputs_per_cycle)
   var count: Size = 0
-  for phase, row in @rows {
-    // The count is never too long.
+  for m in first..input_size {
+    // The count is never too long, and it's long enough for the samples so far.
     invariant count == 0 or @can_sound_at(input_size, count - 1)
+    invariant @reads_none_after(count, first, m)
 
-    // It's long enough for the earlier phases.
-    invariant every done in 0..phase { @ends_by(done, @rows[done], input_size, count) }
+    proof last_output_moves(self, input_size, m)
+    last = @last_outputs.get(m % @inputs_per_cycle) else continue
+    end = last + i128(m / @inputs_per_cycle) * i128(@rows.size) + 1
+    if end > count { count = Size.of(end) else fail TooLarge {} }
+  }
+
+  proof last_cycle_is_enough(self, count, input_size)
+  count
+}
+
+// Returns the last output that reads each input of cycle 0, leaving out those that none reads.
+fn last_outputs_of(inputs_per_cycle: Factor, rows: [List<Term>]) -> LastOutputs {
+  claim are_last_outputs(result, inputs_per_cycle, rows)
+
+  var lasts = LastOutputs()
+  for phase, row in rows {
+    invariant are_readers(lasts, inputs_per_cycle, rows)
+    invariant every done in 0..phase {
+      are_noted(lasts, inputs_per_cycle, rows.size, done, rows[done])
+    }
 
     for at, term in row {
-      // A term moves on by a whole cycle at a time, so it may step right over a short input.
-      last_cycle = (input_size - 1 - term.offset).floor_div(@inputs_per_cycle)
-      if last_cycle * @inputs_per_cycle + term.offset >= 0 {
-        proof term_sounds(self, input_size, last_cycle, phase, at)
-        count = max(count, position(last_cycle, @rows.size, phase + 1))
+      invariant are_readers(lasts, inputs_per_cycle, rows)
+      invariant every done in 0..phase {
+        are_noted(lasts, inputs_per_cycle, rows.size, done, rows[done])
       }
+
+      invariant are_noted(lasts, inputs_per_cycle, rows.size, phase, row[..at])
+
+      cycle = -term.offset.floor_div(inputs_per_cycle)
+      output = i128(cycle) * i128(rows.size) + i128(phase)
+      edit last = lasts.get_or_insert(cycle * inputs_per_cycle + term.offset, output)
+      last = max(last, output)
     }
   }
 
-  count
+  lasts
 }
 
 fn Polyphase.output_size(self, input_size: Size) -> Size {
@@ -79,7 +102,22 @@ fn Polyphase.outputs(self, input: [Fraction], count: Size) -> List<Fraction> {
   claim @has_worked_for(count)
   claim if @is_narrow_for(input) { weighted_sum never called }
 
-  outputs = @narrow_outputs(input, count) else @wide_outputs(input, count)
+  narrow = narrow_input(input)
+  var outputs = List<Fraction>()
+  outputs.reserve(count)
+  for n in 0..count {
+    invariant outputs.size == n
+      and every done, sample in outputs { @is_output(sample, input, done) }
+    invariant @has_worked_for(n)
+    invariant if @is_narrow_for(input) { weighted_sum never called }
+
+    if narrow is some(samples) and @narrow_rows[n % @rows.size] is some(terms) {
+      outputs.push(@narrow_output(terms, samples, input, n))
+    } else {
+      outputs.push(@wide_output(input, n))
+    }
+  }
+
   prove every x: Signal {
     every y: Signal {
       if x.is_list(input) and @turns(x, y) { y.starts_with(outputs) }
@@ -91,22 +129,7 @@ fn Polyphase.outputs(self, input: [Fraction], count: Size) -> List<Fraction> {
   outputs
 }
 
-fn Polyphase.wide_outputs(self, input: [Fraction], count: Size) -> List<Fraction> {
-  claim result.size == count and every n, sample in result { @is_output(sample, input, n) }
-  claim @has_worked_for(count)
-
-  var outputs = List<Fraction>()
-  outputs.reserve(count)
-  for n in 0..count {
-    invariant @has_worked_for(n)
-
-    outputs.push(@output(input, n))
-  }
-
-  outputs
-}
-
-fn Polyphase.output(self, input: [Fraction], n: Size) -> Fraction {
+fn Polyphase.wide_output(self, input: [Fraction], n: Size) -> Fraction {
   claim @is_output(result, input, n)
 
   (row, start) = (@rows[n % @rows.size], n / @rows.size * @inputs_per_cycle)
@@ -119,7 +142,7 @@ fn Polyphase.output(self, input: [Fraction], n: Size) -> Fraction {
     }
   } by {
     dot_on_input(row, from, to, x.numerators, start)
-    wide_output(self, sample, total, x, n)
+    wide_output_holds(self, sample, total, x, n)
   }
 
   sample

@@ -15,7 +15,7 @@ pub fn Polyphase.shortened(self, places: Places) -> Polyphase {
 
   denominator = Integer.from_int(1).shl(places)
   rows = @rows.map(row => @rounded_row(row, denominator))
-  rounded = Polyphase { inputs_per_cycle: @inputs_per_cycle, rows, denominator }
+  rounded = of_rows(@inputs_per_cycle, rows, denominator)
 
   // Phases that differed may now be alike, so the cycle may be shorter.
   spec as_rounded = rounded

@@ -25,13 +25,12 @@ fn Polyphase.with_shortest_cycle(take self) -> Polyphase {
     if most % repeats != 0 { continue }
     (outputs, inputs) = (@rows.size / repeats, @inputs_per_cycle / repeats)
     if @repeats_every(outputs, inputs) {
-      @rows.truncate(outputs)
-      @inputs_per_cycle = inputs
-      proof unrolled_stands_in(old self, self, repeats)
+      short = of_rows(inputs, copy @rows[..outputs], copy @denominator)
+      proof unrolled_stands_in(self, short, repeats)
 
       // The search starts from the most repeats, so the first cycle that it finds is the shortest.
-      proof most_repeats_are_shortest(old self, self, repeats)
-      return self
+      proof most_repeats_are_shortest(self, short, repeats)
+      return short
     }
   }
 
@@ -80,11 +79,11 @@ fn Polyphase.in_lowest_terms(take self) -> Polyphase {
     }
   }
 
-  smaller = Polyphase {
-    inputs_per_cycle: @inputs_per_cycle,
-    rows: @rows.map(row => divided(row, common)),
-    denominator: fraction.divide_exactly(@denominator, common),
-  }
+  smaller = of_rows(
+    @inputs_per_cycle,
+    @rows.map(row => divided(row, common)),
+    fraction.divide_exactly(@denominator, common),
+  )
 
   proof divided_stands_in(old self, smaller, common.value())
   proof divided_is_lowest(old self, smaller, common.value())

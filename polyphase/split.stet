@@ -51,7 +51,7 @@ fn Polyphase.averaged(self) -> Polyphase fails NotRateOne | TooLarge {
   }
 
   denominator = @denominator.mul_int(@rows.size)
-  steady = Polyphase { inputs_per_cycle: 1, rows: [row_of(totals)], denominator }
+  steady = of_rows(1, [row_of(totals)], denominator)
   proof overlaid_is_average(steady, self)
   steady
 }

@@ -88,7 +88,7 @@ proof fn dot_on_input(row: [Term], from: Int, to: Int, input: [Int], start: Int)
   dot_of_silence(row[to..], input, start)
 }
 
-proof fn wide_output(table: Polyphase, sample: Fraction, total: Fraction, x: Signal, n: Int) {
+proof fn wide_output_holds(table: Polyphase, sample: Fraction, total: Fraction, x: Signal, n: Int) {
   require n >= 0,
     total.stands_for(
       dot(
@@ -112,6 +112,17 @@ proof fn wide_output(table: Polyphase, sample: Fraction, total: Fraction, x: Sig
 spec fn narrows(narrow: [NarrowTerm], row: [Term]) -> Bool {
   narrow.size == row.size and every at in 0..row.size {
     narrow[at].offset == row[at].offset and narrow[at].weight == row[at].weight.value()
+  }
+}
+
+// Whether each row has been written in machine integers, if it fits.
+spec fn are_narrow_rows(narrow_rows: [List<NarrowTerm>?], rows: [List<Term>]) -> Bool {
+  narrow_rows.size == rows.size and every phase, row in rows {
+    if narrow_rows[phase] is some(narrow) {
+      narrows(narrow, row)
+    } else {
+      not row.all(term => fits(term.weight.value()))
+    }
   }
 }
 
@@ -150,7 +161,7 @@ proof fn narrow_dot_is_dot(
   }
 }
 
-proof fn narrow_output(
+proof fn narrow_output_holds(
   table: Polyphase,
   sample: Fraction,
   terms: [NarrowTerm],

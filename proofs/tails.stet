@@ -2,23 +2,106 @@
 
 part of polyphase
 
-// Whether these terms of a phase read no sample of the input, after the first `count` outputs.
-spec fn Polyphase.ends_by(self, phase: Int, terms: [Term], input_size: Int, count: Int) -> Bool {
-  every term in terms {
-    last_cycle = (input_size - 1 - term.offset).floor_div(@inputs_per_cycle)
-    last_cycle * @inputs_per_cycle + term.offset < 0 or last_cycle * @rows.size + phase < count
+// Whether each entry names an input of cycle 0, and an output that reads it.
+spec fn are_readers(lasts: LastOutputs, inputs: Int, rows: [List<Term>]) -> Bool {
+  rows.size > 0 and every m, n in lasts {
+    weight_at(rows[n.floor_mod(rows.size)], m - n.floor_div(rows.size) * inputs) != 0
   }
 }
 
-proof fn term_sounds(table: Polyphase, input_size: Int, cycle: Int, phase: Int, at: Int) {
-  require 0 <= phase < table.rows.size, 0 <= at < table.rows[phase].size
-  require 0 <= cycle * table.inputs_per_cycle + table.rows[phase][at].offset < input_size
+// Whether each of these terms reads an input of cycle 0 no later than that input's entry says.
+spec fn are_noted(
+  lasts: LastOutputs,
+  inputs: Factor,
+  outputs: Int,
+  phase: Int,
+  terms: [Term],
+) -> Bool {
+  every term in terms {
+    lasts.get(term.offset.floor_mod(inputs)) is some(last)
+      and last >= phase - term.offset.floor_div(inputs) * outputs
+  }
+}
 
-  claim table.can_sound_at(input_size, cycle * table.rows.size + phase)
+spec fn are_last_outputs(lasts: LastOutputs, inputs: Factor, rows: [List<Term>]) -> Bool {
+  opaque
 
-  offset = table.rows[phase][at].offset
-  (n, m) = (cycle * table.rows.size + phase, cycle * table.inputs_per_cycle + offset)
-  weight_sounds(table, input_size, Position { n }, m)
+  are_readers(lasts, inputs, rows)
+    and every phase, row in rows { are_noted(lasts, inputs, rows.size, phase, row) }
+}
+
+// Whether no output after the first `count` reads one of the inputs from `from` up to `to`.
+spec fn Polyphase.reads_none_after(self, count: Int, from: Int, to: Int) -> Bool {
+  every at: Move {
+    if at.outputs >= count and from <= at.inputs < to { @weight(at.outputs, at.inputs) == 0 }
+  }
+}
+
+proof fn read_is_noted(table: Polyphase, n: Int, m: Int) {
+  require table.weight(n, m) != 0
+
+  claim table.last_outputs.get(m.floor_mod(table.inputs_per_cycle)) is some(last)
+    and n <= last + m.floor_div(table.inputs_per_cycle) * table.rows.size
+
+  (cycle, phase) = (n.floor_div(table.rows.size), n.floor_mod(table.rows.size))
+  offset = m - cycle * table.inputs_per_cycle
+  prove are_noted(
+    table.last_outputs,
+    table.inputs_per_cycle,
+    table.rows.size,
+    phase,
+    table.rows[phase],
+  )
+  weight_has_term(table.rows[phase], offset)
+  prove offset.floor_mod(table.inputs_per_cycle) == m.floor_mod(table.inputs_per_cycle)
+  prove offset.floor_div(table.inputs_per_cycle) == m.floor_div(table.inputs_per_cycle) - cycle
+}
+
+// An input in a later cycle has its last output just as many cycles later.
+proof fn last_output_moves(table: Polyphase, input_size: Int, m: Int) {
+  require 0 <= m < input_size
+
+  spec entry = table.last_outputs.get(m % table.inputs_per_cycle)
+  spec moved = m / table.inputs_per_cycle * table.rows.size
+
+  claim if entry is some(last) { table.can_sound_at(input_size, last + moved) }
+  claim every at: Position {
+    if table.weight(at.n, m) != 0 { entry is some(last) and at.n <= last + moved }
+  }
+
+  prove every at: Position {
+    if table.weight(at.n, m) != 0 { entry is some(last) and at.n <= last + moved }
+  } by {
+    read_is_noted(table, at.n, m)
+  }
+
+  if entry is some(last) {
+    prove are_readers(table.last_outputs, table.inputs_per_cycle, table.rows)
+    prove table.weight(last, m % table.inputs_per_cycle) != 0
+    weight_repeats(table, m / table.inputs_per_cycle, last, m % table.inputs_per_cycle)
+    weight_sounds(table, input_size, Position { n: last + moved }, m)
+  }
+}
+
+proof fn last_cycle_is_enough(table: Polyphase, count: Int, input_size: Int) {
+  require table.reads_none_after(count, max(0, input_size - table.inputs_per_cycle), input_size)
+
+  claim table.reads_none_after(count, 0, input_size)
+
+  prove every at: Move {
+    if at.outputs >= count and 0 <= at.inputs < input_size {
+      table.weight(at.outputs, at.inputs) == 0
+    }
+  } by {
+    cycles = (input_size - 1 - at.inputs) / table.inputs_per_cycle
+    later = Move {
+      outputs: at.outputs + cycles * table.rows.size,
+      inputs: at.inputs + cycles * table.inputs_per_cycle,
+    }
+
+    prove table.weight(later.outputs, later.inputs) == 0
+    weight_repeats(table, cycles, at.outputs, at.inputs)
+  }
 }
 
 proof fn weight_sounds(table: Polyphase, input_size: Int, at: Position, m: Int) {
@@ -40,19 +123,27 @@ proof fn dot_of_silence(row: [Term], input: [Int], start: Int) {
 }
 
 proof fn silent_after_reads(table: Polyphase, x: Signal, y: Signal, count: Int, at: Position) {
-  require every phase, row in table.rows { table.ends_by(phase, row, x.numerators.size, count) }
+  require table.reads_none_after(count, 0, x.numerators.size)
   require table.turns(x, y), at.n >= count
 
   claim y.at(at.n) == 0
 
   (cycle, phase) = (at.n.floor_div(table.rows.size), at.n.floor_mod(table.rows.size))
   start = cycle * table.inputs_per_cycle
+  prove every index, term in table.rows[phase] {
+    not (0 <= start + term.offset < x.numerators.size)
+  } by {
+    cell = Move { outputs: at.n, inputs: start + term.offset }
+    weight_of_term(table.rows[phase], index)
+    weight_in_cycle(table, cycle, phase, term.offset)
+    prove table.weight(cell.outputs, cell.inputs) != 0
+  }
 
   dot_of_silence(table.rows[phase], x.numerators, start)
 }
 
 proof fn done_after_reads(table: Polyphase, input: [Fraction], count: Int) {
-  require every phase, row in table.rows { table.ends_by(phase, row, input.size, count) }
+  require table.reads_none_after(count, 0, input.size)
 
   claim table.is_done_after(input, count)
 

@@ -2,8 +2,7 @@
 // speed.tests does.
 
 import multirate {
-  Chain, Fraction, Polyphase, TooLarge, delay, downsample, filter, identity, in_series,
-  upsample,
+  Chain, Fraction, Polyphase, TooLarge, delay, downsample, filter, identity, in_series, upsample,
 }
 import random
 import sim
