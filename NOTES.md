@@ -45,6 +45,8 @@ None.
   limit for the caller to set, and there are no wider positions.
 - Converters in series reduce in about the time and memory that joining their tables takes, however
   their stages are listed. A chain that fits with its stages joined in turn is never `TooLarge`.
+- A converter with a divisor for each phase reduces, runs, gives its peak and is shortened in a few
+  times the time and memory of one with a single divisor, at most.
 - A run, with its tail or without, costs what its own input and outputs need, however large the rest
   of the table is.
 - The test input in a verdict of damage is one impulse, or two of heights 2 and 1 if each comes out

@@ -187,19 +187,33 @@ internal fn Fraction.over(self, divisor: Integer) -> Fraction {
 internal fn Fraction.numerator_over(self, multiple: Integer) -> Integer {
   claim @stands_for(result.value(), multiple.value())
 
-  @numerator.mul(divide_exactly(multiple, @denominator))
+  rescaled(@numerator, @denominator, multiple)
 }
 
-// Returns the least denominator that all the fractions can be written over.
-pub fn common_denominator(fractions: [Fraction]) -> Integer {
-  claim result.value() > 0
+// The same, for `above / below`.
+pub fn rescaled(above: Integer, below: Integer, multiple: Integer) -> Integer {
+  claim result.value() * below.value() == above.value() * multiple.value()
 
-  var common = Integer.from_int(1)
-  for number in fractions {
-    common = common.mul(divide_exactly(number.denominator, gcd(common, number.denominator)))
-  }
+  if below == multiple { above } else { above.mul(divide_exactly(multiple, below)) }
+}
 
-  common
+// Returns the least common multiple of two denominators.
+pub fn common_multiple(take a: Integer, b: Integer) -> Integer {
+  claim if (old a).value() > 0 and b.value() > 0 { result.value() > 0 }
+
+  if is_one(b) or a == b { return a }
+  if is_one(a) { return b }
+  common = gcd(a, b)
+  if common == b { a } else { a.mul(divide_exactly(b, common)) }
+}
+
+// Returns -1, 0 or 1, as a / b is less than, equal to or more than c / d, where b and d are
+// positive.
+pub fn compare_ratios(a: Integer, b: Integer, c: Integer, d: Integer) -> Int {
+  claim (result > 0) == (a.value() * d.value() > c.value() * b.value())
+  claim (result == 0) == (a.value() * d.value() == c.value() * b.value())
+
+  a.mul(d).compare(c.mul(b))
 }
 
 pub fn is_one(number: Integer) -> Bool {

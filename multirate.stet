@@ -219,15 +219,18 @@ pub fn Chain.reduce(self) -> Polyphase fails TooLarge {
     decreases @stages.size - at
 
     stages = @stages[at..at + converter_size(@stages[at..])]
-    var tables = List<Polyphase>()
-    for stage in stages {
-      invariant are_tables_of(tables, stages[..tables.size])
 
-      tables.push(stage.reduce())
+    // Branches are reduced first, so that it's only once even if the stages are tried in two
+    // orders.
+    var sums = List<Polyphase?>()
+    for done, stage in stages {
+      invariant are_sums_of(sums, stages[..done])
+
+      sums.push(stage.reduce_branches())
     }
 
     spec before = table
-    table = if at == 0 { in_turn(table, stages, tables) } else { as_one(table, stages, tables) }
+    table = if at == 0 { in_turn(table, stages, sums) } else { as_one(table, stages, sums) }
     proof table_goes_on(table, before, @stages[..at], stages)
     at += stages.size
   }
@@ -345,32 +348,4 @@ fn Chain.reduce_round_trip(self) -> Polyphase fails NotRateOne | TooLarge {
   proof @rate.numerator.equals_by_value(@rate.denominator)
   if @rate.numerator != @rate.denominator { fail NotRateOne { rate: @rate } }
   @reduce()
-}
-
-fn Stage.reduce(self) -> Polyphase fails TooLarge {
-  proved require @has_one_rate()
-
-  claim if succeeds {
-    every x: Signal { result.turns(x, @output(x)) }
-  }
-
-  claim if succeeds { result.has_rate(@rate().outputs, @rate().inputs) }
-
-  match self {
-    :filter(weights) => polyphase.of_filter(weights)
-    :delay(count) => polyphase.of_delay(count)
-    :downsample(factor) => polyphase.of_downsample(factor)
-    :upsample(factor) => polyphase.of_upsample(factor)
-    :negation => polyphase.of_delay(0).negated()
-    :branches(branches) => {
-      var table = branches[0].reduce()
-      for at in 1..branches.size {
-        invariant every x: Signal { table.turns(x, sum_of(branches[..at], x)) }
-
-        table = polyphase.sum(table, branches[at].reduce())
-      }
-
-      table
-    }
-  }
 }

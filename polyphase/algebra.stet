@@ -15,8 +15,8 @@ pub fn Polyphase.then(self, next: Polyphase) -> Polyphase fails TooLarge {
   (own_cycles, next_cycles) = cycles_to_meet(@rows.size, next.inputs_per_cycle)
   inputs_per_cycle = position(own_cycles, @inputs_per_cycle, 0)
   silences = @silences()
-  rows = List.filled_by(row_count(next_cycles, next), n => @row_through(next, n, silences))
-  whole = of_rows(inputs_per_cycle, rows, @denominator.mul(next.denominator))
+  rows = rows_by(row_count(next_cycles, next), n => @row_through(next, n, silences))
+  whole = of_rows(inputs_per_cycle, rows)
   proof series_turns(whole, self, next, own_cycles, next_cycles)
   whole.simplest()
 }
@@ -59,8 +59,8 @@ pub fn sum(left: Polyphase, right: Polyphase) -> Polyphase fails TooLarge {
 
   (left_cycles, right_cycles) = cycles_to_meet(left.rows.size, right.rows.size)
   inputs_per_cycle = position(left_cycles, left.inputs_per_cycle, 0)
-  rows = List.filled_by(row_count(left_cycles, left), n => row_of_sum(left, right, n))
-  whole = of_rows(inputs_per_cycle, rows, left.denominator.mul(right.denominator))
+  rows = rows_by(row_count(left_cycles, left), n => row_of_sum(left, right, n))
+  whole = of_rows(inputs_per_cycle, rows)
   proof sum_turns(whole, left, right, left_cycles, right_cycles)
   proof sum_weighs(whole, left, right, left_cycles, right_cycles)
   whole.simplest()
@@ -76,7 +76,7 @@ fn difference(left: Polyphase, right: Polyphase) -> Polyphase fails TooLarge {
   sum(left, right.negated())
 }
 
-fn row_of_sum(left: Polyphase, right: Polyphase, n: Size) -> List<Term> fails TooLarge {
+fn row_of_sum(left: Polyphase, right: Polyphase, n: Size) -> Row fails TooLarge {
   claim if left.is_modest()
       and right.is_modest()
       and n < min(left.rows.size, right.rows.size) * (1 << 24) {
@@ -84,12 +84,14 @@ fn row_of_sum(left: Polyphase, right: Polyphase, n: Size) -> List<Term> fails To
   }
 
   claim if succeeds { is_row_of_sum(result, left, right, n) }
-  claim if succeeds { is_newest_first(result) and has_no_zeros(result) }
+
+  (left_row, right_row) = (left.row_for(n), right.row_for(n))
+  if left_row.terms.is_empty() and right_row.terms.is_empty() { return silent_row() }
 
   var weights = Weights()
-  left.add_output(n, right.denominator, edit weights)
-  right.add_output(n, left.denominator, edit weights)
-  row_of(weights)
+  left.add_output(n, right_row.denominator, edit weights)
+  right.add_output(n, left_row.denominator, edit weights)
+  Row(terms_of(weights), left_row.denominator.mul(right_row.denominator))
 }
 
 // Returns the table whose every output has the opposite sign.
@@ -105,15 +107,9 @@ internal fn Polyphase.negated(self) -> Polyphase {
     }
   }
 
-  opposite = of_rows(@inputs_per_cycle, @rows.map(negated_row), @denominator)
+  opposite = of_rows(@inputs_per_cycle, rows_by(@rows.size, phase => @rows[phase].negated()))
   proof opposite_turns(opposite, self)
   opposite
-}
-
-fn negated_row(row: [Term]) -> List<Term> {
-  claim scales(result, row, -1)
-
-  row.map(term => Term { offset: term.offset, weight: term.weight.neg() })
 }
 
 // Returns, for each phase, the length of the run of silent phases that ends with it.
@@ -122,46 +118,86 @@ fn Polyphase.silences(self) -> List<Size> {
 
   var silences = List<Size>()
   for row in @rows {
-    silences.push(if row.is_empty() { (silences.last() else 0) + 1 } else { 0 })
+    silences.push(if row.terms.is_empty() { (silences.last() else 0) + 1 } else { 0 })
   }
 
   silences
 }
 
 // Returns the row for output n of `next`, when this table feeds it.
-fn Polyphase.row_through(self, next: Polyphase, n: Size, silences: [Size]) -> List<Term>
-    fails TooLarge {
+fn Polyphase.row_through(self, next: Polyphase, n: Size, silences: [Size]) -> Row fails TooLarge {
   proved require @has_silences(silences)
 
   claim if @is_modest() and next.is_modest() and n < @rows.size * next.rows.size { succeeds }
   claim if succeeds { is_row_through(result, self, next, n) }
-  claim if succeeds { is_newest_first(result) and has_no_zeros(result) }
+
+  heard = @heard_terms(next, n, silences)
+  if heard.is_empty() {
+    silent = silent_row()
+    proof fed_row_goes_through(silent, self, next, n, Weights(), 1, heard)
+    return silent
+  }
+
+  var common = Integer.from_int(1)
+  for term in heard {
+    invariant common.value() > 0
+
+    common = fraction.common_multiple(common, @row_for(term.offset).denominator)
+  }
 
   var weights = Weights()
-  cycle = n / next.rows.size
-  row = next.rows[n % next.rows.size]
-  var at = 0
-  while at < row.size {
-    invariant 0 <= at <= row.size and every w: Window {
-      weighed(weights, w.input, w.start)
-        == fed(self, row[..at], w.input, w.start, cycle * next.inputs_per_cycle)
+  for at, term in heard {
+    invariant @feeds(weights, common.value(), heard[..at])
+
+    scale = fraction.rescaled(term.weight, @row_for(term.offset).denominator, common)
+    spec before = weights
+    @add_output(term.offset, scale, edit weights)
+    proof feeds_one_more(self, weights, before, common.value(), heard[..at + 1], scale.value())
+  }
+
+  row = Row(terms_of(weights), common.mul(next.row_for(n).denominator))
+  proof fed_row_goes_through(row, self, next, n, weights, common.value(), heard)
+  row
+}
+
+// Returns the terms for output n of `next` that don't meet one of this table's silent phases. Their
+// offsets are counted from this table's first output.
+fn Polyphase.heard_terms(self, next: Polyphase, n: Size, silences: [Size]) -> List<Term>
+    fails TooLarge {
+  proved require @has_silences(silences)
+
+  claim if @is_modest() and next.is_modest() and n < @rows.size * next.rows.size {
+    succeeds and every term in result { -(1 << 24) <= term.offset <= @rows.size * (1 << 24) }
+  }
+
+  claim if succeeds {
+    @hears(result, next.rows[n % next.rows.size].terms, n / next.rows.size * next.inputs_per_cycle)
+  }
+
+  (cycle, terms) = (n / next.rows.size, next.rows[n % next.rows.size].terms[..])
+  var heard = List<Term>(), at = 0
+  while at < terms.size {
+    invariant 0 <= at <= terms.size and @hears(heard, terms[..at], cycle * next.inputs_per_cycle)
+    invariant if @is_modest() and next.is_modest() and n < @rows.size * next.rows.size {
+      every term in heard { -(1 << 24) <= term.offset <= @rows.size * (1 << 24) }
     }
 
-    decreases row.size - at
+    decreases terms.size - at
 
-    term = row[at]
+    term = terms[at]
     output = position(cycle, next.inputs_per_cycle, term.offset)
     silence = silences[output.floor_mod(@rows.size)]
     if silence == 0 {
-      @add_output(output, term.weight, edit weights)
+      heard.push(Term { offset: output, weight: term.weight })
       at += 1
     } else {
       // After zeros are inserted, nearly all of a long filter's terms meet one, so they're skipped
       // a whole run at a time.
-      skipped = count_from(row[at..].first_items(silence), term.offset - silence + 1)
-      proof silence_feeds_nothing(
+      skipped = count_from(terms[at..].first_items(silence), term.offset - silence + 1)
+      proof silence_is_not_heard(
         self,
-        row,
+        heard,
+        terms,
         cycle * next.inputs_per_cycle,
         at,
         at + skipped,
@@ -171,7 +207,7 @@ fn Polyphase.row_through(self, next: Polyphase, n: Size, silences: [Size]) -> Li
     }
   }
 
-  row_of(weights)
+  heard
 }
 
 // Adds `scale` times the terms of output n to `weights`.
@@ -185,7 +221,7 @@ fn Polyphase.add_output(self, n: Int, scale: Integer, edit weights: Weights) fai
   }
 
   cycle = n.floor_div(@rows.size)
-  row = @rows[n.floor_mod(@rows.size)]
+  row = @rows[n.floor_mod(@rows.size)].terms
   for at, term in row {
     invariant every w: Window {
       weighed(weights, w.input, w.start)
@@ -208,7 +244,7 @@ fn add_weight(edit weights: Weights, offset: Offset, amount: Integer) {
   weight = weight.add(amount)
 }
 
-fn row_of(weights: Weights) -> List<Term> {
+fn terms_of(weights: Weights) -> List<Term> {
   claim every w: Window {
     dot(result, w.input, w.start) == weighed(weights, w.input, w.start)
   }

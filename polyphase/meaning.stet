@@ -96,9 +96,12 @@ pub spec fn Polyphase.has_peak(self, peak: Peak) -> Bool {
 
 // Whether this is the most that the sizes of one phase's weights add up to.
 pub spec fn Polyphase.has_largest_row(self, size: Fraction) -> Bool {
-  (any row in @rows { size.stands_for(row_size(row), @denominator.value()) })
+  (any row in @rows {
+    size.stands_for(row_size(row.terms), row.denominator.value())
+  })
     and every row in @rows {
-      row_size(row) * size.denominator.value() <= size.numerator.value() * @denominator.value()
+      row_size(row.terms) * size.denominator.value()
+        <= size.numerator.value() * row.denominator.value()
     }
 }
 
@@ -173,15 +176,24 @@ pub spec fn acts_as_difference(whole: Polyphase, left: Polyphase, right: Polypha
 
 spec fn Polyphase.gives(self, input: Signal, output: Signal, n: Int) -> Bool {
   @total(input.numerators, 0, n) * output.denominator
-    == output.at(n) * @denominator.value() * input.denominator
+    == output.at(n) * @below(n) * input.denominator
 }
 
-// Returns output n before it's divided by the denominator, if cycle 0 begins at `start`.
+// Returns the denominator of output n.
+spec fn Polyphase.below(self, n: Int) -> Int {
+  opaque
+
+  claim result > 0
+
+  @rows[n.floor_mod(@rows.size)].denominator.value()
+}
+
+// Returns output n before it's divided by its denominator, if cycle 0 begins at `start`.
 spec fn Polyphase.total(self, input: [Int], start: Int, n: Int) -> Int {
   opaque
 
   row = @rows[n.floor_mod(@rows.size)]
-  dot(row, input, start + n.floor_div(@rows.size) * @inputs_per_cycle)
+  dot(row.terms, input, start + n.floor_div(@rows.size) * @inputs_per_cycle)
 }
 
 spec fn dot(row: [Term], input: [Int], start: Int) -> Int {
@@ -189,10 +201,18 @@ spec fn dot(row: [Term], input: [Int], start: Int) -> Int {
 }
 
 // Whether the taps are the same filter as the row, in the same order.
-spec fn Polyphase.are_taps_of(self, taps: [Tap], row: [Term]) -> Bool {
-  taps.size == row.size and every at, term in row {
+spec fn are_taps_of(taps: [Tap], row: Row) -> Bool {
+  taps.size == row.terms.size and every at, term in row.terms {
     taps[at].offset == term.offset
-      and taps[at].weight.stands_for(term.weight.value(), @denominator.value())
+      and taps[at].weight.stands_for(term.weight.value(), row.denominator.value())
+  }
+}
+
+// Whether the row is the same filter as these terms over this denominator.
+spec fn Row.stands_for(self, terms: [Term], denominator: Int) -> Bool {
+  every w: Window {
+    dot(@terms, w.input, w.start) * denominator
+      == dot(terms, w.input, w.start) * @denominator.value()
   }
 }
 
@@ -202,7 +222,7 @@ spec data Window { input: [Int], start: Int }
 // Whether the cycle is at most 2^24 samples long on either side, and no term reaches further.
 pub spec fn Polyphase.is_modest(self) -> Bool {
   @rows.size <= 1 << 24 and @inputs_per_cycle <= 1 << 24 and every row in @rows {
-    every term in row { -(1 << 24) <= term.offset <= 1 << 24 }
+    every term in row.terms { -(1 << 24) <= term.offset <= 1 << 24 }
   }
 }
 
@@ -216,11 +236,11 @@ spec fn has_no_zeros(row: [Term]) -> Bool {
   every term in row { term.weight.value() != 0 }
 }
 
-// Returns the weight that output n gives to input m, before it's divided by the denominator.
+// Returns the weight that output n gives to input m, before it's divided by its denominator.
 spec fn Polyphase.weight(self, n: Int, m: Int) -> Int {
   opaque
 
-  weight_at(@rows[n.floor_mod(@rows.size)], m - n.floor_div(@rows.size) * @inputs_per_cycle)
+  weight_at(@rows[n.floor_mod(@rows.size)].terms, m - n.floor_div(@rows.size) * @inputs_per_cycle)
 }
 
 spec fn weight_at(row: [Term], offset: Int) -> Int {
@@ -229,38 +249,49 @@ spec fn weight_at(row: [Term], offset: Int) -> Int {
 
 // Whether each weight of the whole is the left table's, plus `sign` times the right one's.
 spec fn weighs_as_sum(whole: Polyphase, left: Polyphase, right: Polyphase, sign: Int) -> Bool {
-  (below, other_below) = (left.denominator.value(), right.denominator.value())
   every at: Move {
+    (below, other_below) = (left.below(at.outputs), right.below(at.outputs))
     whole.weight(at.outputs, at.inputs) * below * other_below
       == (
         left.weight(at.outputs, at.inputs) * other_below
           + sign * right.weight(at.outputs, at.inputs) * below
-      ) * whole.denominator.value()
+      ) * whole.below(at.outputs)
   }
 }
 
-// Adds up the weights that the first so many phases give to the input `lag` samples before them.
+// Adds up the weights that the first so many phases give to the input `lag` samples before them,
+// over the product of their denominators.
 spec fn Polyphase.lag_total(self, phases: Int, lag: Int) -> Int {
-  if phases <= 0 {
-    0
-  } else {
-    @lag_total(phases - 1, lag) + @weight(phases - 1, phases - 1 - lag)
+  if phases <= 0 { return 0 }
+  last = phases - 1
+  @lag_total(last, lag) * @below(last) + @weight(last, last - lag) * @lag_below(last)
+}
+
+// Returns that product.
+spec fn Polyphase.lag_below(self, phases: Int) -> Int {
+  claim result > 0
+
+  if phases <= 0 { 1 } else { @lag_below(phases - 1) * @below(phases - 1) }
+}
+
+// Whether the row's weight at each lag is the average over this table's phases.
+spec fn Polyphase.has_average(self, row: Row) -> Bool {
+  every lag: Position {
+    weight_at(row.terms, -lag.n) * (@lag_below(@rows.size) * @rows.size)
+      == @lag_total(@rows.size, lag.n) * row.denominator.value()
   }
 }
 
-// Whether this is a plain filter, whose weight at each lag is the average over the table's phases.
+// Whether this is a plain filter of the table's average weights.
 spec fn Polyphase.is_average_of(self, table: Polyphase) -> Bool {
-  @rows.size == 1 and @inputs_per_cycle == 1 and every lag: Position {
-    @weight(0, -lag.n) * table.denominator.value() * table.rows.size
-      == table.lag_total(table.rows.size, lag.n) * @denominator.value()
-  }
+  @rows.size == 1 and @inputs_per_cycle == 1 and table.has_average(@rows[0])
 }
 
 // Whether the gain is the average weight at this delay, none is larger, and none as large is
 // sooner.
 spec fn Polyphase.has_gain(self, gain: Fraction, delay: Int) -> Bool {
   largest = @lag_total(@rows.size, delay)
-  gain.stands_for(largest, @denominator.value() * @rows.size) and every lag: Position {
+  gain.stands_for(largest, @lag_below(@rows.size) * @rows.size) and every lag: Position {
     magnitude(@lag_total(@rows.size, lag.n)) + Int(0 <= lag.n < delay) <= magnitude(largest)
   }
 }
@@ -278,9 +309,9 @@ pub spec fn Polyphase.is_rounding_of(self, table: Polyphase, steps: Int) -> Bool
   every at: Move {
     is_nearest_step(
       @weight(at.outputs, at.inputs),
-      @denominator.value(),
+      @below(at.outputs),
       table.weight(at.outputs, at.inputs),
-      table.denominator.value(),
+      table.below(at.outputs),
       steps,
     )
   }
@@ -309,15 +340,21 @@ spec data Move { outputs: Int, inputs: Int }
 pub spec fn Polyphase.is_simplest(self) -> Bool { @has_shortest_cycle() and @is_in_lowest_terms() }
 
 spec fn Polyphase.is_in_lowest_terms(self) -> Bool {
+  every row in @rows { row.is_in_lowest_terms() }
+}
+
+spec fn Row.is_in_lowest_terms(self) -> Bool { are_lowest_terms(@terms, @denominator.value()) }
+
+spec fn are_lowest_terms(terms: [Term], denominator: Int) -> Bool {
+  opaque
+
   every factor: Whole {
-    if @has_common_factor(factor.value) { factor.value <= 1 }
+    if is_common_factor(factor.value, terms, denominator) { factor.value <= 1 }
   }
 }
 
-spec fn Polyphase.has_common_factor(self, factor: Int) -> Bool {
-  divides(factor, @denominator.value()) and every row in @rows {
-    every term in row { divides(factor, term.weight.value()) }
-  }
+spec fn is_common_factor(factor: Int, terms: [Term], denominator: Int) -> Bool {
+  divides(factor, denominator) and every term in terms { divides(factor, term.weight.value()) }
 }
 
 // Whether no move that's shorter than a cycle, at the table's rate, leaves every weight as it was.
@@ -334,5 +371,6 @@ spec fn Polyphase.repeats_after(self, move: Move) -> Bool {
 
   every at: Move {
     @weight(at.outputs + move.outputs, at.inputs + move.inputs) == @weight(at.outputs, at.inputs)
+      and @below(at.outputs + move.outputs) == @below(at.outputs)
   }
 }

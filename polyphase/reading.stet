@@ -8,23 +8,21 @@ pub data Tap { offset: Int, weight: Fraction }
 // Returns the filter for each output of a cycle, as its taps that aren't 0, newest first.
 pub fn Polyphase.phases(self) -> List<List<Tap>> {
   claim result.size == @outputs_per_cycle()
-    and every phase, row in @rows { @are_taps_of(result[phase], row) }
+    and every phase, row in @rows { are_taps_of(result[phase], row) }
 
-  List.filled_by(@rows.size, phase => @taps_of(@rows[phase]))
+  List.filled_by(@rows.size, phase => @rows[phase].taps())
 }
 
-fn Polyphase.taps_of(self, row: [Term]) -> List<Tap> {
-  claim @are_taps_of(result, row)
+fn Row.taps(self) -> List<Tap> {
+  claim are_taps_of(result, self)
 
   var taps = List<Tap>()
-  for term in row {
+  for term in @terms {
     taps.push(Tap { offset: term.offset, weight: @weight_of(term) })
   }
 
   taps
 }
-
-fn Polyphase.weight_of(self, term: Term) -> Fraction { Fraction.of_big(term.weight, @denominator) }
 
 // Returns the average over a cycle. Every weight that isn't 0 counts as one multiplication.
 pub fn Polyphase.multiplications_per_output(self) -> Fraction {
@@ -35,7 +33,7 @@ pub fn Polyphase.multiplications_per_output(self) -> Fraction {
     weights_of_cycles(self, cycles)
   }
 
-  Fraction(@rows.sum(row => row.size), @rows.size)
+  Fraction(@rows.sum(row => row.terms.size), @rows.size)
 }
 
 // Writes an equation for each phase, such as "y[2k+1] = 1/2 x[3k+1] - x[3k]".

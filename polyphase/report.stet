@@ -45,22 +45,22 @@ pub fn Polyphase.damage_report(self) -> DamageReport fails NotRateOne | TooLarge
   }
 
   steady = @averaged()
-  totals = steady.rows[0]
-  largest = largest_term(totals)
+  largest = largest_term(steady.terms)
   delay = Size.of(-largest.offset) else panic("nothing looks ahead")
   plain = of_delay(delay)
   error = difference(self, plain)
-  aliasing = @aliasing_size(totals)
-  spec most = aliasing.value()
   report = DamageReport {
     delay,
     gain: steady.weight_of(largest),
     worst_error: error.peak(),
-    distortion: Fraction.of_big(size_of(totals).sub(largest.weight.abs()), steady.denominator),
-    aliasing: Fraction.of_big(aliasing, steady.denominator),
+    distortion: Fraction.of_big(
+      size_of(steady.terms).sub(largest.weight.abs()),
+      steady.denominator,
+    ),
+    aliasing: @aliasing_size(steady),
   }
 
-  proof largest_is_gain(self, totals, largest, report.gain)
+  proof largest_is_gain(self, steady, largest, report.gain)
   prove every x: Signal {
     every y: Signal {
       if @turns(x, y) { report.holds_for(x, y) }
@@ -72,7 +72,7 @@ pub fn Polyphase.damage_report(self) -> DamageReport fails NotRateOne | TooLarge
   prove every split: Split {
     if @splits_into(split) { split.aliasing.has_largest_row(report.aliasing) }
   } by {
-    aliasing_is_measured(self, split, totals, most, report.aliasing)
+    aliasing_is_measured(self, split, steady, report.aliasing)
   }
 
   prove every late: Size {
@@ -98,37 +98,42 @@ fn largest_term(row: [Term]) -> Term {
   largest
 }
 
-// Returns the aliasing part's peak, over the denominator of the steady part's `totals`. That table
-// isn't built, since each of its phases has every lag of the steady part. Holding each sample for n
-// outputs takes n weights, and its aliasing part would take n^2.
-fn Polyphase.aliasing_size(self, totals: [Term]) -> Integer {
-  proved require is_newest_first(totals)
+// Returns the aliasing part's peak. That table isn't built, since each of its phases has every lag
+// of the steady part. Holding each sample for n outputs takes n weights, and its aliasing part
+// would take n^2.
+fn Polyphase.aliasing_size(self, steady: Row) -> Fraction {
+  claim @has_aliasing(steady, result)
 
-  claim @has_aliasing(totals, result.value(), @rows.size)
+  steady_size = size_of(steady.terms)
+  var worst: Size = 0, largest = Integer.from_int(0)
+  for phase, row in @rows {
+    invariant @is_most_aliased(worst, largest.value(), steady, phase)
 
-  steady_size = size_of(totals)
-  var largest = Integer.from_int(0)
-  for phase in 0..@rows.size {
-    size = steady_size.add(@size_beyond_steady(phase, totals))
-    if size.compare(largest) > 0 { largest = size }
+    size = steady_size.mul(row.denominator).add(row.size_beyond_steady(phase, steady))
+    if fraction.compare_ratios(size, row.denominator, largest, @rows[worst].denominator) > 0 {
+      proof is_more_aliased(self, worst, largest.value(), steady, phase)
+      (worst, largest) = (phase, size)
+    }
   }
 
-  largest
+  spec most = largest.value()
+  size = Fraction.of_big(largest, @rows[worst].denominator.mul(steady.denominator))
+  proof most_aliased_has_aliasing(self, worst, most, steady, size)
+  size
 }
 
-// Returns how much larger a phase of the aliasing part is than the steady part. Their weights are
-// the same size, except at the lags where this table's phase has a term.
-fn Polyphase.size_beyond_steady(self, phase: Size, totals: [Term]) -> Integer {
-  proved require is_newest_first(totals)
-
-  claim result.value() == @beyond_steady(@rows[phase], phase, totals)
+// Returns how much larger a phase of the aliasing part is than the steady part, over the product of
+// the two rows' denominators. Their weights are the same size, except at the lags where this row
+// has a term.
+fn Row.size_beyond_steady(self, phase: Size, steady: Row) -> Integer {
+  claim result.value() == beyond_steady(@terms, @denominator.value(), phase, steady)
 
   var extra = Integer.from_int(0)
-  for at, term in @rows[phase] {
-    invariant extra.value() == @beyond_steady(@rows[phase][..at], phase, totals)
+  for at, term in @terms {
+    invariant extra.value() == beyond_steady(@terms[..at], @denominator.value(), phase, steady)
 
-    total = weight_in(totals, term.offset - phase)
-    extra = extra.add(term.weight.mul_int(@rows.size).sub(total).abs()).sub(total.abs())
+    average = weight_in(steady.terms, term.offset - phase).mul(@denominator)
+    extra = extra.add(term.weight.mul(steady.denominator).sub(average).abs()).sub(average.abs())
   }
 
   extra

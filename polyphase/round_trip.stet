@@ -47,9 +47,9 @@ fn Polyphase.pure_delay(self) -> Size? {
     if result is some(count) { is_pure_delay(self, count) }
   }
 
-  if @inputs_per_cycle != 1 or not fraction.is_one(@denominator) { return none }
   [row] = @rows else return none
-  [term] = row else return none
+  if @inputs_per_cycle != 1 or not fraction.is_one(row.denominator) { return none }
+  [term] = row.terms else return none
   if fraction.is_one(term.weight) { Size.of(-term.offset) } else { none }
 }
 
@@ -100,8 +100,9 @@ fn Polyphase.impulse_responses(self) -> Responses fails TooLarge {
     invariant @are_weights(responses) and @lists_phases(responses, phase)
 
     spec before = responses
-    for index, term in row {
-      invariant @are_weights(responses) and @adds_terms(responses, before, phase, row[..index])
+    for index, term in row.terms {
+      invariant @are_weights(responses)
+        and @adds_terms(responses, before, phase, row.terms[..index])
 
       @add_responses(phase, term, edit responses)
     }
@@ -119,7 +120,8 @@ fn Polyphase.impulse_responses(self) -> Responses fails TooLarge {
 // Adds the samples that one term makes of the impulses.
 fn Polyphase.add_responses(self, phase: Size, term: Term, edit responses: Responses)
     fails TooLarge {
-  proved require phase < @rows.size and weight_at(@rows[phase], term.offset) == term.weight.value()
+  proved require phase < @rows.size
+    and weight_at(@rows[phase].terms, term.offset) == term.weight.value()
   proved require term.weight.value() != 0 and @are_weights(responses)
 
   claim @are_weights(responses)
@@ -136,7 +138,7 @@ fn Polyphase.add_responses(self, phase: Size, term: Term, edit responses: Respon
     cycle = (at - term.offset) / @inputs_per_cycle
     proof weight_in_cycle(self, cycle, phase, term.offset)
     proof weight_sounds(self, @inputs_per_cycle + 1, Position { n: cycle * @rows.size + phase }, at)
-    sample = Sample { at: position(cycle, @rows.size, phase), value: @weight_of(term) }
+    sample = Sample { at: position(cycle, @rows.size, phase), value: @rows[phase].weight_of(term) }
     prove @is_weight(sample, at)
     proof one_cell_per_cycle(self, phase, term, cycle, at)
     responses.get_or_insert(at, []).push(sample)

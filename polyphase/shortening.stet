@@ -13,32 +13,30 @@ pub fn Polyphase.shortened(self, places: Places) -> Polyphase {
   claim result.keeps_signs_of(self)
   claim if is_big_gcd_right() { result.is_simplest() }
 
-  denominator = Integer.from_int(1).shl(places)
-  rows = @rows.map(row => @rounded_row(row, denominator))
-  rounded = of_rows(@inputs_per_cycle, rows, denominator)
+  steps = Integer.from_int(1).shl(places)
+  rounded = of_rows(@inputs_per_cycle, rows_by(@rows.size, phase => @rows[phase].rounded(steps)))
 
   // Phases that differed may now be alike, so the cycle may be shorter.
   spec as_rounded = rounded
   short = rounded.simplest()
-  proof rounded_rows_round_table(short, as_rounded, self)
+  proof rounded_rows_round_table(short, as_rounded, self, steps.value())
   short
 }
 
-fn Polyphase.rounded_row(self, row: [Term], denominator: Integer) -> List<Term> {
-  proved require is_newest_first(row), denominator.value() > 0
+fn Row.rounded(self, steps: Integer) -> Row {
+  proved require steps.value() > 0
 
-  claim is_newest_first(result) and has_no_zeros(result)
-  claim rounds_row(result, denominator.value(), row, @denominator.value())
+  claim rounds_row(result, steps.value(), self)
 
-  terms = row.map(term => @rounded_term(term, denominator))
+  terms = @terms.map(term => @rounded_term(term, steps))
   spec all_terms = terms
-  kept = without_zeros(terms)
-  proof rounded_terms_round_row(kept, all_terms, denominator.value(), row, @denominator.value())
-  kept
+  row = Row(without_zeros(terms), steps)
+  proof rounded_terms_round_row(row, all_terms, steps.value(), self)
+  row
 }
 
-// Returns the term that's nearest to one of this table's, over another denominator.
-fn Polyphase.rounded_term(self, term: Term, denominator: Integer) -> Term {
+// Returns the term that's nearest to one of this row's, over another denominator.
+fn Row.rounded_term(self, term: Term, denominator: Integer) -> Term {
   claim result.offset == term.offset
   claim is_nearest_whole(
     result.weight.value(),
@@ -47,5 +45,5 @@ fn Polyphase.rounded_term(self, term: Term, denominator: Integer) -> Term {
   )
 
   weight = term.weight.mul(denominator).div_rounded(@denominator, :half_up)
-  Term { offset: term.offset, weight: weight else panic("a table's denominator is never 0") }
+  Term { offset: term.offset, weight: weight else panic("a row's denominator is never 0") }
 }

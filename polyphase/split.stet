@@ -21,37 +21,47 @@ pub fn Polyphase.split(self) -> Split fails NotRateOne | TooLarge {
     result.steady.is_simplest() and result.aliasing.is_simplest()
   }
 
-  steady = @averaged().simplest()
+  steady = of_rows(1, [Frozen.of(@averaged())])
   Split { aliasing: difference(self, steady), steady }
 }
 
-// Returns the steady part, over a denominator that's this table's times its count of phases.
-fn Polyphase.averaged(self) -> Polyphase fails NotRateOne | TooLarge {
+// Returns the steady part's row. Its numbers may be as long as all the phases' denominators put
+// together.
+fn Polyphase.averaged(self) -> Row fails NotRateOne | TooLarge {
   claim (fails NotRateOne(_)) == not @has_rate(1, 1)
   claim if fails NotRateOne(refusal) { refusal.names(self) }
-  claim if succeeds { result.is_average_of(self) and @has_totals(result.rows[0]) }
-  claim if succeeds {
-    result.denominator.value() == @denominator.value() * @rows.size
-  }
+  claim if succeeds { @has_average(result) }
 
   if @rows.size != @inputs_per_cycle { fail NotRateOne { rate: @rate() } }
+  var common = Integer.from_int(1)
+  for row in @rows {
+    invariant common.value() > 0
+
+    common = fraction.common_multiple(common, row.denominator)
+  }
+
   var totals = Weights()
   for phase, row in @rows {
     // The totals are the earlier phases, lined up by their lags.
-    invariant every w: Window { weighed(totals, w.input, w.start) == @overlaid(phase, w) }
+    invariant @are_overlaid(totals, common.value(), phase)
 
-    for at, term in row {
+    scale = fraction.divide_exactly(common, row.denominator)
+    spec before = totals
+    for at, term in row.terms {
       invariant every w: Window {
         weighed(totals, w.input, w.start)
-          == @overlaid(phase, w) + dot(row[..at], w.input, w.start - phase)
+          == weighed(before, w.input, w.start)
+            + scale.value() * dot(row.terms[..at], w.input, w.start - phase)
       }
 
-      add_weight(edit totals, position(0, @inputs_per_cycle, term.offset - phase), term.weight)
+      offset = position(0, @inputs_per_cycle, term.offset - phase)
+      add_weight(edit totals, offset, term.weight.mul(scale))
     }
+
+    proof overlays_one_more(self, totals, before, common.value(), phase, scale.value())
   }
 
-  denominator = @denominator.mul_int(@rows.size)
-  steady = of_rows(1, [row_of(totals)], denominator)
-  proof overlaid_is_average(steady, self)
+  steady = Row(terms_of(totals), common.mul_int(@rows.size))
+  proof overlaid_is_average(steady, self, totals, common.value())
   steady
 }

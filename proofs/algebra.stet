@@ -6,21 +6,56 @@ spec fn weighed(weights: Weights, input: [Int], start: Int) -> Int {
   weights.entry_list().sum(entry => entry.value.value() * item(input, start + entry.key))
 }
 
-// Applies a row to the first table's outputs, counting its offsets from output `middle`.
-spec fn fed(first: Polyphase, row: [Term], input: [Int], start: Int, middle: Int) -> Int {
-  row.sum(term => term.weight.value() * first.total(input, start, middle + term.offset))
+// An input and an output for a table, both read from the start of some cycle.
+spec data Feed { x: Signal, y: Signal, cycles: Int }
+
+spec fn Polyphase.input_dot(self, terms: [Term], feed: Feed) -> Int {
+  dot(terms, feed.x.numerators, feed.cycles * @inputs_per_cycle)
 }
 
-spec fn is_row_through(row: [Term], first: Polyphase, next: Polyphase, n: Int) -> Bool {
-  n >= 0 and every w: Window {
-    dot(row, w.input, w.start) == fed(
-      first,
-      next.rows[n % next.rows.size],
-      w.input,
-      w.start,
-      n / next.rows.size * next.inputs_per_cycle,
-    )
+spec fn Polyphase.output_dot(self, terms: [Term], feed: Feed, middle: Int) -> Int {
+  dot(terms, feed.y.numerators, feed.cycles * @rows.size + middle)
+}
+
+// Whether the heard terms make as much of this table's output as all of them do from `middle`.
+spec fn Polyphase.hears(self, heard: [Term], terms: [Term], middle: Int) -> Bool {
+  every feed: Feed {
+    if @turns(feed.x, feed.y) {
+      @output_dot(heard, feed, 0) == @output_dot(terms, feed, middle)
+    }
   }
+}
+
+// Whether the weights, over `common`, make of this table's input what the terms make of its output.
+spec fn Polyphase.feeds(self, weights: Weights, common: Int, terms: [Term]) -> Bool {
+  every feed: Feed {
+    if @turns(feed.x, feed.y) { @feeds_one(weights, common, terms, feed) }
+  }
+}
+
+spec fn Polyphase.feeds_one(
+  self,
+  weights: Weights,
+  common: Int,
+  terms: [Term],
+  feed: Feed,
+) -> Bool {
+  weighed(weights, feed.x.numerators, feed.cycles * @inputs_per_cycle) * feed.y.denominator
+    == @output_dot(terms, feed, 0) * common * feed.x.denominator
+}
+
+spec fn is_row_through(row: Row, first: Polyphase, next: Polyphase, n: Int) -> Bool {
+  opaque
+
+  every feed: Feed {
+    if first.turns(feed.x, feed.y) { passes_through(row, first, next, n, feed) }
+  }
+}
+
+spec fn passes_through(row: Row, first: Polyphase, next: Polyphase, n: Int, feed: Feed) -> Bool {
+  first.input_dot(row.terms, feed) * next.below(n) * feed.y.denominator
+    == next.total(feed.y.numerators, feed.cycles * first.rows.size, n) * row.denominator.value()
+      * feed.x.denominator
 }
 
 // Whether each phase ends a run of at least so many silent ones, within the cycle.
@@ -30,53 +65,131 @@ spec fn Polyphase.has_silences(self, silences: [Size]) -> Bool {
 
 spec fn Polyphase.ends_silence(self, phase: Int, length: Int) -> Bool {
   length <= phase + 1 <= @rows.size
-    and every earlier in phase + 1 - length..phase + 1 { @rows[earlier].size == 0 }
+    and every earlier in phase + 1 - length..phase + 1 { @rows[earlier].terms.size == 0 }
+}
+
+proof fn silent_phase_gives_nothing(table: Polyphase, x: Signal, y: Signal, n: Int) {
+  require table.turns(x, y), table.rows[n.floor_mod(table.rows.size)].terms.size == 0
+
+  claim y.at(n) == 0
+
+  gives_at(table, x, y, Position { n })
+  prove table.total(x.numerators, 0, n) == 0
+}
+
+proof fn phase_repeats(table: Polyphase, cycles: Int, n: Int) {
+  claim (cycles * table.rows.size + n).floor_mod(table.rows.size) == n.floor_mod(table.rows.size)
 }
 
 // The terms from `from` up to `to` all fall in one run of silent phases.
-proof fn silence_feeds_nothing(
+proof fn silence_is_not_heard(
   first: Polyphase,
-  row: [Term],
+  heard: [Term],
+  terms: [Term],
   middle: Int,
   from: Int,
   to: Int,
   length: Int,
 ) {
-  require is_newest_first(row), 0 <= from <= to <= row.size, from < row.size
-  require first.ends_silence((middle + row[from].offset).floor_mod(first.rows.size), length)
-  require every at in from..to { row[at].offset > row[from].offset - length }
+  require is_newest_first(terms), 0 <= from <= to <= terms.size, from < terms.size
+  require first.ends_silence((middle + terms[from].offset).floor_mod(first.rows.size), length)
+  require every at in from..to { terms[at].offset > terms[from].offset - length }
+  require first.hears(heard, terms[..from], middle)
 
-  claim every w: Window {
-    fed(first, row[..to], w.input, w.start, middle)
-      == fed(first, row[..from], w.input, w.start, middle)
-  }
+  claim first.hears(heard, terms[..to], middle)
 
   if to > from {
-    silence_feeds_nothing(first, row, middle, from, to - 1, length)
-    n = middle + row[to - 1].offset
-    prove every w: Window { first.total(w.input, w.start, n) == 0 }
+    silence_is_not_heard(first, heard, terms, middle, from, to - 1, length)
+    n = middle + terms[to - 1].offset
+    prove first.rows[n.floor_mod(first.rows.size)].terms.size == 0
+    prove every feed: Feed {
+      if first.turns(feed.x, feed.y) { feed.y.at(feed.cycles * first.rows.size + n) == 0 }
+    } by {
+      phase_repeats(first, feed.cycles, n)
+      silent_phase_gives_nothing(first, feed.x, feed.y, feed.cycles * first.rows.size + n)
+    }
   }
 }
 
-proof fn fed_shifts(first: Polyphase, row: [Term], input: [Int], cycles: Int, middle: Int) {
-  claim fed(first, row, input, cycles * first.inputs_per_cycle, middle)
-    == fed(first, row, input, 0, middle + cycles * first.rows.size)
+proof fn feeds_one_more(
+  first: Polyphase,
+  weights: Weights,
+  before: Weights,
+  common: Int,
+  terms: [Term],
+  scale: Int,
+) {
+  require terms.size > 0, first.feeds(before, common, terms[..terms.size - 1])
 
-  if row.last() is some(term) {
-    fed_shifts(first, row[..row.size - 1], input, cycles, middle)
-    total_shifts(first, input, 0, cycles, middle + term.offset)
+  spec term = terms[terms.size - 1]
+
+  require scale * first.below(term.offset) == term.weight.value() * common
+  require every w: Window {
+    weighed(weights, w.input, w.start)
+      == weighed(before, w.input, w.start) + scale * first.total(w.input, w.start, term.offset)
+  }
+
+  claim first.feeds(weights, common, terms)
+
+  prove every feed: Feed {
+    if first.turns(feed.x, feed.y) { first.feeds_one(weights, common, terms, feed) }
+  } by {
+    w = Window { input: feed.x.numerators, start: feed.cycles * first.inputs_per_cycle }
+    n = term.offset + feed.cycles * first.rows.size
+    total = first.total(w.input, w.start, term.offset)
+    total_shifts(first, w.input, 0, feed.cycles, term.offset)
+    gives_at(first, feed.x, feed.y, Position { n })
+    prove first.feeds_one(before, common, terms[..terms.size - 1], feed)
+    prove weighed(weights, w.input, w.start) == weighed(before, w.input, w.start) + scale * total
+    prove total * feed.y.denominator == feed.y.at(n) * first.below(term.offset) * feed.x.denominator
+    prove first.output_dot(terms, feed, 0)
+      == first.output_dot(terms[..terms.size - 1], feed, 0) + term.weight.value() * feed.y.at(n)
   }
 }
 
-proof fn fed_is_dot(first: Polyphase, row: [Term], x: Signal, y: Signal, middle: Int) {
-  require first.turns(x, y)
+proof fn fed_row_goes_through(
+  row: Row,
+  first: Polyphase,
+  next: Polyphase,
+  n: Int,
+  weights: Weights,
+  common: Int,
+  heard: [Term],
+) {
+  require n >= 0, common > 0, first.feeds(weights, common, heard)
+  require first.hears(
+    heard,
+    next.rows[n % next.rows.size].terms,
+    n / next.rows.size * next.inputs_per_cycle,
+  )
+  require every w: Window {
+    dot(row.terms, w.input, w.start) * (common * next.below(n))
+      == weighed(weights, w.input, w.start) * row.denominator.value()
+  }
 
-  claim fed(first, row, x.numerators, 0, middle) * y.denominator
-    == dot(row, y.numerators, middle) * first.denominator.value() * x.denominator
+  claim is_row_through(row, first, next, n)
 
-  if row.last() is some(term) {
-    fed_is_dot(first, row[..row.size - 1], x, y, middle)
-    gives_at(first, x, y, Position { n: middle + term.offset })
+  prove every feed: Feed {
+    if first.turns(feed.x, feed.y) { passes_through(row, first, next, n, feed) }
+  } by {
+    w = Window { input: feed.x.numerators, start: feed.cycles * first.inputs_per_cycle }
+    total = next.total(feed.y.numerators, feed.cycles * first.rows.size, n)
+    total_in_cycle(
+      next,
+      feed.y.numerators,
+      feed.cycles * first.rows.size,
+      n / next.rows.size,
+      n % next.rows.size,
+    )
+    prove total == first.output_dot(heard, feed, 0)
+    prove first.feeds_one(weights, common, heard, feed)
+    prove dot(row.terms, w.input, w.start) * (common * next.below(n))
+      == weighed(weights, w.input, w.start) * row.denominator.value()
+    cancels(
+      first.input_dot(row.terms, feed) * next.below(n) * feed.y.denominator,
+      total * row.denominator.value() * feed.x.denominator,
+      common,
+    )
   }
 }
 
@@ -102,20 +215,13 @@ spec fn is_series(
   first_cycles * first.rows.size == next_cycles * next.inputs_per_cycle
     and whole.inputs_per_cycle == first_cycles * first.inputs_per_cycle
     and whole.rows.size == next_cycles * next.rows.size
-    and whole.denominator.value() == first.denominator.value() * next.denominator.value()
     and every n in 0..whole.rows.size { is_row_through(whole.rows[n], first, next, n) }
 }
 
-proof fn row_through_at(row: [Term], first: Polyphase, next: Polyphase, n: Int, w: Window) {
-  require is_row_through(row, first, next, n)
+proof fn row_through_at(row: Row, first: Polyphase, next: Polyphase, n: Int, feed: Feed) {
+  require is_row_through(row, first, next, n), first.turns(feed.x, feed.y)
 
-  claim dot(row, w.input, w.start) == fed(
-    first,
-    next.rows[n % next.rows.size],
-    w.input,
-    w.start,
-    n / next.rows.size * next.inputs_per_cycle,
-  )
+  claim passes_through(row, first, next, n, feed)
 }
 
 proof fn series_gives(
@@ -137,27 +243,21 @@ proof fn series_gives(
 
   cycle = n.floor_div(whole.rows.size)
   phase = n.floor_mod(whole.rows.size)
-  inner_cycle = phase / next.rows.size
-  inner_phase = phase % next.rows.size
-  next_cycle = cycle * next_cycles + inner_cycle
-  row = next.rows[inner_phase]
-  middle = next_cycle * next.inputs_per_cycle
-  prove n == next_cycle * next.rows.size + inner_phase
-  prove whole.total(x.numerators, 0, n) == fed(first, row, x.numerators, 0, middle) by {
-    total_in_cycle(whole, x.numerators, 0, cycle, phase)
-    w = Window { input: x.numerators, start: cycle * whole.inputs_per_cycle }
-    row_through_at(whole.rows[phase], first, next, phase, w)
-    fed_shifts(first, row, x.numerators, cycle * first_cycles, inner_cycle * next.inputs_per_cycle)
-  }
-
-  total_in_cycle(next, y.numerators, 0, next_cycle, inner_phase)
-  fed_is_dot(first, row, x, y, middle)
+  total_in_cycle(whole, x.numerators, 0, cycle, phase)
+  total_shifts(next, y.numerators, 0, cycle * next_cycles, phase)
+  row_through_at(whole.rows[phase], first, next, phase, Feed { x, y, cycles: cycle * first_cycles })
+  gives_at(next, y, z, Position { n })
+  prove n == phase + cycle * next_cycles * next.rows.size
+  prove cycle * first_cycles * first.rows.size == cycle * next_cycles * next.inputs_per_cycle
+  prove cycle * first_cycles * first.inputs_per_cycle == cycle * whole.inputs_per_cycle
+  prove whole.total(x.numerators, 0, n) * next.below(n) * y.denominator
+    == next.total(y.numerators, 0, n) * whole.below(n) * x.denominator
 
   // This spares the prover a long search for the factor to cancel.
   cancels(
     whole.total(x.numerators, 0, n) * z.denominator,
-    z.at(n) * whole.denominator.value() * x.denominator,
-    y.denominator,
+    z.at(n) * whole.below(n) * x.denominator,
+    next.below(n) * y.denominator,
   )
 }
 
@@ -185,20 +285,22 @@ proof fn series_turns(
   }
 }
 
-spec fn is_row_of_sum(row: [Term], left: Polyphase, right: Polyphase, n: Int) -> Bool {
-  every w: Window {
-    dot(row, w.input, w.start)
-      == right.denominator.value() * left.total(w.input, w.start, n)
-        + left.denominator.value() * right.total(w.input, w.start, n)
-  }
+spec fn is_row_of_sum(row: Row, left: Polyphase, right: Polyphase, n: Int) -> Bool {
+  every w: Window { adds_up(row, left, right, n, w) }
 }
 
-proof fn row_of_sum_at(row: [Term], left: Polyphase, right: Polyphase, n: Int, w: Window) {
+spec fn adds_up(row: Row, left: Polyphase, right: Polyphase, n: Int, w: Window) -> Bool {
+  dot(row.terms, w.input, w.start) * (left.below(n) * right.below(n))
+    == (
+      right.below(n) * left.total(w.input, w.start, n)
+        + left.below(n) * right.total(w.input, w.start, n)
+    ) * row.denominator.value()
+}
+
+proof fn row_of_sum_at(row: Row, left: Polyphase, right: Polyphase, n: Int, w: Window) {
   require is_row_of_sum(row, left, right, n)
 
-  claim dot(row, w.input, w.start)
-    == right.denominator.value() * left.total(w.input, w.start, n)
-      + left.denominator.value() * right.total(w.input, w.start, n)
+  claim adds_up(row, left, right, n, w)
 }
 
 // Whether one cycle of the whole is just so many cycles of the branch.
@@ -216,7 +318,6 @@ spec fn is_sum(
 ) -> Bool {
   spans(whole, left, left_cycles)
     and spans(whole, right, right_cycles)
-    and whole.denominator.value() == left.denominator.value() * right.denominator.value()
     and every n in 0..whole.rows.size { is_row_of_sum(whole.rows[n], left, right, n) }
 }
 
@@ -237,9 +338,11 @@ proof fn sum_gives(
 
   cycle = at.n.floor_div(whole.rows.size)
   phase = at.n.floor_mod(whole.rows.size)
-  prove whole.total(x.numerators, 0, at.n)
-      == right.denominator.value() * left.total(x.numerators, 0, at.n)
-        + left.denominator.value() * right.total(x.numerators, 0, at.n) by {
+  prove whole.total(x.numerators, 0, at.n) * (left.below(at.n) * right.below(at.n))
+      == (
+        right.below(at.n) * left.total(x.numerators, 0, at.n)
+          + left.below(at.n) * right.total(x.numerators, 0, at.n)
+      ) * whole.below(at.n) by {
     total_in_cycle(whole, x.numerators, 0, cycle, phase)
     w = Window { input: x.numerators, start: cycle * whole.inputs_per_cycle }
     row_of_sum_at(whole.rows[phase], left, right, phase, w)
@@ -249,6 +352,11 @@ proof fn sum_gives(
 
   gives_at(left, x, y, at)
   gives_at(right, x, z, at)
+  cancels(
+    whole.total(x.numerators, 0, at.n) * (y.denominator * z.denominator),
+    (y.at(at.n) * z.denominator + z.at(at.n) * y.denominator) * whole.below(at.n) * x.denominator,
+    left.below(at.n) * right.below(at.n),
+  )
 }
 
 proof fn sum_turns(
@@ -276,9 +384,13 @@ proof fn sum_turns(
 }
 
 proof fn opposite_turns(opposite: Polyphase, table: Polyphase) {
-  require spans(opposite, table, 1), opposite.denominator == table.denominator
-  require every phase, row in table.rows { scales(opposite.rows[phase], row, -1) }
+  require spans(opposite, table, 1)
+  require every phase, row in table.rows {
+    scales(opposite.rows[phase].terms, row.terms, -1)
+      and opposite.rows[phase].denominator == row.denominator
+  }
 
+  claim opposite.weighs_opposite_to(table)
   claim every x: Signal {
     every y: Signal {
       if table.turns(x, y) { opposite.turns(x, negated(y)) }
@@ -288,6 +400,7 @@ proof fn opposite_turns(opposite: Polyphase, table: Polyphase) {
   prove every x: Signal {
     every at: Position {
       opposite.total(x.numerators, 0, at.n) == -table.total(x.numerators, 0, at.n)
+        and opposite.below(at.n) == table.below(at.n)
     }
   } by {
     (cycle, phase) = (at.n.floor_div(table.rows.size), at.n.floor_mod(table.rows.size))
@@ -295,6 +408,18 @@ proof fn opposite_turns(opposite: Polyphase, table: Polyphase) {
 
     // Negating each weight of a row negates its total.
     start = cycle * table.inputs_per_cycle
-    dot_scales(opposite.rows[phase], table.rows[phase], -1, x.numerators, start)
+    total_in_cycle(table, x.numerators, 0, cycle, phase)
+    dot_scales(opposite.rows[phase].terms, table.rows[phase].terms, -1, x.numerators, start)
+  }
+
+  prove every at: Move {
+    opposite.weight(at.outputs, at.inputs) == -table.weight(at.outputs, at.inputs)
+      and opposite.below(at.outputs) == table.below(at.outputs)
+  } by {
+    (cycle, phase) = (at.outputs.floor_div(table.rows.size), at.outputs.floor_mod(table.rows.size))
+    offset = at.inputs - cycle * table.inputs_per_cycle
+    weight_in_cycle(opposite, cycle, phase, offset)
+    weight_in_cycle(table, cycle, phase, offset)
+    scaled_weight(opposite.rows[phase].terms, table.rows[phase].terms, -1, offset)
   }
 }

@@ -2,24 +2,100 @@
 
 part of polyphase
 
-// Returns how much larger a weight of the aliasing part is than the steady part's at that offset.
-spec fn Polyphase.growth(self, weight: Int, totals: [Term], offset: Int) -> Int {
-  magnitude(weight * @rows.size - weight_at(totals, offset)) - magnitude(weight_at(totals, offset))
+// Returns how much larger a weight of the aliasing part is than the steady part's at that offset,
+// over the product of `below` and the steady part's denominator.
+spec fn growth(weight: Int, below: Int, steady: Row, offset: Int) -> Int {
+  average = weight_at(steady.terms, offset) * below
+  magnitude(weight * steady.denominator.value() - average) - magnitude(average)
 }
 
-spec fn Polyphase.beyond_steady(self, row: [Term], phase: Int, totals: [Term]) -> Int {
-  row.sum(term => @growth(term.weight.value(), totals, term.offset - phase))
+spec fn beyond_steady(row: [Term], below: Int, phase: Int, steady: Row) -> Int {
+  row.sum(term => growth(term.weight.value(), below, steady, term.offset - phase))
 }
 
-spec fn Polyphase.aliasing_in(self, phase: Int, totals: [Term]) -> Int {
-  row_size(totals) + @beyond_steady(@rows.get(phase) else [], phase, totals)
+spec fn Row.aliasing(self, phase: Int, steady: Row) -> Int {
+  row_size(steady.terms) * @denominator.value()
+    + beyond_steady(@terms, @denominator.value(), phase, steady)
 }
 
-// Whether this is the most aliasing in any of the first so many phases.
-spec fn Polyphase.has_aliasing(self, totals: [Term], size: Int, phases: Int) -> Bool {
-  size >= 0
-    and (every phase in 0..phases { @aliasing_in(phase, totals) <= size })
-    and (size == 0 or any phase in 0..phases { @aliasing_in(phase, totals) == size })
+// Whether none of the first so many phases has more aliasing than the worst, whose size this is.
+spec fn Polyphase.is_most_aliased(self, worst: Int, size: Int, steady: Row, phases: Int) -> Bool {
+  0 <= worst < @rows.size
+    and phases <= @rows.size
+    and size >= 0
+    and (size == 0 or size == @rows[worst].aliasing(worst, steady))
+    and every phase in 0..phases {
+      @rows[phase].aliasing(phase, steady) * @rows[worst].denominator.value()
+        <= size * @rows[phase].denominator.value()
+    }
+}
+
+// Returns a number with the sign of a phase's aliasing minus `size`.
+spec fn Row.aliasing_excess(self, phase: Int, steady: Row, size: Fraction) -> Int {
+  @aliasing(phase, steady) * size.denominator.value()
+    - size.numerator.value() * (@denominator.value() * steady.denominator.value())
+}
+
+// Whether this is the most aliasing in any phase.
+spec fn Polyphase.has_aliasing(self, steady: Row, size: Fraction) -> Bool {
+  (every phase, row in @rows { row.aliasing_excess(phase, steady, size) <= 0 })
+    and (size.numerator.value() == 0
+      or any phase, row in @rows { row.aliasing_excess(phase, steady, size) == 0 })
+}
+
+proof fn is_more_aliased(table: Polyphase, worst: Int, size: Int, steady: Row, phase: Int) {
+  require table.is_most_aliased(worst, size, steady, phase), 0 <= phase < table.rows.size
+
+  spec (more, below) =
+    (table.rows[phase].aliasing(phase, steady), table.rows[phase].denominator.value())
+
+  require more * table.rows[worst].denominator.value() > size * below
+
+  claim table.is_most_aliased(phase, more, steady, phase + 1)
+
+  prove every done in 0..phase {
+    table.rows[done].aliasing(done, steady) * below <= more * table.rows[done].denominator.value()
+  } by {
+    ratios_rise(
+      table.rows[done].aliasing(done, steady),
+      table.rows[done].denominator.value(),
+      size,
+      table.rows[worst].denominator.value(),
+      more,
+      below,
+    )
+  }
+}
+
+proof fn most_aliased_has_aliasing(
+  table: Polyphase,
+  worst: Int,
+  most: Int,
+  steady: Row,
+  size: Fraction,
+) {
+  require table.is_most_aliased(worst, most, steady, table.rows.size)
+
+  spec below = table.rows[worst].denominator.value() * steady.denominator.value()
+
+  require size.stands_for(most, below)
+
+  claim table.has_aliasing(steady, size)
+
+  prove every phase, row in table.rows { row.aliasing_excess(phase, steady, size) <= 0 } by {
+    prove row.aliasing(phase, steady) * table.rows[worst].denominator.value()
+      <= most * row.denominator.value()
+    ratios_rise(
+      row.aliasing(phase, steady),
+      row.denominator.value() * steady.denominator.value(),
+      most,
+      below,
+      size.numerator.value(),
+      size.denominator.value(),
+    )
+  }
+
+  prove size.numerator.value() == 0 or table.rows[worst].aliasing_excess(worst, steady, size) == 0
 }
 
 // The rows have different offsets, so their sums are compared an offset at a time, newest first.
@@ -27,10 +103,10 @@ spec fn size_from(row: [Term], offset: Int) -> Int {
   row.sum(term => if term.offset >= offset { magnitude(term.weight.value()) } else { 0 })
 }
 
-spec fn Polyphase.beyond_from(self, row: [Term], phase: Int, totals: [Term], offset: Int) -> Int {
+spec fn beyond_from(row: [Term], below: Int, phase: Int, steady: Row, offset: Int) -> Int {
   row.sum(term => {
     if term.offset - phase >= offset {
-      @growth(term.weight.value(), totals, term.offset - phase)
+      growth(term.weight.value(), below, steady, term.offset - phase)
     } else {
       0
     }
@@ -47,35 +123,43 @@ proof fn size_steps(row: [Term], offset: Int) {
   if row.last() is some(oldest) { size_steps(row[..row.size - 1], offset) }
 }
 
-proof fn beyond_steps(table: Polyphase, row: [Term], phase: Int, totals: [Term], offset: Int) {
+proof fn beyond_steps(row: [Term], below: Int, phase: Int, steady: Row, offset: Int) {
   require is_newest_first(row)
 
-  spec so_far = table.beyond_from(row, phase, totals, offset)
+  spec so_far = beyond_from(row, below, phase, steady, offset)
 
   claim so_far
-    == table.beyond_from(row, phase, totals, offset + 1)
-      + table.growth(weight_at(row, offset + phase), totals, offset)
+    == beyond_from(row, below, phase, steady, offset + 1)
+      + growth(weight_at(row, offset + phase), below, steady, offset)
   claim if offset + phase > 1 << 56 { so_far == 0 }
-  claim if offset + phase <= -(1 << 56) { so_far == table.beyond_steady(row, phase, totals) }
+  claim if offset + phase <= -(1 << 56) { so_far == beyond_steady(row, below, phase, steady) }
 
   if row.last() is some(oldest) {
-    beyond_steps(table, row[..row.size - 1], phase, totals, offset)
+    beyond_steps(row[..row.size - 1], below, phase, steady, offset)
     weight_has_term(row[..row.size - 1], offset + phase)
   }
 }
 
-proof fn aliasing_weight(table: Polyphase, split: Split, n: Int, offset: Int) {
-  require table.splits_into(split)
+proof fn aliasing_weight(table: Polyphase, split: Split, steady: Row, n: Int, offset: Int) {
+  require table.splits_into(split), table.has_average(steady)
 
-  claim split.aliasing.weight(n, n + offset) * (table.denominator.value() * table.rows.size)
-    == (table.weight(n, n + offset) * table.rows.size - table.lag_total(table.rows.size, -offset))
-      * split.aliasing.denominator.value()
+  spec (average, below) = (weight_at(steady.terms, offset), steady.denominator.value())
+  spec left = split.aliasing.weight(n, n + offset) * (table.below(n) * below)
+  spec right =
+    (table.weight(n, n + offset) * below - average * table.below(n)) * split.aliasing.below(n)
+
+  claim left == right
 
   lag = Position { n: -offset }
+  (own, own_below) = (split.steady.weight(n, n + offset), split.steady.below(n))
+  (total, all_below) =
+    (table.lag_total(table.rows.size, lag.n), table.lag_below(table.rows.size) * table.rows.size)
   weighs_as_sum_at(split.aliasing, table, split.steady, -1, Move { outputs: n, inputs: n + offset })
-  weight_repeats(split.steady, n, 0, offset)
-  prove split.steady.weight(n, n + offset) * table.denominator.value() * table.rows.size
-    == table.lag_total(table.rows.size, lag.n) * split.steady.denominator.value()
+  weight_in_cycle(split.steady, n, 0, offset)
+  prove own * all_below == total * own_below
+  prove average * all_below == total * below
+  cancels(own * below, average * own_below, all_below)
+  cancels(left, right, own_below)
 }
 
 proof fn weight_by_lag(table: Polyphase, n: Int, offset: Int) {
@@ -83,7 +167,8 @@ proof fn weight_by_lag(table: Polyphase, n: Int, offset: Int) {
 
   spec phase = n.floor_mod(table.rows.size)
 
-  claim table.weight(n, n + offset) == weight_at(table.rows[phase], offset + phase)
+  claim table.weight(n, n + offset) == weight_at(table.rows[phase].terms, offset + phase)
+  claim table.below(n) == table.rows[phase].denominator.value()
 }
 
 proof fn magnitudes_scale(a: Int, a_scale: Int, b: Int, b_scale: Int) {
@@ -92,112 +177,118 @@ proof fn magnitudes_scale(a: Int, a_scale: Int, b: Int, b_scale: Int) {
   claim magnitude(a) * a_scale == magnitude(b) * b_scale
 }
 
-proof fn sizes_agree_from(table: Polyphase, split: Split, totals: [Term], n: Int, offset: Int) {
-  require table.splits_into(split), table.has_totals(totals), is_newest_first(totals)
-  decreases (1 << 56) + 1 - offset
+// Whether the first row is the second minus the steady part, when each is lined up by its phase.
+spec fn is_row_of_aliasing(own: Row, own_phase: Int, row: Row, phase: Int, steady: Row) -> Bool {
+  (below, steady_below) = (row.denominator.value(), steady.denominator.value())
+  every at: Position {
+    weight_at(own.terms, at.n + own_phase) * (below * steady_below)
+      == (weight_at(row.terms, at.n + phase) * steady_below - weight_at(steady.terms, at.n) * below)
+        * own.denominator.value()
+  }
+}
 
-  spec (phase, own_phase) = (n.floor_mod(table.rows.size), n.floor_mod(split.aliasing.rows.size))
-  spec (row, own_row) = (table.rows[phase], split.aliasing.rows[own_phase])
-  spec below = table.denominator.value() * table.rows.size
+proof fn sizes_agree_from(
+  own: Row,
+  own_phase: Int,
+  row: Row,
+  phase: Int,
+  steady: Row,
+  at: Position,
+) {
+  require is_row_of_aliasing(own, own_phase, row, phase, steady), own_phase >= 0, phase >= 0
+  decreases (1 << 56) + 1 - at.n
 
-  claim size_from(own_row, offset + own_phase) * below
-    == (size_from(totals, offset) + table.beyond_from(row, phase, totals, offset))
-      * split.aliasing.denominator.value()
+  spec (below, steady_below) = (row.denominator.value(), steady.denominator.value())
 
-  size_steps(own_row, offset + own_phase)
-  size_steps(totals, offset)
-  beyond_steps(table, row, phase, totals, offset)
-  if offset <= 1 << 56 {
-    sizes_agree_from(table, split, totals, n, offset + 1)
-    aliasing_weight(table, split, n, offset)
-    weight_by_lag(table, n, offset)
+  claim size_from(own.terms, at.n + own_phase) * (below * steady_below)
+    == (size_from(steady.terms, at.n) * below + beyond_from(row.terms, below, phase, steady, at.n))
+      * own.denominator.value()
+
+  size_steps(own.terms, at.n + own_phase)
+  size_steps(steady.terms, at.n)
+  beyond_steps(row.terms, below, phase, steady, at.n)
+  if at.n <= 1 << 56 {
+    average = weight_at(steady.terms, at.n)
+    sizes_agree_from(own, own_phase, row, phase, steady, Position { n: at.n + 1 })
+    magnitudes_scale(average, below, average * below, 1)
     magnitudes_scale(
-      weight_at(own_row, offset + own_phase),
-      below,
-      weight_at(row, offset + phase) * table.rows.size - weight_at(totals, offset),
-      split.aliasing.denominator.value(),
+      weight_at(own.terms, at.n + own_phase),
+      below * steady_below,
+      weight_at(row.terms, at.n + phase) * steady_below - average * below,
+      own.denominator.value(),
     )
   }
 }
 
-proof fn sizes_agree(table: Polyphase, split: Split, totals: [Term], n: Int) {
-  require table.splits_into(split), table.has_totals(totals), is_newest_first(totals)
+proof fn sizes_agree(table: Polyphase, split: Split, steady: Row, n: Int) {
+  require table.splits_into(split), table.has_average(steady)
 
   spec (phase, own_phase) = (n.floor_mod(table.rows.size), n.floor_mod(split.aliasing.rows.size))
+  spec (row, own) = (table.rows[phase], split.aliasing.rows[own_phase])
+  spec (below, steady_below) = (row.denominator.value(), steady.denominator.value())
 
-  claim row_size(split.aliasing.rows[own_phase]) * (table.denominator.value() * table.rows.size)
-    == table.aliasing_in(phase, totals) * split.aliasing.denominator.value()
+  claim row_size(own.terms) * (below * steady_below)
+    == row.aliasing(phase, steady) * own.denominator.value()
+
+  prove every at: Position {
+    weight_at(own.terms, at.n + own_phase) * (below * steady_below)
+      == (weight_at(row.terms, at.n + phase) * steady_below - weight_at(steady.terms, at.n) * below)
+        * own.denominator.value()
+  } by {
+    aliasing_weight(table, split, steady, n, at.n)
+    weight_by_lag(table, n, at.n)
+    weight_by_lag(split.aliasing, n, at.n)
+  }
 
   oldest = -(1 << 56) - phase - own_phase
-  sizes_agree_from(table, split, totals, n, oldest)
-  size_steps(split.aliasing.rows[own_phase], oldest + own_phase)
-  size_steps(totals, oldest)
+  sizes_agree_from(own, own_phase, row, phase, steady, Position { n: oldest })
+  size_steps(own.terms, oldest + own_phase)
+  size_steps(steady.terms, oldest)
+  beyond_steps(row.terms, below, phase, steady, oldest)
 }
 
-// If a / b is c / d and p / q is e / d, they compare as c and e do.
-proof fn ratios_compare(a: Int, b: Int, p: Int, q: Int, c: Int, e: Int, d: Int) {
-  require b > 0, q > 0, d > 0, a * d == c * b, p * d == e * q
+proof fn row_within_aliasing(table: Polyphase, split: Split, steady: Row, size: Fraction, n: Int) {
+  require table.splits_into(split), table.has_average(steady), table.has_aliasing(steady, size)
 
-  claim if c <= e { a * q <= p * b }
-  claim if c == e { a * q == p * b }
-}
-
-proof fn row_within_aliasing(
-  table: Polyphase,
-  split: Split,
-  totals: [Term],
-  most: Int,
-  size: Fraction,
-  n: Int,
-) {
-  require table.splits_into(split), table.has_totals(totals), is_newest_first(totals)
-  require table.has_aliasing(totals, most, table.rows.size)
-  require size.stands_for(most, table.denominator.value() * table.rows.size)
-
-  spec own_size = row_size(split.aliasing.rows[n.floor_mod(split.aliasing.rows.size)])
-  spec below = split.aliasing.denominator.value()
-  spec found = table.aliasing_in(n.floor_mod(table.rows.size), totals)
+  spec (phase, own) =
+    (n.floor_mod(table.rows.size), split.aliasing.rows[n.floor_mod(split.aliasing.rows.size)])
+  spec (own_size, below) = (row_size(own.terms), own.denominator.value())
 
   claim own_size * size.denominator.value() <= size.numerator.value() * below
-  claim if most == 0 or found == most { size.stands_for(own_size, below) }
+  claim if size.numerator.value() == 0
+      or table.rows[phase].aliasing_excess(phase, steady, size) == 0 {
+    size.stands_for(own_size, below)
+  }
 
-  sizes_agree(table, split, totals, n)
-  ratios_compare(
+  sizes_agree(table, split, steady, n)
+  prove table.rows[phase].aliasing_excess(phase, steady, size) <= 0
+  ratios_rise(
     own_size,
     below,
+    table.rows[phase].aliasing(phase, steady),
+    table.rows[phase].denominator.value() * steady.denominator.value(),
     size.numerator.value(),
     size.denominator.value(),
-    found,
-    most,
-    table.denominator.value() * table.rows.size,
   )
 }
 
-proof fn aliasing_is_measured(
-  table: Polyphase,
-  split: Split,
-  totals: [Term],
-  most: Int,
-  size: Fraction,
-) {
-  require table.splits_into(split), table.has_totals(totals), is_newest_first(totals)
-  require table.has_aliasing(totals, most, table.rows.size)
-  require size.stands_for(most, table.denominator.value() * table.rows.size)
+proof fn aliasing_is_measured(table: Polyphase, split: Split, steady: Row, size: Fraction) {
+  require table.splits_into(split), table.has_average(steady), table.has_aliasing(steady, size)
 
   claim split.aliasing.has_largest_row(size)
 
   prove every n, row in split.aliasing.rows {
-    row_size(row) * size.denominator.value()
-      <= size.numerator.value() * split.aliasing.denominator.value()
+    row_size(row.terms) * size.denominator.value()
+      <= size.numerator.value() * row.denominator.value()
   } by {
-    row_within_aliasing(table, split, totals, most, size, n)
+    row_within_aliasing(table, split, steady, size, n)
   }
 
-  worst = range_list(0, table.rows.size)
-      .find_where(phase => table.aliasing_in(phase, totals) == most)
-    else 0
+  worst = range_list(0, table.rows.size).find_where(
+    phase => table.rows.get(phase) is some(row) and row.aliasing_excess(phase, steady, size) == 0
+  ) else 0
   prove worst.floor_mod(table.rows.size) == worst
-  row_within_aliasing(table, split, totals, most, size, worst)
+  row_within_aliasing(table, split, steady, size, worst)
 }
 
 pub proof fn has_one_peak(table: Polyphase, size: Fraction, other: Fraction) {
@@ -215,4 +306,16 @@ proof fn peak_is_no_larger(table: Polyphase, size: Fraction, other: Fraction) {
 
   claim size.numerator.value() * other.denominator.value()
     <= other.numerator.value() * size.denominator.value()
+
+  if table.rows.first_where(row => size.stands_for(row_size(row.terms), row.denominator.value()))
+      is some(largest) {
+    ratios_rise(
+      size.numerator.value(),
+      size.denominator.value(),
+      row_size(largest.terms),
+      largest.denominator.value(),
+      other.numerator.value(),
+      other.denominator.value(),
+    )
+  }
 }

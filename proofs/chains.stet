@@ -46,11 +46,19 @@ spec fn is_table_of(table: Polyphase, stages: [Stage]) -> Bool {
     and every x: Signal { table.turns(x, through(stages, x)) }
 }
 
-spec fn are_tables_of(tables: [Polyphase], stages: [Stage]) -> Bool {
-  tables.size == stages.size and every at, stage in stages {
-    tables[at].has_rate(stage.rate().outputs, stage.rate().inputs)
-      and every x: Signal { tables[at].turns(x, stage.output(x)) }
+// Whether this is the stage's table, if it's a stage of branches.
+spec fn is_sum_of(sum: Polyphase?, stage: Stage) -> Bool {
+  if stage is :branches(_) {
+    sum is some(table)
+      and table.has_rate(stage.rate().outputs, stage.rate().inputs)
+      and every x: Signal { table.turns(x, stage.output(x)) }
+  } else {
+    true
   }
+}
+
+spec fn are_sums_of(sums: [Polyphase?], stages: [Stage]) -> Bool {
+  sums.size == stages.size and every at, stage in stages { is_sum_of(sums[at], stage) }
 }
 
 // Whether the whole does what the first table does, and then what the stages do.
@@ -64,6 +72,62 @@ spec fn goes_through(whole: Polyphase, first: Polyphase, stages: [Stage]) -> Boo
         if first.turns(x, y) { whole.turns(x, through(stages, y)) }
       }
     }
+}
+
+// The same, for just one stage.
+spec fn goes_through_stage(whole: Polyphase, first: Polyphase, stage: Stage) -> Bool {
+  whole.has_rate(
+    first.outputs_per_cycle() * stage.rate().outputs,
+    first.inputs_per_cycle * stage.rate().inputs,
+  )
+    and every x: Signal {
+      every y: Signal {
+        if first.turns(x, y) { whole.turns(x, stage.output(y)) }
+      }
+    }
+}
+
+// A table's rate times a / b is the same, however its own is written.
+proof fn rates_go_on(whole: Polyphase, first: Polyphase, outputs: Int, inputs: Int, rate: Rate) {
+  require first.has_rate(outputs, inputs)
+  require whole.has_rate(
+    first.outputs_per_cycle() * rate.outputs,
+    first.inputs_per_cycle * rate.inputs,
+  )
+
+  claim whole.has_rate(outputs * rate.outputs, inputs * rate.inputs)
+
+  ratios_chain(
+    whole.outputs_per_cycle(),
+    whole.inputs_per_cycle,
+    first.outputs_per_cycle() * rate.outputs,
+    first.inputs_per_cycle * rate.inputs,
+    outputs * rate.outputs,
+    inputs * rate.inputs,
+  )
+}
+
+proof fn goes_through_one_more(
+  whole: Polyphase,
+  before: Polyphase,
+  first: Polyphase,
+  stages: [Stage],
+) {
+  require stages.size > 0
+
+  spec (done, last) = (stages[..stages.size - 1], stages[stages.size - 1])
+
+  require goes_through(before, first, done), goes_through_stage(whole, before, last)
+
+  claim goes_through(whole, first, stages)
+
+  rates_go_on(
+    whole,
+    before,
+    first.outputs_per_cycle() * rate_of(done).outputs,
+    first.inputs_per_cycle * rate_of(done).inputs,
+    last.rate(),
+  )
 }
 
 proof fn converter_goes_through(

@@ -1,4 +1,4 @@
-// Why shortening a table's cycle or dividing its weights changes none of its outputs.
+// Why shortening a table's cycle or dividing a row's weights changes none of its outputs.
 
 part of polyphase
 
@@ -6,13 +6,15 @@ proof fn total_in_cycle(table: Polyphase, input: [Int], start: Int, cycle: Int, 
   require 0 <= phase < table.rows.size
 
   claim table.total(input, start, cycle * table.rows.size + phase)
-    == dot(table.rows[phase], input, start + cycle * table.inputs_per_cycle)
+    == dot(table.rows[phase].terms, input, start + cycle * table.inputs_per_cycle)
+  claim table.below(cycle * table.rows.size + phase) == table.rows[phase].denominator.value()
 }
 
 // Starting some cycles further into the input gives the outputs of that many cycles later.
 proof fn total_shifts(table: Polyphase, input: [Int], start: Int, cycles: Int, n: Int) {
   claim table.total(input, start + cycles * table.inputs_per_cycle, n)
     == table.total(input, start, n + cycles * table.rows.size)
+  claim table.below(n + cycles * table.rows.size) == table.below(n)
 }
 
 spec fn shifts(later: [Term], row: [Term], distance: Int) -> Bool {
@@ -21,15 +23,18 @@ spec fn shifts(later: [Term], row: [Term], distance: Int) -> Bool {
   }
 }
 
+spec fn Row.shifts(self, row: Row, distance: Int) -> Bool {
+  shifts(@terms, row.terms, distance) and @denominator == row.denominator
+}
+
 // Whether the long table is just the short one, written out several times.
 spec fn unrolls(long: Polyphase, short: Polyphase, repeats: Int) -> Bool {
   long.rows.size == repeats * short.rows.size
     and long.inputs_per_cycle == repeats * short.inputs_per_cycle
-    and long.denominator == short.denominator
     and short.rows.size <= long.rows.size
     and short.rows == long.rows[..short.rows.size]
     and every n in short.rows.size..long.rows.size {
-      shifts(long.rows[n], long.rows[n - short.rows.size], short.inputs_per_cycle)
+      long.rows[n].shifts(long.rows[n - short.rows.size], short.inputs_per_cycle)
     }
 }
 
@@ -44,19 +49,21 @@ proof fn unrolled_row(
   require unrolls(long, short, repeats), 0 <= n < long.rows.size
   decreases n
 
-  claim dot(long.rows[n], input, start) == short.total(input, start, n)
+  claim dot(long.rows[n].terms, input, start) == short.total(input, start, n)
+  claim long.rows[n].denominator.value() == short.below(n)
 
   // A later row is the one from a short cycle earlier, moved along by that cycle's inputs.
   if n >= short.rows.size {
     earlier = n - short.rows.size
     unrolled_row(long, short, repeats, input, start + short.inputs_per_cycle, earlier)
+    total_shifts(short, input, start, 1, earlier)
   }
 }
 
 proof fn unrolled_total(long: Polyphase, short: Polyphase, repeats: Int, input: [Int], n: Int) {
   require unrolls(long, short, repeats)
 
-  claim long.total(input, 0, n) == short.total(input, 0, n)
+  claim long.total(input, 0, n) == short.total(input, 0, n) and long.below(n) == short.below(n)
 
   cycle = n.floor_div(long.rows.size)
   phase = n.floor_mod(long.rows.size)
@@ -82,6 +89,7 @@ proof fn unrolled_stands_in(long: Polyphase, short: Polyphase, repeats: Int) {
   prove every x: Signal {
     every at: Position {
       long.total(x.numerators, 0, at.n) == short.total(x.numerators, 0, at.n)
+        and long.below(at.n) == short.below(at.n)
     }
   } by {
     unrolled_total(long, short, repeats, x.numerators, at.n)
@@ -105,51 +113,12 @@ proof fn dot_scales(row: [Term], smaller: [Term], factor: Int, input: [Int], sta
   }
 }
 
-// Whether the table is the smaller one, with its weights and its denominator multiplied alike.
-spec fn multiplies(table: Polyphase, smaller: Polyphase, factor: Int) -> Bool {
-  table.rows.size == smaller.rows.size
-    and table.inputs_per_cycle == smaller.inputs_per_cycle
-    and table.denominator.value() == factor * smaller.denominator.value()
-    and every n in 0..table.rows.size { scales(table.rows[n], smaller.rows[n], factor) }
-}
+proof fn divided_dots(terms: [Term], smaller: [Term], factor: Int) {
+  require scales(terms, smaller, factor)
 
-proof fn divided_gives(
-  table: Polyphase,
-  smaller: Polyphase,
-  factor: Int,
-  x: Signal,
-  y: Signal,
-  n: Int,
-) {
-  require multiplies(table, smaller, factor), table.gives(x, y, n)
-
-  claim smaller.gives(x, y, n)
-
-  cycle = n.floor_div(table.rows.size)
-  phase = n.floor_mod(table.rows.size)
-  total_in_cycle(table, x.numerators, 0, cycle, phase)
-  total_in_cycle(smaller, x.numerators, 0, cycle, phase)
-  dot_scales(
-    table.rows[phase],
-    smaller.rows[phase],
-    factor,
-    x.numerators,
-    cycle * table.inputs_per_cycle,
-  )
-}
-
-proof fn divided_stands_in(table: Polyphase, smaller: Polyphase, factor: Int) {
-  require multiplies(table, smaller, factor)
-
-  claim stands_in(smaller, table)
-
-  prove every x: Signal {
-    every y: Signal {
-      every at: Position {
-        if table.gives(x, y, at.n) { smaller.gives(x, y, at.n) }
-      }
-    }
+  claim every w: Window {
+    dot(terms, w.input, w.start) == factor * dot(smaller, w.input, w.start)
   } by {
-    divided_gives(table, smaller, factor, x, y, at.n)
+    dot_scales(terms, smaller, factor, w.input, w.start)
   }
 }

@@ -27,7 +27,7 @@ spec fn is_one_whole(output: [Sample]) -> Bool {
 // Whether an impulse at position m comes out whole and alone, at `arrival`.
 spec fn Polyphase.passes_whole(self, m: Int, arrival: Int) -> Bool {
   every at: Position {
-    @weight(at.n, m) == if at.n == arrival { @denominator.value() } else { 0 }
+    @weight(at.n, m) == if at.n == arrival { @below(at.n) } else { 0 }
   }
 }
 
@@ -70,15 +70,15 @@ proof fn probe_gives(
 ) {
   require m >= 0, is_probe(input, height, m), x.is_list(input), table.turns(x, y)
 
-  claim y.at(n) * table.denominator.value()
+  claim y.at(n) * table.below(n)
     == (height * table.weight(n, 0) + table.weight(n, m)) * y.denominator
 
   (cycle, phase) = (n.floor_div(table.rows.size), n.floor_mod(table.rows.size))
   start = cycle * table.inputs_per_cycle
   total_in_cycle(table, x.numerators, 0, cycle, phase)
-  dot_of_probe(table.rows[phase], input, height, m, x, start)
+  dot_of_probe(table.rows[phase].terms, input, height, m, x, start)
   cancels(
-    y.at(n) * table.denominator.value(),
+    y.at(n) * table.below(n),
     (height * table.weight(n, 0) + table.weight(n, m)) * y.denominator,
     x.denominator,
   )

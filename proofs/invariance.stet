@@ -3,15 +3,21 @@
 part of polyphase
 
 proof fn steady_table_has_one_phase(table: Polyphase) {
-  require table.has_shortest_cycle(), table.has_rate(1, 1)
-  require every at: Move {
-    table.weight(at.outputs + 1, at.inputs + 1) == table.weight(at.outputs, at.inputs)
-  }
+  spec step = Move { outputs: 1, inputs: 1 }
+
+  require table.is_simplest(), table.has_rate(1, 1), table.weighs_like(table, step)
 
   claim table.rows.size == 1
 
+  prove every at: Move {
+    table.weight(at.outputs + 1, at.inputs + 1) == table.weight(at.outputs, at.inputs)
+      and table.below(at.outputs + 1) == table.below(at.outputs)
+  } by {
+    written_alike(table, table, step, at)
+  }
+
   // The table repeats after one sample, and its cycle is the shortest.
-  prove table.repeats_after(Move { outputs: 1, inputs: 1 })
+  prove table.repeats_after(step)
 }
 
 pub proof fn only_one_phase_has_no_aliasing(table: Polyphase, split: Split, size: Fraction) {
@@ -20,20 +26,36 @@ pub proof fn only_one_phase_has_no_aliasing(table: Polyphase, split: Split, size
   claim size.is_zero() == (table.outputs_per_cycle() == 1)
 
   only_silence_has_no_peak(split.aliasing, size)
+  steady = split.steady.rows[0]
   if table.rows.size == 1 {
     prove every at: Move { split.aliasing.weight(at.outputs, at.inputs) == 0 } by {
       offset = at.inputs - at.outputs
-      aliasing_weight(table, split, at.outputs, offset)
+      lag = Position { n: -offset }
+      aliasing_weight(table, split, steady, at.outputs, offset)
       weight_repeats(table, at.outputs, 0, offset)
-      prove table.lag_total(1, -offset) == table.weight(0, offset)
+      prove table.lag_total(1, lag.n) == table.weight(0, offset)
+      prove table.lag_below(1) == table.below(0)
+      prove weight_at(steady.terms, -lag.n) * table.below(0)
+        == table.weight(0, offset) * steady.denominator.value()
     }
   } else if size.is_zero() {
     prove every at: Move {
-      table.weight(at.outputs + 1, at.inputs + 1) == table.weight(at.outputs, at.inputs)
+      table.weighs_like_at(table, Move { outputs: 1, inputs: 1 }, at)
     } by {
-      next = Move { outputs: at.outputs + 1, inputs: at.inputs + 1 }
-      aliasing_weight(table, split, at.outputs, at.inputs - at.outputs)
-      aliasing_weight(table, split, next.outputs, at.inputs - at.outputs)
+      (next, offset) =
+        (Move { outputs: at.outputs + 1, inputs: at.inputs + 1 }, at.inputs - at.outputs)
+      (average, below) = (weight_at(steady.terms, offset), steady.denominator.value())
+      aliasing_weight(table, split, steady, at.outputs, offset)
+      aliasing_weight(table, split, steady, next.outputs, offset)
+      prove split.aliasing.weight(at.outputs, at.inputs) == 0
+      prove split.aliasing.weight(next.outputs, next.inputs) == 0
+      prove table.weight(at.outputs, at.inputs) * below == average * table.below(at.outputs)
+      prove table.weight(next.outputs, next.inputs) * below == average * table.below(next.outputs)
+      cancels(
+        table.weight(at.outputs, at.inputs) * table.below(next.outputs),
+        table.weight(next.outputs, next.inputs) * table.below(at.outputs),
+        below,
+      )
     }
 
     steady_table_has_one_phase(table)
@@ -58,14 +80,16 @@ pub proof fn one_phase_passes_delay(table: Polyphase, x: Signal, y: Signal, z: S
     cancels(
       z.at(at.n) * y.denominator,
       y.at(at.n - 1) * z.denominator,
-      table.denominator.value() * x.denominator,
+      table.below(at.n) * x.denominator,
     )
   }
 }
 
 // Whether the response to an impulse just after position m is the same, one sample later.
 pub spec fn Polyphase.moves_response(self, m: Int) -> Bool {
-  every at: Position { @weight(at.n + 1, m + 1) == @weight(at.n, m) }
+  every at: Position {
+    @weight(at.n + 1, m + 1) * @below(at.n) == @weight(at.n, m) * @below(at.n + 1)
+  }
 }
 
 pub proof fn response_moves(table: Polyphase, m: Int, y: Signal, z: Signal) {
@@ -74,16 +98,23 @@ pub proof fn response_moves(table: Polyphase, m: Int, y: Signal, z: Signal) {
 
   claim table.moves_response(m)
 
-  prove every at: Position { table.weight(at.n + 1, m + 1) == table.weight(at.n, m) } by {
+  prove every at: Position {
+    table.weight(at.n + 1, m + 1) * table.below(at.n)
+      == table.weight(at.n, m) * table.below(at.n + 1)
+  } by {
     next = Position { n: at.n + 1 }
     (cycle, phase) = (next.n.floor_div(table.rows.size), next.n.floor_mod(table.rows.size))
     start = cycle * table.inputs_per_cycle
     total_of_delayed(table, impulse_at(m), next.n)
-    dot_of_impulse(table.rows[phase], m, start - 1)
-    prove table.weight(next.n, m + 1) * z.denominator == z.at(next.n) * table.denominator.value()
+    dot_of_impulse(table.rows[phase].terms, m, start - 1)
+    prove table.weight(next.n, m + 1) * z.denominator == z.at(next.n) * table.below(next.n)
     prove z.at(next.n) * y.denominator == y.at(at.n) * z.denominator
     impulse_gives_weight(table, y, at.n, m)
-    cancels(table.weight(next.n, m + 1), table.weight(at.n, m), y.denominator * z.denominator)
+    cancels(
+      table.weight(next.n, m + 1) * table.below(at.n),
+      table.weight(at.n, m) * table.below(next.n),
+      y.denominator * z.denominator,
+    )
   }
 }
 
@@ -97,12 +128,14 @@ pub proof fn moving_responses_need_one_phase(table: Polyphase) {
   claim table.outputs_per_cycle() == 1
 
   prove every at: Move {
-    table.weight(at.outputs + 1, at.inputs + 1) == table.weight(at.outputs, at.inputs)
+    table.weighs_like_at(table, Move { outputs: 1, inputs: 1 }, at)
   } by {
     cycles = max(0, -at.inputs)
     n = Position { n: at.outputs + cycles * table.rows.size }
     m = Position { n: at.inputs + cycles * table.inputs_per_cycle }
-    prove table.weight(n.n + 1, m.n + 1) == table.weight(n.n, m.n)
+    prove table.weight(n.n + 1, m.n + 1) * table.below(n.n)
+      == table.weight(n.n, m.n) * table.below(n.n + 1)
+    weight_repeats(table, cycles, at.outputs + 1, at.inputs + 1)
     weight_repeats(table, cycles, at.outputs, at.inputs)
   }
 

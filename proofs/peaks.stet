@@ -4,16 +4,56 @@ part of polyphase
 
 spec fn Polyphase.full_from(self, phase: Int) -> Int {
   row = @rows.get(phase) else return 0
-  oldest = row.last() else return 0
+  oldest = row.terms.last() else return 0
   (-oldest.offset).ceil_div(@inputs_per_cycle)
 }
 
 // Whether none of the first so many phases is larger than the best, or as large and full sooner.
 spec fn Polyphase.leads(self, best: Int, phases: Int) -> Bool {
   0 <= best < phases <= @rows.size and every phase in 0..phases {
-    row_size(@rows[phase]) < row_size(@rows[best])
-      or row_size(@rows[phase]) == row_size(@rows[best])
+    @rows[phase].excess(@rows[best]) < 0
+      or @rows[phase].excess(@rows[best]) == 0
         and @full_from(phase) >= @full_from(best) + Int(phase < best)
+  }
+}
+
+// Returns a number with the sign of this row's size minus the other's.
+spec fn Row.excess(self, other: Row) -> Int {
+  row_size(@terms) * other.denominator.value() - row_size(other.terms) * @denominator.value()
+}
+
+// If a / b is at most c / d, and that's at most e / f, then so is a / b.
+proof fn ratios_rise(a: Int, b: Int, c: Int, d: Int, e: Int, f: Int) {
+  require b > 0, d > 0, f > 0, a * d <= c * b, c * f <= e * d
+
+  claim a * f <= e * b
+  claim (a * f == e * b) == (a * d == c * b and c * f == e * d)
+
+  prove (e * b - a * f) * d == (c * b - a * d) * f + (e * d - c * f) * b
+}
+
+proof fn takes_the_lead(table: Polyphase, best: Int, phase: Int) {
+  require table.leads(best, phase), phase < table.rows.size
+
+  spec (leader, row) = (table.rows[best], table.rows[phase])
+
+  require row.excess(leader) > 0
+    or row.excess(leader) == 0 and table.full_from(phase) < table.full_from(best)
+
+  claim table.leads(phase, phase + 1)
+
+  prove every done in 0..phase {
+    table.rows[done].excess(row) < 0
+      or table.rows[done].excess(row) == 0 and table.full_from(done) > table.full_from(phase)
+  } by {
+    ratios_rise(
+      row_size(table.rows[done].terms),
+      table.rows[done].denominator.value(),
+      row_size(leader.terms),
+      leader.denominator.value(),
+      row_size(row.terms),
+      row.denominator.value(),
+    )
   }
 }
 
@@ -34,8 +74,8 @@ spec fn follows_signs(input: [Sample], row: [Term], start: Int) -> Bool {
 spec fn Polyphase.peaks_in(self, peak: Peak, phase: Int) -> Bool {
   @leads(phase, @rows.size)
     and peak.at == @full_from(phase) * @rows.size + phase
-    and peak.size.stands_for(row_size(@rows[phase]), @denominator.value())
-    and follows_signs(peak.input, @rows[phase], @full_from(phase) * @inputs_per_cycle)
+    and peak.size.stands_for(row_size(@rows[phase].terms), @rows[phase].denominator.value())
+    and follows_signs(peak.input, @rows[phase].terms, @full_from(phase) * @inputs_per_cycle)
 }
 
 proof fn product_is_bounded(weight: Int, sample: Int, limit: Int) {
@@ -73,43 +113,75 @@ proof fn dot_of_signs(row: [Term], x: Signal, start: Int) {
   if row.last() is some(term) { dot_of_signs(row[..row.size - 1], x, start) }
 }
 
-// An output compares with the peak as its total does with the largest row's size.
-proof fn excess_of_total(
+// No output passes the size of its own row, or reaches it before the row is full.
+proof fn output_is_bounded(table: Polyphase, x: Signal, y: Signal, n: Int) {
+  require x.is_in_range(), table.gives(x, y, n)
+
+  spec (cycle, phase) = (n.floor_div(table.rows.size), n.floor_mod(table.rows.size))
+  spec row = table.rows[phase]
+  spec (size, limit) =
+    (magnitude(y.at(n)) * row.denominator.value(), row_size(row.terms) * y.denominator)
+
+  claim size <= limit
+  claim if 0 <= cycle < table.full_from(phase) { size < limit }
+
+  (total, start) = (table.total(x.numerators, 0, n), cycle * table.inputs_per_cycle)
+  total_in_cycle(table, x.numerators, 0, cycle, phase)
+  magnitudes_scale(total, y.denominator, y.at(n), row.denominator.value() * x.denominator)
+  prove (limit - size) * x.denominator
+    == (row_size(row.terms) * x.denominator - magnitude(total)) * y.denominator
+  dot_is_bounded(row.terms, x, start)
+  if 0 <= cycle < table.full_from(phase) { dot_falls_short(row.terms, x, start) }
+}
+
+// A row compares with the peak as it does with the leading row.
+proof fn row_is_within_peak(table: Polyphase, peak: Peak, best: Int, phase: Int) {
+  require table.peaks_in(peak, best), 0 <= phase < table.rows.size
+
+  spec (row, leader) = (table.rows[phase], table.rows[best])
+  spec size = row_size(row.terms) * peak.size.denominator.value()
+  spec limit = peak.size.numerator.value() * row.denominator.value()
+
+  claim size <= limit
+  claim if size == limit {
+    table.full_from(phase) >= table.full_from(best) + Int(phase < best)
+  }
+
+  ratios_rise(
+    row_size(row.terms),
+    row.denominator.value(),
+    row_size(leader.terms),
+    leader.denominator.value(),
+    peak.size.numerator.value(),
+    peak.size.denominator.value(),
+  )
+}
+
+proof fn output_is_within_peak(
   table: Polyphase,
-  size: Fraction,
-  largest: Int,
+  peak: Peak,
+  best: Int,
   x: Signal,
   y: Signal,
   n: Int,
 ) {
-  require size.stands_for(largest, table.denominator.value()), table.gives(x, y, n)
+  require table.peaks_in(peak, best), x.is_in_range(), table.gives(x, y, n)
 
-  claim y.excess(n, size) * (table.denominator.value() * x.denominator)
-    == (magnitude(table.total(x.numerators, 0, n)) - largest * x.denominator)
-      * (size.denominator.value() * y.denominator)
-
-  prove magnitude(table.total(x.numerators, 0, n)) * y.denominator
-    == magnitude(y.at(n)) * table.denominator.value() * x.denominator
-}
-
-proof fn total_is_bounded(table: Polyphase, best: Int, x: Signal, n: Int) {
-  require table.leads(best, table.rows.size), x.is_in_range()
-
-  spec total = magnitude(table.total(x.numerators, 0, n))
-
-  claim total <= row_size(table.rows[best]) * x.denominator
-  claim if 0 <= n < table.full_from(best) * table.rows.size + best {
-    total < row_size(table.rows[best]) * x.denominator
-  }
+  claim y.excess(n, peak.size) <= 0
+  claim if 0 <= n < peak.at { y.excess(n, peak.size) < 0 }
 
   (cycle, phase) = (n.floor_div(table.rows.size), n.floor_mod(table.rows.size))
-  (row, start) = (table.rows[phase], cycle * table.inputs_per_cycle)
-  dot_is_bounded(row, x, start)
-  if 0 <= n < table.full_from(best) * table.rows.size + best
-      and row_size(row) == row_size(table.rows[best]) {
-    prove 0 <= cycle < table.full_from(phase)
-    dot_falls_short(row, x, start)
-  }
+  output_is_bounded(table, x, y, n)
+  row_is_within_peak(table, peak, best, phase)
+  prove if 0 <= n < peak.at { 0 <= cycle < table.full_from(best) + Int(phase < best) }
+  ratios_rise(
+    magnitude(y.at(n)),
+    y.denominator,
+    row_size(table.rows[phase].terms),
+    table.rows[phase].denominator.value(),
+    peak.size.numerator.value(),
+    peak.size.denominator.value(),
+  )
 }
 
 proof fn input_reaches(table: Polyphase, peak: Peak, phase: Int, x: Signal, y: Signal) {
@@ -117,7 +189,7 @@ proof fn input_reaches(table: Polyphase, peak: Peak, phase: Int, x: Signal, y: S
 
   claim peak.size.stands_for(y.at(peak.at), y.denominator)
 
-  (row, start) = (table.rows[phase], table.full_from(phase) * table.inputs_per_cycle)
+  (row, start) = (table.rows[phase].terms, table.full_from(phase) * table.inputs_per_cycle)
   prove every at, term in row { x.at(start + term.offset) == term.sign() * x.denominator } by {
     sample = peak.input[row.size - 1 - at]
     cancels(x.at(sample.at), term.sign() * x.denominator, sample.value.denominator.value())
@@ -125,7 +197,7 @@ proof fn input_reaches(table: Polyphase, peak: Peak, phase: Int, x: Signal, y: S
 
   dot_of_signs(row, x, start)
   total_in_cycle(table, x.numerators, 0, table.full_from(phase), phase)
-  cancels(row_size(row) * y.denominator, y.at(peak.at) * table.denominator.value(), x.denominator)
+  cancels(row_size(row) * y.denominator, y.at(peak.at) * table.below(peak.at), x.denominator)
 }
 
 proof fn peak_holds(table: Polyphase, peak: Peak, phase: Int) {
@@ -135,6 +207,13 @@ proof fn peak_holds(table: Polyphase, peak: Peak, phase: Int) {
   claim table.has_largest_row(peak.size)
 
   prove peak.has_test_input()
+  prove every other, row in table.rows {
+    row_size(row.terms) * peak.size.denominator.value()
+      <= peak.size.numerator.value() * row.denominator.value()
+  } by {
+    row_is_within_peak(table, peak, phase, other)
+  }
+
   prove every x: Signal {
     every y: Signal {
       if table.turns(x, y) and x.is_in_range() { peak.bounds(y) }
@@ -148,8 +227,7 @@ proof fn peak_holds(table: Polyphase, peak: Peak, phase: Int) {
       }
     } by {
       gives_at(table, x, y, at)
-      total_is_bounded(table, phase, x, at.n)
-      excess_of_total(table, peak.size, row_size(table.rows[phase]), x, y, at.n)
+      output_is_within_peak(table, peak, phase, x, y, at.n)
     }
   }
 

@@ -18,20 +18,46 @@ proof fn weight_has_term(row: [Term], offset: Int) {
   }
 }
 
-proof fn largest_is_gain(table: Polyphase, totals: [Term], largest: Term, gain: Fraction) {
-  require is_newest_first(totals), has_no_zeros(totals), table.has_totals(totals)
-  require is_largest(largest, totals)
-  require gain.stands_for(largest.weight.value(), table.denominator.value() * table.rows.size)
+proof fn largest_is_gain(table: Polyphase, steady: Row, largest: Term, gain: Fraction) {
+  require table.has_average(steady), is_largest(largest, steady.terms)
+  require gain.stands_for(largest.weight.value(), steady.denominator.value())
 
   claim table.has_gain(gain, -largest.offset)
 
-  delay = Position { n: -largest.offset }
+  (delay, weight) = (Position { n: -largest.offset }, largest.weight.value())
+  (below, all_below) =
+    (steady.denominator.value(), table.lag_below(table.rows.size) * table.rows.size)
+  total = table.lag_total(table.rows.size, delay.n)
+  if steady.terms.find(largest) is some(at) { weight_of_term(steady.terms, at) }
+  prove weight_at(steady.terms, -delay.n) == weight
+  prove weight * all_below == total * below
+  stands_for_equal(gain, weight, below, total, all_below)
+  magnitudes_scale(weight, all_below, total, below)
   prove every lag: Position {
     magnitude(table.lag_total(table.rows.size, lag.n)) + Int(0 <= lag.n < delay.n)
-      <= magnitude(largest.weight.value())
+      <= magnitude(total)
   } by {
-    weight_has_term(totals, -lag.n)
+    (own, own_total) = (weight_at(steady.terms, -lag.n), table.lag_total(table.rows.size, lag.n))
+    weight_has_term(steady.terms, -lag.n)
+    prove magnitude(own) + Int(0 <= lag.n < delay.n) <= magnitude(weight)
+    magnitudes_scale(own, all_below, own_total, below)
+    scaling_keeps_order(
+      magnitude(own),
+      magnitude(weight),
+      all_below,
+      magnitude(own_total),
+      magnitude(total),
+      below,
+    )
   }
+}
+
+proof fn scaling_keeps_order(a: Int, b: Int, scale: Int, c: Int, d: Int, other_scale: Int) {
+  require scale > 0, other_scale > 0, a * scale == c * other_scale, b * scale == d * other_scale
+
+  claim (a <= b) == (c <= d) and (a < b) == (c < d)
+
+  prove (b - a) * scale == (d - c) * other_scale
 }
 
 spec fn Polyphase.is_silent(self) -> Bool {
@@ -43,13 +69,15 @@ proof fn only_silence_has_no_peak(table: Polyphase, size: Fraction) {
 
   claim size.is_zero() == table.is_silent()
   claim if size.is_zero() {
-    every row in table.rows { row.size == 0 }
+    every row in table.rows { row.terms.size == 0 }
   }
 
   if size.is_zero() {
-    prove every row in table.rows { row.size == 0 } by { only_empty_rows_have_no_size(row) }
-  } else if table.rows.find_where(row => row.size > 0) is some(phase) {
-    first = Move { outputs: phase, inputs: table.rows[phase][0].offset }
+    prove every row in table.rows { row.terms.size == 0 } by {
+      only_empty_rows_have_no_size(row.terms)
+    }
+  } else if table.rows.find_where(row => row.terms.size > 0) is some(phase) {
+    first = Move { outputs: phase, inputs: table.rows[phase].terms[0].offset }
     weight_in_cycle(table, 0, phase, first.inputs)
   }
 }
@@ -102,7 +130,7 @@ spec fn Polyphase.is_delay(self, count: Int) -> Bool {
 proof fn weight_of_delay(table: Polyphase, count: Int, n: Int, m: Int) {
   require table.is_delay(count)
 
-  claim table.weight(n, m) == Int(n - m == count)
+  claim table.weight(n, m) == Int(n - m == count) and table.below(n) == 1
 }
 
 proof fn delay_has_no_error(

@@ -10,8 +10,7 @@ spec fn Polyphase.is_response(self, output: [Sample], m: Int) -> Bool {
 }
 
 spec fn Polyphase.is_weight(self, sample: Sample, m: Int) -> Bool {
-  @weight(sample.at, m) != 0
-    and sample.value.stands_for(@weight(sample.at, m), @denominator.value())
+  @weight(sample.at, m) != 0 and sample.value.stands_for(@weight(sample.at, m), @below(sample.at))
 }
 
 spec fn Polyphase.are_weights(self, responses: Responses) -> Bool {
@@ -44,7 +43,7 @@ spec fn Polyphase.terms_for(self, cell: Move, terms: [Term]) -> Int {
 spec fn Polyphase.lists_phases(self, responses: Responses, phases: Int) -> Bool {
   every cell: Move {
     phase = cell.outputs.floor_mod(@rows.size)
-    terms = if phase < phases { @terms_for(cell, @rows[phase]) } else { 0 }
+    terms = if phase < phases { @terms_for(cell, @rows[phase].terms) } else { 0 }
     if @is_tried(cell) { times_listed(responses, cell) == terms }
   }
 }
@@ -110,6 +109,6 @@ proof fn responses_are_complete(table: Polyphase, responses: Responses, sorted: 
     cell = Move { outputs: at.n, inputs: m }
     (cycle, phase) = (at.n.floor_div(table.rows.size), at.n.floor_mod(table.rows.size))
     prove sorted.count(sample => sample.at == at.n) == times_listed(responses, cell)
-    one_term_per_weight(table.rows[phase], table.offset_of(cell))
+    one_term_per_weight(table.rows[phase].terms, table.offset_of(cell))
   }
 }

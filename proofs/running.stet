@@ -6,7 +6,7 @@ part of polyphase
 spec fn Polyphase.is_output(self, sample: Fraction, input: [Fraction], n: Int) -> Bool {
   every x: Signal {
     if x.is_list(input) {
-      sample.stands_for(@total(x.numerators, 0, n), @denominator.value() * x.denominator)
+      sample.stands_for(@total(x.numerators, 0, n), @below(n) * x.denominator)
     }
   }
 }
@@ -34,7 +34,7 @@ proof fn outputs_start(
     stands_for_equal(
       sample,
       table.total(x.numerators, 0, n),
-      table.denominator.value() * x.denominator,
+      table.below(n) * x.denominator,
       y.at(n),
       y.denominator,
     )
@@ -92,21 +92,15 @@ proof fn wide_output_holds(table: Polyphase, sample: Fraction, total: Fraction, 
   require n >= 0,
     total.stands_for(
       dot(
-        table.rows[n % table.rows.size],
+        table.rows[n % table.rows.size].terms,
         x.numerators,
         n / table.rows.size * table.inputs_per_cycle,
       ),
       x.denominator,
     )
-  require sample.stands_for(
-    total.numerator.value(),
-    total.denominator.value() * table.denominator.value(),
-  )
+  require sample.stands_for(total.numerator.value(), total.denominator.value() * table.below(n))
 
-  claim sample.stands_for(
-    table.total(x.numerators, 0, n),
-    table.denominator.value() * x.denominator,
-  )
+  claim sample.stands_for(table.total(x.numerators, 0, n), table.below(n) * x.denominator)
 }
 
 spec fn narrows(narrow: [NarrowTerm], row: [Term]) -> Bool {
@@ -115,14 +109,12 @@ spec fn narrows(narrow: [NarrowTerm], row: [Term]) -> Bool {
   }
 }
 
-// Whether each row has been written in machine integers, if it fits.
-spec fn are_narrow_rows(narrow_rows: [List<NarrowTerm>?], rows: [List<Term>]) -> Bool {
-  narrow_rows.size == rows.size and every phase, row in rows {
-    if narrow_rows[phase] is some(narrow) {
-      narrows(narrow, row)
-    } else {
-      not row.all(term => fits(term.weight.value()))
-    }
+// Whether these are the terms in machine integers, or else one of them doesn't fit.
+spec fn is_narrow_form(narrow: List<NarrowTerm>?, terms: [Term]) -> Bool {
+  if narrow is some(fitted) {
+    narrows(fitted, terms)
+  } else {
+    not terms.all(term => fits(term.weight.value()))
   }
 }
 
@@ -171,21 +163,21 @@ proof fn narrow_output_holds(
   input: [Fraction],
   n: Int,
 ) {
-  spec row = table.rows[n % table.rows.size]
+  spec row = table.rows[n % table.rows.size].terms
   spec start = n / table.rows.size * table.inputs_per_cycle
 
   require n >= 0, narrows(terms, row), narrow.holds(input)
   require are_on_input(row, from, to, start, input.size)
   require sample.stands_for(
     narrow_dot(terms[from..to], narrow.numerators, start),
-    table.denominator.value() * narrow.denominator,
+    table.below(n) * narrow.denominator,
   )
 
   claim table.is_output(sample, input, n)
 
   prove every x: Signal {
     if x.is_list(input) {
-      sample.stands_for(table.total(x.numerators, 0, n), table.denominator.value() * x.denominator)
+      sample.stands_for(table.total(x.numerators, 0, n), table.below(n) * x.denominator)
     }
   } by {
     dot_on_input(row, from, to, x.numerators, start)
@@ -193,9 +185,9 @@ proof fn narrow_output_holds(
     stands_for_equal(
       sample,
       narrow_dot(terms[from..to], narrow.numerators, start),
-      table.denominator.value() * narrow.denominator,
+      table.below(n) * narrow.denominator,
       table.total(x.numerators, 0, n),
-      table.denominator.value() * x.denominator,
+      table.below(n) * x.denominator,
     )
   }
 }
@@ -210,7 +202,7 @@ pub proof fn has_one_output(table: Polyphase, x: Signal, y: Signal, z: Signal) {
     cancels(
       y.at(at.n) * z.denominator,
       z.at(at.n) * y.denominator,
-      table.denominator.value() * x.denominator,
+      table.below(at.n) * x.denominator,
     )
   }
 }

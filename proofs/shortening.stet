@@ -8,11 +8,18 @@ spec fn is_nearest_whole(whole: Int, above: Int, below: Int) -> Bool {
   -below < 2 * outward <= below
 }
 
-// Whether the new row, over `steps`, has the nearest weight at each offset to the row over `below`.
-spec fn rounds_row(new: [Term], steps: Int, row: [Term], below: Int) -> Bool {
-  every at: Position {
-    is_nearest_whole(weight_at(new, at.n), weight_at(row, at.n) * steps, below)
-  }
+// Whether the new row has the nearest multiple of 1/steps at each offset, and no sign has flipped.
+spec fn rounds_row(new: Row, steps: Int, row: Row) -> Bool {
+  opaque
+
+  every at: Position { rounds_at(new, steps, row, at.n) }
+}
+
+spec fn rounds_at(new: Row, steps: Int, row: Row, offset: Int) -> Bool {
+  (weight, exact) = (weight_at(new.terms, offset), weight_at(row.terms, offset))
+  is_nearest_step(weight, new.denominator.value(), exact, row.denominator.value(), steps)
+    and (if weight > 0 { exact > 0 })
+    and (if weight < 0 { exact < 0 })
 }
 
 spec fn rounds_terms(terms: [Term], steps: Int, row: [Term], below: Int) -> Bool {
@@ -37,19 +44,29 @@ proof fn rounded_weight_at(terms: [Term], steps: Int, row: [Term], below: Int, o
   }
 }
 
-proof fn rounded_terms_round_row(kept: [Term], terms: [Term], steps: Int, row: [Term], below: Int) {
-  require is_newest_first(row), rounds_terms(terms, steps, row, below), below > 0
-  require every w: Window { dot(kept, w.input, w.start) == dot(terms, w.input, w.start) }
+proof fn rounded_terms_round_row(new: Row, terms: [Term], steps: Int, row: Row) {
+  spec below = row.denominator.value()
 
-  claim rounds_row(kept, steps, row, below)
+  require steps > 0, rounds_terms(terms, steps, row.terms, below), new.stands_for(terms, steps)
 
-  prove every at: Position {
-    is_nearest_whole(weight_at(kept, at.n), weight_at(row, at.n) * steps, below)
-  } by {
-    // Dropping zeros changes no output, so an impulse finds the same weight in both rows.
-    dot_of_impulse(kept, 0, -at.n)
+  claim rounds_row(new, steps, row)
+
+  prove every at: Position { rounds_at(new, steps, row, at.n) } by {
+    // Dropping zeros and cancelling change no output, so an impulse finds the same weight in both.
+    w = impulse_window(at.n)
+    dot_of_impulse(new.terms, 0, -at.n)
     dot_of_impulse(terms, 0, -at.n)
-    rounded_weight_at(terms, steps, row, below, at.n)
+    prove dot(new.terms, w.input, w.start) * steps
+      == dot(terms, w.input, w.start) * new.denominator.value()
+    rounded_weight_at(terms, steps, row.terms, below, at.n)
+    nearest_over_any(
+      weight_at(new.terms, at.n),
+      new.denominator.value(),
+      weight_at(terms, at.n),
+      steps,
+      weight_at(row.terms, at.n),
+      below,
+    )
   }
 }
 
@@ -72,28 +89,30 @@ proof fn nearest_over_any(
     == below * (whole * exact_below - exact * steps)
 }
 
-proof fn rounded_rows_round_table(short: Polyphase, rounded: Polyphase, table: Polyphase) {
-  spec (steps, below) = (rounded.denominator.value(), table.denominator.value())
-
-  require short.weighs_like(rounded)
+proof fn rounded_rows_round_table(
+  short: Polyphase,
+  rounded: Polyphase,
+  table: Polyphase,
+  steps: Int,
+) {
+  require short.matches(rounded)
   require rounded.rows.size == table.rows.size, rounded.inputs_per_cycle == table.inputs_per_cycle
-  require every phase, row in table.rows { rounds_row(rounded.rows[phase], steps, row, below) }
+  require every phase, row in table.rows { rounds_row(rounded.rows[phase], steps, row) }
 
   claim short.is_rounding_of(table, steps) and short.keeps_signs_of(table)
 
   prove every at: Move {
     (new, was) = (short.weight(at.outputs, at.inputs), table.weight(at.outputs, at.inputs))
-    is_nearest_step(new, short.denominator.value(), was, below, steps)
+    is_nearest_step(new, short.below(at.outputs), was, table.below(at.outputs), steps)
       and (if new > 0 { was > 0 })
       and (if new < 0 { was < 0 })
   } by {
-    nearest_over_any(
-      short.weight(at.outputs, at.inputs),
-      short.denominator.value(),
-      rounded.weight(at.outputs, at.inputs),
-      steps,
-      table.weight(at.outputs, at.inputs),
-      below,
-    )
+    (cycle, phase) = (at.outputs.floor_div(table.rows.size), at.outputs.floor_mod(table.rows.size))
+    offset = Position { n: at.inputs - cycle * table.inputs_per_cycle }
+    matches_at(short, rounded, at)
+    weight_in_cycle(table, cycle, phase, offset.n)
+    weight_in_cycle(rounded, cycle, phase, offset.n)
+    prove rounds_row(rounded.rows[phase], steps, table.rows[phase])
+    prove rounds_at(rounded.rows[phase], steps, table.rows[phase], offset.n)
   }
 }

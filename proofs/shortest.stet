@@ -8,23 +8,23 @@ spec fn Polyphase.repeats_times(self, repeats: Int) -> Bool {
     and @rows.size % repeats == 0
     and @inputs_per_cycle % repeats == 0
     and every n in @rows.size / repeats..@rows.size {
-      shifts(@rows[n], @rows[n - @rows.size / repeats], @inputs_per_cycle / repeats)
+      @rows[n].shifts(@rows[n - @rows.size / repeats], @inputs_per_cycle / repeats)
     }
 }
 
-// Whether the two tables have the same weights, once each is divided by its denominator.
-spec fn Polyphase.weighs_like(self, other: Polyphase) -> Bool {
+// Whether the two tables have the same weights, written over the same denominators.
+spec fn Polyphase.matches(self, other: Polyphase) -> Bool {
   every at: Move {
-    @weight(at.outputs, at.inputs) * other.denominator.value()
-      == other.weight(at.outputs, at.inputs) * @denominator.value()
+    @weight(at.outputs, at.inputs) == other.weight(at.outputs, at.inputs)
+      and @below(at.outputs) == other.below(at.outputs)
   }
 }
 
-proof fn weighs_like_at(table: Polyphase, other: Polyphase, at: Move) {
-  require table.weighs_like(other)
+proof fn matches_at(table: Polyphase, other: Polyphase, at: Move) {
+  require table.matches(other)
 
-  claim table.weight(at.outputs, at.inputs) * other.denominator.value()
-    == other.weight(at.outputs, at.inputs) * table.denominator.value()
+  claim table.weight(at.outputs, at.inputs) == other.weight(at.outputs, at.inputs)
+  claim table.below(at.outputs) == other.below(at.outputs)
 }
 
 proof fn repeats_at(table: Polyphase, move: Move, at: Move) {
@@ -32,12 +32,26 @@ proof fn repeats_at(table: Polyphase, move: Move, at: Move) {
 
   claim table.weight(at.outputs + move.outputs, at.inputs + move.inputs)
     == table.weight(at.outputs, at.inputs)
+  claim table.below(at.outputs + move.outputs) == table.below(at.outputs)
 }
 
 proof fn repeats_alike(table: Polyphase, other: Polyphase, move: Move) {
-  require table.weighs_like(other), other.repeats_after(move)
+  require table.matches(other), other.repeats_after(move)
 
   claim table.repeats_after(move)
+
+  prove every at: Move {
+    table.weight(at.outputs + move.outputs, at.inputs + move.inputs)
+        == table.weight(at.outputs, at.inputs)
+      and table.below(at.outputs + move.outputs) == table.below(at.outputs)
+  } by {
+    repeats_at(other, move, at)
+    matches_at(table, other, at)
+    matches_at(table, other, Move {
+      outputs: at.outputs + move.outputs,
+      inputs: at.inputs + move.inputs,
+    })
+  }
 }
 
 proof fn repeats_again(table: Polyphase, move: Move, times: Int, n: Int, m: Int) {
@@ -45,10 +59,13 @@ proof fn repeats_again(table: Polyphase, move: Move, times: Int, n: Int, m: Int)
   decreases max(times, -times)
 
   claim table.weight(n + times * move.outputs, m + times * move.inputs) == table.weight(n, m)
+  claim table.below(n + times * move.outputs) == table.below(n)
 
   if times > 0 {
+    repeats_at(table, move, Move { outputs: n, inputs: m })
     repeats_again(table, move, times - 1, n + move.outputs, m + move.inputs)
   } else if times < 0 {
+    repeats_at(table, move, Move { outputs: n - move.outputs, inputs: m - move.inputs })
     repeats_again(table, move, times + 1, n - move.outputs, m - move.inputs)
   }
 }
@@ -62,7 +79,8 @@ proof fn repeats_after_mix(table: Polyphase, move: Move, cycles: Int, times: Int
 
   prove every at: Move {
     table.weight(at.outputs + mix.outputs, at.inputs + mix.inputs)
-      == table.weight(at.outputs, at.inputs)
+        == table.weight(at.outputs, at.inputs)
+      and table.below(at.outputs + mix.outputs) == table.below(at.outputs)
   } by {
     repeats_again(table, move, times, at.outputs, at.inputs)
     weight_repeats(
@@ -81,14 +99,18 @@ proof fn repeats_show_in_rows(table: Polyphase, move: Move, repeats: Int) {
   claim table.repeats_times(repeats)
 
   prove every n in move.outputs..table.rows.size {
-    shifts(table.rows[n], table.rows[n - move.outputs], move.inputs)
+    table.rows[n].shifts(table.rows[n - move.outputs], move.inputs)
   } by {
-    (later, row) = (table.rows[n], table.rows[n - move.outputs])
+    (later, row) = (table.rows[n].terms, table.rows[n - move.outputs].terms)
     prove every at: Position { weight_at(later, at.n + move.inputs) == weight_at(row, at.n) } by {
       repeats_at(table, move, Move { outputs: n - move.outputs, inputs: at.n })
     }
 
     same_weights_shift(later, row, move.inputs)
+    repeats_at(table, move, Move { outputs: n - move.outputs, inputs: 0 })
+    weight_in_cycle(table, 0, n, 0)
+    weight_in_cycle(table, 0, n - move.outputs, 0)
+    table.rows[n].denominator.equals_by_value(table.rows[n - move.outputs].denominator)
   }
 }
 
@@ -120,11 +142,13 @@ proof fn unrolled_weight(long: Polyphase, short: Polyphase, repeats: Int, n: Int
   require unrolls(long, short, repeats), 0 <= n < long.rows.size
   decreases n
 
-  claim weight_at(long.rows[n], m) == short.weight(n, m)
+  claim weight_at(long.rows[n].terms, m) == short.weight(n, m)
+  claim long.rows[n].denominator.value() == short.below(n)
 
   if n >= short.rows.size {
     (earlier, distance) = (n - short.rows.size, short.inputs_per_cycle)
     unrolled_weight(long, short, repeats, earlier, m - distance)
+    weight_repeats(short, 1, earlier, m - distance)
   }
 }
 
@@ -135,10 +159,11 @@ proof fn most_repeats_are_shortest(long: Polyphase, short: Polyphase, repeats: I
   }
 
   claim short.has_shortest_cycle()
-  claim short.weighs_like(long)
+  claim short.matches(long)
 
   prove every at: Move {
     long.weight(at.outputs, at.inputs) == short.weight(at.outputs, at.inputs)
+      and long.below(at.outputs) == short.below(at.outputs)
   } by {
     (cycle, phase) = (at.outputs.floor_div(long.rows.size), at.outputs.floor_mod(long.rows.size))
     offset = at.inputs - cycle * long.inputs_per_cycle
@@ -154,6 +179,7 @@ proof fn most_repeats_are_shortest(long: Polyphase, short: Polyphase, repeats: I
       move.outputs >= short.rows.size
     }
   } by {
+    repeats_alike(long, short, move)
     search_covers(long, move, repeats)
   }
 }
@@ -165,20 +191,5 @@ proof fn scaled_weight(row: [Term], smaller: [Term], factor: Int, offset: Int) {
 
   if row.size > 0 {
     scaled_weight(row[..row.size - 1], smaller[..row.size - 1], factor, offset)
-  }
-}
-
-proof fn divided_keeps_cycle(table: Polyphase, smaller: Polyphase, factor: Int) {
-  require multiplies(table, smaller, factor)
-
-  claim if table.has_shortest_cycle() { smaller.has_shortest_cycle() }
-  claim smaller.weighs_like(table)
-
-  prove every at: Move {
-    table.weight(at.outputs, at.inputs) == factor * smaller.weight(at.outputs, at.inputs)
-  } by {
-    (cycle, phase) = (at.outputs.floor_div(table.rows.size), at.outputs.floor_mod(table.rows.size))
-    offset = at.inputs - cycle * table.inputs_per_cycle
-    scaled_weight(table.rows[phase], smaller.rows[phase], factor, offset)
   }
 }

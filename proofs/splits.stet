@@ -26,15 +26,18 @@ proof fn sum_weighs(
   claim weighs_as_sum(whole, left, right, 1)
 
   prove every at: Move {
-    whole.weight(at.outputs, at.inputs)
-      == right.denominator.value() * left.weight(at.outputs, at.inputs)
-        + left.denominator.value() * right.weight(at.outputs, at.inputs)
+    (below, other_below) = (left.below(at.outputs), right.below(at.outputs))
+    whole.weight(at.outputs, at.inputs) * (below * other_below)
+      == (
+        other_below * left.weight(at.outputs, at.inputs)
+          + below * right.weight(at.outputs, at.inputs)
+      ) * whole.below(at.outputs)
   } by {
     (cycle, phase) = (at.outputs.floor_div(whole.rows.size), at.outputs.floor_mod(whole.rows.size))
     offset = at.inputs - cycle * whole.inputs_per_cycle
     weight_in_cycle(whole, cycle, phase, offset)
     row_of_sum_at(whole.rows[phase], left, right, phase, impulse_window(offset))
-    dot_of_impulse(whole.rows[phase], 0, -offset)
+    dot_of_impulse(whole.rows[phase].terms, 0, -offset)
     total_of_impulse(left, phase, offset)
     total_of_impulse(right, phase, offset)
     weight_repeats(left, cycle * left_cycles, phase, offset)
@@ -43,50 +46,76 @@ proof fn sum_weighs(
 }
 
 spec fn Polyphase.weighs_opposite_to(self, other: Polyphase) -> Bool {
-  @denominator == other.denominator and every at: Move {
+  every at: Move {
     @weight(at.outputs, at.inputs) == -other.weight(at.outputs, at.inputs)
+      and @below(at.outputs) == other.below(at.outputs)
   }
 }
 
-// Adds up the first so many phases, each moved back so that its output is at the start.
-spec fn Polyphase.overlaid(self, phases: Int, w: Window) -> Int {
-  if phases <= 0 or phases > @rows.size { return 0 }
-  @overlaid(phases - 1, w) + dot(@rows[phases - 1], w.input, w.start - (phases - 1))
-}
-
-proof fn overlaid_impulse(table: Polyphase, phases: Int, lag: Int) {
-  require 0 <= phases <= table.rows.size
-
-  claim table.overlaid(phases, impulse_window(-lag)) == table.lag_total(phases, lag)
-
-  if phases > 0 {
-    phase = phases - 1
-    overlaid_impulse(table, phase, lag)
-    dot_of_impulse(table.rows[phase], 0, lag - phase)
+// Whether the totals, over `common`, add up the first so many phases at each lag.
+spec fn Polyphase.are_overlaid(self, totals: Weights, common: Int, phases: Int) -> Bool {
+  every lag: Position {
+    w = impulse_window(-lag.n)
+    weighed(totals, w.input, w.start) * @lag_below(phases) == @lag_total(phases, lag.n) * common
   }
 }
 
-// Whether the row's weight at each lag is the total of this table's.
-spec fn Polyphase.has_totals(self, row: [Term]) -> Bool {
-  every lag: Position { weight_at(row, -lag.n) == @lag_total(@rows.size, lag.n) }
-}
-
-proof fn overlaid_is_average(steady: Polyphase, table: Polyphase) {
-  require steady.rows.size == 1, steady.inputs_per_cycle == 1
-  require steady.denominator.value() == table.denominator.value() * table.rows.size
+proof fn overlays_one_more(
+  table: Polyphase,
+  totals: Weights,
+  before: Weights,
+  common: Int,
+  phase: Int,
+  scale: Int,
+) {
+  require 0 <= phase < table.rows.size, table.are_overlaid(before, common, phase)
+  require scale * table.rows[phase].denominator.value() == common
   require every w: Window {
-    dot(steady.rows[0], w.input, w.start) == table.overlaid(table.rows.size, w)
+    weighed(totals, w.input, w.start)
+      == weighed(before, w.input, w.start)
+        + scale * dot(table.rows[phase].terms, w.input, w.start - phase)
   }
 
-  claim table.has_totals(steady.rows[0])
-  claim steady.is_average_of(table)
+  claim table.are_overlaid(totals, common, phase + 1)
 
   prove every lag: Position {
-    weight_at(steady.rows[0], -lag.n) == table.lag_total(table.rows.size, lag.n)
-      and steady.weight(0, -lag.n) == table.lag_total(table.rows.size, lag.n)
+    w = impulse_window(-lag.n)
+    weighed(totals, w.input, w.start) * table.lag_below(phase + 1)
+      == table.lag_total(phase + 1, lag.n) * common
   } by {
-    overlaid_impulse(table, table.rows.size, lag.n)
-    dot_of_impulse(steady.rows[0], 0, lag.n)
+    (w, weight) = (impulse_window(-lag.n), table.weight(phase, phase - lag.n))
+    dot_of_impulse(table.rows[phase].terms, 0, lag.n - phase)
+    weight_in_cycle(table, 0, phase, phase - lag.n)
+    prove weighed(totals, w.input, w.start) == weighed(before, w.input, w.start) + scale * weight
+    prove weighed(before, w.input, w.start) * table.lag_below(phase)
+      == table.lag_total(phase, lag.n) * common
+    prove table.lag_below(phase + 1) == table.lag_below(phase) * table.below(phase)
+    prove table.lag_total(phase + 1, lag.n)
+      == table.lag_total(phase, lag.n) * table.below(phase) + weight * table.lag_below(phase)
+  }
+}
+
+proof fn overlaid_is_average(steady: Row, table: Polyphase, totals: Weights, common: Int) {
+  require common > 0, table.are_overlaid(totals, common, table.rows.size)
+  require every w: Window {
+    dot(steady.terms, w.input, w.start) * (common * table.rows.size)
+      == weighed(totals, w.input, w.start) * steady.denominator.value()
+  }
+
+  claim table.has_average(steady)
+
+  below = table.lag_below(table.rows.size)
+  prove every lag: Position {
+    weight_at(steady.terms, -lag.n) * (below * table.rows.size)
+      == table.lag_total(table.rows.size, lag.n) * steady.denominator.value()
+  } by {
+    (w, weight) = (impulse_window(-lag.n), weight_at(steady.terms, -lag.n))
+    total = table.lag_total(table.rows.size, lag.n)
+    dot_of_impulse(steady.terms, 0, lag.n)
+    prove weight * (common * table.rows.size)
+      == weighed(totals, w.input, w.start) * steady.denominator.value()
+    prove weighed(totals, w.input, w.start) * below == total * common
+    cancels(weight * (below * table.rows.size), total * steady.denominator.value(), common)
   }
 }
 
@@ -99,13 +128,13 @@ proof fn weighs_as_sum_at(
 ) {
   require weighs_as_sum(whole, left, right, sign)
 
-  spec (below, other_below) = (left.denominator.value(), right.denominator.value())
+  spec (below, other_below) = (left.below(at.outputs), right.below(at.outputs))
 
   claim whole.weight(at.outputs, at.inputs) * below * other_below
     == (
       left.weight(at.outputs, at.inputs) * other_below
         + sign * right.weight(at.outputs, at.inputs) * below
-    ) * whole.denominator.value()
+    ) * whole.below(at.outputs)
 }
 
 pub proof fn parts_make_whole(table: Polyphase, split: Split, whole: Polyphase) {
@@ -117,14 +146,15 @@ pub proof fn parts_make_whole(table: Polyphase, split: Split, whole: Polyphase) 
   claim whole == table
 
   prove every at: Move {
-    whole.weight(at.outputs, at.inputs) * table.denominator.value()
-      == table.weight(at.outputs, at.inputs) * whole.denominator.value()
+    whole.weight(at.outputs, at.inputs) * table.below(at.outputs)
+      == table.weight(at.outputs, at.inputs) * whole.below(at.outputs)
   } by {
     weighs_as_sum_at(whole, split.steady, split.aliasing, 1, at)
+    weighs_as_sum_at(split.aliasing, table, split.steady, -1, at)
     cancels(
-      whole.weight(at.outputs, at.inputs) * table.denominator.value(),
-      table.weight(at.outputs, at.inputs) * whole.denominator.value(),
-      split.steady.denominator.value() * split.aliasing.denominator.value(),
+      whole.weight(at.outputs, at.inputs) * table.below(at.outputs),
+      table.weight(at.outputs, at.inputs) * whole.below(at.outputs),
+      split.steady.below(at.outputs) * split.aliasing.below(at.outputs),
     )
   }
 

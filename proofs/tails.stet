@@ -3,9 +3,9 @@
 part of polyphase
 
 // Whether each entry names an input of cycle 0, and an output that reads it.
-spec fn are_readers(lasts: LastOutputs, inputs: Int, rows: [List<Term>]) -> Bool {
+spec fn are_readers(lasts: LastOutputs, inputs: Int, rows: [Frozen<Row>]) -> Bool {
   rows.size > 0 and every m, n in lasts {
-    weight_at(rows[n.floor_mod(rows.size)], m - n.floor_div(rows.size) * inputs) != 0
+    weight_at(rows[n.floor_mod(rows.size)].terms, m - n.floor_div(rows.size) * inputs) != 0
   }
 }
 
@@ -23,11 +23,11 @@ spec fn are_noted(
   }
 }
 
-spec fn are_last_outputs(lasts: LastOutputs, inputs: Factor, rows: [List<Term>]) -> Bool {
+spec fn are_last_outputs(lasts: LastOutputs, inputs: Factor, rows: [Frozen<Row>]) -> Bool {
   opaque
 
   are_readers(lasts, inputs, rows)
-    and every phase, row in rows { are_noted(lasts, inputs, rows.size, phase, row) }
+    and every phase, row in rows { are_noted(lasts, inputs, rows.size, phase, row.terms) }
 }
 
 // Whether no output after the first `count` reads one of the inputs from `from` up to `to`.
@@ -50,9 +50,9 @@ proof fn read_is_noted(table: Polyphase, n: Int, m: Int) {
     table.inputs_per_cycle,
     table.rows.size,
     phase,
-    table.rows[phase],
+    table.rows[phase].terms,
   )
-  weight_has_term(table.rows[phase], offset)
+  weight_has_term(table.rows[phase].terms, offset)
   prove offset.floor_mod(table.inputs_per_cycle) == m.floor_mod(table.inputs_per_cycle)
   prove offset.floor_div(table.inputs_per_cycle) == m.floor_div(table.inputs_per_cycle) - cycle
 }
@@ -130,16 +130,16 @@ proof fn silent_after_reads(table: Polyphase, x: Signal, y: Signal, count: Int, 
 
   (cycle, phase) = (at.n.floor_div(table.rows.size), at.n.floor_mod(table.rows.size))
   start = cycle * table.inputs_per_cycle
-  prove every index, term in table.rows[phase] {
+  prove every index, term in table.rows[phase].terms {
     not (0 <= start + term.offset < x.numerators.size)
   } by {
     cell = Move { outputs: at.n, inputs: start + term.offset }
-    weight_of_term(table.rows[phase], index)
+    weight_of_term(table.rows[phase].terms, index)
     weight_in_cycle(table, cycle, phase, term.offset)
     prove table.weight(cell.outputs, cell.inputs) != 0
   }
 
-  dot_of_silence(table.rows[phase], x.numerators, start)
+  dot_of_silence(table.rows[phase].terms, x.numerators, start)
 }
 
 proof fn done_after_reads(table: Polyphase, input: [Fraction], count: Int) {

@@ -2,24 +2,22 @@
 
 part of polyphase
 
-// Whether every factor that's common to the table's numbers divides this one, which is positive.
-spec fn holds_common_factors(number: Int, table: Polyphase) -> Bool {
+// Whether every factor that's common to a row's numbers divides this one, which is positive.
+spec fn holds_common_factors(number: Int, terms: [Term], denominator: Int) -> Bool {
   not is_big_gcd_right()
     or number > 0 and every factor: Whole {
-      if table.has_common_factor(factor.value) { divides(factor.value, number) }
+      if is_common_factor(factor.value, terms, denominator) { divides(factor.value, number) }
     }
 }
 
-proof fn gcd_holds_common_factors(number: Int, weight: Int, table: Polyphase) {
-  require holds_common_factors(number, table)
-  require any row in table.rows {
-    any term in row { term.weight.value() == weight }
-  }
+proof fn gcd_holds_common_factors(number: Int, weight: Int, terms: [Term], denominator: Int) {
+  require holds_common_factors(number, terms, denominator)
+  require any term in terms { term.weight.value() == weight }
 
-  claim holds_common_factors(gcd_of(number, weight), table)
+  claim holds_common_factors(gcd_of(number, weight), terms, denominator)
 
   prove every factor: Whole {
-    if is_big_gcd_right() and table.has_common_factor(factor.value) {
+    if is_big_gcd_right() and is_common_factor(factor.value, terms, denominator) {
       divides(factor.value, gcd_of(number, weight))
     }
   } by {
@@ -33,63 +31,137 @@ proof fn divides_scaled(factor: Int, number: Int, scale: Int) {
   claim divides(factor * scale, scale * number)
 }
 
-proof fn divided_is_lowest(table: Polyphase, smaller: Polyphase, common: Int) {
-  require multiplies(table, smaller, common), holds_common_factors(common, table)
+proof fn divided_is_lowest(
+  terms: [Term],
+  denominator: Int,
+  smaller: [Term],
+  below: Int,
+  common: Int,
+) {
+  require scales(terms, smaller, common), denominator == common * below
+  require holds_common_factors(common, terms, denominator)
 
-  claim if is_big_gcd_right() { smaller.is_in_lowest_terms() }
+  claim if is_big_gcd_right() { are_lowest_terms(smaller, below) }
 
   prove every factor: Whole {
-    if is_big_gcd_right() and smaller.has_common_factor(factor.value) { factor.value <= 1 }
+    if is_big_gcd_right() and is_common_factor(factor.value, smaller, below) { factor.value <= 1 }
   } by {
     larger = Whole { value: factor.value * common }
-    divides_scaled(factor.value, smaller.denominator.value(), common)
-    prove every phase, row in table.rows {
-      every at, term in row { divides(larger.value, term.weight.value()) }
-    } by {
-      divides_scaled(factor.value, smaller.rows[phase][at].weight.value(), common)
+    divides_scaled(factor.value, below, common)
+    prove every at, term in terms { divides(larger.value, term.weight.value()) } by {
+      divides_scaled(factor.value, smaller[at].weight.value(), common)
+    }
+  }
+}
+
+proof fn opposite_is_lowest(terms: [Term], row: Row) {
+  require scales(terms, row.terms, -1)
+
+  claim if is_big_gcd_right() { are_lowest_terms(terms, row.denominator.value()) }
+
+  prove every factor: Whole {
+    if is_big_gcd_right() and is_common_factor(factor.value, terms, row.denominator.value()) {
+      factor.value <= 1
+    }
+  } by {
+    prove every at, term in row.terms { divides(factor.value, term.weight.value()) } by {
+      opposite = terms[at].weight.value()
+      divisors.divides_evenly(factor.value, opposite)
+      divisors.divides_product(factor.value, -quotient(opposite, factor.value), term.weight.value())
     }
   }
 }
 
 proof fn cycle_is_no_longer(table: Polyphase, other: Polyphase) {
-  require table.has_shortest_cycle(), table.weighs_like(other)
+  require table.has_shortest_cycle(), table.matches(other)
   require table.has_rate(other.rows.size, other.inputs_per_cycle)
 
   claim table.rows.size <= other.rows.size
 
   cycle = Move { outputs: other.rows.size, inputs: other.inputs_per_cycle }
+  prove every at: Move {
+    other.weight(at.outputs + cycle.outputs, at.inputs + cycle.inputs)
+        == other.weight(at.outputs, at.inputs)
+      and other.below(at.outputs + cycle.outputs) == other.below(at.outputs)
+  } by {
+    weight_repeats(other, 1, at.outputs, at.inputs)
+  }
 
   repeats_alike(table, other, cycle)
 }
 
-// Whatever part of the table's denominator the other one lacks has to divide each of its weights.
-proof fn denominator_is_no_larger(table: Polyphase, other: Polyphase) {
-  require table.is_in_lowest_terms(), table.weighs_like(other)
+// Whether the two tables have the same weights, this move apart, once each is divided by its
+// denominator.
+spec fn Polyphase.weighs_like(self, other: Polyphase, move: Move) -> Bool {
+  every at: Move { @weighs_like_at(other, move, at) }
+}
 
-  claim table.denominator.value() <= other.denominator.value()
+spec fn Polyphase.weighs_like_at(self, other: Polyphase, move: Move, at: Move) -> Bool {
+  (n, m) = (at.outputs + move.outputs, at.inputs + move.inputs)
+  @weight(at.outputs, at.inputs) * other.below(n) == other.weight(n, m) * @below(at.outputs)
+}
 
-  (below, other_below) = (table.denominator.value(), other.denominator.value())
+proof fn one_weighs_like(table: Polyphase, other: Polyphase, move: Move, at: Move) {
+  require table.weighs_like(other, move)
+
+  claim table.weighs_like_at(other, move, at)
+}
+
+// Whatever part of a row's denominator the other one lacks has to divide each of its weights.
+proof fn denominator_is_no_larger(table: Polyphase, other: Polyphase, move: Move, n: Int) {
+  require table.is_in_lowest_terms(), table.weighs_like(other, move)
+
+  claim table.below(n) <= other.below(n + move.outputs)
+
+  (below, other_below) = (table.below(n), other.below(n + move.outputs))
+  (cycle, phase) = (n.floor_div(table.rows.size), n.floor_mod(table.rows.size))
+  row = table.rows[phase]
   common = gcd_of(below, other_below)
   divisors.gcd_divides(below, other_below)
   (extra, rest) = (Whole { value: quotient(below, common) }, quotient(other_below, common))
   divisors.cancelling_leaves_coprime(below, other_below, common, extra.value, rest)
   divisors.gcd_commutes(extra.value, rest)
   divisors.divides_product(extra.value, common, below)
-  prove every phase, row in table.rows {
-    every at, term in row { divides(extra.value, term.weight.value()) }
-  } by {
-    twin = other.weight(phase, term.offset)
-    weight_of_term(row, at)
-    weight_in_cycle(table, 0, phase, term.offset)
-    weighs_like_at(table, other, Move { outputs: phase, inputs: term.offset })
+  prove every at, term in row.terms { divides(extra.value, term.weight.value()) } by {
+    m = cycle * table.inputs_per_cycle + term.offset
+    twin = other.weight(n + move.outputs, m + move.inputs)
+    weight_of_term(row.terms, at)
+    weight_in_cycle(table, cycle, phase, term.offset)
+    one_weighs_like(table, other, move, Move { outputs: n, inputs: m })
+    prove term.weight.value() * other_below == twin * below
+    cancels(rest * term.weight.value(), twin * extra.value, common)
     divisors.least_denominator(rest, extra.value, twin, term.weight.value())
   }
+
+  weight_in_cycle(table, cycle, phase, 0)
+  prove is_common_factor(extra.value, row.terms, row.denominator.value())
+  prove extra.value <= 1
+}
+
+// Rows in lowest terms write the same weights in the same way.
+proof fn written_alike(table: Polyphase, other: Polyphase, move: Move, at: Move) {
+  require table.is_in_lowest_terms(), other.is_in_lowest_terms(), table.weighs_like(other, move)
+
+  spec (n, m) = (at.outputs + move.outputs, at.inputs + move.inputs)
+
+  claim table.below(at.outputs) == other.below(n)
+  claim table.weight(at.outputs, at.inputs) == other.weight(n, m)
+
+  back = Move { outputs: -move.outputs, inputs: -move.inputs }
+  prove every cell: Move { other.weighs_like_at(table, back, cell) } by {
+    before = Move { outputs: cell.outputs - move.outputs, inputs: cell.inputs - move.inputs }
+    one_weighs_like(table, other, move, before)
+  }
+
+  denominator_is_no_larger(table, other, move, at.outputs)
+  denominator_is_no_larger(other, table, back, n)
+  one_weighs_like(table, other, move, at)
 }
 
 // Whether the two tables respond alike to an impulse at position m.
 pub spec fn Polyphase.responds_like(self, other: Polyphase, m: Int) -> Bool {
   every at: Position {
-    @weight(at.n, m) * other.denominator.value() == other.weight(at.n, m) * @denominator.value()
+    @weight(at.n, m) * other.below(at.n) == other.weight(at.n, m) * @below(at.n)
   }
 }
 
@@ -98,12 +170,16 @@ pub proof fn responds_alike(table: Polyphase, other: Polyphase, m: Int, y: Signa
 
   claim table.responds_like(other, m)
 
-  (below, other_below) = (table.denominator.value(), other.denominator.value())
   prove every at: Position {
-    table.weight(at.n, m) * other_below == other.weight(at.n, m) * below
+    table.weight(at.n, m) * other.below(at.n) == other.weight(at.n, m) * table.below(at.n)
   } by {
     impulse_gives_weight(table, y, at.n, m)
     impulse_gives_weight(other, z, at.n, m)
+    cancels(
+      table.weight(at.n, m) * other.below(at.n),
+      other.weight(at.n, m) * table.below(at.n),
+      y.denominator * z.denominator,
+    )
   }
 }
 
@@ -114,11 +190,11 @@ proof fn responses_fix_weights(table: Polyphase, other: Polyphase) {
     if m.n >= 0 { table.responds_like(other, m.n) }
   }
 
-  claim table.weighs_like(other)
+  claim table.weighs_like(other, Move { outputs: 0, inputs: 0 })
 
   prove every at: Move {
-    table.weight(at.outputs, at.inputs) * other.denominator.value()
-      == other.weight(at.outputs, at.inputs) * table.denominator.value()
+    table.weight(at.outputs, at.inputs) * other.below(at.outputs)
+      == other.weight(at.outputs, at.inputs) * table.below(at.outputs)
   } by {
     times = max(0, -at.inputs)
     weight_repeats(table, times * other.inputs_per_cycle, at.outputs, at.inputs)
@@ -138,16 +214,39 @@ pub proof fn simplest_is_unique(table: Polyphase, other: Polyphase) {
   claim table == other
 
   responses_fix_weights(table, other)
+  prove every at: Move {
+    table.weight(at.outputs, at.inputs) == other.weight(at.outputs, at.inputs)
+      and table.below(at.outputs) == other.below(at.outputs)
+  } by {
+    written_alike(table, other, Move { outputs: 0, inputs: 0 }, at)
+  }
+
   cycle_is_no_longer(table, other)
   cycle_is_no_longer(other, table)
-  denominator_is_no_larger(table, other)
-  denominator_is_no_larger(other, table)
-  table.denominator.equals_by_value(other.denominator)
   prove every phase, row in table.rows { row == other.rows[phase] } by {
-    prove every at: Position { weight_at(row, at.n) == weight_at(other.rows[phase], at.n) } by {
-      weighs_like_at(table, other, Move { outputs: phase, inputs: at.n })
+    twin = other.rows[phase]
+    prove every at: Position { weight_at(row.terms, at.n) == weight_at(twin.terms, at.n) } by {
+      matches_at(table, other, Move { outputs: phase, inputs: at.n })
+      weight_in_cycle(table, 0, phase, at.n)
+      weight_in_cycle(other, 0, phase, at.n)
     }
 
-    same_weights_shift(row, other.rows[phase], 0)
+    matches_at(table, other, Move { outputs: phase, inputs: 0 })
+    weight_in_cycle(table, 0, phase, 0)
+    weight_in_cycle(other, 0, phase, 0)
+    same_weights_shift(row.terms, twin.terms, 0)
+    same_numbers_same_row(row, twin)
+  }
+}
+
+proof fn same_numbers_same_row(row: Row, other: Row) {
+  require shifts(row.terms, other.terms, 0), row.denominator.value() == other.denominator.value()
+
+  claim row == other
+
+  row.denominator.equals_by_value(other.denominator)
+  prove row.terms == other.terms
+  if row.narrow is some(narrow) and other.narrow is some(twin) {
+    prove every at in 0..narrow.size { narrow[at] == twin[at] }
   }
 }

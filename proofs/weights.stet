@@ -21,7 +21,8 @@ proof fn weight_in_cycle(table: Polyphase, cycle: Int, phase: Int, offset: Int) 
   require 0 <= phase < table.rows.size
 
   claim table.weight(cycle * table.rows.size + phase, cycle * table.inputs_per_cycle + offset)
-    == weight_at(table.rows[phase], offset)
+    == weight_at(table.rows[phase].terms, offset)
+  claim table.below(cycle * table.rows.size + phase) == table.rows[phase].denominator.value()
 }
 
 proof fn dot_of_impulse(row: [Term], m: Int, start: Int) {
@@ -35,16 +36,17 @@ proof fn dot_of_impulse(row: [Term], m: Int, start: Int) {
 proof fn impulse_gives_weight(table: Polyphase, y: Signal, n: Int, m: Int) {
   require m >= 0, table.turns(impulse_at(m), y)
 
-  claim table.weight(n, m) * y.denominator == y.at(n) * table.denominator.value()
+  claim table.weight(n, m) * y.denominator == y.at(n) * table.below(n)
 
   (cycle, phase) = (n.floor_div(table.rows.size), n.floor_mod(table.rows.size))
   start = cycle * table.inputs_per_cycle
-  dot_of_impulse(table.rows[phase], m, start)
+  dot_of_impulse(table.rows[phase].terms, m, start)
 }
 
 proof fn weight_repeats(table: Polyphase, cycles: Int, n: Int, m: Int) {
   claim table.weight(n + cycles * table.rows.size, m + cycles * table.inputs_per_cycle)
     == table.weight(n, m)
+  claim table.below(n + cycles * table.rows.size) == table.below(n)
 }
 
 // Whether each term of one row has a match in the other, this far along.

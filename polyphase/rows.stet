@@ -1,0 +1,125 @@
+// The filter for one phase of a table.
+
+part of polyphase
+
+// A row's weights are its terms' over its denominator, in lowest terms. Each row has its own, since
+// one that suited every phase could be as long as all of theirs put together. The terms are listed
+// newest first, with no offset twice and no weight of 0.
+type Row {
+  terms: List<Term>,
+  denominator: Integer,
+  narrow: List<NarrowTerm>?,  // The same terms in machine integers, if they fit.
+}
+  claim @denominator.value() > 0
+  claim is_newest_first(@terms) and has_no_zeros(@terms)
+  claim if is_big_gcd_right() { are_lowest_terms(@terms, @denominator.value()) }
+  claim is_narrow_form(@narrow, @terms)
+
+data Term { offset: Offset, weight: Integer }
+
+// Cancels any factor that's common to the weights and the denominator.
+fn Row.new(take terms: List<Term>, take denominator: Integer) -> Row {
+  proved require denominator.value() > 0, is_newest_first(terms), has_no_zeros(terms)
+
+  claim result.stands_for(old terms, (old denominator).value())
+
+  common = common_factor(terms, denominator)
+  if fraction.is_one(common) { return as_row(terms, denominator) }
+
+  (smaller, below) = (divided(terms, common), fraction.divide_exactly(denominator, common))
+  proof divided_dots(terms, smaller, common.value())
+  proof divided_is_lowest(terms, denominator.value(), smaller, below.value(), common.value())
+  as_row(smaller, below)
+}
+
+// Returns the row of numbers that have no factor to cancel.
+fn as_row(take terms: List<Term>, take denominator: Integer) -> Row {
+  proved require denominator.value() > 0, is_newest_first(terms), has_no_zeros(terms)
+  proved require if is_big_gcd_right() { are_lowest_terms(terms, denominator.value()) }
+
+  claim result.terms == old terms and result.denominator == old denominator
+
+  narrow = narrow_row(terms)
+  Row { terms, denominator, narrow }
+}
+
+fn common_factor(terms: [Term], denominator: Integer) -> Integer {
+  proved require denominator.value() > 0
+
+  claim result.value() >= 0 and holds_common_factors(result.value(), terms, denominator.value())
+
+  var common = copy denominator
+  for term in terms {
+    invariant common.value() >= 0
+      and holds_common_factors(common.value(), terms, denominator.value())
+
+    if fraction.is_one(common) { return common }
+    proof gcd_holds_common_factors(common.value(), term.weight.value(), terms, denominator.value())
+    common = fraction.gcd(common, term.weight)
+  }
+
+  common
+}
+
+fn divided(terms: [Term], divisor: Integer) -> List<Term> {
+  claim scales(terms, result, divisor.value())
+
+  terms.map(term => Term {
+    offset: term.offset,
+    weight: fraction.divide_exactly(term.weight, divisor),
+  })
+}
+
+// Returns the row that passes one input sample on unchanged.
+fn copy_of(offset: Offset) -> Row {
+  claim copies(result, offset) and result.is_in_lowest_terms()
+
+  as_row([Term { offset, weight: Integer.from_int(1) }], Integer.from_int(1))
+}
+
+fn silent_row() -> Row {
+  claim result.terms.size == 0
+
+  as_row([], Integer.from_int(1))
+}
+
+// Most of an upsampled table's rows are silent, so they share one row.
+inline fn rows_by<E>(count: Size, row_at: fn(Size) -> Row fails E) -> List<Frozen<Row>> fails E {
+  silent = Frozen.of(silent_row())
+  List.filled_by(count, n => {
+    row = row_at(n)
+    if row == silent.value { silent } else { Frozen.of(row) }
+  })
+}
+
+fn Row.negated(self) -> Row {
+  claim scales(result.terms, @terms, -1) and result.denominator == @denominator
+
+  terms = @terms.map(term => Term { offset: term.offset, weight: term.weight.neg() })
+  proof opposite_is_lowest(terms, self)
+  as_row(terms, @denominator)
+}
+
+fn Row.weight_of(self, term: Term) -> Fraction { Fraction.of_big(term.weight, @denominator) }
+
+fn without_zeros(take terms: List<Term>) -> List<Term> {
+  claim every w: Window {
+    dot(result, w.input, w.start) == dot(old terms, w.input, w.start)
+  }
+
+  claim has_no_zeros(result)
+  claim if is_newest_first(old terms) { is_newest_first(result) }
+  claim if has_no_repeats(old terms) { has_no_repeats(result) }
+
+  terms.retain(term => not term.weight.is_zero())
+  terms
+}
+
+// Returns how many terms are at `offset` or newer. They're the first ones in the row.
+fn count_from(row: [Term], offset: Int) -> Size {
+  proved require is_newest_first(row)
+
+  claim result <= row.size and every at, term in row { (at < result) == (term.offset >= offset) }
+
+  row.partition_point(term => term.offset >= offset)
+}
