@@ -3,7 +3,7 @@
 part proofs/fractions
 
 import big { Integer, Nat }
-import ./divisors { gcd_of }
+import ./divisors { divides, gcd_of, quotient }
 
 // A fraction is kept in lowest terms with a positive denominator, so `==` compares values.
 pub type Fraction { pub readonly numerator: Integer, pub readonly denominator: Integer }
@@ -200,11 +200,24 @@ pub fn rescaled(above: Integer, below: Integer, multiple: Integer) -> Integer {
 // Returns the least common multiple of two denominators.
 pub fn common_multiple(take a: Integer, b: Integer) -> Integer {
   claim if (old a).value() > 0 and b.value() > 0 { result.value() > 0 }
+  claim if is_big_gcd_right() { divides(b.value(), result.value()) }
+  claim divides((old a).value(), result.value())
 
+  proof divisors.gcd_divides(a.value(), b.value())
   if is_one(b) or a == b { return a }
   if is_one(a) { return b }
   common = gcd(a, b)
-  if common == b { a } else { a.mul(divide_exactly(b, common)) }
+  if common == b { return a }
+
+  rest = divide_exactly(b, common)
+  multiple = a.mul(rest)
+  proof divisors.divides_product(a.value(), rest.value(), multiple.value())
+  prove if is_big_gcd_right() { divides(b.value(), multiple.value()) } by {
+    divisors.divides_evenly(common.value(), a.value())
+    divisors.divides_product(b.value(), quotient(a.value(), common.value()), multiple.value())
+  }
+
+  multiple
 }
 
 // Returns -1, 0 or 1, as a / b is less than, equal to or more than c / d, where b and d are

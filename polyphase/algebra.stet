@@ -60,7 +60,10 @@ pub fn sum(left: Polyphase, right: Polyphase) -> Polyphase fails TooLarge {
   (left_cycles, right_cycles) = cycles_to_meet(left.rows.size, right.rows.size)
   inputs_per_cycle = position(left_cycles, left.inputs_per_cycle, 0)
   rows = rows_by(row_count(left_cycles, left), n => row_of_sum(left, right, n))
+  prove every n, row in rows { is_row_of_sum(row, left, right, n) }
   whole = of_rows(inputs_per_cycle, rows)
+  prove spans(whole, left, left_cycles)
+  prove spans(whole, right, right_cycles)
   proof sum_turns(whole, left, right, left_cycles, right_cycles)
   proof sum_weighs(whole, left, right, left_cycles, right_cycles)
   whole.simplest()
@@ -91,7 +94,11 @@ fn row_of_sum(left: Polyphase, right: Polyphase, n: Size) -> Row fails TooLarge 
   var weights = Weights()
   left.add_output(n, right_row.denominator, edit weights)
   right.add_output(n, left_row.denominator, edit weights)
-  Row(terms_of(weights), left_row.denominator.mul(right_row.denominator))
+  row = Row(terms_of(weights), left_row.denominator.mul(right_row.denominator))
+  prove left.below(n) == left_row.denominator.value()
+    and right.below(n) == right_row.denominator.value()
+  proof weights_make_row_of_sum(row, left, right, n, weights)
+  row
 }
 
 // Returns the table whose every output has the opposite sign.

@@ -86,6 +86,7 @@ fn last_outputs_of(inputs_per_cycle: Factor, rows: [Frozen<Row>]) -> LastOutputs
 
       cycle = -term.offset.floor_div(inputs_per_cycle)
       output = i128(cycle) * i128(rows.size) + i128(phase)
+      proof term_is_read(inputs_per_cycle, rows, phase, at, cycle)
       edit last = lasts.get_or_insert(cycle * inputs_per_cycle + term.offset, output)
       last = max(last, output)
     }

@@ -286,6 +286,8 @@ proof fn series_turns(
 }
 
 spec fn is_row_of_sum(row: Row, left: Polyphase, right: Polyphase, n: Int) -> Bool {
+  opaque
+
   every w: Window { adds_up(row, left, right, n, w) }
 }
 
@@ -295,6 +297,29 @@ spec fn adds_up(row: Row, left: Polyphase, right: Polyphase, n: Int, w: Window) 
       right.below(n) * left.total(w.input, w.start, n)
         + left.below(n) * right.total(w.input, w.start, n)
     ) * row.denominator.value()
+}
+
+proof fn weights_make_row_of_sum(
+  row: Row,
+  left: Polyphase,
+  right: Polyphase,
+  n: Int,
+  weights: Weights,
+) {
+  require every w: Window {
+    weighed(weights, w.input, w.start)
+      == right.below(n) * left.total(w.input, w.start, n)
+        + left.below(n) * right.total(w.input, w.start, n)
+  }
+
+  require every w: Window {
+    dot(row.terms, w.input, w.start) * (left.below(n) * right.below(n))
+      == weighed(weights, w.input, w.start) * row.denominator.value()
+  }
+
+  claim is_row_of_sum(row, left, right, n)
+
+  prove every w: Window { adds_up(row, left, right, n, w) }
 }
 
 proof fn row_of_sum_at(row: Row, left: Polyphase, right: Polyphase, n: Int, w: Window) {

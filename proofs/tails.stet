@@ -4,9 +4,28 @@ part of polyphase
 
 // Whether each entry names an input of cycle 0, and an output that reads it.
 spec fn are_readers(lasts: LastOutputs, inputs: Int, rows: [Frozen<Row>]) -> Bool {
-  rows.size > 0 and every m, n in lasts {
-    weight_at(rows[n.floor_mod(rows.size)].terms, m - n.floor_div(rows.size) * inputs) != 0
-  }
+  every m, n in lasts { reads(inputs, rows, n, m) }
+}
+
+// Whether output n reads input m.
+spec fn reads(inputs: Int, rows: [Frozen<Row>], n: Int, m: Int) -> Bool {
+  opaque
+
+  rows.size > 0
+    and weight_at(rows[n.floor_mod(rows.size)].terms, m - n.floor_div(rows.size) * inputs) != 0
+}
+
+proof fn term_is_read(inputs: Int, rows: [Frozen<Row>], phase: Int, at: Int, cycle: Int) {
+  require 0 <= phase < rows.size, 0 <= at < rows[phase].terms.size
+
+  claim reads(
+    inputs,
+    rows,
+    cycle * rows.size + phase,
+    cycle * inputs + rows[phase].terms[at].offset,
+  )
+
+  weight_of_term(rows[phase].terms, at)
 }
 
 // Whether each of these terms reads an input of cycle 0 no later than that input's entry says.
