@@ -211,7 +211,6 @@ pub fn common_multiple(take a: Integer, b: Integer) -> Integer {
 
   rest = divide_exactly(b, common)
   multiple = a.mul(rest)
-  proof divisors.divides_product(a.value(), rest.value(), multiple.value())
   prove if is_big_gcd_right() { divides(b.value(), multiple.value()) } by {
     divisors.divides_evenly(common.value(), a.value())
     divisors.divides_product(b.value(), quotient(a.value(), common.value()), multiple.value())

@@ -215,7 +215,6 @@ pub fn Chain.reduce(self) -> Polyphase fails TooLarge {
   var table = polyphase.of_delay(0), at = 0
   while at < @stages.size {
     invariant 0 <= at <= @stages.size and is_table_of(table, @stages[..at])
-    invariant if is_big_gcd_right() { table.is_simplest() }
     decreases @stages.size - at
 
     stages = @stages[at..at + converter_size(@stages[at..])]
@@ -223,11 +222,7 @@ pub fn Chain.reduce(self) -> Polyphase fails TooLarge {
     // Branches are reduced first, so that it's only once even if the stages are tried in two
     // orders.
     var sums = List<Polyphase?>()
-    for done, stage in stages {
-      invariant are_sums_of(sums, stages[..done])
-
-      sums.push(stage.reduce_branches())
-    }
+    for stage in stages { sums.push(stage.reduce_branches()) }
 
     spec before = table
     table = if at == 0 { in_turn(table, stages, sums) } else { as_one(table, stages, sums) }

@@ -12,8 +12,6 @@ fn converter_size(stages: [Stage]) -> Size {
 
   var is_past_upsampling = false
   for at, stage in stages {
-    invariant at > 0 or not is_past_upsampling
-
     match stage {
       // Delays and gains may come anywhere.
       :delay(_) | :negation => {}
@@ -62,8 +60,8 @@ fn in_turn(take table: Polyphase, stages: [Stage], sums: [Polyphase?]) -> Polyph
   claim if succeeds and is_big_gcd_right() and (old table).is_simplest() { result.is_simplest() }
 
   for at, stage in stages {
+    // The table has been through the stages so far.
     invariant goes_through(table, old table, stages[..at])
-    invariant if is_big_gcd_right() and (old table).is_simplest() { table.is_simplest() }
 
     next = stage.after(table, sums[at])
     proof goes_through_one_more(next, table, old table, stages[..at + 1])

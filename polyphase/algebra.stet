@@ -62,8 +62,6 @@ pub fn sum(left: Polyphase, right: Polyphase) -> Polyphase fails TooLarge {
   rows = rows_by(row_count(left_cycles, left), n => row_of_sum(left, right, n))
   prove every n, row in rows { is_row_of_sum(row, left, right, n) }
   whole = of_rows(inputs_per_cycle, rows)
-  prove spans(whole, left, left_cycles)
-  prove spans(whole, right, right_cycles)
   proof sum_turns(whole, left, right, left_cycles, right_cycles)
   proof sum_weighs(whole, left, right, left_cycles, right_cycles)
   whole.simplest()
@@ -147,8 +145,6 @@ fn Polyphase.row_through(self, next: Polyphase, n: Size, silences: [Size]) -> Ro
 
   var common = Integer.from_int(1)
   for term in heard {
-    invariant common.value() > 0
-
     common = fraction.common_multiple(common, @row_for(term.offset).denominator)
   }
 
@@ -184,11 +180,8 @@ fn Polyphase.heard_terms(self, next: Polyphase, n: Size, silences: [Size]) -> Li
   (cycle, terms) = (n / next.rows.size, next.rows[n % next.rows.size].terms[..])
   var heard = List<Term>(), at = 0
   while at < terms.size {
+    // The terms that have been left out so far meet only silence.
     invariant 0 <= at <= terms.size and @hears(heard, terms[..at], cycle * next.inputs_per_cycle)
-    invariant if @is_modest() and next.is_modest() and n < @rows.size * next.rows.size {
-      every term in heard { -(1 << 24) <= term.offset <= @rows.size * (1 << 24) }
-    }
-
     decreases terms.size - at
 
     term = terms[at]

@@ -37,8 +37,6 @@ fn Polyphase.grid(self) -> Grid {
   start = @rows.find_where(row => not row.terms.is_empty()) else 0
   var spacing: Factor = @rows.size
   for phase, row in @rows {
-    invariant @is_on(Grid { start, spacing }, phase)
-
     if row.terms.is_empty() { continue }
     closer = spacing.gcd(phase - start)
     proof closer_grid_holds(self, Grid { start, spacing }, Grid { start, spacing: closer }, phase)
@@ -72,8 +70,6 @@ fn filter_row(weights: [Fraction], grid: Grid, phase: Size) -> Row {
   count = (weights.size - first).ceil_div(grid.spacing)
   var denominator = Integer.from_int(1)
   for at in 0..count {
-    invariant denominator.value() > 0
-
     denominator =
       fraction.common_multiple(denominator, weights[first + at * grid.spacing].denominator)
   }

@@ -50,9 +50,6 @@ fn common_factor(terms: [Term], denominator: Integer) -> Integer {
 
   var common = copy denominator
   for term in terms {
-    invariant common.value() >= 0
-      and holds_common_factors(common.value(), terms, denominator.value())
-
     if fraction.is_one(common) { return common }
     proof gcd_holds_common_factors(common.value(), term.weight.value(), terms, denominator.value())
     common = fraction.gcd(common, term.weight)

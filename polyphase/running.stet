@@ -49,8 +49,10 @@ fn Polyphase.reach(self, input_size: Size) -> Size fails TooLarge {
   first = max(0, input_size - @inputs_per_cycle)
   var count: Size = 0
   for m in first..input_size {
-    // The count is never too long, and it's long enough for the samples so far.
+    // The count is never too long.
     invariant count == 0 or @can_sound_at(input_size, count - 1)
+
+    // It's long enough for the samples so far.
     invariant @reads_none_after(count, first, m)
 
     proof last_output_moves(self, input_size, m)
@@ -112,7 +114,6 @@ fn Polyphase.outputs(self, input: [Fraction], count: Size) -> List<Fraction> {
     invariant outputs.size == n
       and every done, sample in outputs { @is_output(sample, input, done) }
     invariant @has_worked_for(n)
-    invariant if @is_narrow_for(input) { weighted_sum never called }
 
     if narrow is some(samples) and @rows[n % @rows.size].narrow is some(terms) {
       outputs.push(@narrow_output(terms, samples, input, n))

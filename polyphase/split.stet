@@ -34,11 +34,7 @@ fn Polyphase.averaged(self) -> Row fails NotRateOne | TooLarge {
 
   if @rows.size != @inputs_per_cycle { fail NotRateOne { rate: @rate() } }
   var common = Integer.from_int(1)
-  for row in @rows {
-    invariant common.value() > 0
-
-    common = fraction.common_multiple(common, row.denominator)
-  }
+  for row in @rows { common = fraction.common_multiple(common, row.denominator) }
 
   var totals = Weights()
   for phase, row in @rows {

@@ -73,12 +73,7 @@ proof fn silent_phase_gives_nothing(table: Polyphase, x: Signal, y: Signal, n: I
 
   claim y.at(n) == 0
 
-  gives_at(table, x, y, Position { n })
   prove table.total(x.numerators, 0, n) == 0
-}
-
-proof fn phase_repeats(table: Polyphase, cycles: Int, n: Int) {
-  claim (cycles * table.rows.size + n).floor_mod(table.rows.size) == n.floor_mod(table.rows.size)
 }
 
 // The terms from `from` up to `to` all fall in one run of silent phases.
@@ -101,11 +96,9 @@ proof fn silence_is_not_heard(
   if to > from {
     silence_is_not_heard(first, heard, terms, middle, from, to - 1, length)
     n = middle + terms[to - 1].offset
-    prove first.rows[n.floor_mod(first.rows.size)].terms.size == 0
     prove every feed: Feed {
       if first.turns(feed.x, feed.y) { feed.y.at(feed.cycles * first.rows.size + n) == 0 }
     } by {
-      phase_repeats(first, feed.cycles, n)
       silent_phase_gives_nothing(first, feed.x, feed.y, feed.cycles * first.rows.size + n)
     }
   }
@@ -135,15 +128,8 @@ proof fn feeds_one_more(
     if first.turns(feed.x, feed.y) { first.feeds_one(weights, common, terms, feed) }
   } by {
     w = Window { input: feed.x.numerators, start: feed.cycles * first.inputs_per_cycle }
-    n = term.offset + feed.cycles * first.rows.size
-    total = first.total(w.input, w.start, term.offset)
     total_shifts(first, w.input, 0, feed.cycles, term.offset)
-    gives_at(first, feed.x, feed.y, Position { n })
     prove first.feeds_one(before, common, terms[..terms.size - 1], feed)
-    prove weighed(weights, w.input, w.start) == weighed(before, w.input, w.start) + scale * total
-    prove total * feed.y.denominator == feed.y.at(n) * first.below(term.offset) * feed.x.denominator
-    prove first.output_dot(terms, feed, 0)
-      == first.output_dot(terms[..terms.size - 1], feed, 0) + term.weight.value() * feed.y.at(n)
   }
 }
 
@@ -172,19 +158,8 @@ proof fn fed_row_goes_through(
   prove every feed: Feed {
     if first.turns(feed.x, feed.y) { passes_through(row, first, next, n, feed) }
   } by {
-    w = Window { input: feed.x.numerators, start: feed.cycles * first.inputs_per_cycle }
     total = next.total(feed.y.numerators, feed.cycles * first.rows.size, n)
-    total_in_cycle(
-      next,
-      feed.y.numerators,
-      feed.cycles * first.rows.size,
-      n / next.rows.size,
-      n % next.rows.size,
-    )
     prove total == first.output_dot(heard, feed, 0)
-    prove first.feeds_one(weights, common, heard, feed)
-    prove dot(row.terms, w.input, w.start) * (common * next.below(n))
-      == weighed(weights, w.input, w.start) * row.denominator.value()
     cancels(
       first.input_dot(row.terms, feed) * next.below(n) * feed.y.denominator,
       total * row.denominator.value() * feed.x.denominator,
@@ -246,7 +221,6 @@ proof fn series_gives(
   total_in_cycle(whole, x.numerators, 0, cycle, phase)
   total_shifts(next, y.numerators, 0, cycle * next_cycles, phase)
   row_through_at(whole.rows[phase], first, next, phase, Feed { x, y, cycles: cycle * first_cycles })
-  gives_at(next, y, z, Position { n })
   prove n == phase + cycle * next_cycles * next.rows.size
   prove cycle * first_cycles * first.rows.size == cycle * next_cycles * next.inputs_per_cycle
   prove cycle * first_cycles * first.inputs_per_cycle == cycle * whole.inputs_per_cycle
@@ -318,8 +292,6 @@ proof fn weights_make_row_of_sum(
   }
 
   claim is_row_of_sum(row, left, right, n)
-
-  prove every w: Window { adds_up(row, left, right, n, w) }
 }
 
 proof fn row_of_sum_at(row: Row, left: Polyphase, right: Polyphase, n: Int, w: Window) {
@@ -375,8 +347,6 @@ proof fn sum_gives(
     total_shifts(right, x.numerators, 0, cycle * right_cycles, phase)
   }
 
-  gives_at(left, x, y, at)
-  gives_at(right, x, z, at)
   cancels(
     whole.total(x.numerators, 0, at.n) * (y.denominator * z.denominator),
     (y.at(at.n) * z.denominator + z.at(at.n) * y.denominator) * whole.below(at.n) * x.denominator,
@@ -429,22 +399,9 @@ proof fn opposite_turns(opposite: Polyphase, table: Polyphase) {
     }
   } by {
     (cycle, phase) = (at.n.floor_div(table.rows.size), at.n.floor_mod(table.rows.size))
-    total_in_cycle(opposite, x.numerators, 0, cycle, phase)
 
     // Negating each weight of a row negates its total.
     start = cycle * table.inputs_per_cycle
-    total_in_cycle(table, x.numerators, 0, cycle, phase)
     dot_scales(opposite.rows[phase].terms, table.rows[phase].terms, -1, x.numerators, start)
-  }
-
-  prove every at: Move {
-    opposite.weight(at.outputs, at.inputs) == -table.weight(at.outputs, at.inputs)
-      and opposite.below(at.outputs) == table.below(at.outputs)
-  } by {
-    (cycle, phase) = (at.outputs.floor_div(table.rows.size), at.outputs.floor_mod(table.rows.size))
-    offset = at.inputs - cycle * table.inputs_per_cycle
-    weight_in_cycle(opposite, cycle, phase, offset)
-    weight_in_cycle(table, cycle, phase, offset)
-    scaled_weight(opposite.rows[phase].terms, table.rows[phase].terms, -1, offset)
   }
 }

@@ -52,19 +52,6 @@ proof fn is_more_aliased(table: Polyphase, worst: Int, size: Int, steady: Row, p
   require more * table.rows[worst].denominator.value() > size * below
 
   claim table.is_most_aliased(phase, more, steady, phase + 1)
-
-  prove every done in 0..phase {
-    table.rows[done].aliasing(done, steady) * below <= more * table.rows[done].denominator.value()
-  } by {
-    ratios_rise(
-      table.rows[done].aliasing(done, steady),
-      table.rows[done].denominator.value(),
-      size,
-      table.rows[worst].denominator.value(),
-      more,
-      below,
-    )
-  }
 }
 
 proof fn most_aliased_has_aliasing(
@@ -81,21 +68,6 @@ proof fn most_aliased_has_aliasing(
   require size.stands_for(most, below)
 
   claim table.has_aliasing(steady, size)
-
-  prove every phase, row in table.rows { row.aliasing_excess(phase, steady, size) <= 0 } by {
-    prove row.aliasing(phase, steady) * table.rows[worst].denominator.value()
-      <= most * row.denominator.value()
-    ratios_rise(
-      row.aliasing(phase, steady),
-      row.denominator.value() * steady.denominator.value(),
-      most,
-      below,
-      size.numerator.value(),
-      size.denominator.value(),
-    )
-  }
-
-  prove size.numerator.value() == 0 or table.rows[worst].aliasing_excess(worst, steady, size) == 0
 }
 
 // The rows have different offsets, so their sums are compared an offset at a time, newest first.
@@ -154,12 +126,9 @@ proof fn aliasing_weight(table: Polyphase, split: Split, steady: Row, n: Int, of
   (own, own_below) = (split.steady.weight(n, n + offset), split.steady.below(n))
   (total, all_below) =
     (table.lag_total(table.rows.size, lag.n), table.lag_below(table.rows.size) * table.rows.size)
-  weighs_as_sum_at(split.aliasing, table, split.steady, -1, Move { outputs: n, inputs: n + offset })
   weight_in_cycle(split.steady, n, 0, offset)
   prove own * all_below == total * own_below
-  prove average * all_below == total * below
   cancels(own * below, average * own_below, all_below)
-  cancels(left, right, own_below)
 }
 
 proof fn weight_by_lag(table: Polyphase, n: Int, offset: Int) {
@@ -210,7 +179,6 @@ proof fn sizes_agree_from(
   if at.n <= 1 << 56 {
     average = weight_at(steady.terms, at.n)
     sizes_agree_from(own, own_phase, row, phase, steady, Position { n: at.n + 1 })
-    magnitudes_scale(average, below, average * below, 1)
     magnitudes_scale(
       weight_at(own.terms, at.n + own_phase),
       below * steady_below,
@@ -261,7 +229,6 @@ proof fn row_within_aliasing(table: Polyphase, split: Split, steady: Row, size: 
   }
 
   sizes_agree(table, split, steady, n)
-  prove table.rows[phase].aliasing_excess(phase, steady, size) <= 0
   ratios_rise(
     own_size,
     below,
@@ -306,16 +273,4 @@ proof fn peak_is_no_larger(table: Polyphase, size: Fraction, other: Fraction) {
 
   claim size.numerator.value() * other.denominator.value()
     <= other.numerator.value() * size.denominator.value()
-
-  if table.rows.first_where(row => size.stands_for(row_size(row.terms), row.denominator.value()))
-      is some(largest) {
-    ratios_rise(
-      size.numerator.value(),
-      size.denominator.value(),
-      row_size(largest.terms),
-      largest.denominator.value(),
-      other.numerator.value(),
-      other.denominator.value(),
-    )
-  }
 }

@@ -96,15 +96,6 @@ proof fn rates_go_on(whole: Polyphase, first: Polyphase, outputs: Int, inputs: I
   )
 
   claim whole.has_rate(outputs * rate.outputs, inputs * rate.inputs)
-
-  ratios_chain(
-    whole.outputs_per_cycle(),
-    whole.inputs_per_cycle,
-    first.outputs_per_cycle() * rate.outputs,
-    first.inputs_per_cycle * rate.inputs,
-    outputs * rate.outputs,
-    inputs * rate.inputs,
-  )
 }
 
 proof fn goes_through_one_more(

@@ -34,8 +34,6 @@ pub proof fn divides_in_turn(divisor: Int, middle: Int, number: Int) {
   require divides(divisor, middle), divides(middle, number)
 
   claim divides(divisor, number)
-
-  divides_product(divisor, quotient(number, middle) * quotient(middle, divisor), number)
 }
 
 pub proof fn divisor_is_smaller(divisor: Int, number: Int) {

@@ -47,15 +47,8 @@ pub proof fn only_one_phase_has_no_aliasing(table: Polyphase, split: Split, size
       (average, below) = (weight_at(steady.terms, offset), steady.denominator.value())
       aliasing_weight(table, split, steady, at.outputs, offset)
       aliasing_weight(table, split, steady, next.outputs, offset)
-      prove split.aliasing.weight(at.outputs, at.inputs) == 0
-      prove split.aliasing.weight(next.outputs, next.inputs) == 0
       prove table.weight(at.outputs, at.inputs) * below == average * table.below(at.outputs)
       prove table.weight(next.outputs, next.inputs) * below == average * table.below(next.outputs)
-      cancels(
-        table.weight(at.outputs, at.inputs) * table.below(next.outputs),
-        table.weight(next.outputs, next.inputs) * table.below(at.outputs),
-        below,
-      )
     }
 
     steady_table_has_one_phase(table)
@@ -131,10 +124,6 @@ pub proof fn moving_responses_need_one_phase(table: Polyphase) {
     table.weighs_like_at(table, Move { outputs: 1, inputs: 1 }, at)
   } by {
     cycles = max(0, -at.inputs)
-    n = Position { n: at.outputs + cycles * table.rows.size }
-    m = Position { n: at.inputs + cycles * table.inputs_per_cycle }
-    prove table.weight(n.n + 1, m.n + 1) * table.below(n.n)
-      == table.weight(n.n, m.n) * table.below(n.n + 1)
     weight_repeats(table, cycles, at.outputs + 1, at.inputs + 1)
     weight_repeats(table, cycles, at.outputs, at.inputs)
   }

@@ -28,8 +28,6 @@ proof fn ratios_rise(a: Int, b: Int, c: Int, d: Int, e: Int, f: Int) {
 
   claim a * f <= e * b
   claim (a * f == e * b) == (a * d == c * b and c * f == e * d)
-
-  prove (e * b - a * f) * d == (c * b - a * d) * f + (e * d - c * f) * b
 }
 
 proof fn takes_the_lead(table: Polyphase, best: Int, phase: Int) {
@@ -128,8 +126,6 @@ proof fn output_is_bounded(table: Polyphase, x: Signal, y: Signal, n: Int) {
   (total, start) = (table.total(x.numerators, 0, n), cycle * table.inputs_per_cycle)
   total_in_cycle(table, x.numerators, 0, cycle, phase)
   magnitudes_scale(total, y.denominator, y.at(n), row.denominator.value() * x.denominator)
-  prove (limit - size) * x.denominator
-    == (row_size(row.terms) * x.denominator - magnitude(total)) * y.denominator
   dot_is_bounded(row.terms, x, start)
   if 0 <= cycle < table.full_from(phase) { dot_falls_short(row.terms, x, start) }
 }
@@ -174,14 +170,6 @@ proof fn output_is_within_peak(
   output_is_bounded(table, x, y, n)
   row_is_within_peak(table, peak, best, phase)
   prove if 0 <= n < peak.at { 0 <= cycle < table.full_from(best) + Int(phase < best) }
-  ratios_rise(
-    magnitude(y.at(n)),
-    y.denominator,
-    row_size(table.rows[phase].terms),
-    table.rows[phase].denominator.value(),
-    peak.size.numerator.value(),
-    peak.size.denominator.value(),
-  )
 }
 
 proof fn input_reaches(table: Polyphase, peak: Peak, phase: Int, x: Signal, y: Signal) {
@@ -206,7 +194,6 @@ proof fn peak_holds(table: Polyphase, peak: Peak, phase: Int) {
   claim table.has_peak(peak)
   claim table.has_largest_row(peak.size)
 
-  prove peak.has_test_input()
   prove every other, row in table.rows {
     row_size(row.terms) * peak.size.denominator.value()
       <= peak.size.numerator.value() * row.denominator.value()
@@ -226,7 +213,6 @@ proof fn peak_holds(table: Polyphase, peak: Peak, phase: Int) {
         y.excess(at.n, peak.size) <= 0
       }
     } by {
-      gives_at(table, x, y, at)
       output_is_within_peak(table, peak, phase, x, y, at.n)
     }
   }

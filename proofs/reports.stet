@@ -28,10 +28,6 @@ proof fn largest_is_gain(table: Polyphase, steady: Row, largest: Term, gain: Fra
   (below, all_below) =
     (steady.denominator.value(), table.lag_below(table.rows.size) * table.rows.size)
   total = table.lag_total(table.rows.size, delay.n)
-  if steady.terms.find(largest) is some(at) { weight_of_term(steady.terms, at) }
-  prove weight_at(steady.terms, -delay.n) == weight
-  prove weight * all_below == total * below
-  stands_for_equal(gain, weight, below, total, all_below)
   magnitudes_scale(weight, all_below, total, below)
   prove every lag: Position {
     magnitude(table.lag_total(table.rows.size, lag.n)) + Int(0 <= lag.n < delay.n)
@@ -41,23 +37,7 @@ proof fn largest_is_gain(table: Polyphase, steady: Row, largest: Term, gain: Fra
     weight_has_term(steady.terms, -lag.n)
     prove magnitude(own) + Int(0 <= lag.n < delay.n) <= magnitude(weight)
     magnitudes_scale(own, all_below, own_total, below)
-    scaling_keeps_order(
-      magnitude(own),
-      magnitude(weight),
-      all_below,
-      magnitude(own_total),
-      magnitude(total),
-      below,
-    )
   }
-}
-
-proof fn scaling_keeps_order(a: Int, b: Int, scale: Int, c: Int, d: Int, other_scale: Int) {
-  require scale > 0, other_scale > 0, a * scale == c * other_scale, b * scale == d * other_scale
-
-  claim (a <= b) == (c <= d) and (a < b) == (c < d)
-
-  prove (b - a) * scale == (d - c) * other_scale
 }
 
 spec fn Polyphase.is_silent(self) -> Bool {

@@ -108,7 +108,6 @@ proof fn responses_are_complete(table: Polyphase, responses: Responses, sorted: 
   } by {
     cell = Move { outputs: at.n, inputs: m }
     (cycle, phase) = (at.n.floor_div(table.rows.size), at.n.floor_mod(table.rows.size))
-    prove sorted.count(sample => sample.at == at.n) == times_listed(responses, cell)
     one_term_per_weight(table.rows[phase].terms, table.offset_of(cell))
   }
 }

@@ -52,12 +52,7 @@ proof fn rounded_terms_round_row(new: Row, terms: [Term], steps: Int, row: Row) 
   claim rounds_row(new, steps, row)
 
   prove every at: Position { rounds_at(new, steps, row, at.n) } by {
-    // Dropping zeros and cancelling change no output, so an impulse finds the same weight in both.
-    w = impulse_window(at.n)
-    dot_of_impulse(new.terms, 0, -at.n)
     dot_of_impulse(terms, 0, -at.n)
-    prove dot(new.terms, w.input, w.start) * steps
-      == dot(terms, w.input, w.start) * new.denominator.value()
     rounded_weight_at(terms, steps, row.terms, below, at.n)
     nearest_over_any(
       weight_at(new.terms, at.n),
@@ -113,6 +108,5 @@ proof fn rounded_rows_round_table(
     weight_in_cycle(table, cycle, phase, offset.n)
     weight_in_cycle(rounded, cycle, phase, offset.n)
     prove rounds_row(rounded.rows[phase], steps, table.rows[phase])
-    prove rounds_at(rounded.rows[phase], steps, table.rows[phase], offset.n)
   }
 }

@@ -35,25 +35,6 @@ proof fn repeats_at(table: Polyphase, move: Move, at: Move) {
   claim table.below(at.outputs + move.outputs) == table.below(at.outputs)
 }
 
-proof fn repeats_alike(table: Polyphase, other: Polyphase, move: Move) {
-  require table.matches(other), other.repeats_after(move)
-
-  claim table.repeats_after(move)
-
-  prove every at: Move {
-    table.weight(at.outputs + move.outputs, at.inputs + move.inputs)
-        == table.weight(at.outputs, at.inputs)
-      and table.below(at.outputs + move.outputs) == table.below(at.outputs)
-  } by {
-    repeats_at(other, move, at)
-    matches_at(table, other, at)
-    matches_at(table, other, Move {
-      outputs: at.outputs + move.outputs,
-      inputs: at.inputs + move.inputs,
-    })
-  }
-}
-
 proof fn repeats_again(table: Polyphase, move: Move, times: Int, n: Int, m: Int) {
   require table.repeats_after(move)
   decreases max(times, -times)
@@ -62,10 +43,8 @@ proof fn repeats_again(table: Polyphase, move: Move, times: Int, n: Int, m: Int)
   claim table.below(n + times * move.outputs) == table.below(n)
 
   if times > 0 {
-    repeats_at(table, move, Move { outputs: n, inputs: m })
     repeats_again(table, move, times - 1, n + move.outputs, m + move.inputs)
   } else if times < 0 {
-    repeats_at(table, move, Move { outputs: n - move.outputs, inputs: m - move.inputs })
     repeats_again(table, move, times + 1, n - move.outputs, m - move.inputs)
   }
 }
@@ -108,8 +87,6 @@ proof fn repeats_show_in_rows(table: Polyphase, move: Move, repeats: Int) {
 
     same_weights_shift(later, row, move.inputs)
     repeats_at(table, move, Move { outputs: n - move.outputs, inputs: 0 })
-    weight_in_cycle(table, 0, n, 0)
-    weight_in_cycle(table, 0, n - move.outputs, 0)
     table.rows[n].denominator.equals_by_value(table.rows[n - move.outputs].denominator)
   }
 }
@@ -179,17 +156,6 @@ proof fn most_repeats_are_shortest(long: Polyphase, short: Polyphase, repeats: I
       move.outputs >= short.rows.size
     }
   } by {
-    repeats_alike(long, short, move)
     search_covers(long, move, repeats)
-  }
-}
-
-proof fn scaled_weight(row: [Term], smaller: [Term], factor: Int, offset: Int) {
-  require scales(row, smaller, factor)
-
-  claim weight_at(row, offset) == factor * weight_at(smaller, offset)
-
-  if row.size > 0 {
-    scaled_weight(row[..row.size - 1], smaller[..row.size - 1], factor, offset)
   }
 }

@@ -9,9 +9,6 @@ spec fn impulse_window(offset: Int) -> Window {
 
 proof fn total_of_impulse(table: Polyphase, n: Int, m: Int) {
   claim table.total(impulse_at(0).numerators, -m, n) == table.weight(n, m)
-
-  (cycle, phase) = (n.floor_div(table.rows.size), n.floor_mod(table.rows.size))
-  weight_in_cycle(table, cycle, phase, m - cycle * table.inputs_per_cycle)
 }
 
 proof fn sum_weighs(
@@ -83,15 +80,8 @@ proof fn overlays_one_more(
     weighed(totals, w.input, w.start) * table.lag_below(phase + 1)
       == table.lag_total(phase + 1, lag.n) * common
   } by {
-    (w, weight) = (impulse_window(-lag.n), table.weight(phase, phase - lag.n))
     dot_of_impulse(table.rows[phase].terms, 0, lag.n - phase)
     weight_in_cycle(table, 0, phase, phase - lag.n)
-    prove weighed(totals, w.input, w.start) == weighed(before, w.input, w.start) + scale * weight
-    prove weighed(before, w.input, w.start) * table.lag_below(phase)
-      == table.lag_total(phase, lag.n) * common
-    prove table.lag_below(phase + 1) == table.lag_below(phase) * table.below(phase)
-    prove table.lag_total(phase + 1, lag.n)
-      == table.lag_total(phase, lag.n) * table.below(phase) + weight * table.lag_below(phase)
   }
 }
 
@@ -109,13 +99,7 @@ proof fn overlaid_is_average(steady: Row, table: Polyphase, totals: Weights, com
     weight_at(steady.terms, -lag.n) * (below * table.rows.size)
       == table.lag_total(table.rows.size, lag.n) * steady.denominator.value()
   } by {
-    (w, weight) = (impulse_window(-lag.n), weight_at(steady.terms, -lag.n))
-    total = table.lag_total(table.rows.size, lag.n)
     dot_of_impulse(steady.terms, 0, lag.n)
-    prove weight * (common * table.rows.size)
-      == weighed(totals, w.input, w.start) * steady.denominator.value()
-    prove weighed(totals, w.input, w.start) * below == total * common
-    cancels(weight * (below * table.rows.size), total * steady.denominator.value(), common)
   }
 }
 
@@ -150,7 +134,6 @@ pub proof fn parts_make_whole(table: Polyphase, split: Split, whole: Polyphase) 
       == table.weight(at.outputs, at.inputs) * whole.below(at.outputs)
   } by {
     weighs_as_sum_at(whole, split.steady, split.aliasing, 1, at)
-    weighs_as_sum_at(split.aliasing, table, split.steady, -1, at)
     cancels(
       whole.weight(at.outputs, at.inputs) * table.below(at.outputs),
       table.weight(at.outputs, at.inputs) * whole.below(at.outputs),

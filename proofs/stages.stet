@@ -22,14 +22,7 @@ proof fn closer_grid_holds(table: Polyphase, grid: Grid, closer: Grid, phase: In
 
   claim table.is_on(closer, phase + 1)
 
-  divisors.divides_by_remainder(closer.spacing, grid.spacing)
-  divisors.divides_by_remainder(closer.spacing, phase - grid.start)
   divisors.divides_in_turn(closer.spacing, grid.spacing, table.rows.size)
-  prove every done in 0..phase {
-    if grid.has(done) { closer.has(done) }
-  } by {
-    divisors.divides_in_turn(closer.spacing, grid.spacing, done - grid.start)
-  }
 }
 
 proof fn output_is_on_grid(table: Polyphase, grid: Grid, x: Signal, y: Signal) {
@@ -43,7 +36,6 @@ proof fn output_is_on_grid(table: Polyphase, grid: Grid, x: Signal, y: Signal) {
       silent_phase_gives_nothing(table, x, y, at.n)
     } else {
       divisors.divides_evenly(grid.spacing, table.rows.size)
-      divisors.divides_evenly(grid.spacing, phase - grid.start)
       divisors.divides_product(
         grid.spacing,
         cycle * quotient(table.rows.size, grid.spacing)
@@ -117,7 +109,6 @@ proof fn dot_filters(
 
     kept = terms.size - 1
     if (phase - grid.start).floor_mod(grid.spacing) + kept * grid.spacing == lag {
-      prove kept >= 0
       dot_filters(terms[..kept], denominator, weights[..lag], grid, phase, x, cycle)
       prove last.stands_for(terms[kept].weight.value(), denominator)
       prove dot(terms, x.numerators, start)
@@ -131,8 +122,6 @@ proof fn dot_filters(
       )
       prove x.at(source.n) == 0
     }
-  } else {
-    prove terms.size == 0
   }
 }
 
@@ -181,16 +170,7 @@ proof fn terms_make_filter_row(
       }
     }
   } by {
-    (w, y) =
-      (Window { input: x.numerators, start: cycle.value * grid.spacing }, filtered(x, weights))
     dot_filters(terms, below, weights, grid, phase, x, cycle.value)
-    prove dot(row.terms, w.input, w.start) * below
-      == dot(terms, w.input, w.start) * row.denominator.value()
-    cancels(
-      dot(row.terms, w.input, w.start) * y.denominator,
-      y.at(w.start + phase) * row.denominator.value() * x.denominator,
-      below,
-    )
   }
 }
 
@@ -203,16 +183,7 @@ proof fn filter_turns(table: Polyphase, weights: [Fraction], grid: Grid, x: Sign
   prove every at: Position { table.gives(x, filtered(x, weights), at.n) } by {
     (cycle, phase) = (Whole { value: at.n.floor_div(grid.spacing) }, at.n.floor_mod(grid.spacing))
     row = table.rows[phase]
-    total_in_cycle(table, x.numerators, 0, cycle.value, phase)
     prove is_filter_row(row, weights, grid, phase)
-    prove filters_at(
-      row.terms,
-      row.denominator.value(),
-      weights,
-      x,
-      cycle.value * grid.spacing,
-      phase,
-    )
   }
 }
 
@@ -243,6 +214,4 @@ proof fn upsample_turns(table: Polyphase, x: Signal) {
   require table.only_copies(0), table.inputs_per_cycle == 1
 
   claim table.turns(x, upsampled(x, table.rows.size))
-
-  prove every at: Position { table.gives(x, upsampled(x, table.rows.size), at.n) }
 }

@@ -24,8 +24,6 @@ proof fn term_is_read(inputs: Int, rows: [Frozen<Row>], phase: Int, at: Int, cyc
     cycle * rows.size + phase,
     cycle * inputs + rows[phase].terms[at].offset,
   )
-
-  weight_of_term(rows[phase].terms, at)
 }
 
 // Whether each of these terms reads an input of cycle 0 no later than that input's entry says.
@@ -73,7 +71,6 @@ proof fn read_is_noted(table: Polyphase, n: Int, m: Int) {
   )
   weight_has_term(table.rows[phase].terms, offset)
   prove offset.floor_mod(table.inputs_per_cycle) == m.floor_mod(table.inputs_per_cycle)
-  prove offset.floor_div(table.inputs_per_cycle) == m.floor_div(table.inputs_per_cycle) - cycle
 }
 
 // An input in a later cycle has its last output just as many cycles later.
@@ -96,8 +93,6 @@ proof fn last_output_moves(table: Polyphase, input_size: Int, m: Int) {
 
   if entry is some(last) {
     prove are_readers(table.last_outputs, table.inputs_per_cycle, table.rows)
-    prove table.weight(last, m % table.inputs_per_cycle) != 0
-    weight_repeats(table, m / table.inputs_per_cycle, last, m % table.inputs_per_cycle)
     weight_sounds(table, input_size, Position { n: last + moved }, m)
   }
 }
@@ -119,7 +114,6 @@ proof fn last_cycle_is_enough(table: Polyphase, count: Int, input_size: Int) {
     }
 
     prove table.weight(later.outputs, later.inputs) == 0
-    weight_repeats(table, cycles, at.outputs, at.inputs)
   }
 }
 

@@ -48,9 +48,7 @@ proof fn divided_is_lowest(
   } by {
     larger = Whole { value: factor.value * common }
     divides_scaled(factor.value, below, common)
-    prove every at, term in terms { divides(larger.value, term.weight.value()) } by {
-      divides_scaled(factor.value, smaller[at].weight.value(), common)
-    }
+    prove every at, term in terms { divides(larger.value, term.weight.value()) }
   }
 }
 
@@ -66,7 +64,6 @@ proof fn opposite_is_lowest(terms: [Term], row: Row) {
   } by {
     prove every at, term in row.terms { divides(factor.value, term.weight.value()) } by {
       opposite = terms[at].weight.value()
-      divisors.divides_evenly(factor.value, opposite)
       divisors.divides_product(factor.value, -quotient(opposite, factor.value), term.weight.value())
     }
   }
@@ -83,11 +80,7 @@ proof fn cycle_is_no_longer(table: Polyphase, other: Polyphase) {
     other.weight(at.outputs + cycle.outputs, at.inputs + cycle.inputs)
         == other.weight(at.outputs, at.inputs)
       and other.below(at.outputs + cycle.outputs) == other.below(at.outputs)
-  } by {
-    weight_repeats(other, 1, at.outputs, at.inputs)
   }
-
-  repeats_alike(table, other, cycle)
 }
 
 // Whether the two tables have the same weights, this move apart, once each is divided by its
@@ -99,12 +92,6 @@ spec fn Polyphase.weighs_like(self, other: Polyphase, move: Move) -> Bool {
 spec fn Polyphase.weighs_like_at(self, other: Polyphase, move: Move, at: Move) -> Bool {
   (n, m) = (at.outputs + move.outputs, at.inputs + move.inputs)
   @weight(at.outputs, at.inputs) * other.below(n) == other.weight(n, m) * @below(at.outputs)
-}
-
-proof fn one_weighs_like(table: Polyphase, other: Polyphase, move: Move, at: Move) {
-  require table.weighs_like(other, move)
-
-  claim table.weighs_like_at(other, move, at)
 }
 
 // Whatever part of a row's denominator the other one lacks has to divide each of its weights.
@@ -120,22 +107,15 @@ proof fn denominator_is_no_larger(table: Polyphase, other: Polyphase, move: Move
   divisors.gcd_divides(below, other_below)
   (extra, rest) = (Whole { value: quotient(below, common) }, quotient(other_below, common))
   divisors.cancelling_leaves_coprime(below, other_below, common, extra.value, rest)
-  divisors.gcd_commutes(extra.value, rest)
   divisors.divides_product(extra.value, common, below)
   prove every at, term in row.terms { divides(extra.value, term.weight.value()) } by {
     m = cycle * table.inputs_per_cycle + term.offset
     twin = other.weight(n + move.outputs, m + move.inputs)
     weight_of_term(row.terms, at)
     weight_in_cycle(table, cycle, phase, term.offset)
-    one_weighs_like(table, other, move, Move { outputs: n, inputs: m })
-    prove term.weight.value() * other_below == twin * below
     cancels(rest * term.weight.value(), twin * extra.value, common)
     divisors.least_denominator(rest, extra.value, twin, term.weight.value())
   }
-
-  weight_in_cycle(table, cycle, phase, 0)
-  prove is_common_factor(extra.value, row.terms, row.denominator.value())
-  prove extra.value <= 1
 }
 
 // Rows in lowest terms write the same weights in the same way.
@@ -148,14 +128,10 @@ proof fn written_alike(table: Polyphase, other: Polyphase, move: Move, at: Move)
   claim table.weight(at.outputs, at.inputs) == other.weight(n, m)
 
   back = Move { outputs: -move.outputs, inputs: -move.inputs }
-  prove every cell: Move { other.weighs_like_at(table, back, cell) } by {
-    before = Move { outputs: cell.outputs - move.outputs, inputs: cell.inputs - move.inputs }
-    one_weighs_like(table, other, move, before)
-  }
 
+  // Neither denominator is larger than the other.
   denominator_is_no_larger(table, other, move, at.outputs)
   denominator_is_no_larger(other, table, back, n)
-  one_weighs_like(table, other, move, at)
 }
 
 // Whether the two tables respond alike to an impulse at position m.
@@ -175,11 +151,6 @@ pub proof fn responds_alike(table: Polyphase, other: Polyphase, m: Int, y: Signa
   } by {
     impulse_gives_weight(table, y, at.n, m)
     impulse_gives_weight(other, z, at.n, m)
-    cancels(
-      table.weight(at.n, m) * other.below(at.n),
-      other.weight(at.n, m) * table.below(at.n),
-      y.denominator * z.denominator,
-    )
   }
 }
 
@@ -199,8 +170,6 @@ proof fn responses_fix_weights(table: Polyphase, other: Polyphase) {
     times = max(0, -at.inputs)
     weight_repeats(table, times * other.inputs_per_cycle, at.outputs, at.inputs)
     weight_repeats(other, times * table.inputs_per_cycle, at.outputs, at.inputs)
-    n = Position { n: at.outputs + times * other.inputs_per_cycle * table.rows.size }
-    prove n.n == at.outputs + times * table.inputs_per_cycle * other.rows.size
   }
 }
 
@@ -227,13 +196,8 @@ pub proof fn simplest_is_unique(table: Polyphase, other: Polyphase) {
     twin = other.rows[phase]
     prove every at: Position { weight_at(row.terms, at.n) == weight_at(twin.terms, at.n) } by {
       matches_at(table, other, Move { outputs: phase, inputs: at.n })
-      weight_in_cycle(table, 0, phase, at.n)
-      weight_in_cycle(other, 0, phase, at.n)
     }
 
-    matches_at(table, other, Move { outputs: phase, inputs: 0 })
-    weight_in_cycle(table, 0, phase, 0)
-    weight_in_cycle(other, 0, phase, 0)
     same_weights_shift(row.terms, twin.terms, 0)
     same_numbers_same_row(row, twin)
   }
@@ -245,8 +209,4 @@ proof fn same_numbers_same_row(row: Row, other: Row) {
   claim row == other
 
   row.denominator.equals_by_value(other.denominator)
-  prove row.terms == other.terms
-  if row.narrow is some(narrow) and other.narrow is some(twin) {
-    prove every at in 0..narrow.size { narrow[at] == twin[at] }
-  }
 }
