@@ -128,15 +128,31 @@ fn Polyphase.aliasing_size(self, steady: Row) -> Fraction {
 fn Row.size_beyond_steady(self, phase: Size, steady: Row) -> Integer {
   claim result.value() == beyond_steady(@terms, @denominator.value(), phase, steady)
 
+  // What the denominators share is left out until the end, since it may be very long.
+  common = fraction.gcd(@denominator, steady.denominator)
+  own_scale = fraction.divide_exactly(steady.denominator, common)
+  steady_scale = fraction.divide_exactly(@denominator, common)
+
   var extra = Integer.from_int(0)
   for at, term in @terms {
-    invariant extra.value() == beyond_steady(@terms[..at], @denominator.value(), phase, steady)
+    invariant extra.value() * common.value()
+      == beyond_steady(@terms[..at], @denominator.value(), phase, steady)
 
-    average = weight_in(steady.terms, term.offset - phase).mul(@denominator)
-    extra = extra.add(term.weight.mul(steady.denominator).sub(average).abs()).sub(average.abs())
+    average = weight_in(steady.terms, term.offset - phase).mul(steady_scale)
+    change = term.weight.mul(own_scale).sub(average)
+    proof growth_scales(
+      term.weight.value(),
+      @denominator.value(),
+      steady,
+      term.offset - phase,
+      change.value(),
+      average.value(),
+      common.value(),
+    )
+    extra = extra.add(change.abs()).sub(average.abs())
   }
 
-  extra
+  extra.mul(common)
 }
 
 fn weight_in(row: [Term], offset: Int) -> Integer {

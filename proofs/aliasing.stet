@@ -9,6 +9,21 @@ spec fn growth(weight: Int, below: Int, steady: Row, offset: Int) -> Int {
   magnitude(weight * steady.denominator.value() - average) - magnitude(average)
 }
 
+proof fn growth_scales(
+  weight: Int,
+  below: Int,
+  steady: Row,
+  offset: Int,
+  change: Int,
+  average: Int,
+  scale: Int,
+) {
+  require scale > 0, average * scale == weight_at(steady.terms, offset) * below
+  require (change + average) * scale == weight * steady.denominator.value()
+
+  claim growth(weight, below, steady, offset) == (magnitude(change) - magnitude(average)) * scale
+}
+
 spec fn beyond_steady(row: [Term], below: Int, phase: Int, steady: Row) -> Int {
   row.sum(term => growth(term.weight.value(), below, steady, term.offset - phase))
 }
