@@ -44,7 +44,7 @@ None.
 - The limits on memory, nesting and positions are those that README.md gives under Sizes. There's no
   limit for the caller to set, and there are no wider positions.
 - Converters in series reduce in about the time and memory that joining their tables takes, however
-  their stages are listed. A chain that fits with its stages joined in turn is never `TooLarge`.
+  their stages are listed.
 - A converter with a divisor for each phase reduces, runs, gives its peak and is shortened in a few
   times the time and memory of one with a single divisor, at most.
 - A run, with its tail or without, costs what its own input and outputs need, however large the rest

@@ -123,11 +123,28 @@ fn main() {
 ```
 
 ## Sizes
-In bench/main.stet, converting a million 16-bit samples from 44.1 to 48 kHz, at 64 weights per output, takes about 0.25 s. It's some 60 times slower once the weights or the samples, over a common denominator, outgrow 64 bits. A sum that outgrows 128 bits slows just that one output. Reducing a converter from 44,100 to 44,101 Hz, which has 2.8 million weights, takes a few seconds. The lattice below takes about a millisecond. A report on a table of 3 million weights takes about 2 s, and its peak 0.25 s. Shortening it takes about 0.3 s at 15 places, and 1.5 s at 1,000.
+These times were measured on one machine, most of them by bench/main.stet.
 
-- **Memory.** A table has a row for each phase, so `upsample(n)` needs memory for n rows while it's reduced. Sums of branches need a row for each phase of their common cycle. The aliasing part of a `split` can have a weight for each phase at each of the system's lags, which is n² for holding a sample n times. A report doesn't build it. Long delays and large `downsample` factors cost nothing in a table, but `run_with_tail` lists every sample of a delay. Running out of memory stops the program, so set your own limit on a factor or a delay that comes from outside.
-- **`TooLarge`.** A call fails with it if a position passes 2^56, or a list would pass 2^48 items. That includes positions between stages, and in `round_trip` the response to any impulse of the first cycle or at the start of the next, even if the answer itself would fit. It also includes the positions of a peak's output and test input, and in `split` and `damage_report` the lag of any weight.
-- **Many stages or branches.** Each one rebuilds the table so far. A filter that's written as 10,000 branches takes seconds to reduce, and `filter` is far quicker. Branches that are nested more than some 100,000 deep overflow the stack, which panics.
+| Job | Time |
+|-|-|
+| Converting a million 16-bit samples from 44.1 to 48 kHz, at 64 weights per output | 0.4 s |
+| Reducing a converter from 44,100 to 44,101 Hz, which has 2.8 million weights | 1.5 s, and 800 MB |
+| Running 5,000 clips of 256 samples through that, with their tails or without | 0.3 s |
+| Shortening it to 15 places, or to 1,000 | 0.3 s, or 0.7 s |
+| The peak of a table that large, or its report | 0.05 s, or 2 s |
+| Reducing a chain from 44,100 to 44,101 Hz and back, at 2 weights per output each way | 0.15 s |
+| Reducing 44,100 to 44,101 Hz at 6 weights per output, with each phase divided by its own sum | 0.1 s |
+| Reducing 44.1 to 384 kHz at 64 such weights of 15 digits, and running a second of sound | 0.2 s |
+| The lattice below | 1 ms |
+
+- **Running.** A run costs what its own input and outputs need, however large the rest of the table is. It's quickest when each phase's weights, over that phase's own denominator, fit in 64 bits, and so do the samples over a common one. Then it allocates little more than its outputs and a machine integer for each input sample. A phase with wider weights is 60 to 100 times slower at 80 bits, and slower still as they grow. Wider samples slow the whole run about as much. A sum that outgrows 128 bits slows just that one output.
+- **Converters in series** reduce in about the time and memory of joining their tables, whether you join them whole or list their stages. A converter here is any upsamplings, at most one filter or sum of branches, and then any downsamplings, with delays and gains anywhere among them. An upsampling with two filters before the next downsampling is slow after an earlier converter, since it multiplies the phases of the table so far: from 44.1 to 192 kHz and back takes a minute that way, and 44,100 to 44,101 Hz runs out of memory. Write the two filters as one, or reduce each converter and join the tables, as in `there.reduce().then(back.reduce())`.
+- **A divisor for each phase** costs about what one for them all does, if the filter follows its upsampling in the same chain, with only delays and gains between. Such a filter by itself, or alone in a branch, is one phase whose denominator is as long as all the divisors put together, and with 44,101 of them it runs out of memory. So reduce it together with its upsampling, and give each branch its own. An average over all those phases needs numbers that long too, so `damage_report` and `split` stay slow. A report on two such converters, from 44,100 to 44,101 Hz and back, takes half a minute, and the aliasing part of a split needs memory for such a number in each of its weights.
+- **Memory.** A table has a row for each phase. `upsample(n)` needs memory for n rows while it's reduced, at some 25 bytes each. After a table of p phases it needs p × n, unless it starts a converter that ends with a downsampling. Sums of branches need a row for each phase of their common cycle. The aliasing part of a `split` can have a weight for each phase at each of the system's lags, which is n² for holding a sample n times. A report doesn't build it. Long delays and large `downsample` factors cost nothing in a table, but `run_with_tail` lists every sample of a delay. Running out of memory stops the program, so set your own limit on a factor or a delay that comes from outside.
+- **`TooLarge`.** A call fails with it if a position passes 2^56, or a list would pass 2^48 items. That includes positions between stages, though a converter is refused only if it's too large both as one table and with its stages joined in turn. In `round_trip` it includes the response to any impulse of the first cycle or at the start of the next, even if the answer itself would fit. It also includes the positions of a peak's output and test input, and in `split` and `damage_report` the lag of any weight.
+- **Many stages or branches.** Each one rebuilds the table so far. A filter that's written as 10,000 branches takes seconds to reduce, and `filter` is far quicker.
+- **Build a long chain from its start.** Write `sum = sum.plus(branch)` and `chain = chain.then(stage)`, or use `in_parallel` and `in_series`. The other way round, as in `sum = branch.plus(sum)`, moves all that's been built at each step. For 50,000 branches that takes 7 s in place of 0.01 s.
+- **Nesting.** Every call works on branches that are nested 50,000 deep. Deeper ones may overflow the stack, which panics, and `run_stage_by_stage` does so before 90,000.
 - **Lattices.** A chain that's used twice is copied, so a lattice of chains doubles in size with each step. Write it on tables, which stay as small as the filters that they stand for:
 
 ```stet
@@ -165,7 +182,7 @@ The proofs measure a chain by the textbook definitions in signal.stet and meanin
 - Putting two tables in series, or adding or subtracting them, never fails with `TooLarge` if their cycles and delays are within 2^24 samples.
 - On a table, `run_with_tail` fails only if its output would pass 2^48 samples. `round_trip` fails only if an impulse in the first cycle, or at the start of the next, comes out past position 2^56.
 - `run` and `run_with_tail` compute just as many outputs as they return. Over whole cycles, they multiply a weight by a sample no more often than the table's `multiplications_per_output()` says.
-- They multiply in machine integers whenever the numbers fit in 64 bits. With the weights over one denominator and the samples over another, that means every numerator, and the samples' denominator.
+- They multiply in machine integers whenever the numbers fit in 64 bits. With each phase's weights over one denominator and all the samples over another, that means every numerator, and the samples' denominator.
 
 Those last two count calls of the functions that add up an output and that multiply a weight by a sample (polyphase/work.stet), and no other work.
 
@@ -189,11 +206,14 @@ Those last two count calls of the functions that add up an output and that multi
 - A report's distortion, and that a peak's test input lists no sample that its output doesn't read (tests/measures.tests has the model).
 - That a peak, a split or a report is `TooLarge` only as Sizes says, and that a report takes no time for long delays or a large aliasing part.
 - That shortening takes no time for long delays (tests/shortening.tests).
-- That running allocates little more than its outputs need, when the numbers fit in machine integers (tests/work.tests).
+- That running allocates as Sizes says (tests/work.tests), and that a short run costs little on a large table (tests/clips.tests and test/clips.stet).
+- That converters in series cost about what joining their tables does, and that a chain isn't `TooLarge` if its stages fit when they're joined in turn (tests/converters.tests).
+- That a divisor for each phase costs about what one for them all does (tests/gains.tests).
+- That every call works on branches that are nested 50,000 deep (tests/nesting.tests).
 - That a long filter takes no time for inserted zeros, or for the silence around its input (tests/speed.tests).
 - A chain's count of multiplications as written, and so that a difference costs the same as a sum.
 - `run_stage_by_stage`, `to_float`, printing and parsing. That includes how a report is rounded for print, and exponents.
 
-The times under Sizes are measured by hand, and no test checks them.
+The times under Sizes are measured by hand. The only one that's checked is that the clips take under ten times as long as one list.
 
 **Checked on every call:** cancelling a common factor leaves no remainder, and a peak's positions and a report's delay aren't negative. A factor below 1, a negative delay, a number of places outside 0 to 1,000, a denominator of 0 or `in_parallel([])` is the caller's mistake, and panics. For a factor or a number of places that comes from outside, `Factor.of(n)` or `Places.of(n)` returns none instead.

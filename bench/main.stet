@@ -1,7 +1,8 @@
 // Times the package at the sizes of real audio work.
 
 import multirate {
-  Chain, Fraction, delay, downsample, filter, identity, in_parallel, in_series, upsample,
+  Chain, Fraction, delay, downsample, filter, fraction_filter, identity, in_parallel, in_series,
+  upsample,
 }
 import random
 
@@ -19,6 +20,13 @@ fn lattice(steps: Size) -> multirate.Polyphase {
   }
 
   upper
+}
+
+// Returns a converter whose phases are each divided by their own sum.
+fn levelled(up: Size, down: Size, taps: Size, first: Int) -> Chain {
+  sums = List.filled_by(up, phase => List.filled_by(taps, k => first + phase + k * up).sum())
+  weights = List.filled_by(up * taps, lag => Fraction(first + lag, sums[lag % up]))
+  in_series([upsample(up), fraction_filter(weights), downsample(down)])
 }
 
 fn timed(name: Str, work: fn() -> Text fails multirate.RateMismatch | multirate.TooLarge) {
@@ -48,6 +56,25 @@ fn main() {
   for places in [15, 1000] {
     timed("shorten it to {places} places", () => "rate {long_table.shortened(places).rate()}")
   }
+
+  timed("run 5,000 clips through it, with their tails", () => {
+    "{List.filled_by(5000, n => long_table.run_with_tail(sound[n..n + 256]).size).sum()} outputs"
+  })
+
+  there = in_series([upsample(44_101), random_filter(edit rng, 88_202), downsample(44_100)])
+  back = in_series([upsample(44_100), random_filter(edit rng, 88_202), downsample(44_101)])
+  timed("reduce there and back", () => "{there.then(back).reduce().outputs_per_cycle()} phases")
+
+  level = levelled(44_101, 44_100, 6, 1)
+  timed(
+    "reduce with a gain of 1 in each phase",
+    () => "{level.reduce().outputs_per_cycle()} phases",
+  )
+  fine = levelled(1280, 147, 64, 10_000_000_000_000)
+  timed(
+    "reduce and run a second at 384 kHz",
+    () => "{fine.reduce().run(sound[..44_100]).size} outputs",
+  )
 
   bank = in_parallel(List.filled_by(32, _ => {
     in_series([
