@@ -26,7 +26,7 @@ pub type Offset = Int where -(1 << 56) <= it <= 1 << 56
 // denominator.
 pub type Polyphase {
   pub readonly inputs_per_cycle: Factor,
-  rows: List<Frozen<Row>>,
+  rows: List<Row>,
 
   // This follows from the rows, and saves a run from reading them all. It's boxed because each
   // level of nested branches keeps several tables on the stack.
@@ -60,7 +60,7 @@ pub RateMismatch is Shown {
   }
 }
 
-fn of_rows(inputs_per_cycle: Factor, take rows: List<Frozen<Row>>) -> Polyphase {
+fn of_rows(inputs_per_cycle: Factor, take rows: List<Row>) -> Polyphase {
   proved require rows.size >= 1
 
   claim result.inputs_per_cycle == inputs_per_cycle and result.rows == old rows
@@ -74,7 +74,13 @@ pub fn of_delay(count: Size) -> Polyphase {
   claim every x: Signal { result.turns(x, delayed(x, count)) }
   claim result.is_simplest()
 
-  of_rows(1, [Frozen.of(copy_of(-count))])
+  // Claims compare tables with this one, and it's only known to return if it's built without a
+  // loop.
+  rows: List<Row> = [copy_of(-count)]
+  var last_outputs = LastOutputs()
+  last_outputs[0] = count
+  proof term_is_read(1, rows, 0, 0, count)
+  Polyphase { inputs_per_cycle: 1, rows, last_outputs: Box.of(last_outputs) }
 }
 
 pub fn of_downsample(factor: Factor) -> Polyphase {
@@ -83,7 +89,7 @@ pub fn of_downsample(factor: Factor) -> Polyphase {
     downsample_turns(result, x)
   }
 
-  of_rows(factor, [Frozen.of(copy_of(0))])
+  of_rows(factor, [copy_of(0)])
 }
 
 pub fn of_upsample(factor: Factor) -> Polyphase fails TooLarge {
@@ -96,7 +102,7 @@ pub fn of_upsample(factor: Factor) -> Polyphase fails TooLarge {
   }
 
   if factor > Size.max_items() { fail TooLarge {} }
-  of_rows(1, rows_by(factor, phase => if phase == 0 { copy_of(0) } else { silent_row() }))
+  of_rows(1, List.filled_by(factor, phase => if phase == 0 { copy_of(0) } else { silent_row() }))
 }
 
 // Returns the row that makes output n.

@@ -15,7 +15,7 @@ pub fn Polyphase.then(self, next: Polyphase) -> Polyphase fails TooLarge {
   (own_cycles, next_cycles) = cycles_to_meet(@rows.size, next.inputs_per_cycle)
   inputs_per_cycle = position(own_cycles, @inputs_per_cycle, 0)
   silences = @silences()
-  rows = rows_by(row_count(next_cycles, next), n => @row_through(next, n, silences))
+  rows = List.filled_by(row_count(next_cycles, next), n => @row_through(next, n, silences))
   whole = of_rows(inputs_per_cycle, rows)
   proof series_turns(whole, self, next, own_cycles, next_cycles)
   whole.simplest()
@@ -59,7 +59,7 @@ pub fn sum(left: Polyphase, right: Polyphase) -> Polyphase fails TooLarge {
 
   (left_cycles, right_cycles) = cycles_to_meet(left.rows.size, right.rows.size)
   inputs_per_cycle = position(left_cycles, left.inputs_per_cycle, 0)
-  rows = rows_by(row_count(left_cycles, left), n => row_of_sum(left, right, n))
+  rows = List.filled_by(row_count(left_cycles, left), n => row_of_sum(left, right, n))
   prove every n, row in rows { is_row_of_sum(row, left, right, n) }
   whole = of_rows(inputs_per_cycle, rows)
   proof sum_turns(whole, left, right, left_cycles, right_cycles)
@@ -87,14 +87,14 @@ fn row_of_sum(left: Polyphase, right: Polyphase, n: Size) -> Row fails TooLarge 
   claim if succeeds { is_row_of_sum(result, left, right, n) }
 
   (left_row, right_row) = (left.row_for(n), right.row_for(n))
-  if left_row.terms.is_empty() and right_row.terms.is_empty() { return silent_row() }
+  if left_row.terms().is_empty() and right_row.terms().is_empty() { return silent_row() }
 
   var weights = Weights()
-  left.add_output(n, right_row.denominator, edit weights)
-  right.add_output(n, left_row.denominator, edit weights)
-  row = Row(terms_of(weights), left_row.denominator.mul(right_row.denominator))
-  prove left.below(n) == left_row.denominator.value()
-    and right.below(n) == right_row.denominator.value()
+  left.add_output(n, right_row.denominator(), edit weights)
+  right.add_output(n, left_row.denominator(), edit weights)
+  row = Row(terms_of(weights), left_row.denominator().mul(right_row.denominator()))
+  prove left.below(n) == left_row.denominator().value()
+    and right.below(n) == right_row.denominator().value()
   proof weights_make_row_of_sum(row, left, right, n, weights)
   row
 }
@@ -112,7 +112,7 @@ internal fn Polyphase.negated(self) -> Polyphase {
     }
   }
 
-  opposite = of_rows(@inputs_per_cycle, rows_by(@rows.size, phase => @rows[phase].negated()))
+  opposite = of_rows(@inputs_per_cycle, List.filled_by(@rows.size, phase => @rows[phase].negated()))
   proof opposite_turns(opposite, self)
   opposite
 }
@@ -123,7 +123,7 @@ fn Polyphase.silences(self) -> List<Size> {
 
   var silences = List<Size>()
   for row in @rows {
-    silences.push(if row.terms.is_empty() { (silences.last() else 0) + 1 } else { 0 })
+    silences.push(if row.terms().is_empty() { (silences.last() else 0) + 1 } else { 0 })
   }
 
   silences
@@ -145,20 +145,20 @@ fn Polyphase.row_through(self, next: Polyphase, n: Size, silences: [Size]) -> Ro
 
   var common = Integer.from_int(1)
   for term in heard {
-    common = fraction.common_multiple(common, @row_for(term.offset).denominator)
+    common = fraction.common_multiple(common, @row_for(term.offset).denominator())
   }
 
   var weights = Weights()
   for at, term in heard {
     invariant @feeds(weights, common.value(), heard[..at])
 
-    scale = fraction.rescaled(term.weight, @row_for(term.offset).denominator, common)
+    scale = fraction.rescaled(term.weight, @row_for(term.offset).denominator(), common)
     spec before = weights
     @add_output(term.offset, scale, edit weights)
     proof feeds_one_more(self, weights, before, common.value(), heard[..at + 1], scale.value())
   }
 
-  row = Row(terms_of(weights), common.mul(next.row_for(n).denominator))
+  row = Row(terms_of(weights), common.mul(next.row_for(n).denominator()))
   proof fed_row_goes_through(row, self, next, n, weights, common.value(), heard)
   row
 }
@@ -174,10 +174,14 @@ fn Polyphase.heard_terms(self, next: Polyphase, n: Size, silences: [Size]) -> Li
   }
 
   claim if succeeds {
-    @hears(result, next.rows[n % next.rows.size].terms, n / next.rows.size * next.inputs_per_cycle)
+    @hears(
+      result,
+      next.rows[n % next.rows.size].terms(),
+      n / next.rows.size * next.inputs_per_cycle,
+    )
   }
 
-  (cycle, terms) = (n / next.rows.size, next.rows[n % next.rows.size].terms[..])
+  (cycle, terms) = (n / next.rows.size, next.rows[n % next.rows.size].terms()[..])
   var heard = List<Term>(), at = 0
   while at < terms.size {
     // The terms that have been left out so far meet only silence.
@@ -221,7 +225,7 @@ fn Polyphase.add_output(self, n: Int, scale: Integer, edit weights: Weights) fai
   }
 
   cycle = n.floor_div(@rows.size)
-  row = @rows[n.floor_mod(@rows.size)].terms
+  row = @rows[n.floor_mod(@rows.size)].terms()
   for at, term in row {
     invariant every w: Window {
       weighed(weights, w.input, w.start)

@@ -34,10 +34,10 @@ internal fn Polyphase.then_filter(self, weights: [Fraction]) -> Polyphase fails 
 fn Polyphase.grid(self) -> Grid {
   claim @is_on(result, @rows.size)
 
-  start = @rows.find_where(row => not row.terms.is_empty()) else 0
+  start = @rows.find_where(row => not row.terms().is_empty()) else 0
   var spacing: Factor = @rows.size
   for phase, row in @rows {
-    if row.terms.is_empty() { continue }
+    if row.terms().is_empty() { continue }
     closer = spacing.gcd(phase - start)
     proof closer_grid_holds(self, Grid { start, spacing }, Grid { start, spacing: closer }, phase)
     spacing = closer
@@ -53,7 +53,8 @@ fn of_filter(weights: [Fraction], grid: Grid) -> Polyphase {
     if grid.holds(x) { result.turns(x, filtered(x, weights)) }
   }
 
-  table = of_rows(grid.spacing, rows_by(grid.spacing, phase => filter_row(weights, grid, phase)))
+  table =
+    of_rows(grid.spacing, List.filled_by(grid.spacing, phase => filter_row(weights, grid, phase)))
   prove every x: Signal {
     if grid.holds(x) { table.turns(x, filtered(x, weights)) }
   } by {

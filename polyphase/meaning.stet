@@ -97,11 +97,11 @@ pub spec fn Polyphase.has_peak(self, peak: Peak) -> Bool {
 // Whether this is the most that the sizes of one phase's weights add up to.
 pub spec fn Polyphase.has_largest_row(self, size: Fraction) -> Bool {
   (any row in @rows {
-    size.stands_for(row_size(row.terms), row.denominator.value())
+    size.stands_for(row_size(row.terms()), row.denominator().value())
   })
     and every row in @rows {
-      row_size(row.terms) * size.denominator.value()
-        <= size.numerator.value() * row.denominator.value()
+      row_size(row.terms()) * size.denominator.value()
+        <= size.numerator.value() * row.denominator().value()
     }
 }
 
@@ -185,7 +185,7 @@ spec fn Polyphase.below(self, n: Int) -> Int {
 
   claim result > 0
 
-  @rows[n.floor_mod(@rows.size)].denominator.value()
+  @rows[n.floor_mod(@rows.size)].denominator().value()
 }
 
 // Returns output n before it's divided by its denominator, if cycle 0 begins at `start`.
@@ -193,7 +193,7 @@ spec fn Polyphase.total(self, input: [Int], start: Int, n: Int) -> Int {
   opaque
 
   row = @rows[n.floor_mod(@rows.size)]
-  dot(row.terms, input, start + n.floor_div(@rows.size) * @inputs_per_cycle)
+  dot(row.terms(), input, start + n.floor_div(@rows.size) * @inputs_per_cycle)
 }
 
 spec fn dot(row: [Term], input: [Int], start: Int) -> Int {
@@ -202,17 +202,17 @@ spec fn dot(row: [Term], input: [Int], start: Int) -> Int {
 
 // Whether the taps are the same filter as the row, in the same order.
 spec fn are_taps_of(taps: [Tap], row: Row) -> Bool {
-  taps.size == row.terms.size and every at, term in row.terms {
+  taps.size == row.terms().size and every at, term in row.terms() {
     taps[at].offset == term.offset
-      and taps[at].weight.stands_for(term.weight.value(), row.denominator.value())
+      and taps[at].weight.stands_for(term.weight.value(), row.denominator().value())
   }
 }
 
 // Whether the row is the same filter as these terms over this denominator.
 spec fn Row.stands_for(self, terms: [Term], denominator: Int) -> Bool {
   every w: Window {
-    dot(@terms, w.input, w.start) * denominator
-      == dot(terms, w.input, w.start) * @denominator.value()
+    dot(@terms(), w.input, w.start) * denominator
+      == dot(terms, w.input, w.start) * @denominator().value()
   }
 }
 
@@ -222,7 +222,7 @@ spec data Window { input: [Int], start: Int }
 // Whether the cycle is at most 2^24 samples long on either side, and no term reaches further.
 pub spec fn Polyphase.is_modest(self) -> Bool {
   @rows.size <= 1 << 24 and @inputs_per_cycle <= 1 << 24 and every row in @rows {
-    every term in row.terms { -(1 << 24) <= term.offset <= 1 << 24 }
+    every term in row.terms() { -(1 << 24) <= term.offset <= 1 << 24 }
   }
 }
 
@@ -240,7 +240,7 @@ spec fn has_no_zeros(row: [Term]) -> Bool {
 spec fn Polyphase.weight(self, n: Int, m: Int) -> Int {
   opaque
 
-  weight_at(@rows[n.floor_mod(@rows.size)].terms, m - n.floor_div(@rows.size) * @inputs_per_cycle)
+  weight_at(@rows[n.floor_mod(@rows.size)].terms(), m - n.floor_div(@rows.size) * @inputs_per_cycle)
 }
 
 spec fn weight_at(row: [Term], offset: Int) -> Int {
@@ -277,8 +277,8 @@ spec fn Polyphase.lag_below(self, phases: Int) -> Int {
 // Whether the row's weight at each lag is the average over this table's phases.
 spec fn Polyphase.has_average(self, row: Row) -> Bool {
   every lag: Position {
-    weight_at(row.terms, -lag.n) * (@lag_below(@rows.size) * @rows.size)
-      == @lag_total(@rows.size, lag.n) * row.denominator.value()
+    weight_at(row.terms(), -lag.n) * (@lag_below(@rows.size) * @rows.size)
+      == @lag_total(@rows.size, lag.n) * row.denominator().value()
   }
 }
 
@@ -343,7 +343,7 @@ spec fn Polyphase.is_in_lowest_terms(self) -> Bool {
   every row in @rows { row.is_in_lowest_terms() }
 }
 
-spec fn Row.is_in_lowest_terms(self) -> Bool { are_lowest_terms(@terms, @denominator.value()) }
+spec fn Row.is_in_lowest_terms(self) -> Bool { are_lowest_terms(@terms(), @denominator().value()) }
 
 spec fn are_lowest_terms(terms: [Term], denominator: Int) -> Bool {
   opaque

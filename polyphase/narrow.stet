@@ -16,14 +16,14 @@ fn Polyphase.narrow_output(
   input: [Fraction],
   n: Size,
 ) -> Fraction {
-  proved require narrows(terms, @rows[n % @rows.size].terms), narrow.holds(input)
+  proved require narrows(terms, @rows[n % @rows.size].terms()), narrow.holds(input)
 
   claim @is_output(result, input, n)
 
   (row, start) = (@rows[n % @rows.size], n / @rows.size * @inputs_per_cycle)
-  (from, to) = terms_on_input(row.terms, start, input.size)
+  (from, to) = terms_on_input(row.terms(), start, input.size)
   total = narrow_sum(terms[from..to], narrow.numerators, start)
-  sample = Fraction.of_big(total, row.denominator.mul_int(narrow.denominator))
+  sample = Fraction.of_big(total, row.denominator().mul_int(narrow.denominator))
   proof narrow_output_holds(self, sample, terms, from, to, narrow, input, n)
   sample
 }

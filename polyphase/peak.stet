@@ -12,9 +12,9 @@ pub fn Polyphase.peak(self) -> Peak fails TooLarge {
   claim if succeeds { @has_largest_row(result.size) }
 
   phase = @peak_phase()
-  (terms, cycle) = (@rows[phase].terms[..], @first_full_cycle(phase))
+  (terms, cycle) = (@rows[phase].terms()[..], @first_full_cycle(phase))
   input = List.filled_by(terms.size, n => @test_sample(cycle, terms[terms.size - 1 - n]))
-  size = Fraction.of_big(size_of(terms), @rows[phase].denominator)
+  size = Fraction.of_big(size_of(terms), @rows[phase].denominator())
   peak = Peak { size, at: position(cycle, @rows.size, phase), input }
   proof peak_holds(self, peak, phase)
   peak
@@ -34,13 +34,13 @@ fn Polyphase.test_sample(self, cycle: Int, term: Term) -> Sample fails TooLarge 
 fn Polyphase.peak_phase(self) -> Size {
   claim @leads(result, @rows.size)
 
-  var best: Size = 0, largest = size_of(@rows[0].terms)
+  var best: Size = 0, largest = size_of(@rows[0].terms())
   for phase in 1..@rows.size {
-    invariant @leads(best, phase) and largest.value() == row_size(@rows[best].terms)
+    invariant @leads(best, phase) and largest.value() == row_size(@rows[best].terms())
 
-    size = size_of(@rows[phase].terms)
+    size = size_of(@rows[phase].terms())
     order =
-      fraction.compare_ratios(size, @rows[phase].denominator, largest, @rows[best].denominator)
+      fraction.compare_ratios(size, @rows[phase].denominator(), largest, @rows[best].denominator())
     if order > 0 or order == 0 and @first_full_cycle(phase) < @first_full_cycle(best) {
       proof takes_the_lead(self, best, phase)
       (best, largest) = (phase, size)
@@ -54,7 +54,7 @@ fn Polyphase.peak_phase(self) -> Size {
 fn Polyphase.first_full_cycle(self, phase: Size) -> Int {
   claim result == @full_from(phase)
 
-  oldest = @rows[phase].terms.last() else return 0
+  oldest = @rows[phase].terms().last() else return 0
   (-oldest.offset).ceil_div(@inputs_per_cycle)
 }
 

@@ -17,7 +17,7 @@ fn Row.taps(self) -> List<Tap> {
   claim are_taps_of(result, self)
 
   var taps = List<Tap>()
-  for term in @terms {
+  for term in @terms() {
     taps.push(Tap { offset: term.offset, weight: @weight_of(term) })
   }
 
@@ -33,7 +33,7 @@ pub fn Polyphase.multiplications_per_output(self) -> Fraction {
     weights_of_cycles(self, cycles)
   }
 
-  Fraction(@rows.sum(row => row.terms.size), @rows.size)
+  Fraction(@rows.sum(row => row.terms().size), @rows.size)
 }
 
 // Writes an equation for each phase, such as "y[2k+1] = 1/2 x[3k+1] - x[3k]".

@@ -45,7 +45,7 @@ pub fn Polyphase.damage_report(self) -> DamageReport fails NotRateOne | TooLarge
   }
 
   steady = @averaged()
-  largest = largest_term(steady.terms)
+  largest = largest_term(steady.terms())
   delay = Size.of(-largest.offset) else panic("nothing looks ahead")
   plain = of_delay(delay)
   error = difference(self, plain)
@@ -54,8 +54,8 @@ pub fn Polyphase.damage_report(self) -> DamageReport fails NotRateOne | TooLarge
     gain: steady.weight_of(largest),
     worst_error: error.peak(),
     distortion: Fraction.of_big(
-      size_of(steady.terms).sub(largest.weight.abs()),
-      steady.denominator,
+      size_of(steady.terms()).sub(largest.weight.abs()),
+      steady.denominator(),
     ),
     aliasing: @aliasing_size(steady),
   }
@@ -104,20 +104,20 @@ fn largest_term(row: [Term]) -> Term {
 fn Polyphase.aliasing_size(self, steady: Row) -> Fraction {
   claim @has_aliasing(steady, result)
 
-  steady_size = size_of(steady.terms)
+  steady_size = size_of(steady.terms())
   var worst: Size = 0, largest = Integer.from_int(0)
   for phase, row in @rows {
     invariant @is_most_aliased(worst, largest.value(), steady, phase)
 
-    size = steady_size.mul(row.denominator).add(row.size_beyond_steady(phase, steady))
-    if fraction.compare_ratios(size, row.denominator, largest, @rows[worst].denominator) > 0 {
+    size = steady_size.mul(row.denominator()).add(row.size_beyond_steady(phase, steady))
+    if fraction.compare_ratios(size, row.denominator(), largest, @rows[worst].denominator()) > 0 {
       proof is_more_aliased(self, worst, largest.value(), steady, phase)
       (worst, largest) = (phase, size)
     }
   }
 
   spec most = largest.value()
-  size = Fraction.of_big(largest, @rows[worst].denominator.mul(steady.denominator))
+  size = Fraction.of_big(largest, @rows[worst].denominator().mul(steady.denominator()))
   proof most_aliased_has_aliasing(self, worst, most, steady, size)
   size
 }
@@ -126,23 +126,23 @@ fn Polyphase.aliasing_size(self, steady: Row) -> Fraction {
 // the two rows' denominators. Their weights are the same size, except at the lags where this row
 // has a term.
 fn Row.size_beyond_steady(self, phase: Size, steady: Row) -> Integer {
-  claim result.value() == beyond_steady(@terms, @denominator.value(), phase, steady)
+  claim result.value() == beyond_steady(@terms(), @denominator().value(), phase, steady)
 
   // What the denominators share is left out until the end, since it may be very long.
-  common = fraction.gcd(@denominator, steady.denominator)
-  own_scale = fraction.divide_exactly(steady.denominator, common)
-  steady_scale = fraction.divide_exactly(@denominator, common)
+  common = fraction.gcd(@denominator(), steady.denominator())
+  own_scale = fraction.divide_exactly(steady.denominator(), common)
+  steady_scale = fraction.divide_exactly(@denominator(), common)
 
   var extra = Integer.from_int(0)
-  for at, term in @terms {
+  for at, term in @terms() {
     invariant extra.value() * common.value()
-      == beyond_steady(@terms[..at], @denominator.value(), phase, steady)
+      == beyond_steady(@terms()[..at], @denominator().value(), phase, steady)
 
-    average = weight_in(steady.terms, term.offset - phase).mul(steady_scale)
+    average = weight_in(steady.terms(), term.offset - phase).mul(steady_scale)
     change = term.weight.mul(own_scale).sub(average)
     proof growth_scales(
       term.weight.value(),
-      @denominator.value(),
+      @denominator().value(),
       steady,
       term.offset - phase,
       change.value(),

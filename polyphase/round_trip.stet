@@ -48,8 +48,8 @@ fn Polyphase.pure_delay(self) -> Size? {
   }
 
   [row] = @rows else return none
-  if @inputs_per_cycle != 1 or not fraction.is_one(row.denominator) { return none }
-  [term] = row.terms else return none
+  if @inputs_per_cycle != 1 or not fraction.is_one(row.denominator()) { return none }
+  [term] = row.terms() else return none
   if fraction.is_one(term.weight) { Size.of(-term.offset) } else { none }
 }
 
@@ -100,9 +100,9 @@ fn Polyphase.impulse_responses(self) -> Responses fails TooLarge {
     invariant @are_weights(responses) and @lists_phases(responses, phase)
 
     spec before = responses
-    for index, term in row.terms {
+    for index, term in row.terms() {
       invariant @are_weights(responses)
-        and @adds_terms(responses, before, phase, row.terms[..index])
+        and @adds_terms(responses, before, phase, row.terms()[..index])
 
       @add_responses(phase, term, edit responses)
     }
@@ -121,7 +121,7 @@ fn Polyphase.impulse_responses(self) -> Responses fails TooLarge {
 fn Polyphase.add_responses(self, phase: Size, term: Term, edit responses: Responses)
     fails TooLarge {
   proved require phase < @rows.size
-    and weight_at(@rows[phase].terms, term.offset) == term.weight.value()
+    and weight_at(@rows[phase].terms(), term.offset) == term.weight.value()
   proved require term.weight.value() != 0 and @are_weights(responses)
 
   claim @are_weights(responses)

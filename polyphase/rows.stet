@@ -2,20 +2,46 @@
 
 part of polyphase
 
+// Most of an upsampled table's rows are silent, and those take no memory of their own.
+type Row { sounding: Box<SoundingRow>? }
+
 // A row's weights are its terms' over its denominator, in lowest terms. Each row has its own, since
 // one that suited every phase could be as long as all of theirs put together. The terms are listed
 // newest first, with no offset twice and no weight of 0.
-type Row {
+type SoundingRow {
   terms: List<Term>,
   denominator: Integer,
   narrow: List<NarrowTerm>?,  // The same terms in machine integers, if they fit.
 }
-  claim @denominator.value() > 0
+  claim @terms.size > 0 and @denominator.value() > 0
   claim is_newest_first(@terms) and has_no_zeros(@terms)
   claim if is_big_gcd_right() { are_lowest_terms(@terms, @denominator.value()) }
   claim is_narrow_form(@narrow, @terms)
 
 data Term { offset: Offset, weight: Integer }
+
+const silent_denominator = Integer.from_int(1)
+
+fn Row.terms(self) -> [Term] {
+  claim is_newest_first(result) and has_no_zeros(result)
+
+  if @sounding is some(row) { row.terms } else { [] }
+}
+
+fn Row.denominator(self) -> read Integer {
+  claim result.value() > 0
+  claim if is_big_gcd_right() { are_lowest_terms(@terms(), result.value()) }
+
+  if @sounding is some(row) { row.denominator } else { silent_denominator }
+}
+
+fn Row.narrow(self) -> [NarrowTerm]? {
+  claim if result is some(narrow) { narrows(narrow, @terms()) }
+  claim if @terms().all(term => fits(term.weight.value())) { result is not none }
+
+  some(row) = @sounding else return []
+  if row.narrow is some(narrow) { narrow[..] } else { none }
+}
 
 // Cancels any factor that's common to the weights and the denominator.
 fn Row.new(take terms: List<Term>, take denominator: Integer) -> Row {
@@ -37,10 +63,12 @@ fn as_row(take terms: List<Term>, take denominator: Integer) -> Row {
   proved require denominator.value() > 0, is_newest_first(terms), has_no_zeros(terms)
   proved require if is_big_gcd_right() { are_lowest_terms(terms, denominator.value()) }
 
-  claim result.terms == old terms and result.denominator == old denominator
+  claim result.terms() == old terms
+    and (result.terms().size == 0 or result.denominator() == old denominator)
 
+  if terms.is_empty() { return silent_row() }
   narrow = narrow_row(terms)
-  Row { terms, denominator, narrow }
+  Row { sounding: Box.of(SoundingRow { terms, denominator, narrow }) }
 }
 
 fn common_factor(terms: [Term], denominator: Integer) -> Integer {
@@ -74,30 +102,17 @@ fn copy_of(offset: Offset) -> Row {
   as_row([Term { offset, weight: Integer.from_int(1) }], Integer.from_int(1))
 }
 
-fn silent_row() -> Row {
-  claim result.terms.size == 0
-
-  as_row([], Integer.from_int(1))
-}
-
-// Most of an upsampled table's rows are silent, so they share one row.
-inline fn rows_by<E>(count: Size, row_at: fn(Size) -> Row fails E) -> List<Frozen<Row>> fails E {
-  silent = Frozen.of(silent_row())
-  List.filled_by(count, n => {
-    row = row_at(n)
-    if row == silent.value { silent } else { Frozen.of(row) }
-  })
-}
+fn silent_row() -> Row { Row { sounding: none } }
 
 fn Row.negated(self) -> Row {
-  claim scales(result.terms, @terms, -1) and result.denominator == @denominator
+  claim scales(result.terms(), @terms(), -1) and result.denominator() == @denominator()
 
-  terms = @terms.map(term => Term { offset: term.offset, weight: term.weight.neg() })
+  terms = @terms().map(term => Term { offset: term.offset, weight: term.weight.neg() })
   proof opposite_is_lowest(terms, self)
-  as_row(terms, @denominator)
+  as_row(terms, @denominator())
 }
 
-fn Row.weight_of(self, term: Term) -> Fraction { Fraction.of_big(term.weight, @denominator) }
+fn Row.weight_of(self, term: Term) -> Fraction { Fraction.of_big(term.weight, @denominator()) }
 
 fn without_zeros(take terms: List<Term>) -> List<Term> {
   claim every w: Window {

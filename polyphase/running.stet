@@ -66,7 +66,7 @@ fn Polyphase.reach(self, input_size: Size) -> Size fails TooLarge {
 }
 
 // Returns the last output that reads each input of cycle 0, leaving out those that none reads.
-fn last_outputs_of(inputs_per_cycle: Factor, rows: [Frozen<Row>]) -> LastOutputs {
+fn last_outputs_of(inputs_per_cycle: Factor, rows: [Row]) -> LastOutputs {
   proved require rows.size >= 1
 
   claim are_last_outputs(result, inputs_per_cycle, rows)
@@ -75,16 +75,16 @@ fn last_outputs_of(inputs_per_cycle: Factor, rows: [Frozen<Row>]) -> LastOutputs
   for phase, row in rows {
     invariant are_readers(lasts, inputs_per_cycle, rows)
     invariant every done in 0..phase {
-      are_noted(lasts, inputs_per_cycle, rows.size, done, rows[done].terms)
+      are_noted(lasts, inputs_per_cycle, rows.size, done, rows[done].terms())
     }
 
-    for at, term in row.terms {
+    for at, term in row.terms() {
       invariant are_readers(lasts, inputs_per_cycle, rows)
       invariant every done in 0..phase {
-        are_noted(lasts, inputs_per_cycle, rows.size, done, rows[done].terms)
+        are_noted(lasts, inputs_per_cycle, rows.size, done, rows[done].terms())
       }
 
-      invariant are_noted(lasts, inputs_per_cycle, rows.size, phase, row.terms[..at])
+      invariant are_noted(lasts, inputs_per_cycle, rows.size, phase, row.terms()[..at])
 
       cycle = -term.offset.floor_div(inputs_per_cycle)
       output = i128(cycle) * i128(rows.size) + i128(phase)
@@ -115,7 +115,7 @@ fn Polyphase.outputs(self, input: [Fraction], count: Size) -> List<Fraction> {
       and every done, sample in outputs { @is_output(sample, input, done) }
     invariant @has_worked_for(n)
 
-    if narrow is some(samples) and @rows[n % @rows.size].narrow is some(terms) {
+    if narrow is some(samples) and @rows[n % @rows.size].narrow() is some(terms) {
       outputs.push(@narrow_output(terms, samples, input, n))
     } else {
       outputs.push(@wide_output(input, n))
@@ -137,15 +137,15 @@ fn Polyphase.wide_output(self, input: [Fraction], n: Size) -> Fraction {
   claim @is_output(result, input, n)
 
   (row, start) = (@rows[n % @rows.size], n / @rows.size * @inputs_per_cycle)
-  (from, to) = terms_on_input(row.terms, start, input.size)
-  total = weighted_sum(row.terms[from..to], input, start)
-  sample = total.over(row.denominator)
+  (from, to) = terms_on_input(row.terms(), start, input.size)
+  total = weighted_sum(row.terms()[from..to], input, start)
+  sample = total.over(row.denominator())
   prove every x: Signal {
     if x.is_list(input) {
       sample.stands_for(@total(x.numerators, 0, n), @below(n) * x.denominator)
     }
   } by {
-    dot_on_input(row.terms, from, to, x.numerators, start)
+    dot_on_input(row.terms(), from, to, x.numerators, start)
     wide_output_holds(self, sample, total, x, n)
   }
 

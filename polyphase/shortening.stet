@@ -14,7 +14,8 @@ pub fn Polyphase.shortened(self, places: Places) -> Polyphase {
   claim if is_big_gcd_right() { result.is_simplest() }
 
   steps = Integer.from_int(1).shl(places)
-  rounded = of_rows(@inputs_per_cycle, rows_by(@rows.size, phase => @rows[phase].rounded(steps)))
+  rounded =
+    of_rows(@inputs_per_cycle, List.filled_by(@rows.size, phase => @rows[phase].rounded(steps)))
 
   // Phases that differed may now be alike, so the cycle may be shorter.
   spec as_rounded = rounded
@@ -28,7 +29,7 @@ fn Row.rounded(self, steps: Integer) -> Row {
 
   claim rounds_row(result, steps.value(), self)
 
-  terms = @terms.map(term => @rounded_term(term, steps))
+  terms = @terms().map(term => @rounded_term(term, steps))
   spec all_terms = terms
   row = Row(without_zeros(terms), steps)
   proof rounded_terms_round_row(row, all_terms, steps.value(), self)
@@ -41,9 +42,9 @@ fn Row.rounded_term(self, term: Term, denominator: Integer) -> Term {
   claim is_nearest_whole(
     result.weight.value(),
     term.weight.value() * denominator.value(),
-    @denominator.value(),
+    @denominator().value(),
   )
 
-  weight = term.weight.mul(denominator).div_rounded(@denominator, :half_up)
+  weight = term.weight.mul(denominator).div_rounded(@denominator(), :half_up)
   Term { offset: term.offset, weight: weight else panic("a row's denominator is never 0") }
 }

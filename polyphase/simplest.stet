@@ -43,9 +43,13 @@ fn Polyphase.repeats_every(self, outputs: Factor, inputs: Factor) -> Bool {
 fn is_shifted(later: Row, row: Row, distance: Factor) -> Bool {
   claim result == later.shifts(row, distance)
 
-  if later.terms.size != row.terms.size or later.denominator != row.denominator { return false }
-  for at, term in row.terms {
-    if later.terms[at].offset != term.offset + distance or later.terms[at].weight != term.weight {
+  if later.terms().size != row.terms().size or later.denominator() != row.denominator() {
+    return false
+  }
+
+  for at, term in row.terms() {
+    if later.terms()[at].offset != term.offset + distance
+        or later.terms()[at].weight != term.weight {
       return false
     }
   }

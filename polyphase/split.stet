@@ -21,7 +21,7 @@ pub fn Polyphase.split(self) -> Split fails NotRateOne | TooLarge {
     result.steady.is_simplest() and result.aliasing.is_simplest()
   }
 
-  steady = of_rows(1, [Frozen.of(@averaged())])
+  steady = of_rows(1, [@averaged()])
   Split { aliasing: difference(self, steady), steady }
 }
 
@@ -34,20 +34,20 @@ fn Polyphase.averaged(self) -> Row fails NotRateOne | TooLarge {
 
   if @rows.size != @inputs_per_cycle { fail NotRateOne { rate: @rate() } }
   var common = Integer.from_int(1)
-  for row in @rows { common = fraction.common_multiple(common, row.denominator) }
+  for row in @rows { common = fraction.common_multiple(common, row.denominator()) }
 
   var totals = Weights()
   for phase, row in @rows {
     // The totals are the earlier phases, lined up by their lags.
     invariant @are_overlaid(totals, common.value(), phase)
 
-    scale = fraction.divide_exactly(common, row.denominator)
+    scale = fraction.divide_exactly(common, row.denominator())
     spec before = totals
-    for at, term in row.terms {
+    for at, term in row.terms() {
       invariant every w: Window {
         weighed(totals, w.input, w.start)
           == weighed(before, w.input, w.start)
-            + scale.value() * dot(row.terms[..at], w.input, w.start - phase)
+            + scale.value() * dot(row.terms()[..at], w.input, w.start - phase)
       }
 
       offset = position(0, @inputs_per_cycle, term.offset - phase)

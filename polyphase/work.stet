@@ -11,7 +11,7 @@ spec fn products_computed() -> Int { narrow_product.calls.size + Fraction.times.
 // Returns the number of weights in the phases that make the first `count` outputs.
 spec fn Polyphase.weights_for(self, count: Int) -> Int {
   if count <= 0 { return 0 }
-  @weights_for(count - 1) + @rows[(count - 1) % @rows.size].terms.size
+  @weights_for(count - 1) + @rows[(count - 1) % @rows.size].terms().size
 }
 
 // Whether just `count` outputs have been computed, with at most one product for each weight.
@@ -26,7 +26,7 @@ spec fn Polyphase.is_narrow_for(self, input: [Fraction]) -> Bool {
 
 spec fn Polyphase.has_narrow_weights(self) -> Bool {
   every row in @rows {
-    every term in row.terms { fits(term.weight.value()) }
+    every term in row.terms() { fits(term.weight.value()) }
   }
 }
 

@@ -53,8 +53,8 @@ spec fn is_row_through(row: Row, first: Polyphase, next: Polyphase, n: Int) -> B
 }
 
 spec fn passes_through(row: Row, first: Polyphase, next: Polyphase, n: Int, feed: Feed) -> Bool {
-  first.input_dot(row.terms, feed) * next.below(n) * feed.y.denominator
-    == next.total(feed.y.numerators, feed.cycles * first.rows.size, n) * row.denominator.value()
+  first.input_dot(row.terms(), feed) * next.below(n) * feed.y.denominator
+    == next.total(feed.y.numerators, feed.cycles * first.rows.size, n) * row.denominator().value()
       * feed.x.denominator
 }
 
@@ -65,11 +65,11 @@ spec fn Polyphase.has_silences(self, silences: [Size]) -> Bool {
 
 spec fn Polyphase.ends_silence(self, phase: Int, length: Int) -> Bool {
   length <= phase + 1 <= @rows.size
-    and every earlier in phase + 1 - length..phase + 1 { @rows[earlier].terms.size == 0 }
+    and every earlier in phase + 1 - length..phase + 1 { @rows[earlier].terms().size == 0 }
 }
 
 proof fn silent_phase_gives_nothing(table: Polyphase, x: Signal, y: Signal, n: Int) {
-  require table.turns(x, y), table.rows[n.floor_mod(table.rows.size)].terms.size == 0
+  require table.turns(x, y), table.rows[n.floor_mod(table.rows.size)].terms().size == 0
 
   claim y.at(n) == 0
 
@@ -145,12 +145,12 @@ proof fn fed_row_goes_through(
   require n >= 0, common > 0, first.feeds(weights, common, heard)
   require first.hears(
     heard,
-    next.rows[n % next.rows.size].terms,
+    next.rows[n % next.rows.size].terms(),
     n / next.rows.size * next.inputs_per_cycle,
   )
   require every w: Window {
-    dot(row.terms, w.input, w.start) * (common * next.below(n))
-      == weighed(weights, w.input, w.start) * row.denominator.value()
+    dot(row.terms(), w.input, w.start) * (common * next.below(n))
+      == weighed(weights, w.input, w.start) * row.denominator().value()
   }
 
   claim is_row_through(row, first, next, n)
@@ -161,8 +161,8 @@ proof fn fed_row_goes_through(
     total = next.total(feed.y.numerators, feed.cycles * first.rows.size, n)
     prove total == first.output_dot(heard, feed, 0)
     cancels(
-      first.input_dot(row.terms, feed) * next.below(n) * feed.y.denominator,
-      total * row.denominator.value() * feed.x.denominator,
+      first.input_dot(row.terms(), feed) * next.below(n) * feed.y.denominator,
+      total * row.denominator().value() * feed.x.denominator,
       common,
     )
   }
@@ -266,11 +266,11 @@ spec fn is_row_of_sum(row: Row, left: Polyphase, right: Polyphase, n: Int) -> Bo
 }
 
 spec fn adds_up(row: Row, left: Polyphase, right: Polyphase, n: Int, w: Window) -> Bool {
-  dot(row.terms, w.input, w.start) * (left.below(n) * right.below(n))
+  dot(row.terms(), w.input, w.start) * (left.below(n) * right.below(n))
     == (
       right.below(n) * left.total(w.input, w.start, n)
         + left.below(n) * right.total(w.input, w.start, n)
-    ) * row.denominator.value()
+    ) * row.denominator().value()
 }
 
 proof fn weights_make_row_of_sum(
@@ -287,8 +287,8 @@ proof fn weights_make_row_of_sum(
   }
 
   require every w: Window {
-    dot(row.terms, w.input, w.start) * (left.below(n) * right.below(n))
-      == weighed(weights, w.input, w.start) * row.denominator.value()
+    dot(row.terms(), w.input, w.start) * (left.below(n) * right.below(n))
+      == weighed(weights, w.input, w.start) * row.denominator().value()
   }
 
   claim is_row_of_sum(row, left, right, n)
@@ -381,8 +381,8 @@ proof fn sum_turns(
 proof fn opposite_turns(opposite: Polyphase, table: Polyphase) {
   require spans(opposite, table, 1)
   require every phase, row in table.rows {
-    scales(opposite.rows[phase].terms, row.terms, -1)
-      and opposite.rows[phase].denominator == row.denominator
+    scales(opposite.rows[phase].terms(), row.terms(), -1)
+      and opposite.rows[phase].denominator() == row.denominator()
   }
 
   claim opposite.weighs_opposite_to(table)
@@ -402,6 +402,6 @@ proof fn opposite_turns(opposite: Polyphase, table: Polyphase) {
 
     // Negating each weight of a row negates its total.
     start = cycle * table.inputs_per_cycle
-    dot_scales(opposite.rows[phase].terms, table.rows[phase].terms, -1, x.numerators, start)
+    dot_scales(opposite.rows[phase].terms(), table.rows[phase].terms(), -1, x.numerators, start)
   }
 }

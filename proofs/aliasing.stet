@@ -5,8 +5,8 @@ part of polyphase
 // Returns how much larger a weight of the aliasing part is than the steady part's at that offset,
 // over the product of `below` and the steady part's denominator.
 spec fn growth(weight: Int, below: Int, steady: Row, offset: Int) -> Int {
-  average = weight_at(steady.terms, offset) * below
-  magnitude(weight * steady.denominator.value() - average) - magnitude(average)
+  average = weight_at(steady.terms(), offset) * below
+  magnitude(weight * steady.denominator().value() - average) - magnitude(average)
 }
 
 proof fn growth_scales(
@@ -18,8 +18,8 @@ proof fn growth_scales(
   average: Int,
   scale: Int,
 ) {
-  require scale > 0, average * scale == weight_at(steady.terms, offset) * below
-  require (change + average) * scale == weight * steady.denominator.value()
+  require scale > 0, average * scale == weight_at(steady.terms(), offset) * below
+  require (change + average) * scale == weight * steady.denominator().value()
 
   claim growth(weight, below, steady, offset) == (magnitude(change) - magnitude(average)) * scale
 }
@@ -29,8 +29,8 @@ spec fn beyond_steady(row: [Term], below: Int, phase: Int, steady: Row) -> Int {
 }
 
 spec fn Row.aliasing(self, phase: Int, steady: Row) -> Int {
-  row_size(steady.terms) * @denominator.value()
-    + beyond_steady(@terms, @denominator.value(), phase, steady)
+  row_size(steady.terms()) * @denominator().value()
+    + beyond_steady(@terms(), @denominator().value(), phase, steady)
 }
 
 // Whether none of the first so many phases has more aliasing than the worst, whose size this is.
@@ -40,15 +40,15 @@ spec fn Polyphase.is_most_aliased(self, worst: Int, size: Int, steady: Row, phas
     and size >= 0
     and (size == 0 or size == @rows[worst].aliasing(worst, steady))
     and every phase in 0..phases {
-      @rows[phase].aliasing(phase, steady) * @rows[worst].denominator.value()
-        <= size * @rows[phase].denominator.value()
+      @rows[phase].aliasing(phase, steady) * @rows[worst].denominator().value()
+        <= size * @rows[phase].denominator().value()
     }
 }
 
 // Returns a number with the sign of a phase's aliasing minus `size`.
 spec fn Row.aliasing_excess(self, phase: Int, steady: Row, size: Fraction) -> Int {
   @aliasing(phase, steady) * size.denominator.value()
-    - size.numerator.value() * (@denominator.value() * steady.denominator.value())
+    - size.numerator.value() * (@denominator().value() * steady.denominator().value())
 }
 
 // Whether this is the most aliasing in any phase.
@@ -62,9 +62,9 @@ proof fn is_more_aliased(table: Polyphase, worst: Int, size: Int, steady: Row, p
   require table.is_most_aliased(worst, size, steady, phase), 0 <= phase < table.rows.size
 
   spec (more, below) =
-    (table.rows[phase].aliasing(phase, steady), table.rows[phase].denominator.value())
+    (table.rows[phase].aliasing(phase, steady), table.rows[phase].denominator().value())
 
-  require more * table.rows[worst].denominator.value() > size * below
+  require more * table.rows[worst].denominator().value() > size * below
 
   claim table.is_most_aliased(phase, more, steady, phase + 1)
 }
@@ -78,7 +78,7 @@ proof fn most_aliased_has_aliasing(
 ) {
   require table.is_most_aliased(worst, most, steady, table.rows.size)
 
-  spec below = table.rows[worst].denominator.value() * steady.denominator.value()
+  spec below = table.rows[worst].denominator().value() * steady.denominator().value()
 
   require size.stands_for(most, below)
 
@@ -130,7 +130,7 @@ proof fn beyond_steps(row: [Term], below: Int, phase: Int, steady: Row, offset: 
 proof fn aliasing_weight(table: Polyphase, split: Split, steady: Row, n: Int, offset: Int) {
   require table.splits_into(split), table.has_average(steady)
 
-  spec (average, below) = (weight_at(steady.terms, offset), steady.denominator.value())
+  spec (average, below) = (weight_at(steady.terms(), offset), steady.denominator().value())
   spec left = split.aliasing.weight(n, n + offset) * (table.below(n) * below)
   spec right =
     (table.weight(n, n + offset) * below - average * table.below(n)) * split.aliasing.below(n)
@@ -151,8 +151,8 @@ proof fn weight_by_lag(table: Polyphase, n: Int, offset: Int) {
 
   spec phase = n.floor_mod(table.rows.size)
 
-  claim table.weight(n, n + offset) == weight_at(table.rows[phase].terms, offset + phase)
-  claim table.below(n) == table.rows[phase].denominator.value()
+  claim table.weight(n, n + offset) == weight_at(table.rows[phase].terms(), offset + phase)
+  claim table.below(n) == table.rows[phase].denominator().value()
 }
 
 proof fn magnitudes_scale(a: Int, a_scale: Int, b: Int, b_scale: Int) {
@@ -163,11 +163,13 @@ proof fn magnitudes_scale(a: Int, a_scale: Int, b: Int, b_scale: Int) {
 
 // Whether the first row is the second minus the steady part, when each is lined up by its phase.
 spec fn is_row_of_aliasing(own: Row, own_phase: Int, row: Row, phase: Int, steady: Row) -> Bool {
-  (below, steady_below) = (row.denominator.value(), steady.denominator.value())
+  (below, steady_below) = (row.denominator().value(), steady.denominator().value())
   every at: Position {
-    weight_at(own.terms, at.n + own_phase) * (below * steady_below)
-      == (weight_at(row.terms, at.n + phase) * steady_below - weight_at(steady.terms, at.n) * below)
-        * own.denominator.value()
+    weight_at(own.terms(), at.n + own_phase) * (below * steady_below)
+      == (
+        weight_at(row.terms(), at.n + phase) * steady_below
+          - weight_at(steady.terms(), at.n) * below
+      ) * own.denominator().value()
   }
 }
 
@@ -182,23 +184,24 @@ proof fn sizes_agree_from(
   require is_row_of_aliasing(own, own_phase, row, phase, steady), own_phase >= 0, phase >= 0
   decreases (1 << 56) + 1 - at.n
 
-  spec (below, steady_below) = (row.denominator.value(), steady.denominator.value())
+  spec (below, steady_below) = (row.denominator().value(), steady.denominator().value())
 
-  claim size_from(own.terms, at.n + own_phase) * (below * steady_below)
-    == (size_from(steady.terms, at.n) * below + beyond_from(row.terms, below, phase, steady, at.n))
-      * own.denominator.value()
+  claim size_from(own.terms(), at.n + own_phase) * (below * steady_below)
+    == (
+      size_from(steady.terms(), at.n) * below + beyond_from(row.terms(), below, phase, steady, at.n)
+    ) * own.denominator().value()
 
-  size_steps(own.terms, at.n + own_phase)
-  size_steps(steady.terms, at.n)
-  beyond_steps(row.terms, below, phase, steady, at.n)
+  size_steps(own.terms(), at.n + own_phase)
+  size_steps(steady.terms(), at.n)
+  beyond_steps(row.terms(), below, phase, steady, at.n)
   if at.n <= 1 << 56 {
-    average = weight_at(steady.terms, at.n)
+    average = weight_at(steady.terms(), at.n)
     sizes_agree_from(own, own_phase, row, phase, steady, Position { n: at.n + 1 })
     magnitudes_scale(
-      weight_at(own.terms, at.n + own_phase),
+      weight_at(own.terms(), at.n + own_phase),
       below * steady_below,
-      weight_at(row.terms, at.n + phase) * steady_below - average * below,
-      own.denominator.value(),
+      weight_at(row.terms(), at.n + phase) * steady_below - average * below,
+      own.denominator().value(),
     )
   }
 }
@@ -208,15 +211,17 @@ proof fn sizes_agree(table: Polyphase, split: Split, steady: Row, n: Int) {
 
   spec (phase, own_phase) = (n.floor_mod(table.rows.size), n.floor_mod(split.aliasing.rows.size))
   spec (row, own) = (table.rows[phase], split.aliasing.rows[own_phase])
-  spec (below, steady_below) = (row.denominator.value(), steady.denominator.value())
+  spec (below, steady_below) = (row.denominator().value(), steady.denominator().value())
 
-  claim row_size(own.terms) * (below * steady_below)
-    == row.aliasing(phase, steady) * own.denominator.value()
+  claim row_size(own.terms()) * (below * steady_below)
+    == row.aliasing(phase, steady) * own.denominator().value()
 
   prove every at: Position {
-    weight_at(own.terms, at.n + own_phase) * (below * steady_below)
-      == (weight_at(row.terms, at.n + phase) * steady_below - weight_at(steady.terms, at.n) * below)
-        * own.denominator.value()
+    weight_at(own.terms(), at.n + own_phase) * (below * steady_below)
+      == (
+        weight_at(row.terms(), at.n + phase) * steady_below
+          - weight_at(steady.terms(), at.n) * below
+      ) * own.denominator().value()
   } by {
     aliasing_weight(table, split, steady, n, at.n)
     weight_by_lag(table, n, at.n)
@@ -225,9 +230,9 @@ proof fn sizes_agree(table: Polyphase, split: Split, steady: Row, n: Int) {
 
   oldest = -(1 << 56) - phase - own_phase
   sizes_agree_from(own, own_phase, row, phase, steady, Position { n: oldest })
-  size_steps(own.terms, oldest + own_phase)
-  size_steps(steady.terms, oldest)
-  beyond_steps(row.terms, below, phase, steady, oldest)
+  size_steps(own.terms(), oldest + own_phase)
+  size_steps(steady.terms(), oldest)
+  beyond_steps(row.terms(), below, phase, steady, oldest)
 }
 
 proof fn row_within_aliasing(table: Polyphase, split: Split, steady: Row, size: Fraction, n: Int) {
@@ -235,7 +240,7 @@ proof fn row_within_aliasing(table: Polyphase, split: Split, steady: Row, size: 
 
   spec (phase, own) =
     (n.floor_mod(table.rows.size), split.aliasing.rows[n.floor_mod(split.aliasing.rows.size)])
-  spec (own_size, below) = (row_size(own.terms), own.denominator.value())
+  spec (own_size, below) = (row_size(own.terms()), own.denominator().value())
 
   claim own_size * size.denominator.value() <= size.numerator.value() * below
   claim if size.numerator.value() == 0
@@ -248,7 +253,7 @@ proof fn row_within_aliasing(table: Polyphase, split: Split, steady: Row, size: 
     own_size,
     below,
     table.rows[phase].aliasing(phase, steady),
-    table.rows[phase].denominator.value() * steady.denominator.value(),
+    table.rows[phase].denominator().value() * steady.denominator().value(),
     size.numerator.value(),
     size.denominator.value(),
   )
@@ -260,8 +265,8 @@ proof fn aliasing_is_measured(table: Polyphase, split: Split, steady: Row, size:
   claim split.aliasing.has_largest_row(size)
 
   prove every n, row in split.aliasing.rows {
-    row_size(row.terms) * size.denominator.value()
-      <= size.numerator.value() * row.denominator.value()
+    row_size(row.terms()) * size.denominator.value()
+      <= size.numerator.value() * row.denominator().value()
   } by {
     row_within_aliasing(table, split, steady, size, n)
   }

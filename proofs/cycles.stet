@@ -6,8 +6,8 @@ proof fn total_in_cycle(table: Polyphase, input: [Int], start: Int, cycle: Int, 
   require 0 <= phase < table.rows.size
 
   claim table.total(input, start, cycle * table.rows.size + phase)
-    == dot(table.rows[phase].terms, input, start + cycle * table.inputs_per_cycle)
-  claim table.below(cycle * table.rows.size + phase) == table.rows[phase].denominator.value()
+    == dot(table.rows[phase].terms(), input, start + cycle * table.inputs_per_cycle)
+  claim table.below(cycle * table.rows.size + phase) == table.rows[phase].denominator().value()
 }
 
 // Starting some cycles further into the input gives the outputs of that many cycles later.
@@ -24,7 +24,7 @@ spec fn shifts(later: [Term], row: [Term], distance: Int) -> Bool {
 }
 
 spec fn Row.shifts(self, row: Row, distance: Int) -> Bool {
-  shifts(@terms, row.terms, distance) and @denominator == row.denominator
+  shifts(@terms(), row.terms(), distance) and @denominator() == row.denominator()
 }
 
 // Whether the long table is just the short one, written out several times.
@@ -49,8 +49,8 @@ proof fn unrolled_row(
   require unrolls(long, short, repeats), 0 <= n < long.rows.size
   decreases n
 
-  claim dot(long.rows[n].terms, input, start) == short.total(input, start, n)
-  claim long.rows[n].denominator.value() == short.below(n)
+  claim dot(long.rows[n].terms(), input, start) == short.total(input, start, n)
+  claim long.rows[n].denominator().value() == short.below(n)
 
   // A later row is the one from a short cycle earlier, moved along by that cycle's inputs.
   if n >= short.rows.size {

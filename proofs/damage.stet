@@ -76,7 +76,7 @@ proof fn probe_gives(
   (cycle, phase) = (n.floor_div(table.rows.size), n.floor_mod(table.rows.size))
   start = cycle * table.inputs_per_cycle
   total_in_cycle(table, x.numerators, 0, cycle, phase)
-  dot_of_probe(table.rows[phase].terms, input, height, m, x, start)
+  dot_of_probe(table.rows[phase].terms(), input, height, m, x, start)
   cancels(
     y.at(n) * table.below(n),
     (height * table.weight(n, 0) + table.weight(n, m)) * y.denominator,

@@ -35,8 +35,8 @@ pub proof fn only_one_phase_has_no_aliasing(table: Polyphase, split: Split, size
       weight_repeats(table, at.outputs, 0, offset)
       prove table.lag_total(1, lag.n) == table.weight(0, offset)
       prove table.lag_below(1) == table.below(0)
-      prove weight_at(steady.terms, -lag.n) * table.below(0)
-        == table.weight(0, offset) * steady.denominator.value()
+      prove weight_at(steady.terms(), -lag.n) * table.below(0)
+        == table.weight(0, offset) * steady.denominator().value()
     }
   } else if size.is_zero() {
     prove every at: Move {
@@ -44,7 +44,7 @@ pub proof fn only_one_phase_has_no_aliasing(table: Polyphase, split: Split, size
     } by {
       (next, offset) =
         (Move { outputs: at.outputs + 1, inputs: at.inputs + 1 }, at.inputs - at.outputs)
-      (average, below) = (weight_at(steady.terms, offset), steady.denominator.value())
+      (average, below) = (weight_at(steady.terms(), offset), steady.denominator().value())
       aliasing_weight(table, split, steady, at.outputs, offset)
       aliasing_weight(table, split, steady, next.outputs, offset)
       prove table.weight(at.outputs, at.inputs) * below == average * table.below(at.outputs)
@@ -99,7 +99,7 @@ pub proof fn response_moves(table: Polyphase, m: Int, y: Signal, z: Signal) {
     (cycle, phase) = (next.n.floor_div(table.rows.size), next.n.floor_mod(table.rows.size))
     start = cycle * table.inputs_per_cycle
     total_of_delayed(table, impulse_at(m), next.n)
-    dot_of_impulse(table.rows[phase].terms, m, start - 1)
+    dot_of_impulse(table.rows[phase].terms(), m, start - 1)
     prove table.weight(next.n, m + 1) * z.denominator == z.at(next.n) * table.below(next.n)
     prove z.at(next.n) * y.denominator == y.at(at.n) * z.denominator
     impulse_gives_weight(table, y, at.n, m)

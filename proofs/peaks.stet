@@ -4,7 +4,7 @@ part of polyphase
 
 spec fn Polyphase.full_from(self, phase: Int) -> Int {
   row = @rows.get(phase) else return 0
-  oldest = row.terms.last() else return 0
+  oldest = row.terms().last() else return 0
   (-oldest.offset).ceil_div(@inputs_per_cycle)
 }
 
@@ -19,7 +19,8 @@ spec fn Polyphase.leads(self, best: Int, phases: Int) -> Bool {
 
 // Returns a number with the sign of this row's size minus the other's.
 spec fn Row.excess(self, other: Row) -> Int {
-  row_size(@terms) * other.denominator.value() - row_size(other.terms) * @denominator.value()
+  row_size(@terms()) * other.denominator().value()
+    - row_size(other.terms()) * @denominator().value()
 }
 
 // If a / b is at most c / d, and that's at most e / f, then so is a / b.
@@ -45,12 +46,12 @@ proof fn takes_the_lead(table: Polyphase, best: Int, phase: Int) {
       or table.rows[done].excess(row) == 0 and table.full_from(done) > table.full_from(phase)
   } by {
     ratios_rise(
-      row_size(table.rows[done].terms),
-      table.rows[done].denominator.value(),
-      row_size(leader.terms),
-      leader.denominator.value(),
-      row_size(row.terms),
-      row.denominator.value(),
+      row_size(table.rows[done].terms()),
+      table.rows[done].denominator().value(),
+      row_size(leader.terms()),
+      leader.denominator().value(),
+      row_size(row.terms()),
+      row.denominator().value(),
     )
   }
 }
@@ -72,8 +73,8 @@ spec fn follows_signs(input: [Sample], row: [Term], start: Int) -> Bool {
 spec fn Polyphase.peaks_in(self, peak: Peak, phase: Int) -> Bool {
   @leads(phase, @rows.size)
     and peak.at == @full_from(phase) * @rows.size + phase
-    and peak.size.stands_for(row_size(@rows[phase].terms), @rows[phase].denominator.value())
-    and follows_signs(peak.input, @rows[phase].terms, @full_from(phase) * @inputs_per_cycle)
+    and peak.size.stands_for(row_size(@rows[phase].terms()), @rows[phase].denominator().value())
+    and follows_signs(peak.input, @rows[phase].terms(), @full_from(phase) * @inputs_per_cycle)
 }
 
 proof fn product_is_bounded(weight: Int, sample: Int, limit: Int) {
@@ -111,6 +112,12 @@ proof fn dot_of_signs(row: [Term], x: Signal, start: Int) {
   if row.last() is some(term) { dot_of_signs(row[..row.size - 1], x, start) }
 }
 
+proof fn scaled_alike_compare_alike(a: Int, b: Int, scale: Int, c: Int, d: Int, other_scale: Int) {
+  require scale > 0, other_scale > 0, a * scale == c * other_scale, b * scale == d * other_scale
+
+  claim (a <= b) == (c <= d) and (a < b) == (c < d)
+}
+
 // No output passes the size of its own row, or reaches it before the row is full.
 proof fn output_is_bounded(table: Polyphase, x: Signal, y: Signal, n: Int) {
   require x.is_in_range(), table.gives(x, y, n)
@@ -118,16 +125,26 @@ proof fn output_is_bounded(table: Polyphase, x: Signal, y: Signal, n: Int) {
   spec (cycle, phase) = (n.floor_div(table.rows.size), n.floor_mod(table.rows.size))
   spec row = table.rows[phase]
   spec (size, limit) =
-    (magnitude(y.at(n)) * row.denominator.value(), row_size(row.terms) * y.denominator)
+    (magnitude(y.at(n)) * row.denominator().value(), row_size(row.terms()) * y.denominator)
 
   claim size <= limit
   claim if 0 <= cycle < table.full_from(phase) { size < limit }
 
   (total, start) = (table.total(x.numerators, 0, n), cycle * table.inputs_per_cycle)
   total_in_cycle(table, x.numerators, 0, cycle, phase)
-  magnitudes_scale(total, y.denominator, y.at(n), row.denominator.value() * x.denominator)
-  dot_is_bounded(row.terms, x, start)
-  if 0 <= cycle < table.full_from(phase) { dot_falls_short(row.terms, x, start) }
+  magnitudes_scale(total, y.denominator, y.at(n), row.denominator().value() * x.denominator)
+
+  // This spares the prover a long search for the factors to cancel.
+  scaled_alike_compare_alike(
+    size,
+    limit,
+    x.denominator,
+    magnitude(total),
+    row_size(row.terms()) * x.denominator,
+    y.denominator,
+  )
+  dot_is_bounded(row.terms(), x, start)
+  if 0 <= cycle < table.full_from(phase) { dot_falls_short(row.terms(), x, start) }
 }
 
 // A row compares with the peak as it does with the leading row.
@@ -135,8 +152,8 @@ proof fn row_is_within_peak(table: Polyphase, peak: Peak, best: Int, phase: Int)
   require table.peaks_in(peak, best), 0 <= phase < table.rows.size
 
   spec (row, leader) = (table.rows[phase], table.rows[best])
-  spec size = row_size(row.terms) * peak.size.denominator.value()
-  spec limit = peak.size.numerator.value() * row.denominator.value()
+  spec size = row_size(row.terms()) * peak.size.denominator.value()
+  spec limit = peak.size.numerator.value() * row.denominator().value()
 
   claim size <= limit
   claim if size == limit {
@@ -144,10 +161,10 @@ proof fn row_is_within_peak(table: Polyphase, peak: Peak, best: Int, phase: Int)
   }
 
   ratios_rise(
-    row_size(row.terms),
-    row.denominator.value(),
-    row_size(leader.terms),
-    leader.denominator.value(),
+    row_size(row.terms()),
+    row.denominator().value(),
+    row_size(leader.terms()),
+    leader.denominator().value(),
     peak.size.numerator.value(),
     peak.size.denominator.value(),
   )
@@ -177,7 +194,7 @@ proof fn input_reaches(table: Polyphase, peak: Peak, phase: Int, x: Signal, y: S
 
   claim peak.size.stands_for(y.at(peak.at), y.denominator)
 
-  (row, start) = (table.rows[phase].terms, table.full_from(phase) * table.inputs_per_cycle)
+  (row, start) = (table.rows[phase].terms(), table.full_from(phase) * table.inputs_per_cycle)
   prove every at, term in row { x.at(start + term.offset) == term.sign() * x.denominator } by {
     sample = peak.input[row.size - 1 - at]
     cancels(x.at(sample.at), term.sign() * x.denominator, sample.value.denominator.value())
@@ -195,8 +212,8 @@ proof fn peak_holds(table: Polyphase, peak: Peak, phase: Int) {
   claim table.has_largest_row(peak.size)
 
   prove every other, row in table.rows {
-    row_size(row.terms) * peak.size.denominator.value()
-      <= peak.size.numerator.value() * row.denominator.value()
+    row_size(row.terms()) * peak.size.denominator.value()
+      <= peak.size.numerator.value() * row.denominator().value()
   } by {
     row_is_within_peak(table, peak, phase, other)
   }

@@ -19,22 +19,22 @@ proof fn weight_has_term(row: [Term], offset: Int) {
 }
 
 proof fn largest_is_gain(table: Polyphase, steady: Row, largest: Term, gain: Fraction) {
-  require table.has_average(steady), is_largest(largest, steady.terms)
-  require gain.stands_for(largest.weight.value(), steady.denominator.value())
+  require table.has_average(steady), is_largest(largest, steady.terms())
+  require gain.stands_for(largest.weight.value(), steady.denominator().value())
 
   claim table.has_gain(gain, -largest.offset)
 
   (delay, weight) = (Position { n: -largest.offset }, largest.weight.value())
   (below, all_below) =
-    (steady.denominator.value(), table.lag_below(table.rows.size) * table.rows.size)
+    (steady.denominator().value(), table.lag_below(table.rows.size) * table.rows.size)
   total = table.lag_total(table.rows.size, delay.n)
   magnitudes_scale(weight, all_below, total, below)
   prove every lag: Position {
     magnitude(table.lag_total(table.rows.size, lag.n)) + Int(0 <= lag.n < delay.n)
       <= magnitude(total)
   } by {
-    (own, own_total) = (weight_at(steady.terms, -lag.n), table.lag_total(table.rows.size, lag.n))
-    weight_has_term(steady.terms, -lag.n)
+    (own, own_total) = (weight_at(steady.terms(), -lag.n), table.lag_total(table.rows.size, lag.n))
+    weight_has_term(steady.terms(), -lag.n)
     prove magnitude(own) + Int(0 <= lag.n < delay.n) <= magnitude(weight)
     magnitudes_scale(own, all_below, own_total, below)
   }
@@ -49,15 +49,15 @@ proof fn only_silence_has_no_peak(table: Polyphase, size: Fraction) {
 
   claim size.is_zero() == table.is_silent()
   claim if size.is_zero() {
-    every row in table.rows { row.terms.size == 0 }
+    every row in table.rows { row.terms().size == 0 }
   }
 
   if size.is_zero() {
-    prove every row in table.rows { row.terms.size == 0 } by {
-      only_empty_rows_have_no_size(row.terms)
+    prove every row in table.rows { row.terms().size == 0 } by {
+      only_empty_rows_have_no_size(row.terms())
     }
-  } else if table.rows.find_where(row => row.terms.size > 0) is some(phase) {
-    first = Move { outputs: phase, inputs: table.rows[phase].terms[0].offset }
+  } else if table.rows.find_where(row => row.terms().size > 0) is some(phase) {
+    first = Move { outputs: phase, inputs: table.rows[phase].terms()[0].offset }
     weight_in_cycle(table, 0, phase, first.inputs)
   }
 }

@@ -43,7 +43,7 @@ spec fn Polyphase.terms_for(self, cell: Move, terms: [Term]) -> Int {
 spec fn Polyphase.lists_phases(self, responses: Responses, phases: Int) -> Bool {
   every cell: Move {
     phase = cell.outputs.floor_mod(@rows.size)
-    terms = if phase < phases { @terms_for(cell, @rows[phase].terms) } else { 0 }
+    terms = if phase < phases { @terms_for(cell, @rows[phase].terms()) } else { 0 }
     if @is_tried(cell) { times_listed(responses, cell) == terms }
   }
 }
@@ -108,6 +108,6 @@ proof fn responses_are_complete(table: Polyphase, responses: Responses, sorted: 
   } by {
     cell = Move { outputs: at.n, inputs: m }
     (cycle, phase) = (at.n.floor_div(table.rows.size), at.n.floor_mod(table.rows.size))
-    one_term_per_weight(table.rows[phase].terms, table.offset_of(cell))
+    one_term_per_weight(table.rows[phase].terms(), table.offset_of(cell))
   }
 }

@@ -92,7 +92,7 @@ proof fn wide_output_holds(table: Polyphase, sample: Fraction, total: Fraction, 
   require n >= 0,
     total.stands_for(
       dot(
-        table.rows[n % table.rows.size].terms,
+        table.rows[n % table.rows.size].terms(),
         x.numerators,
         n / table.rows.size * table.inputs_per_cycle,
       ),
@@ -163,7 +163,7 @@ proof fn narrow_output_holds(
   input: [Fraction],
   n: Int,
 ) {
-  spec row = table.rows[n % table.rows.size].terms
+  spec row = table.rows[n % table.rows.size].terms()
   spec start = n / table.rows.size * table.inputs_per_cycle
 
   require n >= 0, narrows(terms, row), narrow.holds(input)

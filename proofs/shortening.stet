@@ -16,8 +16,8 @@ spec fn rounds_row(new: Row, steps: Int, row: Row) -> Bool {
 }
 
 spec fn rounds_at(new: Row, steps: Int, row: Row, offset: Int) -> Bool {
-  (weight, exact) = (weight_at(new.terms, offset), weight_at(row.terms, offset))
-  is_nearest_step(weight, new.denominator.value(), exact, row.denominator.value(), steps)
+  (weight, exact) = (weight_at(new.terms(), offset), weight_at(row.terms(), offset))
+  is_nearest_step(weight, new.denominator().value(), exact, row.denominator().value(), steps)
     and (if weight > 0 { exact > 0 })
     and (if weight < 0 { exact < 0 })
 }
@@ -45,21 +45,21 @@ proof fn rounded_weight_at(terms: [Term], steps: Int, row: [Term], below: Int, o
 }
 
 proof fn rounded_terms_round_row(new: Row, terms: [Term], steps: Int, row: Row) {
-  spec below = row.denominator.value()
+  spec below = row.denominator().value()
 
-  require steps > 0, rounds_terms(terms, steps, row.terms, below), new.stands_for(terms, steps)
+  require steps > 0, rounds_terms(terms, steps, row.terms(), below), new.stands_for(terms, steps)
 
   claim rounds_row(new, steps, row)
 
   prove every at: Position { rounds_at(new, steps, row, at.n) } by {
     dot_of_impulse(terms, 0, -at.n)
-    rounded_weight_at(terms, steps, row.terms, below, at.n)
+    rounded_weight_at(terms, steps, row.terms(), below, at.n)
     nearest_over_any(
-      weight_at(new.terms, at.n),
-      new.denominator.value(),
+      weight_at(new.terms(), at.n),
+      new.denominator().value(),
       weight_at(terms, at.n),
       steps,
-      weight_at(row.terms, at.n),
+      weight_at(row.terms(), at.n),
       below,
     )
   }

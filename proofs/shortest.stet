@@ -80,14 +80,14 @@ proof fn repeats_show_in_rows(table: Polyphase, move: Move, repeats: Int) {
   prove every n in move.outputs..table.rows.size {
     table.rows[n].shifts(table.rows[n - move.outputs], move.inputs)
   } by {
-    (later, row) = (table.rows[n].terms, table.rows[n - move.outputs].terms)
+    (later, row) = (table.rows[n].terms(), table.rows[n - move.outputs].terms())
     prove every at: Position { weight_at(later, at.n + move.inputs) == weight_at(row, at.n) } by {
       repeats_at(table, move, Move { outputs: n - move.outputs, inputs: at.n })
     }
 
     same_weights_shift(later, row, move.inputs)
     repeats_at(table, move, Move { outputs: n - move.outputs, inputs: 0 })
-    table.rows[n].denominator.equals_by_value(table.rows[n - move.outputs].denominator)
+    table.rows[n].denominator().equals_by_value(table.rows[n - move.outputs].denominator())
   }
 }
 
@@ -119,8 +119,8 @@ proof fn unrolled_weight(long: Polyphase, short: Polyphase, repeats: Int, n: Int
   require unrolls(long, short, repeats), 0 <= n < long.rows.size
   decreases n
 
-  claim weight_at(long.rows[n].terms, m) == short.weight(n, m)
-  claim long.rows[n].denominator.value() == short.below(n)
+  claim weight_at(long.rows[n].terms(), m) == short.weight(n, m)
+  claim long.rows[n].denominator().value() == short.below(n)
 
   if n >= short.rows.size {
     (earlier, distance) = (n - short.rows.size, short.inputs_per_cycle)

@@ -34,7 +34,7 @@ proof fn sum_weighs(
     offset = at.inputs - cycle * whole.inputs_per_cycle
     weight_in_cycle(whole, cycle, phase, offset)
     row_of_sum_at(whole.rows[phase], left, right, phase, impulse_window(offset))
-    dot_of_impulse(whole.rows[phase].terms, 0, -offset)
+    dot_of_impulse(whole.rows[phase].terms(), 0, -offset)
     total_of_impulse(left, phase, offset)
     total_of_impulse(right, phase, offset)
     weight_repeats(left, cycle * left_cycles, phase, offset)
@@ -66,11 +66,11 @@ proof fn overlays_one_more(
   scale: Int,
 ) {
   require 0 <= phase < table.rows.size, table.are_overlaid(before, common, phase)
-  require scale * table.rows[phase].denominator.value() == common
+  require scale * table.rows[phase].denominator().value() == common
   require every w: Window {
     weighed(totals, w.input, w.start)
       == weighed(before, w.input, w.start)
-        + scale * dot(table.rows[phase].terms, w.input, w.start - phase)
+        + scale * dot(table.rows[phase].terms(), w.input, w.start - phase)
   }
 
   claim table.are_overlaid(totals, common, phase + 1)
@@ -80,7 +80,7 @@ proof fn overlays_one_more(
     weighed(totals, w.input, w.start) * table.lag_below(phase + 1)
       == table.lag_total(phase + 1, lag.n) * common
   } by {
-    dot_of_impulse(table.rows[phase].terms, 0, lag.n - phase)
+    dot_of_impulse(table.rows[phase].terms(), 0, lag.n - phase)
     weight_in_cycle(table, 0, phase, phase - lag.n)
   }
 }
@@ -88,18 +88,18 @@ proof fn overlays_one_more(
 proof fn overlaid_is_average(steady: Row, table: Polyphase, totals: Weights, common: Int) {
   require common > 0, table.are_overlaid(totals, common, table.rows.size)
   require every w: Window {
-    dot(steady.terms, w.input, w.start) * (common * table.rows.size)
-      == weighed(totals, w.input, w.start) * steady.denominator.value()
+    dot(steady.terms(), w.input, w.start) * (common * table.rows.size)
+      == weighed(totals, w.input, w.start) * steady.denominator().value()
   }
 
   claim table.has_average(steady)
 
   below = table.lag_below(table.rows.size)
   prove every lag: Position {
-    weight_at(steady.terms, -lag.n) * (below * table.rows.size)
-      == table.lag_total(table.rows.size, lag.n) * steady.denominator.value()
+    weight_at(steady.terms(), -lag.n) * (below * table.rows.size)
+      == table.lag_total(table.rows.size, lag.n) * steady.denominator().value()
   } by {
-    dot_of_impulse(steady.terms, 0, lag.n)
+    dot_of_impulse(steady.terms(), 0, lag.n)
   }
 }
 

@@ -13,7 +13,7 @@ spec fn Grid.holds(self, x: Signal) -> Bool {
 spec fn Polyphase.is_on(self, grid: Grid, phases: Int) -> Bool {
   phases <= @rows.size
     and divides(grid.spacing, @rows.size)
-    and every phase in 0..phases { @rows[phase].terms.size == 0 or grid.has(phase) }
+    and every phase in 0..phases { @rows[phase].terms().size == 0 or grid.has(phase) }
 }
 
 proof fn closer_grid_holds(table: Polyphase, grid: Grid, closer: Grid, phase: Int) {
@@ -32,7 +32,7 @@ proof fn output_is_on_grid(table: Polyphase, grid: Grid, x: Signal, y: Signal) {
 
   prove every at: Position { grid.has(at.n) or y.at(at.n) == 0 } by {
     (cycle, phase) = (at.n.floor_div(table.rows.size), at.n.floor_mod(table.rows.size))
-    if table.rows[phase].terms.size == 0 {
+    if table.rows[phase].terms().size == 0 {
       silent_phase_gives_nothing(table, x, y, at.n)
     } else {
       divisors.divides_evenly(grid.spacing, table.rows.size)
@@ -132,8 +132,8 @@ spec fn is_filter_row(row: Row, weights: [Fraction], grid: Grid, phase: Int) -> 
     every cycle: Whole {
       if grid.holds(x) {
         filters_at(
-          row.terms,
-          row.denominator.value(),
+          row.terms(),
+          row.denominator().value(),
           weights,
           x,
           cycle.value * grid.spacing,
@@ -160,8 +160,8 @@ proof fn terms_make_filter_row(
     every cycle: Whole {
       if grid.holds(x) {
         filters_at(
-          row.terms,
-          row.denominator.value(),
+          row.terms(),
+          row.denominator().value(),
           weights,
           x,
           cycle.value * grid.spacing,
@@ -188,14 +188,14 @@ proof fn filter_turns(table: Polyphase, weights: [Fraction], grid: Grid, x: Sign
 }
 
 spec fn copies(row: Row, offset: Int) -> Bool {
-  row.denominator.value() == 1
-    and row.terms.size == 1
-    and row.terms[0].offset == offset
-    and row.terms[0].weight.value() == 1
+  row.denominator().value() == 1
+    and row.terms().size == 1
+    and row.terms()[0].offset == offset
+    and row.terms()[0].weight.value() == 1
 }
 
 spec fn Polyphase.only_copies(self, offset: Int) -> Bool {
-  copies(@rows[0], offset) and every phase in 1..@rows.size { @rows[phase].terms.size == 0 }
+  copies(@rows[0], offset) and every phase in 1..@rows.size { @rows[phase].terms().size == 0 }
 }
 
 proof fn is_pure_delay(table: Polyphase, count: Int) {

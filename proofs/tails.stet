@@ -3,26 +3,26 @@
 part of polyphase
 
 // Whether each entry names an input of cycle 0, and an output that reads it.
-spec fn are_readers(lasts: LastOutputs, inputs: Int, rows: [Frozen<Row>]) -> Bool {
+spec fn are_readers(lasts: LastOutputs, inputs: Int, rows: [Row]) -> Bool {
   every m, n in lasts { reads(inputs, rows, n, m) }
 }
 
 // Whether output n reads input m.
-spec fn reads(inputs: Int, rows: [Frozen<Row>], n: Int, m: Int) -> Bool {
+spec fn reads(inputs: Int, rows: [Row], n: Int, m: Int) -> Bool {
   opaque
 
   rows.size > 0
-    and weight_at(rows[n.floor_mod(rows.size)].terms, m - n.floor_div(rows.size) * inputs) != 0
+    and weight_at(rows[n.floor_mod(rows.size)].terms(), m - n.floor_div(rows.size) * inputs) != 0
 }
 
-proof fn term_is_read(inputs: Int, rows: [Frozen<Row>], phase: Int, at: Int, cycle: Int) {
-  require 0 <= phase < rows.size, 0 <= at < rows[phase].terms.size
+proof fn term_is_read(inputs: Int, rows: [Row], phase: Int, at: Int, cycle: Int) {
+  require 0 <= phase < rows.size, 0 <= at < rows[phase].terms().size
 
   claim reads(
     inputs,
     rows,
     cycle * rows.size + phase,
-    cycle * inputs + rows[phase].terms[at].offset,
+    cycle * inputs + rows[phase].terms()[at].offset,
   )
 }
 
@@ -40,11 +40,11 @@ spec fn are_noted(
   }
 }
 
-spec fn are_last_outputs(lasts: LastOutputs, inputs: Factor, rows: [Frozen<Row>]) -> Bool {
+spec fn are_last_outputs(lasts: LastOutputs, inputs: Factor, rows: [Row]) -> Bool {
   opaque
 
   are_readers(lasts, inputs, rows)
-    and every phase, row in rows { are_noted(lasts, inputs, rows.size, phase, row.terms) }
+    and every phase, row in rows { are_noted(lasts, inputs, rows.size, phase, row.terms()) }
 }
 
 // Whether no output after the first `count` reads one of the inputs from `from` up to `to`.
@@ -67,9 +67,9 @@ proof fn read_is_noted(table: Polyphase, n: Int, m: Int) {
     table.inputs_per_cycle,
     table.rows.size,
     phase,
-    table.rows[phase].terms,
+    table.rows[phase].terms(),
   )
-  weight_has_term(table.rows[phase].terms, offset)
+  weight_has_term(table.rows[phase].terms(), offset)
   prove offset.floor_mod(table.inputs_per_cycle) == m.floor_mod(table.inputs_per_cycle)
 }
 
@@ -143,16 +143,16 @@ proof fn silent_after_reads(table: Polyphase, x: Signal, y: Signal, count: Int, 
 
   (cycle, phase) = (at.n.floor_div(table.rows.size), at.n.floor_mod(table.rows.size))
   start = cycle * table.inputs_per_cycle
-  prove every index, term in table.rows[phase].terms {
+  prove every index, term in table.rows[phase].terms() {
     not (0 <= start + term.offset < x.numerators.size)
   } by {
     cell = Move { outputs: at.n, inputs: start + term.offset }
-    weight_of_term(table.rows[phase].terms, index)
+    weight_of_term(table.rows[phase].terms(), index)
     weight_in_cycle(table, cycle, phase, term.offset)
     prove table.weight(cell.outputs, cell.inputs) != 0
   }
 
-  dot_of_silence(table.rows[phase].terms, x.numerators, start)
+  dot_of_silence(table.rows[phase].terms(), x.numerators, start)
 }
 
 proof fn done_after_reads(table: Polyphase, input: [Fraction], count: Int) {

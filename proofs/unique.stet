@@ -53,16 +53,16 @@ proof fn divided_is_lowest(
 }
 
 proof fn opposite_is_lowest(terms: [Term], row: Row) {
-  require scales(terms, row.terms, -1)
+  require scales(terms, row.terms(), -1)
 
-  claim if is_big_gcd_right() { are_lowest_terms(terms, row.denominator.value()) }
+  claim if is_big_gcd_right() { are_lowest_terms(terms, row.denominator().value()) }
 
   prove every factor: Whole {
-    if is_big_gcd_right() and is_common_factor(factor.value, terms, row.denominator.value()) {
+    if is_big_gcd_right() and is_common_factor(factor.value, terms, row.denominator().value()) {
       factor.value <= 1
     }
   } by {
-    prove every at, term in row.terms { divides(factor.value, term.weight.value()) } by {
+    prove every at, term in row.terms() { divides(factor.value, term.weight.value()) } by {
       opposite = terms[at].weight.value()
       divisors.divides_product(factor.value, -quotient(opposite, factor.value), term.weight.value())
     }
@@ -108,10 +108,10 @@ proof fn denominator_is_no_larger(table: Polyphase, other: Polyphase, move: Move
   (extra, rest) = (Whole { value: quotient(below, common) }, quotient(other_below, common))
   divisors.cancelling_leaves_coprime(below, other_below, common, extra.value, rest)
   divisors.divides_product(extra.value, common, below)
-  prove every at, term in row.terms { divides(extra.value, term.weight.value()) } by {
+  prove every at, term in row.terms() { divides(extra.value, term.weight.value()) } by {
     m = cycle * table.inputs_per_cycle + term.offset
     twin = other.weight(n + move.outputs, m + move.inputs)
-    weight_of_term(row.terms, at)
+    weight_of_term(row.terms(), at)
     weight_in_cycle(table, cycle, phase, term.offset)
     cancels(rest * term.weight.value(), twin * extra.value, common)
     divisors.least_denominator(rest, extra.value, twin, term.weight.value())
@@ -194,19 +194,22 @@ pub proof fn simplest_is_unique(table: Polyphase, other: Polyphase) {
   cycle_is_no_longer(other, table)
   prove every phase, row in table.rows { row == other.rows[phase] } by {
     twin = other.rows[phase]
-    prove every at: Position { weight_at(row.terms, at.n) == weight_at(twin.terms, at.n) } by {
+    prove every at: Position {
+      weight_at(row.terms(), at.n) == weight_at(twin.terms(), at.n)
+    } by {
       matches_at(table, other, Move { outputs: phase, inputs: at.n })
     }
 
-    same_weights_shift(row.terms, twin.terms, 0)
+    same_weights_shift(row.terms(), twin.terms(), 0)
     same_numbers_same_row(row, twin)
   }
 }
 
 proof fn same_numbers_same_row(row: Row, other: Row) {
-  require shifts(row.terms, other.terms, 0), row.denominator.value() == other.denominator.value()
+  require shifts(row.terms(), other.terms(), 0),
+    row.denominator().value() == other.denominator().value()
 
   claim row == other
 
-  row.denominator.equals_by_value(other.denominator)
+  row.denominator().equals_by_value(other.denominator())
 }

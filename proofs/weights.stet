@@ -21,8 +21,8 @@ proof fn weight_in_cycle(table: Polyphase, cycle: Int, phase: Int, offset: Int) 
   require 0 <= phase < table.rows.size
 
   claim table.weight(cycle * table.rows.size + phase, cycle * table.inputs_per_cycle + offset)
-    == weight_at(table.rows[phase].terms, offset)
-  claim table.below(cycle * table.rows.size + phase) == table.rows[phase].denominator.value()
+    == weight_at(table.rows[phase].terms(), offset)
+  claim table.below(cycle * table.rows.size + phase) == table.rows[phase].denominator().value()
 }
 
 proof fn dot_of_impulse(row: [Term], m: Int, start: Int) {
@@ -40,7 +40,7 @@ proof fn impulse_gives_weight(table: Polyphase, y: Signal, n: Int, m: Int) {
 
   (cycle, phase) = (n.floor_div(table.rows.size), n.floor_mod(table.rows.size))
   start = cycle * table.inputs_per_cycle
-  dot_of_impulse(table.rows[phase].terms, m, start)
+  dot_of_impulse(table.rows[phase].terms(), m, start)
 }
 
 proof fn weight_repeats(table: Polyphase, cycles: Int, n: Int, m: Int) {

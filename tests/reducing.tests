@@ -99,3 +99,16 @@ test "delays and factors of any size give the chain's samples, or are refused" (
   expect table.run(input) == chain.run_stage_by_stage(input)
   _ = table.round_trip() catch TooLarge(_) {}
 }
+
+fn doubler() -> multirate.Polyphase {
+  upsample(2).then(filter([1, 2, 1], over: 2)).then(upsample(2)).reduce() catch _ {
+    panic("it fits")
+  }
+}
+
+const built_early = doubler()
+
+test "a table can be a constant, which is reduced when the program is built" {
+  expect built_early == doubler()
+  expect built_early.run(samples([2])) == samples([1, 0, 2, 0])
+}
