@@ -60,7 +60,6 @@ pub fn sum(left: Polyphase, right: Polyphase) -> Polyphase fails TooLarge {
   (left_cycles, right_cycles) = cycles_to_meet(left.rows.size, right.rows.size)
   inputs_per_cycle = position(left_cycles, left.inputs_per_cycle, 0)
   rows = List.filled_by(row_count(left_cycles, left), n => row_of_sum(left, right, n))
-  prove every n, row in rows { is_row_of_sum(row, left, right, n) }
   whole = of_rows(inputs_per_cycle, rows)
   proof sum_turns(whole, left, right, left_cycles, right_cycles)
   proof sum_weighs(whole, left, right, left_cycles, right_cycles)

@@ -139,7 +139,6 @@ fn Polyphase.add_responses(self, phase: Size, term: Term, edit responses: Respon
     proof weight_in_cycle(self, cycle, phase, term.offset)
     proof weight_sounds(self, @inputs_per_cycle + 1, Position { n: cycle * @rows.size + phase }, at)
     sample = Sample { at: position(cycle, @rows.size, phase), value: @rows[phase].weight_of(term) }
-    prove @is_weight(sample, at)
     proof one_cell_per_cycle(self, phase, term, cycle, at)
     responses.get_or_insert(at, []).push(sample)
     at += @inputs_per_cycle

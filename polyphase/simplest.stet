@@ -11,6 +11,7 @@ fn Polyphase.simplest(take self) -> Polyphase {
 
   most = @rows.size.gcd(@inputs_per_cycle)
   for repeats in reverse 2..most + 1 {
+    // No greater number of repeats has worked.
     invariant every more in repeats..most + 1 { not @repeats_times(more) }
 
     if most % repeats != 0 { continue }

@@ -48,7 +48,6 @@ pub proof fn only_one_phase_has_no_aliasing(table: Polyphase, split: Split, size
       aliasing_weight(table, split, steady, at.outputs, offset)
       aliasing_weight(table, split, steady, next.outputs, offset)
       prove table.weight(at.outputs, at.inputs) * below == average * table.below(at.outputs)
-      prove table.weight(next.outputs, next.inputs) * below == average * table.below(next.outputs)
     }
 
     steady_table_has_one_phase(table)

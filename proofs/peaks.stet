@@ -131,8 +131,6 @@ proof fn output_is_bounded(table: Polyphase, x: Signal, y: Signal, n: Int) {
   claim if 0 <= cycle < table.full_from(phase) { size < limit }
 
   (total, start) = (table.total(x.numerators, 0, n), cycle * table.inputs_per_cycle)
-  total_in_cycle(table, x.numerators, 0, cycle, phase)
-  magnitudes_scale(total, y.denominator, y.at(n), row.denominator().value() * x.denominator)
 
   // This spares the prover a long search for the factors to cancel.
   scaled_alike_compare_alike(
@@ -210,13 +208,6 @@ proof fn peak_holds(table: Polyphase, peak: Peak, phase: Int) {
 
   claim table.has_peak(peak)
   claim table.has_largest_row(peak.size)
-
-  prove every other, row in table.rows {
-    row_size(row.terms()) * peak.size.denominator.value()
-      <= peak.size.numerator.value() * row.denominator().value()
-  } by {
-    row_is_within_peak(table, peak, phase, other)
-  }
 
   prove every x: Signal {
     every y: Signal {

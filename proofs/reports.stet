@@ -131,7 +131,12 @@ proof fn delay_has_no_error(
   weight_of_delay(table, late, 0, -report.delay)
   prove table.lag_total(table.rows.size, lag.n) == 1
   prove report.delay == late
-  prove every at: Move { error.weight(at.outputs, at.inputs) == 0 }
+  prove every at: Move { error.weight(at.outputs, at.inputs) == 0 } by {
+    // The two tables have the same weight here, and the error is their difference.
+    weight_of_delay(table, late, at.outputs, at.inputs)
+    weight_of_delay(plain, late, at.outputs, at.inputs)
+    weighs_as_sum_at(error, table, plain, -1, at)
+  }
 
   only_silence_has_no_peak(error, report.worst_error.size)
 }

@@ -125,7 +125,6 @@ proof fn unrolled_weight(long: Polyphase, short: Polyphase, repeats: Int, n: Int
   if n >= short.rows.size {
     (earlier, distance) = (n - short.rows.size, short.inputs_per_cycle)
     unrolled_weight(long, short, repeats, earlier, m - distance)
-    weight_repeats(short, 1, earlier, m - distance)
   }
 }
 

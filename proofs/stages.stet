@@ -35,7 +35,6 @@ proof fn output_is_on_grid(table: Polyphase, grid: Grid, x: Signal, y: Signal) {
     if table.rows[phase].terms().size == 0 {
       silent_phase_gives_nothing(table, x, y, at.n)
     } else {
-      divisors.divides_evenly(grid.spacing, table.rows.size)
       divisors.divides_product(
         grid.spacing,
         cycle * quotient(table.rows.size, grid.spacing)

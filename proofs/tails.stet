@@ -54,25 +54,6 @@ spec fn Polyphase.reads_none_after(self, count: Int, from: Int, to: Int) -> Bool
   }
 }
 
-proof fn read_is_noted(table: Polyphase, n: Int, m: Int) {
-  require table.weight(n, m) != 0
-
-  claim table.last_outputs.get(m.floor_mod(table.inputs_per_cycle)) is some(last)
-    and n <= last + m.floor_div(table.inputs_per_cycle) * table.rows.size
-
-  (cycle, phase) = (n.floor_div(table.rows.size), n.floor_mod(table.rows.size))
-  offset = m - cycle * table.inputs_per_cycle
-  prove are_noted(
-    table.last_outputs,
-    table.inputs_per_cycle,
-    table.rows.size,
-    phase,
-    table.rows[phase].terms(),
-  )
-  weight_has_term(table.rows[phase].terms(), offset)
-  prove offset.floor_mod(table.inputs_per_cycle) == m.floor_mod(table.inputs_per_cycle)
-}
-
 // An input in a later cycle has its last output just as many cycles later.
 proof fn last_output_moves(table: Polyphase, input_size: Int, m: Int) {
   require 0 <= m < input_size
@@ -87,12 +68,9 @@ proof fn last_output_moves(table: Polyphase, input_size: Int, m: Int) {
 
   prove every at: Position {
     if table.weight(at.n, m) != 0 { entry is some(last) and at.n <= last + moved }
-  } by {
-    read_is_noted(table, at.n, m)
   }
 
   if entry is some(last) {
-    prove are_readers(table.last_outputs, table.inputs_per_cycle, table.rows)
     weight_sounds(table, input_size, Position { n: last + moved }, m)
   }
 }
