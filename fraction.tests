@@ -54,6 +54,11 @@ test "an exponent is an optional sign and one to four digits, after a decimal" {
   expect Fraction.parse(text) is none
 }
 
+test "a number beyond a float's range has none, and one that's too small for it is 0" {
+  expect exactly("1e400").to_float() is none
+  expect exactly("1e-400").to_float() == 0.0
+}
+
 type Denominator = i16 where it != 0
 
 test "arithmetic follows the school rules" (a: i16, b: Denominator, c: i16, d: Denominator) {

@@ -1,5 +1,6 @@
 import multirate {
-  Chain, Fraction, Peak, TooLarge, delay, downsample, filter, identity, in_series, upsample,
+  Chain, Fraction, Peak, TooLarge, delay, downsample, filter, fraction_filter, identity, in_series,
+  upsample,
 }
 import random
 import ./measures { exceeds, peak_of, signs, size_of, spelled_out, weights_of, window }
@@ -22,6 +23,11 @@ test "a silent system has a peak of 0, at any rate" {
 test "of two phases that tie, the later one may reach the peak first" {
   expect has_peak(upsample(2).then(filter([0, 1, 0, 0, 1])), 1, 1, [(0, 1)])
   expect has_peak(upsample(2).then(filter([0, 0, 1, 1])), 1, 2, [(0, 1)])
+}
+
+test "a phase in thirds can tie with one in halves" {
+  weights = [Fraction(1, 3), Fraction(1, 2), Fraction(2, 3), Fraction(-1, 2)]
+  expect has_peak(upsample(2).then(fraction_filter(weights)), 1, 2, [(0, 1), (1, 1)])
 }
 
 test "a peak is refused only if its own positions pass 2^56" {

@@ -1,4 +1,7 @@
-import multirate { Fraction, TooLarge, delay, downsample, filter, in_series, samples, upsample }
+import multirate {
+  Fraction, TooLarge, delay, downsample, filter, fraction_filter, identity, in_series, samples,
+  upsample,
+}
 import random
 import ./recipes { random_recipe, random_samples }
 
@@ -20,6 +23,31 @@ test "weights that outgrow 64 bits stay exact" {
   expect chain.reduce().run(input) == chain.run_stage_by_stage(input)
 }
 
+test "a phase with a wide weight runs beside a narrow one" {
+  wide = Fraction(1 << 32).mul(Fraction(1 << 32))
+  table = upsample(2).then(fraction_filter([Fraction(1), wide, Fraction(3)])).reduce()
+  output = [Fraction(1), wide, Fraction(5), wide.add(wide)]
+  expect table.run(samples([1, 2])) == output
+  expect table.run_with_tail(samples([1, 2])) == output + samples([6])
+}
+
+test "a filter meets zeros that are unevenly spaced" {
+  weights = [Fraction(1, 2), Fraction(1, 3), Fraction(1, 5)]
+  table = in_series([upsample(6), delay(1).plus(delay(5)), fraction_filter(weights)]).reduce()
+  printed = "{table}"
+  expect table.outputs_per_cycle() == 6
+  expect printed.lines()[1] == "y[6k+1] = 1/2 x[k] + 1/5 x[k-1]"
+  expect printed.lines()[4] == "y[6k+4] = 0"
+  expect table.run_with_tail(samples([30])) == samples([0, 15, 10, 6, 0, 15, 10, 6])
+}
+
+test "no stages at all pass the input through" {
+  empty = in_series([])
+  expect empty.equals(identity())
+  expect empty.round_trip() == :lossless(0)
+  expect empty.multiplications_per_output() == Fraction(0)
+}
+
 test "a long delay or a sparse stream needs no large table" {
   expect delay(1 << 56).reduce().run(samples([1, 2])) == samples([0, 0])
   expect downsample(1 << 56).reduce().run(samples([7, 8])) == [Fraction(7)]
@@ -39,6 +67,15 @@ test "a table that can't be counted is refused" {
   expect downsample(1 << 40).then(downsample(1 << 40)).reduce() fails TooLarge {}
   expect downsample(1 << 40).then(delay(1 << 40)).reduce() fails TooLarge {}
   expect upsample(1 << 56).reduce() fails TooLarge {}
+}
+
+test "the refusal says why" {
+  _ = delay(1 << 56).then(delay(1)).reduce() catch TooLarge(e) {
+    expect "{e}" == "a cycle or a delay would span too many samples to count"
+    return
+  }
+
+  panic("it should have been refused")
 }
 
 type Denominator = Int where it != 0

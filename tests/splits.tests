@@ -14,6 +14,19 @@ test "one band alone is a filter, and a part whose sign alternates" {
   expect split.aliasing.run(samples([4, 8, 12, 16])) == samples([1, -2, 2, -2])
 }
 
+test "phases with unlike denominators are averaged over a common one" {
+  chain = band(identity(), 2, fraction_filter([Fraction(1, 3), Fraction(1, 5)]))
+  split = chain.split()
+  expect split.steady == fraction_filter([Fraction(1, 6), Fraction(1, 10)]).reduce()
+  expect "{split.aliasing}" == """
+    y[2k] = 1/6 x[2k] - 1/10 x[2k-1]
+    y[2k+1] = -1/6 x[2k+1] + 1/10 x[2k]
+    """
+
+  expect "{chain.damage_report()}"
+    == "delay 0, gain 1.67e-1, worst error 1.20e0, distortion 1.00e-1, aliasing 2.67e-1"
+}
+
 test "a plain filter is all steady, and flipping every other sign is all aliasing" {
   (silence, plain) = (filter([]).reduce(), delay(1 << 56).then(filter([2], over: 3)).reduce())
   expect (plain.split().steady, plain.split().aliasing) == (plain, silence)

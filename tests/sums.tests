@@ -1,8 +1,8 @@
 // Adding and subtracting tables.
 
 import multirate {
-  Chain, Factor, Fraction, RateMismatch, TooLarge, delay, downsample, filter, in_series, samples,
-  upsample,
+  Chain, Factor, Fraction, RateMismatch, TooLarge, delay, downsample, filter, fraction_filter,
+  in_series, samples, upsample,
 }
 import random
 import ./recipes { Recipe, at_rate_of, random_recipe, random_samples }
@@ -24,6 +24,14 @@ test "tables with different cycles are combined over a common one" {
   expect a.plus(b).inputs_per_cycle == 6
   expect a.plus(b).run(input) == samples([2, 0, 3, 4, 5, 0])
   expect a.minus(b).run(input) == samples([0, 0, 3, -4, 5, 0])
+}
+
+test "denominators cancel in a sum, and stay in a difference" {
+  a = upsample(2).then(fraction_filter([Fraction(1, 3), Fraction(1, 5)])).reduce()
+  b = upsample(2).then(fraction_filter([Fraction(2, 3), Fraction(-1, 5)])).reduce()
+  expect a.plus(b) == upsample(2).reduce()
+  expect a.plus(b).multiplications_per_output() == Fraction(1, 2)
+  expect "{a.minus(b)}" == "y[2k] = -1/3 x[k]\ny[2k+1] = 2/5 x[k]"
 }
 
 test "a table minus itself is silence at the same rate" {
