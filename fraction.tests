@@ -1,4 +1,5 @@
 import random
+import ./tests/helpers { exactly }
 
 expect "{Fraction(6, -4)}" == "-3/2"
 expect "{Fraction(0, -7)}" == "0"
@@ -80,8 +81,6 @@ test "large numbers are never rounded, and read back as printed" (a: Int, b: Int
   expect number.add(large).sub(large) == number
   expect Fraction.parse("{product}") == product
 }
-
-fn exactly(text: Str) -> Fraction { Fraction.parse(text) else panic("not a number") }
 
 // Returns the number as it's written to the nearest, and then rounded up.
 fn both_ways(text: Str) -> Text {

@@ -3,23 +3,29 @@ import multirate {
   samples, upsample,
 }
 
-fn gives(chain: Chain, input: [Int], output: [Int]) -> Bool {
+fn gives_as_written(chain: Chain, input: [Int], output: [Int]) -> Bool {
   chain.run_stage_by_stage(samples(input)) == samples(output)
 }
 
-expect gives(identity(), [1, 2, 3], [1, 2, 3])
-expect gives(filter([1, 10]), [1, 2, 3], [1, 12, 23])
-expect gives(filter([1, 1], over: -2), [2, 4, 8], [-1, -3, -6])
-expect gives(filter([]), [1, 2], [0, 0])
-expect gives(delay(2), [1, 2, 3], [0, 0, 1])
-expect gives(downsample(2), [1, 2, 3, 4, 5], [1, 3, 5])
-expect gives(upsample(3), [1, 2], [1, 0, 0, 2, 0, 0])
-expect gives(upsample(2).then(filter([1, 1])), [1, 2], [1, 1, 2, 2])
-expect gives(in_series([upsample(3), filter([1, 1, 1]), downsample(2)]), [1, 2, 3], [1, 1, 2, 3, 3])
-expect gives(downsample(3).then(upsample(2)), [], [])
+expect gives_as_written(identity(), [1, 2, 3], [1, 2, 3])
+expect gives_as_written(filter([1, 10]), [1, 2, 3], [1, 12, 23])
+expect gives_as_written(filter([1, 1], over: -2), [2, 4, 8], [-1, -3, -6])
+expect gives_as_written(filter([]), [1, 2], [0, 0])
+expect gives_as_written(delay(2), [1, 2, 3], [0, 0, 1])
+expect gives_as_written(downsample(2), [1, 2, 3, 4, 5], [1, 3, 5])
+expect gives_as_written(upsample(3), [1, 2], [1, 0, 0, 2, 0, 0])
+expect gives_as_written(upsample(2).then(filter([1, 1])), [1, 2], [1, 1, 2, 2])
+
+expect gives_as_written(
+  in_series([upsample(3), filter([1, 1, 1]), downsample(2)]),
+  [1, 2, 3],
+  [1, 1, 2, 3, 3],
+)
+
+expect gives_as_written(downsample(3).then(upsample(2)), [], [])
 
 test "the output's length depends on the overall rate alone" {
-  expect gives(downsample(4).then(upsample(4)), [1, 2, 3, 4, 5], [1, 0, 0, 0, 5])
+  expect gives_as_written(downsample(4).then(upsample(4)), [1, 2, 3, 4, 5], [1, 0, 0, 0, 5])
 }
 
 test "rates multiply exactly, however large they get" {
@@ -27,15 +33,24 @@ test "rates multiply exactly, however large they get" {
   expect "{upsample(1 << 50).then(upsample(1 << 50)).rate}" == "1267650600228229401496703205376"
 }
 
-expect gives(identity().plus(delay(1)), [1, 2, 3], [1, 3, 5])
-expect gives(identity().minus(delay(1)), [1, 4, 9], [1, 3, 5])
-expect gives(in_parallel([delay(1)]), [1, 2], [0, 1])
-expect gives(in_parallel([identity(), delay(1).plus(delay(2))]), [1, 10, 100], [1, 11, 111])
+expect gives_as_written(identity().plus(delay(1)), [1, 2, 3], [1, 3, 5])
+expect gives_as_written(identity().minus(delay(1)), [1, 4, 9], [1, 3, 5])
+expect gives_as_written(in_parallel([delay(1)]), [1, 2], [0, 1])
+
+expect gives_as_written(
+  in_parallel([identity(), delay(1).plus(delay(2))]),
+  [1, 10, 100],
+  [1, 11, 111],
+)
 
 test "branches with the same rate add up, however they reach it" {
   evens = downsample(2).then(upsample(2))
-  expect gives(evens.plus(identity()), [1, 2, 3], [2, 2, 6])
-  expect gives(downsample(4).then(upsample(2)).plus(downsample(2)), [1, 2, 3, 4, 5], [2, 3, 10])
+  expect gives_as_written(evens.plus(identity()), [1, 2, 3], [2, 2, 6])
+  expect gives_as_written(
+    downsample(4).then(upsample(2)).plus(downsample(2)),
+    [1, 2, 3, 4, 5],
+    [2, 3, 10],
+  )
 }
 
 test "branches with different rates can't be added" {

@@ -3,7 +3,7 @@
 import multirate { Chain, delay, downsample, filter, identity, in_series, samples, upsample }
 import random
 import sim
-import ./converters { Seed, converter, ramp }
+import ./helpers { Seed, converter, ramp }
 
 // Returns a chain with at least `size` weights, of which a clip of 4 samples meets only a few.
 fn large_chain(shape: Int, size: Size) -> Chain {

@@ -6,16 +6,7 @@ import multirate {
 }
 import random
 import sim
-
-// Each run is large, so there are only a few.
-pub type Seed = u64 where it < 16
-
-// Returns the filter 1, 2, 3 and so on.
-pub fn ramp(size: Size) -> Chain { filter(List.filled_by(size, lag => lag + 1)) }
-
-pub fn converter(up: Int, middle: Chain, down: Int) -> Chain {
-  in_series([upsample(up), middle, downsample(down)])
-}
+import ./helpers { Seed, comb, converter, ramp }
 
 fn weight_count(table: Polyphase) -> Fraction {
   table.multiplications_per_output().mul(Fraction(table.outputs_per_cycle()))
@@ -46,7 +37,7 @@ test "six stages in one list give the table that two converters' tables do" {
 test "there and back with no filters keeps one sample of each cycle" {
   chain = in_series([upsample(44_101), downsample(44_100), upsample(44_100), downsample(44_101)])
   table = chain.reduce()
-  expect table == downsample(44_100).then(upsample(44_100)).reduce()
+  expect table == comb(44_100).reduce()
   expect table.multiplications_per_output() == Fraction(1, 44_100)
 }
 
@@ -111,8 +102,7 @@ test "long filters that an earlier stage cancels are never multiplied out" {
 
 test "silence keeps its short cycle, whatever converter follows" {
   silence = converter(2, filter([]), 44_100)
-  comb = downsample(44_101).then(upsample(44_101))
-  expect silence.then(converter(44_100, comb, 2)).equals(filter([]))
+  expect silence.then(converter(44_100, comb(44_101), 2)).equals(filter([]))
 }
 
 test "a converter that's too large alone still reduces after stages that make room for it" {
@@ -133,7 +123,7 @@ test "any stages give the table that joining them in turn does, if that fits" (s
     :smooth => filter([1, 2, 1], over: 4)
     :gain => filter([-3], over: 2)
     :silence => filter([])
-    :comb => identity().plus(downsample(2).then(upsample(2)))
+    :comb => identity().plus(comb(2))
   })
 
   var joined = identity().reduce()

@@ -4,6 +4,7 @@ import multirate {
   upsample,
 }
 import random
+import ./helpers { comb, impulse_response }
 import ./recipes { Recipe, at_rate_of, random_recipe }
 
 test "the noble identities hold" {
@@ -39,9 +40,6 @@ test "a cycle shrinks all the way in one step" {
 
   expect in_parallel(bands).equals(delay(length))
 }
-
-// Keeps one sample in every `length`, and leaves it where it was.
-fn comb(length: multirate.Factor) -> Chain { downsample(length).then(upsample(length)) }
 
 test "a cycle shrinks however many times it repeats" {
   repeats = each(13, 49, 64, 210, 1009, 65_537)
@@ -116,9 +114,7 @@ test "the laws of algebra hold" (seed: u64) {
 
 // An input is a sum of impulses, so chains that agree on each impulse agree on everything.
 fn impulse_responses(chain: Chain) -> List<List<Fraction>> {
-  List.filled_by(12, at => {
-    chain.run_stage_by_stage(List.filled_by(24, n => Fraction(Int(n == at))))
-  })
+  List.filled_by(12, at => impulse_response(chain, at, 24))
 }
 
 test "short chains are equal exactly when their impulse responses are" {

@@ -6,9 +6,8 @@ import multirate {
 }
 import random
 import sim
-import ./converters { Seed, converter, ramp }
-import ./measures { band, peak_of, report_of, weights_of }
-import ./recipes { random_samples }
+import ./helpers { Seed, band, converter, ramp, random_samples }
+import ./measures { peak_of, report_of, weights_of }
 
 // Returns the filter `first`, `first + 1` and so on, with each weight over the sum of its phase.
 fn levelled(up: Int, taps: Int, first: Int) -> Chain {

@@ -3,7 +3,7 @@
 
 import multirate { Fraction, Polyphase, delay, filter, fraction_filter, identity, samples }
 import random
-import ./recipes { random_samples }
+import ./helpers { random_samples }
 
 // Returns the upper and the lower band.
 fn lattice(gains: [Fraction]) -> (Polyphase, Polyphase) {
@@ -22,7 +22,7 @@ fn falling_gains(steps: Size) -> List<Fraction> {
   List.filled_by(steps, step => Fraction(1, step + 2))
 }
 
-fn weights_of(table: Polyphase) -> List<Fraction> { table.run_with_tail(samples([1])) }
+fn filter_weights(table: Polyphase) -> List<Fraction> { table.run_with_tail(samples([1])) }
 
 test "a lattice of 2 steps is a pair of filters with 4 weights" {
   (upper, lower) = lattice(falling_gains(2))
@@ -32,7 +32,7 @@ test "a lattice of 2 steps is a pair of filters with 4 weights" {
 
 test "a lattice of 32 steps is a pair of filters with 64 weights" {
   (upper, lower) = lattice(falling_gains(32))
-  (above, below) = (weights_of(upper), weights_of(lower))
+  (above, below) = (filter_weights(upper), filter_weights(lower))
   expect above.size == 64 and not above.any(weight => weight.is_zero())
   expect (above[0], above[1], above[63]) == (Fraction(1), Fraction(-1, 2), Fraction(-1, 33))
   expect (below.size, below[0], below[63]) == (64, Fraction(1, 33), Fraction(1))

@@ -3,7 +3,8 @@ import multirate {
   upsample,
 }
 import random
-import ./measures { exceeds, peak_of, signs, size_of, spelled_out, weights_of, window }
+import ./helpers { exceeds, signs, size_of, spelled_out }
+import ./measures { peak_of, weights_of, window }
 import ./recipes { random_recipe }
 
 fn has_peak(chain: Chain, size: Int, at: Size, input: [(Int, Int)]) -> Bool {
@@ -63,7 +64,7 @@ test "the test input reaches the peak, and no other input passes it" (seed: u64)
   var rng = random.new(seed)
   chain = random_recipe(edit rng, 2).chain()
   peak = chain.peak()
-  expect chain.run_stage_by_stage(spelled_out(peak.input))[peak.at] == peak.size
+  expect chain.run_stage_by_stage(spelled_out(peak.input, window))[peak.at] == peak.size
 
   steps = 1 + rng.below(3)
   input = List.filled_by(window, _ => Fraction(2 * rng.below(steps + 1) - steps, steps))

@@ -1,6 +1,7 @@
 import multirate { Chain, Fraction, Tap, delay, downsample, filter, identity, in_series, upsample }
 import random
-import ./recipes { random_recipe, random_samples }
+import ./helpers { impulse_response, random_samples }
+import ./recipes { random_recipe }
 
 fn resampler() -> Chain {
   in_series([upsample(2), filter([1, 2, 1], over: 2), downsample(3)])
@@ -78,8 +79,7 @@ test "the count is of the pairs of an output and an input that affects it" (seed
   // The impulses of one cycle reach, between them, every weight once.
   var pairs = 0
   for at in 0..table.inputs_per_cycle {
-    input = List.filled_by(at + 128, n => Fraction(Int(n == at)))
-    pairs += chain.run_stage_by_stage(input).count(sample => not sample.is_zero())
+    pairs += impulse_response(chain, at, at + 128).count(sample => not sample.is_zero())
   }
 
   expect table.multiplications_per_output() == Fraction(pairs, table.outputs_per_cycle())

@@ -37,11 +37,6 @@ pub fn at_rate_of(target: Recipe, recipe: Recipe) -> Recipe {
 
 fn lowest_terms(a: Int, b: Int) -> (Int, Int) { (a / a.gcd(b), b / a.gcd(b)) }
 
-pub fn random_samples(edit rng: random.Rng) -> List<Fraction> {
-  denominators = 1 + rng.below(4)
-  List.filled_by(rng.below(24), _ => Fraction(rng.below(41) - 20, 1 + rng.below(denominators)))
-}
-
 pub fn Recipe.chain(self) -> Chain {
   match self {
     :filter(weights, over) => filter(weights, over)

@@ -3,7 +3,8 @@ import multirate {
   upsample,
 }
 import random
-import ./recipes { random_recipe, random_samples }
+import ./helpers { random_samples }
+import ./recipes { random_recipe }
 
 test "the reduced form, the chain and the model give the same samples" (seed: u64) {
   var rng = random.new(seed)

@@ -3,10 +3,9 @@ import multirate {
   upsample,
 }
 import random
-import ./measures { band, random_round_trip, report_of, signs, spelled_out, weights_of }
+import ./helpers { band, exactly, haar, random_round_trip, signs, spelled_out }
+import ./measures { report_of, weights_of, window }
 import ./recipes { at_rate_of, random_recipe }
-
-fn exactly(text: Str) -> Fraction { Fraction.parse(text) else panic("not a number") }
 
 fn report(chain: Chain) -> Text {
   expect chain.damage_report() == chain.reduce().damage_report()
@@ -21,15 +20,11 @@ test "one band alone both distorts and aliases" {
     == Peak { size: Fraction(1), at: 2, input: signs([(1, -1), (2, 1)]) }
 }
 
-fn haar(over: Int) -> Chain {
-  band(filter([1, 1], over), 2, filter([1, 1]))
-    .plus(band(filter([1, -1], over), 2, filter([-1, 1])))
-}
-
 test "both bands have no error, unless their gain is wrong" {
-  expect report(haar(2)) == "delay 1, gain 1.00e0, worst error 0, distortion 0, aliasing 0"
-  expect report(haar(1)) == "delay 1, gain 2.00e0, worst error 1.00e0, distortion 0, aliasing 0"
-  expect haar(1).round_trip() is :damaged(_)
+  expect report(haar()) == "delay 1, gain 1.00e0, worst error 0, distortion 0, aliasing 0"
+  expect report(haar(over: 1))
+    == "delay 1, gain 2.00e0, worst error 1.00e0, distortion 0, aliasing 0"
+  expect haar(over: 1).round_trip() is :damaged(_)
 }
 
 // The first weight of the first filter is given, so that it can be mistyped.
@@ -123,7 +118,7 @@ test "the report on a random round trip is the model's" (seed: u64) {
   expect measured == report_of(weights_of(chain))
 
   worst = measured.worst_error
-  input = spelled_out(worst.input)
+  input = spelled_out(worst.input, window)
   sent = input.get(worst.at - measured.delay) else Fraction(0)
   expect chain.run_stage_by_stage(input)[worst.at].sub(sent) == worst.size
 }

@@ -3,19 +3,11 @@ import multirate {
   upsample,
 }
 import random
+import ./helpers { band, haar }
 import ./recipes { at_rate_of, random_recipe }
 
-fn band(analysis: Chain, factor: multirate.Factor, synthesis: Chain) -> Chain {
-  in_series([analysis, downsample(factor), upsample(factor), synthesis])
-}
-
-fn haar(sign: Int) -> Chain {
-  low = band(filter([1, 1], over: 2), 2, filter([1, 1]))
-  low.plus(band(filter([1, -1], over: 2), 2, filter([-sign, sign])))
-}
-
 test "the Haar and 5/3 filter banks are lossless" {
-  expect haar(1).round_trip() == :lossless(1)
+  expect haar().round_trip() == :lossless(1)
   low = band(filter([-1, 2, 6, 2, -1], over: 8), 2, filter([1, 2, 1], over: 2))
   high = band(filter([-1, 2, -1], over: 2), 2, filter([-1, -2, 6, -2, -1], over: 8))
   expect low.plus(high).round_trip() == :lossless(3)
@@ -30,7 +22,7 @@ expect verdict(filter([-1])) == "damaged: the input [1] gives y[0] = -1"
 expect verdict(filter([1], over: 2)) == "damaged: the input [1] gives y[0] = 1/2"
 expect verdict(downsample(2).then(upsample(2))) == "damaged: the input [0, 1] gives silence"
 expect verdict(upsample(2)) == "damaged: the input [2, 1] gives y[0] = 2, y[2] = 1"
-expect verdict(haar(-1)) == "damaged: the input [2, 1] gives y[0] = 2, y[3] = 1"
+expect verdict(haar(sign: -1)) == "damaged: the input [2, 1] gives y[0] = 2, y[3] = 1"
 
 test "a tiny error is still damage" {
   expect identity().plus(filter([0, 1], over: Int.max_value())).round_trip() is :damaged(_)

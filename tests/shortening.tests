@@ -5,10 +5,9 @@ import multirate {
 import random
 import sim
 import tasks
-import ./measures { band, exceeds, size_of, weights_of }
-import ./recipes { random_recipe, random_samples }
-
-fn exactly(text: Str) -> Fraction { Fraction.parse(text) else panic("not a number") }
+import ./helpers { band, exactly, exceeds, random_samples, size_of }
+import ./measures { weights_of }
+import ./recipes { random_recipe }
 
 fn weights(table: Polyphase) -> Text { "{table.phases()[0].map(tap => tap.weight)}" }
 

@@ -5,14 +5,10 @@ import multirate {
   Fraction, Tap, delay, downsample, filter, in_parallel, in_series, samples, upsample,
 }
 import random
-import ./recipes { random_samples }
-
-// Each run is large, so there are only a few.
-type Seed = u64 where it < 16
+import ./helpers { Seed, converter, ramp, random_samples }
 
 test "a converter from 44,100 to 44,101 Hz reduces in about as many steps as it has weights" {
-  ramp = filter(List.filled_by(2 * 44_101, lag => lag + 1))
-  table = in_series([upsample(44_101), ramp, downsample(44_100)]).reduce()
+  table = converter(44_101, ramp(2 * 44_101), 44_100).reduce()
   expect table.multiplications_per_output() == Fraction(2)
   expect table.phases()[2]
     == [Tap { offset: 1, weight: Fraction(44_100) }, Tap { offset: 0, weight: Fraction(88_201) }]

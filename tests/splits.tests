@@ -3,7 +3,8 @@ import multirate {
   upsample,
 }
 import random
-import ./measures { band, peak_of, random_round_trip, steady_of, weights_of, without }
+import ./helpers { band, random_round_trip }
+import ./measures { peak_of, steady_of, weights_of, without }
 import ./recipes { at_rate_of, random_recipe }
 
 test "one band alone is a filter, and a part whose sign alternates" {

@@ -1,14 +1,12 @@
 // Adding and subtracting tables.
 
 import multirate {
-  Chain, Factor, Fraction, RateMismatch, TooLarge, delay, downsample, filter, fraction_filter,
-  in_series, samples, upsample,
+  Fraction, RateMismatch, TooLarge, delay, downsample, filter, fraction_filter, in_series, samples,
+  upsample,
 }
 import random
-import ./recipes { Recipe, at_rate_of, random_recipe, random_samples }
-
-// Keeps one sample in every `length`, and leaves it where it was.
-fn comb(length: Factor) -> Chain { downsample(length).then(upsample(length)) }
+import ./helpers { comb, random_samples }
+import ./recipes { Recipe, at_rate_of, random_recipe }
 
 test "bands that are reduced separately add up to a delay" {
   low = in_series([filter([1, 1], over: 2), comb(2), filter([1, 1])])

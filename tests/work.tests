@@ -3,7 +3,7 @@
 
 import multirate { Chain, Fraction, delay, downsample, filter, samples }
 import sim
-import ./converters { converter, ramp }
+import ./helpers { converter, ramp }
 
 fn bytes_to_run(chain: Chain, input: [Fraction]) -> Int {
   table = chain.reduce()
