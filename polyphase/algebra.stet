@@ -224,12 +224,12 @@ fn Polyphase.add_output(self, n: Int, scale: Integer, edit weights: Weights) fai
   }
 
   cycle = n.floor_div(@rows.size)
-  row = @rows[n.floor_mod(@rows.size)].terms()
-  for at, term in row {
+  terms = @rows[n.floor_mod(@rows.size)].terms()
+  for at, term in terms {
     invariant every w: Window {
       weighed(weights, w.input, w.start)
         == weighed(old weights, w.input, w.start)
-          + scale.value() * dot(row[..at], w.input, w.start + cycle * @inputs_per_cycle)
+          + scale.value() * dot(terms[..at], w.input, w.start + cycle * @inputs_per_cycle)
     }
 
     offset = position(cycle, @inputs_per_cycle, term.offset)

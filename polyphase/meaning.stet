@@ -97,18 +97,18 @@ pub spec fn Polyphase.has_peak(self, peak: Peak) -> Bool {
 // Whether this is the most that the sizes of one phase's weights add up to.
 pub spec fn Polyphase.has_largest_row(self, size: Fraction) -> Bool {
   (any row in @rows {
-    size.stands_for(row_size(row.terms()), row.denominator().value())
+    size.stands_for(total_size(row.terms()), row.denominator().value())
   })
     and every row in @rows {
-      row_size(row.terms()) * size.denominator.value()
+      total_size(row.terms()) * size.denominator.value()
         <= size.numerator.value() * row.denominator().value()
     }
 }
 
-spec fn row_size(row: [Term]) -> Int {
+spec fn total_size(terms: [Term]) -> Int {
   claim result >= 0
 
-  row.sum(term => magnitude(term.weight.value()))
+  terms.sum(term => magnitude(term.weight.value()))
 }
 
 // Whether the test input is a list of 1s and -1s, by rising position.
@@ -196,8 +196,8 @@ spec fn Polyphase.total(self, input: [Int], start: Int, n: Int) -> Int {
   dot(row.terms(), input, start + n.floor_div(@rows.size) * @inputs_per_cycle)
 }
 
-spec fn dot(row: [Term], input: [Int], start: Int) -> Int {
-  row.sum(term => term.weight.value() * item(input, start + term.offset))
+spec fn dot(terms: [Term], input: [Int], start: Int) -> Int {
+  terms.sum(term => term.weight.value() * item(input, start + term.offset))
 }
 
 // Whether the taps are the same filter as the row, in the same order.
@@ -226,14 +226,14 @@ pub spec fn Polyphase.is_modest(self) -> Bool {
   }
 }
 
-spec fn is_newest_first(row: [Term]) -> Bool {
-  every later in 0..row.size {
-    every at in 0..later { row[at].offset > row[later].offset }
+spec fn is_newest_first(terms: [Term]) -> Bool {
+  every later in 0..terms.size {
+    every at in 0..later { terms[at].offset > terms[later].offset }
   }
 }
 
-spec fn has_no_zeros(row: [Term]) -> Bool {
-  every term in row { term.weight.value() != 0 }
+spec fn has_no_zeros(terms: [Term]) -> Bool {
+  every term in terms { term.weight.value() != 0 }
 }
 
 // Returns the weight that output n gives to input m, before it's divided by its denominator.
@@ -243,8 +243,8 @@ spec fn Polyphase.weight(self, n: Int, m: Int) -> Int {
   weight_at(@rows[n.floor_mod(@rows.size)].terms(), m - n.floor_div(@rows.size) * @inputs_per_cycle)
 }
 
-spec fn weight_at(row: [Term], offset: Int) -> Int {
-  row.sum(term => if term.offset == offset { term.weight.value() } else { 0 })
+spec fn weight_at(terms: [Term], offset: Int) -> Int {
+  terms.sum(term => if term.offset == offset { term.weight.value() } else { 0 })
 }
 
 // Whether each weight of the whole is the left table's, plus `sign` times the right one's.

@@ -28,29 +28,29 @@ fn Polyphase.narrow_output(
   sample
 }
 
-fn narrow_sum(row: [NarrowTerm], input: [Int], start: Int) -> Integer {
-  claim result.value() == narrow_dot(row, input, start)
-  claim products_computed() <= row.size
+fn narrow_sum(terms: [NarrowTerm], input: [Int], start: Int) -> Integer {
+  claim result.value() == narrow_dot(terms, input, start)
+  claim products_computed() <= terms.size
 
   var total: i128 = 0
-  for at, term in row {
+  for at, term in terms {
     product = narrow_product(term.weight, input[start + term.offset])
     total = total.checked_add(product) else {
       so_far = Integer.from_i128(total).add(Integer.from_i128(product))
-      return so_far.add(large_sum(row[at + 1..], input, start))
+      return so_far.add(large_sum(terms[at + 1..], input, start))
     }
   }
 
   Integer.from_i128(total)
 }
 
-// Adds up the rest of a row, once the total has outgrown 128 bits.
-fn large_sum(row: [NarrowTerm], input: [Int], start: Int) -> Integer {
-  claim result.value() == narrow_dot(row, input, start)
-  claim products_computed() <= row.size
+// Adds up the rest of the terms, once the total has outgrown 128 bits.
+fn large_sum(terms: [NarrowTerm], input: [Int], start: Int) -> Integer {
+  claim result.value() == narrow_dot(terms, input, start)
+  claim products_computed() <= terms.size
 
   var total = Integer.from_int(0)
-  for term in row {
+  for term in terms {
     total = total.add(Integer.from_i128(narrow_product(term.weight, input[start + term.offset])))
   }
 
@@ -59,17 +59,17 @@ fn large_sum(row: [NarrowTerm], input: [Int], start: Int) -> Integer {
 
 fn narrow_product(weight: Int, sample: Int) -> i128 { i128(weight) * i128(sample) }
 
-fn narrow_row(row: [Term]) -> List<NarrowTerm>? {
-  claim if result is some(narrow) { narrows(narrow, row) }
-  claim if row.all(term => fits(term.weight.value())) { result is not none }
+fn narrowed(terms: [Term]) -> List<NarrowTerm>? {
+  claim if result is some(narrow) { narrows(narrow, terms) }
+  claim if terms.all(term => fits(term.weight.value())) { result is not none }
 
-  var terms = List<NarrowTerm>()
-  terms.reserve(row.size)
-  for term in row {
-    terms.push(NarrowTerm { offset: term.offset, weight: try term.weight.to_int() })
+  var narrow = List<NarrowTerm>()
+  narrow.reserve(terms.size)
+  for term in terms {
+    narrow.push(NarrowTerm { offset: term.offset, weight: try term.weight.to_int() })
   }
 
-  terms
+  narrow
 }
 
 fn narrow_input(input: [Fraction]) -> NarrowInput? {

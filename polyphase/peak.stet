@@ -36,7 +36,7 @@ fn Polyphase.peak_phase(self) -> Size {
 
   var best: Size = 0, largest = size_of(@rows[0].terms())
   for phase in 1..@rows.size {
-    invariant @leads(best, phase) and largest.value() == row_size(@rows[best].terms())
+    invariant @leads(best, phase) and largest.value() == total_size(@rows[best].terms())
 
     size = size_of(@rows[phase].terms())
     order =
@@ -58,11 +58,11 @@ fn Polyphase.first_full_cycle(self, phase: Size) -> Int {
   (-oldest.offset).ceil_div(@inputs_per_cycle)
 }
 
-// Adds up the sizes of a row's weights.
-fn size_of(row: [Term]) -> Integer {
-  claim result.value() == row_size(row)
+// Adds up the sizes of the terms' weights.
+fn size_of(terms: [Term]) -> Integer {
+  claim result.value() == total_size(terms)
 
   var size = Integer.from_int(0)
-  for term in row { size = size.add(term.weight.abs()) }
+  for term in terms { size = size.add(term.weight.abs()) }
   size
 }

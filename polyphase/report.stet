@@ -85,13 +85,13 @@ pub fn Polyphase.damage_report(self) -> DamageReport fails NotRateOne | TooLarge
 }
 
 // Returns the newest of the terms whose weights are largest, or a weight of 0 with no lag.
-fn largest_term(row: [Term]) -> Term {
-  proved require is_newest_first(row) and has_no_zeros(row)
+fn largest_term(terms: [Term]) -> Term {
+  proved require is_newest_first(terms) and has_no_zeros(terms)
 
-  claim is_largest(result, row)
+  claim is_largest(result, terms)
 
   var largest = Term { offset: 0, weight: Integer.from_int(0) }
-  for term in row {
+  for term in terms {
     if term.weight.abs().compare(largest.weight.abs()) > 0 { largest = term }
   }
 
@@ -155,12 +155,12 @@ fn Row.size_beyond_steady(self, phase: Size, steady: Row) -> Integer {
   extra.mul(common)
 }
 
-fn weight_in(row: [Term], offset: Int) -> Integer {
-  proved require is_newest_first(row)
+fn weight_in(terms: [Term], offset: Int) -> Integer {
+  proved require is_newest_first(terms)
 
-  claim result.value() == weight_at(row, offset)
+  claim result.value() == weight_at(terms, offset)
 
-  if row.get(count_from(row, offset + 1)) is some(term) and term.offset == offset {
+  if terms.get(count_from(terms, offset + 1)) is some(term) and term.offset == offset {
     term.weight
   } else {
     Integer.from_int(0)

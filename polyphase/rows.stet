@@ -18,6 +18,8 @@ type SoundingRow {
   claim if is_big_gcd_right() { are_lowest_terms(@terms, @denominator.value()) }
   claim is_narrow_form(@narrow, @terms)
 
+// A term's weight is a whole number, which its row's denominator hasn't divided yet. So whatever is
+// worked out from `terms` alone still has to be divided, and only a `row` is a whole filter.
 data Term { offset: Offset, weight: Integer }
 
 const silent_denominator = Integer.from_int(1)
@@ -25,22 +27,22 @@ const silent_denominator = Integer.from_int(1)
 fn Row.terms(self) -> [Term] {
   claim is_newest_first(result) and has_no_zeros(result)
 
-  if @sounding is some(row) { row.terms } else { [] }
+  if @sounding is some(sounding) { sounding.terms } else { [] }
 }
 
 fn Row.denominator(self) -> read Integer {
   claim result.value() > 0
   claim if is_big_gcd_right() { are_lowest_terms(@terms(), result.value()) }
 
-  if @sounding is some(row) { row.denominator } else { silent_denominator }
+  if @sounding is some(sounding) { sounding.denominator } else { silent_denominator }
 }
 
 fn Row.narrow(self) -> [NarrowTerm]? {
   claim if result is some(narrow) { narrows(narrow, @terms()) }
   claim if @terms().all(term => fits(term.weight.value())) { result is not none }
 
-  some(row) = @sounding else return []
-  if row.narrow is some(narrow) { narrow[..] } else { none }
+  some(sounding) = @sounding else return []
+  if sounding.narrow is some(narrow) { narrow[..] } else { none }
 }
 
 // Cancels any factor that's common to the weights and the denominator.
@@ -67,7 +69,7 @@ fn as_row(take terms: List<Term>, take denominator: Integer) -> Row {
     and (result.terms().size == 0 or result.denominator() == old denominator)
 
   if terms.is_empty() { return silent_row() }
-  narrow = narrow_row(terms)
+  narrow = narrowed(terms)
   Row { sounding: Box.of(SoundingRow { terms, denominator, narrow }) }
 }
 
@@ -127,11 +129,12 @@ fn without_zeros(take terms: List<Term>) -> List<Term> {
   terms
 }
 
-// Returns how many terms are at `offset` or newer. They're the first ones in the row.
-fn count_from(row: [Term], offset: Int) -> Size {
-  proved require is_newest_first(row)
+// Returns how many terms are at `offset` or newer. They're the first ones.
+fn count_from(terms: [Term], offset: Int) -> Size {
+  proved require is_newest_first(terms)
 
-  claim result <= row.size and every at, term in row { (at < result) == (term.offset >= offset) }
+  claim result <= terms.size
+    and every at, term in terms { (at < result) == (term.offset >= offset) }
 
-  row.partition_point(term => term.offset >= offset)
+  terms.partition_point(term => term.offset >= offset)
 }

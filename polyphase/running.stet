@@ -152,37 +152,37 @@ fn Polyphase.wide_output(self, input: [Fraction], n: Size) -> Fraction {
   sample
 }
 
-// Returns the range of a row's terms that read a sample of the input. The others meet the silence
+// Returns the range of the terms that read a sample of the input. The others meet the silence
 // around it, and on a short input they may be nearly all of a long filter.
-fn terms_on_input(row: [Term], start: Int, input_size: Size) -> (Size, Size) {
-  proved require is_newest_first(row)
+fn terms_on_input(terms: [Term], start: Int, input_size: Size) -> (Size, Size) {
+  proved require is_newest_first(terms)
 
-  claim are_on_input(row, result.0, result.1, start, input_size)
+  claim are_on_input(terms, result.0, result.1, start, input_size)
 
   // Most outputs are far from both ends of the input, and need no search.
-  if row is [newest, .., oldest]
+  if terms is [newest, .., oldest]
       and start + newest.offset < input_size
       and start + oldest.offset >= 0 {
-    return (0, row.size)
+    return (0, terms.size)
   }
 
-  (count_from(row, input_size - start), count_from(row, -start))
+  (count_from(terms, input_size - start), count_from(terms, -start))
 }
 
-fn weighted_sum(row: [Term], input: [Fraction], start: Int) -> Fraction {
+fn weighted_sum(terms: [Term], input: [Fraction], start: Int) -> Fraction {
   claim every x: Signal {
     if x.is_list(input) {
-      result.stands_for(dot(row, x.numerators, start), x.denominator)
+      result.stands_for(dot(terms, x.numerators, start), x.denominator)
     }
   }
 
-  claim products_computed() <= row.size
+  claim products_computed() <= terms.size
 
   var total = Fraction(0)
-  for at, term in row {
+  for at, term in terms {
     invariant every x: Signal {
       if x.is_list(input) {
-        total.stands_for(dot(row[..at], x.numerators, start), x.denominator)
+        total.stands_for(dot(terms[..at], x.numerators, start), x.denominator)
       }
     }
 
@@ -192,7 +192,7 @@ fn weighted_sum(row: [Term], input: [Fraction], start: Int) -> Fraction {
     total = total.add(product)
     prove every x: Signal {
       if x.is_list(input) {
-        total.stands_for(dot(row[..at + 1], x.numerators, start), x.denominator)
+        total.stands_for(dot(terms[..at + 1], x.numerators, start), x.denominator)
       }
     } by {
       adds_product(
@@ -201,7 +201,7 @@ fn weighted_sum(row: [Term], input: [Fraction], start: Int) -> Fraction {
         product,
         sample,
         term.weight.value(),
-        dot(row[..at], x.numerators, start),
+        dot(terms[..at], x.numerators, start),
         x.at(start + term.offset),
         x.denominator,
       )

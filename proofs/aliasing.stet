@@ -24,12 +24,12 @@ proof fn growth_scales(
   claim growth(weight, below, steady, offset) == (magnitude(change) - magnitude(average)) * scale
 }
 
-spec fn beyond_steady(row: [Term], below: Int, phase: Int, steady: Row) -> Int {
-  row.sum(term => growth(term.weight.value(), below, steady, term.offset - phase))
+spec fn beyond_steady(terms: [Term], below: Int, phase: Int, steady: Row) -> Int {
+  terms.sum(term => growth(term.weight.value(), below, steady, term.offset - phase))
 }
 
 spec fn Row.aliasing(self, phase: Int, steady: Row) -> Int {
-  row_size(steady.terms()) * @denominator().value()
+  total_size(steady.terms()) * @denominator().value()
     + beyond_steady(@terms(), @denominator().value(), phase, steady)
 }
 
@@ -86,12 +86,12 @@ proof fn most_aliased_has_aliasing(
 }
 
 // The rows have different offsets, so their sums are compared an offset at a time, newest first.
-spec fn size_from(row: [Term], offset: Int) -> Int {
-  row.sum(term => if term.offset >= offset { magnitude(term.weight.value()) } else { 0 })
+spec fn size_from(terms: [Term], offset: Int) -> Int {
+  terms.sum(term => if term.offset >= offset { magnitude(term.weight.value()) } else { 0 })
 }
 
-spec fn beyond_from(row: [Term], below: Int, phase: Int, steady: Row, offset: Int) -> Int {
-  row.sum(term => {
+spec fn beyond_from(terms: [Term], below: Int, phase: Int, steady: Row, offset: Int) -> Int {
+  terms.sum(term => {
     if term.offset - phase >= offset {
       growth(term.weight.value(), below, steady, term.offset - phase)
     } else {
@@ -100,30 +100,31 @@ spec fn beyond_from(row: [Term], below: Int, phase: Int, steady: Row, offset: In
   })
 }
 
-proof fn size_steps(row: [Term], offset: Int) {
-  require is_newest_first(row)
+proof fn size_steps(terms: [Term], offset: Int) {
+  require is_newest_first(terms)
 
-  claim size_from(row, offset) == size_from(row, offset + 1) + magnitude(weight_at(row, offset))
-  claim if offset > 1 << 56 { size_from(row, offset) == 0 }
-  claim if offset <= -(1 << 56) { size_from(row, offset) == row_size(row) }
+  claim size_from(terms, offset)
+    == size_from(terms, offset + 1) + magnitude(weight_at(terms, offset))
+  claim if offset > 1 << 56 { size_from(terms, offset) == 0 }
+  claim if offset <= -(1 << 56) { size_from(terms, offset) == total_size(terms) }
 
-  if row.last() is some(oldest) { size_steps(row[..row.size - 1], offset) }
+  if terms.last() is some(oldest) { size_steps(terms[..terms.size - 1], offset) }
 }
 
-proof fn beyond_steps(row: [Term], below: Int, phase: Int, steady: Row, offset: Int) {
-  require is_newest_first(row)
+proof fn beyond_steps(terms: [Term], below: Int, phase: Int, steady: Row, offset: Int) {
+  require is_newest_first(terms)
 
-  spec so_far = beyond_from(row, below, phase, steady, offset)
+  spec so_far = beyond_from(terms, below, phase, steady, offset)
 
   claim so_far
-    == beyond_from(row, below, phase, steady, offset + 1)
-      + growth(weight_at(row, offset + phase), below, steady, offset)
+    == beyond_from(terms, below, phase, steady, offset + 1)
+      + growth(weight_at(terms, offset + phase), below, steady, offset)
   claim if offset + phase > 1 << 56 { so_far == 0 }
-  claim if offset + phase <= -(1 << 56) { so_far == beyond_steady(row, below, phase, steady) }
+  claim if offset + phase <= -(1 << 56) { so_far == beyond_steady(terms, below, phase, steady) }
 
-  if row.last() is some(oldest) {
-    beyond_steps(row[..row.size - 1], below, phase, steady, offset)
-    weight_has_term(row[..row.size - 1], offset + phase)
+  if terms.last() is some(oldest) {
+    beyond_steps(terms[..terms.size - 1], below, phase, steady, offset)
+    weight_has_term(terms[..terms.size - 1], offset + phase)
   }
 }
 
@@ -213,7 +214,7 @@ proof fn sizes_agree(table: Polyphase, split: Split, steady: Row, n: Int) {
   spec (row, own) = (table.rows[phase], split.aliasing.rows[own_phase])
   spec (below, steady_below) = (row.denominator().value(), steady.denominator().value())
 
-  claim row_size(own.terms()) * (below * steady_below)
+  claim total_size(own.terms()) * (below * steady_below)
     == row.aliasing(phase, steady) * own.denominator().value()
 
   prove every at: Position {
@@ -240,7 +241,7 @@ proof fn row_within_aliasing(table: Polyphase, split: Split, steady: Row, size: 
 
   spec (phase, own) =
     (n.floor_mod(table.rows.size), split.aliasing.rows[n.floor_mod(split.aliasing.rows.size)])
-  spec (own_size, below) = (row_size(own.terms()), own.denominator().value())
+  spec (own_size, below) = (total_size(own.terms()), own.denominator().value())
 
   claim own_size * size.denominator.value() <= size.numerator.value() * below
   claim if size.numerator.value() == 0
@@ -265,7 +266,7 @@ proof fn aliasing_is_measured(table: Polyphase, split: Split, steady: Row, size:
   claim split.aliasing.has_largest_row(size)
 
   prove every n, row in split.aliasing.rows {
-    row_size(row.terms()) * size.denominator.value()
+    total_size(row.terms()) * size.denominator.value()
       <= size.numerator.value() * row.denominator().value()
   } by {
     row_within_aliasing(table, split, steady, size, n)

@@ -17,9 +17,9 @@ proof fn total_shifts(table: Polyphase, input: [Int], start: Int, cycles: Int, n
   claim table.below(n + cycles * table.rows.size) == table.below(n)
 }
 
-spec fn shifts(later: [Term], row: [Term], distance: Int) -> Bool {
-  later.size == row.size and every at in 0..row.size {
-    later[at].offset == row[at].offset + distance and later[at].weight == row[at].weight
+spec fn shifts(later: [Term], terms: [Term], distance: Int) -> Bool {
+  later.size == terms.size and every at in 0..terms.size {
+    later[at].offset == terms[at].offset + distance and later[at].weight == terms[at].weight
   }
 }
 
@@ -96,20 +96,20 @@ proof fn unrolled_stands_in(long: Polyphase, short: Polyphase, repeats: Int) {
   }
 }
 
-spec fn scales(row: [Term], smaller: [Term], factor: Int) -> Bool {
-  row.size == smaller.size and every at in 0..row.size {
-    row[at].offset == smaller[at].offset
-      and row[at].weight.value() == factor * smaller[at].weight.value()
+spec fn scales(terms: [Term], smaller: [Term], factor: Int) -> Bool {
+  terms.size == smaller.size and every at in 0..terms.size {
+    terms[at].offset == smaller[at].offset
+      and terms[at].weight.value() == factor * smaller[at].weight.value()
   }
 }
 
-proof fn dot_scales(row: [Term], smaller: [Term], factor: Int, input: [Int], start: Int) {
-  require scales(row, smaller, factor)
+proof fn dot_scales(terms: [Term], smaller: [Term], factor: Int, input: [Int], start: Int) {
+  require scales(terms, smaller, factor)
 
-  claim dot(row, input, start) == factor * dot(smaller, input, start)
+  claim dot(terms, input, start) == factor * dot(smaller, input, start)
 
-  if row.size > 0 {
-    dot_scales(row[..row.size - 1], smaller[..row.size - 1], factor, input, start)
+  if terms.size > 0 {
+    dot_scales(terms[..terms.size - 1], smaller[..terms.size - 1], factor, input, start)
   }
 }
 

@@ -47,14 +47,21 @@ proof fn probe_at(input: [Fraction], height: Int, m: Int, x: Signal, n: Int) {
   }
 }
 
-proof fn dot_of_probe(row: [Term], input: [Fraction], height: Int, m: Int, x: Signal, start: Int) {
+proof fn dot_of_probe(
+  terms: [Term],
+  input: [Fraction],
+  height: Int,
+  m: Int,
+  x: Signal,
+  start: Int,
+) {
   require m >= 0, is_probe(input, height, m), x.is_list(input)
 
-  claim dot(row, x.numerators, start)
-    == (height * weight_at(row, -start) + weight_at(row, m - start)) * x.denominator
+  claim dot(terms, x.numerators, start)
+    == (height * weight_at(terms, -start) + weight_at(terms, m - start)) * x.denominator
 
-  if row.last() is some(term) {
-    dot_of_probe(row[..row.size - 1], input, height, m, x, start)
+  if terms.last() is some(term) {
+    dot_of_probe(terms[..terms.size - 1], input, height, m, x, start)
     probe_at(input, height, m, x, start + term.offset)
   }
 }

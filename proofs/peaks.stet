@@ -19,8 +19,8 @@ spec fn Polyphase.leads(self, best: Int, phases: Int) -> Bool {
 
 // Returns a number with the sign of this row's size minus the other's.
 spec fn Row.excess(self, other: Row) -> Int {
-  row_size(@terms()) * other.denominator().value()
-    - row_size(other.terms()) * @denominator().value()
+  total_size(@terms()) * other.denominator().value()
+    - total_size(other.terms()) * @denominator().value()
 }
 
 // If a / b is at most c / d, and that's at most e / f, then so is a / b.
@@ -46,11 +46,11 @@ proof fn takes_the_lead(table: Polyphase, best: Int, phase: Int) {
       or table.rows[done].excess(row) == 0 and table.full_from(done) > table.full_from(phase)
   } by {
     ratios_rise(
-      row_size(table.rows[done].terms()),
+      total_size(table.rows[done].terms()),
       table.rows[done].denominator().value(),
-      row_size(leader.terms()),
+      total_size(leader.terms()),
       leader.denominator().value(),
-      row_size(row.terms()),
+      total_size(row.terms()),
       row.denominator().value(),
     )
   }
@@ -64,16 +64,16 @@ spec fn follows_sign(sample: Sample, term: Term, start: Int) -> Bool {
   sample.at == start + term.offset and sample.value.stands_for(term.sign(), 1)
 }
 
-// Whether the input lists the samples that the row reads, oldest first, with their weights' signs.
-spec fn follows_signs(input: [Sample], row: [Term], start: Int) -> Bool {
-  input.size == row.size
-    and every n, sample in input { follows_sign(sample, row[row.size - 1 - n], start) }
+// Whether the input lists the samples that the terms read, oldest first, with their weights' signs.
+spec fn follows_signs(input: [Sample], terms: [Term], start: Int) -> Bool {
+  input.size == terms.size
+    and every n, sample in input { follows_sign(sample, terms[terms.size - 1 - n], start) }
 }
 
 spec fn Polyphase.peaks_in(self, peak: Peak, phase: Int) -> Bool {
   @leads(phase, @rows.size)
     and peak.at == @full_from(phase) * @rows.size + phase
-    and peak.size.stands_for(row_size(@rows[phase].terms()), @rows[phase].denominator().value())
+    and peak.size.stands_for(total_size(@rows[phase].terms()), @rows[phase].denominator().value())
     and follows_signs(peak.input, @rows[phase].terms(), @full_from(phase) * @inputs_per_cycle)
 }
 
@@ -83,33 +83,36 @@ proof fn product_is_bounded(weight: Int, sample: Int, limit: Int) {
   claim magnitude(weight * sample) <= magnitude(weight) * limit
 }
 
-proof fn dot_is_bounded(row: [Term], x: Signal, start: Int) {
+proof fn dot_is_bounded(terms: [Term], x: Signal, start: Int) {
   require x.is_in_range()
 
-  claim magnitude(dot(row, x.numerators, start)) <= row_size(row) * x.denominator
+  claim magnitude(dot(terms, x.numerators, start)) <= total_size(terms) * x.denominator
 
-  if row.last() is some(term) {
-    dot_is_bounded(row[..row.size - 1], x, start)
+  if terms.last() is some(term) {
+    dot_is_bounded(terms[..terms.size - 1], x, start)
     at = Position { n: start + term.offset }
     product_is_bounded(term.weight.value(), x.at(at.n), x.denominator)
   }
 }
 
-// A row falls short of its size while its oldest term reads the silence before the input.
-proof fn dot_falls_short(row: [Term], x: Signal, start: Int) {
-  require x.is_in_range(), has_no_zeros(row), row.size > 0, start + row[row.size - 1].offset < 0
+// Terms fall short of their size while the oldest reads the silence before the input.
+proof fn dot_falls_short(terms: [Term], x: Signal, start: Int) {
+  require x.is_in_range(),
+    has_no_zeros(terms),
+    terms.size > 0,
+    start + terms[terms.size - 1].offset < 0
 
-  claim magnitude(dot(row, x.numerators, start)) < row_size(row) * x.denominator
+  claim magnitude(dot(terms, x.numerators, start)) < total_size(terms) * x.denominator
 
-  dot_is_bounded(row[..row.size - 1], x, start)
+  dot_is_bounded(terms[..terms.size - 1], x, start)
 }
 
-proof fn dot_of_signs(row: [Term], x: Signal, start: Int) {
-  require every term in row { x.at(start + term.offset) == term.sign() * x.denominator }
+proof fn dot_of_signs(terms: [Term], x: Signal, start: Int) {
+  require every term in terms { x.at(start + term.offset) == term.sign() * x.denominator }
 
-  claim dot(row, x.numerators, start) == row_size(row) * x.denominator
+  claim dot(terms, x.numerators, start) == total_size(terms) * x.denominator
 
-  if row.last() is some(term) { dot_of_signs(row[..row.size - 1], x, start) }
+  if terms.last() is some(term) { dot_of_signs(terms[..terms.size - 1], x, start) }
 }
 
 proof fn scaled_alike_compare_alike(a: Int, b: Int, scale: Int, c: Int, d: Int, other_scale: Int) {
@@ -125,7 +128,7 @@ proof fn output_is_bounded(table: Polyphase, x: Signal, y: Signal, n: Int) {
   spec (cycle, phase) = (n.floor_div(table.rows.size), n.floor_mod(table.rows.size))
   spec row = table.rows[phase]
   spec (size, limit) =
-    (magnitude(y.at(n)) * row.denominator().value(), row_size(row.terms()) * y.denominator)
+    (magnitude(y.at(n)) * row.denominator().value(), total_size(row.terms()) * y.denominator)
 
   claim size <= limit
   claim if 0 <= cycle < table.full_from(phase) { size < limit }
@@ -138,7 +141,7 @@ proof fn output_is_bounded(table: Polyphase, x: Signal, y: Signal, n: Int) {
     limit,
     x.denominator,
     magnitude(total),
-    row_size(row.terms()) * x.denominator,
+    total_size(row.terms()) * x.denominator,
     y.denominator,
   )
   dot_is_bounded(row.terms(), x, start)
@@ -150,7 +153,7 @@ proof fn row_is_within_peak(table: Polyphase, peak: Peak, best: Int, phase: Int)
   require table.peaks_in(peak, best), 0 <= phase < table.rows.size
 
   spec (row, leader) = (table.rows[phase], table.rows[best])
-  spec size = row_size(row.terms()) * peak.size.denominator.value()
+  spec size = total_size(row.terms()) * peak.size.denominator.value()
   spec limit = peak.size.numerator.value() * row.denominator().value()
 
   claim size <= limit
@@ -159,9 +162,9 @@ proof fn row_is_within_peak(table: Polyphase, peak: Peak, best: Int, phase: Int)
   }
 
   ratios_rise(
-    row_size(row.terms()),
+    total_size(row.terms()),
     row.denominator().value(),
-    row_size(leader.terms()),
+    total_size(leader.terms()),
     leader.denominator().value(),
     peak.size.numerator.value(),
     peak.size.denominator.value(),
@@ -192,15 +195,15 @@ proof fn input_reaches(table: Polyphase, peak: Peak, phase: Int, x: Signal, y: S
 
   claim peak.size.stands_for(y.at(peak.at), y.denominator)
 
-  (row, start) = (table.rows[phase].terms(), table.full_from(phase) * table.inputs_per_cycle)
-  prove every at, term in row { x.at(start + term.offset) == term.sign() * x.denominator } by {
-    sample = peak.input[row.size - 1 - at]
+  (terms, start) = (table.rows[phase].terms(), table.full_from(phase) * table.inputs_per_cycle)
+  prove every at, term in terms { x.at(start + term.offset) == term.sign() * x.denominator } by {
+    sample = peak.input[terms.size - 1 - at]
     cancels(x.at(sample.at), term.sign() * x.denominator, sample.value.denominator.value())
   }
 
-  dot_of_signs(row, x, start)
+  dot_of_signs(terms, x, start)
   total_in_cycle(table, x.numerators, 0, table.full_from(phase), phase)
-  cancels(row_size(row) * y.denominator, y.at(peak.at) * table.below(peak.at), x.denominator)
+  cancels(total_size(terms) * y.denominator, y.at(peak.at) * table.below(peak.at), x.denominator)
 }
 
 proof fn peak_holds(table: Polyphase, peak: Peak, phase: Int) {

@@ -2,19 +2,19 @@
 
 part of polyphase
 
-spec fn is_largest(largest: Term, row: [Term]) -> Bool {
-  if row.size == 0 { return largest.offset == 0 and largest.weight.value() == 0 }
-  row.has(largest) and every term in row {
+spec fn is_largest(largest: Term, terms: [Term]) -> Bool {
+  if terms.size == 0 { return largest.offset == 0 and largest.weight.value() == 0 }
+  terms.has(largest) and every term in terms {
     magnitude(term.weight.value()) + Int(term.offset > largest.offset)
       <= magnitude(largest.weight.value())
   }
 }
 
-proof fn weight_has_term(row: [Term], offset: Int) {
-  require is_newest_first(row)
+proof fn weight_has_term(terms: [Term], offset: Int) {
+  require is_newest_first(terms)
 
-  claim weight_at(row, offset) == 0 or any term in row {
-    term.offset == offset and term.weight.value() == weight_at(row, offset)
+  claim weight_at(terms, offset) == 0 or any term in terms {
+    term.offset == offset and term.weight.value() == weight_at(terms, offset)
   }
 }
 
@@ -53,21 +53,19 @@ proof fn only_silence_has_no_peak(table: Polyphase, size: Fraction) {
   }
 
   if size.is_zero() {
-    prove every row in table.rows { row.terms().size == 0 } by {
-      only_empty_rows_have_no_size(row.terms())
-    }
+    prove every row in table.rows { row.terms().size == 0 } by { any_term_gives_size(row.terms()) }
   } else if table.rows.find_where(row => row.terms().size > 0) is some(phase) {
     first = Move { outputs: phase, inputs: table.rows[phase].terms()[0].offset }
     weight_in_cycle(table, 0, phase, first.inputs)
   }
 }
 
-proof fn only_empty_rows_have_no_size(row: [Term]) {
-  require has_no_zeros(row)
+proof fn any_term_gives_size(terms: [Term]) {
+  require has_no_zeros(terms)
 
-  claim (row_size(row) == 0) == (row.size == 0)
+  claim (total_size(terms) == 0) == (terms.size == 0)
 
-  if row.size > 0 { only_empty_rows_have_no_size(row[..row.size - 1]) }
+  if terms.size > 0 { any_term_gives_size(terms[..terms.size - 1]) }
 }
 
 proof fn no_peak_no_output(table: Polyphase, size: Fraction, x: Signal, y: Signal, at: Position) {

@@ -89,12 +89,12 @@ proof fn one_cell_per_cycle(table: Polyphase, phase: Int, term: Term, cycle: Int
   }
 }
 
-proof fn one_term_per_weight(row: [Term], offset: Int) {
-  require is_newest_first(row), has_no_zeros(row)
+proof fn one_term_per_weight(terms: [Term], offset: Int) {
+  require is_newest_first(terms), has_no_zeros(terms)
 
-  claim row.count(term => term.offset == offset) == Int(weight_at(row, offset) != 0)
+  claim terms.count(term => term.offset == offset) == Int(weight_at(terms, offset) != 0)
 
-  if row.last() is some(oldest) { one_term_per_weight(row[..row.size - 1], offset) }
+  if terms.last() is some(oldest) { one_term_per_weight(terms[..terms.size - 1], offset) }
 }
 
 proof fn responses_are_complete(table: Polyphase, responses: Responses, sorted: [Sample], m: Int) {

@@ -71,21 +71,21 @@ proof fn adds_product(
 }
 
 // Whether just the terms from `from` up to `to` read a sample of the input.
-spec fn are_on_input(row: [Term], from: Int, to: Int, start: Int, input_size: Int) -> Bool {
-  0 <= from <= to <= row.size
-    and every at, term in row { (from <= at < to) == (0 <= start + term.offset < input_size) }
+spec fn are_on_input(terms: [Term], from: Int, to: Int, start: Int, input_size: Int) -> Bool {
+  0 <= from <= to <= terms.size
+    and every at, term in terms { (from <= at < to) == (0 <= start + term.offset < input_size) }
 }
 
-proof fn dot_on_input(row: [Term], from: Int, to: Int, input: [Int], start: Int) {
-  require are_on_input(row, from, to, start, input.size)
+proof fn dot_on_input(terms: [Term], from: Int, to: Int, input: [Int], start: Int) {
+  require are_on_input(terms, from, to, start, input.size)
 
-  claim dot(row[from..to], input, start) == dot(row, input, start)
+  claim dot(terms[from..to], input, start) == dot(terms, input, start)
 
   // The newest terms read past the input's end.
-  dot_of_silence(row[..from], input, start)
+  dot_of_silence(terms[..from], input, start)
 
   // The oldest read before its start.
-  dot_of_silence(row[to..], input, start)
+  dot_of_silence(terms[to..], input, start)
 }
 
 proof fn wide_output_holds(table: Polyphase, sample: Fraction, total: Fraction, x: Signal, n: Int) {
@@ -103,9 +103,9 @@ proof fn wide_output_holds(table: Polyphase, sample: Fraction, total: Fraction, 
   claim sample.stands_for(table.total(x.numerators, 0, n), table.below(n) * x.denominator)
 }
 
-spec fn narrows(narrow: [NarrowTerm], row: [Term]) -> Bool {
-  narrow.size == row.size and every at in 0..row.size {
-    narrow[at].offset == row[at].offset and narrow[at].weight == row[at].weight.value()
+spec fn narrows(narrow: [NarrowTerm], terms: [Term]) -> Bool {
+  narrow.size == terms.size and every at in 0..terms.size {
+    narrow[at].offset == terms[at].offset and narrow[at].weight == terms[at].weight.value()
   }
 }
 
@@ -118,8 +118,8 @@ spec fn is_narrow_form(narrow: List<NarrowTerm>?, terms: [Term]) -> Bool {
   }
 }
 
-spec fn narrow_dot(row: [NarrowTerm], input: [Int], start: Int) -> Int {
-  row.sum(term => term.weight * item(input, start + term.offset))
+spec fn narrow_dot(terms: [NarrowTerm], input: [Int], start: Int) -> Int {
+  terms.sum(term => term.weight * item(input, start + term.offset))
 }
 
 spec fn NarrowInput.holds(self, input: [Fraction]) -> Bool {
@@ -128,20 +128,27 @@ spec fn NarrowInput.holds(self, input: [Fraction]) -> Bool {
 }
 
 proof fn narrow_dot_is_dot(
-  terms: [NarrowTerm],
-  row: [Term],
+  narrow_terms: [NarrowTerm],
+  terms: [Term],
   narrow: NarrowInput,
   input: [Fraction],
   x: Signal,
   start: Int,
 ) {
-  require narrows(terms, row), narrow.holds(input), x.is_list(input)
+  require narrows(narrow_terms, terms), narrow.holds(input), x.is_list(input)
 
-  claim narrow_dot(terms, narrow.numerators, start) * x.denominator
-    == dot(row, x.numerators, start) * narrow.denominator
+  claim narrow_dot(narrow_terms, narrow.numerators, start) * x.denominator
+    == dot(terms, x.numerators, start) * narrow.denominator
 
-  if row.last() is some(term) {
-    narrow_dot_is_dot(terms[..row.size - 1], row[..row.size - 1], narrow, input, x, start)
+  if terms.last() is some(term) {
+    narrow_dot_is_dot(
+      narrow_terms[..terms.size - 1],
+      terms[..terms.size - 1],
+      narrow,
+      input,
+      x,
+      start,
+    )
     n = start + term.offset
     if 0 <= n < input.size {
       cancels(
@@ -156,20 +163,20 @@ proof fn narrow_dot_is_dot(
 proof fn narrow_output_holds(
   table: Polyphase,
   sample: Fraction,
-  terms: [NarrowTerm],
+  narrow_terms: [NarrowTerm],
   from: Int,
   to: Int,
   narrow: NarrowInput,
   input: [Fraction],
   n: Int,
 ) {
-  spec row = table.rows[n % table.rows.size].terms()
+  spec terms = table.rows[n % table.rows.size].terms()
   spec start = n / table.rows.size * table.inputs_per_cycle
 
-  require n >= 0, narrows(terms, row), narrow.holds(input)
-  require are_on_input(row, from, to, start, input.size)
+  require n >= 0, narrows(narrow_terms, terms), narrow.holds(input)
+  require are_on_input(terms, from, to, start, input.size)
   require sample.stands_for(
-    narrow_dot(terms[from..to], narrow.numerators, start),
+    narrow_dot(narrow_terms[from..to], narrow.numerators, start),
     table.below(n) * narrow.denominator,
   )
 
@@ -180,11 +187,11 @@ proof fn narrow_output_holds(
       sample.stands_for(table.total(x.numerators, 0, n), table.below(n) * x.denominator)
     }
   } by {
-    dot_on_input(row, from, to, x.numerators, start)
-    narrow_dot_is_dot(terms[from..to], row[from..to], narrow, input, x, start)
+    dot_on_input(terms, from, to, x.numerators, start)
+    narrow_dot_is_dot(narrow_terms[from..to], terms[from..to], narrow, input, x, start)
     stands_for_equal(
       sample,
-      narrow_dot(terms[from..to], narrow.numerators, start),
+      narrow_dot(narrow_terms[from..to], narrow.numerators, start),
       table.below(n) * narrow.denominator,
       table.total(x.numerators, 0, n),
       table.below(n) * x.denominator,

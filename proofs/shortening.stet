@@ -22,24 +22,24 @@ spec fn rounds_at(new: Row, steps: Int, row: Row, offset: Int) -> Bool {
     and (if weight < 0 { exact < 0 })
 }
 
-spec fn rounds_terms(terms: [Term], steps: Int, row: [Term], below: Int) -> Bool {
-  terms.size == row.size and every at, term in row {
-    terms[at].offset == term.offset
-      and is_nearest_whole(terms[at].weight.value(), term.weight.value() * steps, below)
+spec fn rounds_terms(rounded: [Term], steps: Int, terms: [Term], below: Int) -> Bool {
+  rounded.size == terms.size and every at, term in terms {
+    rounded[at].offset == term.offset
+      and is_nearest_whole(rounded[at].weight.value(), term.weight.value() * steps, below)
   }
 }
 
-proof fn rounded_weight_at(terms: [Term], steps: Int, row: [Term], below: Int, offset: Int) {
-  require is_newest_first(row), rounds_terms(terms, steps, row, below), below > 0
+proof fn rounded_weight_at(rounded: [Term], steps: Int, terms: [Term], below: Int, offset: Int) {
+  require is_newest_first(terms), rounds_terms(rounded, steps, terms, below), below > 0
 
-  claim is_nearest_whole(weight_at(terms, offset), weight_at(row, offset) * steps, below)
+  claim is_nearest_whole(weight_at(rounded, offset), weight_at(terms, offset) * steps, below)
 
-  if row.last() is some(oldest) {
-    last = row.size - 1
+  if terms.last() is some(oldest) {
+    last = terms.size - 1
     if oldest.offset == offset {
-      weight_of_term(row, last)
+      weight_of_term(terms, last)
     } else {
-      rounded_weight_at(terms[..last], steps, row[..last], below, offset)
+      rounded_weight_at(rounded[..last], steps, terms[..last], below, offset)
     }
   }
 }

@@ -80,12 +80,14 @@ proof fn repeats_show_in_rows(table: Polyphase, move: Move, repeats: Int) {
   prove every n in move.outputs..table.rows.size {
     table.rows[n].shifts(table.rows[n - move.outputs], move.inputs)
   } by {
-    (later, row) = (table.rows[n].terms(), table.rows[n - move.outputs].terms())
-    prove every at: Position { weight_at(later, at.n + move.inputs) == weight_at(row, at.n) } by {
+    (later, terms) = (table.rows[n].terms(), table.rows[n - move.outputs].terms())
+    prove every at: Position {
+      weight_at(later, at.n + move.inputs) == weight_at(terms, at.n)
+    } by {
       repeats_at(table, move, Move { outputs: n - move.outputs, inputs: at.n })
     }
 
-    same_weights_shift(later, row, move.inputs)
+    same_weights_shift(later, terms, move.inputs)
     repeats_at(table, move, Move { outputs: n - move.outputs, inputs: 0 })
     table.rows[n].denominator().equals_by_value(table.rows[n - move.outputs].denominator())
   }

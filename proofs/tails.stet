@@ -107,10 +107,10 @@ proof fn weight_sounds(table: Polyphase, input_size: Int, at: Position, m: Int) 
   }
 }
 
-proof fn dot_of_silence(row: [Term], input: [Int], start: Int) {
-  require every term in row { not (0 <= start + term.offset < input.size) }
+proof fn dot_of_silence(terms: [Term], input: [Int], start: Int) {
+  require every term in terms { not (0 <= start + term.offset < input.size) }
 
-  claim dot(row, input, start) == 0
+  claim dot(terms, input, start) == 0
 }
 
 proof fn silent_after_reads(table: Polyphase, x: Signal, y: Signal, count: Int, at: Position) {

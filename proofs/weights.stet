@@ -2,18 +2,18 @@
 
 part of polyphase
 
-spec fn has_no_repeats(row: [Term]) -> Bool {
-  every later in 0..row.size {
-    every at in 0..later { row[at].offset != row[later].offset }
+spec fn has_no_repeats(terms: [Term]) -> Bool {
+  every later in 0..terms.size {
+    every at in 0..later { terms[at].offset != terms[later].offset }
   }
 }
 
-proof fn weight_of_term(row: [Term], at: Int) {
-  require is_newest_first(row), 0 <= at < row.size
+proof fn weight_of_term(terms: [Term], at: Int) {
+  require is_newest_first(terms), 0 <= at < terms.size
 
-  claim weight_at(row, row[at].offset) == row[at].weight.value()
+  claim weight_at(terms, terms[at].offset) == terms[at].weight.value()
 
-  earlier = row[..row.size - 1]
+  earlier = terms[..terms.size - 1]
   if at < earlier.size { weight_of_term(earlier, at) }
 }
 
@@ -25,12 +25,12 @@ proof fn weight_in_cycle(table: Polyphase, cycle: Int, phase: Int, offset: Int) 
   claim table.below(cycle * table.rows.size + phase) == table.rows[phase].denominator().value()
 }
 
-proof fn dot_of_impulse(row: [Term], m: Int, start: Int) {
+proof fn dot_of_impulse(terms: [Term], m: Int, start: Int) {
   require m >= 0
 
-  claim dot(row, impulse_at(m).numerators, start) == weight_at(row, m - start)
+  claim dot(terms, impulse_at(m).numerators, start) == weight_at(terms, m - start)
 
-  if row.last() is some(term) { dot_of_impulse(row[..row.size - 1], m, start) }
+  if terms.last() is some(term) { dot_of_impulse(terms[..terms.size - 1], m, start) }
 }
 
 proof fn impulse_gives_weight(table: Polyphase, y: Signal, n: Int, m: Int) {
@@ -49,62 +49,62 @@ proof fn weight_repeats(table: Polyphase, cycles: Int, n: Int, m: Int) {
   claim table.below(n + cycles * table.rows.size) == table.below(n)
 }
 
-// Whether each term of one row has a match in the other, this far along.
-spec fn covers(row: [Term], other: [Term], distance: Int) -> Bool {
-  every term in row {
+// Whether each term of one list has a match in the other, this far along.
+spec fn covers(terms: [Term], other: [Term], distance: Int) -> Bool {
+  every term in terms {
     any twin in other {
       twin.offset == term.offset + distance and twin.weight.value() == term.weight.value()
     }
   }
 }
 
-spec fn has_weights_of(later: [Term], row: [Term], distance: Int) -> Bool {
-  every at: Position { weight_at(later, at.n + distance) == weight_at(row, at.n) }
+spec fn has_weights_of(later: [Term], terms: [Term], distance: Int) -> Bool {
+  every at: Position { weight_at(later, at.n + distance) == weight_at(terms, at.n) }
 }
 
-proof fn term_has_twin(row: [Term], other: [Term], distance: Int, at: Int) {
-  require is_newest_first(row), has_no_zeros(row), is_newest_first(other), 0 <= at < row.size
-  require weight_at(other, row[at].offset + distance) == weight_at(row, row[at].offset)
+proof fn term_has_twin(terms: [Term], other: [Term], distance: Int, at: Int) {
+  require is_newest_first(terms), has_no_zeros(terms), is_newest_first(other), 0 <= at < terms.size
+  require weight_at(other, terms[at].offset + distance) == weight_at(terms, terms[at].offset)
 
   claim any twin in other {
-    twin.offset == row[at].offset + distance and twin.weight.value() == row[at].weight.value()
+    twin.offset == terms[at].offset + distance and twin.weight.value() == terms[at].weight.value()
   }
 }
 
-proof fn covering_rows_shift(later: [Term], row: [Term], distance: Int) {
-  require is_newest_first(later), is_newest_first(row)
-  require covers(row, later, distance), covers(later, row, -distance)
+proof fn covering_terms_shift(later: [Term], terms: [Term], distance: Int) {
+  require is_newest_first(later), is_newest_first(terms)
+  require covers(terms, later, distance), covers(later, terms, -distance)
 
-  claim shifts(later, row, distance)
+  claim shifts(later, terms, distance)
 
-  if row.last() is some(oldest) {
+  if terms.last() is some(oldest) {
     oldest.weight.equals_by_value(later[later.size - 1].weight)
-    covering_rows_shift(later[..later.size - 1], row[..row.size - 1], distance)
+    covering_terms_shift(later[..later.size - 1], terms[..terms.size - 1], distance)
   }
 }
 
-// A filter can be written as a row in just one way.
-proof fn same_weights_shift(later: [Term], row: [Term], distance: Int) {
-  require is_newest_first(later), has_no_zeros(later), is_newest_first(row), has_no_zeros(row)
-  require has_weights_of(later, row, distance)
+// A filter can be written as a list of terms in just one way.
+proof fn same_weights_shift(later: [Term], terms: [Term], distance: Int) {
+  require is_newest_first(later), has_no_zeros(later), is_newest_first(terms), has_no_zeros(terms)
+  require has_weights_of(later, terms, distance)
 
-  claim shifts(later, row, distance)
+  claim shifts(later, terms, distance)
 
-  prove every at, term in row {
+  prove every at, term in terms {
     any twin in later {
       twin.offset == term.offset + distance and twin.weight.value() == term.weight.value()
     }
   } by {
-    term_has_twin(row, later, distance, at)
+    term_has_twin(terms, later, distance, at)
   }
 
   prove every at, term in later {
-    any twin in row {
+    any twin in terms {
       twin.offset == term.offset - distance and twin.weight.value() == term.weight.value()
     }
   } by {
-    term_has_twin(later, row, -distance, at)
+    term_has_twin(later, terms, -distance, at)
   }
 
-  covering_rows_shift(later, row, distance)
+  covering_terms_shift(later, terms, distance)
 }
