@@ -180,7 +180,7 @@ fn Polyphase.heard_terms(self, next: Polyphase, n: Size, silences: [Size]) -> Li
     )
   }
 
-  (cycle, terms) = (n / next.rows.size, next.rows[n % next.rows.size].terms()[..])
+  (cycle, terms) = (n / next.rows.size, next.row_for(n).terms()[..])
   var heard = List<Term>(), at = 0
   while at < terms.size {
     // The terms that have been left out so far meet only silence.
@@ -224,7 +224,7 @@ fn Polyphase.add_output(self, n: Int, scale: Integer, edit weights: Weights) fai
   }
 
   cycle = n.floor_div(@rows.size)
-  terms = @rows[n.floor_mod(@rows.size)].terms()
+  terms = @row_for(n).terms()
   for at, term in terms {
     invariant every w: Window {
       weighed(weights, w.input, w.start)

@@ -20,7 +20,7 @@ fn Polyphase.narrow_output(
 
   claim @is_output(result, input, n)
 
-  (row, start) = (@rows[n % @rows.size], n / @rows.size * @inputs_per_cycle)
+  (row, start) = (@row_for(n), n / @rows.size * @inputs_per_cycle)
   (from, to) = terms_on_input(row.terms(), start, input.size)
   total = narrow_sum(terms[from..to], narrow.numerators, start)
   sample = Fraction.of_big(total, row.denominator().mul_int(narrow.denominator))

@@ -115,7 +115,7 @@ fn Polyphase.outputs(self, input: [Fraction], count: Size) -> List<Fraction> {
       and every done, sample in outputs { @is_output(sample, input, done) }
     invariant @has_worked_for(n)
 
-    if narrow is some(samples) and @rows[n % @rows.size].narrow() is some(terms) {
+    if narrow is some(samples) and @row_for(n).narrow() is some(terms) {
       outputs.push(@narrow_output(terms, samples, input, n))
     } else {
       outputs.push(@wide_output(input, n))
@@ -136,7 +136,7 @@ fn Polyphase.outputs(self, input: [Fraction], count: Size) -> List<Fraction> {
 fn Polyphase.wide_output(self, input: [Fraction], n: Size) -> Fraction {
   claim @is_output(result, input, n)
 
-  (row, start) = (@rows[n % @rows.size], n / @rows.size * @inputs_per_cycle)
+  (row, start) = (@row_for(n), n / @rows.size * @inputs_per_cycle)
   (from, to) = terms_on_input(row.terms(), start, input.size)
   total = weighted_sum(row.terms()[from..to], input, start)
   sample = total.over(row.denominator())
