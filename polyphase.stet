@@ -2,7 +2,8 @@
 
 part polyphase/algebra, polyphase/filtering, polyphase/meaning, polyphase/narrow, polyphase/peak
 part polyphase/reading, polyphase/report, polyphase/round_trip, polyphase/rows, polyphase/running
-part polyphase/shortening, polyphase/simplest, polyphase/split, polyphase/work
+part polyphase/shortening, polyphase/simplest, polyphase/split, polyphase/tail, polyphase/wide
+part polyphase/work
 part proofs/algebra, proofs/aliasing, proofs/cycles, proofs/damage, proofs/invariance, proofs/peaks
 part proofs/reports, proofs/responses, proofs/running, proofs/shortening, proofs/splits
 part proofs/stages, proofs/shortest, proofs/tails, proofs/unique, proofs/weights, proofs/work
@@ -40,9 +41,6 @@ pub Polyphase is Equal {
     @inputs_per_cycle == other.inputs_per_cycle and @rows == other.rows
   }
 }
-
-// For each input of cycle 0 that's ever read, the position of the last output that reads it.
-type LastOutputs = Map<Int, i128>
 
 // A table would reach across more than 2^56 samples, or a list would need more than 2^48 items.
 pub data TooLarge {}
