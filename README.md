@@ -186,7 +186,7 @@ The proofs measure a chain by the textbook definitions in signal.stet and meanin
 
 Those last two count calls of the functions that add up an output and that multiply a weight by a sample (polyphase/work.stet), and no other work.
 
-**Proved, if the `big` library's gcd is right.** That function has no proof, so fraction.tests compares it with Euclid's algorithm, on numbers of up to some 10,000 bits.
+**Proved, if the `big` library's gcd is right.** That function has no proof, so integers.tests compares it with Euclid's algorithm, on numbers of up to some 10,000 bits.
 - Chains with the same rate, and the same output for every input, are called equal, however long their cycles or large their weights.
 - Every lossless chain is called lossless.
 - A test input for damage gives the output that's reported, and that isn't a copy of it at any delay.

@@ -4,7 +4,8 @@ pub module
 
 part meaning, proofs/chains, series, stage_by_stage
 
-import ./fraction { is_big_gcd_right }
+import ./fraction
+import ./integers { is_big_gcd_right }
 import ./polyphase
 import ./signal
 

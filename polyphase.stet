@@ -10,7 +10,8 @@ part proofs/stages, proofs/shortest, proofs/tails, proofs/unique, proofs/weights
 
 import big { Integer }
 import ./divisors { Whole, divides, gcd_of, quotient }
-import ./fraction { Fraction, is_big_gcd_right }
+import ./fraction { Fraction }
+import ./integers { is_big_gcd_right }
 import ./signal {
   Position, Signal, added, delayed, downsampled, filtered, impulse_at, item, magnitude, negated,
   same_samples, scaled, upsampled,

@@ -1,6 +1,6 @@
 // The package's main promises, from the list that a user passes in to the list that they get back.
 
-import ./fraction { is_big_gcd_right }
+import ./integers { is_big_gcd_right }
 import ./multirate {
   Chain, Fraction, RateMismatch, alike_chains_reduce_alike, time_invariant_has_one_phase,
 }

@@ -144,14 +144,14 @@ fn Polyphase.row_through(self, next: Polyphase, n: Size, silences: [Size]) -> Ro
 
   var common = Integer.from_int(1)
   for term in heard {
-    common = fraction.common_multiple(common, @row_for(term.offset).denominator())
+    common = integers.common_multiple(common, @row_for(term.offset).denominator())
   }
 
   var weights = Weights()
   for at, term in heard {
     invariant @feeds(weights, common.value(), heard[..at])
 
-    scale = fraction.rescaled(term.weight, @row_for(term.offset).denominator(), common)
+    scale = integers.rescaled(term.weight, @row_for(term.offset).denominator(), common)
     spec before = weights
     @add_output(term.offset, scale, edit weights)
     proof feeds_one_more(self, weights, before, common.value(), heard[..at + 1], scale.value())

@@ -72,7 +72,7 @@ fn filter_row(weights: [Fraction], grid: Grid, phase: Size) -> Row {
   var denominator = Integer.from_int(1)
   for at in 0..count {
     denominator =
-      fraction.common_multiple(denominator, weights[first + at * grid.spacing].denominator)
+      integers.common_multiple(denominator, weights[first + at * grid.spacing].denominator)
   }
 
   terms = List.filled_by(count, at => {

@@ -40,7 +40,7 @@ fn Polyphase.peak_phase(self) -> Size {
 
     size = size_of(@rows[phase].terms())
     order =
-      fraction.compare_ratios(size, @rows[phase].denominator(), largest, @rows[best].denominator())
+      integers.compare_ratios(size, @rows[phase].denominator(), largest, @rows[best].denominator())
     if order > 0 or order == 0 and @first_full_cycle(phase) < @first_full_cycle(best) {
       proof takes_the_lead(self, best, phase)
       (best, largest) = (phase, size)

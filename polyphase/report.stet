@@ -110,7 +110,7 @@ fn Polyphase.aliasing_size(self, steady: Row) -> Fraction {
     invariant @is_most_aliased(worst, largest.value(), steady, phase)
 
     size = steady_size.mul(row.denominator()).add(row.size_beyond_steady(phase, steady))
-    if fraction.compare_ratios(size, row.denominator(), largest, @rows[worst].denominator()) > 0 {
+    if integers.compare_ratios(size, row.denominator(), largest, @rows[worst].denominator()) > 0 {
       proof is_more_aliased(self, worst, largest.value(), steady, phase)
       (worst, largest) = (phase, size)
     }
@@ -129,9 +129,9 @@ fn Row.size_beyond_steady(self, phase: Size, steady: Row) -> Integer {
   claim result.value() == beyond_steady(@terms(), @denominator().value(), phase, steady)
 
   // What the denominators share is left out until the end, since it may be very long.
-  common = fraction.gcd(@denominator(), steady.denominator())
-  own_scale = fraction.divide_exactly(steady.denominator(), common)
-  steady_scale = fraction.divide_exactly(@denominator(), common)
+  common = integers.gcd(@denominator(), steady.denominator())
+  own_scale = integers.divide_exactly(steady.denominator(), common)
+  steady_scale = integers.divide_exactly(@denominator(), common)
 
   var extra = Integer.from_int(0)
   for at, term in @terms() {

@@ -48,9 +48,9 @@ fn Polyphase.pure_delay(self) -> Size? {
   }
 
   [row] = @rows else return none
-  if @inputs_per_cycle != 1 or not fraction.is_one(row.denominator()) { return none }
+  if @inputs_per_cycle != 1 or not integers.is_one(row.denominator()) { return none }
   [term] = row.terms() else return none
-  if fraction.is_one(term.weight) { Size.of(-term.offset) } else { none }
+  if integers.is_one(term.weight) { Size.of(-term.offset) } else { none }
 }
 
 // Tries an impulse at each position in turn. Unless the table is a pure delay, one of them either

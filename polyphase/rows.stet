@@ -52,9 +52,9 @@ fn Row.new(take terms: List<Term>, take denominator: Integer) -> Row {
   claim result.stands_for(old terms, (old denominator).value())
 
   common = common_factor(terms, denominator)
-  if fraction.is_one(common) { return as_row(terms, denominator) }
+  if integers.is_one(common) { return as_row(terms, denominator) }
 
-  (smaller, below) = (divided(terms, common), fraction.divide_exactly(denominator, common))
+  (smaller, below) = (divided(terms, common), integers.divide_exactly(denominator, common))
   proof divided_dots(terms, smaller, common.value())
   proof divided_is_lowest(terms, denominator.value(), smaller, below.value(), common.value())
   as_row(smaller, below)
@@ -80,9 +80,9 @@ fn common_factor(terms: [Term], denominator: Integer) -> Integer {
 
   var common = copy denominator
   for term in terms {
-    if fraction.is_one(common) { return common }
+    if integers.is_one(common) { return common }
     proof gcd_holds_common_factors(common.value(), term.weight.value(), terms, denominator.value())
-    common = fraction.gcd(common, term.weight)
+    common = integers.gcd(common, term.weight)
   }
 
   common
@@ -93,7 +93,7 @@ fn divided(terms: [Term], divisor: Integer) -> List<Term> {
 
   terms.map(term => Term {
     offset: term.offset,
-    weight: fraction.divide_exactly(term.weight, divisor),
+    weight: integers.divide_exactly(term.weight, divisor),
   })
 }
 

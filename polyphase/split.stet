@@ -34,14 +34,14 @@ fn Polyphase.averaged(self) -> Row fails NotRateOne | TooLarge {
 
   if @rows.size != @inputs_per_cycle { fail NotRateOne { rate: @rate() } }
   var common = Integer.from_int(1)
-  for row in @rows { common = fraction.common_multiple(common, row.denominator()) }
+  for row in @rows { common = integers.common_multiple(common, row.denominator()) }
 
   var totals = Weights()
   for phase, row in @rows {
     // The totals are the earlier phases, lined up by their lags.
     invariant @are_overlaid(totals, common.value(), phase)
 
-    scale = fraction.divide_exactly(common, row.denominator())
+    scale = integers.divide_exactly(common, row.denominator())
     spec before = totals
     for at, term in row.terms() {
       invariant every w: Window {
