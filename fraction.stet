@@ -4,7 +4,7 @@ part fraction/parsing, fraction/scientific, proofs/fractions
 
 import big { Integer }
 import ./divisors { gcd_of }
-import ./integers { divide_exactly, gcd, is_big_gcd_right, is_one, rescaled, times_power_of_ten }
+import ./integers { divide_exactly, gcd, is_big_gcd_right, is_one, times_power_of_ten }
 
 // A fraction is kept in lowest terms with a positive denominator, so `==` compares values.
 pub type Fraction { pub readonly numerator: Integer, pub readonly denominator: Integer }
@@ -122,11 +122,4 @@ internal fn Fraction.over(self, divisor: Integer) -> Fraction {
   claim result.stands_for(@numerator.value(), @denominator.value() * divisor.value())
 
   Fraction.of_big(@numerator, @denominator.mul(divisor))
-}
-
-// Returns the numerator that this fraction has over a multiple of its denominator.
-internal fn Fraction.numerator_over(self, multiple: Integer) -> Integer {
-  claim @stands_for(result.value(), multiple.value())
-
-  rescaled(@numerator, @denominator, multiple)
 }

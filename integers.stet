@@ -36,8 +36,15 @@ pub fn divide_exactly(number: Integer, divisor: Integer) -> Integer {
   division.quotient
 }
 
+// Returns the least common multiple of so many denominators.
+pub fn common_denominator(count: Int, denominator_at: fn(Int) -> read Integer) -> Integer {
+  var common = Integer.from_int(1)
+  for at in 0..count { common = common_multiple(common, denominator_at(at)) }
+  common
+}
+
 // Returns the least common multiple of two denominators.
-pub fn common_multiple(take a: Integer, b: Integer) -> Integer {
+fn common_multiple(take a: Integer, b: Integer) -> Integer {
   claim if (old a).value() > 0 and b.value() > 0 { result.value() > 0 }
   claim if is_big_gcd_right() { divides(b.value(), result.value()) }
   claim divides((old a).value(), result.value())

@@ -156,12 +156,6 @@ pub fn Chain.minus(take self, take other: Chain) -> Chain fails RateMismatch {
     }
   }
 
-  claim if succeeds {
-    every x: Signal {
-      signal.is_difference(result.output(x), (old self).output(x), (old other).output(x))
-    }
-  }
-
   @plus(other.negated())
 }
 

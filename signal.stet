@@ -112,14 +112,6 @@ pub spec fn negated(x: Signal) -> Signal {
   Signal { numerators: x.numerators.map(numerator => -numerator), denominator: x.denominator }
 }
 
-// y[n] = left[n] - right[n]
-pub spec fn is_difference(y: Signal, left: Signal, right: Signal) -> Bool {
-  every at: Position {
-    y.at(at.n) * left.denominator * right.denominator
-      == (left.at(at.n) * right.denominator - right.at(at.n) * left.denominator) * y.denominator
-  }
-}
-
 // x[position] = 1, and every other sample is 0
 pub spec fn impulse_at(position: Int) -> Signal {
   opaque

@@ -30,10 +30,7 @@ pub fn Polyphase.plus(self, other: Polyphase) -> Polyphase fails RateMismatch | 
   claim if succeeds { weighs_as_sum(result, self, other, 1) }
   claim if succeeds and is_big_gcd_right() { result.is_simplest() }
 
-  if i128(@rows.size) * other.inputs_per_cycle != i128(other.rows.size) * @inputs_per_cycle {
-    fail RateMismatch { left: @rate(), right: other.rate() }
-  }
-
+  @check_same_rate(other)
   sum(self, other)
 }
 
@@ -43,12 +40,24 @@ pub fn Polyphase.minus(self, other: Polyphase) -> Polyphase fails RateMismatch |
   claim if fails RateMismatch(mismatch) { mismatch.names(self, other) }
   claim if @has_rate_of(other) and @is_modest() and other.is_modest() { succeeds }
   claim if succeeds { acts_as_difference(result, self, other) }
+  claim if succeeds { weighs_as_sum(result, self, other, -1) }
   claim if succeeds and is_big_gcd_right() { result.is_simplest() }
 
-  @plus(other.negated())
+  @check_same_rate(other)
+  difference(self, other)
 }
 
-// Feeds the same input to two tables of the same rate, and adds their outputs.
+fn Polyphase.check_same_rate(self, other: Polyphase) fails RateMismatch {
+  claim fails == not @has_rate_of(other)
+  claim if fails RateMismatch(mismatch) { mismatch.names(self, other) }
+
+  if i128(@rows.size) * other.inputs_per_cycle != i128(other.rows.size) * @inputs_per_cycle {
+    fail RateMismatch { left: @rate(), right: other.rate() }
+  }
+}
+
+// Does the work of `plus`. It's apart from the check of the rates, as `difference` is, so that
+// `reduce`, `split` and `damage_report`, whose rates always match, can't fail with `RateMismatch`.
 pub fn sum(left: Polyphase, right: Polyphase) -> Polyphase fails TooLarge {
   require left.rows.size * right.inputs_per_cycle == right.rows.size * left.inputs_per_cycle
 
@@ -66,7 +75,7 @@ pub fn sum(left: Polyphase, right: Polyphase) -> Polyphase fails TooLarge {
   whole.simplest()
 }
 
-// Like `minus`, for two tables that are known to have the same rate.
+// Does the work of `minus`, for two tables of the same rate.
 fn difference(left: Polyphase, right: Polyphase) -> Polyphase fails TooLarge {
   claim if left.is_modest() and right.is_modest() { succeeds }
   claim if succeeds { acts_as_difference(result, left, right) }
@@ -142,11 +151,7 @@ fn Polyphase.row_through(self, next: Polyphase, n: Size, silences: [Size]) -> Ro
     return silent
   }
 
-  var common = Integer.from_int(1)
-  for term in heard {
-    common = integers.common_multiple(common, @row_for(term.offset).denominator())
-  }
-
+  common = integers.common_denominator(heard.size, at => @row_for(heard[at].offset).denominator())
   var weights = Weights()
   for at, term in heard {
     invariant @feeds(weights, common.value(), heard[..at])
@@ -223,16 +228,31 @@ fn Polyphase.add_output(self, n: Int, scale: Integer, edit weights: Weights) fai
     }
   }
 
-  cycle = n.floor_div(@rows.size)
-  terms = @row_for(n).terms()
+  add_terms(edit weights, @row_for(n).terms(), scale, n.floor_div(@rows.size), @inputs_per_cycle)
+}
+
+// Adds `scale` times the terms to `weights`, each moved along by so many cycles.
+fn add_terms(edit weights: Weights, terms: [Term], scale: Integer, cycles: Int, cycle_length: Int)
+    fails TooLarge {
+  spec distance = cycles * cycle_length
+
+  claim if terms.all(term => -(1 << 56) <= distance + term.offset <= 1 << 56) { succeeds }
+  claim if succeeds {
+    every w: Window {
+      weighed(weights, w.input, w.start)
+        == weighed(old weights, w.input, w.start)
+          + scale.value() * dot(terms, w.input, w.start + distance)
+    }
+  }
+
   for at, term in terms {
     invariant every w: Window {
       weighed(weights, w.input, w.start)
         == weighed(old weights, w.input, w.start)
-          + scale.value() * dot(terms[..at], w.input, w.start + cycle * @inputs_per_cycle)
+          + scale.value() * dot(terms[..at], w.input, w.start + distance)
     }
 
-    offset = position(cycle, @inputs_per_cycle, term.offset)
+    offset = position(cycles, cycle_length, term.offset)
     add_weight(edit weights, offset, term.weight.mul(scale))
   }
 }

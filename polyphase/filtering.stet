@@ -69,15 +69,12 @@ fn filter_row(weights: [Fraction], grid: Grid, phase: Size) -> Row {
 
   first = (phase - grid.start).floor_mod(grid.spacing)
   count = (weights.size - first).ceil_div(grid.spacing)
-  var denominator = Integer.from_int(1)
-  for at in 0..count {
-    denominator =
-      integers.common_multiple(denominator, weights[first + at * grid.spacing].denominator)
-  }
-
+  denominator =
+    integers.common_denominator(count, at => weights[first + at * grid.spacing].denominator)
   terms = List.filled_by(count, at => {
     lag = first + at * grid.spacing
-    Term { offset: phase - lag, weight: weights[lag].numerator_over(denominator) }
+    weight = integers.rescaled(weights[lag].numerator, weights[lag].denominator, denominator)
+    Term { offset: phase - lag, weight }
   })
 
   spec (all_terms, below) = (terms, denominator.value())

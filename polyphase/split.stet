@@ -33,27 +33,15 @@ fn Polyphase.averaged(self) -> Row fails NotRateOne | TooLarge {
   claim if succeeds { @has_average(result) }
 
   if @rows.size != @inputs_per_cycle { fail NotRateOne { rate: @rate() } }
-  var common = Integer.from_int(1)
-  for row in @rows { common = integers.common_multiple(common, row.denominator()) }
-
+  common = integers.common_denominator(@rows.size, phase => @rows[phase].denominator())
   var totals = Weights()
   for phase, row in @rows {
-    // The totals are the earlier phases, lined up by their lags.
+    // The totals are the earlier phases, lined up by their lags in a cycle of one sample.
     invariant @are_overlaid(totals, common.value(), phase)
 
     scale = integers.divide_exactly(common, row.denominator())
     spec before = totals
-    for at, term in row.terms() {
-      invariant every w: Window {
-        weighed(totals, w.input, w.start)
-          == weighed(before, w.input, w.start)
-            + scale.value() * dot(row.terms()[..at], w.input, w.start - phase)
-      }
-
-      offset = position(0, @inputs_per_cycle, term.offset - phase)
-      add_weight(edit totals, offset, term.weight.mul(scale))
-    }
-
+    add_terms(edit totals, row.terms(), scale, cycles: -phase, cycle_length: 1)
     proof overlays_one_more(self, totals, before, common.value(), phase, scale.value())
   }
 
