@@ -207,25 +207,7 @@ pub fn Chain.reduce(self) -> Polyphase fails TooLarge {
 
   claim if succeeds and is_big_gcd_right() { result.is_simplest() }
 
-  var table = polyphase.of_delay(0), at = 0
-  while at < @stages.size {
-    invariant 0 <= at <= @stages.size and is_table_of(table, @stages[..at])
-    decreases @stages.size - at
-
-    stages = @stages[at..at + converter_size(@stages[at..])]
-
-    // Branches are reduced first, so that it's only once even if the stages are tried in two
-    // orders.
-    var sums = List<Polyphase?>()
-    for stage in stages { sums.push(stage.reduce_branches()) }
-
-    spec before = table
-    table = if at == 0 { in_turn(table, stages, sums) } else { as_one(table, stages, sums) }
-    proof table_goes_on(table, before, @stages[..at], stages)
-    at += stages.size
-  }
-
-  table
+  reduce_stages(@stages)
 }
 
 // Whether the two chains have the same rate, and give the same output for every input.

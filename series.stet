@@ -1,8 +1,45 @@
-// The order in which a chain's stages are joined. Any order gives the same table, but upsampling a
-// table multiplies its phases, and a converter's downsampling then drops nearly all of them. So a
-// converter is reduced by itself, and only then joined to what came before it.
+// How a chain is cut into converters, and the order in which each is joined. Any order gives the
+// same table, but upsampling a table multiplies its phases, and a converter's downsampling then
+// drops nearly all of them. So a converter is usually reduced by itself, and only then joined to
+// what came before it.
 
 part of multirate
+
+// A piece of a chain, with a step for each of its stages.
+type Converter { steps: List<Step>, stages: ProofOnly<List<Stage>> }
+  claim are_steps_for(@steps, @stages)
+
+// A stage that's ready to be joined. Branches are already reduced to their sum, so that it's only
+// done once even if both orders are tried. The others' tables are made as they're needed.
+type Step =
+  | filter([Fraction])
+  | delay(Size)
+  | downsample(Factor)
+  | upsample(Factor)
+  | negation
+  | sum(Polyphase)
+
+// Cuts the stages into converters, and joins each to the table so far.
+fn reduce_stages(stages: [Stage]) -> Polyphase fails TooLarge {
+  proved require every stage in stages { stage.has_one_rate() }
+
+  claim if succeeds { is_table_of(result, stages) }
+  claim if succeeds and is_big_gcd_right() { result.is_simplest() }
+
+  var table = polyphase.of_delay(0), at = 0
+  while at < stages.size {
+    invariant 0 <= at <= stages.size and is_table_of(table, stages[..at])
+    decreases stages.size - at
+
+    piece = stages[at..at + converter_size(stages[at..])]
+    spec before = table
+    table = Converter(piece).after(table, is_first: at == 0)
+    proof table_goes_on(table, before, stages[..at], piece)
+    at += piece.size
+  }
+
+  table
+}
 
 // Returns how many of the first stages make one converter: upsamplings, a filter and downsamplings,
 // any of which may be missing. It has only one filter, since two can take far longer to multiply
@@ -28,53 +65,56 @@ fn converter_size(stages: [Stage]) -> Size {
   stages.size
 }
 
-// Feeds a table to a converter's stages, as one table.
-fn as_one(take table: Polyphase, stages: [Stage], sums: [Polyphase?]) -> Polyphase fails TooLarge {
-  proved require are_sums_of(sums, stages)
-
-  claim if succeeds { goes_through(result, old table, stages) }
+// Feeds a table to the converter, in whichever order suits them.
+fn Converter.after(self, take table: Polyphase, is_first: Bool) -> Polyphase fails TooLarge {
+  claim if succeeds { goes_through(result, old table, @stages) }
   claim if succeeds and is_big_gcd_right() and (old table).is_simplest() { result.is_simplest() }
 
-  // Silence has no phases to multiply, and without a downsampling none would be dropped.
-  is_silent = table.multiplications_per_output().is_zero()
-  if is_silent or not stages.any(stage => stage is :downsample(_)) {
-    return in_turn(table, stages, sums)
-  }
+  // The first converter is by itself already, so joining it as one would only copy its table.
+  if is_first { return @in_turn(table) }
 
-  {
-    converter = in_turn(polyphase.of_delay(0), stages, sums)
-    whole = table.then(converter)
-    proof converter_goes_through(whole, table, converter, stages)
-    whole
-  } catch _ {
-    // The positions between the stages differ in the other order, so they may still fit.
-    in_turn(table, stages, sums)
-  }
+  // Without a downsampling, none of the phases would be dropped.
+  if not @steps.any(step => step is :downsample(_)) { return @in_turn(table) }
+
+  // Silence has no phases to multiply.
+  if table.multiplications_per_output().is_zero() { return @in_turn(table) }
+
+  // The positions between the stages differ in the other order, so they may still fit there.
+  @as_one(table) catch TooLarge(_) { @in_turn(table) }
 }
 
-// Feeds a table to one stage after another.
-fn in_turn(take table: Polyphase, stages: [Stage], sums: [Polyphase?]) -> Polyphase fails TooLarge {
-  proved require are_sums_of(sums, stages)
+// Reduces the converter by itself, and feeds a table to that.
+fn Converter.as_one(self, table: Polyphase) -> Polyphase fails TooLarge {
+  claim if succeeds { goes_through(result, table, @stages) }
+  claim if succeeds and is_big_gcd_right() { result.is_simplest() }
 
-  claim if succeeds { goes_through(result, old table, stages) }
+  alone = @in_turn(polyphase.of_delay(0))
+  whole = table.then(alone)
+  proof converter_goes_through(whole, table, alone, @stages)
+  whole
+}
+
+// Feeds a table to one step after another.
+fn Converter.in_turn(self, take table: Polyphase) -> Polyphase fails TooLarge {
+  claim if succeeds { goes_through(result, old table, @stages) }
   claim if succeeds and is_big_gcd_right() and (old table).is_simplest() { result.is_simplest() }
 
-  for at, stage in stages {
+  for at, step in @steps {
     // The table has been through the stages so far.
-    invariant goes_through(table, old table, stages[..at])
+    invariant goes_through(table, old table, @stages[..at])
 
-    next = stage.after(table, sums[at])
-    proof goes_through_one_more(next, table, old table, stages[..at + 1])
+    next = step.after(table, proof_only(@stages[at]))
+    proof goes_through_one_more(next, table, old table, @stages[..at + 1])
     table = next
   }
 
   table
 }
 
-fn Stage.after(self, table: Polyphase, sum: Polyphase?) -> Polyphase fails TooLarge {
-  proved require is_sum_of(sum, self)
+fn Step.after(self, table: Polyphase, stage: ProofOnly<Stage>) -> Polyphase fails TooLarge {
+  proved require @is_for(stage)
 
-  claim if succeeds { goes_through_stage(result, table, self) }
+  claim if succeeds { goes_through_stage(result, table, stage) }
   claim if succeeds and is_big_gcd_right() { result.is_simplest() }
 
   match self {
@@ -83,26 +123,40 @@ fn Stage.after(self, table: Polyphase, sum: Polyphase?) -> Polyphase fails TooLa
     :downsample(factor) => table.then(polyphase.of_downsample(factor))
     :upsample(factor) => table.then(polyphase.of_upsample(factor))
     :negation => table.then(polyphase.of_delay(0).negated())
-    :branches(_) => {
-      some(reduced) = sum else panic("branches are reduced first")
-      table.then(reduced)
-    }
+    :sum(sum) => table.then(sum)
   }
 }
 
-// Returns the table for a stage of branches, or none for any other.
-fn Stage.reduce_branches(self) -> Polyphase? fails TooLarge {
+fn Converter.new(stages: [Stage]) -> Converter fails TooLarge {
+  proved require every stage in stages { stage.has_one_rate() }
+
+  claim if succeeds { result.stages == stages }
+
+  var steps = List<Step>()
+  for stage in stages { steps.push(stage.step()) }
+  Converter { steps, stages: proof_only(stages) }
+}
+
+fn Stage.step(self) -> Step fails TooLarge {
   proved require @has_one_rate()
 
-  claim if succeeds { is_sum_of(result, self) }
+  claim if succeeds { result.is_for(self) }
 
-  :branches(branches) = self else return none
-  var table = branches[0].reduce()
-  for at in 1..branches.size {
-    invariant every x: Signal { table.turns(x, sum_of(branches[..at], x)) }
+  match self {
+    :filter(weights) => :filter(weights)
+    :delay(count) => :delay(count)
+    :downsample(factor) => :downsample(factor)
+    :upsample(factor) => :upsample(factor)
+    :negation => :negation
+    :branches(branches) => {
+      var table = branches[0].reduce()
+      for at in 1..branches.size {
+        invariant every x: Signal { table.turns(x, sum_of(branches[..at], x)) }
 
-    table = polyphase.sum(table, branches[at].reduce())
+        table = polyphase.sum(table, branches[at].reduce())
+      }
+
+      :sum(table)
+    }
   }
-
-  table
 }

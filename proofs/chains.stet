@@ -46,19 +46,24 @@ spec fn is_table_of(table: Polyphase, stages: [Stage]) -> Bool {
     and every x: Signal { table.turns(x, through(stages, x)) }
 }
 
-// Whether this is the stage's table, if it's a stage of branches.
-spec fn is_sum_of(sum: Polyphase?, stage: Stage) -> Bool {
-  if stage is :branches(_) {
-    sum is some(table)
-      and table.has_rate(stage.rate().outputs, stage.rate().inputs)
-      and every x: Signal { table.turns(x, stage.output(x)) }
-  } else {
-    true
+// Whether the step does what the stage does.
+spec fn Step.is_for(self, stage: Stage) -> Bool {
+  match stage {
+    :filter(weights) => self is :filter(same) and same == weights
+    :delay(count) => self is :delay(same) and same == count
+    :downsample(factor) => self is :downsample(same) and same == factor
+    :upsample(factor) => self is :upsample(same) and same == factor
+    :negation => self is :negation
+    :branches(_) => {
+      self is :sum(table)
+        and table.has_rate(stage.rate().outputs, stage.rate().inputs)
+        and every x: Signal { table.turns(x, stage.output(x)) }
+    }
   }
 }
 
-spec fn are_sums_of(sums: [Polyphase?], stages: [Stage]) -> Bool {
-  sums.size == stages.size and every at, stage in stages { is_sum_of(sums[at], stage) }
+spec fn are_steps_for(steps: [Step], stages: [Stage]) -> Bool {
+  steps.size == stages.size and every at, stage in stages { steps[at].is_for(stage) }
 }
 
 // Whether the whole does what the first table does, and then what the stages do.
