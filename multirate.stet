@@ -7,6 +7,7 @@ part meaning, proofs/chains, series, stage_by_stage
 import ./fraction
 import ./integers { is_big_gcd_right }
 import ./polyphase
+import ./proofs/arithmetic { ratios_chain }
 import ./signal
 
 pub type Fraction = fraction.Fraction

@@ -6,12 +6,16 @@ part polyphase/shortening, polyphase/simplest, polyphase/split, polyphase/tail, 
 part polyphase/work
 part proofs/algebra, proofs/aliasing, proofs/cycles, proofs/damage, proofs/invariance, proofs/peaks
 part proofs/reports, proofs/responses, proofs/running, proofs/shortening, proofs/splits
-part proofs/stages, proofs/shortest, proofs/tails, proofs/unique, proofs/weights, proofs/work
+part proofs/stages, proofs/shortest, proofs/tails, proofs/terms, proofs/unique, proofs/weights
+part proofs/work
 
 import big { Integer }
 import ./divisors { Whole, divides, gcd_of, quotient }
 import ./fraction { Fraction }
 import ./integers { is_big_gcd_right }
+import ./proofs/arithmetic {
+  cancels, magnitudes_scale, product_is_bounded, ratios_rise, scaled_alike_compare_alike,
+}
 import ./signal {
   Position, Signal, added, delayed, downsampled, filtered, impulse_at, item, magnitude, negated,
   same_samples, scaled, upsampled,

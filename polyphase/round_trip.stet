@@ -97,11 +97,11 @@ fn Polyphase.impulse_responses(self) -> Responses fails TooLarge {
   var responses = Responses()
   for phase, row in @rows {
     // Each weight of the earlier phases has been listed once.
-    invariant @are_weights(responses) and @lists_phases(responses, phase)
+    invariant @lists_only_weights(responses) and @lists_phases(responses, phase)
 
     spec before = responses
     for index, term in row.terms() {
-      invariant @are_weights(responses)
+      invariant @lists_only_weights(responses)
         and @adds_terms(responses, before, phase, row.terms()[..index])
 
       @add_responses(phase, term, edit responses)
@@ -122,9 +122,9 @@ fn Polyphase.add_responses(self, phase: Size, term: Term, edit responses: Respon
     fails TooLarge {
   proved require phase < @rows.size
     and weight_at(@rows[phase].terms(), term.offset) == term.weight.value()
-  proved require term.weight.value() != 0 and @are_weights(responses)
+  proved require term.weight.value() != 0 and @lists_only_weights(responses)
 
-  claim @are_weights(responses)
+  claim @lists_only_weights(responses)
   claim if fails { @can_sound_beyond(@inputs_per_cycle + 1, (1 << 56) + 1) }
   claim if succeeds {
     @adds_term(responses, old responses, phase, term, @inputs_per_cycle + 1)
@@ -133,7 +133,8 @@ fn Polyphase.add_responses(self, phase: Size, term: Term, edit responses: Respon
   var at = term.offset.floor_mod(@inputs_per_cycle)
   while at <= @inputs_per_cycle {
     invariant at >= 0 and (at - term.offset) % @inputs_per_cycle == 0
-    invariant @are_weights(responses) and @adds_term(responses, old responses, phase, term, at)
+    invariant @lists_only_weights(responses)
+      and @adds_term(responses, old responses, phase, term, at)
 
     cycle = (at - term.offset) / @inputs_per_cycle
     proof weight_in_cycle(self, cycle, phase, term.offset)

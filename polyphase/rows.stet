@@ -55,7 +55,7 @@ fn Row.new(take terms: List<Term>, take denominator: Integer) -> Row {
   if integers.is_one(common) { return as_row(terms, denominator) }
 
   (smaller, below) = (divided(terms, common), integers.divide_exactly(denominator, common))
-  proof divided_dots(terms, smaller, common.value())
+  proof every_dot_scales(terms, smaller, common.value())
   proof divided_is_lowest(terms, denominator.value(), smaller, below.value(), common.value())
   as_row(smaller, below)
 }

@@ -168,12 +168,6 @@ proof fn fed_row_goes_through(
   }
 }
 
-proof fn cancels(a: Int, b: Int, factor: Int) {
-  require factor > 0, a * factor == b * factor
-
-  claim a == b
-}
-
 proof fn gives_at(table: Polyphase, x: Signal, y: Signal, at: Position) {
   require table.turns(x, y)
 

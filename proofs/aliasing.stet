@@ -156,12 +156,6 @@ proof fn weight_by_lag(table: Polyphase, n: Int, offset: Int) {
   claim table.below(n) == table.rows[phase].denominator().value()
 }
 
-proof fn magnitudes_scale(a: Int, a_scale: Int, b: Int, b_scale: Int) {
-  require a_scale > 0, b_scale > 0, a * a_scale == b * b_scale
-
-  claim magnitude(a) * a_scale == magnitude(b) * b_scale
-}
-
 // Whether the first row is the second minus the steady part, when each is lined up by its phase.
 spec fn is_row_of_aliasing(own: Row, own_phase: Int, row: Row, phase: Int, steady: Row) -> Bool {
   (below, steady_below) = (row.denominator().value(), steady.denominator().value())

@@ -9,13 +9,6 @@ proof fn rates_multiply(first: [Stage], next: [Stage]) {
   if next.size > 0 { rates_multiply(first, next[..next.size - 1]) }
 }
 
-// A ratio that's equal to a / b is equal to whatever a / b is.
-proof fn ratios_chain(p: Int, q: Int, a: Int, b: Int, c: Int, d: Int) {
-  require b > 0, p * b == a * q, a * d == c * b
-
-  claim p * d == c * q
-}
-
 proof fn product_of_rates(product: Fraction, first: Chain, next: Chain) {
   require product.stands_for(
     first.rate.numerator.value() * next.rate.numerator.value(),

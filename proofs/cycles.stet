@@ -1,4 +1,4 @@
-// Why shortening a table's cycle or dividing a row's weights changes none of its outputs.
+// Why shortening a table's cycle changes none of its outputs.
 
 part of polyphase
 
@@ -15,12 +15,6 @@ proof fn total_shifts(table: Polyphase, input: [Int], start: Int, cycles: Int, n
   claim table.total(input, start + cycles * table.inputs_per_cycle, n)
     == table.total(input, start, n + cycles * table.rows.size)
   claim table.below(n + cycles * table.rows.size) == table.below(n)
-}
-
-spec fn shifts(later: [Term], terms: [Term], distance: Int) -> Bool {
-  later.size == terms.size and every at in 0..terms.size {
-    later[at].offset == terms[at].offset + distance and later[at].weight == terms[at].weight
-  }
 }
 
 spec fn Row.shifts(self, row: Row, distance: Int) -> Bool {
@@ -93,32 +87,5 @@ proof fn unrolled_stands_in(long: Polyphase, short: Polyphase, repeats: Int) {
     }
   } by {
     unrolled_total(long, short, repeats, x.numerators, at.n)
-  }
-}
-
-spec fn scales(terms: [Term], smaller: [Term], factor: Int) -> Bool {
-  terms.size == smaller.size and every at in 0..terms.size {
-    terms[at].offset == smaller[at].offset
-      and terms[at].weight.value() == factor * smaller[at].weight.value()
-  }
-}
-
-proof fn dot_scales(terms: [Term], smaller: [Term], factor: Int, input: [Int], start: Int) {
-  require scales(terms, smaller, factor)
-
-  claim dot(terms, input, start) == factor * dot(smaller, input, start)
-
-  if terms.size > 0 {
-    dot_scales(terms[..terms.size - 1], smaller[..terms.size - 1], factor, input, start)
-  }
-}
-
-proof fn divided_dots(terms: [Term], smaller: [Term], factor: Int) {
-  require scales(terms, smaller, factor)
-
-  claim every w: Window {
-    dot(terms, w.input, w.start) == factor * dot(smaller, w.input, w.start)
-  } by {
-    dot_scales(terms, smaller, factor, w.input, w.start)
   }
 }

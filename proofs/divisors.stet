@@ -36,6 +36,12 @@ pub proof fn divides_in_turn(divisor: Int, middle: Int, number: Int) {
   claim divides(divisor, number)
 }
 
+pub proof fn divides_scaled(factor: Int, number: Int, scale: Int) {
+  require divides(factor, number)
+
+  claim divides(factor * scale, scale * number)
+}
+
 pub proof fn divisor_is_smaller(divisor: Int, number: Int) {
   require divides(divisor, number), number > 0
 
@@ -133,10 +139,4 @@ pub proof fn least_common_multiple(a: Int, b: Int, multiple: Int) {
   divides_product(a * b, quotient(multiple, a), multiple * b)
   divides_gcd(a * b, a, b, multiple)
   divides_product(a * (b / common), quotient(multiple * common, a * b), multiple)
-}
-
-pub proof fn gcd_commutes(a: Int, b: Int) {
-  require a > 0, b > 0
-
-  claim gcd_of(a, b) == gcd_of(b, a)
 }

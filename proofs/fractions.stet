@@ -1,4 +1,4 @@
-// Why each number is written as just one fraction.
+// Why each number is written as just one fraction, which stands for every ratio that equals it.
 
 part of fraction
 
@@ -15,4 +15,11 @@ pub proof fn equals_by_value(a: Fraction, b: Fraction) {
     a.numerator.equals_by_value(b.numerator)
     a.denominator.equals_by_value(b.denominator)
   }
+}
+
+// A fraction that stands for a / b also stands for whatever equals a / b.
+pub proof fn stands_for_equal(number: Fraction, a: Int, b: Int, c: Int, d: Int) {
+  require b > 0, number.stands_for(a, b), a * d == c * b
+
+  claim number.stands_for(c, d)
 }

@@ -23,14 +23,6 @@ spec fn Row.excess(self, other: Row) -> Int {
     - total_size(other.terms()) * @denominator().value()
 }
 
-// If a / b is at most c / d, and that's at most e / f, then so is a / b.
-proof fn ratios_rise(a: Int, b: Int, c: Int, d: Int, e: Int, f: Int) {
-  require b > 0, d > 0, f > 0, a * d <= c * b, c * f <= e * d
-
-  claim a * f <= e * b
-  claim (a * f == e * b) == (a * d == c * b and c * f == e * d)
-}
-
 proof fn takes_the_lead(table: Polyphase, best: Int, phase: Int) {
   require table.leads(best, phase), phase < table.rows.size
 
@@ -77,12 +69,6 @@ spec fn Polyphase.peaks_in(self, peak: Peak, phase: Int) -> Bool {
     and follows_signs(peak.input, @rows[phase].terms(), @full_from(phase) * @inputs_per_cycle)
 }
 
-proof fn product_is_bounded(weight: Int, sample: Int, limit: Int) {
-  require magnitude(sample) <= limit
-
-  claim magnitude(weight * sample) <= magnitude(weight) * limit
-}
-
 proof fn dot_is_bounded(terms: [Term], x: Signal, start: Int) {
   require x.is_in_range()
 
@@ -113,12 +99,6 @@ proof fn dot_of_signs(terms: [Term], x: Signal, start: Int) {
   claim dot(terms, x.numerators, start) == total_size(terms) * x.denominator
 
   if terms.last() is some(term) { dot_of_signs(terms[..terms.size - 1], x, start) }
-}
-
-proof fn scaled_alike_compare_alike(a: Int, b: Int, scale: Int, c: Int, d: Int, other_scale: Int) {
-  require scale > 0, other_scale > 0, a * scale == c * other_scale, b * scale == d * other_scale
-
-  claim (a <= b) == (c <= d) and (a < b) == (c < d)
 }
 
 // No output passes the size of its own row, or reaches it before the row is full.

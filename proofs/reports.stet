@@ -10,14 +10,6 @@ spec fn is_largest(largest: Term, terms: [Term]) -> Bool {
   }
 }
 
-proof fn weight_has_term(terms: [Term], offset: Int) {
-  require is_newest_first(terms)
-
-  claim weight_at(terms, offset) == 0 or any term in terms {
-    term.offset == offset and term.weight.value() == weight_at(terms, offset)
-  }
-}
-
 proof fn largest_is_gain(table: Polyphase, steady: Row, largest: Term, gain: Fraction) {
   require table.has_average(steady), is_largest(largest, steady.terms())
   require gain.stands_for(largest.weight.value(), steady.denominator().value())
@@ -58,14 +50,6 @@ proof fn only_silence_has_no_peak(table: Polyphase, size: Fraction) {
     first = Move { outputs: phase, inputs: table.rows[phase].terms()[0].offset }
     weight_in_cycle(table, 0, phase, first.inputs)
   }
-}
-
-proof fn any_term_gives_size(terms: [Term]) {
-  require has_no_zeros(terms)
-
-  claim (total_size(terms) == 0) == (terms.size == 0)
-
-  if terms.size > 0 { any_term_gives_size(terms[..terms.size - 1]) }
 }
 
 proof fn no_peak_no_output(table: Polyphase, size: Fraction, x: Signal, y: Signal, at: Position) {

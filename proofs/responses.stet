@@ -13,7 +13,8 @@ spec fn Polyphase.is_weight(self, sample: Sample, m: Int) -> Bool {
   @weight(sample.at, m) != 0 and sample.value.stands_for(@weight(sample.at, m), @below(sample.at))
 }
 
-spec fn Polyphase.are_weights(self, responses: Responses) -> Bool {
+// Whether every sample that's listed is one of the table's weights.
+spec fn Polyphase.lists_only_weights(self, responses: Responses) -> Bool {
   every m, output in responses { output.all(sample => @is_weight(sample, m)) }
 }
 
@@ -89,17 +90,9 @@ proof fn one_cell_per_cycle(table: Polyphase, phase: Int, term: Term, cycle: Int
   }
 }
 
-proof fn one_term_per_weight(terms: [Term], offset: Int) {
-  require is_newest_first(terms), has_no_zeros(terms)
-
-  claim terms.count(term => term.offset == offset) == Int(weight_at(terms, offset) != 0)
-
-  if terms.last() is some(oldest) { one_term_per_weight(terms[..terms.size - 1], offset) }
-}
-
 proof fn responses_are_complete(table: Polyphase, responses: Responses, sorted: [Sample], m: Int) {
   require 0 <= m <= table.inputs_per_cycle, is_permutation(sorted, responses.get(m) else [])
-  require table.are_weights(responses), table.lists_phases(responses, table.rows.size)
+  require table.lists_only_weights(responses), table.lists_phases(responses, table.rows.size)
 
   claim table.is_response(sorted, m)
 

@@ -11,13 +11,6 @@ spec fn Polyphase.is_output(self, sample: Fraction, input: [Fraction], n: Int) -
   }
 }
 
-// A fraction that stands for a / b also stands for whatever equals a / b.
-proof fn stands_for_equal(number: Fraction, a: Int, b: Int, c: Int, d: Int) {
-  require b > 0, number.stands_for(a, b), a * d == c * b
-
-  claim number.stands_for(c, d)
-}
-
 proof fn outputs_start(
   table: Polyphase,
   input: [Fraction],
@@ -31,7 +24,7 @@ proof fn outputs_start(
   claim y.starts_with(outputs)
 
   prove every n, sample in outputs { sample.stands_for(y.at(n), y.denominator) } by {
-    stands_for_equal(
+    fraction.stands_for_equal(
       sample,
       table.total(x.numerators, 0, n),
       table.below(n) * x.denominator,
@@ -61,7 +54,7 @@ proof fn adds_product(
 
   claim sum.stands_for(so_far + weight * value, denominator)
 
-  stands_for_equal(
+  fraction.stands_for_equal(
     product,
     sample.numerator.value() * weight,
     sample.denominator.value(),
@@ -189,7 +182,7 @@ proof fn narrow_output_holds(
   } by {
     dot_on_input(terms, from, to, x.numerators, start)
     narrow_dot_is_dot(narrow_terms[from..to], terms[from..to], narrow, input, x, start)
-    stands_for_equal(
+    fraction.stands_for_equal(
       sample,
       narrow_dot(narrow_terms[from..to], narrow.numerators, start),
       table.below(n) * narrow.denominator,

@@ -46,7 +46,7 @@ proof fn output_is_on_grid(table: Polyphase, grid: Grid, x: Signal, y: Signal) {
 }
 
 // Whether the terms are all the weights that meet the grid, in this phase.
-spec fn are_weights(
+spec fn are_filter_terms(
   terms: [Term],
   denominator: Int,
   weights: [Fraction],
@@ -90,7 +90,7 @@ proof fn dot_filters(
   x: Signal,
   cycle: Int,
 ) {
-  require are_weights(terms, denominator, weights, grid, phase), grid.holds(x)
+  require are_filter_terms(terms, denominator, weights, grid, phase), grid.holds(x)
   decreases weights.size
 
   spec start = cycle * grid.spacing
@@ -151,7 +151,9 @@ proof fn terms_make_filter_row(
   grid: Grid,
   phase: Int,
 ) {
-  require row.stands_for(terms, below), below > 0, are_weights(terms, below, weights, grid, phase)
+  require row.stands_for(terms, below),
+    below > 0,
+    are_filter_terms(terms, below, weights, grid, phase)
 
   claim is_filter_row(row, weights, grid, phase)
 

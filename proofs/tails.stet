@@ -107,12 +107,6 @@ proof fn weight_sounds(table: Polyphase, input_size: Int, at: Position, m: Int) 
   }
 }
 
-proof fn dot_of_silence(terms: [Term], input: [Int], start: Int) {
-  require every term in terms { not (0 <= start + term.offset < input.size) }
-
-  claim dot(terms, input, start) == 0
-}
-
 proof fn silent_after_reads(table: Polyphase, x: Signal, y: Signal, count: Int, at: Position) {
   require table.reads_none_after(count, 0, x.numerators.size)
   require table.turns(x, y), at.n >= count

@@ -25,12 +25,6 @@ proof fn gcd_holds_common_factors(number: Int, weight: Int, terms: [Term], denom
   }
 }
 
-proof fn divides_scaled(factor: Int, number: Int, scale: Int) {
-  require divides(factor, number)
-
-  claim divides(factor * scale, scale * number)
-}
-
 proof fn divided_is_lowest(
   terms: [Term],
   denominator: Int,
@@ -47,7 +41,7 @@ proof fn divided_is_lowest(
     if is_big_gcd_right() and is_common_factor(factor.value, smaller, below) { factor.value <= 1 }
   } by {
     larger = Whole { value: factor.value * common }
-    divides_scaled(factor.value, below, common)
+    divisors.divides_scaled(factor.value, below, common)
     prove every at, term in terms { divides(larger.value, term.weight.value()) }
   }
 }
