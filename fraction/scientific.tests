@@ -1,5 +1,5 @@
 import random
-import /tests/helpers { exactly }
+import ../tests/helpers { exactly }
 
 // Returns the number as it's written to the nearest, and then rounded up.
 fn both_ways(text: Str) -> Text {

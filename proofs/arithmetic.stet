@@ -1,6 +1,6 @@
 // Plain facts about whole numbers and their ratios, for any proof to use.
 
-import /signal { magnitude }
+import ../signal { magnitude }
 
 pub proof fn cancels(a: Int, b: Int, factor: Int) {
   require factor > 0, a * factor == b * factor
