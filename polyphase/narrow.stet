@@ -8,19 +8,20 @@ type NarrowTerm { offset: Offset, weight: Int }
 // Samples that are written over one denominator.
 type NarrowInput { numerators: List<Int>, denominator: Int } where denominator >= 1
 
-// Returns output n, given its phase's terms and the input in machine integers.
+// Returns output n, given its row, and that row's terms and the input in machine integers.
 fn Polyphase.narrow_output(
   self,
+  row: Row,
   terms: [NarrowTerm],
   narrow: NarrowInput,
   input: [Fraction],
   n: Size,
 ) -> Fraction {
-  proved require narrows(terms, @rows[n % @rows.size].terms()), narrow.holds(input)
+  proved require row == @rows[n % @rows.size], narrows(terms, row.terms()), narrow.holds(input)
 
   claim @is_output(result, input, n)
 
-  (row, start) = (@row_for(n), n / @rows.size * @inputs_per_cycle)
+  start = n / @rows.size * @inputs_per_cycle
   (from, to) = terms_on_input(row.terms(), start, input.size)
   total = narrow_sum(terms[from..to], narrow.numerators, start)
   sample = Fraction.of_big(total, row.denominator().mul_int(narrow.denominator))

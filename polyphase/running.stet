@@ -57,10 +57,11 @@ fn Polyphase.outputs(self, input: [Fraction], count: Size) -> List<Fraction> {
       and every done, sample in outputs { @is_output(sample, input, done) }
     invariant @has_worked_for(n)
 
-    if narrow is some(samples) and @row_for(n).narrow() is some(terms) {
-      outputs.push(@narrow_output(terms, samples, input, n))
+    row = @row_for(n)
+    if narrow is some(samples) and row.narrow() is some(terms) {
+      outputs.push(@narrow_output(row, terms, samples, input, n))
     } else {
-      outputs.push(@wide_output(input, n))
+      outputs.push(@wide_output(row, input, n))
     }
   }
 

@@ -3,10 +3,13 @@
 
 part of polyphase
 
-fn Polyphase.wide_output(self, input: [Fraction], n: Size) -> Fraction {
+// Returns output n, given its row.
+fn Polyphase.wide_output(self, row: Row, input: [Fraction], n: Size) -> Fraction {
+  proved require row == @rows[n % @rows.size]
+
   claim @is_output(result, input, n)
 
-  (row, start) = (@row_for(n), n / @rows.size * @inputs_per_cycle)
+  start = n / @rows.size * @inputs_per_cycle
   (from, to) = terms_on_input(row.terms(), start, input.size)
   total = weighted_sum(row.terms()[from..to], input, start)
   sample = total.over(row.denominator())
