@@ -32,13 +32,6 @@ None.
 
 ## Other rules
 - A filter with no weights gives silence.
-- Lossless means that the output is the input, later by a fixed number of samples. A gain other than
-  1, or a change of rate, is damage, even if it could be undone.
-- A weight of 1 counts as a multiplication, like any other that isn't 0. So a reduced delay costs 1
-  per output.
-- The input is silent before its first sample and after its last.
-- A converter with a divisor for each phase reduces, runs, gives its peak and is shortened in a few
-  times the time and memory of one with a single divisor, at most.
 - The test input in a verdict of damage is one impulse, or two of heights 2 and 1 if each comes out
   whole alone.
 - A chain whose rate isn't 1 is refused a split or a report for its rate, even if it's also too
