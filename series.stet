@@ -28,6 +28,7 @@ fn reduce_stages(stages: [Stage]) -> Polyphase fails TooLarge {
 
   var table = polyphase.of_delay(0), at = 0
   while at < stages.size {
+    // The table is that of the stages so far.
     invariant 0 <= at <= stages.size and is_table_of(table, stages[..at])
     decreases stages.size - at
 

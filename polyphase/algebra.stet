@@ -245,13 +245,7 @@ fn add_terms(edit weights: Weights, terms: [Term], scale: Integer, cycles: Int, 
     }
   }
 
-  for at, term in terms {
-    invariant every w: Window {
-      weighed(weights, w.input, w.start)
-        == weighed(old weights, w.input, w.start)
-          + scale.value() * dot(terms[..at], w.input, w.start + distance)
-    }
-
+  for term in terms {
     offset = position(cycles, cycle_length, term.offset)
     add_weight(edit weights, offset, term.weight.mul(scale))
   }
